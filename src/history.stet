@@ -1,0 +1,72 @@
+// A value that one transaction changes, with what it was at each point that it can roll back to.
+
+// A point that a transaction can roll back to. 0 is its start, and n is its nth open savepoint.
+pub type Mark = Size
+
+// What the value was before the first change that followed `mark`.
+pub data Version<T> { mark: Mark, value: T }
+
+// `past` is in order of mark, and leaves out the marks that no change followed.
+pub type History<T> { pub readonly now: T, pub readonly past: List<Version<T>> = [] }
+
+pub spec fn rewound<T: Copy>(past: [Version<T>], now: T, mark: Int) -> T {
+  last = past.last() else return now
+  if last.mark < mark { now } else { rewound(past[..past.size - 1], last.value, mark) }
+}
+
+// What a rollback to `mark` has to bring back. After the latest mark, that's the present value.
+pub spec fn History.at<T: Copy>(self, mark: Int) -> T { rewound(@past, @now, mark) }
+
+pub fn History.new<T>(take value: T) -> History<T> {
+  claim result.past.is_empty() and identical(result.now, old value)
+
+  History { now: value }
+}
+
+pub fn History.has_changed_since<T>(self, mark: Int) -> Bool {
+  @past.last() is some(last) and last.mark >= mark
+}
+
+// Changes the value. `latest` is the transaction's latest mark.
+pub fn History.set<T: Copy>(edit self, latest: Mark, take value: T) {
+  require not @has_changed_since(latest + 1)
+  claim every mark: Int {
+    identical(@at(mark), if mark <= latest { (old self).at(mark) } else { old value })
+  }
+
+  claim identical(@now, old value)
+  claim @has_changed_since(latest) and not @has_changed_since(latest + 1)
+
+  before = replace(edit @now, value)
+  if not @has_changed_since(latest) { @past.push(Version { mark: latest, value: before }) }
+}
+
+pub fn History.roll_back<T: Copy>(edit self, target: Mark) {
+  claim every mark: Int { identical(@at(mark), (old self).at(min(mark, target))) }
+  claim identical(@now, (old self).at(target))
+  claim not @has_changed_since(target)
+
+  while @has_changed_since(target) {
+    invariant every mark: Int {
+      if mark <= target { identical(@at(mark), (old self).at(mark)) }
+    }
+
+    version = @past.pop() else panic("a value that has changed has a past")
+    @now = version.value
+  }
+}
+
+// Keeps the present value, and gives up the way back to `first` and to every later mark.
+pub fn History.release<T: Copy>(edit self, first: Mark) {
+  claim every mark: Size {
+    identical(@at(mark), if mark < first { (old self).at(mark) } else { old @now })
+  }
+
+  claim identical(@now, old @now)
+  claim not @has_changed_since(first)
+
+  if not @has_changed_since(first) { return }
+  kept = copy @now
+  @roll_back(first)
+  if first == 0 { @now = kept } else { @set(first - 1, kept) }
+}
