@@ -1,7 +1,7 @@
 // A value that one transaction changes, with what it was at each point that it can roll back to.
 
 // A point that a transaction can roll back to. 0 is its start, and n is its nth open savepoint.
-pub type Mark = Size
+pub type Mark = Int where it >= 0
 
 // What the value was before the first change that followed `mark`.
 pub data Version<T> { mark: Mark, value: T }
@@ -25,6 +25,23 @@ pub fn History.new<T>(take value: T) -> History<T> {
 
 pub fn History.has_changed_since<T>(self, mark: Int) -> Bool {
   @past.last() is some(last) and last.mark >= mark
+}
+
+// This takes a step for each change since `mark`.
+pub fn History.value_at<T: Copy>(self, mark: Mark) -> T {
+  claim identical(result, @at(mark))
+
+  var end = @past.size
+  while end > 0 and @past[end - 1].mark >= mark {
+    invariant identical(
+      @at(mark),
+      rewound(@past[..end], if end < @past.size { @past[end].value } else { @now }, mark),
+    )
+
+    end -= 1
+  }
+
+  if end < @past.size { @past[end].value } else { @now }
 }
 
 // Changes the value. `latest` is the transaction's latest mark.
@@ -58,7 +75,7 @@ pub fn History.roll_back<T: Copy>(edit self, target: Mark) {
 
 // Keeps the present value, and gives up the way back to `first` and to every later mark.
 pub fn History.release<T: Copy>(edit self, first: Mark) {
-  claim every mark: Size {
+  claim every mark: Mark {
     identical(@at(mark), if mark < first { (old self).at(mark) } else { old @now })
   }
 
