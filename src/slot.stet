@@ -1,0 +1,101 @@
+// One slot of a page. The transaction that changes it holds it for as long as it could undo that.
+import ./cell { Cell }
+import ./history { History, Mark }
+
+pub type Slot { pub readonly holder: Text? = none, pub readonly contents: History<Cell?> }
+  claim if @holder is none { @contents.past.is_empty() }
+
+pub fn Slot.new(take contents: Cell?) -> Slot {
+  claim result.holder is none and result.contents.now == old contents
+
+  Slot { contents: History.new(contents) }
+}
+
+// What the slot would contain if `transaction` rolled back to `mark`.
+pub spec fn Slot.at(self, transaction: Text, mark: Int) -> Cell? {
+  if @holder == transaction { @contents.at(mark) } else { @contents.now }
+}
+
+pub fn Slot.committed(self) -> Cell? {
+  claim result == @contents.at(0)
+
+  @contents.value_at(0)
+}
+
+pub fn Slot.is_open_to(self, transaction: Text) -> Bool {
+  @holder is none or @holder == transaction
+}
+
+// A transaction sees its own changes, and nobody else's until they're committed.
+pub fn Slot.seen_by(self, transaction: Text) -> Cell? {
+  claim result == if @holder == transaction { @contents.now } else { @contents.at(0) }
+
+  if @is_open_to(transaction) { @contents.now } else { @committed() }
+}
+
+pub fn Slot.write(edit self, transaction: Text, latest: Mark, take contents: Cell?) {
+  require @is_open_to(transaction)
+  claim @is_open_to(transaction) and @contents.now == old contents
+  claim every mark: Mark {
+    @contents.at(mark) == if mark <= latest { (old self).contents.at(mark) } else { old contents }
+  }
+
+  @holder = transaction
+  @contents.set(latest, contents)
+  @let_go_if_unneeded()
+}
+
+pub fn Slot.roll_back(edit self, transaction: Text, target: Mark) {
+  claim if (old self).holder != transaction { self == old self }
+  claim if (old self).holder == transaction { @is_open_to(transaction) }
+  claim @contents.now == (old self).at(transaction, target)
+  claim every mark: Mark {
+    @at(transaction, mark) == (old self).at(transaction, min(mark, target))
+  }
+
+  claim @contents.at(0) == (old self).contents.at(0)
+  claim if target == 0 { @holder != transaction }
+
+  if @holder != transaction { return }
+  @contents.roll_back(target)
+  @let_go_if_unneeded()
+}
+
+// Gives up the way back to `first` and to every later mark. To give up mark 0 is to commit.
+pub fn Slot.release(edit self, transaction: Text, first: Mark) {
+  claim if (old self).holder != transaction { self == old self }
+  claim if (old self).holder == transaction { @is_open_to(transaction) }
+  claim @contents.now == (old self).contents.now
+  claim every mark: Mark {
+    @at(transaction, mark)
+      == if mark < first { (old self).at(transaction, mark) } else { @contents.now }
+  }
+
+  claim if first == 0 { @holder != transaction }
+
+  if @holder != transaction { return }
+  @contents.release(first)
+  @let_go_if_unneeded()
+}
+
+// A slot that's empty now and at every mark has nothing to undo, even if a row has passed through.
+fn Slot.let_go_if_unneeded(edit self) {
+  claim @holder is none or @holder == old @holder
+  claim @contents.now == (old self).contents.now
+  claim every mark: Mark { @contents.at(mark) == (old self).contents.at(mark) }
+  claim if not (old self).contents.has_changed_since(0) { @holder is none }
+
+  if @contents.now is none and @contents.past.all(version => version.value is none) {
+    proof always_empty(@contents.past)
+    @contents = History.new(none)
+  }
+
+  if @contents.past.is_empty() { @holder = none }
+}
+
+proof fn always_empty(past: [history.Version<Cell?>]) {
+  require every version in past { version.value is none }
+  claim every mark: Mark { history.rewound(past, none, mark) is none }
+
+  if past.size > 0 { always_empty(past[..past.size - 1]) }
+}
