@@ -60,14 +60,18 @@ pub fn Account.record(edit self, latest: Mark, growth: Int) {
   @balances.set(latest, next_balance(@balances.value_at(latest), latest, grown))
 }
 
-pub fn Account.roll_back(edit self, target: Mark) {
+// Returns the bytes that the rollback adds to the page.
+pub fn Account.roll_back(edit self, target: Mark) -> Int {
+  claim result == (old self).need(target)
   claim every mark: Mark {
     @need(mark) == (old self).need(min(mark, target)) - (old self).need(target)
   }
 
   claim @reserved() <= (old self).reserved() - (old self).need(target)
 
+  grown_before = @balances.now.grown
   @balances.roll_back(target)
+  @balances.now.grown - grown_before
 }
 
 // Stops holding room for the savepoint `first`, and for the later ones.

@@ -26,6 +26,6 @@ test "a rollback to a savepoint leaves what the earlier marks need" {
   account.record(0, -10)
   account.record(1, -20)
   expect account.reserved() == 30
-  account.roll_back(1)
+  expect account.roll_back(1) == 20
   expect account.reserved() == 10 and account.neediest_mark() == 0
 }

@@ -1,4 +1,6 @@
 // A page that transactions share. It refuses any change that would leave one unable to roll back.
+part page_lemmas
+
 import ./account { Account }
 import ./cell { Cell, PageSize, SlotNumber, cost, header_bytes, slot_count }
 import ./history { Mark }
@@ -45,7 +47,8 @@ pub spec fn Page.at(self, number: Int, transaction: Text, mark: Int) -> Cell? {
 }
 
 pub fn Page.free(self) -> Int {
-  claim result >= 0 and @used + @reserved + result == @size
+  claim @used >= 0 and @reserved >= 0 and result >= 0
+  claim @used + @reserved + result == @size
 
   @size - @used - @reserved
 }
@@ -56,6 +59,19 @@ pub fn Page.reserved_for(self, transaction: Text) -> Int {
 
 // A transaction may use the free bytes, and those that are reserved for its own undo.
 pub fn Page.room_for(self, transaction: Text) -> Int { @free() + @reserved_for(transaction) }
+
+// Every rollback fits, and needs no more than is reserved for it.
+pub proof fn Page.has_room_to_roll_back(self, transaction: Text, mark: Mark) {
+  claim header_bytes + bytes_at(@slots, transaction, mark) <= @size
+  claim bytes_at(@slots, transaction, mark) <= bytes_now(@slots) + @reserved_for(transaction)
+}
+
+// No byte is reserved in vain, since one of the transaction's rollbacks would need them all.
+pub proof fn Page.reserves_no_more_than_needed(self, transaction: Text) {
+  claim if @accounts.get(transaction) is some(account) {
+    bytes_at(@slots, transaction, account.neediest_mark()) == bytes_now(@slots) + account.reserved()
+  }
+}
 
 // The lowest slot that's empty, and that no other transaction could need back.
 pub fn Page.vacant_slot(self, transaction: Text) -> SlotNumber? {
@@ -112,6 +128,64 @@ pub fn Page.write(
   @reserved += account.reserved() - reserved_before
 }
 
+// Undoes the transaction's changes since `target`. It never has to ask whether they fit.
+pub fn Page.roll_back(edit self, transaction: Text, target: Mark) {
+  claim never panics
+  claim @size == old @size and @slots.size == old @slots.size
+
+  // Each slot has what it had at the mark, and the earlier marks can still be reached.
+  claim every number in 0..@slots.size {
+    @contents(number) == (old self).at(number, transaction, target)
+  }
+
+  claim every number: Size, mark: Mark {
+    @at(number, transaction, mark) == (old self).at(number, transaction, min(mark, target))
+  }
+
+  claim every number, slot in old @slots { slot.holder == transaction or @slots[number] == slot }
+
+  roll_back_slots(edit @slots, transaction, target)
+  proof rolled_back_sums(old @slots, @slots, transaction, target)
+  edit account = @accounts.get(transaction) else return
+  reserved_before = account.reserved()
+  @used += account.roll_back(target)
+  @reserved += account.reserved() - reserved_before
+}
+
+// Stops holding room and slots for the mark `first` and the later ones. To release mark 0 is to end
+// the transaction, and to keep what's on the page.
+pub fn Page.release(edit self, transaction: Text, first: Mark) {
+  claim @size == old @size and @slots.size == old @slots.size and @used == old @used
+  claim every number in 0..@slots.size { @contents(number) == (old self).contents(number) }
+  claim every number: Size, mark: Mark {
+    if mark < first {
+      @at(number, transaction, mark) == (old self).at(number, transaction, mark)
+    }
+  }
+
+  claim every number, slot in old @slots { slot.holder == transaction or @slots[number] == slot }
+
+  // A transaction that has ended holds nothing.
+  claim if first == 0 {
+    @reserved_for(transaction) == 0 and every slot in @slots { slot.holder != transaction }
+  }
+
+  @reserved -= @reserved_for(transaction)
+  release_slots(edit @slots, transaction, first)
+  proof released_sums(old @slots, @slots, transaction, first)
+  if first == 0 {
+    _ = @accounts.swap_remove(transaction)
+  } else if edit @accounts.get(transaction) is some(account) {
+    account.release(first)
+    @reserved += account.reserved()
+  }
+
+  prove every other: Text, mark: Mark {
+    need(@accounts, other, mark)
+      == if other == transaction and mark >= first { 0 } else { need(old @accounts, other, mark) }
+  }
+}
+
 fn write_slot(
   edit slots: [Slot],
   transaction: Text,
@@ -129,4 +203,36 @@ fn write_slot(
   }
 
   slots[number].write(transaction, latest, contents)
+}
+
+fn roll_back_slots(edit slots: [Slot], transaction: Text, target: Mark) {
+  claim every number in 0..slots.size {
+    is_rolled_back((old slots)[number], slots[number], transaction, target)
+  }
+
+  for number in 0..slots.size {
+    invariant every done in 0..number {
+      is_rolled_back((old slots)[done], slots[done], transaction, target)
+    }
+
+    invariant every left in number..slots.size { slots[left] == (old slots)[left] }
+
+    slots[number].roll_back(transaction, target)
+  }
+}
+
+fn release_slots(edit slots: [Slot], transaction: Text, first: Mark) {
+  claim every number in 0..slots.size {
+    is_released((old slots)[number], slots[number], transaction, first)
+  }
+
+  for number in 0..slots.size {
+    invariant every done in 0..number {
+      is_released((old slots)[done], slots[done], transaction, first)
+    }
+
+    invariant every left in number..slots.size { slots[left] == (old slots)[left] }
+
+    slots[number].release(transaction, first)
+  }
 }
