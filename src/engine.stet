@@ -1,0 +1,178 @@
+// Runs the statements of many open transactions against shared pages, in memory.
+import ./cell { Address, Cell, PageNumber, max_row_bytes, slot_bytes }
+import ./page { NoRoom }
+import ./pages { Pages }
+import ./statement {
+  Answer, PageAccount, PageRefusal, Placement, Refusal, Reserve, Shortage, Statement,
+}
+
+type Transaction { pages: Set<PageNumber> = Set() }
+
+pub type Engine { pub readonly pages: Pages, open: Map<Text, Transaction> = Map() }
+
+pub fn Engine.new(take pages: Pages) -> Engine { Engine { pages } }
+
+pub fn Engine.run(edit self, name: Text, statement: Statement) -> Answer {
+  if statement is not :begin and not @open.has(name) { fail Refusal.not_open }
+
+  match statement {
+    :begin => @begin(name)
+    :insert(text, first_choice) => return :placed(@insert(name, text, first_choice))
+    :read(row) => return :row(@read(name, row) else fail Refusal.no_row(row))
+    :update(row, text) => return :placed(@update(name, row, text))
+    :delete(row) => @delete(name, row)
+    :commit => @finish(name)
+    :roll_back => @roll_back(name)
+  }
+
+  :done
+}
+
+pub fn Engine.open_transactions(self) -> List<Text> { @open.keys().sorted() }
+
+// The row as the transaction `name` sees it. One that isn't open sees just what's committed.
+pub fn Engine.read(self, name: Text, row: Address) -> Text? {
+  match try (try @pages.slot(row)).seen_by(name) {
+    :row(text) => text
+    :guest(_) => none
+    :forward(target) => {
+      some(:guest(text)) = @pages.slot(target)?.seen_by(name) else panic("a forward has a guest")
+      text
+    }
+  }
+}
+
+pub fn Engine.account(self, number: PageNumber) -> PageAccount {
+  page = @pages.all[number]
+  var reserves = List<Reserve>()
+  for name, account in page.accounts {
+    if account.reserved() > 0 {
+      reserves.push(Reserve { transaction: name, bytes: account.reserved() })
+    }
+  }
+
+  reserves.sort_by(reserve => reserve.transaction[..])
+  PageAccount {
+    page: number,
+    used: page.used,
+    reserved: page.reserved,
+    free: page.free(),
+    reserves,
+  }
+}
+
+fn Engine.begin(edit self, name: Text) {
+  if @open.has(name) { fail Refusal.already_open }
+  @open[name] = Transaction {}
+}
+
+// With no first choice, the last page is asked first.
+fn Engine.insert(edit self, name: Text, text: Text, first_choice: PageNumber?) -> Placement {
+  if first_choice is some(page) and page >= @pages.all.size { fail Refusal.no_page(page) }
+  @check_size(text)
+
+  var passed_over = List<PageRefusal>()
+  if (first_choice else PageNumber.of(@pages.all.size - 1)) is some(page) {
+    if @pages.all[page].vacant_slot(name) is some(slot) {
+      row = Address { page, slot }
+      passed_over.push(@offer(name, row, :row(text))
+        else return Placement { row, page, passed_over })
+    } else {
+      passed_over.push(PageRefusal {
+        shortage: @slot_shortage(name, page, text),
+        account: @account(page),
+      })
+    }
+  }
+
+  row = @pages.find_room(name, slot_bytes + text.size)
+  @put(name, row, :row(text))
+  Placement { row, page: row.page, passed_over }
+}
+
+// The row's own page is asked first, and then the page where it's a guest, if it is one.
+fn Engine.update(edit self, name: Text, row: Address, text: Text) -> Placement {
+  guest = @guest_of_writable_row(name, row)
+  @check_size(text)
+
+  refusal = @offer(name, row, :row(text)) else {
+    if guest is some(left) { @put(name, left, none) }
+    return Placement { row, page: row.page, passed_over: [] }
+  }
+
+  var passed_over: List<PageRefusal> = [refusal]
+  if guest is some(stay) {
+    passed_over.push(@offer(name, stay, :guest(text)) else {
+      @put(name, row, :forward(stay))  // It's unchanged, but writing it holds the row.
+      return Placement { row, page: stay.page, passed_over }
+    })
+  }
+
+  target = @pages.find_room(name, slot_bytes + text.size)
+  @put(name, target, :guest(text))
+  @put(name, row, :forward(target))
+  if guest is some(left) { @put(name, left, none) }
+  Placement { row, page: target.page, passed_over }
+}
+
+fn Engine.delete(edit self, name: Text, row: Address) {
+  if @guest_of_writable_row(name, row) is some(guest) { @put(name, guest, none) }
+  @put(name, row, none)
+}
+
+fn Engine.roll_back(edit self, name: Text) {
+  for page in @open[name].pages { @pages.roll_back(name, page, 0) }
+  @finish(name)
+}
+
+// Ends the transaction, and keeps what it has left on the pages.
+fn Engine.finish(edit self, name: Text) {
+  transaction = @open.swap_remove(name) else panic("the transaction is open")
+  for page in transaction.pages { @pages.release(name, page, 0) }
+}
+
+fn Engine.check_size(self, text: Text) {
+  limit = max_row_bytes(@pages.page_size)
+  if text.size > limit { fail Refusal.too_large(text.size, limit) }
+}
+
+// Fails unless the transaction may change the row. Returns where it's a guest, if it is one.
+fn Engine.guest_of_writable_row(self, name: Text, row: Address) -> Address? {
+  slot = @pages.slot(row) else fail Refusal.no_row(row)
+  guest = match slot.seen_by(name) {
+    none | some(:guest(_)) => fail Refusal.no_row(row)
+    some(:row(_)) => none
+    some(:forward(target)) => some(target)
+  }
+
+  if slot.holder is some(holder) and holder != name { fail Refusal.held(row, holder) }
+  guest
+}
+
+// Writes to a slot if its page has room, and otherwise returns the page's reason.
+fn Engine.offer(edit self, name: Text, address: Address, take contents: Cell?) -> PageRefusal? {
+  @pages.write(name, 0, address, contents) catch NoRoom { needed } {
+    available = @pages.all[address.page].room_for(name)
+    return PageRefusal { shortage: :bytes(needed, available), account: @account(address.page) }
+  }
+
+  _ = @open[name].pages.add(address.page)
+  none
+}
+
+// Makes a change that frees bytes, or for which room was just found.
+fn Engine.put(edit self, name: Text, address: Address, take contents: Cell?) {
+  if @offer(name, address, contents) is not none { panic("the page has room for this change") }
+}
+
+// Why a page that has no vacant slot can't take a row. If it lacks the bytes too, that's the
+// reason.
+fn Engine.slot_shortage(self, name: Text, number: PageNumber, text: Text) -> Shortage {
+  page = @pages.all[number]
+  needed = slot_bytes + text.size
+  if needed > page.room_for(name) { return :bytes(needed, page.room_for(name)) }
+
+  holders =
+    page.slots.filter_map(slot => if slot.contents.now is none { slot.holder } else { none })
+  :slots(Set.of(holders).keys().sorted())
+}

@@ -1,0 +1,67 @@
+fn at(page: PageNumber, slot: cell.SlotNumber) -> Address { Address { page, slot } }
+
+fn text(bytes: Int) -> Text { "x".repeat(bytes) }
+
+// An engine with pages of 64 bytes and committed rows of these sizes, where ann and bob have begun.
+fn with_rows(sizes: [Int]) -> Engine {
+  var engine = Engine.new(Pages.new(64))
+  engine.begin("setup")
+  for size in sizes { _ = engine.insert("setup", text(size), none) }
+  engine.finish("setup")
+  engine.begin("ann")
+  engine.begin("bob")
+  engine
+}
+
+test "another transaction is sent past the bytes that a shrunk row could need, and told why" {
+  var engine = with_rows([40])
+  _ = engine.update("ann", at(0, 0), text(10))
+
+  reserves: List<Reserve> = [Reserve { transaction: "ann", bytes: 30 }]
+  account = PageAccount { page: 0, used: 26, reserved: 30, free: 8, reserves }
+  expect engine.insert("bob", text(20), none) == Placement {
+    row: at(1, 0),
+    page: 1,
+    passed_over: [PageRefusal { shortage: :bytes(28, 8), account }],
+  }
+
+  expect engine.insert("ann", text(20), 0).row == at(0, 1)
+
+  engine.roll_back("ann")
+  expect engine.read("bob", at(0, 0)) == text(40) and engine.read("bob", at(0, 1)) is none
+}
+
+test "a row that outgrows its page keeps its number, and comes home when it fits" {
+  var engine = with_rows([20, 20])
+  expect engine.update("ann", at(0, 0), text(30)).page == 1
+  expect engine.read("ann", at(0, 0)) == text(30) and engine.read("bob", at(0, 0)) == text(20)
+  expect engine.read("ann", at(1, 0)) is none
+  expect engine.update("ann", at(0, 0), text(48)).page == 1
+  engine.finish("ann")
+
+  expect engine.update("bob", at(0, 0), text(5)).page == 0
+  expect engine.account(1).reserved == 56
+  engine.roll_back("bob")
+  expect engine.read("bob", at(0, 0)) == text(48)
+}
+
+test "a changed row is held until its transaction ends" {
+  var engine = with_rows([10])
+  engine.delete("ann", at(0, 0))
+  expect engine.run("bob", :read(at(0, 0))) == :row(text(10))
+  expect engine.run("bob", :update(at(0, 0), "")) fails Refusal.held(_, "ann")
+  expect engine.run("ann", :delete(at(0, 0))) fails Refusal.no_row(_)
+
+  engine.roll_back("ann")
+  expect engine.run("bob", :delete(at(0, 0))) == :done
+}
+
+test "statements that make no sense are refused" {
+  var engine = with_rows([10])
+  expect engine.run("ann", :begin) fails Refusal.already_open
+  expect engine.run("cat", :commit) fails Refusal.not_open
+  expect engine.run("ann", :insert("", 1)) fails Refusal.no_page(1)
+  expect engine.run("ann", :insert(text(49), none)) fails Refusal.too_large(49, 48)
+  expect engine.run("ann", :update(at(0, 0), text(49))) fails Refusal.too_large(49, 48)
+  expect engine.run("ann", :read(at(9, 0))) fails Refusal.no_row(_)
+}

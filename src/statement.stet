@@ -1,0 +1,43 @@
+// What a transaction can ask of the engine, and the answers that it can get.
+import ./cell { Address, PageNumber }
+
+pub type Statement =
+  | begin
+  | insert(text: Text, first_choice: PageNumber?)
+  | read(Address)
+  | update(Address, text: Text)
+  | delete(Address)
+  | commit
+  | roll_back
+
+pub type Answer = done | row(Text) | placed(Placement)
+
+// `page` holds the row's bytes, and differs from the page in `row` if the row has outgrown that.
+// `passed_over` has the pages that were asked first.
+pub data Placement { row: Address, page: PageNumber, passed_over: List<PageRefusal> }
+
+pub data PageRefusal { shortage: Shortage, account: PageAccount }
+
+pub type Shortage =
+  | bytes(needed: Int, available: Int)
+  | slots(holders: List<Text>)  // Every empty slot is held for one of these transactions.
+
+pub data PageAccount {
+  page: PageNumber,
+  used: Int,
+  reserved: Int,
+  free: Int,
+  reserves: List<Reserve>,
+}
+
+// `savepoint` is the one that would need all of the bytes. It's none for a whole rollback.
+pub data Reserve { transaction: Text, bytes: Int, savepoint: Text? = none }
+
+// Why a statement was refused. It has then changed nothing.
+pub type Refusal =
+  | not_open
+  | already_open
+  | no_page(PageNumber)
+  | no_row(Address)
+  | held(Address, holder: Text)
+  | too_large(bytes: Int, limit: Int)
