@@ -1,12 +1,12 @@
 // Runs the statements of many open transactions against shared pages, in memory.
 import ./cell { Address, Cell, PageNumber, max_row_bytes, slot_bytes }
+import ./history { Mark }
 import ./page { NoRoom }
 import ./pages { Pages }
 import ./statement {
   Answer, PageAccount, PageRefusal, Placement, Refusal, Reserve, Shortage, Statement,
 }
-
-type Transaction { pages: Set<PageNumber> = Set() }
+import ./transaction { Transaction }
 
 pub type Engine { pub readonly pages: Pages, open: Map<Text, Transaction> = Map() }
 
@@ -21,6 +21,9 @@ pub fn Engine.run(edit self, name: Text, statement: Statement) -> Answer {
     :read(row) => return :row(@read(name, row) else fail Refusal.no_row(row))
     :update(row, text) => return :placed(@update(name, row, text))
     :delete(row) => @delete(name, row)
+    :savepoint(savepoint) => @open[name].add_savepoint(savepoint)
+    :roll_back_to(savepoint) => @roll_back_to(name, @mark_of(name, savepoint))
+    :release(savepoint) => @release(name, @mark_of(name, savepoint))
     :commit => @finish(name)
     :roll_back => @roll_back(name)
   }
@@ -46,9 +49,9 @@ pub fn Engine.account(self, number: PageNumber) -> PageAccount {
   page = @pages.all[number]
   var reserves = List<Reserve>()
   for name, account in page.accounts {
-    if account.reserved() > 0 {
-      reserves.push(Reserve { transaction: name, bytes: account.reserved() })
-    }
+    if account.reserved() == 0 { continue }
+    savepoint = @open[name].savepoint_at(account.neediest_mark())
+    reserves.push(Reserve { transaction: name, bytes: account.reserved(), savepoint })
   }
 
   reserves.sort_by(reserve => reserve.transaction[..])
@@ -63,7 +66,7 @@ pub fn Engine.account(self, number: PageNumber) -> PageAccount {
 
 fn Engine.begin(edit self, name: Text) {
   if @open.has(name) { fail Refusal.already_open }
-  @open[name] = Transaction {}
+  @open[name] = Transaction.new()
 }
 
 // With no first choice, the last page is asked first.
@@ -120,15 +123,27 @@ fn Engine.delete(edit self, name: Text, row: Address) {
   @put(name, row, none)
 }
 
+fn Engine.mark_of(self, name: Text, savepoint: Text) -> Mark {
+  @open[name].mark_of(savepoint) else fail Refusal.no_savepoint(savepoint)
+}
+
+fn Engine.roll_back_to(edit self, name: Text, target: Mark) {
+  for page in @open[name].roll_back(target) { @pages.roll_back(name, page, target) }
+}
+
+fn Engine.release(edit self, name: Text, first: Mark) {
+  for page in @open[name].release(first) { @pages.release(name, page, first) }
+}
+
 fn Engine.roll_back(edit self, name: Text) {
-  for page in @open[name].pages { @pages.roll_back(name, page, 0) }
+  @roll_back_to(name, 0)
   @finish(name)
 }
 
 // Ends the transaction, and keeps what it has left on the pages.
 fn Engine.finish(edit self, name: Text) {
   transaction = @open.swap_remove(name) else panic("the transaction is open")
-  for page in transaction.pages { @pages.release(name, page, 0) }
+  for page in transaction.all_pages { @pages.release(name, page, 0) }
 }
 
 fn Engine.check_size(self, text: Text) {
@@ -151,12 +166,12 @@ fn Engine.guest_of_writable_row(self, name: Text, row: Address) -> Address? {
 
 // Writes to a slot if its page has room, and otherwise returns the page's reason.
 fn Engine.offer(edit self, name: Text, address: Address, take contents: Cell?) -> PageRefusal? {
-  @pages.write(name, 0, address, contents) catch NoRoom { needed } {
+  @pages.write(name, @open[name].latest_mark(), address, contents) catch NoRoom { needed } {
     available = @pages.all[address.page].room_for(name)
     return PageRefusal { shortage: :bytes(needed, available), account: @account(address.page) }
   }
 
-  _ = @open[name].pages.add(address.page)
+  @open[name].note_change(address.page)
   none
 }
 

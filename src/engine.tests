@@ -65,3 +65,48 @@ test "statements that make no sense are refused" {
   expect engine.run("ann", :update(at(0, 0), text(49))) fails Refusal.too_large(49, 48)
   expect engine.run("ann", :read(at(9, 0))) fails Refusal.no_row(_)
 }
+
+fn Engine.ann(edit self, statement: Statement) { _ = @run("ann", statement) }
+
+test "room is held for a savepoint until it's released" {
+  var engine = with_rows([10])
+  engine.ann(:update(at(0, 0), text(40)))
+  engine.ann(:savepoint("big"))
+  engine.ann(:update(at(0, 0), text(4)))
+  expect engine.account(0).reserves == [Reserve { transaction: "ann", bytes: 36, savepoint: "big" }]
+
+  engine.ann(:release("big"))
+  expect engine.account(0).reserves == [Reserve { transaction: "ann", bytes: 6 }]
+  expect engine.run("ann", :roll_back_to("big")) fails Refusal.no_savepoint("big")
+  engine.roll_back("ann")
+  expect engine.read("bob", at(0, 0)) == text(10)
+}
+
+test "a rollback keeps its savepoint, and drops the later ones" {
+  var engine = with_rows([1])
+  for savepoint in ["a", "b", "a", "c"] {
+    engine.ann(:savepoint(savepoint))
+    engine.ann(:update(at(0, 0), "after {savepoint}"))
+  }
+
+  engine.ann(:roll_back_to("a"))
+  expect engine.read("ann", at(0, 0)) == "after b"
+  expect engine.run("ann", :release("c")) fails Refusal.no_savepoint("c")
+  engine.ann(:release("a"))
+  engine.ann(:roll_back_to("a"))
+  expect engine.read("ann", at(0, 0)) == text(1)
+  expect engine.run("bob", :delete(at(0, 0))) == :done
+}
+
+test "a page whose slots are all held says who holds them" {
+  var engine = with_rows([])
+  for slot in 0..7 {
+    for _ in 0..=slot { engine.ann(:insert("", none)) }
+    for lower in 0..slot { engine.ann(:delete(at(0, lower))) }
+    engine.ann(:savepoint("s"))
+    engine.ann(:delete(at(0, slot)))
+  }
+
+  placement = engine.insert("bob", "", 0)
+  expect placement.row == at(1, 0) and placement.passed_over[0].shortage == :slots(["ann"])
+}

@@ -7,6 +7,9 @@ pub type Statement =
   | read(Address)
   | update(Address, text: Text)
   | delete(Address)
+  | savepoint(Text)
+  | roll_back_to(Text)
+  | release(Text)
   | commit
   | roll_back
 
@@ -37,6 +40,7 @@ pub data Reserve { transaction: Text, bytes: Int, savepoint: Text? = none }
 pub type Refusal =
   | not_open
   | already_open
+  | no_savepoint(Text)
   | no_page(PageNumber)
   | no_row(Address)
   | held(Address, holder: Text)
