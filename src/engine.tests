@@ -1,3 +1,6 @@
+import random
+import ./model { Model }
+
 fn at(page: PageNumber, slot: cell.SlotNumber) -> Address { Address { page, slot } }
 
 fn text(bytes: Int) -> Text { "x".repeat(bytes) }
@@ -109,4 +112,31 @@ test "a page whose slots are all held says who holds them" {
 
   placement = engine.insert("bob", "", 0)
   expect placement.row == at(1, 0) and placement.passed_over[0].shortage == :slots(["ann"])
+}
+
+type Outcome = answered(Answer) | refused(Refusal)
+
+test "interleaved transactions agree with the model" (seed: Int, extra_bytes: u8) {
+  page_size = 64 + Int(extra_bytes) % 40
+  var engine = Engine.new(Pages.new(page_size)), plain = Model { page_size }, rng = random.new(seed)
+  for _ in 0..150 {
+    name = model.names[rng.below(3)]
+    statement = plain.pick(name, edit rng)
+    expected = Outcome.answered(plain.run(name, statement)) catch refusal { :refused(refusal) }
+    actual = Outcome.answered(engine.run(name, statement)) catch refusal { :refused(refusal) }
+    expect actual == expected
+
+    expect engine.pages.all.size == plain.page_count
+    for page in 0..plain.page_count { expect engine.account(page) == plain.account(page) }
+    reader = model.names[rng.below(3)]
+    for row in plain.all_addresses() { expect engine.read(reader, row) == plain.read(reader, row) }
+  }
+
+  // With nobody left, no byte and no slot is held back.
+  for name in engine.open_transactions() { engine.roll_back(name) }
+  for row in plain.all_addresses() { expect engine.read("", row) == plain.read("", row) }
+  for page in engine.pages.all {
+    expect page.reserved == 0 and page.accounts.is_empty()
+    expect page.slots.all(slot => slot.holder is none)
+  }
 }

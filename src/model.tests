@@ -1,0 +1,269 @@
+// A slow, plain version of the engine. It keeps no accounts: a savepoint is a whole copy of the
+// transaction's changes, and a change fits if every combination of rollbacks would.
+import random
+import ./cell { Address, Cell }
+import ./statement { Answer, PageAccount, PageRefusal, Placement, Refusal, Reserve, Statement }
+
+type Changes = Map<Address, Cell?>
+
+data Point { savepoint: Text?, changes: Changes }
+data Open { points: List<Point>, changes: Changes = Map() }
+
+pub data Model {
+  page_size: Int,
+  page_count: Int = 0,
+  committed: Map<Address, Cell> = Map(),
+  open: Map<Text, Open> = Map(),
+}
+
+fn bytes_of(contents: Cell?) -> Int {
+  match contents {
+    some(:row(text)) | some(:guest(text)) => 8 + text.size
+    some(:forward(_)) => 8
+    none => 0
+  }
+}
+
+fn Model.under(self, changes: Changes, address: Address) -> Cell? {
+  if changes.get(address) is some(contents) { contents } else { @committed.get(address) }
+}
+
+fn Model.seen(self, name: Text, address: Address) -> Cell? {
+  @under(@open.get(name)?.changes else Map(), address)
+}
+
+pub fn Model.read(self, name: Text, row: Address) -> Text? {
+  match try @seen(name, row) {
+    :row(text) => text
+    :forward(target) => if @seen(name, target) is some(:guest(text)) { text } else { none }
+    :guest(_) => none
+  }
+}
+
+pub fn Model.addresses(self, page: Int) -> List<Address> {
+  List.filled_by((@page_size - 8) / 8, slot => Address { page, slot })
+}
+
+pub fn Model.all_addresses(self) -> List<Address> {
+  List.filled_by(@page_count, page => page).flat_map(page => @addresses(page))
+}
+
+fn Model.growth(self, changes: Changes, page: Int) -> Int {
+  @addresses(page).sum(at => bytes_of(@under(changes, at)) - bytes_of(@committed.get(at)))
+}
+
+fn Model.committed_bytes(self, page: Int) -> Int {
+  8 + @addresses(page).sum(at => bytes_of(@committed.get(at)))
+}
+
+// The most that the page could hold, as each transaction rolls back to any point or stays as it is.
+fn Model.worst_case(self, page: Int) -> Int {
+  var totals: List<Int> = [@committed_bytes(page)]
+  for _, open in @open {
+    choices = open.points.map(point => @growth(point.changes, page)) + [@growth(open.changes, page)]
+    totals = Set.of(totals.flat_map(total => choices.map(choice => total + choice))).keys()
+  }
+
+  totals.max() else panic("there's always a total")
+}
+
+pub fn Model.account(self, page: Int) -> PageAccount {
+  var used = @committed_bytes(page), reserves = List<Reserve>()
+  for name in @open.keys().sorted() {
+    now = @growth(@open[name].changes, page)
+    used += now
+    point = @open[name].points.min_by(point => -@growth(point.changes, page)) else panic("no start")
+    bytes = @growth(point.changes, page) - now
+    if bytes > 0 {
+      reserves.push(Reserve { transaction: name, bytes, savepoint: point.savepoint })
+    }
+  }
+
+  worst = @worst_case(page)
+  PageAccount { page, used, reserved: worst - used, free: @page_size - worst, reserves }
+}
+
+fn Model.holder(self, address: Address) -> Text? {
+  for name, open in @open {
+    if not open.changes.has(address) { continue }
+    if @under(open.changes, address) is not none { return name }
+    if open.points.any(point => @under(point.changes, address) is not none) { return name }
+  }
+
+  none
+}
+
+fn Model.vacancy(self, name: Text, page: Int) -> Address? {
+  @addresses(page).filter(at => @seen(name, at) is none and (@holder(at) else name) == name).first()
+}
+
+fn Model.put(edit self, name: Text, address: Address, contents: Cell?) {
+  @open[name].changes[address] = contents
+  if @holder(address) is none { _ = @open[name].changes.swap_remove(address) }
+}
+
+fn Model.fits(self, name: Text, address: Address, contents: Cell?) -> Bool {
+  var trial = copy self
+  trial.put(name, address, contents)
+  trial.worst_case(address.page) <= @page_size
+}
+
+fn Model.own_reserve(self, name: Text, page: Int) -> Int {
+  @account(page).reserves
+    .sum(reserve => if reserve.transaction == name { reserve.bytes } else { 0 })
+}
+
+fn Model.room(self, name: Text, page: Int) -> Int { @account(page).free + @own_reserve(name, page) }
+
+fn Model.too_full(self, name: Text, page: Int, needed: Int) -> PageRefusal {
+  PageRefusal { shortage: :bytes(needed, @room(name, page)), account: @account(page) }
+}
+
+fn Model.elsewhere(edit self, name: Text, contents: Cell) -> Address {
+  vacancies = List.filled_by(@page_count, page => page).filter_map(page => @vacancy(name, page))
+  fitting = vacancies.filter(at => @fits(name, at, contents))
+  best = fitting.min_by(at => (@own_reserve(name, at.page) == 0, @room(name, at.page)))
+  address = best else Address { page: @page_count, slot: 0 }
+  @page_count = max(@page_count, address.page + 1)
+  @put(name, address, contents)
+  address
+}
+
+fn Model.insert(edit self, name: Text, text: Text, page: Int) -> Placement {
+  var passed_over = List<PageRefusal>()
+  if page >= 0 {
+    if @vacancy(name, page) is some(row) and @fits(name, row, :row(text)) {
+      @put(name, row, :row(text))
+      return Placement { row, page, passed_over }
+    }
+
+    var refusal = @too_full(name, page, 8 + text.size)
+    if @vacancy(name, page) is none and 8 + text.size <= @room(name, page) {
+      others = @open.keys().sorted()
+      refusal.shortage = :slots(others.filter(other => {
+        @addresses(page).any(at => @holder(at) == other and @seen(other, at) is none)
+      }))
+    }
+
+    passed_over.push(refusal)
+  }
+
+  row = @elsewhere(name, :row(text))
+  Placement { row, page: row.page, passed_over }
+}
+
+fn Model.update(edit self, name: Text, row: Address, text: Text) -> Placement {
+  var places: List<Address> = [row], passed_over = List<PageRefusal>(), chosen: Address? = none
+  if @seen(name, row) is some(:forward(guest)) { places.push(guest) }
+  for place in places {
+    if @fits(name, place, :row(text)) {
+      chosen = place
+      break
+    }
+
+    passed_over.push(@too_full(name, place.page, 8 + text.size - bytes_of(@seen(name, place))))
+  }
+
+  target = chosen else @elsewhere(name, :guest(text))
+  for place in places {
+    if place != target and place != row { @put(name, place, none) }
+  }
+
+  @put(name, target, :guest(text))
+  @put(name, row, if target == row { :row(text) } else { :forward(target) })
+  Placement { row, page: target.page, passed_over }
+}
+
+fn Model.check(self, name: Text, statement: Statement) {
+  if statement is :begin {
+    if @open.has(name) { fail Refusal.already_open }
+    return
+  }
+
+  open = @open.get(name) else fail Refusal.not_open
+  if statement is :read(row) | :update(row, _) | :delete(row) and @read(name, row) is none {
+    fail Refusal.no_row(row)
+  }
+
+  if statement is :update(row, _) | :delete(row)
+      and @holder(row) is some(holder)
+      and holder != name {
+    fail Refusal.held(row, holder)
+  }
+
+  if statement is :insert(_, some(page)) and page >= @page_count { fail Refusal.no_page(page) }
+  if statement is :insert(text, _) | :update(_, text) and text.size > @page_size - 16 {
+    fail Refusal.too_large(text.size, @page_size - 16)
+  }
+
+  if statement is :roll_back_to(savepoint) | :release(savepoint) {
+    if not open.points.any(point => point.savepoint == savepoint) {
+      fail Refusal.no_savepoint(savepoint)
+    }
+  }
+}
+
+pub fn Model.run(edit self, name: Text, statement: Statement) -> Answer {
+  @check(name, statement)
+  match statement {
+    :begin => @open[name] = Open { points: [Point { savepoint: none, changes: Map() }] }
+    :insert(text, page) =>
+      return :placed(@insert(name, text, if page is some(n) { n } else { @page_count - 1 }))
+    :read(row) => return :row(@read(name, row) else panic("checked"))
+    :update(row, text) => return :placed(@update(name, row, text))
+    :delete(row) => {
+      if @seen(name, row) is some(:forward(guest)) { @put(name, guest, none) }
+      @put(name, row, none)
+    }
+    :savepoint(savepoint) => {
+      point = Point { savepoint, changes: @open[name].changes }
+      @open[name].points.push(point)
+    }
+    :roll_back_to(savepoint) => {
+      edit open = @open[name]
+      while open.points.last()?.savepoint != savepoint { _ = open.points.pop() }
+      open.changes = open.points[open.points.size - 1].changes
+    }
+    :release(savepoint) => {
+      while @open[name].points.pop()?.savepoint != savepoint {}
+      for address, contents in copy @open[name].changes { @put(name, address, contents) }
+    }
+    :commit => {
+      for address, contents in @open.swap_remove(name)?.changes else Map() {
+        if contents is some(kept) {
+          @committed[address] = kept
+        } else {
+          _ = @committed.swap_remove(address)
+        }
+      }
+    }
+    :roll_back => _ = @open.swap_remove(name)
+  }
+
+  :done
+}
+
+pub const names: List<Text> = ["ann", "bob", "cat"]
+
+// Picks a transaction's next statement. Most are ones that it can run, and a few are mistakes.
+pub fn Model.pick(self, name: Text, edit rng: random.Rng) -> Statement {
+  if not @open.has(name) and rng.below(10) > 0 { return :begin }
+  rows = @all_addresses().filter(at => @read(name, at) is not none)
+  stray = Address { page: rng.below(@page_count + 1), slot: rng.below(4) }
+  row = if rows.is_empty() or rng.below(12) == 0 { stray } else { rows[rng.below(rows.size)] }
+  text = "{rng.below(10)}".repeat(rng.below([3, 20, @page_size - 14][rng.below(3)]))
+  savepoint = "s{rng.below(3)}"
+
+  match rng.below(40) {
+    0..=8 if rows.size < 10 => :insert(text, if rng.below(2) == 0 { stray.page } else { none })
+    0..=17 => :update(row, text)
+    18..=23 => :delete(row)
+    24 => :read(row)
+    25..=29 => :savepoint(savepoint)
+    30..=32 => :roll_back_to(savepoint)
+    33..=34 => :release(savepoint)
+    35..=37 => :commit
+    38 => :roll_back
+    else => :begin
+  }
+}
