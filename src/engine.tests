@@ -140,3 +140,12 @@ test "interleaved transactions agree with the model" (seed: Int, extra_bytes: u8
     expect page.slots.all(slot => slot.holder is none)
   }
 }
+
+test "a row is held even if only its guest has changed" {
+  var engine = with_rows([20, 20])
+  engine.ann(:update(at(0, 0), text(30)))
+  engine.ann(:commit)
+  _ = engine.update("bob", at(0, 0), text(31))
+  engine.ann(:begin)
+  expect engine.run("ann", :delete(at(0, 0))) fails Refusal.held(_, "bob")
+}
