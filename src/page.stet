@@ -22,6 +22,12 @@ pub type Page {
     bytes_at(@slots, transaction, mark) == bytes_now(@slots) + need(@accounts, transaction, mark)
   }
 
+  // All the accounts together agree with what's committed, which is what a recovery brings back.
+  claim bytes_committed(@slots)
+    == bytes_now(@slots) + @accounts.values().sum(account => account.need(0))
+
+pub spec fn bytes_committed(slots: [Slot]) -> Int { slots.sum(slot => cost(slot.contents.at(0))) }
+
 pub spec fn bytes_now(slots: [Slot]) -> Int { slots.sum(slot => cost(slot.contents.now)) }
 
 // The bytes that the slots would take if `transaction` rolled back to `mark`.
@@ -37,6 +43,23 @@ spec fn need(accounts: Map<Text, Account>, transaction: Text, mark: Int) -> Int 
 pub data NoRoom { needed: Int }
 
 pub fn Page.new(size: PageSize) -> Page { Page { size, slots: [], used: header_bytes } }
+
+// A page with no open transactions. Returns none just when the cells don't fit.
+pub fn Page.of(size: PageSize, cells: [Cell?]) -> Page? {
+  claim (result is none) == (header_bytes + cells.sum(contents => cost(contents)) > size)
+  claim if result is some(page) {
+    page.size == size
+      and page.reserved == 0
+      and page.slots.size == cells.size
+      and every number, contents in cells { page.contents(number) == contents }
+  }
+
+  used = header_bytes + cells.sum(contents => cost(contents))
+  if used > size { return none }
+  slots = cells.map(contents => Slot.new(contents))
+  proof unheld_sums(slots, cells)
+  Page { size, slots, used }
+}
 
 // What a slot contains now, whether or not that's committed.
 pub fn Page.contents(self, number: Size) -> Cell? { (try @slots.get(number)).contents.now }
@@ -64,6 +87,12 @@ pub fn Page.room_for(self, transaction: Text) -> Int { @free() + @reserved_for(t
 pub proof fn Page.has_room_to_roll_back(self, transaction: Text, mark: Mark) {
   claim header_bytes + bytes_at(@slots, transaction, mark) <= @size
   claim bytes_at(@slots, transaction, mark) <= bytes_now(@slots) + @reserved_for(transaction)
+}
+
+// The page has room for all of its open transactions to be undone at once, as they are after a
+// kill.
+pub proof fn Page.has_room_to_recover(self) {
+  claim header_bytes + bytes_committed(@slots) <= @size
 }
 
 // No byte is reserved in vain, since one of the transaction's rollbacks would need them all.
@@ -196,6 +225,7 @@ fn write_slot(
   require number < slots.size and slots[number].is_open_to(transaction)
   spec growth = cost(old contents) - cost((old slots)[number].contents.now)
   claim bytes_now(slots) == bytes_now(old slots) + growth
+  claim bytes_committed(slots) == bytes_committed(old slots)
   claim every other: Text, mark: Mark {
     bytes_at(slots, other, mark)
       == bytes_at(old slots, other, mark)

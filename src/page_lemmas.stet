@@ -1,4 +1,4 @@
-// How a rollback or a release of each slot changes the totals of a page.
+// How the totals of a page follow from what's known of each slot.
 part of page
 
 spec fn is_rolled_back(before: Slot, after: Slot, transaction: Text, target: Int) -> Bool {
@@ -17,6 +17,7 @@ proof fn rolled_back_sums(before: [Slot], after: [Slot], transaction: Text, targ
   }
 
   claim bytes_now(after) == bytes_at(before, transaction, target)
+  claim bytes_committed(after) == bytes_committed(before)
   claim every other: Text, mark: Mark {
     bytes_at(after, other, mark)
       == if other == transaction {
@@ -49,6 +50,9 @@ proof fn released_sums(before: [Slot], after: [Slot], transaction: Text, first: 
   }
 
   claim bytes_now(after) == bytes_now(before)
+  claim bytes_committed(after)
+    == bytes_committed(before)
+      - if first == 0 { bytes_at(before, transaction, 0) - bytes_now(before) } else { 0 }
   claim every other: Text, mark: Mark {
     bytes_at(after, other, mark)
       == if other == transaction and mark >= first {
@@ -61,5 +65,19 @@ proof fn released_sums(before: [Slot], after: [Slot], transaction: Text, first: 
   if after.size > 0 {
     last = after.size - 1
     released_sums(before[..last], after[..last], transaction, first)
+  }
+}
+
+proof fn unheld_sums(slots: [Slot], cells: [Cell?]) {
+  require slots.size == cells.size
+  require every number, slot in slots { slot.holder is none and slot.contents.now == cells[number] }
+  claim bytes_now(slots) == cells.sum(contents => cost(contents))
+  claim bytes_committed(slots) == bytes_now(slots)
+  claim every transaction: Text, mark: Mark {
+    bytes_at(slots, transaction, mark) == bytes_now(slots)
+  }
+
+  if slots.size > 0 {
+    unheld_sums(slots[..slots.size - 1], cells[..cells.size - 1])
   }
 }

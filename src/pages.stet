@@ -18,6 +18,13 @@ pub type Pages {
 
 pub fn Pages.new(page_size: PageSize) -> Pages { Pages { page_size } }
 
+pub fn Pages.push(edit self, take page: Page) {
+  require page.size == @page_size
+
+  @all.push(page)
+  @add_to_indexes(@all.size - 1)
+}
+
 pub fn Pages.slot(self, address: Address) -> read Slot? {
   (try @all.get(address.page)).slots.get(address.slot)
 }
@@ -33,8 +40,7 @@ pub fn Pages.find_room(edit self, transaction: Text, bytes: Int) -> Address {
 
   if @search(@by_free_bytes, transaction, bytes) is some(found) { return found }
   number = @all.size
-  @all.push(Page.new(@page_size))
-  @add_to_indexes(number)
+  @push(Page.new(@page_size))
   _ = @changed.add(number)
   Address { page: number, slot: 0 }
 }
