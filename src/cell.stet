@@ -1,4 +1,5 @@
 // What a page holds, and how many bytes that takes.
+import bytes { Bytes }
 
 pub const header_bytes = 8
 pub const slot_bytes = 8
@@ -10,6 +11,8 @@ pub type SlotNumber = Int where 0 <= it < 1 << 16
 
 // A row's number, which is written as PAGE:SLOT. It stays the same until the row is deleted.
 pub data Address { page: PageNumber, slot: SlotNumber }
+
+pub Address is Bytes
 
 Address is Shown {
   fn text(self) -> Text { "{@page}:{@slot}" }

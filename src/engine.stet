@@ -33,6 +33,8 @@ pub fn Engine.run(edit self, name: Text, statement: Statement) -> Answer {
 
 pub fn Engine.open_transactions(self) -> List<Text> { @open.keys().sorted() }
 
+pub fn Engine.take_changed_pages(edit self) -> List<PageNumber> { @pages.take_changed() }
+
 // The row as the transaction `name` sees it. One that isn't open sees just what's committed.
 pub fn Engine.read(self, name: Text, row: Address) -> Text? {
   match try (try @pages.slot(row)).seen_by(name) {

@@ -1,0 +1,168 @@
+// A store's two files, in a folder of their own.
+//
+// `pages` holds each page's image, in order. `log` holds the pages that have been saved since the
+// last checkpoint, with their undo, and those take the place of what's in `pages`. An image is only
+// written to `pages` once the log has it, so a torn write there is never read.
+import bytes { Bytes }
+import io
+import ./cell { Address, PageNumber, PageSize }
+import ./log
+import ./pages { Pages }
+import ./saved_page { SavedPage }
+
+const lock_wait = 10s
+const pages_between_checkpoints = 1000
+
+// One record of the log, which takes effect whole or not at all.
+data Batch { page_size: PageSize, page_count: Size, pages: List<SavedPage> = [] }
+
+Batch is Bytes { is_saved = true }
+
+pub type Problem = exists | missing | damaged_log | damaged_page(PageNumber)
+
+// What had to be put right when the store was opened.
+pub data Recovery { rolled_back: List<Text> = [], torn_bytes: Size = 0 }
+
+// The committed state. `logged` has the pages that `pages` can't be trusted for.
+pub data Loaded { pages: Pages, recovery: Recovery, logged: List<PageNumber> }
+
+type LogFile { file: io.File, salt: u32, size: Int, first_size: Int }
+
+pub program_only type Storage {
+  folder: Path,
+  _lock: io.Lock,
+  log_file: LogFile,
+  page_size: PageSize,
+  page_count: Size,
+  logged: Map<PageNumber, SavedPage>,
+}
+
+pub fn create(folder: Path, page_size: PageSize) {
+  io.make_folders(folder)
+  _lock = io.lock("{folder}/", lock_wait)
+  if io.exists("{folder}/log") { fail Problem.exists }
+  if io.open_to_write("{folder}/pages").size() > 0 { fail Problem.exists }
+  _ = replace_log(folder, Batch { page_size, page_count: 0 })
+}
+
+// Reads what's committed, and leaves the files as they are.
+pub fn read(folder: Path) -> Loaded {
+  _lock = lock_store(folder, shared: true)
+  load(folder)
+}
+
+// Opens a store for this run alone, and rolls back whatever an earlier run left open.
+pub fn open(folder: Path) -> (Storage, Pages, Recovery) {
+  lock = lock_store(folder, shared: false)
+  Loaded { pages, recovery, logged } = take load(folder)
+  batch = batch_of(pages, logged)
+
+  // The log is always written afresh. If an earlier run's sync failed, then what was just read may
+  // be in the system's cache and not on the disk, and nothing may be built on that.
+  var storage = Storage {
+    folder,
+    _lock: lock,
+    log_file: replace_log(folder, batch),
+    page_size: batch.page_size,
+    page_count: batch.page_count,
+    logged: Map.of(batch.pages, saved => (saved.number, saved)),
+  }
+
+  storage.checkpoint()
+  (storage, pages, recovery)
+}
+
+// Makes these pages durable, all or none. After a failure, the run has to end.
+pub fn Storage.save(edit self, pages: Pages, changed: [PageNumber]) {
+  claim if succeeds and not changed.is_empty() { io.File.sync returned _ }
+
+  if changed.is_empty() { return }
+  batch = batch_of(pages, changed)
+  record = log.frame(@log_file.salt, bytes.encode(batch))
+  @log_file.file.write_at(@log_file.size, record)
+  @log_file.file.sync()
+
+  @log_file.size += record.size
+  @page_count = batch.page_count
+  for saved in take batch.pages { @logged[saved.number] = saved }
+}
+
+// Waiting for the log to double keeps a large open transaction from being copied again and again.
+pub fn Storage.is_checkpoint_due(self) -> Bool {
+  @log_file.size - @log_file.first_size
+    >= max(@log_file.first_size, pages_between_checkpoints * @page_size)
+}
+
+// Writes the saved pages in place, and cuts the log down to those that have changes to undo.
+pub fn Storage.checkpoint(edit self) {
+  if @logged.is_empty() { return }
+  file = io.open_to_write("{@folder}/pages", create: false)
+  for number, saved in @logged { file.write_at(number * @page_size, saved.image) }
+  file.sync()
+
+  @logged.retain((_, saved) => not saved.undo.is_empty())
+  batch = Batch { page_size: @page_size, page_count: @page_count, pages: @logged.values() }
+  @log_file = replace_log(@folder, batch)
+}
+
+fn lock_store(folder: Path, shared: Bool) -> io.Lock {
+  if not io.exists("{folder}/log") { fail Problem.missing }
+  io.lock("{folder}/", lock_wait, shared)
+}
+
+fn batch_of(pages: Pages, numbers: [PageNumber]) -> Batch {
+  saved = numbers.map(number => SavedPage.of(number, pages.all[number]))
+  Batch { page_size: pages.page_size, page_count: pages.all.size, pages: saved }
+}
+
+fn replace_log(folder: Path, first: Batch) -> LogFile {
+  salt = u32(Random.below(1 << 32))
+  contents = log.start(salt, bytes.encode(first))
+  io.save("{folder}/log", contents)
+  file = io.open_to_write("{folder}/log", create: false)
+  LogFile { file, salt, size: contents.size, first_size: contents.size }
+}
+
+fn load(folder: Path) -> Loaded {
+  log_bytes = io.read("{folder}/log")
+  contents = log.parse(log_bytes) else fail Problem.damaged_log
+  var logged = Map<PageNumber, SavedPage>(), latest: (PageSize, Size)? = none
+  for record in contents.records {
+    batch = bytes.try_decode<Batch>(record) else fail Problem.damaged_log
+    latest = (batch.page_size, batch.page_count)
+    for saved in take batch.pages { logged[saved.number] = saved }
+  }
+
+  (page_size, page_count) = latest else panic("a log has a first record")
+  if logged.any((number, _) => number >= page_count) { fail Problem.damaged_log }
+  file = io.open("{folder}/pages")
+  var pages = Pages.new(page_size)
+  for number in 0..page_count {
+    recovered = if logged.get(number) is some(saved) {
+      saved.recover(page_size)
+    } else {
+      image = file.read_exact(number * page_size, page_size) else fail Problem.damaged_page(number)
+      SavedPage { number, image }.recover(page_size)
+    }
+
+    pages.push(recovered else fail Problem.damaged_page(number))
+  }
+
+  check_forwards(pages)
+  var rolled_back = Set<Text>()
+  for _, saved in logged { rolled_back.extend(saved.undo.map(undo => undo.transaction)) }
+  recovery = Recovery { rolled_back: rolled_back.keys().sorted(), torn_bytes: contents.torn_bytes }
+  Loaded { pages, recovery, logged: logged.keys() }
+}
+
+// Pages from different times each have a good checksum, but a forward may then lead nowhere.
+fn check_forwards(pages: Pages) {
+  var guests = Set<Address>()
+  for number, page in pages.all {
+    for slot in page.slots {
+      if slot.contents.now is not some(:forward(target)) { continue }
+      is_guest = pages.slot(target)?.contents.now is some(:guest(_))
+      if not is_guest or not guests.add(target) { fail Problem.damaged_page(number) }
+    }
+  }
+}

@@ -1,0 +1,71 @@
+import system { FakeDisk }
+import ./page
+import ./engine { Engine }
+import ./statement { Statement }
+
+with Fs, Disk, FileInfo, FileControl = FakeDisk.new()
+
+const first_row = Address { page: 0, slot: 0 }
+
+// Runs the statements on the store, saves every page, and stops as a kill would.
+fn run_and_stop(statements: [(Text, Statement)], checkpoint: Bool = false) {
+  var (storage, pages, _) = open("db")
+  var running = Engine.new(pages)
+  for (name, statement) in statements { _ = running.run(name, statement) }
+  changed = running.take_changed_pages()
+  storage.save(running.pages, changed)
+  if checkpoint { storage.checkpoint() }
+}
+
+fn create_with_row(text: Text) {
+  create("db", 64)
+  run_and_stop([("ann", :begin), ("ann", :insert(text, none)), ("ann", :commit)], checkpoint: true)
+}
+
+fn first_row_text() -> Text? { Engine.new(read("db").pages).read("", first_row) }
+
+test "a store is created once, and has to exist to be opened" {
+  expect read("db") fails Problem.missing
+  create_with_row("tea")
+  expect create("db", 128) fails Problem.exists
+  expect first_row_text() == "tea"
+
+  io.remove("db/log")
+  expect create("db", 128) fails Problem.exists
+}
+
+test "an open transaction's change is undone, from the log or from the page file" {
+  create_with_row("forty green apples")
+  checkpoint = each(false, true)
+  run_and_stop([("bob", :begin), ("bob", :update(first_row, "figs"))], checkpoint)
+  expect io.read("db/pages").contains("figs") == checkpoint
+
+  expect read("db").recovery == Recovery { rolled_back: ["bob"] }
+  expect first_row_text() == "forty green apples"
+  run_and_stop([])
+  expect read("db").recovery == Recovery {} and io.read("db/pages").contains("forty green apples")
+}
+
+test "a page that's damaged or missing is reported" {
+  create_with_row("tea")
+  Fs.files["db/pages"][63] ^= 1
+  expect read("db") fails Problem.damaged_page(0)
+  Fs.files["db/pages"].truncate(63)
+  expect open("db") fails Problem.damaged_page(0)
+}
+
+test "a torn page is mended from the log" {
+  create_with_row("tea")
+  run_and_stop([("ann", :begin), ("ann", :update(first_row, "jam")), ("ann", :commit)])
+  Fs.files["db/pages"].truncate(10)
+  run_and_stop([])
+  expect first_row_text() == "jam"
+}
+
+test "a forward whose guest is gone is reported" {
+  create("db", 64)
+  var pages = Pages.new(64)
+  pages.push(page.Page.of(64, [:forward(Address { page: 0, slot: 1 })]) else panic("it fits"))
+  _ = replace_log("db", batch_of(pages, [0]))
+  expect read("db") fails Problem.damaged_page(0)
+}
