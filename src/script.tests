@@ -1,0 +1,43 @@
+const row = Address { page: 12, slot: 3 }
+
+fn by_ann(statement: Statement) -> Line { :statement("ann", statement) }
+
+expect parse("") == :blank and parse("  # ann: commit") == :blank
+expect parse("rows") == :rows and parse("pages") == :pages
+expect parse("checkpoint") == :checkpoint and parse(" kill ") == :kill
+
+expect parse("ann: begin") == by_ann(:begin)
+expect parse(`ann: insert "a: \"b\"\n"`) == by_ann(:insert("a: \"b\"\n", none))
+expect parse(`ann:insert  on 4 ""`) == by_ann(:insert("", 4))
+expect parse(`ann: update 12:3 "thé # 2"`) == by_ann(:update(row, "thé # 2"))
+expect parse("ann: read 12:3") == by_ann(:read(row))
+expect parse("ann: delete 12:3") == by_ann(:delete(row))
+expect parse("ann: savepoint to") == by_ann(:savepoint("to"))
+expect parse("ann: rollback to step-1") == by_ann(:roll_back_to("step-1"))
+expect parse("ann: release step_1") == by_ann(:release("step_1"))
+expect parse("ann: commit") == by_ann(:commit)
+expect parse("ann: rollback") == by_ann(:roll_back)
+
+expect parse([0xff]) fails Mistake.not_utf8
+expect parse("commit") fails Mistake.unknown_line
+expect parse(": begin") fails Mistake.bad_name
+expect parse("a b: begin") fails Mistake.bad_name
+expect parse("ann: rollback to") fails Mistake.unknown_statement
+expect parse(`ann: commit "now"`) fails Mistake.unknown_statement
+expect parse("ann: insert tea") fails Mistake.bad_text
+expect parse("ann: update 0:0") fails Mistake.bad_text
+expect parse(`ann: insert "tea" "jam"`) fails Mistake.bad_text
+expect parse(`ann: insert on -1 "tea"`) fails Mistake.bad_page
+expect parse("ann: read 7") fails Mistake.bad_row
+expect parse("ann: read 0:65536") fails Mistake.bad_row
+expect parse("ann: read 99999999999999999999:0") fails Mistake.bad_row
+
+test "any text can be written in a script" (text: Text) {
+  expect parse("ann: insert {json.encode(text)}") == by_ann(:insert(text, none))
+}
+
+test "a damaged line is read or refused" (position: u8, byte: u8) {
+  var line = copy `ann: update 12:3 "th\u00e9 é"`.bytes
+  line[Int(position) % line.size] = byte
+  _ = parse(line) catch _ { return }
+}
