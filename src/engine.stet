@@ -35,7 +35,7 @@ pub fn Engine.open_transactions(self) -> List<Text> { @open.keys().sorted() }
 
 pub fn Engine.take_changed_pages(edit self) -> List<PageNumber> { @pages.take_changed() }
 
-// The row as the transaction `name` sees it. One that isn't open sees just what's committed.
+// The row as the transaction `name` sees it.
 pub fn Engine.read(self, name: Text, row: Address) -> Text? {
   match try (try @pages.slot(row)).seen_by(name) {
     :row(text) => text
@@ -46,6 +46,9 @@ pub fn Engine.read(self, name: Text, row: Address) -> Text? {
     }
   }
 }
+
+// No script can name a transaction "", so that one has no changes of its own to see.
+pub fn Engine.read_committed(self, row: Address) -> Text? { @read("", row) }
 
 pub fn Engine.account(self, number: PageNumber) -> PageAccount {
   page = @pages.all[number]

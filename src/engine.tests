@@ -134,7 +134,7 @@ test "interleaved transactions agree with the model" (seed: Int, extra_bytes: u8
 
   // With nobody left, no byte and no slot is held back.
   for name in engine.open_transactions() { engine.roll_back(name) }
-  for row in plain.all_addresses() { expect engine.read("", row) == plain.read("", row) }
+  for row in plain.all_addresses() { expect engine.read_committed(row) == plain.read("", row) }
   for page in engine.pages.all {
     expect page.reserved == 0 and page.accounts.is_empty()
     expect page.slots.all(slot => slot.holder is none)

@@ -22,7 +22,7 @@ fn create_with_row(text: Text) {
   run_and_stop([("ann", :begin), ("ann", :insert(text, none)), ("ann", :commit)], checkpoint: true)
 }
 
-fn first_row_text() -> Text? { Engine.new(read("db").pages).read("", first_row) }
+fn first_row_text() -> Text? { Engine.new(read("db").pages).read_committed(first_row) }
 
 test "a store is created once, and has to exist to be opened" {
   expect read("db") fails Problem.missing
