@@ -74,13 +74,14 @@ fn Engine.begin(edit self, name: Text) {
   @open[name] = Transaction.new()
 }
 
-// With no first choice, the last page is asked first.
+// With no first choice, it reuses room that the transaction has freed, or else asks the last page.
 fn Engine.insert(edit self, name: Text, text: Text, first_choice: PageNumber?) -> Placement {
   if first_choice is some(page) and page >= @pages.all.size { fail Refusal.no_page(page) }
   @check_size(text)
 
   var passed_over = List<PageRefusal>()
-  if (first_choice else PageNumber.of(@pages.all.size - 1)) is some(page) {
+  own_page = @pages.find_own_room(name, slot_bytes + text.size)?.page
+  if (first_choice else own_page else PageNumber.of(@pages.all.size - 1)) is some(page) {
     if @pages.all[page].vacant_slot(name) is some(slot) {
       row = Address { page, slot }
       passed_over.push(@offer(name, row, :row(text))

@@ -28,7 +28,7 @@ test "another transaction is sent past the bytes that a shrunk row could need, a
     passed_over: [PageRefusal { shortage: :bytes(28, 8), account }],
   }
 
-  expect engine.insert("ann", text(20), 0).row == at(0, 1)
+  expect engine.insert("ann", text(20), none).row == at(0, 1)
 
   engine.roll_back("ann")
   expect engine.read("bob", at(0, 0)) == text(40) and engine.read("bob", at(0, 1)) is none

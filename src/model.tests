@@ -119,17 +119,27 @@ fn Model.too_full(self, name: Text, page: Int, needed: Int) -> PageRefusal {
   PageRefusal { shortage: :bytes(needed, @room(name, page)), account: @account(page) }
 }
 
-fn Model.elsewhere(edit self, name: Text, contents: Cell) -> Address {
+fn Model.best_place(self, name: Text, contents: Cell) -> Address? {
   vacancies = List.filled_by(@page_count, page => page).filter_map(page => @vacancy(name, page))
   fitting = vacancies.filter(at => @fits(name, at, contents))
-  best = fitting.min_by(at => (@own_reserve(name, at.page) == 0, @room(name, at.page)))
-  address = best else Address { page: @page_count, slot: 0 }
+  fitting.min_by(at => (@own_reserve(name, at.page) == 0, @room(name, at.page)))
+}
+
+fn Model.elsewhere(edit self, name: Text, contents: Cell) -> Address {
+  address = @best_place(name, contents) else Address { page: @page_count, slot: 0 }
   @page_count = max(@page_count, address.page + 1)
   @put(name, address, contents)
   address
 }
 
-fn Model.insert(edit self, name: Text, text: Text, page: Int) -> Placement {
+fn Model.insert(edit self, name: Text, text: Text, first_choice: cell.PageNumber?) -> Placement {
+  var page = @page_count - 1
+  if @best_place(name, :row(text)) is some(best) and @own_reserve(name, best.page) > 0 {
+    page = best.page
+  }
+
+  if first_choice is some(chosen) { page = chosen }
+
   var passed_over = List<PageRefusal>()
   if page >= 0 {
     if @vacancy(name, page) is some(row) and @fits(name, row, :row(text)) {
@@ -207,8 +217,7 @@ pub fn Model.run(edit self, name: Text, statement: Statement) -> Answer {
   @check(name, statement)
   match statement {
     :begin => @open[name] = Open { points: [Point { savepoint: none, changes: Map() }] }
-    :insert(text, page) =>
-      return :placed(@insert(name, text, if page is some(n) { n } else { @page_count - 1 }))
+    :insert(text, page) => return :placed(@insert(name, text, page))
     :read(row) => return :row(@read(name, row) else panic("checked"))
     :update(row, text) => return :placed(@update(name, row, text))
     :delete(row) => {

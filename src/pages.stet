@@ -33,16 +33,17 @@ pub fn Pages.slot(self, address: Address) -> read Slot? {
 // which the transaction has a reserve come first, since nobody else can use that. Of several, it
 // picks the one with the least room.
 pub fn Pages.find_room(edit self, transaction: Text, bytes: Int) -> Address {
-  if @by_own_room.get(transaction) is some(own)
-      and @search(own, transaction, bytes) is some(found) {
-    return found
-  }
-
+  if @find_own_room(transaction, bytes) is some(found) { return found }
   if @search(@by_free_bytes, transaction, bytes) is some(found) { return found }
   number = @all.size
   @push(Page.new(@page_size))
   _ = @changed.add(number)
   Address { page: number, slot: 0 }
+}
+
+// Looks only at the pages on which the transaction has a reserve.
+pub fn Pages.find_own_room(self, transaction: Text, bytes: Int) -> Address? {
+  @search(try @by_own_room.get(transaction), transaction, bytes)
 }
 
 pub fn Pages.write(
