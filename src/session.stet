@@ -1,0 +1,82 @@
+// Runs a script against a store, a line at a time, and prints what each line did.
+import io
+import ./engine { Engine }
+import ./report
+import ./script { Line, Mistake }
+import ./statement { Statement }
+import ./storage { Storage }
+
+pub type Ending = finished | finished_with_refusals | killed
+
+pub type Failure =
+  | unreadable_script(io.Error)
+  | bad_line(number: Int, Mistake)
+  | unsure_commit(transaction: Text, io.Error)
+
+pub program_only type Session { pub storage: Storage, pub engine: Engine }
+
+// A script that stops at a mistake keeps what it has committed, as one that's killed does.
+pub fn Session.run(take self, take input: io.Reader) -> Ending {
+  var ending = Ending.finished, line_number = 0
+  loop {
+    text = (input.read_line() catch e { fail Failure.unreadable_script(e) }) else break
+    line_number += 1
+    line = script.parse(text) catch mistake { fail Failure.bad_line(line_number, mistake) }
+    match line {
+      :blank => {}
+      :statement(name, statement) => {
+        if not @run_statement(name, statement) { ending = :finished_with_refusals }
+      }
+      :rows => report.rows(@engine, row => Console.print(row))
+      :pages => report.pages(@engine, page => Console.print(page))
+      :checkpoint => {
+        @checkpoint()
+        Console.print("checkpointed")
+      }
+      :kill => return :killed
+    }
+  }
+
+  for name in @engine.open_transactions() {
+    _ = @engine.run(name, :roll_back) catch _ { panic("an open transaction can roll back") }
+    Console.print("{name}: rolled back, since the script has ended")
+  }
+
+  @checkpoint()
+  ending
+}
+
+// Returns false if the statement was refused.
+fn Session.run_statement(edit self, name: Text, statement: Statement) -> Bool {
+  // A commit is only reported once it has been saved.
+  claim before report.answer(_, reported, _) { reported is not :commit or Session.save returned _ }
+
+  answer = @engine.run(name, statement) catch refusal {
+    Console.print(report.refusal(name, refusal))
+    return false
+  }
+
+  if statement is :commit {
+    @save() catch e { fail Failure.unsure_commit(name, e) }
+  }
+
+  Console.print(report.answer(name, statement, answer))
+  if statement is :commit {
+    _ = Stdout.flush()  // If output is lost, the runtime says so in the exit code.
+    if @storage.is_checkpoint_due() { @storage.checkpoint() }
+  }
+
+  true
+}
+
+// This saves the open transactions' changes too, along with their undo. A rollback needs no save of
+// its own, since recovery would come to the same rows.
+fn Session.save(edit self) {
+  changed = @engine.take_changed_pages()
+  @storage.save(@engine.pages, changed)
+}
+
+fn Session.checkpoint(edit self) {
+  @save()
+  @storage.checkpoint()
+}
