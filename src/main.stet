@@ -75,9 +75,9 @@ fn run_script(folder: Path, script: Path?) -> Exit {
 }
 
 fn read_store(folder: Path) -> Engine {
-  loaded = storage.read(folder)
-  report_recovery(loaded.recovery)
-  Engine.new(take loaded.pages)
+  (pages, recovery) = storage.read(folder)
+  report_recovery(recovery)
+  Engine.new(pages)
 }
 
 fn report_recovery(recovery: Recovery) {
@@ -102,6 +102,7 @@ fn describe(problem: storage.Problem) -> Text {
   match problem {
     :exists => "that folder already has a store"
     :missing => "there is no store in that folder"
+    :in_use => "another command is using the store"
     :damaged_log => "the store's log is damaged"
     :damaged_page(number) => "page {number} of the store is damaged"
   }

@@ -1,5 +1,8 @@
 // These tests run the real main on a simulated machine.
-import server/scenarios { CommandResult, run_command, start_command, write_file }
+import server/scenarios {
+  CommandResult, check_all_or_nothing, check_concurrent, power_loss, run_command, start_command,
+  write_file,
+}
 
 const carts: [u8] = embed "../examples/carts.txt"
 
@@ -112,5 +115,108 @@ test "each kind of failure has its exit code" with scenarios {
     expect run_command("rows other") == failure(3, "there is no store in that folder")
     write_file("db/log", "something else")
     expect run_lines("rows") == failure(3, "the store's log is damaged")
+  })
+}
+
+// Two committed rows that fill page 0 of a store with pages of 64 bytes.
+fn with_full_page(scene: fn()) {
+  with_store(64, () => {
+    expect run_lines(
+      `a: begin; a: insert "apples, pears, plums"; a: insert "bread, butter, honey"; a: commit`
+    ).exit_code == 0
+    scene()
+  })
+}
+
+test "whatever fails, a store is created whole or not at all" with scenarios {
+  scenarios.run(main, autostart: false, () => check_all_or_nothing("create db", reads: ["rows db"]))
+}
+
+// Bob's commit changes two pages, and the first of them also has Ann's open change.
+const shared_commit = """
+  ann: begin
+  ann: update 0:0 "figs"
+  bob: begin
+  bob: update 0:1 "bread, butter, honey and marmalade"
+  checkpoint
+  bob: commit
+  """
+
+test "whatever fails, a commit is kept whole or not at all" with scenarios {
+  with_full_page(() => check_all_or_nothing("run db", input: shared_commit, reads: ["rows db"]))
+}
+
+// What `rows` prints after each commit of `three_commits`.
+const states: List<Text> = [
+  "0:0 \"apples, pears, plums\"\n0:1 \"bread, butter, honey\"\n",
+  "0:0 \"apples, pears, plums\"\n0:1 \"bread, butter, honey and jam\"\n",
+  "0:0 \"apples, pears, plums\"\n",
+  "0:0 \"figs\"\n",
+]
+
+const three_commits = """
+  ann: begin
+  ann: update 0:0 "figs"
+  bob: begin
+  bob: update 0:1 "bread, butter, honey and jam"
+  bob: commit
+  checkpoint
+  bob: begin
+  bob: delete 0:1
+  bob: commit
+  ann: commit
+  cat: begin
+  cat: delete 0:0
+  checkpoint
+  kill
+  """
+
+test "whatever fails in a run or in its recovery, each reported commit is kept" with scenarios {
+  with_full_page(() => {
+    reported = simulate(() => {
+      stdout = run_command("run db", input: three_commits).stdout
+      _ = run_lines("")
+      stdout.count("committed")
+    })
+
+    // One more commit may have been saved, and not yet reported.
+    recovered = run_lines("rows")
+    expect recovered.exit_code == 0 and states[reported..].first_items(2).has(recovered.stdout)
+    power_loss()
+    expect run_command("rows db") == CommandResult { stdout: recovered.stdout }
+  })
+}
+
+table Concurrent | arguments: Str {
+  adds_tea       | "run db tea.txt"
+  adds_jam       | "run db jam.txt"
+  reads          | "rows db"
+}
+
+test "two commands at once act as if one ran after the other" (
+  first: Concurrent,
+  second: Concurrent,
+) with scenarios {
+  with_full_page(() => {
+    for item in ["tea", "jam"] {
+      write_file("{item}.txt", "a: begin\na: insert \"{item}\"\na: commit")
+    }
+
+    check_concurrent(first.arguments, second.arguments, reads: ["rows db"], busy: [
+      "is using the store",
+    ])
+  })
+}
+
+test "a run answers each line as it comes, and keeps others out until it's killed" with scenarios {
+  with_full_page(() => {
+    process = start_command("run db")
+    process.type_text("a: begin\na: delete 0:0\nb: begin\nb: delete 0:1\nb: commit\n")
+    expect scenarios.becomes_true(1s, () => process.stdout().ends_with("b: committed\n"))
+    expect run_command("rows db") == failure(3, "another command is using the store")
+
+    process.signal(:kill)
+    expect run_command("rows db")
+      == CommandResult { stdout: states[2], stderr: "pagestore: recovery rolled back a\n" }
   })
 }

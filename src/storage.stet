@@ -13,18 +13,21 @@ import ./saved_page { SavedPage }
 const lock_wait = 10s
 const pages_between_checkpoints = 1000
 
+// `synced_count` is the number of pages at the last checkpoint. Every later page is in the log.
+data Extent { page_size: PageSize, page_count: Size = 0, synced_count: Size = 0 }
+
 // One record of the log, which takes effect whole or not at all.
-data Batch { page_size: PageSize, page_count: Size, pages: List<SavedPage> = [] }
+data Batch { extent: Extent, pages: List<SavedPage> = [] }
 
 Batch is Bytes { is_saved = true }
 
-pub type Problem = exists | missing | damaged_log | damaged_page(PageNumber)
+pub type Problem = exists | missing | in_use | damaged_log | damaged_page(PageNumber)
 
 // What had to be put right when the store was opened.
 pub data Recovery { rolled_back: List<Text> = [], torn_bytes: Size = 0 }
 
 // The committed state. `logged` has the pages that `pages` can't be trusted for.
-pub data Loaded { pages: Pages, recovery: Recovery, logged: List<PageNumber> }
+data Loaded { pages: Pages, recovery: Recovery, extent: Extent, logged: List<PageNumber> }
 
 type LogFile { file: io.File, salt: u32, size: Int, first_size: Int }
 
@@ -32,30 +35,30 @@ pub program_only type Storage {
   folder: Path,
   _lock: io.Lock,
   log_file: LogFile,
-  page_size: PageSize,
-  page_count: Size,
+  extent: Extent,
   logged: Map<PageNumber, SavedPage>,
 }
 
 pub fn create(folder: Path, page_size: PageSize) {
   io.make_folders(folder)
-  _lock = io.lock("{folder}/", lock_wait)
+  _lock = lock_folder(folder, shared: false)
   if io.exists("{folder}/log") { fail Problem.exists }
   if io.open_to_write("{folder}/pages").size() > 0 { fail Problem.exists }
-  _ = replace_log(folder, Batch { page_size, page_count: 0 })
+  _ = replace_log(folder, Batch { extent: Extent { page_size } })
 }
 
 // Reads what's committed, and leaves the files as they are.
-pub fn read(folder: Path) -> Loaded {
+pub fn read(folder: Path) -> (Pages, Recovery) {
   _lock = lock_store(folder, shared: true)
-  load(folder)
+  loaded = load(folder)
+  (take loaded.pages, take loaded.recovery)
 }
 
 // Opens a store for this run alone, and rolls back whatever an earlier run left open.
 pub fn open(folder: Path) -> (Storage, Pages, Recovery) {
   lock = lock_store(folder, shared: false)
-  Loaded { pages, recovery, logged } = take load(folder)
-  batch = batch_of(pages, logged)
+  Loaded { pages, recovery, extent, logged } = take load(folder)
+  batch = batch_of(extent, pages, logged)
 
   // The log is always written afresh. If an earlier run's sync failed, then what was just read may
   // be in the system's cache and not on the disk, and nothing may be built on that.
@@ -63,8 +66,7 @@ pub fn open(folder: Path) -> (Storage, Pages, Recovery) {
     folder,
     _lock: lock,
     log_file: replace_log(folder, batch),
-    page_size: batch.page_size,
-    page_count: batch.page_count,
+    extent,
     logged: Map.of(batch.pages, saved => (saved.number, saved)),
   }
 
@@ -77,42 +79,54 @@ pub fn Storage.save(edit self, pages: Pages, changed: [PageNumber]) {
   claim if succeeds and not changed.is_empty() { io.File.sync returned _ }
 
   if changed.is_empty() { return }
-  batch = batch_of(pages, changed)
+  batch = batch_of(@extent, pages, changed)
   record = log.frame(@log_file.salt, bytes.encode(batch))
   @log_file.file.write_at(@log_file.size, record)
   @log_file.file.sync()
 
   @log_file.size += record.size
-  @page_count = batch.page_count
+  @extent = batch.extent
   for saved in take batch.pages { @logged[saved.number] = saved }
 }
 
 // Waiting for the log to double keeps a large open transaction from being copied again and again.
 pub fn Storage.is_checkpoint_due(self) -> Bool {
   @log_file.size - @log_file.first_size
-    >= max(@log_file.first_size, pages_between_checkpoints * @page_size)
+    >= max(@log_file.first_size, pages_between_checkpoints * @extent.page_size)
 }
 
 // Writes the saved pages in place, and cuts the log down to those that have changes to undo.
 pub fn Storage.checkpoint(edit self) {
   if @logged.is_empty() { return }
   file = io.open_to_write("{@folder}/pages", create: false)
-  for number, saved in @logged { file.write_at(number * @page_size, saved.image) }
+
+  // If an earlier checkpoint's sync failed, the space that it added may stay lost even when it's
+  // written again, until it has been cut off.
+  synced_bytes = @extent.synced_count * @extent.page_size
+  if file.size() > synced_bytes { file.resize(synced_bytes) }
+  for number, saved in @logged { file.write_at(number * @extent.page_size, saved.image) }
   file.sync()
 
+  @extent.synced_count = @extent.page_count
   @logged.retain((_, saved) => not saved.undo.is_empty())
-  batch = Batch { page_size: @page_size, page_count: @page_count, pages: @logged.values() }
+  batch = Batch { extent: @extent, pages: @logged.values() }
   @log_file = replace_log(@folder, batch)
 }
 
 fn lock_store(folder: Path, shared: Bool) -> io.Lock {
   if not io.exists("{folder}/log") { fail Problem.missing }
-  io.lock("{folder}/", lock_wait, shared)
+  lock_folder(folder, shared)
 }
 
-fn batch_of(pages: Pages, numbers: [PageNumber]) -> Batch {
+fn lock_folder(folder: Path, shared: Bool) -> io.Lock {
+  io.lock("{folder}/", lock_wait, shared) catch io.Error { reason: :busy, .. } {
+    fail Problem.in_use
+  }
+}
+
+fn batch_of(extent: Extent, pages: Pages, numbers: [PageNumber]) -> Batch {
   saved = numbers.map(number => SavedPage.of(number, pages.all[number]))
-  Batch { page_size: pages.page_size, page_count: pages.all.size, pages: saved }
+  Batch { extent: Extent { ..extent, page_count: pages.all.size }, pages: saved }
 }
 
 fn replace_log(folder: Path, first: Batch) -> LogFile {
@@ -126,14 +140,15 @@ fn replace_log(folder: Path, first: Batch) -> LogFile {
 fn load(folder: Path) -> Loaded {
   log_bytes = io.read("{folder}/log")
   contents = log.parse(log_bytes) else fail Problem.damaged_log
-  var logged = Map<PageNumber, SavedPage>(), latest: (PageSize, Size)? = none
+  var logged = Map<PageNumber, SavedPage>(), latest: Extent? = none
   for record in contents.records {
     batch = bytes.try_decode<Batch>(record) else fail Problem.damaged_log
-    latest = (batch.page_size, batch.page_count)
+    latest = batch.extent
     for saved in take batch.pages { logged[saved.number] = saved }
   }
 
-  (page_size, page_count) = latest else panic("a log has a first record")
+  extent = latest else panic("a log has a first record")
+  Extent { page_size, page_count, .. } = extent
   if logged.any((number, _) => number >= page_count) { fail Problem.damaged_log }
   file = io.open("{folder}/pages")
   var pages = Pages.new(page_size)
@@ -152,7 +167,7 @@ fn load(folder: Path) -> Loaded {
   var rolled_back = Set<Text>()
   for _, saved in logged { rolled_back.extend(saved.undo.map(undo => undo.transaction)) }
   recovery = Recovery { rolled_back: rolled_back.keys().sorted(), torn_bytes: contents.torn_bytes }
-  Loaded { pages, recovery, logged: logged.keys() }
+  Loaded { pages, recovery, extent, logged: logged.keys() }
 }
 
 // Pages from different times each have a good checksum, but a forward may then lead nowhere.

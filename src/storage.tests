@@ -22,7 +22,7 @@ fn create_with_row(text: Text) {
   run_and_stop([("ann", :begin), ("ann", :insert(text, none)), ("ann", :commit)], checkpoint: true)
 }
 
-fn first_row_text() -> Text? { Engine.new(read("db").pages).read_committed(first_row) }
+fn first_row_text() -> Text? { Engine.new(read("db").0).read_committed(first_row) }
 
 test "a store is created once, and has to exist to be opened" {
   expect read("db") fails Problem.missing
@@ -40,10 +40,10 @@ test "an open transaction's change is undone, from the log or from the page file
   run_and_stop([("bob", :begin), ("bob", :update(first_row, "figs"))], checkpoint)
   expect io.read("db/pages").contains("figs") == checkpoint
 
-  expect read("db").recovery == Recovery { rolled_back: ["bob"] }
+  expect read("db").1 == Recovery { rolled_back: ["bob"] }
   expect first_row_text() == "forty green apples"
   run_and_stop([])
-  expect read("db").recovery == Recovery {} and io.read("db/pages").contains("forty green apples")
+  expect read("db").1 == Recovery {} and io.read("db/pages").contains("forty green apples")
 }
 
 test "a page that's damaged or missing is reported" {
@@ -66,6 +66,6 @@ test "a forward whose guest is gone is reported" {
   create("db", 64)
   var pages = Pages.new(64)
   pages.push(page.Page.of(64, [:forward(Address { page: 0, slot: 1 })]) else panic("it fits"))
-  _ = replace_log("db", batch_of(pages, [0]))
+  _ = replace_log("db", batch_of(Extent { page_size: 64 }, pages, [0]))
   expect read("db") fails Problem.damaged_page(0)
 }
