@@ -240,15 +240,7 @@ fn roll_back_slots(edit slots: [Slot], transaction: Text, target: Mark) {
     is_rolled_back((old slots)[number], slots[number], transaction, target)
   }
 
-  for number in 0..slots.size {
-    invariant every done in 0..number {
-      is_rolled_back((old slots)[done], slots[done], transaction, target)
-    }
-
-    invariant every left in number..slots.size { slots[left] == (old slots)[left] }
-
-    slots[number].roll_back(transaction, target)
-  }
+  for edit slot in slots { slot.roll_back(transaction, target) }
 }
 
 fn release_slots(edit slots: [Slot], transaction: Text, first: Mark) {
@@ -256,13 +248,5 @@ fn release_slots(edit slots: [Slot], transaction: Text, first: Mark) {
     is_released((old slots)[number], slots[number], transaction, first)
   }
 
-  for number in 0..slots.size {
-    invariant every done in 0..number {
-      is_released((old slots)[done], slots[done], transaction, first)
-    }
-
-    invariant every left in number..slots.size { slots[left] == (old slots)[left] }
-
-    slots[number].release(transaction, first)
-  }
+  for edit slot in slots { slot.release(transaction, first) }
 }
