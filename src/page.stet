@@ -144,6 +144,11 @@ pub fn Page.write(
     }
   }
 
+  // A savepoint that's set next will bring back the new contents.
+  claim every mark: Mark {
+    if succeeds and mark > latest { @at(number, transaction, mark) == old contents }
+  }
+
   growth = cost(contents) - cost(@contents(number))
   if growth > @room_for(transaction) { fail NoRoom { needed: growth } }
 
@@ -187,9 +192,8 @@ pub fn Page.release(edit self, transaction: Text, first: Mark) {
   claim @size == old @size and @slots.size == old @slots.size and @used == old @used
   claim every number in 0..@slots.size { @contents(number) == (old self).contents(number) }
   claim every number: Size, mark: Mark {
-    if mark < first {
-      @at(number, transaction, mark) == (old self).at(number, transaction, mark)
-    }
+    @at(number, transaction, mark)
+      == if mark < first { (old self).at(number, transaction, mark) } else { @contents(number) }
   }
 
   claim every number, slot in old @slots { slot.holder == transaction or @slots[number] == slot }
