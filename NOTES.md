@@ -21,4 +21,29 @@ The spec is a short brief. These are the places where it could be read another w
 4. A page's used, reserved and free bytes add up to its size, and none of them is negative.
 5. Nobody sees or overwrites my changes before I commit them.
 6. A statement that is refused changes nothing.
-7. Damage to the files is reported, and is never shown as rows.
+7. A page or a log record that's damaged is reported, and is never shown as rows.
+
+## Other rules
+- A row that another open transaction has changed is refused at once. Nothing waits, so there are no
+  deadlocks.
+- A refused statement leaves its transaction open, and the script goes on. A line that can't be read
+  stops the script, and only what was committed before it stays.
+- Transactions that are open when a script ends are rolled back.
+- An insert that names no page goes to one where its transaction has a reserve, if it fits there,
+  and otherwise asks the last page. If the page that's asked refuses, the row goes to the page with
+  the least room that will take it, starting with those where the transaction has a reserve. A page
+  is added only if none will, and pages are never removed. Only the page that was asked explains.
+- An update asks the row's own page first, and then the page that it's kept on, if that's another.
+- A row has to fit on one page, so it's at most 16 bytes less than the page size.
+- A page has (size - 8) / 8 slots, and a new row takes the lowest that's open to it. A deleted row's
+  number can be used again: at once by the transaction that deleted it, and by others once no
+  rollback could need it.
+- Names of transactions and savepoints have ASCII letters, digits, `-` and `_`. A savepoint hides an
+  earlier one of the same name until it's released or rolled back past.
+- `run` has the store to itself. Another command waits up to 10 seconds for it, and then gives up.
+- `rows` and `pages` recover in memory, and change no file. The next `run` saves the recovery.
+- Recovery names only the transactions whose uncommitted changes had reached the files.
+- If a write fails, the run ends. A commit that was being saved may or may not be kept, and the
+  message says so.
+- After a crash, damage to the log's last record looks like an unfinished write. That record is
+  dropped, with a message.
