@@ -1,5 +1,5 @@
 import random
-import ./model { Model }
+import ./model { Model, Scarce }
 
 fn at(page: PageNumber, slot: cell.SlotNumber) -> Address { Address { page, slot } }
 
@@ -116,20 +116,27 @@ test "a page whose slots are all held says who holds them" {
 
 type Outcome = answered(Answer) | refused(Refusal)
 
-test "interleaved transactions agree with the model" (seed: Int, extra_bytes: u8) {
-  page_size = 64 + Int(extra_bytes) % 40
+// Runs a drawn script on the engine and on the model. Returns how often a page had no slot to give.
+fn compare_with_model(seed: Int, page_size: cell.PageSize, scarce: Scarce) -> Int {
   var engine = Engine.new(Pages.new(page_size)), plain = Model { page_size }, rng = random.new(seed)
+  var slot_refusals = 0
   for _ in 0..150 {
     name = model.names[rng.below(3)]
-    statement = plain.pick(name, edit rng)
+    statement = plain.pick(name, scarce, edit rng)
     expected = Outcome.answered(plain.run(name, statement)) catch refusal { :refused(refusal) }
     actual = Outcome.answered(engine.run(name, statement)) catch refusal { :refused(refusal) }
     expect actual == expected
+    if actual is :answered(:placed(placement)) {
+      slot_refusals += placement.passed_over.count(refusal => refusal.shortage is :slots(_))
+    }
 
     expect engine.pages.all.size == plain.page_count
     for page in 0..plain.page_count { expect engine.account(page) == plain.account(page) }
     reader = model.names[rng.below(3)]
-    for row in plain.all_addresses() { expect engine.read(reader, row) == plain.read(reader, row) }
+    for row in plain.all_addresses() {
+      expect engine.read(reader, row) == plain.read(reader, row)
+      expect engine.pages.slot(row)?.holder == plain.holder(row)
+    }
   }
 
   // With nobody left, no byte and no slot is held back.
@@ -139,6 +146,21 @@ test "interleaved transactions agree with the model" (seed: Int, extra_bytes: u8
     expect page.reserved == 0 and page.accounts.is_empty()
     expect page.slots.all(slot => slot.holder is none)
   }
+
+  slot_refusals
+}
+
+test "interleaved transactions agree with the model" (seed: Int, extra_bytes: u8) {
+  _ = compare_with_model(seed, 64 + Int(extra_bytes) % 40, :bytes)
+}
+
+test "transactions that compete for slots agree with the model" (seed: Int, extra_bytes: u8) {
+  _ = compare_with_model(seed, 64 + Int(extra_bytes) % 16, :slots)
+}
+
+test "the scripts that compete for slots do run out of them" {
+  refusals = List.filled_by(20, seed => compare_with_model(seed, 64, :slots))
+  expect refusals.count(count => count > 0) >= 10 and refusals.sum() >= 60
 }
 
 test "a row is held even if only its guest has changed" {

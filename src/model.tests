@@ -83,7 +83,7 @@ pub fn Model.account(self, page: Int) -> PageAccount {
   PageAccount { page, used, reserved: worst - used, free: @page_size - worst, reserves }
 }
 
-fn Model.holder(self, address: Address) -> Text? {
+pub fn Model.holder(self, address: Address) -> Text? {
   for name, open in @open {
     if not open.changes.has(address) { continue }
     if @under(open.changes, address) is not none { return name }
@@ -254,9 +254,13 @@ pub fn Model.run(edit self, name: Text, statement: Statement) -> Answer {
 
 pub const names: List<Text> = ["ann", "bob", "cat"]
 
+// What a drawn script makes its pages run short of.
+pub type Scarce = bytes | slots
+
 // Picks a transaction's next statement. Most are ones that it can run, and a few are mistakes.
-pub fn Model.pick(self, name: Text, edit rng: random.Rng) -> Statement {
+pub fn Model.pick(self, name: Text, scarce: Scarce, edit rng: random.Rng) -> Statement {
   if not @open.has(name) and rng.below(10) > 0 { return :begin }
+  if scarce is :slots and rng.below(5) > 0 { return @pick_to_hold_slots(name, edit rng) }
   rows = @all_addresses().filter(at => @read(name, at) is not none)
   stray = Address { page: rng.below(@page_count + 1), slot: rng.below(4) }
   row = if rows.is_empty() or rng.below(12) == 0 { stray } else { rows[rng.below(rows.size)] }
@@ -275,4 +279,23 @@ pub fn Model.pick(self, name: Text, edit rng: random.Rng) -> Statement {
     38 => :roll_back
     else => :begin
   }
+}
+
+// Slots only run out before bytes do if a transaction's savepoints have their rows in different
+// slots. So ann fills page 0 with empty rows, and deletes some before each savepoint. The others
+// ask that page for a slot, and give back what they get.
+fn Model.pick_to_hold_slots(self, name: Text, edit rng: random.Rng) -> Statement {
+  if @page_count == 0 { return :insert("", none) }
+  own = @addresses(0).filter(at => @read(name, at) is not none and (@holder(at) else name) == name)
+  is_hoarder = name == "ann" or rng.below(4) == 0
+  if own.is_empty() or (@vacancy(name, 0) is none) != is_hoarder and rng.below(3) > 0 {
+    return :insert("", 0)
+  }
+
+  has_changed = @open.get(name) is some(open) and open.points.last()?.changes != open.changes
+  if is_hoarder and has_changed and @room(name, 0) >= 8 and rng.below(2) == 0 {
+    return :savepoint("s{rng.below(3)}")
+  }
+
+  :delete(own[rng.below(own.size)])
 }

@@ -1,6 +1,6 @@
 import random
 import ./engine { Engine }
-import ./model { Model }
+import ./model { Model, Scarce }
 import ./pages { Pages }
 
 test "recovery puts a deleted row back in its slot, and takes out an uncommitted one" {
@@ -21,11 +21,11 @@ test "undo that doesn't fit is damage" {
   }
 }
 
-test "a page saved at any moment recovers to just what's committed" (seed: Int) {
+test "a page saved at any moment recovers to just what's committed" (seed: Int, scarce: Scarce) {
   var running = Engine.new(Pages.new(80)), plain = Model { page_size: 80 }, rng = random.new(seed)
   for _ in 0..100 {
     name = model.names[rng.below(3)]
-    statement = plain.pick(name, edit rng)
+    statement = plain.pick(name, scarce, edit rng)
     _ = plain.run(name, statement) catch _ { continue }
     _ = running.run(name, statement)
 
