@@ -3,6 +3,9 @@ import server/scenarios {
   CommandResult, check_all_or_nothing, check_concurrent, power_loss, run_command, start_command,
   write_file,
 }
+import random
+import ./drawn_run { Ending, Store }
+import ./model { Scarce }
 
 const carts: [u8] = embed "../examples/carts.txt"
 
@@ -182,6 +185,57 @@ test "whatever fails in a run or in its recovery, each reported commit is kept" 
     // One more commit may have been saved, and not yet reported.
     recovered = run_lines("rows")
     expect recovered.exit_code == 0 and states[reported..].first_items(2).has(recovered.stdout)
+    power_loss()
+    expect run_command("rows db") == CommandResult { stdout: recovered.stdout }
+  })
+}
+
+// Checks what the commands that only read make of the files.
+fn expect_files_hold(store: Store) {
+  expect run_command("rows db") == CommandResult { stdout: store.rows(), stderr: store.recovery() }
+  pages = run_command("pages db").stdout
+  expect pages.lines().filter(line => line.starts_with("page ")).map(line => "{line}")
+    == store.accounts()
+  expect not pages.contains("held by")
+}
+
+// Runs a drawn script, which has to print just what the model says.
+fn run_drawn(edit store: Store, scarce: Scarce, ending: Ending, edit rng: random.Rng) {
+  run = store.draw(rng.below(80), scarce, ending, edit rng)
+  expect run_command("run db", input: run.script)
+    == CommandResult { exit_code: run.exit_code, stdout: run.stdout, stderr: run.stderr }
+}
+
+test "drawn runs, each on what the last one left, agree with the model" (seed: Int, scarce: Scarce)
+    with scenarios {
+  page_size = 64 + seed.floor_mod(24)
+  with_store(page_size, () => {
+    var store = Store.new(page_size), rng = random.new(seed)
+    for _ in 0..5 {
+      run_drawn(edit store, scarce, Ending.all[rng.below(3)], edit rng)
+      if rng.below(2) == 0 { power_loss() }
+      expect_files_hold(store)
+    }
+  })
+}
+
+test "whatever fails in a drawn run or in its recovery, each reported commit is kept" (seed: Int)
+    with scenarios {
+  with_store(64, () => {
+    var store = Store.new(64), rng = random.new(seed)
+    run_drawn(edit store, :bytes, :is_killed, edit rng)
+    run = store.draw(60, :bytes, Ending.all[rng.below(3)], edit rng)
+    stdout = simulate(() => {
+      printed = run_command("run db", input: run.script).stdout
+      _ = run_lines("")
+      printed
+    })
+
+    // One more commit may have been saved, and not yet reported.
+    expect run.stdout.starts_with(stdout)
+    recovered = run_lines("rows")
+    expect recovered.exit_code == 0
+    expect run.commits[stdout.count(": committed")..].first_items(2).has(recovered.stdout)
     power_loss()
     expect run_command("rows db") == CommandResult { stdout: recovered.stdout }
   })

@@ -252,6 +252,11 @@ pub fn Model.run(edit self, name: Text, statement: Statement) -> Answer {
   :done
 }
 
+// Everyone who has a change that a recovery would have to undo.
+pub fn Model.holders(self) -> List<Text> {
+  Set.of(@all_addresses().filter_map(at => @holder(at))).keys().sorted()
+}
+
 pub const names: List<Text> = ["ann", "bob", "cat"]
 
 // What a drawn script makes its pages run short of.
