@@ -8,6 +8,13 @@ pub data Version<T> { mark: Mark, value: T }
 
 // `past` is in order of mark, and leaves out the marks that no change followed.
 pub type History<T> { pub readonly now: T, pub readonly past: List<Version<T>> = [] }
+  claim is_in_order(@past)
+
+pub spec fn is_in_order<T>(past: [Version<T>]) -> Bool {
+  every late in 0..past.size {
+    every early in 0..late { past[early].mark < past[late].mark }
+  }
+}
 
 pub spec fn rewound<T: Copy>(past: [Version<T>], now: T, mark: Int) -> T {
   last = past.last() else return now
@@ -16,6 +23,15 @@ pub spec fn rewound<T: Copy>(past: [Version<T>], now: T, mark: Int) -> T {
 
 // What a rollback to `mark` has to bring back. After the latest mark, that's the present value.
 pub spec fn History.at<T: Copy>(self, mark: Int) -> T { rewound(@past, @now, mark) }
+
+// No version is kept in vain, since a rollback to its mark would bring it back.
+pub proof fn version_is_reached<T: Copy>(past: [Version<T>], now: T, index: Int) {
+  require is_in_order(past) and 0 <= index < past.size
+  claim identical(rewound(past, now, past[index].mark), past[index].value)
+
+  last = past.size - 1
+  if index < last { version_is_reached(past[..last], past[last].value, index) }
+}
 
 pub fn History.new<T>(take value: T) -> History<T> {
   claim result.past.is_empty() and identical(result.now, old value)

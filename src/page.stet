@@ -16,6 +16,7 @@ pub type Page {
   claim @used == header_bytes + bytes_now(@slots)
   claim @reserved == @accounts.values().sum(account => account.reserved())
   claim @used + @reserved <= @size
+  claim @slots.size <= slot_count(@size)
 
   // Each account agrees with the rows that its transaction would have to bring back.
   claim every transaction: Text, mark: Mark {
@@ -46,6 +47,7 @@ pub fn Page.new(size: PageSize) -> Page { Page { size, slots: [], used: header_b
 
 // A page with no open transactions. Returns none just when the cells don't fit.
 pub fn Page.of(size: PageSize, cells: [Cell?]) -> Page? {
+  require cells.size <= slot_count(size)
   claim (result is none) == (header_bytes + cells.sum(contents => cost(contents)) > size)
   claim if result is some(page) {
     page.size == size
@@ -102,9 +104,24 @@ pub proof fn Page.reserves_no_more_than_needed(self, transaction: Text) {
   }
 }
 
+// The slot is occupied, or another transaction would need it for one of its rollbacks.
+pub spec fn Page.denies_slot(self, number: Int, transaction: Text) -> Bool {
+  @slots.get(number) is some(slot) and slot.is_denied_to(transaction)
+}
+
 // The lowest slot that's empty, and that no other transaction could need back.
 pub fn Page.vacant_slot(self, transaction: Text) -> SlotNumber? {
-  found = @slots.find_where(slot => slot.contents.now is none and slot.is_open_to(transaction))
+  claim every lower in 0..(result else slot_count(@size)) { @denies_slot(lower, transaction) }
+  claim if result is some(number) {
+    number < slot_count(@size) and not @denies_slot(number, transaction)
+  }
+
+  // `write` accepts that slot.
+  claim if result is some(number) {
+    number == @slots.size or (number < @slots.size and @slots[number].is_open_to(transaction))
+  }
+
+  found = @slots.find_where(slot => slot.is_vacant_for(transaction))
   if found is some(number) { return number }
   if @slots.size < slot_count(@size) { @slots.size } else { none }
 }
@@ -117,7 +134,7 @@ pub fn Page.write(
   number: SlotNumber,
   take contents: Cell?,
 ) {
-  require number <= @slots.size
+  require number <= @slots.size and number < slot_count(@size)
   require number == @slots.size or @slots[number].is_open_to(transaction)
 
   // It's refused just when the change wouldn't fit beside the rows and the others' reserves.

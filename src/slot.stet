@@ -3,7 +3,12 @@ import ./cell { Cell }
 import ./history { History, Mark }
 
 pub type Slot { pub readonly holder: Text? = none, pub readonly contents: History<Cell?> }
-  claim if @holder is none { @contents.past.is_empty() }
+  claim (@holder is none) == @contents.past.is_empty()
+
+  // An empty slot is only held if a rollback would fill it.
+  claim if @holder is not none and @contents.now is none {
+    any version in @contents.past { version.value is not none }
+  }
 
 pub fn Slot.new(take contents: Cell?) -> Slot {
   claim result.holder is none and result.contents.now == old contents
@@ -26,6 +31,24 @@ pub fn Slot.is_open_to(self, transaction: Text) -> Bool {
   @holder is none or @holder == transaction
 }
 
+// The slot is occupied, or another transaction would need it for one of its rollbacks.
+pub spec fn Slot.is_denied_to(self, transaction: Text) -> Bool {
+  @contents.now is not none
+    or any other: Text, mark: Mark { other != transaction and @at(other, mark) is not none }
+}
+
+pub fn Slot.is_vacant_for(self, transaction: Text) -> Bool {
+  claim result == not @is_denied_to(transaction)
+
+  proof if @holder is some(holder)
+      and @contents.past.find_where(version => version.value is not none) is some(index) {
+    history.version_is_reached(@contents.past, @contents.now, index)
+    prove @at(holder, @contents.past[index].mark) is not none
+  }
+
+  @contents.now is none and @is_open_to(transaction)
+}
+
 // A transaction sees its own changes, and nobody else's until they're committed.
 pub fn Slot.seen_by(self, transaction: Text) -> Cell? {
   claim result == if @holder == transaction { @contents.now } else { @contents.at(0) }
@@ -40,9 +63,8 @@ pub fn Slot.write(edit self, transaction: Text, latest: Mark, take contents: Cel
     @contents.at(mark) == if mark <= latest { (old self).contents.at(mark) } else { old contents }
   }
 
-  @holder = transaction
   @contents.set(latest, contents)
-  @let_go_if_unneeded()
+  @holder = if forget_if_unneeded(edit @contents) { none } else { transaction }
 }
 
 pub fn Slot.roll_back(edit self, transaction: Text, target: Mark) {
@@ -58,7 +80,7 @@ pub fn Slot.roll_back(edit self, transaction: Text, target: Mark) {
 
   if @holder != transaction { return }
   @contents.roll_back(target)
-  @let_go_if_unneeded()
+  if forget_if_unneeded(edit @contents) { @holder = none }
 }
 
 // Gives up the way back to `first` and to every later mark. To give up mark 0 is to commit.
@@ -75,22 +97,26 @@ pub fn Slot.release(edit self, transaction: Text, first: Mark) {
 
   if @holder != transaction { return }
   @contents.release(first)
-  @let_go_if_unneeded()
+  if forget_if_unneeded(edit @contents) { @holder = none }
 }
 
 // A slot that's empty now and at every mark has nothing to undo, even if a row has passed through.
-fn Slot.let_go_if_unneeded(edit self) {
-  claim @holder is none or @holder == old @holder
-  claim @contents.now == (old self).contents.now
-  claim every mark: Mark { @contents.at(mark) == (old self).contents.at(mark) }
-  claim if not (old self).contents.has_changed_since(0) { @holder is none }
+// Returns true if there's nothing to undo, so that the slot needn't be held.
+fn forget_if_unneeded(edit contents: History<Cell?>) -> Bool {
+  claim result == contents.past.is_empty()
+  claim result
+    or contents.now is not none
+    or any version in contents.past { version.value is not none }
+  claim contents.now == (old contents).now
+  claim every mark: Mark { contents.at(mark) == (old contents).at(mark) }
+  claim if not (old contents).has_changed_since(0) { result }
 
-  if @contents.now is none and @contents.past.all(version => version.value is none) {
-    proof always_empty(@contents.past)
-    @contents = History.new(none)
+  if contents.now is none and contents.past.all(version => version.value is none) {
+    proof always_empty(contents.past)
+    contents = History.new(none)
   }
 
-  if @contents.past.is_empty() { @holder = none }
+  contents.past.is_empty()
 }
 
 proof fn always_empty(past: [history.Version<Cell?>]) {
