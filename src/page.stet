@@ -52,6 +52,7 @@ pub fn Page.of(size: PageSize, cells: [Cell?]) -> Page? {
   claim if result is some(page) {
     page.size == size
       and page.reserved == 0
+      and page.is_settled()
       and page.slots.size == cells.size
       and every number, contents in cells { page.contents(number) == contents }
   }
@@ -65,6 +66,14 @@ pub fn Page.of(size: PageSize, cells: [Cell?]) -> Page? {
 
 // What a slot contains now, whether or not that's committed.
 pub fn Page.contents(self, number: Size) -> Cell? { (try @slots.get(number)).contents.now }
+
+// What a slot would contain if every open transaction rolled back.
+pub spec fn Page.committed(self, number: Int) -> Cell? { (try @slots.get(number)).contents.at(0) }
+
+// No transaction has an account with the page, or holds any of its slots.
+pub spec fn Page.is_settled(self) -> Bool {
+  @accounts.is_empty() and every slot in @slots { slot.holder is none }
+}
 
 // What a slot would contain if `transaction` rolled back to `mark`.
 pub spec fn Page.at(self, number: Int, transaction: Text, mark: Int) -> Cell? {
