@@ -135,6 +135,11 @@ pub fn Page.vacant_slot(self, transaction: Text) -> SlotNumber? {
   if @slots.size < slot_count(@size) { @slots.size } else { none }
 }
 
+// The slot that a new cell of `bytes` would get, if the page has both a slot and the bytes.
+pub spec fn Page.offers(self, transaction: Text, bytes: Int) -> SlotNumber? {
+  if bytes <= @room_for(transaction) { @vacant_slot(transaction) } else { none }
+}
+
 // Fills, changes or empties a slot. `latest` is the transaction's latest mark.
 pub fn Page.write(
   edit self,

@@ -1,28 +1,28 @@
 // All of a store's pages, indexed by the room that they have.
-import sorted { SortedSet }
+import sorted { SortedMap }
 import ./cell { Address, Cell, PageNumber, PageSize }
 import ./history { Mark }
 import ./page { Page }
+import ./room_index { RoomIndex }
 import ./slot { Slot }
-
-// Page numbers, in order of the bytes that each has to offer.
-type RoomIndex = SortedSet<(Int, PageNumber)>
 
 pub type Pages {
   pub readonly page_size: PageSize,
   pub readonly all: List<Page> = [],
-  by_free_bytes: RoomIndex = SortedSet.new(),
-  by_own_room: Map<Text, RoomIndex> = Map(),  // For each transaction, the pages with its reserves.
-  changed: SortedSet<PageNumber> = SortedSet.new(),
+  index: RoomIndex = RoomIndex.new(),
+  changed: SortedMap<PageNumber, ()> = SortedMap.new(),
 }
+  claim @all.size <= 1 << 32
+  claim every page in @all { page.size == @page_size }
+  claim @index.describes(@all)
 
 pub fn Pages.new(page_size: PageSize) -> Pages { Pages { page_size } }
 
 pub fn Pages.push(edit self, take page: Page) {
   require page.size == @page_size
 
+  @index.add(@all.size, page)
   @all.push(page)
-  @add_to_indexes(@all.size - 1)
 }
 
 pub fn Pages.slot(self, address: Address) -> read Slot? {
@@ -33,17 +33,26 @@ pub fn Pages.slot(self, address: Address) -> read Slot? {
 // which the transaction has a reserve come first, since nobody else can use that. Of several, it
 // picks the one with the least room.
 pub fn Pages.find_room(edit self, transaction: Text, bytes: Int) -> Address {
+  claim result.page < @all.size
+  claim if bytes <= @page_size - cell.header_bytes {
+    @all[result.page].offers(transaction, bytes) == result.slot
+  }
+
+  claim if @all.size > old @all.size {
+    every page in old @all { page.offers(transaction, bytes) is none }
+  }
+
   if @find_own_room(transaction, bytes) is some(found) { return found }
-  if @search(@by_free_bytes, transaction, bytes) is some(found) { return found }
+  if @index.find_free(@all, transaction, bytes) is some(found) { return found }
   number = @all.size
   @push(Page.new(@page_size))
-  _ = @changed.add(number)
+  _ = @changed.put(number, ())
   Address { page: number, slot: 0 }
 }
 
 // Looks only at the pages on which the transaction has a reserve.
 pub fn Pages.find_own_room(self, transaction: Text, bytes: Int) -> Address? {
-  @search(try @by_own_room.get(transaction), transaction, bytes)
+  @index.find_own(@all, transaction, bytes)
 }
 
 pub fn Pages.write(
@@ -53,59 +62,32 @@ pub fn Pages.write(
   address: Address,
   take contents: Cell?,
 ) {
-  @change(address.page, (edit page) => page.write(transaction, latest, address.slot, contents))
+  number = address.page
+  @index.remove(number, @all[number])
+  @all[number].write(transaction, latest, address.slot, contents) catch no_room {
+    @index.add(number, @all[number])
+    fail no_room
+  }
+
+  @index.add(number, @all[number])
+  _ = @changed.put(number, ())
 }
 
 pub fn Pages.roll_back(edit self, transaction: Text, number: PageNumber, target: Mark) {
-  @change(number, (edit page) => page.roll_back(transaction, target))
+  @index.remove(number, @all[number])
+  @all[number].roll_back(transaction, target)
+  @index.add(number, @all[number])
+  _ = @changed.put(number, ())
 }
 
 pub fn Pages.release(edit self, transaction: Text, number: PageNumber, first: Mark) {
-  @change(number, (edit page) => page.release(transaction, first))
+  @index.remove(number, @all[number])
+  @all[number].release(transaction, first)
+  @index.add(number, @all[number])
+  _ = @changed.put(number, ())
 }
 
 // The pages that have changed since the last call, in order.
 pub fn Pages.take_changed(edit self) -> List<PageNumber> {
-  replace(edit @changed, SortedSet.new()).keys()
-}
-
-fn Pages.search(self, index: RoomIndex, transaction: Text, bytes: Int) -> Address? {
-  for (_, page) in index.iter().at_least((bytes, 0)) {
-    if @all[page].vacant_slot(transaction) is some(slot) { return Address { page, slot } }
-  }
-
-  none
-}
-
-// Every change to a page goes through here, which keeps the indexes true.
-fn Pages.change<E>(edit self, number: PageNumber, apply: fn(edit Page) fails E) {
-  @remove_from_indexes(number)
-  apply(edit @all[number]) catch e {
-    @add_to_indexes(number)
-    fail e
-  }
-
-  @add_to_indexes(number)
-  _ = @changed.add(number)
-}
-
-fn Pages.add_to_indexes(edit self, number: PageNumber) {
-  free = @all[number].free()
-  _ = @by_free_bytes.add((free, number))
-  for transaction, account in @all[number].accounts {
-    if account.reserved() == 0 { continue }
-    _ = @by_own_room.get_or_insert(transaction, SortedSet.new())
-      .add((free + account.reserved(), number))
-  }
-}
-
-fn Pages.remove_from_indexes(edit self, number: PageNumber) {
-  free = @all[number].free()
-  _ = @by_free_bytes.remove((free, number))
-  for transaction, account in @all[number].accounts {
-    if account.reserved() == 0 { continue }
-    edit own = @by_own_room.get(transaction) else panic("every reserve is indexed")
-    _ = own.remove((free + account.reserved(), number))
-    if own.is_empty() { _ = @by_own_room.swap_remove(transaction) }
-  }
+  replace(edit @changed, SortedMap.new()).keys()
 }
