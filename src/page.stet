@@ -17,6 +17,9 @@ pub type Page {
   claim @reserved == @accounts.values().sum(account => account.reserved())
   claim @used + @reserved <= @size
   claim @slots.size <= slot_count(@size)
+  claim every slot in @slots {
+    if slot.holder is some(holder) { @accounts.has(holder) }
+  }
 
   // Each account agrees with the rows that its transaction would have to bring back.
   claim every transaction: Text, mark: Mark {
@@ -34,6 +37,17 @@ pub spec fn bytes_now(slots: [Slot]) -> Int { slots.sum(slot => cost(slot.conten
 // The bytes that the slots would take if `transaction` rolled back to `mark`.
 pub spec fn bytes_at(slots: [Slot], transaction: Text, mark: Int) -> Int {
   slots.sum(slot => cost(slot.at(transaction, mark)))
+}
+
+// Only the transaction's own slots have changed, and none has passed to another.
+pub spec fn leaves_others_alone(before: [Slot], after: [Slot], transaction: Text) -> Bool {
+  after.size == before.size and every number, slot in before {
+    if slot.holder == transaction {
+      after[number].is_open_to(transaction)
+    } else {
+      after[number] == slot
+    }
+  }
 }
 
 spec fn need(accounts: Map<Text, Account>, transaction: Text, mark: Int) -> Int {
@@ -160,7 +174,14 @@ pub fn Page.write(
         - (old self).reserved_for(transaction)
       > @size)
   claim if fails { identical(self, old self) } else { @contents(number) == old contents }
-  claim @size == old @size
+  claim @size == old @size and @slots.size >= old @slots.size
+  claim if succeeds {
+    number < @slots.size and @slots[number].is_open_to(transaction)
+  }
+
+  claim every other: Text {
+    other == transaction or @accounts.has(other) == (old @accounts).has(other)
+  }
 
   // No other slot changes, and nor does what a rollback to any of the marks would bring back.
   claim every other in 0..@slots.size {
@@ -207,7 +228,8 @@ pub fn Page.roll_back(edit self, transaction: Text, target: Mark) {
     @at(number, transaction, mark) == (old self).at(number, transaction, min(mark, target))
   }
 
-  claim every number, slot in old @slots { slot.holder == transaction or @slots[number] == slot }
+  claim leaves_others_alone(old @slots, @slots, transaction)
+  claim every other: Text { @accounts.has(other) == (old @accounts).has(other) }
 
   roll_back_slots(edit @slots, transaction, target)
   proof rolled_back_sums(old @slots, @slots, transaction, target)
@@ -227,7 +249,10 @@ pub fn Page.release(edit self, transaction: Text, first: Mark) {
       == if mark < first { (old self).at(number, transaction, mark) } else { @contents(number) }
   }
 
-  claim every number, slot in old @slots { slot.holder == transaction or @slots[number] == slot }
+  claim leaves_others_alone(old @slots, @slots, transaction)
+  claim every other: Text {
+    @accounts.has(other) == ((old @accounts).has(other) and (other != transaction or first > 0))
+  }
 
   // A transaction that has ended holds nothing.
   claim if first == 0 {

@@ -16,10 +16,77 @@ pub type Pages {
   claim every page in @all { page.size == @page_size }
   claim @index.describes(@all)
 
-pub fn Pages.new(page_size: PageSize) -> Pages { Pages { page_size } }
+pub spec fn Pages.holder(self, at: Address) -> Text? { (try @slot(at)).holder }
+
+// What a slot contains now, whether or not that's committed.
+pub spec fn Pages.contents(self, at: Address) -> Cell? { (try @slot(at)).contents.now }
+
+// What a slot would contain if its holder rolled back to `mark`.
+pub spec fn Pages.version(self, at: Address, mark: Int) -> Cell? {
+  (try @slot(at)).contents.at(mark)
+}
+
+pub spec fn Pages.committed(self, at: Address) -> Cell? { @version(at, 0) }
+
+// What `transaction` would see in a slot if it rolled back to `mark`.
+pub spec fn Pages.view(self, transaction: Text, mark: Int, at: Address) -> Cell? {
+  @version(at, if @holder(at) == transaction { mark } else { 0 })
+}
+
+// What `transaction` sees in a slot: its own change, or else what's committed.
+pub spec fn Pages.seen(self, transaction: Text, at: Address) -> Cell? {
+  if @holder(at) == transaction { @contents(at) } else { @committed(at) }
+}
+
+pub spec fn Pages.has_account(self, transaction: Text, number: PageNumber) -> Bool {
+  @all.get(number) is some(page) and page.accounts.has(transaction)
+}
+
+pub spec fn Pages.is_settled(self) -> Bool {
+  every page in @all { page.is_settled() }
+}
+
+pub spec fn Pages.has_kept(self, before: Pages, at: Address) -> Bool {
+  @holder(at) == before.holder(at)
+    and @contents(at) == before.contents(at)
+    and every mark: Mark { @version(at, mark) == before.version(at, mark) }
+}
+
+pub spec fn Pages.has_rolled_back(self, before: Pages, at: Address, target: Int) -> Bool {
+  (@holder(at) is none or @holder(at) == before.holder(at))
+    and @contents(at) == before.version(at, target)
+    and every mark: Mark { @version(at, mark) == before.version(at, min(mark, target)) }
+}
+
+pub spec fn Pages.has_released(self, before: Pages, at: Address, first: Int) -> Bool {
+  (@holder(at) is none or (@holder(at) == before.holder(at) and first > 0))
+    and @contents(at) == before.contents(at)
+    and every mark: Mark {
+      @version(at, mark)
+        == if mark < first { before.version(at, mark) } else { before.contents(at) }
+    }
+}
+
+// A slot that nobody holds has nothing to undo, and a holder has an account with its page.
+pub proof fn Pages.holders_have_accounts(self) {
+  claim every at: Address, mark: Mark {
+    if @holder(at) is none { @version(at, mark) == @contents(at) }
+  }
+
+  claim every at: Address {
+    if @holder(at) is some(holder) { @has_account(holder, at.page) }
+  }
+}
+
+pub fn Pages.new(page_size: PageSize) -> Pages {
+  claim result.page_size == page_size and result.all.is_empty()
+
+  Pages { page_size }
+}
 
 pub fn Pages.push(edit self, take page: Page) {
   require page.size == @page_size
+  claim identical(@all, old @all + [old page])
 
   @index.add(@all.size, page)
   @all.push(page)
@@ -33,6 +100,11 @@ pub fn Pages.slot(self, address: Address) -> read Slot? {
 // which the transaction has a reserve come first, since nobody else can use that. Of several, it
 // picks the one with the least room.
 pub fn Pages.find_room(edit self, transaction: Text, bytes: Int) -> Address {
+  claim every at: Address { @has_kept(old self, at) }
+  claim every other: Text, number: PageNumber {
+    @has_account(other, number) == (old self).has_account(other, number)
+  }
+
   claim result.page < @all.size
   claim if bytes <= @page_size - cell.header_bytes {
     @all[result.page].offers(transaction, bytes) == result.slot
@@ -62,6 +134,24 @@ pub fn Pages.write(
   address: Address,
   take contents: Cell?,
 ) {
+  claim if fails { identical(@all, old @all) }
+  claim every at: Address { (succeeds and at == address) or @has_kept(old self, at) }
+  claim (old self).holder(address) is none or (old self).holder(address) == transaction
+  claim @holder(address) is none or @holder(address) == transaction
+  claim if succeeds {
+    @contents(address) == old contents and every mark: Mark {
+      @version(address, mark)
+        == if mark <= latest { (old self).version(address, mark) } else { old contents }
+    }
+  }
+
+  claim every other: Text, number: PageNumber {
+    if @has_account(other, number) {
+      (old self).has_account(other, number)
+        or (succeeds and other == transaction and number == address.page)
+    }
+  }
+
   number = address.page
   @index.remove(number, @all[number])
   @all[number].write(transaction, latest, address.slot, contents) catch no_room {
@@ -74,6 +164,18 @@ pub fn Pages.write(
 }
 
 pub fn Pages.roll_back(edit self, transaction: Text, number: PageNumber, target: Mark) {
+  claim every at: Address {
+    if at.page == number and (old self).holder(at) == transaction {
+      @has_rolled_back(old self, at, target)
+    } else {
+      @has_kept(old self, at)
+    }
+  }
+
+  claim every other: Text, each: PageNumber {
+    @has_account(other, each) == (old self).has_account(other, each)
+  }
+
   @index.remove(number, @all[number])
   @all[number].roll_back(transaction, target)
   @index.add(number, @all[number])
@@ -81,6 +183,20 @@ pub fn Pages.roll_back(edit self, transaction: Text, number: PageNumber, target:
 }
 
 pub fn Pages.release(edit self, transaction: Text, number: PageNumber, first: Mark) {
+  claim every at: Address {
+    if at.page == number and (old self).holder(at) == transaction {
+      @has_released(old self, at, first)
+    } else {
+      @has_kept(old self, at)
+    }
+  }
+
+  claim every other: Text, each: PageNumber {
+    @has_account(other, each)
+      == ((old self).has_account(other, each)
+        and not (other == transaction and each == number and first == 0))
+  }
+
   @index.remove(number, @all[number])
   @all[number].release(transaction, first)
   @index.add(number, @all[number])
