@@ -1,4 +1,6 @@
 // Runs the statements of many open transactions against shared pages, in memory.
+part engine_lemmas
+
 import ./cell { Address, Cell, PageNumber, max_row_bytes, slot_bytes }
 import ./history { Mark }
 import ./page { NoRoom }
@@ -9,10 +11,28 @@ import ./statement {
 import ./transaction { Transaction }
 
 pub type Engine { pub readonly pages: Pages, open: Map<Text, Transaction> = Map() }
+  // Each transaction's notes lead to every page that its commit or any of its rollbacks must reach.
+  claim has_every_account(@pages, @open)
+  claim every at: Address { is_noted(@pages, @open, at) }
 
-pub fn Engine.new(take pages: Pages) -> Engine { Engine { pages } }
+pub spec fn Engine.is_open(self, name: Text) -> Bool { @open.has(name) }
+
+// The name at each of a transaction's marks. One that isn't open has no marks.
+pub spec fn Engine.savepoints(self, name: Text) -> [Text?] {
+  if @open.get(name) is some(transaction) { transaction.savepoints() } else { [] }
+}
+
+pub fn Engine.new(take pages: Pages) -> Engine {
+  proved require pages.is_settled()
+  claim identical(result.pages, old pages)
+
+  Engine { pages }
+}
 
 pub fn Engine.run(edit self, name: Text, statement: Statement) -> Answer {
+  // A statement that's refused changes nothing.
+  claim if fails { identical(self, old self) }
+
   if statement is not :begin and not @open.has(name) { fail Refusal.not_open }
 
   match statement {
@@ -134,11 +154,23 @@ fn Engine.mark_of(self, name: Text, savepoint: Text) -> Mark {
 }
 
 fn Engine.roll_back_to(edit self, name: Text, target: Mark) {
-  for page in @open[name].roll_back(target) { @pages.roll_back(name, page, target) }
+  claim every at: Address { is_rolled_back(old @pages, @pages, name, target, at) }
+
+  changed = @open[name].roll_back(target)
+  @pages.roll_back(name, changed, target)
+  prove every at: Address { is_rolled_back(old @pages, @pages, name, target, at) } by {
+    untouched_since(old @pages, old @open, name, changed, target, at)
+  }
 }
 
 fn Engine.release(edit self, name: Text, first: Mark) {
-  for page in @open[name].release(first) { @pages.release(name, page, first) }
+  claim every at: Address { is_released(old @pages, @pages, name, first, at) }
+
+  changed = @open[name].release(first)
+  @pages.release(name, changed, first)
+  prove every at: Address { is_released(old @pages, @pages, name, first, at) } by {
+    untouched_since(old @pages, old @open, name, changed, first, at)
+  }
 }
 
 fn Engine.roll_back(edit self, name: Text) {
@@ -148,8 +180,11 @@ fn Engine.roll_back(edit self, name: Text) {
 
 // Ends the transaction, and keeps what it has left on the pages.
 fn Engine.finish(edit self, name: Text) {
+  claim every at: Address { is_released(old @pages, @pages, name, 0, at) }
+
+  proof { @pages.holders_have_accounts() }
   transaction = @open.swap_remove(name) else panic("the transaction is open")
-  for page in transaction.all_pages { @pages.release(name, page, 0) }
+  @pages.release(name, transaction.all_pages, 0)
 }
 
 fn Engine.check_size(self, text: Text) {

@@ -163,7 +163,74 @@ pub fn Pages.write(
   _ = @changed.put(number, ())
 }
 
-pub fn Pages.roll_back(edit self, transaction: Text, number: PageNumber, target: Mark) {
+pub fn Pages.roll_back(edit self, transaction: Text, numbers: Set<PageNumber>, target: Mark) {
+  claim every at: Address {
+    if numbers.has(at.page) and (old self).holder(at) == transaction {
+      @has_rolled_back(old self, at, target)
+    } else {
+      @has_kept(old self, at)
+    }
+  }
+
+  claim every other: Text, each: PageNumber {
+    @has_account(other, each) == (old self).has_account(other, each)
+  }
+
+  for number in numbers {
+    invariant every at: Address {
+      if numbers.has(at.page) and not _rest.has(at.page) and (old self).holder(at) == transaction {
+        @has_rolled_back(old self, at, target)
+      } else {
+        @has_kept(old self, at)
+      }
+    }
+
+    invariant every other: Text, each: PageNumber {
+      @has_account(other, each) == (old self).has_account(other, each)
+    }
+
+    @roll_back_page(transaction, number, target)
+  }
+}
+
+pub fn Pages.release(edit self, transaction: Text, numbers: Set<PageNumber>, first: Mark) {
+  claim every at: Address {
+    if numbers.has(at.page) and (old self).holder(at) == transaction {
+      @has_released(old self, at, first)
+    } else {
+      @has_kept(old self, at)
+    }
+  }
+
+  claim every other: Text, each: PageNumber {
+    @has_account(other, each)
+      == ((old self).has_account(other, each)
+        and not (other == transaction and numbers.has(each) and first == 0))
+  }
+
+  for number in numbers {
+    invariant every at: Address {
+      if numbers.has(at.page) and not _rest.has(at.page) and (old self).holder(at) == transaction {
+        @has_released(old self, at, first)
+      } else {
+        @has_kept(old self, at)
+      }
+    }
+
+    invariant every other: Text, each: PageNumber {
+      @has_account(other, each)
+        == ((old self).has_account(other, each)
+          and not (other == transaction
+            and numbers.has(each)
+            and not _rest.has(each)
+            and first == 0))
+    }
+
+    @release_page(transaction, number, first)
+  }
+}
+
+fn Pages.roll_back_page(edit self, transaction: Text, number: PageNumber, target: Mark) {
   claim every at: Address {
     if at.page == number and (old self).holder(at) == transaction {
       @has_rolled_back(old self, at, target)
@@ -182,7 +249,7 @@ pub fn Pages.roll_back(edit self, transaction: Text, number: PageNumber, target:
   _ = @changed.put(number, ())
 }
 
-pub fn Pages.release(edit self, transaction: Text, number: PageNumber, first: Mark) {
+fn Pages.release_page(edit self, transaction: Text, number: PageNumber, first: Mark) {
   claim every at: Address {
     if at.page == number and (old self).holder(at) == transaction {
       @has_released(old self, at, first)

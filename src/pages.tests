@@ -2,7 +2,7 @@
 fn Pages.commit_row(edit self, bytes: Int) -> Address {
   address = @find_room("setup", bytes)
   @write("setup", 0, address, :row("x".repeat(bytes - cell.slot_bytes)))
-  @release("setup", address.page, 0)
+  @release("setup", Set.of([address.page]), 0)
   address
 }
 
@@ -20,7 +20,7 @@ test "a transaction reuses the room that it freed, and another is sent elsewhere
 
   expect pages.find_room("ann", 30) == first
   expect pages.find_room("bob", 30) == Address { page: 1, slot: 1 }
-  pages.release("ann", 0, 0)
+  pages.release("ann", Set.of([first.page]), 0)
   expect pages.find_room("bob", 50) == first
 }
 

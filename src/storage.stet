@@ -49,6 +49,8 @@ pub fn create(folder: Path, page_size: PageSize) {
 
 // Reads what's committed, and leaves the files as they are.
 pub fn read(folder: Path) -> (Pages, Recovery) {
+  claim if succeeds { result.0.is_settled() }
+
   _lock = lock_store(folder, shared: true)
   loaded = load(folder)
   (take loaded.pages, take loaded.recovery)
@@ -56,6 +58,8 @@ pub fn read(folder: Path) -> (Pages, Recovery) {
 
 // Opens a store for this run alone, and rolls back whatever an earlier run left open.
 pub fn open(folder: Path) -> (Storage, Pages, Recovery) {
+  claim if succeeds { result.1.is_settled() }
+
   lock = lock_store(folder, shared: false)
   Loaded { pages, recovery, extent, logged } = take load(folder)
   batch = batch_of(extent, pages, logged)
@@ -138,6 +142,8 @@ fn replace_log(folder: Path, first: Batch) -> LogFile {
 }
 
 fn load(folder: Path) -> Loaded {
+  claim if succeeds { result.pages.is_settled() }
+
   log_bytes = io.read("{folder}/log")
   contents = log.parse(log_bytes) else fail Problem.damaged_log
   var logged = Map<PageNumber, SavedPage>(), latest: Extent? = none
@@ -153,6 +159,8 @@ fn load(folder: Path) -> Loaded {
   file = io.open("{folder}/pages")
   var pages = Pages.new(page_size)
   for number in 0..page_count {
+    invariant pages.is_settled()
+
     recovered = if logged.get(number) is some(saved) {
       saved.recover(page_size)
     } else {

@@ -11,26 +11,72 @@ pub type Transaction {
 }
   claim @spans.size > 0
 
-pub fn Transaction.new() -> Transaction { Transaction { spans: [Span {}] } }
+// The name at each mark.
+pub spec fn Transaction.savepoints(self) -> [Text?] { @spans.map(span => span.savepoint) }
+
+// The page was changed between `mark` and the next one.
+pub spec fn Transaction.has_changed(self, page: PageNumber, mark: Int) -> Bool {
+  @spans.get(mark) is some(span) and span.pages.has(page)
+}
+
+pub spec fn Transaction.has_left_alone(self, page: PageNumber, early: Int, late: Int) -> Bool {
+  every mark in early..late { not @has_changed(page, mark) }
+}
+
+pub fn Transaction.new() -> Transaction {
+  claim result.savepoints() == [none]
+
+  Transaction { spans: [Span {}] }
+}
 
 pub fn Transaction.latest_mark(self) -> Mark { @spans.size - 1 }
 
 // If two savepoints have the same name, the later one hides the earlier.
 pub fn Transaction.mark_of(self, savepoint: Text) -> Mark? {
+  claim if result is some(mark) { mark <= @latest_mark() and @savepoints()[mark] == savepoint }
+  claim every later in (result else -1) + 1..@savepoints().size {
+    @savepoints()[later] != savepoint
+  }
+
   @spans.find_last_where(span => span.savepoint == savepoint)
 }
 
 pub fn Transaction.savepoint_at(self, mark: Mark) -> Text? { @spans[mark].savepoint }
 
-pub fn Transaction.add_savepoint(edit self, savepoint: Text) { @spans.push(Span { savepoint }) }
+pub fn Transaction.add_savepoint(edit self, savepoint: Text) {
+  claim @savepoints() == (old self).savepoints() + [some(savepoint)]
+  claim every page: PageNumber, mark: Mark {
+    @has_changed(page, mark) == (old self).has_changed(page, mark)
+  }
+
+  @spans.push(Span { savepoint })
+}
 
 pub fn Transaction.note_change(edit self, page: PageNumber) {
+  claim @savepoints() == (old self).savepoints()
+  claim every each: PageNumber {
+    @all_pages.has(each) == ((old @all_pages).has(each) or each == page)
+  }
+
+  claim every each: PageNumber, mark: Mark {
+    @has_changed(each, mark)
+      == ((old self).has_changed(each, mark) or (each == page and mark == @latest_mark()))
+  }
+
   _ = @spans[@spans.size - 1].pages.add(page)
   _ = @all_pages.add(page)
 }
 
 // Drops the marks after `target`, and returns the pages that have changed since it.
 pub fn Transaction.roll_back(edit self, target: Mark) -> Set<PageNumber> {
+  claim target <= (old self).latest_mark()
+    and @savepoints() == (old self).savepoints()[..target + 1]
+  claim every page: PageNumber, mark: Mark {
+    if (old self).has_changed(page, mark) {
+      if mark < target { @has_changed(page, mark) } else { result.has(page) }
+    }
+  }
+
   changed = pages_of(@spans[target..])
   @spans.truncate(target + 1)
   @spans[target].pages = Set()
@@ -39,7 +85,13 @@ pub fn Transaction.roll_back(edit self, target: Mark) -> Set<PageNumber> {
 
 // Drops the savepoint `first` and the later ones, and returns the pages that have changed since it.
 pub fn Transaction.release(edit self, first: Mark) -> Set<PageNumber> {
-  require first > 0
+  require 0 < first <= @latest_mark()
+  claim @savepoints() == (old self).savepoints()[..first]
+  claim every page: PageNumber, mark: Mark {
+    if (old self).has_changed(page, mark) {
+      @has_changed(page, min(mark, first - 1)) and (mark < first or result.has(page))
+    }
+  }
 
   changed = pages_of(@spans[first..])
   @spans.truncate(first)
@@ -48,6 +100,10 @@ pub fn Transaction.release(edit self, first: Mark) -> Set<PageNumber> {
 }
 
 fn pages_of(spans: [Span]) -> Set<PageNumber> {
+  claim every span in spans {
+    every page in span.pages { result.has(page) }
+  }
+
   var pages = Set<PageNumber>()
   for span in spans { pages.add_all(span.pages) }
   pages

@@ -1,0 +1,63 @@
+// Why the pages that a transaction has noted are all that its rollbacks and its commit must reach.
+part of engine
+
+spec fn has_every_account(pages: Pages, open: Map<Text, Transaction>) -> Bool {
+  every name: Text, number: PageNumber {
+    if pages.has_account(name, number) {
+      open.get(name) is some(transaction) and transaction.all_pages.has(number)
+    }
+  }
+}
+
+// A slot's holder is open, and has noted the slot's page between any two marks at which it differs.
+spec fn is_noted(pages: Pages, open: Map<Text, Transaction>, at: Address) -> Bool {
+  some(name) = pages.holder(at) else return true
+  some(transaction) = open.get(name) else return false
+  (every mark: Mark {
+    if mark > transaction.latest_mark() { pages.version(at, mark) == pages.contents(at) }
+  })
+    and every early: Mark, late: Mark {
+      if early <= late and transaction.has_left_alone(at.page, early, late) {
+        pages.version(at, early) == pages.version(at, late)
+      }
+    }
+}
+
+spec fn is_rolled_back(before: Pages, after: Pages, name: Text, target: Int, at: Address) -> Bool {
+  if before.holder(at) == name {
+    after.has_rolled_back(before, at, target)
+  } else {
+    after.has_kept(before, at)
+  }
+}
+
+spec fn is_released(before: Pages, after: Pages, name: Text, first: Int, at: Address) -> Bool {
+  if before.holder(at) == name {
+    after.has_released(before, at, first)
+  } else {
+    after.has_kept(before, at)
+  }
+}
+
+// On a page that wasn't noted after `from`, a slot has had its present contents since then.
+proof fn untouched_since(
+  pages: Pages,
+  open: Map<Text, Transaction>,
+  name: Text,
+  changed: Set<PageNumber>,
+  from: Mark,
+  at: Address,
+) {
+  require is_noted(pages, open, at) and open.has(name)
+  require every mark: Mark {
+    if mark >= from and open[name].has_changed(at.page, mark) { changed.has(at.page) }
+  }
+
+  claim every mark: Mark {
+    if pages.holder(at) == name and not changed.has(at.page) and mark >= from {
+      pages.version(at, mark) == pages.contents(at)
+    }
+  } by {
+    prove open[name].has_left_alone(at.page, mark, max(mark, open[name].latest_mark() + 1))
+  }
+}
