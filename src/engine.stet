@@ -22,6 +22,43 @@ pub spec fn Engine.savepoints(self, name: Text) -> [Text?] {
   if @open.get(name) is some(transaction) { transaction.savepoints() } else { [] }
 }
 
+// A rollback keeps its savepoint, and a release doesn't. Both mean the latest of that name.
+pub spec fn savepoints_after(before: [Text?], statement: Statement) -> [Text?] {
+  match statement {
+    :begin => [none]
+    :insert(_, _) | :read(_) | :update(_, _) | :delete(_) => before
+    :savepoint(savepoint) => before + [some(savepoint)]
+    :roll_back_to(savepoint) =>
+      before[..(before.find_last_where(each => each == savepoint) else -1) + 1]
+    :release(savepoint) => before[..before.find_last_where(each => each == savepoint) else 0]
+    :commit | :roll_back => []
+  }
+}
+
+pub spec fn Engine.has_left_others_alone(self, before: Engine, name: Text) -> Bool {
+  (every other: Text {
+    other == name or @savepoints(other) == before.savepoints(other)
+  })
+    and every at: Address {
+      if before.pages.holder(at) is none or before.pages.holder(at) == name {
+        @pages.holder(at) is none or @pages.holder(at) == name
+      } else {
+        @pages.has_kept(before.pages, at)
+      }
+    }
+}
+
+// A transaction that has ended holds no slot and no bytes, on any page.
+pub proof fn Engine.only_the_open_hold_room(self, name: Text) {
+  require not @is_open(name)
+  claim every at: Address { @pages.holder(at) != name }
+  claim every number: PageNumber {
+    if @pages.all.get(number) is some(page) { page.reserved_for(name) == 0 }
+  }
+
+  prove every number: PageNumber { not @pages.has_account(name, number) }
+}
+
 pub fn Engine.new(take pages: Pages) -> Engine {
   proved require pages.is_settled()
   claim identical(result.pages, old pages)
@@ -32,6 +69,52 @@ pub fn Engine.new(take pages: Pages) -> Engine {
 pub fn Engine.run(edit self, name: Text, statement: Statement) -> Answer {
   // A statement that's refused changes nothing.
   claim if fails { identical(self, old self) }
+
+  // A commit or a rollback is refused only if there's no such transaction or savepoint.
+  claim if statement is :commit | :roll_back { fails == not (old self).is_open(name) }
+  claim if statement is :roll_back_to(savepoint) | :release(savepoint) {
+    fails == not (old self).savepoints(name).has(savepoint)
+  }
+
+  claim if succeeds {
+    @savepoints(name) == savepoints_after((old self).savepoints(name), statement)
+  }
+
+  // Only a commit changes what's committed, and it commits all that its transaction saw.
+  claim every at: Address {
+    @pages.committed(at)
+      == if succeeds and statement is :commit {
+        (old @pages).seen(name, at)
+      } else {
+        (old @pages).committed(at)
+      }
+  }
+
+  // A new savepoint remembers what its transaction sees, and nothing changes that afterward.
+  claim every mark in 0..@savepoints(name).size {
+    every at: Address {
+      @pages.view(name, mark, at)
+        == if mark < (old self).savepoints(name).size {
+          (old @pages).view(name, mark, at)
+        } else {
+          (old @pages).seen(name, at)
+        }
+    }
+  }
+
+  // A rollback to a savepoint brings all of that back, on every page.
+  claim if succeeds and statement is :roll_back_to(_) {
+    every at: Address {
+      @pages.seen(name, at) == (old @pages).view(name, @savepoints(name).size - 1, at)
+    }
+  }
+
+  claim if statement is :begin | :read(_) | :savepoint(_) | :release(_) {
+    every at: Address { @pages.seen(name, at) == (old @pages).seen(name, at) }
+  }
+
+  // The other transactions' changes and savepoints are left alone.
+  claim @has_left_others_alone(old self, name)
 
   if statement is not :begin and not @open.has(name) { fail Refusal.not_open }
 
@@ -96,6 +179,9 @@ fn Engine.begin(edit self, name: Text) {
 
 // With no first choice, it reuses room that the transaction has freed, or else asks the last page.
 fn Engine.insert(edit self, name: Text, text: Text, first_choice: PageNumber?) -> Placement {
+  claim if fails { identical(self, old self) }
+  claim @has_only_written(old self, name)
+
   if first_choice is some(page) and page >= @pages.all.size { fail Refusal.no_page(page) }
   @check_size(text)
 
@@ -121,6 +207,9 @@ fn Engine.insert(edit self, name: Text, text: Text, first_choice: PageNumber?) -
 
 // The row's own page is asked first, and then the page where it's a guest, if it is one.
 fn Engine.update(edit self, name: Text, row: Address, text: Text) -> Placement {
+  claim if fails { identical(self, old self) }
+  claim @has_only_written(old self, name)
+
   guest = @guest_of_writable_row(name, row)
   @check_size(text)
 
@@ -145,6 +234,9 @@ fn Engine.update(edit self, name: Text, row: Address, text: Text) -> Placement {
 }
 
 fn Engine.delete(edit self, name: Text, row: Address) {
+  claim if fails { identical(self, old self) }
+  claim @has_only_written(old self, name)
+
   if @guest_of_writable_row(name, row) is some(guest) { @put(name, guest, none) }
   @put(name, row, none)
 }
@@ -154,7 +246,15 @@ fn Engine.mark_of(self, name: Text, savepoint: Text) -> Mark {
 }
 
 fn Engine.roll_back_to(edit self, name: Text, target: Mark) {
-  claim every at: Address { is_rolled_back(old @pages, @pages, name, target, at) }
+  claim target < (old self).savepoints(name).size
+  claim @savepoints(name) == (old self).savepoints(name)[..target + 1]
+  claim @has_left_others_alone(old self, name)
+  claim every at: Address { @pages.seen(name, at) == (old @pages).view(name, target, at) }
+  claim every at: Address { @pages.committed(at) == (old @pages).committed(at) }
+  claim every viewer: Text, mark: Mark, at: Address {
+    @pages.view(viewer, mark, at)
+      == (old @pages).view(viewer, if viewer == name { min(mark, target) } else { mark }, at)
+  }
 
   changed = @open[name].roll_back(target)
   @pages.roll_back(name, changed, target)
@@ -164,7 +264,19 @@ fn Engine.roll_back_to(edit self, name: Text, target: Mark) {
 }
 
 fn Engine.release(edit self, name: Text, first: Mark) {
-  claim every at: Address { is_released(old @pages, @pages, name, first, at) }
+  claim 0 < first < (old self).savepoints(name).size
+  claim @savepoints(name) == (old self).savepoints(name)[..first]
+  claim @has_left_others_alone(old self, name)
+  claim every at: Address { @pages.seen(name, at) == (old @pages).seen(name, at) }
+  claim every at: Address { @pages.committed(at) == (old @pages).committed(at) }
+  claim every viewer: Text, mark: Mark, at: Address {
+    @pages.view(viewer, mark, at)
+      == if viewer == name and mark >= first {
+        (old @pages).seen(name, at)
+      } else {
+        (old @pages).view(viewer, mark, at)
+      }
+  }
 
   changed = @open[name].release(first)
   @pages.release(name, changed, first)
@@ -207,6 +319,12 @@ fn Engine.guest_of_writable_row(self, name: Text, row: Address) -> Address? {
 
 // Writes to a slot if its page has room, and otherwise returns the page's reason.
 fn Engine.offer(edit self, name: Text, address: Address, take contents: Cell?) -> PageRefusal? {
+  claim @has_only_written(old self, name)
+  claim every at: Address {
+    @pages.seen(name, at)
+      == if result is none and at == address { old contents } else { (old @pages).seen(name, at) }
+  }
+
   @pages.write(name, @open[name].latest_mark(), address, contents) catch NoRoom { needed } {
     available = @pages.all[address.page].room_for(name)
     return PageRefusal { shortage: :bytes(needed, available), account: @account(address.page) }
@@ -218,6 +336,11 @@ fn Engine.offer(edit self, name: Text, address: Address, take contents: Cell?) -
 
 // Makes a change that frees bytes, or for which room was just found.
 fn Engine.put(edit self, name: Text, address: Address, take contents: Cell?) {
+  claim @has_only_written(old self, name)
+  claim every at: Address {
+    @pages.seen(name, at) == if at == address { old contents } else { (old @pages).seen(name, at) }
+  }
+
   if @offer(name, address, contents) is not none { panic("the page has room for this change") }
 }
 

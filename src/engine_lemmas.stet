@@ -61,3 +61,14 @@ proof fn untouched_since(
     prove open[name].has_left_alone(at.page, mark, max(mark, open[name].latest_mark() + 1))
   }
 }
+
+// All that has changed is what `name` sees now. Every mark would bring back what it did before.
+spec fn Engine.has_only_written(self, before: Engine, name: Text) -> Bool {
+  @has_left_others_alone(before, name)
+    and @savepoints(name) == before.savepoints(name)
+    and every at: Address, mark: Mark {
+      if mark == 0 or mark < @savepoints(name).size {
+        @pages.version(at, mark) == before.pages.version(at, mark)
+      }
+    }
+}
