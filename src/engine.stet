@@ -5,6 +5,7 @@ import ./cell { Address, Cell, PageNumber, max_row_bytes, slot_bytes }
 import ./history { Mark }
 import ./page { NoRoom }
 import ./pages { Pages }
+import ./rows { View, are_whole, cell_in, has_set_only, has_set_row, is_paired, row_text }
 import ./statement {
   Answer, PageAccount, PageRefusal, Placement, Refusal, Reserve, Shortage, Statement,
 }
@@ -67,6 +68,10 @@ pub fn Engine.new(take pages: Pages) -> Engine {
 }
 
 pub fn Engine.run(edit self, name: Text, statement: Statement) -> Answer {
+  // A moved row and its forward stay together.
+  proved require are_whole(@pages)
+  claim are_whole(@pages)
+
   // A statement that's refused changes nothing.
   claim if fails { identical(self, old self) }
 
@@ -113,6 +118,25 @@ pub fn Engine.run(edit self, name: Text, statement: Statement) -> Answer {
     every at: Address { @pages.seen(name, at) == (old @pages).seen(name, at) }
   }
 
+  // A statement sets the row that it's about, and no other. A new row's number wasn't in use.
+  claim if statement is :insert(text, _) and succeeds {
+    result is :placed(placement)
+      and row_text(old @pages, name, placement.row) is none
+      and has_set_only(old @pages, @pages, name, placement.row, text)
+  }
+
+  claim if statement is :update(row, text) and succeeds {
+    has_set_only(old @pages, @pages, name, row, text)
+  }
+
+  claim if statement is :delete(row) and succeeds {
+    has_set_only(old @pages, @pages, name, row, none)
+  }
+
+  claim if statement is :read(row) and succeeds {
+    result is :row(text) and row_text(@pages, name, row) == text
+  }
+
   // The other transactions' changes and savepoints are left alone.
   claim @has_left_others_alone(old self, name)
 
@@ -120,10 +144,21 @@ pub fn Engine.run(edit self, name: Text, statement: Statement) -> Answer {
 
   match statement {
     :begin => @begin(name)
-    :insert(text, first_choice) => return :placed(@insert(name, text, first_choice))
+    :insert(text, first_choice) => {
+      placement = @insert(name, text, first_choice)
+      proof row_was_set(old self, self, name, placement.row, text)
+      return :placed(placement)
+    }
     :read(row) => return :row(@read(name, row) else fail Refusal.no_row(row))
-    :update(row, text) => return :placed(@update(name, row, text))
-    :delete(row) => @delete(name, row)
+    :update(row, text) => {
+      placement = @update(name, row, text)
+      proof row_was_set(old self, self, name, row, text)
+      return :placed(placement)
+    }
+    :delete(row) => {
+      @delete(name, row)
+      proof row_was_set(old self, self, name, row, none)
+    }
     :savepoint(savepoint) => @open[name].add_savepoint(savepoint)
     :roll_back_to(savepoint) => @roll_back_to(name, @mark_of(name, savepoint))
     :release(savepoint) => @release(name, @mark_of(name, savepoint))
@@ -140,6 +175,8 @@ pub fn Engine.take_changed_pages(edit self) -> List<PageNumber> { @pages.take_ch
 
 // The row as the transaction `name` sees it.
 pub fn Engine.read(self, name: Text, row: Address) -> Text? {
+  claim result == row_text(@pages, name, row)
+
   match try (try @pages.slot(row)).seen_by(name) {
     :row(text) => text
     :guest(_) => none
@@ -179,6 +216,11 @@ fn Engine.begin(edit self, name: Text) {
 
 // With no first choice, it reuses room that the transaction has freed, or else asks the last page.
 fn Engine.insert(edit self, name: Text, text: Text, first_choice: PageNumber?) -> Placement {
+  claim if succeeds {
+    (old @pages).seen(name, result.row) is none
+      and has_set_row(old @pages, @pages, name, result.row, text)
+  }
+
   claim if fails { identical(self, old self) }
   claim @has_only_written(old self, name)
 
@@ -207,9 +249,12 @@ fn Engine.insert(edit self, name: Text, text: Text, first_choice: PageNumber?) -
 
 // The row's own page is asked first, and then the page where it's a guest, if it is one.
 fn Engine.update(edit self, name: Text, row: Address, text: Text) -> Placement {
+  proved require are_whole(@pages)
+  claim if succeeds { has_set_row(old @pages, @pages, name, row, text) }
   claim if fails { identical(self, old self) }
   claim @has_only_written(old self, name)
 
+  proof rows.forward_has_guest(@pages, name, row)
   guest = @guest_of_writable_row(name, row)
   @check_size(text)
 
@@ -234,6 +279,7 @@ fn Engine.update(edit self, name: Text, row: Address, text: Text) -> Placement {
 }
 
 fn Engine.delete(edit self, name: Text, row: Address) {
+  claim if succeeds { has_set_row(old @pages, @pages, name, row, none) }
   claim if fails { identical(self, old self) }
   claim @has_only_written(old self, name)
 
@@ -246,6 +292,10 @@ fn Engine.mark_of(self, name: Text, savepoint: Text) -> Mark {
 }
 
 fn Engine.roll_back_to(edit self, name: Text, target: Mark) {
+  claim if are_whole(old @pages) { are_whole(@pages) } by {
+    rollback_keeps_rows_whole(old @pages, @pages, name, target)
+  }
+
   claim target < (old self).savepoints(name).size
   claim @savepoints(name) == (old self).savepoints(name)[..target + 1]
   claim @has_left_others_alone(old self, name)
@@ -264,6 +314,10 @@ fn Engine.roll_back_to(edit self, name: Text, target: Mark) {
 }
 
 fn Engine.release(edit self, name: Text, first: Mark) {
+  claim if are_whole(old @pages) { are_whole(@pages) } by {
+    release_keeps_rows_whole(old @pages, @pages, name, first)
+  }
+
   claim 0 < first < (old self).savepoints(name).size
   claim @savepoints(name) == (old self).savepoints(name)[..first]
   claim @has_left_others_alone(old self, name)
@@ -292,6 +346,10 @@ fn Engine.roll_back(edit self, name: Text) {
 
 // Ends the transaction, and keeps what it has left on the pages.
 fn Engine.finish(edit self, name: Text) {
+  claim if are_whole(old @pages) { are_whole(@pages) } by {
+    commit_keeps_rows_whole(old @pages, @pages, name)
+  }
+
   claim every at: Address { is_released(old @pages, @pages, name, 0, at) }
 
   proof { @pages.holders_have_accounts() }

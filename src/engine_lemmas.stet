@@ -72,3 +72,66 @@ spec fn Engine.has_only_written(self, before: Engine, name: Text) -> Bool {
       }
     }
 }
+
+proof fn row_was_set(before: Engine, after: Engine, name: Text, row: Address, text: Text?) {
+  require are_whole(before.pages) and after.has_only_written(before, name)
+  require has_set_row(before.pages, after.pages, name, row, text)
+  claim are_whole(after.pages) and has_set_only(before.pages, after.pages, name, row, text)
+
+  rows.setting_a_row_keeps_pairs(before.pages, after.pages, name, row, text)
+  prove every view: View { is_paired(after.pages, view) } by {
+    if view.transaction == name
+        and (view.mark is none
+          or (view.mark is some(mark) and mark >= after.savepoints(name).size)) {
+      rows.same_cells_are_paired(
+        after.pages,
+        View { transaction: name, mark: none },
+        after.pages,
+        view,
+      )
+    } else {
+      rows.same_cells_are_paired(before.pages, view, after.pages, view)
+    }
+  }
+}
+
+proof fn rollback_keeps_rows_whole(before: Pages, after: Pages, name: Text, target: Mark) {
+  require are_whole(before)
+    and every at: Address { is_rolled_back(before, after, name, target, at) }
+  claim are_whole(after)
+
+  prove every view: View { is_paired(after, view) } by {
+    spec was = if view.transaction == name {
+      View { transaction: name, mark: min(view.mark else target, target) }
+    } else {
+      view
+    }
+
+    rows.same_cells_are_paired(before, was, after, view)
+  }
+}
+
+proof fn release_keeps_rows_whole(before: Pages, after: Pages, name: Text, first: Mark) {
+  require first > 0
+  require are_whole(before) and every at: Address { is_released(before, after, name, first, at) }
+  claim are_whole(after)
+
+  prove every view: View { is_paired(after, view) } by {
+    spec was = if view.transaction == name and (view.mark else first) >= first {
+      View { transaction: name, mark: none }
+    } else {
+      view
+    }
+
+    rows.same_cells_are_paired(before, was, after, view)
+  }
+}
+
+proof fn commit_keeps_rows_whole(before: Pages, after: Pages, name: Text) {
+  require are_whole(before) and every at: Address { is_released(before, after, name, 0, at) }
+  claim are_whole(after)
+
+  prove every view: View { is_paired(after, view) } by {
+    rows.committing_keeps_pairs(before, after, name, view)
+  }
+}

@@ -67,7 +67,7 @@ fn run_script(folder: Path, script: Path?) -> Exit {
   (store, pages, recovery) = storage.open(folder)
   report_recovery(recovery)
 
-  match Session { storage: store, engine: Engine.new(pages) }.run(input) {
+  match Session.new(store, pages).run(input) {
     :finished => :done
     :finished_with_refusals => :refused
     :killed => :killed

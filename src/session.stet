@@ -1,7 +1,9 @@
 // Runs a script against a store, a line at a time, and prints what each line did.
 import io
 import ./engine { Engine }
+import ./pages { Pages }
 import ./report
+import ./rows
 import ./script { Line, Mistake }
 import ./statement { Statement }
 import ./storage { Storage }
@@ -13,7 +15,14 @@ pub type Failure =
   | bad_line(number: Int, Mistake)
   | unsure_commit(transaction: Text, io.Error)
 
-pub program_only type Session { pub storage: Storage, pub engine: Engine }
+pub program_only type Session { storage: Storage, engine: Engine }
+  claim rows.are_whole(@engine.pages)
+
+pub fn Session.new(take storage: Storage, take pages: Pages) -> Session {
+  proved require pages.is_settled() and rows.are_whole(pages)
+
+  Session { storage, engine: Engine.new(pages) }
+}
 
 // A script that stops at a mistake keeps what it has committed, as one that's killed does.
 pub fn Session.run(take self, take input: io.Reader) -> Ending {

@@ -5,9 +5,10 @@
 // written to `pages` once the log has it, so a torn write there is never read.
 import bytes { Bytes }
 import io
-import ./cell { Address, PageNumber, PageSize }
+import ./cell { PageNumber, PageSize }
 import ./log
 import ./pages { Pages }
+import ./rows
 import ./saved_page { SavedPage }
 
 const lock_wait = 10s
@@ -49,7 +50,7 @@ pub fn create(folder: Path, page_size: PageSize) {
 
 // Reads what's committed, and leaves the files as they are.
 pub fn read(folder: Path) -> (Pages, Recovery) {
-  claim if succeeds { result.0.is_settled() }
+  claim if succeeds { result.0.is_settled() and rows.are_whole(result.0) }
 
   _lock = lock_store(folder, shared: true)
   loaded = load(folder)
@@ -58,7 +59,7 @@ pub fn read(folder: Path) -> (Pages, Recovery) {
 
 // Opens a store for this run alone, and rolls back whatever an earlier run left open.
 pub fn open(folder: Path) -> (Storage, Pages, Recovery) {
-  claim if succeeds { result.1.is_settled() }
+  claim if succeeds { result.1.is_settled() and rows.are_whole(result.1) }
 
   lock = lock_store(folder, shared: false)
   Loaded { pages, recovery, extent, logged } = take load(folder)
@@ -142,7 +143,7 @@ fn replace_log(folder: Path, first: Batch) -> LogFile {
 }
 
 fn load(folder: Path) -> Loaded {
-  claim if succeeds { result.pages.is_settled() }
+  claim if succeeds { result.pages.is_settled() and rows.are_whole(result.pages) }
 
   log_bytes = io.read("{folder}/log")
   contents = log.parse(log_bytes) else fail Problem.damaged_log
@@ -171,21 +172,9 @@ fn load(folder: Path) -> Loaded {
     pages.push(recovered else fail Problem.damaged_page(number))
   }
 
-  check_forwards(pages)
+  if rows.find_unpaired(pages) is some(at) { fail Problem.damaged_page(at.page) }
   var rolled_back = Set<Text>()
   for _, saved in logged { rolled_back.extend(saved.undo.map(undo => undo.transaction)) }
   recovery = Recovery { rolled_back: rolled_back.keys().sorted(), torn_bytes: contents.torn_bytes }
   Loaded { pages, recovery, extent, logged: logged.keys() }
-}
-
-// Pages from different times each have a good checksum, but a forward may then lead nowhere.
-fn check_forwards(pages: Pages) {
-  var guests = Set<Address>()
-  for number, page in pages.all {
-    for slot in page.slots {
-      if slot.contents.now is not some(:forward(target)) { continue }
-      is_guest = pages.slot(target)?.contents.now is some(:guest(_))
-      if not is_guest or not guests.add(target) { fail Problem.damaged_page(number) }
-    }
-  }
 }

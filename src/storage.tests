@@ -1,4 +1,5 @@
 import system { FakeDisk }
+import ./cell { Address, Cell }
 import ./page
 import ./engine { Engine }
 import ./statement { Statement }
@@ -62,10 +63,12 @@ test "a torn page is mended from the log" {
   expect first_row_text() == "jam"
 }
 
-test "a forward whose guest is gone is reported" {
+test "a forward whose guest is gone or shared, and a guest with no forward, are reported" {
+  forward: Cell? = :forward(Address { page: 0, slot: 1 })
+  broken: List<List<Cell?>> = [[forward], [forward, :guest("tea"), forward], [none, :guest("tea")]]
   create("db", 64)
   var pages = Pages.new(64)
-  pages.push(page.Page.of(64, [:forward(Address { page: 0, slot: 1 })]) else panic("it fits"))
+  pages.push(page.Page.of(64, broken[each(0..3)]) else panic("it fits"))
   _ = replace_log("db", batch_of(Extent { page_size: 64 }, pages, [0]))
   expect read("db") fails Problem.damaged_page(0)
 }
