@@ -23,6 +23,26 @@ pub spec fn Engine.savepoints(self, name: Text) -> [Text?] {
   if @open.get(name) is some(transaction) { transaction.savepoints() } else { [] }
 }
 
+// These are all the reasons to refuse a statement. Lack of room isn't one of them.
+pub spec fn Engine.accepts(self, name: Text, statement: Statement) -> Bool {
+  if not @is_open(name) { return statement is :begin }
+  match statement {
+    :begin => false
+    :insert(text, page) =>
+      text.size <= @pages.page_size - 16 and (page is none or (page else 0) < @pages.all.size)
+    :read(row) => row_text(@pages, name, row) is not none
+    :update(row, text) => @may_change(name, row) and text.size <= @pages.page_size - 16
+    :delete(row) => @may_change(name, row)
+    :roll_back_to(savepoint) | :release(savepoint) => @savepoints(name).has(savepoint)
+    :savepoint(_) | :commit | :roll_back => true
+  }
+}
+
+pub spec fn Engine.may_change(self, name: Text, row: Address) -> Bool {
+  row_text(@pages, name, row) is not none
+    and (@pages.holder(row) is none or @pages.holder(row) == name)
+}
+
 // A rollback keeps its savepoint, and a release doesn't. Both mean the latest of that name.
 pub spec fn savepoints_after(before: [Text?], statement: Statement) -> [Text?] {
   match statement {
@@ -73,13 +93,8 @@ pub fn Engine.run(edit self, name: Text, statement: Statement) -> Answer {
   claim are_whole(@pages)
 
   // A statement that's refused changes nothing.
+  claim succeeds == (old self).accepts(name, statement)
   claim if fails { identical(self, old self) }
-
-  // A commit or a rollback is refused only if there's no such transaction or savepoint.
-  claim if statement is :commit | :roll_back { fails == not (old self).is_open(name) }
-  claim if statement is :roll_back_to(savepoint) | :release(savepoint) {
-    fails == not (old self).savepoints(name).has(savepoint)
-  }
 
   claim if succeeds {
     @savepoints(name) == savepoints_after((old self).savepoints(name), statement)
@@ -216,6 +231,29 @@ fn Engine.begin(edit self, name: Text) {
 
 // With no first choice, it reuses room that the transaction has freed, or else asks the last page.
 fn Engine.insert(edit self, name: Text, text: Text, first_choice: PageNumber?) -> Placement {
+  claim succeeds
+    == (text.size <= @pages.page_size - 16
+      and (first_choice is none or (first_choice else 0) < old @pages.all.size))
+
+  // A page is only passed over, or added, for want of bytes or a slot that this transaction may
+  // use.
+  claim if succeeds
+      and first_choice is some(page)
+      and (old @pages).all[page].offers(name, slot_bytes + text.size) is some(slot) {
+    result.row == Address { page, slot }
+  }
+
+  claim if succeeds {
+    every refusal in result.passed_over {
+      (old @pages).all.get(refusal.account.page) is some(page)
+        and page.offers(name, slot_bytes + text.size) is none
+    }
+  }
+
+  claim if @pages.all.size > old @pages.all.size {
+    every page in old @pages.all { page.offers(name, slot_bytes + text.size) is none }
+  }
+
   claim if succeeds {
     (old @pages).seen(name, result.row) is none
       and has_set_row(old @pages, @pages, name, result.row, text)
@@ -250,6 +288,19 @@ fn Engine.insert(edit self, name: Text, text: Text, first_choice: PageNumber?) -
 // The row's own page is asked first, and then the page where it's a guest, if it is one.
 fn Engine.update(edit self, name: Text, row: Address, text: Text) -> Placement {
   proved require are_whole(@pages)
+  claim succeeds == ((old self).may_change(name, row) and text.size <= @pages.page_size - 16)
+
+  // The row is kept on its own page just when it fits there, and a page is added only if none has
+  // room.
+  claim if succeeds {
+    (@pages.seen(name, row) is some(:row(_)))
+      == (old @pages).has_room_for(name, row, slot_bytes + text.size)
+  }
+
+  claim if @pages.all.size > old @pages.all.size {
+    every page in old @pages.all { page.offers(name, slot_bytes + text.size) is none }
+  }
+
   claim if succeeds { has_set_row(old @pages, @pages, name, row, text) }
   claim if fails { identical(self, old self) }
   claim @has_only_written(old self, name)
@@ -279,10 +330,13 @@ fn Engine.update(edit self, name: Text, row: Address, text: Text) -> Placement {
 }
 
 fn Engine.delete(edit self, name: Text, row: Address) {
+  proved require are_whole(@pages)
+  claim succeeds == (old self).may_change(name, row)
   claim if succeeds { has_set_row(old @pages, @pages, name, row, none) }
   claim if fails { identical(self, old self) }
   claim @has_only_written(old self, name)
 
+  proof rows.forward_has_guest(@pages, name, row)
   if @guest_of_writable_row(name, row) is some(guest) { @put(name, guest, none) }
   @put(name, row, none)
 }
@@ -377,6 +431,12 @@ fn Engine.guest_of_writable_row(self, name: Text, row: Address) -> Address? {
 
 // Writes to a slot if its page has room, and otherwise returns the page's reason.
 fn Engine.offer(edit self, name: Text, address: Address, take contents: Cell?) -> PageRefusal? {
+  claim (result is none) == (old @pages).has_room_for(name, address, cell.cost(old contents))
+  claim if result is some(refusal) {
+    refusal.account.page == address.page and identical(@pages.all, old @pages.all)
+  }
+
+  claim @pages.all.size == old @pages.all.size
   claim @has_only_written(old self, name)
   claim every at: Address {
     @pages.seen(name, at)
@@ -394,6 +454,7 @@ fn Engine.offer(edit self, name: Text, address: Address, take contents: Cell?) -
 
 // Makes a change that frees bytes, or for which room was just found.
 fn Engine.put(edit self, name: Text, address: Address, take contents: Cell?) {
+  claim @pages.all.size == old @pages.all.size
   claim @has_only_written(old self, name)
   claim every at: Address {
     @pages.seen(name, at) == if at == address { old contents } else { (old @pages).seen(name, at) }

@@ -42,6 +42,11 @@ pub spec fn Pages.has_account(self, transaction: Text, number: PageNumber) -> Bo
   @all.get(number) is some(page) and page.accounts.has(transaction)
 }
 
+// The slot's page has room for it to grow to `bytes`, beside the rows and the others' reserves.
+pub spec fn Pages.has_room_for(self, transaction: Text, at: Address, bytes: Int) -> Bool {
+  @all.get(at.page) is some(page) and bytes - cell.cost(@contents(at)) <= page.room_for(transaction)
+}
+
 pub spec fn Pages.is_settled(self) -> Bool {
   every page in @all { page.is_settled() }
 }
@@ -134,6 +139,7 @@ pub fn Pages.write(
   address: Address,
   take contents: Cell?,
 ) {
+  claim succeeds == (old self).has_room_for(transaction, address, cell.cost(old contents))
   claim if fails { identical(@all, old @all) }
   claim every at: Address { (succeeds and at == address) or @has_kept(old self, at) }
   claim (old self).holder(address) is none or (old self).holder(address) == transaction
