@@ -16,6 +16,9 @@ pub type Engine { pub readonly pages: Pages, open: Map<Text, Transaction> = Map(
   claim has_every_account(@pages, @open)
   claim every at: Address { is_noted(@pages, @open, at) }
 
+  // The next save will have every page that has changed.
+  claim every method except [take_changed_pages] { @pages.has_noted_changes_since(old @pages) }
+
 pub spec fn Engine.is_open(self, name: Text) -> Bool { @open.has(name) }
 
 // The name at each of a transaction's marks. One that isn't open has no marks.
@@ -53,6 +56,19 @@ pub spec fn savepoints_after(before: [Text?], statement: Statement) -> [Text?] {
       before[..(before.find_last_where(each => each == savepoint) else -1) + 1]
     :release(savepoint) => before[..before.find_last_where(each => each == savepoint) else 0]
     :commit | :roll_back => []
+  }
+}
+
+pub spec fn Engine.has_kept_marks(self, before: Engine, name: Text) -> Bool {
+  every mark: Mark, at: Address {
+    if mark < @savepoints(name).size {
+      @pages.view(name, mark, at)
+        == if mark < before.savepoints(name).size {
+          before.pages.view(name, mark, at)
+        } else {
+          before.pages.seen(name, at)
+        }
+    }
   }
 }
 
@@ -111,16 +127,7 @@ pub fn Engine.run(edit self, name: Text, statement: Statement) -> Answer {
   }
 
   // A new savepoint remembers what its transaction sees, and nothing changes that afterward.
-  claim every mark in 0..@savepoints(name).size {
-    every at: Address {
-      @pages.view(name, mark, at)
-        == if mark < (old self).savepoints(name).size {
-          (old @pages).view(name, mark, at)
-        } else {
-          (old @pages).seen(name, at)
-        }
-    }
-  }
+  claim @has_kept_marks(old self, name)
 
   // A rollback to a savepoint brings all of that back, on every page.
   claim if succeeds and statement is :roll_back_to(_) {
@@ -174,7 +181,7 @@ pub fn Engine.run(edit self, name: Text, statement: Statement) -> Answer {
       @delete(name, row)
       proof row_was_set(old self, self, name, row, none)
     }
-    :savepoint(savepoint) => @open[name].add_savepoint(savepoint)
+    :savepoint(savepoint) => @add_savepoint(name, savepoint)
     :roll_back_to(savepoint) => @roll_back_to(name, @mark_of(name, savepoint))
     :release(savepoint) => @release(name, @mark_of(name, savepoint))
     :commit => @finish(name)
@@ -186,7 +193,17 @@ pub fn Engine.run(edit self, name: Text, statement: Statement) -> Answer {
 
 pub fn Engine.open_transactions(self) -> List<Text> { @open.keys().sorted() }
 
-pub fn Engine.take_changed_pages(edit self) -> List<PageNumber> { @pages.take_changed() }
+pub fn Engine.take_changed_pages(edit self) -> List<PageNumber> {
+  claim every number: PageNumber { result.has(number) == (old @pages).is_changed(number) }
+  claim identical(@pages.all, old @pages.all)
+  claim if are_whole(old @pages) { are_whole(@pages) } by {
+    prove every view: View { is_paired(@pages, view) } by {
+      rows.same_cells_are_paired(old @pages, view, @pages, view)
+    }
+  }
+
+  @pages.take_changed()
+}
 
 // The row as the transaction `name` sees it.
 pub fn Engine.read(self, name: Text, row: Address) -> Text? {
@@ -225,6 +242,8 @@ pub fn Engine.account(self, number: PageNumber) -> PageAccount {
 }
 
 fn Engine.begin(edit self, name: Text) {
+  claim @has_kept_marks(old self, name) and @has_left_others_alone(old self, name)
+
   if @open.has(name) { fail Refusal.already_open }
   @open[name] = Transaction.new()
 }
@@ -341,6 +360,13 @@ fn Engine.delete(edit self, name: Text, row: Address) {
   @put(name, row, none)
 }
 
+fn Engine.add_savepoint(edit self, name: Text, savepoint: Text) {
+  claim @savepoints(name) == (old self).savepoints(name) + [some(savepoint)]
+  claim @has_kept_marks(old self, name) and @has_left_others_alone(old self, name)
+
+  @open[name].add_savepoint(savepoint)
+}
+
 fn Engine.mark_of(self, name: Text, savepoint: Text) -> Mark {
   @open[name].mark_of(savepoint) else fail Refusal.no_savepoint(savepoint)
 }
@@ -352,13 +378,9 @@ fn Engine.roll_back_to(edit self, name: Text, target: Mark) {
 
   claim target < (old self).savepoints(name).size
   claim @savepoints(name) == (old self).savepoints(name)[..target + 1]
-  claim @has_left_others_alone(old self, name)
+  claim @has_kept_marks(old self, name) and @has_left_others_alone(old self, name)
   claim every at: Address { @pages.seen(name, at) == (old @pages).view(name, target, at) }
   claim every at: Address { @pages.committed(at) == (old @pages).committed(at) }
-  claim every viewer: Text, mark: Mark, at: Address {
-    @pages.view(viewer, mark, at)
-      == (old @pages).view(viewer, if viewer == name { min(mark, target) } else { mark }, at)
-  }
 
   changed = @open[name].roll_back(target)
   @pages.roll_back(name, changed, target)
@@ -374,17 +396,9 @@ fn Engine.release(edit self, name: Text, first: Mark) {
 
   claim 0 < first < (old self).savepoints(name).size
   claim @savepoints(name) == (old self).savepoints(name)[..first]
-  claim @has_left_others_alone(old self, name)
+  claim @has_kept_marks(old self, name) and @has_left_others_alone(old self, name)
   claim every at: Address { @pages.seen(name, at) == (old @pages).seen(name, at) }
   claim every at: Address { @pages.committed(at) == (old @pages).committed(at) }
-  claim every viewer: Text, mark: Mark, at: Address {
-    @pages.view(viewer, mark, at)
-      == if viewer == name and mark >= first {
-        (old @pages).seen(name, at)
-      } else {
-        (old @pages).view(viewer, mark, at)
-      }
-  }
 
   changed = @open[name].release(first)
   @pages.release(name, changed, first)
@@ -394,6 +408,10 @@ fn Engine.release(edit self, name: Text, first: Mark) {
 }
 
 fn Engine.roll_back(edit self, name: Text) {
+  claim if are_whole(old @pages) { are_whole(@pages) }
+  claim not @is_open(name) and @has_left_others_alone(old self, name)
+  claim every at: Address { @pages.committed(at) == (old @pages).committed(at) }
+
   @roll_back_to(name, 0)
   @finish(name)
 }
@@ -404,7 +422,8 @@ fn Engine.finish(edit self, name: Text) {
     commit_keeps_rows_whole(old @pages, @pages, name)
   }
 
-  claim every at: Address { is_released(old @pages, @pages, name, 0, at) }
+  claim not @is_open(name) and @has_left_others_alone(old self, name)
+  claim every at: Address { @pages.committed(at) == (old @pages).seen(name, at) }
 
   proof { @pages.holders_have_accounts() }
   transaction = @open.swap_remove(name) else panic("the transaction is open")

@@ -76,6 +76,7 @@ spec fn Engine.has_only_written(self, before: Engine, name: Text) -> Bool {
 proof fn row_was_set(before: Engine, after: Engine, name: Text, row: Address, text: Text?) {
   require are_whole(before.pages) and after.has_only_written(before, name)
   require has_set_row(before.pages, after.pages, name, row, text)
+  claim after.has_kept_marks(before, name)
   claim are_whole(after.pages) and has_set_only(before.pages, after.pages, name, row, text)
 
   rows.setting_a_row_keeps_pairs(before.pages, after.pages, name, row, text)

@@ -15,6 +15,8 @@ pub type Pages {
   claim @all.size <= 1 << 32
   claim every page in @all { page.size == @page_size }
   claim @index.describes(@all)
+  claim @changed.is_valid()
+  claim every method except [push, take_changed] { @has_noted_changes_since(old self) }
 
 pub spec fn Pages.holder(self, at: Address) -> Text? { (try @slot(at)).holder }
 
@@ -45,6 +47,23 @@ pub spec fn Pages.has_account(self, transaction: Text, number: PageNumber) -> Bo
 // The slot's page has room for it to grow to `bytes`, beside the rows and the others' reserves.
 pub spec fn Pages.has_room_for(self, transaction: Text, at: Address, bytes: Int) -> Bool {
   @all.get(at.page) is some(page) and bytes - cell.cost(@contents(at)) <= page.room_for(transaction)
+}
+
+pub spec fn Pages.is_changed(self, number: PageNumber) -> Bool { @changed.has(number) }
+
+// Every page is as it is in `saved`, or else will be returned by `take_changed`.
+pub spec fn Pages.has_noted_changes_from(self, saved: [Page]) -> Bool {
+  every number: PageNumber {
+    if @all.get(number) is some(page) and not @is_changed(number) {
+      saved.get(number) is some(was) and identical(page, was)
+    }
+  }
+}
+
+pub spec fn Pages.has_noted_changes_since(self, before: Pages) -> Bool {
+  @has_noted_changes_from(before.all) and every number: PageNumber {
+    if before.is_changed(number) { @is_changed(number) }
+  }
 }
 
 pub spec fn Pages.is_settled(self) -> Bool {
@@ -278,5 +297,7 @@ fn Pages.release_page(edit self, transaction: Text, number: PageNumber, first: M
 
 // The pages that have changed since the last call, in order.
 pub fn Pages.take_changed(edit self) -> List<PageNumber> {
+  claim every number: PageNumber { result.has(number) == (old self).is_changed(number) }
+
   replace(edit @changed, SortedMap.new()).keys()
 }

@@ -17,9 +17,11 @@ pub type Failure =
 
 pub program_only type Session { storage: Storage, engine: Engine }
   claim rows.are_whole(@engine.pages)
+  claim @engine.pages.has_noted_changes_from(@storage.last_saved)
 
 pub fn Session.new(take storage: Storage, take pages: Pages) -> Session {
   proved require pages.is_settled() and rows.are_whole(pages)
+  proved require identical(storage.last_saved, pages.all)
 
   Session { storage, engine: Engine.new(pages) }
 }
@@ -59,6 +61,9 @@ pub fn Session.run(take self, take input: io.Reader) -> Ending {
 fn Session.run_statement(edit self, name: Text, statement: Statement) -> Bool {
   // A commit is only reported once it has been saved.
   claim before report.answer(_, reported, _) { reported is not :commit or Session.save returned _ }
+  claim if succeeds and result and statement is :commit {
+    identical(@storage.last_saved, @engine.pages.all)
+  }
 
   answer = @engine.run(name, statement) catch refusal {
     Console.print(report.refusal(name, refusal))
@@ -81,6 +86,8 @@ fn Session.run_statement(edit self, name: Text, statement: Statement) -> Bool {
 // This saves the open transactions' changes too, along with their undo. A rollback needs no save of
 // its own, since recovery would come to the same rows.
 fn Session.save(edit self) {
+  claim if succeeds { Storage.save returned _ }
+
   changed = @engine.take_changed_pages()
   @storage.save(@engine.pages, changed)
 }

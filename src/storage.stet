@@ -7,6 +7,7 @@ import bytes { Bytes }
 import io
 import ./cell { PageNumber, PageSize }
 import ./log
+import ./page { Page }
 import ./pages { Pages }
 import ./rows
 import ./saved_page { SavedPage }
@@ -38,6 +39,8 @@ pub program_only type Storage {
   log_file: LogFile,
   extent: Extent,
   logged: Map<PageNumber, SavedPage>,
+  // The pages at the last save, or as they were loaded.
+  pub readonly last_saved: ProofOnly<List<Page>>,
 }
 
 pub fn create(folder: Path, page_size: PageSize) {
@@ -60,6 +63,7 @@ pub fn read(folder: Path) -> (Pages, Recovery) {
 // Opens a store for this run alone, and rolls back whatever an earlier run left open.
 pub fn open(folder: Path) -> (Storage, Pages, Recovery) {
   claim if succeeds { result.1.is_settled() and rows.are_whole(result.1) }
+  claim if succeeds { identical(result.0.last_saved, result.1.all) }
 
   lock = lock_store(folder, shared: false)
   Loaded { pages, recovery, extent, logged } = take load(folder)
@@ -73,6 +77,7 @@ pub fn open(folder: Path) -> (Storage, Pages, Recovery) {
     log_file: replace_log(folder, batch),
     extent,
     logged: Map.of(batch.pages, saved => (saved.number, saved)),
+    last_saved: proof_only(pages.all),
   }
 
   storage.checkpoint()
@@ -81,8 +86,34 @@ pub fn open(folder: Path) -> (Storage, Pages, Recovery) {
 
 // Makes these pages durable, all or none. After a failure, the run has to end.
 pub fn Storage.save(edit self, pages: Pages, changed: [PageNumber]) {
-  claim if succeeds and not changed.is_empty() { io.File.sync returned _ }
+  // No page that differs from the last save is left out.
+  proved require every number: PageNumber {
+    if pages.all.get(number) is some(page) and not changed.has(number) {
+      @last_saved.get(number) is some(was) and identical(page, was)
+    }
+  }
 
+  claim identical(@last_saved, pages.all)
+
+  // They go in one record, each with its undo, and that's synced after it's written.
+  claim if succeeds and not changed.is_empty() {
+    io.File.write_at returned _ and io.File.sync returned _
+  }
+
+  claim if succeeds {
+    after io.File.write_at(_, _, _) returned _ { io.File.sync returned _ }
+  }
+
+  claim io.File.write_at.calls.size <= 1
+  claim before io.File.write_at(_, _, written) {
+    last log.frame returned framed and written == framed
+  }
+
+  claim before log.frame(_, record) {
+    bytes.try_decode<Batch>(record) is some(batch) and batch.has_saved(pages, changed)
+  }
+
+  @last_saved = proof_only(pages.all)
   if changed.is_empty() { return }
   batch = batch_of(@extent, pages, changed)
   record = log.frame(@log_file.salt, bytes.encode(batch))
@@ -129,7 +160,19 @@ fn lock_folder(folder: Path, shared: Bool) -> io.Lock {
   }
 }
 
+spec fn Batch.has_saved(self, pages: Pages, numbers: [PageNumber]) -> Bool {
+  @extent.page_count == pages.all.size
+    and @pages.size == numbers.size
+    and every index, saved in @pages {
+      saved.number == numbers[index]
+        and pages.all.get(saved.number) is some(page)
+        and saved.is_of(page)
+    }
+}
+
 fn batch_of(extent: Extent, pages: Pages, numbers: [PageNumber]) -> Batch {
+  claim result.has_saved(pages, numbers)
+
   saved = numbers.map(number => SavedPage.of(number, pages.all[number]))
   Batch { extent: Extent { ..extent, page_count: pages.all.size }, pages: saved }
 }
