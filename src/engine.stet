@@ -1,6 +1,7 @@
 // Runs the statements of many open transactions against shared pages, in memory.
 part engine_lemmas
 
+import sorted
 import ./cell { Address, Cell, PageNumber, max_row_bytes, slot_bytes }
 import ./history { Mark }
 import ./page { NoRoom }
@@ -14,6 +15,9 @@ import ./transaction { Transaction }
 pub type Engine { pub readonly pages: Pages, open: Map<Text, Transaction> = Map() }
   // Each transaction's notes lead to every page that its commit or any of its rollbacks must reach.
   claim has_every_account(@pages, @open)
+  claim every _, transaction in @open {
+    every number in transaction.all_pages { number < @pages.all.size }
+  }
   claim every at: Address { is_noted(@pages, @open, at) }
 
   // The next save will have every page that has changed.
@@ -372,11 +376,12 @@ fn Engine.mark_of(self, name: Text, savepoint: Text) -> Mark {
 }
 
 fn Engine.roll_back_to(edit self, name: Text, target: Mark) {
+  proved require target < @savepoints(name).size
+  claim never panics except [sorted.SortedMap.count_one_more]
   claim if are_whole(old @pages) { are_whole(@pages) } by {
     rollback_keeps_rows_whole(old @pages, @pages, name, target)
   }
 
-  claim target < (old self).savepoints(name).size
   claim @savepoints(name) == (old self).savepoints(name)[..target + 1]
   claim @has_kept_marks(old self, name) and @has_left_others_alone(old self, name)
   claim every at: Address { @pages.seen(name, at) == (old @pages).view(name, target, at) }
@@ -408,6 +413,8 @@ fn Engine.release(edit self, name: Text, first: Mark) {
 }
 
 fn Engine.roll_back(edit self, name: Text) {
+  proved require @is_open(name)
+  claim never panics except [sorted.SortedMap.count_one_more]
   claim if are_whole(old @pages) { are_whole(@pages) }
   claim not @is_open(name) and @has_left_others_alone(old self, name)
   claim every at: Address { @pages.committed(at) == (old @pages).committed(at) }
@@ -418,6 +425,8 @@ fn Engine.roll_back(edit self, name: Text) {
 
 // Ends the transaction, and keeps what it has left on the pages.
 fn Engine.finish(edit self, name: Text) {
+  proved require @is_open(name)
+  claim never panics except [sorted.SortedMap.count_one_more]
   claim if are_whole(old @pages) { are_whole(@pages) } by {
     commit_keeps_rows_whole(old @pages, @pages, name)
   }

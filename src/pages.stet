@@ -189,6 +189,9 @@ pub fn Pages.write(
 }
 
 pub fn Pages.roll_back(edit self, transaction: Text, numbers: Set<PageNumber>, target: Mark) {
+  proved require every number in numbers { number < @all.size }
+  claim never panics except [sorted.SortedMap.count_one_more]
+  claim @all.size == old @all.size
   claim every at: Address {
     if numbers.has(at.page) and (old self).holder(at) == transaction {
       @has_rolled_back(old self, at, target)
@@ -219,6 +222,9 @@ pub fn Pages.roll_back(edit self, transaction: Text, numbers: Set<PageNumber>, t
 }
 
 pub fn Pages.release(edit self, transaction: Text, numbers: Set<PageNumber>, first: Mark) {
+  proved require every number in numbers { number < @all.size }
+  claim never panics except [sorted.SortedMap.count_one_more]
+  claim @all.size == old @all.size
   claim every at: Address {
     if numbers.has(at.page) and (old self).holder(at) == transaction {
       @has_released(old self, at, first)
@@ -256,6 +262,8 @@ pub fn Pages.release(edit self, transaction: Text, numbers: Set<PageNumber>, fir
 }
 
 fn Pages.roll_back_page(edit self, transaction: Text, number: PageNumber, target: Mark) {
+  proved require number < @all.size
+  claim never panics except [sorted.SortedMap.count_one_more]
   claim every at: Address {
     if at.page == number and (old self).holder(at) == transaction {
       @has_rolled_back(old self, at, target)
@@ -275,6 +283,8 @@ fn Pages.roll_back_page(edit self, transaction: Text, number: PageNumber, target
 }
 
 fn Pages.release_page(edit self, transaction: Text, number: PageNumber, first: Mark) {
+  proved require number < @all.size
+  claim never panics except [sorted.SortedMap.count_one_more]
   claim every at: Address {
     if at.page == number and (old self).holder(at) == transaction {
       @has_released(old self, at, first)

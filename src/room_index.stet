@@ -80,6 +80,11 @@ pub fn RoomIndex.add(edit self, number: PageNumber, page: Page) {
 }
 
 pub fn RoomIndex.remove(edit self, number: PageNumber, page: Page) {
+  proved require every transaction: Text {
+    page.reserved_for(transaction) == 0 or @has_own(transaction, number, page.room_for(transaction))
+  }
+
+  claim never panics
   claim every each: PageNumber, room: Int {
     @has_free(each, room)
       == ((old self).has_free(each, room) and not (each == number and room == page.free()))

@@ -10,6 +10,9 @@ pub type Transaction {
   pub readonly all_pages: Set<PageNumber> = Set(),  // Even those whose changes have been undone.
 }
   claim @spans.size > 0
+  claim every span in @spans {
+    every page in span.pages { @all_pages.has(page) }
+  }
 
 // The name at each mark.
 pub spec fn Transaction.savepoints(self) -> [Text?] { @spans.map(span => span.savepoint) }
@@ -69,8 +72,9 @@ pub fn Transaction.note_change(edit self, page: PageNumber) {
 
 // Drops the marks after `target`, and returns the pages that have changed since it.
 pub fn Transaction.roll_back(edit self, target: Mark) -> Set<PageNumber> {
-  claim target <= (old self).latest_mark()
-    and @savepoints() == (old self).savepoints()[..target + 1]
+  require target <= @latest_mark()
+  claim every page in result { @all_pages.has(page) }
+  claim @savepoints() == (old self).savepoints()[..target + 1]
   claim every page: PageNumber, mark: Mark {
     if (old self).has_changed(page, mark) {
       if mark < target { @has_changed(page, mark) } else { result.has(page) }
@@ -86,6 +90,7 @@ pub fn Transaction.roll_back(edit self, target: Mark) -> Set<PageNumber> {
 // Drops the savepoint `first` and the later ones, and returns the pages that have changed since it.
 pub fn Transaction.release(edit self, first: Mark) -> Set<PageNumber> {
   require 0 < first <= @latest_mark()
+  claim every page in result { @all_pages.has(page) }
   claim @savepoints() == (old self).savepoints()[..first]
   claim every page: PageNumber, mark: Mark {
     if (old self).has_changed(page, mark) {
@@ -100,6 +105,10 @@ pub fn Transaction.release(edit self, first: Mark) -> Set<PageNumber> {
 }
 
 fn pages_of(spans: [Span]) -> Set<PageNumber> {
+  claim every page in result {
+    any span in spans { span.pages.has(page) }
+  }
+
   claim every span in spans {
     every page in span.pages { result.has(page) }
   }
