@@ -1,7 +1,7 @@
 // These tests run the real main on a simulated machine.
 import server/scenarios {
-  CommandResult, check_all_or_nothing, check_concurrent, power_loss, run_command, start_command,
-  write_file,
+  CommandResult, check_all_or_nothing, check_concurrent, power_loss, read_file_bytes, run_command,
+  start_command, write_file,
 }
 import random
 import ./drawn_run { Ending, Store }
@@ -238,6 +238,40 @@ test "whatever fails in a drawn run or in its recovery, each reported commit is 
     expect run.commits[stdout.count(": committed")..].first_items(2).has(recovered.stdout)
     power_loss()
     expect run_command("rows db") == CommandResult { stdout: recovered.stdout }
+  })
+}
+
+test "a damaged bit in a drawn store is reported, or does no harm" (seed: Int) with scenarios {
+  with_store(64, () => {
+    var store = Store.new(64), rng = random.new(seed)
+    run = store.draw(60, :bytes, :is_killed, edit rng)
+    _ = run_command("run db", input: run.script)
+    var states_seen = run.commits
+    states_seen.dedup()
+
+    for name in ["log", "pages"] {
+      whole = read_file_bytes("db/{name}") else panic("a store has both files")
+      for _ in 0..min(whole.size, 8) {
+        var damaged = copy whole
+        damaged[rng.below(whole.size)] ^= u8(1 << rng.below(8))
+        write_file("db/{name}", damaged)
+        result = run_command("rows db")
+        if result.exit_code != 0 {
+          expect result.exit_code == 3
+            and result.stdout == ""
+            and result.stderr.ends_with(" is damaged\n")
+        } else if name == "log" {
+          // Only the last record may be dropped, as a torn write would be.
+          expect result.stderr.contains("ignored an unfinished write")
+          expect states_seen.last_items(2).has(result.stdout)
+        } else {
+          // The log has a later copy of that page.
+          expect result == CommandResult { stdout: store.rows(), stderr: store.recovery() }
+        }
+      }
+
+      write_file("db/{name}", whole)
+    }
   })
 }
 
