@@ -96,8 +96,6 @@ pub proof fn Engine.only_the_open_hold_room(self, name: Text) {
   claim every number: PageNumber {
     if @pages.all.get(number) is some(page) { page.reserved_for(name) == 0 }
   }
-
-  prove every number: PageNumber { not @pages.has_account(name, number) }
 }
 
 pub fn Engine.new(take pages: Pages) -> Engine {

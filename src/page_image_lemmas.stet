@@ -100,7 +100,4 @@ proof fn next_filled_comes_next(cells: [Cell?], from: Int) {
 proof fn rest_is_empty(found: [Cell?], cells: [Cell?]) {
   require found.is_prefix_of(cells) and filled(found) == filled(cells)
   claim is_trimmed(found, cells)
-
-  prove cells == found + cells[found.size..]
-  prove filled(cells[found.size..]) == 0
 }

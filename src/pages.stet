@@ -213,10 +213,6 @@ pub fn Pages.roll_back(edit self, transaction: Text, numbers: Set<PageNumber>, t
       }
     }
 
-    invariant every other: Text, each: PageNumber {
-      @has_account(other, each) == (old self).has_account(other, each)
-    }
-
     @roll_back_page(transaction, number, target)
   }
 }

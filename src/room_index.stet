@@ -178,11 +178,6 @@ fn search(index: ByRoom, pages: [Page], transaction: Text, bytes: Int) -> Addres
   roomy = index.iter().at_least((bytes, 0))
   spec entries = roomy.entries()
   prove every entry in entries { entry.key.0 >= bytes and index.has(entry.key) }
-  prove every room: Int, number: PageNumber {
-    if room >= bytes and index.has((room, number)) {
-      any entry in entries { entry.key.1 == number }
-    }
-  }
 
   spec var done = 0
   for entry in roomy {
@@ -191,7 +186,6 @@ fn search(index: ByRoom, pages: [Page], transaction: Text, bytes: Int) -> Addres
       passed.key.1 < pages.size and pages[passed.key.1].vacant_slot(transaction) is none
     }
 
-    prove entry.key == entries[done].key
     spec done += 1
     page = entry.key.1
     if pages[page].vacant_slot(transaction) is some(slot) { return Address { page, slot } }

@@ -91,11 +91,6 @@ pub fn find_unpaired(pages: Pages) -> Address? {
       row = Address { page: number, slot: index }
       is_guest = pages.slot(target)?.contents.now is some(:guest(_))
       if not is_guest or rows_by_guest.has(target) {
-        prove leads_to(cell_in(pages, view, row), target)
-        prove if rows_by_guest.get(target) is some(other) {
-          other != row and leads_to(cell_in(pages, view, other), target)
-        }
-
         prove not is_paired(pages, view)
         return row
       }
@@ -119,24 +114,9 @@ pub fn find_unpaired(pages: Pages) -> Address? {
     }
   }
 
-  prove every any_view: View { is_paired(pages, any_view) } by {
-    mapped_cells_are_paired(pages, rows_by_guest, any_view)
-  }
+  prove every any_view: View { is_paired(pages, any_view) }
 
   none
-}
-
-proof fn mapped_cells_are_paired(pages: Pages, rows_by_guest: Map<Address, Address>, view: View) {
-  require every at: Address { cell_in(pages, view, at) == pages.contents(at) }
-  require has_forwards_before(pages, rows_by_guest, pages.all.size, 0)
-  require has_guests_before(pages, rows_by_guest, pages.all.size, 0)
-  claim is_paired(pages, view)
-
-  prove every at: Address {
-    if cell_in(pages, view, at) is some(:guest(_)) {
-      rows_by_guest.get(at) is some(row) and leads_to(cell_in(pages, view, row), at)
-    }
-  }
 }
 
 spec fn is_before(at: Address, page: Int, slot: Int) -> Bool {
@@ -206,7 +186,6 @@ pub proof fn forward_has_guest(pages: Pages, transaction: Text, row: Address) {
 
   spec view = View { transaction, mark: none }
   prove is_paired(pages, view)
-  prove cell_in(pages, view, row) == pages.seen(transaction, row)
 }
 
 pub proof fn same_cells_are_paired(before: Pages, was: View, after: Pages, view: View) {

@@ -66,7 +66,6 @@ pub fn SavedPage.recover(self, size: PageSize) -> Page? {
 
   var cells = try page_image.decode(@number, size, @image)
   for done, undo in @undo {
-    invariant cells.size <= cell.slot_count(size)
     invariant every page: Page {
       if page.size == size and @is_of(page) { is_partly_undone(cells, page, @undo[..done]) }
     }

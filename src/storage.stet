@@ -203,8 +203,6 @@ fn load(folder: Path) -> Loaded {
   file = io.open("{folder}/pages")
   var pages = Pages.new(page_size)
   for number in 0..page_count {
-    invariant pages.is_settled()
-
     recovered = if logged.get(number) is some(saved) {
       saved.recover(page_size)
     } else {
