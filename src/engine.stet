@@ -1,5 +1,5 @@
 // Runs the statements of many open transactions against shared pages, in memory.
-part engine_lemmas
+part engine_rules, engine_lemmas
 
 import sorted
 import ./cell { Address, Cell, PageNumber, max_row_bytes, slot_bytes }
@@ -23,81 +23,6 @@ pub type Engine { pub readonly pages: Pages, open: Map<Text, Transaction> = Map(
   // The next save will have every page that has changed.
   claim every method except [take_changed_pages] { @pages.has_noted_changes_since(old @pages) }
 
-pub spec fn Engine.is_open(self, name: Text) -> Bool { @open.has(name) }
-
-// The name at each of a transaction's marks. One that isn't open has no marks.
-pub spec fn Engine.savepoints(self, name: Text) -> [Text?] {
-  if @open.get(name) is some(transaction) { transaction.savepoints() } else { [] }
-}
-
-// These are all the reasons to refuse a statement. Lack of room isn't one of them.
-pub spec fn Engine.accepts(self, name: Text, statement: Statement) -> Bool {
-  if not @is_open(name) { return statement is :begin }
-  match statement {
-    :begin => false
-    :insert(text, page) =>
-      text.size <= @pages.page_size - 16 and (page is none or (page else 0) < @pages.all.size)
-    :read(row) => row_text(@pages, name, row) is not none
-    :update(row, text) => @may_change(name, row) and text.size <= @pages.page_size - 16
-    :delete(row) => @may_change(name, row)
-    :roll_back_to(savepoint) | :release(savepoint) => @savepoints(name).has(savepoint)
-    :savepoint(_) | :commit | :roll_back => true
-  }
-}
-
-pub spec fn Engine.may_change(self, name: Text, row: Address) -> Bool {
-  row_text(@pages, name, row) is not none
-    and (@pages.holder(row) is none or @pages.holder(row) == name)
-}
-
-// A rollback keeps its savepoint, and a release doesn't. Both mean the latest of that name.
-pub spec fn savepoints_after(before: [Text?], statement: Statement) -> [Text?] {
-  match statement {
-    :begin => [none]
-    :insert(_, _) | :read(_) | :update(_, _) | :delete(_) => before
-    :savepoint(savepoint) => before + [some(savepoint)]
-    :roll_back_to(savepoint) =>
-      before[..(before.find_last_where(each => each == savepoint) else -1) + 1]
-    :release(savepoint) => before[..before.find_last_where(each => each == savepoint) else 0]
-    :commit | :roll_back => []
-  }
-}
-
-pub spec fn Engine.has_kept_marks(self, before: Engine, name: Text) -> Bool {
-  every mark: Mark, at: Address {
-    if mark < @savepoints(name).size {
-      @pages.view(name, mark, at)
-        == if mark < before.savepoints(name).size {
-          before.pages.view(name, mark, at)
-        } else {
-          before.pages.seen(name, at)
-        }
-    }
-  }
-}
-
-pub spec fn Engine.has_left_others_alone(self, before: Engine, name: Text) -> Bool {
-  (every other: Text {
-    other == name or @savepoints(other) == before.savepoints(other)
-  })
-    and every at: Address {
-      if before.pages.holder(at) is none or before.pages.holder(at) == name {
-        @pages.holder(at) is none or @pages.holder(at) == name
-      } else {
-        @pages.has_kept(before.pages, at)
-      }
-    }
-}
-
-// A transaction that has ended holds no slot and no bytes, on any page.
-pub proof fn Engine.only_the_open_hold_room(self, name: Text) {
-  require not @is_open(name)
-  claim every at: Address { @pages.holder(at) != name }
-  claim every number: PageNumber {
-    if @pages.all.get(number) is some(page) { page.reserved_for(name) == 0 }
-  }
-}
-
 pub fn Engine.new(take pages: Pages) -> Engine {
   proved require pages.is_settled()
   claim identical(result.pages, old pages)
@@ -110,7 +35,7 @@ pub fn Engine.run(edit self, name: Text, statement: Statement) -> Answer {
   proved require are_whole(@pages)
   claim are_whole(@pages)
 
-  // A statement that's refused changes nothing.
+  // A statement is refused only for a reason in `accepts`, and then it changes nothing.
   claim succeeds == (old self).accepts(name, statement)
   claim if fails { identical(self, old self) }
 
@@ -138,6 +63,7 @@ pub fn Engine.run(edit self, name: Text, statement: Statement) -> Answer {
     }
   }
 
+  // These statements change nothing that their transaction sees.
   claim if statement is :begin | :read(_) | :savepoint(_) | :release(_) {
     every at: Address { @pages.seen(name, at) == (old @pages).seen(name, at) }
   }
@@ -256,8 +182,7 @@ fn Engine.insert(edit self, name: Text, text: Text, first_choice: PageNumber?) -
     == (text.size <= @pages.page_size - 16
       and (first_choice is none or (first_choice else 0) < old @pages.all.size))
 
-  // A page is only passed over, or added, for want of bytes or a slot that this transaction may
-  // use.
+  // A page is only passed over, or added, for want of bytes or a slot that `name` may use.
   claim if succeeds
       and first_choice is some(page)
       and (old @pages).all[page].offers(name, slot_bytes + text.size) is some(slot) {
@@ -311,8 +236,7 @@ fn Engine.update(edit self, name: Text, row: Address, text: Text) -> Placement {
   proved require are_whole(@pages)
   claim succeeds == ((old self).may_change(name, row) and text.size <= @pages.page_size - 16)
 
-  // The row is kept on its own page just when it fits there, and a page is added only if none has
-  // room.
+  // The row stays on its own page just when it fits. A page is added only if none has room.
   claim if succeeds {
     (@pages.seen(name, row) is some(:row(_)))
       == (old @pages).has_room_for(name, row, slot_bytes + text.size)
@@ -373,6 +297,7 @@ fn Engine.mark_of(self, name: Text, savepoint: Text) -> Mark {
   @open[name].mark_of(savepoint) else fail Refusal.no_savepoint(savepoint)
 }
 
+// The panic that this and the functions below allow for is a SortedMap's, at 2^48 entries.
 fn Engine.roll_back_to(edit self, name: Text, target: Mark) {
   proved require target < @savepoints(name).size
   claim never panics except [sorted.SortedMap.count_one_more]
@@ -475,6 +400,15 @@ fn Engine.offer(edit self, name: Text, address: Address, take contents: Cell?) -
   }
 
   @open[name].note_change(address.page)
+
+  // Only the slot that was written needs the new note.
+  prove is_noted(@pages, @open, address)
+  prove every at: Address {
+    if at != address { is_noted(@pages, @open, at) }
+  } by {
+    prove @pages.has_kept(old @pages, at)
+  }
+
   none
 }
 

@@ -1,4 +1,4 @@
-// Why the pages that a transaction has noted are all that its rollbacks and its commit must reach.
+// Why a rollback or a commit reaches every page that it must, and why rows stay whole.
 part of engine
 
 spec fn has_every_account(pages: Pages, open: Map<Text, Transaction>) -> Bool {

@@ -60,6 +60,7 @@ pub spec fn Pages.has_noted_changes_from(self, saved: [Page]) -> Bool {
   }
 }
 
+// Every page that has changed since `before` is noted, and no earlier note has been lost.
 pub spec fn Pages.has_noted_changes_since(self, before: Pages) -> Bool {
   @has_noted_changes_from(before.all) and every number: PageNumber {
     if before.is_changed(number) { @is_changed(number) }
@@ -70,6 +71,7 @@ pub spec fn Pages.is_settled(self) -> Bool {
   every page in @all { page.is_settled() }
 }
 
+// The slot is as it was in `before`. The next two say that it has been rolled back, or released.
 pub spec fn Pages.has_kept(self, before: Pages, at: Address) -> Bool {
   @holder(at) == before.holder(at)
     and @contents(at) == before.contents(at)

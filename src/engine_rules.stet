@@ -1,0 +1,79 @@
+// The terms in which `Engine.run` says what each statement does.
+part of engine
+
+pub spec fn Engine.is_open(self, name: Text) -> Bool { @open.has(name) }
+
+// The name at each of a transaction's marks. One that isn't open has no marks.
+pub spec fn Engine.savepoints(self, name: Text) -> [Text?] {
+  if @open.get(name) is some(transaction) { transaction.savepoints() } else { [] }
+}
+
+// These are all the reasons to refuse a statement. Lack of room isn't one of them.
+pub spec fn Engine.accepts(self, name: Text, statement: Statement) -> Bool {
+  if not @is_open(name) { return statement is :begin }
+  match statement {
+    :begin => false
+    :insert(text, page) =>
+      text.size <= @pages.page_size - 16 and (page is none or (page else 0) < @pages.all.size)
+    :read(row) => row_text(@pages, name, row) is not none
+    :update(row, text) => @may_change(name, row) and text.size <= @pages.page_size - 16
+    :delete(row) => @may_change(name, row)
+    :roll_back_to(savepoint) | :release(savepoint) => @savepoints(name).has(savepoint)
+    :savepoint(_) | :commit | :roll_back => true
+  }
+}
+
+pub spec fn Engine.may_change(self, name: Text, row: Address) -> Bool {
+  row_text(@pages, name, row) is not none
+    and (@pages.holder(row) is none or @pages.holder(row) == name)
+}
+
+// A rollback keeps its savepoint, and a release doesn't. Both mean the latest of that name.
+pub spec fn savepoints_after(before: [Text?], statement: Statement) -> [Text?] {
+  match statement {
+    :begin => [none]
+    :insert(_, _) | :read(_) | :update(_, _) | :delete(_) => before
+    :savepoint(savepoint) => before + [some(savepoint)]
+    :roll_back_to(savepoint) =>
+      before[..(before.find_last_where(each => each == savepoint) else -1) + 1]
+    :release(savepoint) => before[..before.find_last_where(each => each == savepoint) else 0]
+    :commit | :roll_back => []
+  }
+}
+
+// Each of the transaction's marks would bring back what it would before, and a new one what it saw.
+pub spec fn Engine.has_kept_marks(self, before: Engine, name: Text) -> Bool {
+  every mark: Mark, at: Address {
+    if mark < @savepoints(name).size {
+      @pages.view(name, mark, at)
+        == if mark < before.savepoints(name).size {
+          before.pages.view(name, mark, at)
+        } else {
+          before.pages.seen(name, at)
+        }
+    }
+  }
+}
+
+// The others have the same savepoints, and hold the same slots with the same past and contents.
+pub spec fn Engine.has_left_others_alone(self, before: Engine, name: Text) -> Bool {
+  (every other: Text {
+    other == name or @savepoints(other) == before.savepoints(other)
+  })
+    and every at: Address {
+      if before.pages.holder(at) is none or before.pages.holder(at) == name {
+        @pages.holder(at) is none or @pages.holder(at) == name
+      } else {
+        @pages.has_kept(before.pages, at)
+      }
+    }
+}
+
+// A transaction that has ended holds no slot and no bytes, on any page.
+pub proof fn Engine.only_the_open_hold_room(self, name: Text) {
+  require not @is_open(name)
+  claim every at: Address { @pages.holder(at) != name }
+  claim every number: PageNumber {
+    if @pages.all.get(number) is some(page) { page.reserved_for(name) == 0 }
+  }
+}
