@@ -59,6 +59,8 @@ pub fn Session.run(take self, take input: io.Reader) -> Ending {
 
 // Returns false if the statement was refused.
 fn Session.run_statement(edit self, name: Text, statement: Statement) -> Bool {
+  claim if succeeds { result == (old @engine).accepts(name, statement) }
+
   // A commit is only reported once it has been saved.
   claim before report.answer(_, reported, _) { reported is not :commit or Session.save returned _ }
   claim if succeeds and result and statement is :commit {
