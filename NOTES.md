@@ -22,6 +22,7 @@ The spec is a short brief. These are the places where it could be read another w
 5. Nobody sees or overwrites my changes before I commit them.
 6. A statement that is refused changes nothing.
 7. A page or a log record that's damaged is reported, and is never shown as rows.
+8. A row that has moved is found by its own number, and its text is never left behind without it.
 
 ## Other rules
 - A row that another open transaction has changed is refused at once. Nothing waits, so there are no
@@ -47,3 +48,5 @@ The spec is a short brief. These are the places where it could be read another w
   message says so.
 - After a crash, damage to the log's last record looks like an unfinished write. That record is
   dropped, with a message.
+- A store is reported as damaged if a forward lacks a guest of its own, or a guest lacks a forward.
+  Short of that, an intact older copy of a page isn't noticed.

@@ -66,28 +66,57 @@ syncs it. A command holds the whole store in memory. Loading a million rows of 1
 transaction took about a second and 640 MB.
 
 In src/, start with page.stet, which keeps the accounts. engine.stet runs transactions on the pages,
-storage.stet keeps the files, and session.stet joins the two.
+storage.stet keeps the files, and session.stet joins the two. The claims on `Engine.run` say what
+each statement does, in the terms of engine_rules.stet and rows.stet. The files that end in _lemmas
+have only proofs.
 
 ## What's proved, and what's tested
-These are proved of one page in memory, for any number of transactions and savepoints:
-- A rollback, to the start or to a savepoint, fits and can't crash. It gives each of the
-  transaction's slots what it had then, and leaves the other slots alone.
-- The committed rows fit on the page too, so there's room to undo all open transactions at once.
-- A change is refused for lack of bytes exactly when it wouldn't fit beside the rows and the other
-  transactions' reserves. The page is then unchanged.
-- A transaction's reserve is exactly the most that one of its rollbacks would need, and it holds no
-  bytes or slots once it has ended.
+The proofs hold for any number of pages, transactions and savepoints.
+
+**Room on a page**
 - Used, reserved and free bytes add up to the page size, and none of them is negative.
+- A transaction's reserve is exactly the most that one of its rollbacks would need.
+- A change is refused for lack of bytes exactly when it wouldn't fit beside the rows and the other
+  transactions' reserves.
+- A slot is refused exactly when it's occupied, or another transaction's rollback would fill it. A
+  new row gets the lowest slot of its page that isn't.
+- A page refuses an insert only if it lacks the bytes or a slot, and an update keeps its row at home
+  whenever it fits there. A page is added only if no other has both the bytes and a slot.
 
-It's also proved that a commit is reported only after its save has returned, and that a save of any
-pages syncs a file before it returns.
+**Statements, on the pages in memory**
+- A rollback, to the start or to a savepoint, fits and can't crash. It reaches every page, and gives
+  each slot what the transaction saw there at that point, apart from what others have committed
+  since. The one panic that the proof leaves out is that of an index with 2^48 entries.
+- A commit commits everything that its transaction saw, on every page, and no other statement
+  changes what's committed. A transaction that has ended holds no bytes or slots.
+- No statement touches another transaction's changes or savepoints, and a read gives the reader's
+  own change or else the committed row.
+- An insert, an update or a delete sets its own row and no other.
+- Every forward leads to a guest, and every guest has exactly one forward. That's so in what each
+  transaction sees, and would be after any of its rollbacks. It's checked when a store is loaded.
+- A statement is refused exactly when its transaction, savepoint, page or row isn't there, it begins
+  a transaction that's open, its row is held by another, or its text is too large for a page. It has
+  then changed nothing.
 
-That nobody writes to a slot that another transaction holds is checked on every write.
+**Saving and recovery**
+- Before a commit is reported, every page that has changed since the last save is put in one log
+  record, with its undo, and that's written and then synced.
+- Recovering a page that was saved like that always fits, and gives every slot just what was
+  committed there. This covers the page's bytes as well as its undo.
+
+**Where the proofs stop.** They're about calls that return, except where they say "can't crash". So
+an insert, an update or a delete isn't proved not to crash. Each write checks as it runs that no
+other transaction holds the slot, and that a row fits where room was just found for it.
 
 The rest is only tested:
-- Choosing pages and slots, refusals for lack of a slot, rows that move, what a transaction sees,
-  and passing the right savepoint to the right pages. Random interleavings are compared with a plain
-  model that tries every combination of rollbacks.
-- That a page's bytes on disk match its account, and that damage is reported.
-- Saving and recovery, under simulated kills, power cuts and disk faults, and under real SIGKILLs.
+- Which page is chosen when several have room, that a row is held when only its guest has changed,
+  and the reasons, names and numbers in an answer. Drawn interleavings are compared with a plain
+  model that tries every combination of rollbacks. Some run short of bytes, and some of slots.
+- The way from a saved record to the next run: the log's framing, checkpoints, and finding each
+  page's latest copy. Drawn scripts with savepoints and checkpoints run one after another on the
+  same files, ending in kills, mistakes and power cuts, and all that they print is compared with the
+  model. Drawn and fixed scripts also run under simulated disk faults, and a fixed one under real
+  SIGKILLs.
+- That damage is reported, by flipping bits in the files of drawn stores.
+- That commands take turns with a store.
 - Reading scripts, and the wording of the answers.
