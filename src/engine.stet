@@ -405,8 +405,6 @@ fn Engine.offer(edit self, name: Text, address: Address, take contents: Cell?) -
   prove is_noted(@pages, @open, address)
   prove every at: Address {
     if at != address { is_noted(@pages, @open, at) }
-  } by {
-    prove @pages.has_kept(old @pages, at)
   }
 
   none
