@@ -308,3 +308,19 @@ test "a run answers each line as it comes, and keeps others out until it's kille
       == CommandResult { stdout: states[2], stderr: "pagestore: recovery rolled back a\n" }
   })
 }
+
+test "damage that reaches back past the log's last record is reported" with scenarios {
+  with_full_page(() => {
+    updates = List.filled_by(20, count => "a: begin; a: update 0:0 \"{count}\"; a: commit")
+    expect run_lines("{updates.join("; ")}; kill").stdout.count("committed") == 20
+
+    // One lost sector has five of these records in it.
+    var log = read_file_bytes("db/log") else panic("a store has a log")
+    for edit byte in log[log.size - 512..] { byte = 0 }
+    write_file("db/log", log)
+
+    expect run_command("rows db") == failure(3, "the store's log is damaged")
+    expect run_lines("") == failure(3, "the store's log is damaged")
+    expect read_file_bytes("db/log") == log
+  })
+}
