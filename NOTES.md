@@ -47,6 +47,7 @@ The spec is a short brief. These are the places where it could be read another w
 - If a write fails, the run ends. A commit that was being saved may or may not be kept, and the
   message says so.
 - After a crash, damage to the log's last record looks like an unfinished write. That record is
-  dropped, with a message.
+  dropped, with a message. So is an end of the log that's cut off, or that starts with a spoiled
+  record length and has no whole record left. Any other damage to the log is reported.
 - A store is reported as damaged if a forward lacks a guest of its own, or a guest lacks a forward.
   Short of that, an intact older copy of a page isn't noticed.

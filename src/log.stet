@@ -22,7 +22,7 @@ pub fn frame(salt: u32, record: [u8]) -> List<u8> {
 }
 
 // Returns none if the log is damaged. Each record is synced before the next is begun, so a crash
-// can only spoil the last. A bad record that has a good one after it is therefore damage.
+// can only spoil the last. A bad record that has anything after it is therefore damage.
 pub fn parse(log: [u8]) -> Contents? {
   salt = try log.le32(0)
   var records = List<[u8]>(), end = salt_bytes
@@ -32,6 +32,12 @@ pub fn parse(log: [u8]) -> Contents? {
   }
 
   if records.is_empty() { return none }
+
+  // The bad record's frame says where it ends. If that's spoiled too, look for a whole record.
+  if length_at(log, salt, end) is some(length) and end + frame_bytes + length < log.size {
+    return none
+  }
+
   for later in end..log.size {
     if record_at(log, salt, later) is not none { return none }
   }
@@ -40,8 +46,13 @@ pub fn parse(log: [u8]) -> Contents? {
 }
 
 fn record_at(log: [u8], salt: u32, at: Size) -> [u8]? {
-  length = try Size.of(try log.le64(at))
+  length = try length_at(log, salt, at)
   record = try log.slice(at + frame_bytes, at + frame_bytes + length)
-  if record.is_empty() or log.le32(at + 8) != crc.crc32c(salt, log[at..at + 8]) { return none }
   if log.le32(at + 12) == crc.crc32c(salt, record) { record } else { none }
+}
+
+// The length that a frame gives, if that part of it is intact.
+fn length_at(log: [u8], salt: u32, at: Size) -> Size? {
+  length = try Size.of(try log.le64(at))
+  if length > 0 and log.le32(at + 8) == crc.crc32c(salt, log[at..at + 8]) { length } else { none }
 }
