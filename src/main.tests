@@ -250,7 +250,7 @@ test "a damaged bit in a drawn store is reported, or does no harm" (seed: Int) w
     states_seen.dedup()
 
     for name in ["log", "pages"] {
-      whole = read_file_bytes("db/{name}") else panic("a store has both files")
+      whole = store_file(name)
       for _ in 0..min(whole.size, 8) {
         var damaged = copy whole
         damaged[rng.below(whole.size)] ^= u8(1 << rng.below(8))
@@ -315,12 +315,62 @@ test "damage that reaches back past the log's last record is reported" with scen
     expect run_lines("{updates.join("; ")}; kill").stdout.count("committed") == 20
 
     // One lost sector has five of these records in it.
-    var log = read_file_bytes("db/log") else panic("a store has a log")
+    var log = store_file("log")
     for edit byte in log[log.size - 512..] { byte = 0 }
     write_file("db/log", log)
 
     expect run_command("rows db") == failure(3, "the store's log is damaged")
     expect run_lines("") == failure(3, "the store's log is damaged")
-    expect read_file_bytes("db/log") == log
+    expect store_file("log") == log
+  })
+}
+
+fn store_file(name: Str) -> List<u8> {
+  read_file_bytes("db/{name}") else panic("a store has both files")
+}
+
+// Every command has to refuse the store, and leave its files as they are.
+fn expect_mismatch() {
+  files = (store_file("log"), store_file("pages"))
+  for command in ["rows db", "pages db", "run db"] {
+    expect run_command(command) == failure(3, "the store's pages don't match its log")
+  }
+
+  expect (store_file("log"), store_file("pages")) == files
+}
+
+test "a kill in a checkpoint and one bad bit don't commit an open change" with scenarios {
+  with_full_page(() => {
+    process = start_command("run db")
+    process.type_text("a: begin\na: update 0:0 \"never committed\"\nb: begin\nb: commit\n")
+    expect scenarios.becomes_true(1s, () => process.stdout().ends_with("b: committed\n"))
+    var log = store_file("log")
+    process.type_text("checkpoint\nkill\n")
+    expect process.wait_for_exit(1s) == 137
+
+    // The checkpoint has written the page and not yet replaced the log, whose last record has the
+    // undo.
+    log[log.size - 1] ^= 1
+    write_file("db/log", log)
+    expect_mismatch()
+  })
+}
+
+test "an older page file is reported" with scenarios {
+  with_full_page(() => {
+    _ = run_lines(`a: begin; a: update 0:0 "never committed"; checkpoint; kill`)
+    older = store_file("pages")
+    expect run_lines(`a: begin; a: update 0:0 "jam"; a: commit`).exit_code == 0
+    write_file("db/pages", older)
+    expect_mismatch()
+  })
+}
+
+test "an older log is reported, and the pages that it doesn't know of are kept" with scenarios {
+  with_full_page(() => {
+    older = store_file("log")
+    expect run_lines(`a: begin; a: insert "jam"; a: commit`).stdout.contains("inserted 1:0")
+    write_file("db/log", older)
+    expect_mismatch()
   })
 }
