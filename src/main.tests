@@ -374,3 +374,38 @@ test "an older log is reported, and the pages that it doesn't know of are kept" 
     expect_mismatch()
   })
 }
+
+data Snapshot { log: List<u8>, pages: List<u8>, rows: Text }
+
+test "a log gives its own rows or none, whatever times the pages are from" (seed: Int)
+    with scenarios {
+  with_store(64, () => {
+    var store = Store.new(64), rng = random.new(seed), snapshots = List<Snapshot>()
+    for _ in 0..4 {
+      run_drawn(edit store, :bytes, Ending.all[rng.below(3)], edit rng)
+      snapshots.push(Snapshot {
+        log: store_file("log"),
+        pages: store_file("pages"),
+        rows: store.rows(),
+      })
+    }
+
+    for snapshot in snapshots {
+      // The page file is from any of these times, and has one page from any other.
+      var pages = copy snapshots[rng.below(4)].pages
+      other = snapshots[rng.below(4)].pages
+      at = 64 * rng.below(pages.size / 64 + 1)
+      for index in at..min(at + 64, min(pages.size, other.size)) { pages[index] = other[index] }
+      write_file("db/log", snapshot.log)
+      write_file("db/pages", pages)
+
+      result = run_lines("rows")
+      if result.exit_code == 0 {
+        expect result.stdout == snapshot.rows and store_file("pages").size >= pages.size
+      } else {
+        expect result.exit_code == 3 and result.stdout == "" and pages != snapshot.pages
+        expect store_file("log") == snapshot.log and store_file("pages") == pages
+      }
+    }
+  })
+}
