@@ -50,4 +50,5 @@ The spec is a short brief. These are the places where it could be read another w
   dropped, with a message. So is an end of the log that's cut off, or that starts with a spoiled
   record length and has no whole record left. Any other damage to the log is reported.
 - A store is reported as damaged if a forward lacks a guest of its own, or a guest lacks a forward.
-  Short of that, an intact older copy of a page isn't noticed.
+- A store is refused if its page file has a page from another time than its log, or more pages. An
+  older log that has its own copy of every page that has changed since is taken as the whole store.

@@ -105,6 +105,7 @@ fn describe(problem: storage.Problem) -> Text {
     :in_use => "another command is using the store"
     :damaged_log => "the store's log is damaged"
     :damaged_page(number) => "page {number} of the store is damaged"
+    :mismatch => "the store's pages don't match its log"
   }
 }
 

@@ -147,6 +147,9 @@ pub fn decode(number: PageNumber, size: PageSize, image: [u8]) -> List<Cell?>? {
   found
 }
 
+// The checksum that a whole image carries, which tells it from the page's other versions.
+pub fn checksum_in(image: [u8]) -> u32 { image.le32(0) else panic("an image has a header") }
+
 // Returns a slot's number and its contents.
 fn read_entry(image: [u8], at: Int) -> (Int, Cell)? {
   claim every slot: Size, kept: Cell, offset: Int {

@@ -2,12 +2,15 @@
 //
 // `pages` holds each page's image, in order. `log` holds the pages that have been saved since the
 // last checkpoint, with their undo, and those take the place of what's in `pages`. An image is only
-// written to `pages` once the log has it, so a torn write there is never read.
+// written to `pages` once the log has it, so a torn write there is never read. The log also has the
+// checksum of each page that it leaves to `pages`, so a copy from another time is never read
+// either.
 import bytes { Bytes }
 import io
 import ./cell { PageNumber, PageSize }
 import ./log
 import ./page { Page }
+import ./page_image
 import ./pages { Pages }
 import ./rows
 import ./saved_page { SavedPage }
@@ -18,18 +21,25 @@ const pages_between_checkpoints = 1000
 // `synced_count` is the number of pages at the last checkpoint. Every later page is in the log.
 data Extent { page_size: PageSize, page_count: Size = 0, synced_count: Size = 0 }
 
-// One record of the log, which takes effect whole or not at all.
-data Batch { extent: Extent, pages: List<SavedPage> = [] }
+// One record of the log, which takes effect whole or not at all. Only a log's first record has
+// `checksums`, by page number, and not even that if an earlier version wrote it.
+data Batch { extent: Extent, pages: List<SavedPage> = [], checksums: List<u32>? = none }
 
 Batch is Bytes { is_saved = true }
 
-pub type Problem = exists | missing | in_use | damaged_log | damaged_page(PageNumber)
+pub type Problem = exists | missing | in_use | damaged_log | damaged_page(PageNumber) | mismatch
 
 // What had to be put right when the store was opened.
 pub data Recovery { rolled_back: List<Text> = [], torn_bytes: Size = 0 }
 
 // The committed state. `logged` has the pages that `pages` can't be trusted for.
-data Loaded { pages: Pages, recovery: Recovery, extent: Extent, logged: List<PageNumber> }
+data Loaded {
+  pages: Pages,
+  recovery: Recovery,
+  extent: Extent,
+  logged: List<PageNumber>,
+  checksums: List<u32>,
+}
 
 type LogFile { file: io.File, salt: u32, size: Int, first_size: Int }
 
@@ -39,6 +49,7 @@ pub program_only type Storage {
   log_file: LogFile,
   extent: Extent,
   logged: Map<PageNumber, SavedPage>,
+  checksums: List<u32>,  // By page number. Those of the logged pages may be out of date.
   // The pages at the last save, or as they were loaded.
   pub readonly last_saved: ProofOnly<List<Page>>,
 }
@@ -66,8 +77,8 @@ pub fn open(folder: Path) -> (Storage, Pages, Recovery) {
   claim if succeeds { identical(result.0.last_saved, result.1.all) }
 
   lock = lock_store(folder, shared: false)
-  Loaded { pages, recovery, extent, logged } = take load(folder)
-  batch = batch_of(extent, pages, logged)
+  Loaded { pages, recovery, extent, logged, checksums } = take load(folder)
+  batch = Batch { ..batch_of(extent, pages, logged), checksums }
 
   // The log is always written afresh. If an earlier run's sync failed, then what was just read may
   // be in the system's cache and not on the disk, and nothing may be built on that.
@@ -77,6 +88,7 @@ pub fn open(folder: Path) -> (Storage, Pages, Recovery) {
     log_file: replace_log(folder, batch),
     extent,
     logged: Map.of(batch.pages, saved => (saved.number, saved)),
+    checksums,
     last_saved: proof_only(pages.all),
   }
 
@@ -144,8 +156,10 @@ pub fn Storage.checkpoint(edit self) {
   file.sync()
 
   @extent.synced_count = @extent.page_count
+  @checksums.grow_to(@extent.page_count, 0)
+  for number, saved in @logged { @checksums[number] = page_image.checksum_in(saved.image) }
   @logged.retain((_, saved) => not saved.undo.is_empty())
-  batch = Batch { extent: @extent, pages: @logged.values() }
+  batch = Batch { extent: @extent, pages: @logged.values(), checksums: @checksums }
   @log_file = replace_log(@folder, batch)
 }
 
@@ -191,8 +205,10 @@ fn load(folder: Path) -> Loaded {
   log_bytes = io.read("{folder}/log")
   contents = log.parse(log_bytes) else fail Problem.damaged_log
   var logged = Map<PageNumber, SavedPage>(), latest: Extent? = none
-  for record in contents.records {
+  var expected: List<u32>? = none
+  for index, record in contents.records {
     batch = bytes.try_decode<Batch>(record) else fail Problem.damaged_log
+    if index == 0 { expected = batch.checksums }
     latest = batch.extent
     for saved in take batch.pages { logged[saved.number] = saved }
   }
@@ -201,21 +217,27 @@ fn load(folder: Path) -> Loaded {
   Extent { page_size, page_count, .. } = extent
   if logged.any((number, _) => number >= page_count) { fail Problem.damaged_log }
   file = io.open("{folder}/pages")
-  var pages = Pages.new(page_size)
+  if file.size() > page_count * page_size { fail Problem.mismatch }
+  var pages = Pages.new(page_size), checksums = List<u32>()
   for number in 0..page_count {
-    recovered = if logged.get(number) is some(saved) {
-      saved.recover(page_size)
-    } else {
-      image = file.read_exact(number * page_size, page_size) else fail Problem.damaged_page(number)
-      SavedPage { number, image }.recover(page_size)
+    saved = logged.get(number) else read_page(file, number, page_size)
+    pages.push(saved.recover(page_size) else fail Problem.damaged_page(number))
+    checksum = page_image.checksum_in(saved.image)
+    if not logged.has(number) and expected is some(listed) and listed.get(number) != checksum {
+      fail Problem.mismatch
     }
 
-    pages.push(recovered else fail Problem.damaged_page(number))
+    checksums.push(checksum)
   }
 
   if rows.find_unpaired(pages) is some(at) { fail Problem.damaged_page(at.page) }
   var rolled_back = Set<Text>()
   for _, saved in logged { rolled_back.extend(saved.undo.map(undo => undo.transaction)) }
   recovery = Recovery { rolled_back: rolled_back.keys().sorted(), torn_bytes: contents.torn_bytes }
-  Loaded { pages, recovery, extent, logged: logged.keys() }
+  Loaded { pages, recovery, extent, logged: logged.keys(), checksums }
+}
+
+fn read_page(file: io.File, number: PageNumber, page_size: PageSize) -> SavedPage {
+  image = file.read_exact(number * page_size, page_size) else fail Problem.damaged_page(number)
+  SavedPage { number, image }
 }
