@@ -442,3 +442,20 @@ test "a store from an earlier version is read, and is checked after its next run
     expect_mismatch()
   })
 }
+
+fn expect_shown_rows_to_last() {
+  shown = run_command("rows db")
+  power_loss()
+  expect shown.exit_code == 0 and run_command("rows db").stdout == shown.stdout
+}
+
+test "`rows` doesn't show a commit that a power cut can still take away" with scenarios {
+  with_full_page(() => {
+    result = simulate(
+      replay: "crash(Disk.sync_yielding, 3)",
+      () => run_lines("a: begin; a: delete 0:1; a: commit"),
+    )
+    expect not result.stdout.contains("committed")
+    expect_shown_rows_to_last()
+  })
+}

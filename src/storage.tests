@@ -72,3 +72,22 @@ test "a forward whose guest is gone or shared, and a guest with no forward, are 
   _ = replace_log("db", batch_of(Extent { page_size: 64 }, pages, [0]))
   expect read("db") fails Problem.damaged_page(0)
 }
+
+test "a commit whose sync failed isn't read now and gone later" {
+  create_with_row("tea")
+  {
+    var (storage, pages, _) = open("db")
+    var running = Engine.new(pages)
+    for statement in [Statement.begin, :update(first_row, "jam"), :commit] {
+      _ = running.run("ann", statement)
+    }
+
+    changed = running.take_changed_pages()
+    Fs.failing_syncs = 1
+    expect storage.save(running.pages, changed) fails io.Error { .. }
+  }
+
+  shown = first_row_text()
+  Disk.restart(each(0..4))
+  expect first_row_text() == shown
+}
