@@ -459,3 +459,20 @@ test "`rows` doesn't show a commit that a power cut can still take away" with sc
     expect_shown_rows_to_last()
   })
 }
+
+test "whatever fails in a drawn run, what `rows` then shows outlasts a power cut" (seed: Int)
+    with scenarios {
+  with_full_page(() => {
+    var rng = random.new(seed)
+    steps = [
+      `a: begin; a: update 0:0 "figs"`,
+      "a: commit",
+      "checkpoint",
+      `b: begin; b: insert "jam"; b: commit`,
+      "c: begin; c: delete 0:1; c: commit",
+    ]
+    script = List.filled_by(4, _ => steps[rng.below(steps.size)]).join("; ")
+    _ = simulate(() => run_lines(script))
+    expect_shown_rows_to_last()
+  })
+}
