@@ -473,6 +473,10 @@ test "whatever fails in a drawn run, what `rows` then shows outlasts a power cut
     ]
     script = List.filled_by(4, _ => steps[rng.below(steps.size)]).join("; ")
     _ = simulate(() => run_lines(script))
+
+    // If a sync failed and its bytes couldn't be cut off, they read like any others. Only a run,
+    // which writes the log afresh, can settle that.
+    if scenarios.main_host().edit_disk(disk => disk.has_lost_writes()) { _ = run_lines("") }
     expect_shown_rows_to_last()
   })
 }

@@ -67,6 +67,9 @@ pub fn read(folder: Path) -> (Pages, Recovery) {
   claim if succeeds { result.0.is_settled() and rows.are_whole(result.0) }
 
   _lock = lock_store(folder, shared: true)
+
+  // A run that was killed may have left a commit that's only in the system's cache.
+  io.sync_all(["{folder}/log", folder]) catch io.Error { reason: :read_only | :unsupported, .. } {}
   loaded = load(folder)
   (take loaded.pages, take loaded.recovery)
 }
@@ -130,7 +133,12 @@ pub fn Storage.save(edit self, pages: Pages, changed: [PageNumber]) {
   batch = batch_of(@extent, pages, changed)
   record = log.frame(@log_file.salt, bytes.encode(batch))
   @log_file.file.write_at(@log_file.size, record)
-  @log_file.file.sync()
+  @log_file.file.sync() catch e {
+    // No later sync would save this record, so cut it off before anyone reads it from the cache.
+    // That takes a new handle, and if it fails too, the first failure is the one to report.
+    io.open_to_write("{@folder}/log", create: false).resize(@log_file.size) catch _ {}
+    fail e
+  }
 
   @log_file.size += record.size
   @extent = batch.extent

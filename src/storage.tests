@@ -1,3 +1,4 @@
+import file_details
 import system { FakeDisk }
 import ./cell { Address, Cell }
 import ./page
@@ -90,4 +91,12 @@ test "a commit whose sync failed isn't read now and gone later" {
   shown = first_row_text()
   Disk.restart(each(0..4))
   expect first_row_text() == shown
+}
+
+test "a store that can't be written is still read" {
+  create_with_row("tea")
+  for name in ["log", "pages"] { file_details.chmod("db/{name}", 0o444) }
+  file_details.chmod("db", 0o555)
+  Fs.free_bytes = 0
+  expect first_row_text() == "tea"
 }
