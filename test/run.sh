@@ -21,3 +21,8 @@ SCRIPT
 grep -q figs db/pages
 [ "$(echo rows | "$PROGRAM" run db)" = '0:0 "forty green apples"' ]
 grep -q 'forty green apples' db/pages
+
+# Output that's lost is reported, even if a statement was refused too.
+code=0
+echo 'ann: commit' | "$PROGRAM" run db 2> err >&- || code=$?
+[ "$code" = 101 ] && [ -s err ] || { echo "lost output gave exit code $code"; exit 1; }
