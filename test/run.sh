@@ -22,7 +22,16 @@ grep -q figs db/pages
 [ "$(echo rows | "$PROGRAM" run db)" = '0:0 "forty green apples"' ]
 grep -q 'forty green apples' db/pages
 
-# Output that's lost is reported, even if a statement was refused too.
-code=0
-echo 'ann: commit' | "$PROGRAM" run db 2> err >&- || code=$?
-[ "$code" = 101 ] && [ -s err ] || { echo "lost output gave exit code $code"; exit 1; }
+# However a command ends, it says so if its output was lost. Only a failure's exit code comes first.
+loses_output() {
+  code=0
+  printf 'ann: begin\n%s\n' "$3" | "$PROGRAM" "$2" db 2> err >&- || code=$?
+  [ "$code" = "$1" ] && grep -q 'output' err || { echo "$2 $3: exit code $code, $(cat err)"; exit 1; }
+}
+
+loses_output 101 rows ''
+loses_output 101 pages ''
+loses_output 101 run 'ann: commit'
+loses_output 101 run 'kill'
+loses_output 101 run 'bob: commit'
+loses_output 2 run 'a mistake'
