@@ -47,6 +47,8 @@ The spec is a short brief. These are the places where it could be read another w
 - If a write fails, the run ends. A commit that was being saved may or may not be kept, and the
   message says so. What `rows` shows afterward will last, unless the disk both failed a sync and kept
   the run from cutting that record off. What `run` shows always will.
+- A script goes on if its output can't be written, as on a full disk, and says so at the end. It
+  stops at once if the output's reader has gone.
 - After a crash, damage to the log's last record looks like an unfinished write. That record is
   dropped, with a message. So is an end of the log that's cut off, or that starts with a spoiled
   record length and has no whole record left. Any other damage to the log is reported.

@@ -33,7 +33,8 @@ checkouts share a page, and then dies with one of them open.
 | `pages STORE` | Prints each page's account and slots |
 
 The exit code is 0 if all went well, 1 if a statement was refused, 2 for a mistake in the command or
-the script, 3 if the store can't be used, and 137 after `kill`.
+the script, 3 if the store can't be used, 101 if output was lost, 137 after `kill`, and 141 if the
+output's reader has gone.
 
 ## Scripts
 Each statement begins with its transaction's name, so the order of the lines is the interleaving.

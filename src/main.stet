@@ -35,6 +35,7 @@ table Exit     | code: u8 {
   refused      | 1
   bad_input    | 2
   store_failed | 3
+  output_lost  | 101
   killed       | 137
 }
 
@@ -48,7 +49,13 @@ fn main() -> u8 {
     }
   }
 
-  exit.code
+  check_output(exit).code
+}
+
+// The runtime would only report lost output after an exit code of 0.
+fn check_output(exit: Exit) -> Exit {
+  if Stdout.flush() is :done { return exit }
+  complain(if exit is :bad_input | :store_failed { exit } else { :output_lost }, "output was lost")
 }
 
 fn run(command: Command) -> Exit {

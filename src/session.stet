@@ -78,7 +78,7 @@ fn Session.run_statement(edit self, name: Text, statement: Statement) -> Bool {
 
   Console.print(report.answer(name, statement, answer))
   if statement is :commit {
-    _ = Stdout.flush()  // If output is lost, the runtime says so in the exit code.
+    _ = Stdout.flush()  // If output is lost, main says so at the end.
     if @storage.is_checkpoint_due() { @storage.checkpoint() }
   }
 
