@@ -32,6 +32,14 @@ expect parse("ann: read 7") fails Mistake.bad_row
 expect parse("ann: read 0:65536") fails Mistake.bad_row
 expect parse("ann: read 99999999999999999999:0") fails Mistake.bad_row
 
+test "half of a surrogate pair is refused, and isn't stored as another character" {
+  half = each(`\ud83d`, `\ude00`, `\ude00\ud83d`)
+  expect parse("ann: insert \"tea {half}\"") fails Mistake.bad_text
+  expect parse("ann: update 12:3 \"{half} jam\"") fails Mistake.bad_text
+}
+
+expect parse(`ann: insert "\ud83d\ude00 \ufffd \\ud83d"`) == by_ann(:insert(`😀 � \ud83d`, none))
+
 test "any text can be written in a script" (text: Text) {
   expect parse("ann: insert {json.encode(text)}") == by_ann(:insert(text, none))
 }
