@@ -35,6 +35,7 @@ The spec is a short brief. These are the places where it could be read another w
   the least room that will take it, starting with those where the transaction has a reserve. A page
   is added only if none will, and pages are never removed. Only the page that was asked explains.
 - An update asks the row's own page first, and then the page that it's kept on, if that's another.
+- A text that has half of a surrogate pair, such as `"\ud83d"`, is a mistake in the script.
 - A row has to fit on one page, so it's at most 16 bytes less than the page size.
 - A page has (size - 8) / 8 slots, and a new row takes the lowest that's open to it. A deleted row's
   number can be used again: at once by the transaction that deleted it, and by others once no

@@ -65,7 +65,10 @@ fn parse_name(word: Str) -> Text {
   word
 }
 
-fn parse_text(quoted: Str) -> Text { json.try_decode<Text>(quoted) else fail Mistake.bad_text }
+fn parse_text(quoted: Str) -> Text {
+  if json.has_lone_surrogate(quoted) { fail Mistake.bad_text }  // It would be read as U+FFFD.
+  json.try_decode<Text>(quoted) else fail Mistake.bad_text
+}
 
 fn parse_page(word: Str) -> PageNumber? { PageNumber.of(try word.parse_digits(10)) }
 
