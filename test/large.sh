@@ -32,6 +32,14 @@ run savepoints 0 'print "a: begin\na: insert \"first\""
   print "a: commit"'
 [ "$("$PROGRAM" rows savepoints)" = '0:0 "first"' ]
 
+# Reading a row takes no longer for the savepoints that its holder has. This takes under a second.
+"$PROGRAM" create readers
+started=$(date +%s)
+run readers 0 'print "a: begin\na: insert \"first\"\na: commit\na: begin\nb: begin"
+  for (i = 0; i < 400000; i++) print "a: savepoint s\na: update 0:0 \"later\"\nb: read 0:0"'
+[ "$(grep -c '^b: read 0:0 "first"$' out)" -eq 400000 ]
+[ $(($(date +%s) - started)) -lt 20 ] || { echo "reading under savepoints is slow"; exit 1; }
+
 # The largest page takes the largest row, or a row in every slot.
 "$PROGRAM" create wide --page-size 32768
 run wide 0 'text = "x"; while (length(text) < 32752) text = text text
