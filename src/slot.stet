@@ -1,4 +1,5 @@
 // One slot of a page. The transaction that changes it holds it for as long as it could undo that.
+import cost
 import ./cell { Cell }
 import ./history { History, Mark }
 
@@ -23,6 +24,9 @@ pub spec fn Slot.at(self, transaction: Text, mark: Int) -> Cell? {
 
 pub fn Slot.committed(self) -> Cell? {
   claim result == @contents.at(0)
+
+  // The work depends on the row's size, and not on how many savepoints its holder has.
+  claim cost.steps() <= 10 + cell.cost(result)
 
   @contents.value_at(0)
 }
