@@ -43,6 +43,23 @@ pub fn History.has_changed_since<T>(self, mark: Int) -> Bool {
   @past.last() is some(last) and last.mark >= mark
 }
 
+// The value at the transaction's start.
+pub fn History.original<T: Copy>(self) -> T {
+  claim identical(result, @at(0))
+
+  proof starts_with_first_version(@past, @now)
+  if @past.first() is some(first) { first.value } else { @now }
+}
+
+proof fn starts_with_first_version<T: Copy>(past: [Version<T>], now: T) {
+  claim identical(
+    rewound(past, now, 0),
+    if past.first() is some(first) { first.value } else { now },
+  )
+
+  if past.last() is some(last) { starts_with_first_version(past[..past.size - 1], last.value) }
+}
+
 // This takes a step for each change since `mark`.
 pub fn History.value_at<T: Copy>(self, mark: Mark) -> T {
   claim identical(result, @at(mark))

@@ -28,7 +28,7 @@ pub fn Slot.committed(self) -> Cell? {
   // The work depends on the row's size, and not on how many savepoints its holder has.
   claim cost.steps() <= 10 + cell.cost(result)
 
-  @contents.value_at(0)
+  @contents.original()
 }
 
 pub fn Slot.is_open_to(self, transaction: Text) -> Bool {
