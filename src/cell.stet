@@ -32,7 +32,12 @@ pub fn cost(contents: Cell?) -> Int {
 }
 
 // A page has a slot number for each row that it could hold, if they were all empty.
-pub fn slot_count(size: PageSize) -> Int { (size - header_bytes) / slot_bytes }
+pub fn slot_count(size: PageSize) -> Int {
+  // No row is left without a slot for lack of numbers, however small the rows are.
+  claim header_bytes + (result + 1) * cost(:row("")) > size
+
+  (size - header_bytes) / slot_bytes
+}
 
 pub fn max_row_bytes(size: PageSize) -> Int { size - header_bytes - slot_bytes }
 

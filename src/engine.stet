@@ -200,6 +200,15 @@ fn Engine.insert(edit self, name: Text, text: Text, first_choice: PageNumber?) -
     every page in old @pages.all { page.offers(name, slot_bytes + text.size) is none }
   }
 
+  // Whichever page takes the row, it gets the lowest slot there that's open to it.
+  claim if succeeds {
+    if (old @pages).all.get(result.row.page) is some(page) {
+      page.offers(name, slot_bytes + text.size) == result.row.slot
+    } else {
+      result.row.slot == 0
+    }
+  }
+
   claim if succeeds {
     (old @pages).seen(name, result.row) is none
       and has_set_row(old @pages, @pages, name, result.row, text)
@@ -240,6 +249,14 @@ fn Engine.update(edit self, name: Text, row: Address, text: Text) -> Placement {
   claim if succeeds {
     (@pages.seen(name, row) is some(:row(_)))
       == (old @pages).has_room_for(name, row, slot_bytes + text.size)
+  }
+
+  // A row that can't come home isn't moved again while it fits where it's a guest.
+  claim if succeeds
+      and (old @pages).seen(name, row) is some(:forward(stay))
+      and (old @pages).has_room_for(name, stay, slot_bytes + text.size) {
+    @pages.seen(name, row) is some(:row(_))
+      or @pages.seen(name, row) == (old @pages).seen(name, row)
   }
 
   claim if @pages.all.size > old @pages.all.size {
