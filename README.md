@@ -80,9 +80,10 @@ The proofs hold for any number of pages, transactions and savepoints.
 - A change is refused for lack of bytes exactly when it wouldn't fit beside the rows and the other
   transactions' reserves.
 - A slot is refused exactly when it's occupied, or another transaction's rollback would fill it. A
-  new row gets the lowest slot of its page that isn't.
+  new row gets the lowest slot of its page that isn't. A page has as many slots as rows could fit.
 - A page refuses an insert only if it lacks the bytes or a slot, and an update keeps its row at home
-  whenever it fits there. A page is added only if no other has both the bytes and a slot.
+  whenever it fits there, or else where it's a guest. A page is added only if no other has both the
+  bytes and a slot. A change that frees bytes, or for which room was just found, always fits.
 
 **Statements, on the pages in memory**
 - A rollback, to the start or to a savepoint, fits and can't crash. It reaches every page, and gives
@@ -107,7 +108,7 @@ The proofs hold for any number of pages, transactions and savepoints.
 
 **Where the proofs stop.** They're about calls that return, except where they say "can't crash". So
 an insert, an update or a delete isn't proved not to crash. Each write checks as it runs that no
-other transaction holds the slot, and that a row fits where room was just found for it.
+other transaction holds the slot.
 
 The rest is only tested:
 - Which page is chosen when several have room, that a row is held when only its guest has changed,

@@ -400,6 +400,7 @@ fn Engine.guest_of_writable_row(self, name: Text, row: Address) -> Address? {
 // Writes to a slot if its page has room, and otherwise returns the page's reason.
 fn Engine.offer(edit self, name: Text, address: Address, take contents: Cell?) -> PageRefusal? {
   claim (result is none) == (old @pages).has_room_for(name, address, cell.cost(old contents))
+  claim if cell.cost(old contents) <= cell.cost((old @pages).seen(name, address)) { result is none }
   claim if result is some(refusal) {
     refusal.account.page == address.page and identical(@pages.all, old @pages.all)
   }
@@ -429,13 +430,17 @@ fn Engine.offer(edit self, name: Text, address: Address, take contents: Cell?) -
 
 // Makes a change that frees bytes, or for which room was just found.
 fn Engine.put(edit self, name: Text, address: Address, take contents: Cell?) {
+  proved require cell.cost(contents) <= cell.cost(@pages.seen(name, address))
+    or @pages.has_room_for(name, address, cell.cost(contents))
   claim @pages.all.size == old @pages.all.size
   claim @has_only_written(old self, name)
   claim every at: Address {
     @pages.seen(name, at) == if at == address { old contents } else { (old @pages).seen(name, at) }
   }
 
-  if @offer(name, address, contents) is not none { panic("the page has room for this change") }
+  refusal = @offer(name, address, contents)
+  prove refusal is none  // So no call reaches the panic.
+  if refusal is not none { panic("the page has room for this change") }
 }
 
 // Why a page that has no vacant slot can't take a row. If it lacks the bytes too, that's the
