@@ -9,7 +9,13 @@ The spec is a short brief. These are the places where it could be read another w
 - **Is a row that outgrows its page refused, or sent elsewhere?** It is sent elsewhere, and keeps
   its row number by a pointer in its old slot.
 - **What do transactions see of each other?** Only what is committed. Reading locks nothing, so a
-  row can change between a transaction's read and its update.
+  row can change between a transaction's read and its update. If two read a count and each adds
+  one, both can commit, and one addition is lost. The alternative is to refuse the second update.
+- **Does a commit have to survive damage to the log's end?** Here it doesn't, since that can look
+  just like a crash (see "Other rules"). Telling them apart would take a second sync for each
+  commit.
+- **Can a power cut spoil bytes that weren't being written?** Here it's assumed not to, though pages
+  and log records share the disk's sectors. The alternative is to pad them to whole sectors.
 
 ## Rules that must always hold
 1. I can always roll back, to my start or to any savepoint, and every row returns to its original
@@ -21,7 +27,8 @@ The spec is a short brief. These are the places where it could be read another w
 4. A page's used, reserved and free bytes add up to its size, and none of them is negative.
 5. Nobody sees or overwrites my changes before I commit them.
 6. A statement that is refused changes nothing.
-7. A page or a log record that's damaged is reported, and is never shown as rows.
+7. A page or a log record that's damaged, or a page from another time than the log, is reported, and
+   is never shown as rows.
 8. A row that has moved is found by its own number, and its text is never left behind without it.
 
 ## Other rules
@@ -46,8 +53,8 @@ The spec is a short brief. These are the places where it could be read another w
 - `rows` and `pages` recover in memory, and change no file. The next `run` saves the recovery.
 - Recovery names only the transactions whose uncommitted changes had reached the files.
 - If a write fails, the run ends. A commit that was being saved may or may not be kept, and the
-  message says so. What `rows` shows afterward will last, unless the disk both failed a sync and kept
-  the run from cutting that record off. What `run` shows always will.
+  message says so. What `rows` shows afterward will last, unless the disk both failed a sync and
+  kept the run from cutting that record off. What `run` shows always will.
 - A script goes on if its output can't be written, as on a full disk, and says so at the end. It
   stops at once if the output's reader has gone.
 - After a crash, damage to the log's last record looks like an unfinished write. That record is

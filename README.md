@@ -63,8 +63,12 @@ a page is the most that it had there at its start or at a savepoint, less what i
 
 A store is two files. `pages` has the pages, and `log` has those that changed since the last
 checkpoint, with the undo for their uncommitted changes. A commit adds one record to the log and
-syncs it. A command holds the whole store in memory. Loading a million rows of 100 bytes in one
-transaction took about a second and 640 MB.
+syncs it. The log also has each page's checksum, so copy or restore the two files together.
+
+A command holds the whole store in memory. Loading a million rows of 100 bytes in one transaction
+took about a second and 640 MB. A write takes a step for each open transaction that has written to
+its page, and a search for room takes one for each page whose empty slots are all held. A release
+visits every page that has changed since its savepoint. So thousands of any of those take seconds.
 
 In src/, start with page.stet, which keeps the accounts. engine.stet runs transactions on the pages,
 storage.stet keeps the files, and session.stet joins the two. The claims on `Engine.run` say what
@@ -119,6 +123,8 @@ The rest is only tested:
   same files, ending in kills, mistakes and power cuts, and all that they print is compared with the
   model. Drawn and fixed scripts also run under simulated disk faults, and a fixed one under real
   SIGKILLs.
-- That damage is reported, by flipping bits in the files of drawn stores.
+- That what `rows` shows after a failed run is committed, and outlasts a power cut.
+- That damage is reported, by flipping bits in the files of drawn stores, spoiling stretches of
+  drawn logs, and mixing files from different times.
 - That commands take turns with a store.
-- Reading scripts, and the wording of the answers.
+- Reading scripts, the wording of the answers, and the exit codes.

@@ -26,7 +26,8 @@ grep -q 'forty green apples' db/pages
 loses_output() {
   code=0
   printf 'ann: begin\n%s\n' "$3" | "$PROGRAM" "$2" db 2> err >&- || code=$?
-  [ "$code" = "$1" ] && grep -q 'output' err || { echo "$2 $3: exit code $code, $(cat err)"; exit 1; }
+  [ "$code" = "$1" ] && grep -q 'output' err ||
+    { echo "$2 $3: exit code $code, $(cat err)"; exit 1; }
 }
 
 loses_output 101 rows ''
