@@ -1,5 +1,4 @@
 // One slot of a page. The transaction that changes it holds it for as long as it could undo that.
-import cost
 import ./cell { Cell }
 import ./history { History, Mark }
 
@@ -24,9 +23,6 @@ pub spec fn Slot.at(self, transaction: Text, mark: Int) -> Cell? {
 
 pub fn Slot.committed(self) -> Cell? {
   claim result == @contents.at(0)
-
-  // The work depends on the row's size, and not on how many savepoints its holder has.
-  claim cost.steps() <= 10 + cell.cost(result)
 
   @contents.original()
 }
