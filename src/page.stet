@@ -208,6 +208,11 @@ pub fn Page.write(
   write_slot(edit @slots, transaction, latest, number, contents)
   @used += growth
 
+  // This step only makes the proof quicker and steadier.
+  prove every mark: Mark {
+    if mark <= latest { @at(number, transaction, mark) == (old self).at(number, transaction, mark) }
+  }
+
   edit account = @accounts.get_or_insert(transaction, Account.new())
   reserved_before = account.reserved()
   account.record(latest, growth)
