@@ -210,7 +210,9 @@ pub fn Page.write(
 
   // This step only makes the proof quicker and steadier.
   prove every mark: Mark {
-    if mark <= latest { @at(number, transaction, mark) == (old self).at(number, transaction, mark) }
+    if mark <= latest {
+      @at(number, transaction, mark) == (old self).at(number, transaction, mark)
+    }
   }
 
   edit account = @accounts.get_or_insert(transaction, Account.new())
