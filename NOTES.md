@@ -1,21 +1,9 @@
 # Notes
 
 ## Open questions
-The spec is a short brief. These are the places where it could be read another way.
-- **What are "interleaved scripts"?** Here they are one script, each line of which names its
-  transaction, so the author chooses the order and a run can be repeated exactly.
-- **How much could a transaction "need"?** Only what it would need at its start or at a savepoint
-  that it still has. A size that a row passed through between those points is not held back.
-- **Is a row that outgrows its page refused, or sent elsewhere?** It is sent elsewhere, and keeps
-  its row number by a pointer in its old slot.
 - **What do transactions see of each other?** Only what is committed. Reading locks nothing, so a
   row can change between a transaction's read and its update. If two read a count and each adds
   one, both can commit, and one addition is lost. The alternative is to refuse the second update.
-- **Does a commit have to survive damage to the log's end?** Here it doesn't, since that can look
-  just like a crash (see "Other rules"). Telling them apart would take a second sync for each
-  commit.
-- **Can a power cut spoil bytes that weren't being written?** Here it's assumed not to, though pages
-  and log records share the disk's sectors. The alternative is to pad them to whole sectors.
 
 ## Rules that must always hold
 1. I can always roll back, to my start or to any savepoint, and every row returns to its original
@@ -32,6 +20,11 @@ The spec is a short brief. These are the places where it could be read another w
 8. A row that has moved is found by its own number, and its text is never left behind without it.
 
 ## Other rules
+- Interleaved scripts are one script whose lines name their transactions, so the author chooses the
+  order and a run can be repeated exactly.
+- Room is held back only for a transaction's start and the savepoints that it still has. A size that
+  a row passed through between those points is not held back.
+- A row that outgrows its page is kept elsewhere under the same number, by a forward in its slot.
 - A row that another open transaction has changed is refused at once. Nothing waits, so there are no
   deadlocks.
 - A refused statement leaves its transaction open, and the script goes on. A line that can't be read
@@ -57,9 +50,12 @@ The spec is a short brief. These are the places where it could be read another w
   kept the run from cutting that record off. What `run` shows always will.
 - A script goes on if its output can't be written, as on a full disk, and says so at the end. It
   stops at once if the output's reader has gone.
-- After a crash, damage to the log's last record looks like an unfinished write. That record is
-  dropped, with a message. So is an end of the log that's cut off, or that starts with a spoiled
-  record length and has no whole record left. Any other damage to the log is reported.
+- A commit has one sync, so damage to the log's end may be taken for a crash. A damaged last record
+  is dropped as an unfinished write, with a message. So is an end of the log that's cut off, or that
+  starts with a spoiled record length and has no whole record left. Any other damage to the log is
+  reported.
+- A power cut is assumed not to spoil bytes that weren't being written, though pages and log records
+  share the disk's sectors.
 - A store is reported as damaged if a forward lacks a guest of its own, or a guest lacks a forward.
 - A store is refused if its page file has a page from another time than its log, or more pages. An
   older log that has its own copy of every page that has changed since is taken as the whole store.
