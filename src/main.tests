@@ -480,3 +480,157 @@ test "whatever fails in a drawn run, what `rows` then shows outlasts a power cut
     expect_shown_rows_to_last()
   })
 }
+
+// Runs the script that's left of the bars, which has to print what's right of them.
+fn expect_dialog(exit_code: Int, dialog: Str) {
+  var script = "", stdout = ""
+  for line in dialog.lines() {
+    (typed, printed) = line.cut_text("| ")
+    script.add("{typed.trim()}\n")
+    if printed is some(text) { stdout.add("{text}\n") }
+  }
+
+  expect run_command("run db", input: script) == CommandResult { exit_code, stdout }
+}
+
+test "a checkout can't overwrite a commit that it never saw" with scenarios {
+  with_store(64, () => {
+    // Bob can't overwrite the jam until he has read it.
+    expect_dialog(1, """
+      ann: begin                       | ann: began
+      ann: insert "tea"                | ann: inserted 0:0
+      ann: commit                      | ann: committed
+      ann: begin                       | ann: began
+      bob: begin                       | bob: began
+      ann: read 0:0                    | ann: read 0:0 "tea"
+      bob: read 0:0                    | bob: read 0:0 "tea"
+      ann: update 0:0 "tea, jam"       | ann: updated 0:0
+      ann: commit                      | ann: committed
+      bob: update 0:0 "tea, figs"      | bob: refused: row 0:0 has changed since bob read it
+      bob: read 0:0                    | bob: read 0:0 "tea, jam"
+      bob: update 0:0 "tea, jam, figs" | bob: updated 0:0
+      bob: commit                      | bob: committed
+      rows                             | 0:0 "tea, jam, figs"
+      """)
+
+    // Nor can he delete a new cart that has the number of the one that he read.
+    expect_dialog(1, """
+      ann: begin                       | ann: began
+      ann: insert "ann's cart"         | ann: inserted 0:1
+      ann: commit                      | ann: committed
+      bob: begin                       | bob: began
+      bob: read 0:1                    | bob: read 0:1 "ann's cart"
+      ann: begin                       | ann: began
+      ann: delete 0:1                  | ann: deleted 0:1
+      ann: commit                      | ann: committed
+      bob: delete 0:1                  | bob: refused: there is no row 0:1
+      bob: read 0:1                    | bob: refused: there is no row 0:1
+      cat: begin                       | cat: began
+      cat: insert "cat's cart"         | cat: inserted 0:1
+      cat: commit                      | cat: committed
+      bob: delete 0:1                  | bob: refused: row 0:1 has changed since bob read it
+      bob: commit                      | bob: committed
+      rows                             | 0:0 "tea, jam, figs"
+                                       | 0:1 "cat's cart"
+      """)
+
+    // What was read outlasts savepoints and reads of one's own changes, but not the transaction.
+    expect_dialog(1, """
+      ann: begin                       | ann: began
+      ann: read 0:1                    | ann: read 0:1 "cat's cart"
+      ann: savepoint s                 | ann: set savepoint s
+      ann: update 0:1 "mine"           | ann: updated 0:1
+      ann: read 0:1                    | ann: read 0:1 "mine"
+      ann: rollback to s               | ann: rolled back to s
+      ann: update 0:1 "mine again"     | ann: updated 0:1
+      ann: rollback to s               | ann: rolled back to s
+      ann: read 0:0                    | ann: read 0:0 "tea, jam, figs"
+      ann: rollback to s               | ann: rolled back to s
+      bob: begin                       | bob: began
+      bob: update 0:0 "rye"            | bob: updated 0:0
+      bob: update 0:1 "oats"           | bob: updated 0:1
+      bob: commit                      | bob: committed
+      ann: release s                   | ann: released s
+      ann: update 0:0 "late"           | ann: refused: row 0:0 has changed since ann read it
+      ann: update 0:1 "late"           | ann: refused: row 0:1 has changed since ann read it
+      ann: rollback                    | ann: rolled back
+      ann: begin                       | ann: began
+      ann: update 0:1 "barley"         | ann: updated 0:1
+      ann: commit                      | ann: committed
+      rows                             | 0:0 "rye"
+                                       | 0:1 "barley"
+      """)
+
+    // Only the committed text counts, even if it was changed and changed back.
+    expect_dialog(0, """
+      ann: begin                       | ann: began
+      bob: begin                       | bob: began
+      bob: update 0:0 "spelt"          | bob: updated 0:0
+      ann: read 0:0                    | ann: read 0:0 "rye"
+      bob: rollback                    | bob: rolled back
+      ann: read 0:1                    | ann: read 0:1 "barley"
+      bob: begin                       | bob: began
+      bob: update 0:1 "rice"           | bob: updated 0:1
+      bob: commit                      | bob: committed
+      bob: begin                       | bob: began
+      bob: update 0:1 "barley"         | bob: updated 0:1
+      bob: commit                      | bob: committed
+      ann: update 0:0 "rye, salt"      | ann: updated 0:0
+      ann: update 0:1 "barley, malt"   | ann: updated 0:1
+      ann: commit                      | ann: committed
+      rows                             | 0:0 "rye, salt"
+                                       | 0:1 "barley, malt"
+      """)
+
+    // A held row is refused as held, and a changed one as changed, whatever the new text's size.
+    expect_dialog(1, """
+      ann: begin                       | ann: began
+      ann: update 0:0 "12 eggs, 2 loaves, 1 kg of coffee"
+                                       | ann: updated 0:0, kept on page 1
+                                       |   page 0 refused: 24 bytes needed, 19 available
+                                       |     45 used + 0 reserved + 19 free = 64
+      ann: commit                      | ann: committed
+      bob: begin                       | bob: began
+      bob: read 0:0                    | bob: read 0:0 "12 eggs, 2 loaves, 1 kg of coffee"
+      ann: begin                       | ann: began
+      ann: update 0:0 "24 eggs, 2 loaves, 1 kg of coffee"
+                                       | ann: updated 0:0, kept on page 1
+                                       |   page 0 refused: 33 bytes needed, 28 available
+                                       |     36 used + 0 reserved + 28 free = 64
+      ann: commit                      | ann: committed
+      cat: begin                       | cat: began
+      cat: update 0:0 "no eggs"        | cat: updated 0:0
+      bob: update 0:0 "6 eggs"         | bob: refused: row 0:0 is held by cat, who has changed it
+      cat: rollback                    | cat: rolled back
+      bob: update 0:0 "this text has more bytes than any page here can hold"
+                                       | bob: refused: row 0:0 has changed since bob read it
+      bob: delete 0:0                  | bob: refused: row 0:0 has changed since bob read it
+      pages                            | page 0: 36 used + 0 reserved + 28 free = 64
+                                       |   0:0 forward to 1:0
+                                       |   0:1 "barley, malt"
+                                       | page 1: 49 used + 0 reserved + 15 free = 64
+                                       |   1:0 guest "24 eggs, 2 loaves, 1 kg of coffee"
+      bob: commit                      | bob: committed
+      """)
+
+    // A transaction may change the row that it inserted, whatever it once read at that number.
+    expect_dialog(1, """
+      ann: begin                       | ann: began
+      ann: read 0:1                    | ann: read 0:1 "barley, malt"
+      bob: begin                       | bob: began
+      bob: delete 0:1                  | bob: deleted 0:1
+      bob: commit                      | bob: committed
+      ann: savepoint s                 | ann: set savepoint s
+      ann: insert on 0 "new"           | ann: inserted 0:1
+      ann: update 0:1 "newer"          | ann: updated 0:1
+      ann: rollback to s               | ann: rolled back to s
+      bob: begin                       | bob: began
+      bob: insert on 0 "bob's"         | bob: inserted 0:1
+      bob: commit                      | bob: committed
+      ann: update 0:1 "newest"         | ann: refused: row 0:1 has changed since ann read it
+      ann: commit                      | ann: committed
+      rows                             | 0:0 "24 eggs, 2 loaves, 1 kg of coffee"
+                                       | 0:1 "bob's"
+      """)
+  })
+}
