@@ -171,3 +171,52 @@ test "a row is held even if only its guest has changed" {
   engine.ann(:begin)
   expect engine.run("ann", :delete(at(0, 0))) fails Refusal.held(_, "bob")
 }
+
+// The model only picks the statements here, so this doesn't depend on its rules.
+test "a commit replaces no text but the one that its transaction last read" (seed: Int) {
+  var engine = Engine.new(Pages.new(64)), plain = Model { page_size: 64 }, rng = random.new(seed)
+  var last_read = Map<Text, Map<Address, Text>>()
+  for _ in 0..300 {
+    name = model.names[rng.below(3)]
+    statement = plain.pick(name, :rows, edit rng)
+    _ = plain.run(name, statement) catch _ {}
+    before = copy engine
+    answer = engine.run(name, statement) catch _ { continue }
+
+    match (statement, answer) {
+      (:begin, _) => last_read[name] = Map()
+      (:read(row), :row(text)) if engine.pages.slot(row)?.holder != name => {
+        last_read[name][row] = text
+      }
+      (:commit, _) => for row, text in last_read[name] {
+        replaced = before.read_committed(row) else continue
+        if engine.read_committed(row) != replaced { expect replaced == text }
+      }
+      else => {}
+    }
+  }
+}
+
+data Checkout { name: Text, cart: Address, next: Statement = :begin }
+
+test "fifty checkouts at once each add an item to a cart, and none is lost" (seed: Int) {
+  var engine = with_rows([0, 0]), rng = random.new(seed)
+  var checkouts =
+    List.filled_by(50, number => Checkout { name: "{number}", cart: at(0, number % 2) })
+  while not checkouts.is_empty() {
+    index = rng.below(checkouts.size)
+    Checkout { name, cart, next } = copy checkouts[index]
+
+    // One that's refused reads its cart again.
+    answer = engine.run(name, next) catch _ { :done }
+    checkouts[index].next = match answer {
+      :done => :read(cart)
+      :row(items) => :update(cart, "{items}x")
+      :placed(_) => :commit
+    }
+
+    if next is :commit { _ = checkouts.swap_remove(index) }
+  }
+
+  expect engine.read_committed(at(0, 0)) == text(25) and engine.read_committed(at(0, 1)) == text(25)
+}

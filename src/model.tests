@@ -259,13 +259,14 @@ pub fn Model.holders(self) -> List<Text> {
 
 pub const names: List<Text> = ["ann", "bob", "cat"]
 
-// What a drawn script makes its pages run short of.
-pub type Scarce = bytes | slots
+// What a drawn script makes its transactions compete for.
+pub type Scarce = bytes | slots | rows
 
 // Picks a transaction's next statement. Most are ones that it can run, and a few are mistakes.
 pub fn Model.pick(self, name: Text, scarce: Scarce, edit rng: random.Rng) -> Statement {
   if not @open.has(name) and rng.below(10) > 0 { return :begin }
   if scarce is :slots and rng.below(5) > 0 { return @pick_to_hold_slots(name, edit rng) }
+  if scarce is :rows and rng.below(10) > 0 { return pick_to_share_rows(edit rng) }
   rows = @all_addresses().filter(at => @read(name, at) is not none)
   stray = Address { page: rng.below(@page_count + 1), slot: rng.below(4) }
   row = if rows.is_empty() or rng.below(12) == 0 { stray } else { rows[rng.below(rows.size)] }
@@ -303,4 +304,21 @@ fn Model.pick_to_hold_slots(self, name: Text, edit rng: random.Rng) -> Statement
   }
 
   :delete(own[rng.below(own.size)])
+}
+
+// Everyone reads and changes the same two row numbers. There are few texts, so a row often gets an
+// earlier one back. The long ones have to move, or are too large.
+fn pick_to_share_rows(edit rng: random.Rng) -> Statement {
+  row = Address { page: 0, slot: rng.below(2) }
+  text = ["a", "b"][rng.below(2)].repeat([3, 3, 44, 44, 99][rng.below(5)])
+
+  match rng.below(20) {
+    0..=4 => :read(row)
+    5..=9 => :update(row, text)
+    10 => :delete(row)
+    11..=12 => :insert(text.first_bytes(3), none)
+    13 => :savepoint("s0")
+    14..=15 => :roll_back_to("s0")
+    else => :commit
+  }
 }
