@@ -1,9 +1,7 @@
 # Notes
 
 ## Open questions
-- **What do transactions see of each other?** Only what is committed. Reading locks nothing, so a
-  row can change between a transaction's read and its update. If two read a count and each adds
-  one, both can commit, and one addition is lost. The alternative is to refuse the second update.
+None.
 
 ## Rules that must always hold
 1. I can always roll back, to my start or to any savepoint, and every row returns to its original
@@ -18,6 +16,10 @@
 7. A page or a log record that's damaged, or a page from another time than the log, is reported, and
    is never shown as rows.
 8. A row that has moved is found by its own number, and its text is never left behind without it.
+9. If I read a row and then update or delete it, I never overwrite a committed text other than the
+   one that I last read.
+10. I'm refused for a changed row only when its committed text really differs from what I last read.
+11. My reading a row never stops anyone else from changing it, committing or rolling back.
 
 ## Other rules
 - Interleaved scripts are one script whose lines name their transactions, so the author chooses the
@@ -27,6 +29,15 @@
 - A row that outgrows its page is kept elsewhere under the same number, by a forward in its slot.
 - A row that another open transaction has changed is refused at once. Nothing waits, so there are no
   deadlocks.
+- Only a `read` that gives the committed row counts as reading it, even while another transaction
+  holds that row. A read of the transaction's own change, a refused read, `rows` and `pages` neither
+  count nor cancel an earlier read.
+- What a transaction has read lasts until it ends, whatever savepoints it rolls back to or releases.
+  A later transaction of the same name starts with nothing read.
+- A row that the transaction hasn't read, or that it holds because it has inserted or changed it, is
+  never refused as changed.
+- An update or a delete gets the first of these refusals that applies: there is no row, it's held,
+  it has changed since it was read, the text is too large.
 - A refused statement leaves its transaction open, and the script goes on. A line that can't be read
   stops the script, and only what was committed before it stays.
 - Transactions that are open when a script ends are rolled back.

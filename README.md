@@ -57,6 +57,25 @@ comment.
 | `checkpoint` | Writes every changed page to the page file, committed or not |
 | `kill` | Stops at once, with no rollback and no more writes |
 
+### When a row has changed since you read it
+An update or a delete is refused if its transaction has read that row number, and the text that's
+now committed there isn't the committed text that it last read. Only the text counts, so a row that
+has moved, or was changed and changed back, is accepted. Say that Bob read "tea", and Ann then
+committed "tea, jam":
+
+    bob: update 0:0 "tea, figs"         bob: refused: row 0:0 has changed since bob read it
+    bob: read 0:0                       bob: read 0:0 "tea, jam"
+    bob: update 0:0 "tea, jam, figs"    bob: updated 0:0
+
+The refusal changes nothing, and the transaction stays open. **To retry,** read the row again, work
+out your change afresh from that text, and make it. Look at the text before you retry a delete, as
+the number may now be another row's. A script goes on after a refusal, so a `commit` that follows
+keeps the transaction's other changes.
+
+A read holds nothing, and a commit is never refused over one. So **a row that you only read can
+still change before you commit.** If you depend on it, update it to the text that you read, which
+holds it. A row that you change without reading it isn't checked at all.
+
 ## How it works
 A page's header takes 8 bytes, and each row takes 8 more than its text. A transaction's reserve on
 a page is the most that it had there at its start or at a savepoint, less what it has there now.

@@ -6,7 +6,10 @@ import ./cell { Address, Cell, PageNumber, max_row_bytes, slot_bytes }
 import ./history { Mark }
 import ./page { NoRoom }
 import ./pages { Pages }
-import ./rows { View, are_whole, cell_in, has_set_only, has_set_row, is_paired, row_text }
+import ./rows {
+  View, are_whole, cell_in, committed_text, has_set_only, has_set_row, is_paired, row_text,
+}
+import ./slot { Slot }
 import ./statement {
   Answer, PageAccount, PageRefusal, Placement, Refusal, Reserve, Shortage, Statement,
 }
@@ -99,7 +102,11 @@ pub fn Engine.run(edit self, name: Text, statement: Statement) -> Answer {
       proof row_was_set(old self, self, name, placement.row, text)
       return :placed(placement)
     }
-    :read(row) => return :row(@read(name, row) else fail Refusal.no_row(row))
+    :read(row) => {
+      text = @read(name, row) else fail Refusal.no_row(row)
+      if @pages.slot(row)?.holder != name { @open[name].note_read(row, text) }
+      return :row(text)
+    }
     :update(row, text) => {
       placement = @update(name, row, text)
       proof row_was_set(old self, self, name, row, text)
@@ -137,18 +144,26 @@ pub fn Engine.take_changed_pages(edit self) -> List<PageNumber> {
 pub fn Engine.read(self, name: Text, row: Address) -> Text? {
   claim result == row_text(@pages, name, row)
 
-  match try (try @pages.slot(row)).seen_by(name) {
+  @text_of(row, slot => slot.seen_by(name))
+}
+
+pub fn Engine.read_committed(self, row: Address) -> Text? {
+  claim result == committed_text(@pages, row)
+
+  @text_of(row, slot => slot.committed())
+}
+
+fn Engine.text_of(self, row: Address, contents: fn(Slot) -> Cell?) -> Text? {
+  match try contents(try @pages.slot(row)) {
     :row(text) => text
     :guest(_) => none
     :forward(target) => {
-      some(:guest(text)) = @pages.slot(target)?.seen_by(name) else panic("a forward has a guest")
+      guest = @pages.slot(target) else panic("a forward leads to a slot")
+      some(:guest(text)) = contents(guest) else panic("a forward has a guest")
       text
     }
   }
 }
-
-// No script can name a transaction "", so that one has no changes of its own to see.
-pub fn Engine.read_committed(self, row: Address) -> Text? { @read("", row) }
 
 pub fn Engine.account(self, number: PageNumber) -> PageAccount {
   page = @pages.all[number]
@@ -394,6 +409,15 @@ fn Engine.guest_of_writable_row(self, name: Text, row: Address) -> Address? {
   }
 
   if slot.holder is some(holder) and holder != name { fail Refusal.held(row, holder) }
+
+  // A row that the transaction holds always passes. If it's new, nothing is committed there, and
+  // otherwise it passed at its first change, and nobody else could change it since.
+  if @open[name].last_read.get(row) is some(known)
+      and @read_committed(row) is some(committed)
+      and committed != known {
+    fail Refusal.changed_since_read(row)
+  }
+
   guest
 }
 

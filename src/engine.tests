@@ -158,6 +158,10 @@ test "transactions that compete for slots agree with the model" (seed: Int, extr
   _ = compare_with_model(seed, 64 + Int(extra_bytes) % 16, :slots)
 }
 
+test "transactions that compete for rows agree with the model" (seed: Int, extra_bytes: u8) {
+  _ = compare_with_model(seed, 64 + Int(extra_bytes) % 16, :rows)
+}
+
 test "the scripts that compete for slots do run out of them" {
   refusals = List.filled_by(20, seed => compare_with_model(seed, 64, :slots))
   expect refusals.count(count => count > 0) >= 10 and refusals.sum() >= 60

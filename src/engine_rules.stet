@@ -8,6 +8,11 @@ pub spec fn Engine.savepoints(self, name: Text) -> [Text?] {
   if @open.get(name) is some(transaction) { transaction.savepoints() } else { [] }
 }
 
+// The committed text that the transaction last read under this row number.
+pub spec fn Engine.last_read(self, name: Text, row: Address) -> Text? {
+  (try @open.get(name)).last_read.get(row)
+}
+
 // These are all the reasons to refuse a statement. Lack of room isn't one of them.
 pub spec fn Engine.accepts(self, name: Text, statement: Statement) -> Bool {
   if not @is_open(name) { return statement is :begin }
@@ -26,6 +31,13 @@ pub spec fn Engine.accepts(self, name: Text, statement: Statement) -> Bool {
 pub spec fn Engine.may_change(self, name: Text, row: Address) -> Bool {
   row_text(@pages, name, row) is not none
     and (@pages.holder(row) is none or @pages.holder(row) == name)
+    and not @has_changed_since_read(name, row)
+}
+
+pub spec fn Engine.has_changed_since_read(self, name: Text, row: Address) -> Bool {
+  @last_read(name, row) is some(known)
+    and committed_text(@pages, row) is some(committed)
+    and committed != known
 }
 
 // A rollback keeps its savepoint, and a release doesn't. Both mean the latest of that name.

@@ -7,7 +7,7 @@ import ./statement { Answer, PageAccount, PageRefusal, Placement, Refusal, Reser
 type Changes = Map<Address, Cell?>
 
 data Point { savepoint: Text?, changes: Changes }
-data Open { points: List<Point>, changes: Changes = Map() }
+data Open { points: List<Point>, changes: Changes = Map(), last_read: Map<Address, Text> = Map() }
 
 pub data Model {
   page_size: Int,
@@ -201,6 +201,13 @@ fn Model.check(self, name: Text, statement: Statement) {
     fail Refusal.held(row, holder)
   }
 
+  if statement is :update(row, _) | :delete(row)
+      and @holder(row) != name
+      and open.last_read.has(row)
+      and open.last_read.get(row) != @read("", row) {
+    fail Refusal.changed_since_read(row)
+  }
+
   if statement is :insert(_, some(page)) and page >= @page_count { fail Refusal.no_page(page) }
   if statement is :insert(text, _) | :update(_, text) and text.size > @page_size - 16 {
     fail Refusal.too_large(text.size, @page_size - 16)
@@ -218,7 +225,11 @@ pub fn Model.run(edit self, name: Text, statement: Statement) -> Answer {
   match statement {
     :begin => @open[name] = Open { points: [Point { savepoint: none, changes: Map() }] }
     :insert(text, page) => return :placed(@insert(name, text, page))
-    :read(row) => return :row(@read(name, row) else panic("checked"))
+    :read(row) => {
+      text = @read(name, row) else panic("checked")
+      if not @open[name].changes.has(row) { @open[name].last_read[row] = text }
+      return :row(text)
+    }
     :update(row, text) => return :placed(@update(name, row, text))
     :delete(row) => {
       if @seen(name, row) is some(:forward(guest)) { @put(name, guest, none) }

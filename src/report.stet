@@ -26,6 +26,7 @@ pub fn refusal(name: Str, reason: Refusal) -> Text {
     :no_page(page) => "there is no page {page}"
     :no_row(row) => "there is no row {row}"
     :held(row, holder) => "row {row} is held by {holder}, who has changed it"
+    :changed_since_read(row) => "row {row} has changed since {name} read it"
     :too_large(bytes, limit) => "the row has {bytes} bytes, and a page can hold at most {limit}"
   }
 

@@ -29,6 +29,15 @@ pub spec fn row_text(pages: Pages, transaction: Text, row: Address) -> Text? {
   }
 }
 
+// The text that's committed under this row number.
+pub spec fn committed_text(pages: Pages, row: Address) -> Text? {
+  match try pages.committed(row) {
+    :row(text) => text
+    :forward(target) => if pages.committed(target) is some(:guest(text)) { text } else { none }
+    :guest(_) => none
+  }
+}
+
 // The transaction now sees `text` in this row, and sees every other row as it did before.
 pub spec fn has_set_only(
   before: Pages,

@@ -44,4 +44,5 @@ pub type Refusal =
   | no_page(PageNumber)
   | no_row(Address)
   | held(Address, holder: Text)
+  | changed_since_read(Address)
   | too_large(bytes: Int, limit: Int)

@@ -1,13 +1,15 @@
-// An open transaction's savepoints, and the pages that it has changed since each one.
-import ./cell { PageNumber }
+// An open transaction's savepoints, the pages that it has changed since each one, and what it has
+// read.
+import ./cell { Address, PageNumber }
 import ./history { Mark }
 
 // The time from one mark to the next. The first span follows the start, and so has no savepoint.
 data Span { savepoint: Text? = none, pages: Set<PageNumber> = Set() }
 
 pub type Transaction {
-  spans: List<Span>,                                // A mark is an index into this.
-  pub readonly all_pages: Set<PageNumber> = Set(),  // Even those whose changes have been undone.
+  spans: List<Span>,                                   // A mark is an index into this.
+  pub readonly all_pages: Set<PageNumber> = Set(),     // Even those whose changes have been undone.
+  pub readonly last_read: Map<Address, Text> = Map(),  // Committed texts. No savepoint affects it.
 }
   claim @spans.size > 0
   claim every span in @spans {
@@ -69,6 +71,8 @@ pub fn Transaction.note_change(edit self, page: PageNumber) {
   _ = @spans[@spans.size - 1].pages.add(page)
   _ = @all_pages.add(page)
 }
+
+pub fn Transaction.note_read(edit self, row: Address, text: Text) { @last_read[row] = text }
 
 // Drops the marks after `target`, and returns the pages that have changed since it.
 pub fn Transaction.roll_back(edit self, target: Mark) -> Set<PageNumber> {

@@ -24,6 +24,17 @@ head -n 111000 after | cmp - before
 [ "$(wc -l < after)" -eq 222000 ]
 [ "$("$PROGRAM" pages carts 2> err | grep -c '^page .* = 4096$')" -eq 6000 ]
 
+# One transaction reads 111,000 of those rows, and is refused just the half that another has changed.
+run carts 1 'print "a: begin\nb: begin"
+  for (i = 0; i < 111000; i++) printf "a: read %d:%d\n", i / 37, i % 37
+  for (i = 0; i < 111000; i += 2) printf "b: update %d:%d \"%0100d\"\n", i / 37, i % 37, i + 1
+  print "b: commit"
+  for (i = 0; i < 111000; i++) printf "a: delete %d:%d\n", i / 37, i % 37
+  print "a: commit"'
+[ "$(grep -c '^a: refused: row .* has changed since a read it$' out)" -eq 55500 ]
+[ "$("$PROGRAM" rows carts | grep -c '^[0-9]*:[0-9]* "0*[0-9]*[13579]"$')" -eq 111000 ]
+[ "$("$PROGRAM" rows carts | wc -l)" -eq 166500 ]
+
 # 100,000 savepoints on one row are undone one by one.
 "$PROGRAM" create savepoints
 run savepoints 0 'print "a: begin\na: insert \"first\""
