@@ -90,7 +90,38 @@ pub fn Engine.run(edit self, name: Text, statement: Statement) -> Answer {
     result is :row(text) and row_text(@pages, name, row) == text
   }
 
-  // The other transactions' changes and savepoints are left alone.
+  // A read is remembered unless it's of the reader's own change, and until its transaction ends.
+  claim every at: Address {
+    @last_read(name, at)
+      == if succeeds and statement is :begin | :commit | :roll_back {
+        none
+      } else if succeeds and statement == :read(at) and (old @pages).holder(at) != name {
+        row_text(old @pages, name, at)
+      } else {
+        (old self).last_read(name, at)
+      }
+  }
+
+  // Nobody who has read a row overwrites a committed text other than the one that they last read.
+  claim if succeeds
+      and statement is :update(row, _) | :delete(row)
+      and (old self).last_read(name, row) is some(known) {
+    committed_text(old @pages, row) is none or committed_text(old @pages, row) == known
+  }
+
+  // Nobody is told that a row has changed unless they read it, and it has.
+  claim if fails Refusal.changed_since_read(row) {
+    @last_read(name, row) is some(known) and committed_text(@pages, row) != known
+  }
+
+  // A read holds nothing, and changes nothing about what anyone else may do.
+  claim if statement is :read(_) {
+    identical(@pages, old @pages) and every other: Text, next: Statement {
+      other == name or @accepts(other, next) == (old self).accepts(other, next)
+    }
+  }
+
+  // The other transactions' changes, savepoints and reads are left alone.
   claim @has_left_others_alone(old self, name)
 
   if statement is not :begin and not @open.has(name) { fail Refusal.not_open }

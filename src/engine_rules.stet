@@ -67,10 +67,11 @@ pub spec fn Engine.has_kept_marks(self, before: Engine, name: Text) -> Bool {
   }
 }
 
-// The others have the same savepoints, and hold the same slots with the same past and contents.
+// The others have the same savepoints and reads, and hold the same slots with the same past and
+// contents.
 pub spec fn Engine.has_left_others_alone(self, before: Engine, name: Text) -> Bool {
   (every other: Text {
-    other == name or @savepoints(other) == before.savepoints(other)
+    other == name or identical(@open.get(other), before.open.get(other))
   })
     and every at: Address {
       if before.pages.holder(at) is none or before.pages.holder(at) == name {
