@@ -176,6 +176,47 @@ test "a row is held even if only its guest has changed" {
   expect engine.run("ann", :delete(at(0, 0))) fails Refusal.held(_, "bob")
 }
 
+// Bob commits a new text for row 0:0, and begins again.
+fn Engine.bob_commits(edit self, text: Text) {
+  for statement in [Statement.update(at(0, 0), text), :commit, :begin] {
+    _ = @run("bob", statement)
+  }
+}
+
+test "a row that has moved since it was read is accepted if its text is the same" {
+  var engine = with_rows([20, 20])
+  engine.bob_commits(text(30))
+  engine.ann(:read(at(0, 0)))
+  expect engine.pages.slot(at(0, 0))?.committed() is some(:forward(_))
+
+  _ = engine.run("bob", :delete(at(0, 1)))
+  engine.bob_commits(text(30))
+  expect engine.pages.slot(at(0, 0))?.committed() is some(:row(_))
+  expect engine.run("ann", :delete(at(0, 0))) == :done
+}
+
+test "a read of one's own change doesn't count, even if it has the committed text" {
+  var engine = with_rows([10])
+  engine.ann(:savepoint("s"))
+  engine.ann(:update(at(0, 0), text(10)))
+  engine.ann(:read(at(0, 0)))
+  engine.ann(:roll_back_to("s"))
+  engine.bob_commits("jam")
+  expect engine.run("ann", :delete(at(0, 0))) == :done
+}
+
+test "a row that's only read can change before the commit, unless it's written back" {
+  var engine = with_rows([10])
+  engine.ann(:read(at(0, 0)))
+  engine.bob_commits("jam")
+  expect engine.run("ann", :commit) == :done
+
+  engine.ann(:begin)
+  engine.ann(:read(at(0, 0)))
+  engine.ann(:update(at(0, 0), "jam"))
+  expect engine.bob_commits("figs") fails Refusal.held(_, "ann")
+}
+
 // The model only picks the statements here, so this doesn't depend on its rules.
 test "a commit replaces no text but the one that its transaction last read" (seed: Int) {
   var engine = Engine.new(Pages.new(64)), plain = Model { page_size: 64 }, rng = random.new(seed)
