@@ -60,8 +60,8 @@ comment.
 ### When a row has changed since you read it
 An update or a delete is refused if its transaction has read that row number, and the text that's
 now committed there isn't the committed text that it last read. Only the text counts, so a row that
-has moved, or was changed and changed back, is accepted. Say that Bob read "tea", and Ann then
-committed "tea, jam":
+has moved, or was changed and changed back, is accepted. So is one that the transaction has itself
+inserted or changed. Say that Bob read "tea", and Ann then committed "tea, jam":
 
     bob: update 0:0 "tea, figs"         bob: refused: row 0:0 has changed since bob read it
     bob: read 0:0                       bob: read 0:0 "tea, jam"
@@ -85,9 +85,10 @@ checkpoint, with the undo for their uncommitted changes. A commit adds one recor
 syncs it. The log also has each page's checksum, so copy or restore the two files together.
 
 A command holds the whole store in memory. Loading a million rows of 100 bytes in one transaction
-took about a second and 640 MB. A write takes a step for each open transaction that has written to
-its page, and a search for room takes one for each page whose empty slots are all held. A release
-visits every page that has changed since its savepoint. So thousands of any of those take seconds.
+took about a second and 640 MB. A transaction keeps a copy of each row that it has read, which took
+160 MB for all of those. A write takes a step for each open transaction that has written to its
+page, and a search for room takes one for each page whose empty slots are all held. A release visits
+every page that has changed since its savepoint. So thousands of any of those take seconds.
 
 In src/, start with page.stet, which keeps the accounts. engine.stet runs transactions on the pages,
 storage.stet keeps the files, and session.stet joins the two. The claims on `Engine.run` say what
@@ -114,14 +115,19 @@ The proofs hold for any number of pages, transactions and savepoints.
   since. The one panic that the proof leaves out is that of an index with 2^48 entries.
 - A commit commits everything that its transaction saw, on every page, and no other statement
   changes what's committed. A transaction that has ended holds no bytes or slots.
-- No statement touches another transaction's changes or savepoints, and a read gives the reader's
-  own change or else the committed row.
+- No statement touches another transaction's changes, savepoints or reads, and a read gives the
+  reader's own change or else the committed row.
+- A transaction remembers the text that it last read in each row, leaving out reads of rows that it
+  held. It starts with nothing read, and forgets nothing until it ends.
+- An update or a delete of a row that was read is accepted only if that text is still the committed
+  one, or no row is committed there. It's refused as changed only if the committed text differs.
+- A read changes no page, and makes no difference to which statements the others may run.
 - An insert, an update or a delete sets its own row and no other.
 - Every forward leads to a guest, and every guest has exactly one forward. That's so in what each
   transaction sees, and would be after any of its rollbacks. It's checked when a store is loaded.
 - A statement is refused exactly when its transaction, savepoint, page or row isn't there, it begins
-  a transaction that's open, its row is held by another, or its text is too large for a page. It has
-  then changed nothing.
+  a transaction that's open, its row is held by another or has changed since it was read, or its
+  text is too large for a page. It has then changed nothing.
 
 **Saving and recovery**
 - Before a commit is reported, every page that has changed since the last save is put in one log
@@ -136,7 +142,11 @@ other transaction holds the slot.
 The rest is only tested:
 - Which page is chosen when several have room, that a row is held when only its guest has changed,
   and the reasons, names and numbers in an answer. Drawn interleavings are compared with a plain
-  model that tries every combination of rollbacks. Some run short of bytes, and some of slots.
+  model that tries every combination of rollbacks. Some run short of bytes, some of slots, and some
+  share two rows.
+- That a changed row's committed text stays the same while it's held. So it's only tested that a
+  holder is never refused as changed, and that the text which a commit replaces is still the one
+  that was last read.
 - The way from a saved record to the next run: the log's framing, checkpoints, and finding each
   page's latest copy. Drawn scripts with savepoints and checkpoints run one after another on the
   same files, ending in kills, mistakes and power cuts, and all that they print is compared with the

@@ -24,7 +24,7 @@ head -n 111000 after | cmp - before
 [ "$(wc -l < after)" -eq 222000 ]
 [ "$("$PROGRAM" pages carts 2> err | grep -c '^page .* = 4096$')" -eq 6000 ]
 
-# One transaction reads 111,000 of those rows, and is refused just the half that another has changed.
+# One transaction reads 111,000 rows, and is refused just the half that another then changes.
 run carts 1 'print "a: begin\nb: begin"
   for (i = 0; i < 111000; i++) printf "a: read %d:%d\n", i / 37, i % 37
   for (i = 0; i < 111000; i += 2) printf "b: update %d:%d \"%0100d\"\n", i / 37, i % 37, i + 1
