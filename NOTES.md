@@ -20,6 +20,11 @@ None.
    one that I last read.
 10. I'm refused for a changed row only when its committed text really differs from what I last read.
 11. My reading a row never stops anyone else from changing it, committing or rolling back.
+12. No two rows that I see, and no two committed rows, ever share a key, whatever commits, rolls
+    back or is killed.
+13. My rollbacks always bring every row back with its key.
+14. I'm refused a key only when I see a row with it, or another open transaction has it or could
+    need it back.
 
 ## Other rules
 - Interleaved scripts are one script whose lines name their transactions, so the author chooses the
@@ -29,15 +34,23 @@ None.
 - A row that outgrows its page is kept elsewhere under the same number, by a forward in its slot.
 - A row that another open transaction has changed is refused at once. Nothing waits, so there are no
   deadlocks.
-- Only a `read` that gives the committed row counts as reading it, even while another transaction
-  holds that row. A read of the transaction's own change, a refused read, `rows` and `pages` neither
-  count nor cancel an earlier read.
+- Only a `read` or a `list` that gives the committed row counts as reading it, even while another
+  transaction holds that row. A read of the transaction's own change, a refused read, `rows` and
+  `pages` neither count nor cancel an earlier read.
+- A read of a keyed row counts under both its number and its key. An update or a delete is checked
+  only under the one that it gives, even if the key is now on another number.
 - What a transaction has read lasts until it ends, whatever savepoints it rolls back to or releases.
   A later transaction of the same name starts with nothing read.
 - A row that the transaction hasn't read, or that it holds because it has inserted or changed it, is
-  never refused as changed.
+  never refused as changed. That's so whether it was changed by its number or by its key.
 - An update or a delete gets the first of these refusals that applies: there is no row, it's held,
   it has changed since it was read, the text is too large.
+- An insert gets the first of these: there is no such page, its transaction sees a row with that
+  key, another open transaction has that key or would after a rollback, the row is too large.
+- A deleted row's key can be used again: at once by the transaction that deleted it, and by others
+  once no rollback could bring it back.
+- A word is taken for a key if it starts with `@`. A listing's prefix is `@` alone or a whole key,
+  and anything else there is a mistake in the script.
 - A refused statement leaves its transaction open, and the script goes on. A line that can't be read
   stops the script, and only what was committed before it stays.
 - Transactions that are open when a script ends are rolled back.
@@ -47,7 +60,8 @@ None.
   is added only if none will, and pages are never removed. Only the page that was asked explains.
 - An update asks the row's own page first, and then the page that it's kept on, if that's another.
 - A text that has half of a surrogate pair, such as `"\ud83d"`, is a mistake in the script.
-- A row has to fit on one page, so it's at most 16 bytes less than the page size.
+- A row has to fit on one page, so its key and its text together are at most 16 bytes less than the
+  page size. A key takes its bytes, `@` included, on the row's own page, even when the text moves.
 - A page has (size - 8) / 8 slots, and a new row takes the lowest that's open to it. A deleted row's
   number can be used again: at once by the transaction that deleted it, and by others once no
   rollback could need it.
@@ -67,6 +81,7 @@ None.
   reported.
 - A power cut is assumed not to spoil bytes that weren't being written, though pages and log records
   share the disk's sectors.
-- A store is reported as damaged if a forward lacks a guest of its own, or a guest lacks a forward.
+- A store is reported as damaged if a forward lacks a guest of its own, a guest lacks a forward,
+  or two committed rows share a key.
 - A store is refused if its page file has a page from another time than its log, or more pages. An
   older log that has its own copy of every page that has changed since is taken as the whole store.
