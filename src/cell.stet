@@ -18,9 +18,47 @@ Address is Shown {
   fn text(self) -> Text { "{@page}:{@slot}" }
 }
 
+// A row's key, without the @ that it's written with.
+pub type RowKey = Text where 1 <= it.size <= 40
+
 // A row that outgrows its page becomes a `guest` of another, and leaves a `forward` in its slot.
-// A forward fits inside the slot, so there is always room for one.
-pub type Cell = row(Text) | forward(Address) | guest(Text)
+// A forward takes only the slot and the key, so there is always room for one.
+//
+// The keyed cases are separate, and boxed, so that a row without a key pays nothing for them in
+// memory or in the log. Use the functions below to treat both kinds alike.
+pub type Cell =
+  | row(Text)
+  | forward(Address)
+  | guest(Text)
+  | keyed_row(Box<(RowKey, Text)>)
+  | keyed_forward(Box<(RowKey, Address)>)
+
+pub fn new_row(take key: RowKey?, take text: Text) -> Cell {
+  if key is some(given) { :keyed_row(Box.of((given, text))) } else { :row(text) }
+}
+
+pub fn new_forward(take key: RowKey?, target: Address) -> Cell {
+  if key is some(given) { :keyed_forward(Box.of((given, target))) } else { :forward(target) }
+}
+
+pub fn key_of(contents: Cell?) -> RowKey? {
+  if contents is some(:keyed_row((key, _))) | some(:keyed_forward((key, _))) { key } else { none }
+}
+
+// Where a forward leads.
+pub fn target_of(contents: Cell?) -> Address? {
+  if contents is some(:forward(at)) | some(:keyed_forward((_, at))) { at } else { none }
+}
+
+// The text of a row that's on its own page.
+pub fn home_text(contents: Cell?) -> Text? {
+  if contents is some(:row(text)) | some(:keyed_row((_, text))) { text } else { none }
+}
+
+// A key's bytes include its @.
+pub fn key_bytes(key: RowKey?) -> Int {
+  if key is some(given) { 1 + given.size } else { 0 }
+}
 
 // The bytes that a slot's contents take on its page. A slot that's empty takes none.
 pub fn cost(contents: Cell?) -> Int {
@@ -28,6 +66,8 @@ pub fn cost(contents: Cell?) -> Int {
     none => 0
     some(:forward(_)) => slot_bytes
     some(:row(text)) | some(:guest(text)) => slot_bytes + text.size
+    some(:keyed_forward((key, _))) => slot_bytes + 1 + key.size
+    some(:keyed_row((key, text))) => slot_bytes + 1 + key.size + text.size
   }
 }
 
@@ -43,4 +83,6 @@ pub fn max_row_bytes(size: PageSize) -> Int { size - header_bytes - slot_bytes }
 
 expect cost(none) == 0 and cost(:row("")) == 8 and cost(:guest("thé")) == 12
 expect cost(:forward(Address { page: 7, slot: 1 })) == 8
+expect cost(new_row("cart-9", "tea")) == 18
+expect cost(new_forward("cart-9", Address { page: 7, slot: 1 })) == 15
 expect slot_count(64) == 7 and max_row_bytes(64) == 48

@@ -186,9 +186,9 @@ pub fn Engine.read_committed(self, row: Address) -> Text? {
 
 fn Engine.text_of(self, row: Address, contents: fn(Slot) -> Cell?) -> Text? {
   match try contents(try @pages.slot(row)) {
-    :row(text) => text
+    :row(text) | :keyed_row((_, text)) => text
     :guest(_) => none
-    :forward(target) => {
+    :forward(target) | :keyed_forward((_, target)) => {
       guest = @pages.slot(target) else panic("a forward leads to a slot")
       some(:guest(text)) = contents(guest) else panic("a forward has a guest")
       text
@@ -435,8 +435,7 @@ fn Engine.guest_of_writable_row(self, name: Text, row: Address) -> Address? {
   slot = @pages.slot(row) else fail Refusal.no_row(row)
   guest = match slot.seen_by(name) {
     none | some(:guest(_)) => fail Refusal.no_row(row)
-    some(:row(_)) => none
-    some(:forward(target)) => some(target)
+    some(kept) => cell.target_of(kept)
   }
 
   if slot.holder is some(holder) and holder != name { fail Refusal.held(row, holder) }

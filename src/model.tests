@@ -20,6 +20,8 @@ fn bytes_of(contents: Cell?) -> Int {
   match contents {
     some(:row(text)) | some(:guest(text)) => 8 + text.size
     some(:forward(_)) => 8
+    some(:keyed_row((key, text))) => 8 + "@{key}".size + text.size
+    some(:keyed_forward((key, _))) => 8 + "@{key}".size
     none => 0
   }
 }
@@ -34,8 +36,12 @@ fn Model.seen(self, name: Text, address: Address) -> Cell? {
 
 pub fn Model.read(self, name: Text, row: Address) -> Text? {
   match try @seen(name, row) {
-    :row(text) => text
-    :forward(target) => if @seen(name, target) is some(:guest(text)) { text } else { none }
+    :row(text) | :keyed_row((_, text)) => text
+    :forward(target) | :keyed_forward((_, target)) => if @seen(name, target) is some(:guest(text)) {
+      text
+    } else {
+      none
+    }
     :guest(_) => none
   }
 }

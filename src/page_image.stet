@@ -1,9 +1,10 @@
 // A page as bytes. Numbers are little-endian.
 //
 //     header   u32 checksum of the page's number and the bytes that follow, u32 count of slots
-//     slots    u16 kind << 14 | slot number, and then
+//     slots    u16 kind << 14 | has a key << 13 | slot number, and then
 //                for a row or a guest: u32 offset, u16 length
 //                for a forward:        u32 page,   u16 slot
+//              and then any key, with its length as a u8 in place of its @
 //     zeros    the reserved bytes and the free ones
 //     rows     packed against the end of the page
 //
@@ -12,12 +13,16 @@
 part page_image_lemmas
 
 import crc
-import ./cell { Address, Cell, PageNumber, PageSize, cost, header_bytes, slot_bytes, slot_count }
+import ./cell {
+  Address, Cell, PageNumber, PageSize, RowKey, cost, header_bytes, key_bytes, key_of, new_forward,
+  new_row, slot_bytes, slot_count,
+}
 
 const row_kind = 1
 const forward_kind = 2
 const guest_kind = 3
 const kind_shift = 14
+const key_flag = 1 << 13
 
 // The image has these cells, in the layout that's described above.
 pub spec fn shows(image: [u8], number: PageNumber, size: PageSize, cells: [Cell?]) -> Bool {
@@ -43,12 +48,12 @@ pub fn encode(number: PageNumber, size: PageSize, cells: [Cell?]) -> List<u8> {
   claim shows(result, number, size, cells)
 
   var body = List<u8>(), rows = List<u8>()
-  row_bytes = cells.sum(contents => if contents is none { 0 } else { cost(contents) - slot_bytes })
+  row_bytes = cells.sum(contents => cost(contents) - entry_size(contents))
   body.put_le32(u32(cells.count(contents => contents is not none)))
   prove row_bytes == text_bytes(cells)
   spec start = body
   for slot, contents in cells {
-    invariant body.size == 4 + filled(cells[..slot]) * slot_bytes and body[..4] == start
+    invariant body.size == 4 + entry_bytes(cells[..slot]) and body[..4] == start
     invariant rows.size == text_bytes(cells[..slot])
     invariant every done in 0..slot { has_written(body, rows, size - row_bytes, cells, done) }
 
@@ -56,7 +61,7 @@ pub fn encode(number: PageNumber, size: PageSize, cells: [Cell?]) -> List<u8> {
     spec body_before = body
     spec rows_before = rows
     put_entry(edit body, slot, kept, size - row_bytes + rows.size)
-    if kept is :row(text) | :guest(text) { rows.extend(text) }
+    if kept is :row(text) | :keyed_row((_, text)) | :guest(text) { rows.extend(text) }
     prove every done in 0..slot { has_written(body, rows, size - row_bytes, cells, done) } by {
       stays_written(body_before, rows_before, body, rows, size - row_bytes, cells, done)
     }
@@ -79,21 +84,31 @@ pub fn encode(number: PageNumber, size: PageSize, cells: [Cell?]) -> List<u8> {
   image
 }
 
+// The bytes that a slot takes at the front of the page.
+fn entry_size(contents: Cell?) -> Int {
+  if contents is none { 0 } else { slot_bytes + key_bytes(key_of(contents)) }
+}
+
 // `offset` is where the cell's text goes, if it has any.
 fn put_entry(edit body: List<u8>, slot: Size, kept: Cell, offset: Int) {
-  require slot < 1 << kind_shift
-  claim body.size == old body.size + slot_bytes and (old body).is_prefix_of(body)
+  require slot < key_flag
+  claim body.size == old body.size + entry_size(kept) and (old body).is_prefix_of(body)
   claim has_entry(body, old body.size, slot, kept, offset)
 
   (kind, wide, narrow) = match kept {
-    :row(text) => (row_kind, offset, text.size)
+    :row(text) | :keyed_row((_, text)) => (row_kind, offset, text.size)
     :guest(text) => (guest_kind, offset, text.size)
-    :forward(target) => (forward_kind, target.page, target.slot)
+    :forward(target) | :keyed_forward((_, target)) => (forward_kind, target.page, target.slot)
   }
 
-  body.put_le16(u16((kind << kind_shift) | slot))
+  key = key_of(kept)
+  body.put_le16(u16((kind << kind_shift) + (if key is none { 0 } else { key_flag }) + slot))
   body.put_le32(u32(wide))
   body.put_le16(u16(narrow))
+  if key is some(given) {
+    body.push(u8(given.size))
+    body.extend(given)
+  }
 }
 
 // Returns none if the image is damaged, or belongs to another page.
@@ -105,14 +120,16 @@ pub fn decode(number: PageNumber, size: PageSize, image: [u8]) -> List<Cell?>? {
 
   if image.size != size or image.le32(0) != checksum(number, image[4..]) { return none }
 
-  var found = List<Cell?>()
+  var found = List<Cell?>(), at = header_bytes
   for index in 0..Int(try image.le32(4)) {
     invariant found.size <= slot_count(size)
     invariant every cells: List<Cell?> {
       if shows(image, number, size, cells) { found.is_prefix_of(cells) and filled(found) == index }
     }
 
-    entry = read_entry(image, header_bytes + index * slot_bytes)
+    invariant at == header_bytes + entry_bytes(found)
+
+    entry = read_entry(image, at)
     prove every cells: List<Cell?> {
       if shows(image, number, size, cells) {
         entry is some((slot, kept)) and comes_next(cells, found.size, slot, kept)
@@ -124,6 +141,7 @@ pub fn decode(number: PageNumber, size: PageSize, image: [u8]) -> List<Cell?>? {
 
     (slot, kept) = try entry
     if slot < found.size or slot >= slot_count(size) { return none }
+    at += entry_size(kept)
     spec before = found
     found.grow_to(slot, none)
     found.push(kept)
@@ -153,7 +171,7 @@ pub fn checksum_in(image: [u8]) -> u32 { image.le32(0) else panic("an image has 
 // Returns a slot's number and its contents.
 fn read_entry(image: [u8], at: Int) -> (Int, Cell)? {
   claim every slot: Size, kept: Cell, offset: Int {
-    if slot < 1 << kind_shift
+    if slot < key_flag
         and has_entry(image, at, slot, kept, offset)
         and has_text(image, kept, offset) {
       result is some(entry) and entry.0 == slot and entry.1 == kept
@@ -163,14 +181,19 @@ fn read_entry(image: [u8], at: Int) -> (Int, Cell)? {
   tag = Int(try image.le16(at))
   wide = Int(try image.le32(at + 2))
   narrow = Int(try image.le16(at + 6))
+  key = if (tag & key_flag) == 0 { none } else { some(try key_at(image, at + slot_bytes)) }
   kept: Cell = match tag >> kind_shift {
-    page_image.row_kind => :row(try text_at(image, wide, narrow))
-    page_image.guest_kind => :guest(try text_at(image, wide, narrow))
-    page_image.forward_kind => :forward(Address { page: wide, slot: narrow })
+    page_image.row_kind => new_row(key, try text_at(image, wide, narrow))
+    page_image.guest_kind if key is none => :guest(try text_at(image, wide, narrow))
+    page_image.forward_kind => new_forward(key, Address { page: wide, slot: narrow })
     else => return none
   }
 
-  (tag & ((1 << kind_shift) - 1), kept)
+  (tag & (key_flag - 1), kept)
+}
+
+fn key_at(image: [u8], at: Int) -> RowKey? {
+  RowKey.of(try text_at(image, at + 1, try image.get(at)))
 }
 
 fn text_at(image: [u8], offset: Int, length: Int) -> Str? {

@@ -4,10 +4,12 @@ part of page_image
 spec fn filled(cells: [Cell?]) -> Int { cells.count(contents => contents is not none) }
 
 spec fn text_size(contents: Cell?) -> Int {
-  if contents is some(:row(text)) | some(:guest(text)) { text.size } else { 0 }
+  if contents is some(:row(text) | :keyed_row((_, text)) | :guest(text)) { text.size } else { 0 }
 }
 
 spec fn text_bytes(cells: [Cell?]) -> Int { cells.sum(contents => text_size(contents)) }
+
+spec fn entry_bytes(cells: [Cell?]) -> Int { cells.sum(contents => entry_size(contents)) }
 
 spec fn has_numbers(bytes: [u8], at: Int, tag: Int, wide: Int, narrow: Int) -> Bool {
   0 <= at <= bytes.size - slot_bytes
@@ -22,18 +24,30 @@ spec fn has_entry(bytes: [u8], at: Int, slot: Int, kept: Cell, offset: Int) -> B
     :row(text) => has_numbers(bytes, at, 0x4000 + slot, offset, text.size)
     :forward(target) => has_numbers(bytes, at, 0x8000 + slot, target.page, target.slot)
     :guest(text) => has_numbers(bytes, at, 0xc000 + slot, offset, text.size)
+    :keyed_row((key, text)) =>
+      has_numbers(bytes, at, 0x6000 + slot, offset, text.size) and has_key(bytes, at + 8, key)
+    :keyed_forward((key, target)) => has_numbers(bytes, at, 0xa000 + slot, target.page, target.slot)
+      and has_key(bytes, at + 8, key)
   }
 }
 
+spec fn has_key(bytes: [u8], at: Int, key: RowKey) -> Bool {
+  0 <= at < bytes.size and bytes[at] == key.size and appears_at(bytes, key.bytes, at + 1)
+}
+
 spec fn has_text(bytes: [u8], kept: Cell, offset: Int) -> Bool {
-  if kept is :row(text) | :guest(text) { appears_at(bytes, text.bytes, offset) } else { true }
+  if kept is :row(text) | :keyed_row((_, text)) | :guest(text) {
+    appears_at(bytes, text.bytes, offset)
+  } else {
+    true
+  }
 }
 
 spec fn shows_slot(image: [u8], cells: [Cell?], slot: Int) -> Bool {
   opaque
   some(some(kept)) = cells.get(slot) else return true
   offset = image.size - text_bytes(cells) + text_bytes(cells[..slot])
-  has_entry(image, header_bytes + filled(cells[..slot]) * slot_bytes, slot, kept, offset)
+  has_entry(image, header_bytes + entry_bytes(cells[..slot]), slot, kept, offset)
     and has_text(image, kept, offset)
 }
 
@@ -41,13 +55,8 @@ spec fn shows_slot(image: [u8], cells: [Cell?], slot: Int) -> Bool {
 spec fn has_written(body: [u8], rows: [u8], rows_at: Int, cells: [Cell?], slot: Int) -> Bool {
   opaque
   some(some(kept)) = cells.get(slot) else return true
-  has_entry(
-    body,
-    4 + filled(cells[..slot]) * slot_bytes,
-    slot,
-    kept,
-    rows_at + text_bytes(cells[..slot]),
-  ) and has_text(rows, kept, text_bytes(cells[..slot]))
+  has_entry(body, 4 + entry_bytes(cells[..slot]), slot, kept, rows_at + text_bytes(cells[..slot]))
+    and has_text(rows, kept, text_bytes(cells[..slot]))
 }
 
 proof fn stays_written(
@@ -71,7 +80,7 @@ proof fn written_is_shown(image: [u8], body: [u8], rows: [u8], cells: [Cell?], s
 }
 
 proof fn costs_add_up(cells: [Cell?]) {
-  claim cells.sum(contents => cost(contents)) == filled(cells) * slot_bytes + text_bytes(cells)
+  claim cells.sum(contents => cost(contents)) == entry_bytes(cells) + text_bytes(cells)
 }
 
 // `slot` is the first from `from` on that isn't empty, and it has `kept`.
@@ -79,6 +88,7 @@ spec fn comes_next(cells: [Cell?], from: Int, slot: Int, kept: Cell) -> Bool {
   0 <= from <= slot < cells.size
     and cells[slot] == kept
     and filled(cells[..slot]) == filled(cells[..from])
+    and entry_bytes(cells[..slot]) == entry_bytes(cells[..from])
     and every between in from..slot { cells[between] is none }
 }
 

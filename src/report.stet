@@ -96,5 +96,7 @@ fn contents(slot: Cell?) -> Text {
     some(:row(text)) => json.encode(text)
     some(:forward(target)) => "forward to {target}"
     some(:guest(text)) => "guest {json.encode(text)}"
+    some(:keyed_row((key, text))) => "@{key} {json.encode(text)}"
+    some(:keyed_forward((key, target))) => "@{key} forward to {target}"
   }
 }

@@ -1,7 +1,7 @@
 // The rows that the slots amount to, and the rule that a moved row and its forward stay together.
 part rows_lemmas
 
-import ./cell { Address, Cell }
+import ./cell { Address, Cell, target_of }
 import ./history { Mark }
 import ./pages { Pages }
 
@@ -19,8 +19,9 @@ pub spec fn cell_in(pages: Pages, view: View, at: Address) -> Cell? {
 // The text of the row that has this number, as the transaction sees it.
 pub spec fn row_text(pages: Pages, transaction: Text, row: Address) -> Text? {
   match try pages.seen(transaction, row) {
-    :row(text) => text
-    :forward(target) => if pages.seen(transaction, target) is some(:guest(text)) {
+    :row(text) | :keyed_row((_, text)) => text
+    :forward(target) | :keyed_forward((_, target)) => if pages.seen(transaction, target)
+        is some(:guest(text)) {
       text
     } else {
       none
@@ -32,8 +33,13 @@ pub spec fn row_text(pages: Pages, transaction: Text, row: Address) -> Text? {
 // The text that's committed under this row number.
 pub spec fn committed_text(pages: Pages, row: Address) -> Text? {
   match try pages.committed(row) {
-    :row(text) => text
-    :forward(target) => if pages.committed(target) is some(:guest(text)) { text } else { none }
+    :row(text) | :keyed_row((_, text)) => text
+    :forward(target) | :keyed_forward((_, target)) => if pages.committed(target)
+        is some(:guest(text)) {
+      text
+    } else {
+      none
+    }
     :guest(_) => none
   }
 }
@@ -61,13 +67,13 @@ pub spec fn are_whole(pages: Pages) -> Bool {
 pub spec fn is_paired(pages: Pages, view: View) -> Bool {
   opaque
   (every row: Address {
-    if cell_in(pages, view, row) is some(:forward(target)) {
+    if target_of(cell_in(pages, view, row)) is some(target) {
       cell_in(pages, view, target) is some(:guest(_))
     }
   })
     and (every row: Address, other: Address {
-      if cell_in(pages, view, row) is some(:forward(_))
-          and cell_in(pages, view, other) == cell_in(pages, view, row) {
+      if target_of(cell_in(pages, view, row)) is some(target)
+          and leads_to(cell_in(pages, view, other), target) {
         other == row
       }
     })
@@ -78,9 +84,7 @@ pub spec fn is_paired(pages: Pages, view: View) -> Bool {
     }
 }
 
-pub spec fn leads_to(contents: Cell?, at: Address) -> Bool {
-  contents is some(:forward(target)) and target == at
-}
+pub spec fn leads_to(contents: Cell?, at: Address) -> Bool { target_of(contents) == at }
 
 // Pages from different times each have a good checksum, but a forward may then lead nowhere, or a
 // guest have no forward. This finds such a slot in pages that were just read.
@@ -98,7 +102,7 @@ pub fn find_unpaired(pages: Pages) -> Address? {
     for index, slot in page.slots {
       invariant has_forwards_before(pages, rows_by_guest, number, index)
 
-      some(:forward(target)) = slot.contents.now else continue
+      target = target_of(slot.contents.now) else continue
       row = Address { page: number, slot: index }
       is_guest = pages.slot(target)?.contents.now is some(:guest(_))
       if not is_guest or rows_by_guest.has(target) {
@@ -144,8 +148,8 @@ pub spec fn has_set_row(
   was is not some(:guest(_))
     and row_text(after, transaction, row) == text
     and (now is none) == (text is none)
-    and (if now is some(:forward(target)) {
-      before.seen(transaction, target) is none or now == was
+    and (if target_of(now) is some(target) {
+      before.seen(transaction, target) is none or leads_to(was, target)
     })
     and every at: Address {
       at == row

@@ -3,7 +3,7 @@ part of rows
 
 pub proof fn forward_has_guest(pages: Pages, transaction: Text, row: Address) {
   require are_whole(pages)
-  claim if pages.seen(transaction, row) is some(:forward(target)) {
+  claim if target_of(pages.seen(transaction, row)) is some(target) {
     pages.seen(transaction, target) is some(:guest(_))
   }
 
@@ -79,15 +79,15 @@ proof fn merged_cells_are_paired(
 
   // A guest that was there before has one forward, and whoever changes that takes the guest along.
   prove every row: Address {
-    if cell_in(after, second, row) is some(:forward(target)) {
+    if target_of(cell_in(after, second, row)) is some(target) {
       cell_in(after, second, target) is some(:guest(_))
     }
   }
 
   // Two transactions can't have given the same slot to different rows.
   prove every row: Address, other: Address {
-    if cell_in(after, second, row) is some(:forward(_))
-        and cell_in(after, second, other) == cell_in(after, second, row) {
+    if target_of(cell_in(after, second, row)) is some(target)
+        and leads_to(cell_in(after, second, other), target) {
       other == row
     }
   }
@@ -110,7 +110,7 @@ spec fn has_forwards_before(
       and pages.contents(guest) is some(:guest(_))
   })
     and every row: Address {
-      if is_before(row, page, slot) and pages.contents(row) is some(:forward(target)) {
+      if is_before(row, page, slot) and target_of(pages.contents(row)) is some(target) {
         rows_by_guest.get(target) == row
       }
     }

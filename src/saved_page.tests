@@ -13,6 +13,13 @@ test "recovery puts a deleted row back in its slot, and takes out an uncommitted
   expect saved.recover(64) == Page.of(64, [none, :row("apples and pears")])
 }
 
+test "recovery puts a row back with its key" {
+  cells: List<Cell?> = [cell.new_row("cart", "tea")]
+  var page = Page.of(64, cells) else panic("it fits")
+  page.write("ann", 0, 0, cell.new_row("gift", "tea"))
+  expect SavedPage.of(3, page).recover(64) == Page.of(64, cells)
+}
+
 test "undo that doesn't fit is damage" {
   empty = SavedPage.of(0, Page.new(64))
   for (slot, bytes) in [(7, 0), (0, 49)] {
