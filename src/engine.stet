@@ -184,7 +184,7 @@ pub fn Engine.read_committed(self, row: Address) -> Text? {
   @text_of(row, slot => slot.committed())
 }
 
-fn Engine.text_of(self, row: Address, contents: fn(Slot) -> Cell?) -> Text? {
+fn Engine.text_of(self, row: Address, contents: fn(Slot<Cell>) -> Cell?) -> Text? {
   match try contents(try @pages.slot(row)) {
     :row(text) | :keyed_row((_, text)) => text
     :guest(_) => none

@@ -8,7 +8,7 @@ import ./slot { Slot }
 
 pub type Page {
   pub readonly size: PageSize,
-  pub readonly slots: List<Slot>,
+  pub readonly slots: List<Slot<Cell>>,
   pub readonly accounts: Map<Text, Account> = Map(),
   pub readonly used: Int,
   pub readonly reserved: Int = 0,
@@ -30,17 +30,23 @@ pub type Page {
   claim bytes_committed(@slots)
     == bytes_now(@slots) + @accounts.values().sum(account => account.need(0))
 
-pub spec fn bytes_committed(slots: [Slot]) -> Int { slots.sum(slot => cost(slot.contents.at(0))) }
+pub spec fn bytes_committed(slots: [Slot<Cell>]) -> Int {
+  slots.sum(slot => cost(slot.contents.at(0)))
+}
 
-pub spec fn bytes_now(slots: [Slot]) -> Int { slots.sum(slot => cost(slot.contents.now)) }
+pub spec fn bytes_now(slots: [Slot<Cell>]) -> Int { slots.sum(slot => cost(slot.contents.now)) }
 
 // The bytes that the slots would take if `transaction` rolled back to `mark`.
-pub spec fn bytes_at(slots: [Slot], transaction: Text, mark: Int) -> Int {
+pub spec fn bytes_at(slots: [Slot<Cell>], transaction: Text, mark: Int) -> Int {
   slots.sum(slot => cost(slot.at(transaction, mark)))
 }
 
 // Only the transaction's own slots have changed, and none has passed to another.
-pub spec fn leaves_others_alone(before: [Slot], after: [Slot], transaction: Text) -> Bool {
+pub spec fn leaves_others_alone(
+  before: [Slot<Cell>],
+  after: [Slot<Cell>],
+  transaction: Text,
+) -> Bool {
   after.size == before.size and every number, slot in before {
     if slot.holder == transaction {
       after[number].is_open_to(transaction)
@@ -283,7 +289,7 @@ pub fn Page.release(edit self, transaction: Text, first: Mark) {
 }
 
 fn write_slot(
-  edit slots: [Slot],
+  edit slots: [Slot<Cell>],
   transaction: Text,
   latest: Mark,
   number: SlotNumber,
@@ -302,7 +308,7 @@ fn write_slot(
   slots[number].write(transaction, latest, contents)
 }
 
-fn roll_back_slots(edit slots: [Slot], transaction: Text, target: Mark) {
+fn roll_back_slots(edit slots: [Slot<Cell>], transaction: Text, target: Mark) {
   claim every number in 0..slots.size {
     is_rolled_back((old slots)[number], slots[number], transaction, target)
   }
@@ -310,7 +316,7 @@ fn roll_back_slots(edit slots: [Slot], transaction: Text, target: Mark) {
   for edit slot in slots { slot.roll_back(transaction, target) }
 }
 
-fn release_slots(edit slots: [Slot], transaction: Text, first: Mark) {
+fn release_slots(edit slots: [Slot<Cell>], transaction: Text, first: Mark) {
   claim every number in 0..slots.size {
     is_released((old slots)[number], slots[number], transaction, first)
   }

@@ -1,7 +1,12 @@
 // How the totals of a page follow from what's known of each slot.
 part of page
 
-spec fn is_rolled_back(before: Slot, after: Slot, transaction: Text, target: Int) -> Bool {
+spec fn is_rolled_back(
+  before: Slot<Cell>,
+  after: Slot<Cell>,
+  transaction: Text,
+  target: Int,
+) -> Bool {
   after.contents.now == before.at(transaction, target)
     and (if before.holder == transaction { after.is_open_to(transaction) } else { after == before })
     and after.contents.at(0) == before.contents.at(0)
@@ -10,7 +15,12 @@ spec fn is_rolled_back(before: Slot, after: Slot, transaction: Text, target: Int
     }
 }
 
-proof fn rolled_back_sums(before: [Slot], after: [Slot], transaction: Text, target: Mark) {
+proof fn rolled_back_sums(
+  before: [Slot<Cell>],
+  after: [Slot<Cell>],
+  transaction: Text,
+  target: Mark,
+) {
   require before.size == after.size
   require every number in 0..after.size {
     is_rolled_back(before[number], after[number], transaction, target)
@@ -33,7 +43,7 @@ proof fn rolled_back_sums(before: [Slot], after: [Slot], transaction: Text, targ
   }
 }
 
-spec fn is_released(before: Slot, after: Slot, transaction: Text, first: Int) -> Bool {
+spec fn is_released(before: Slot<Cell>, after: Slot<Cell>, transaction: Text, first: Int) -> Bool {
   after.contents.now == before.contents.now
     and (if before.holder == transaction { after.is_open_to(transaction) } else { after == before })
     and (first > 0 or after.holder != transaction)
@@ -43,7 +53,7 @@ spec fn is_released(before: Slot, after: Slot, transaction: Text, first: Int) ->
     }
 }
 
-proof fn released_sums(before: [Slot], after: [Slot], transaction: Text, first: Mark) {
+proof fn released_sums(before: [Slot<Cell>], after: [Slot<Cell>], transaction: Text, first: Mark) {
   require before.size == after.size
   require every number in 0..after.size {
     is_released(before[number], after[number], transaction, first)
@@ -68,7 +78,7 @@ proof fn released_sums(before: [Slot], after: [Slot], transaction: Text, first: 
   }
 }
 
-proof fn unheld_sums(slots: [Slot], cells: [Cell?]) {
+proof fn unheld_sums(slots: [Slot<Cell>], cells: [Cell?]) {
   require slots.size == cells.size
   require every number, slot in slots { slot.holder is none and slot.contents.now == cells[number] }
   claim bytes_now(slots) == cells.sum(contents => cost(contents))

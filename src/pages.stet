@@ -118,7 +118,7 @@ pub fn Pages.push(edit self, take page: Page) {
   @all.push(page)
 }
 
-pub fn Pages.slot(self, address: Address) -> read Slot? {
+pub fn Pages.slot(self, address: Address) -> read Slot<Cell>? {
   (try @all.get(address.page)).slots.get(address.slot)
 }
 

@@ -29,7 +29,7 @@ pub spec fn SavedPage.is_of(self, page: Page) -> Bool {
     and is_undo_of(@undo, page.slots)
 }
 
-spec fn is_undo_of(entries: [Undo], slots: [Slot]) -> Bool {
+spec fn is_undo_of(entries: [Undo], slots: [Slot<Cell>]) -> Bool {
   (every undo in entries {
     slots.get(undo.slot) is some(slot)
       and slot.holder == undo.transaction
@@ -98,7 +98,7 @@ spec fn is_partly_undone(cells: [Cell?], page: Page, done: [Undo]) -> Bool {
   }
 }
 
-proof fn costs_what_is_committed(cells: [Cell?], slots: [Slot]) {
+proof fn costs_what_is_committed(cells: [Cell?], slots: [Slot<Cell>]) {
   require cells.size <= slots.size
   require every index, slot in slots { (cells.get(index) else none) == slot.contents.at(0) }
   claim cells.sum(contents => cost(contents)) == page.bytes_committed(slots)

@@ -1,5 +1,7 @@
+import ./cell { Cell }
+
 test "a deleted row's slot is held, and others still see the row, until the commit" {
-  var slot = Slot.new(:row("tea"))
+  var slot = Slot<Cell>.new(:row("tea"))
   slot.write("ann", 0, none)
   expect not slot.is_open_to("bob")
   expect slot.seen_by("ann") is none and slot.seen_by("bob") == :row("tea")
@@ -9,7 +11,7 @@ test "a deleted row's slot is held, and others still see the row, until the comm
 }
 
 test "a slot that a row passed through is held only for a savepoint that has the row" {
-  var slot = Slot.new(none)
+  var slot = Slot<Cell>.new(none)
   slot.write("ann", 0, :row("tea"))
   slot.write("ann", 0, none)
   expect slot.holder is none
@@ -22,10 +24,10 @@ test "a slot that a row passed through is held only for a savepoint that has the
 }
 
 test "a rollback lets go of a slot that was first changed after its savepoint" {
-  var slot = Slot.new(:row("tea"))
+  var slot = Slot<Cell>.new(:row("tea"))
   slot.write("ann", 1, :row("tea"))
   slot.roll_back("bob", 0)
   expect slot.holder == "ann"
   slot.roll_back("ann", 1)
-  expect slot == Slot.new(:row("tea"))
+  expect slot == Slot<Cell>.new(:row("tea"))
 }
