@@ -50,11 +50,6 @@ pub fn target_of(contents: Cell?) -> Address? {
   if contents is some(:forward(at)) | some(:keyed_forward((_, at))) { at } else { none }
 }
 
-// The text of a row that's on its own page.
-pub fn home_text(contents: Cell?) -> Text? {
-  if contents is some(:row(text)) | some(:keyed_row((_, text))) { text } else { none }
-}
-
 // A key's bytes include its @.
 pub fn key_bytes(key: RowKey?) -> Int {
   if key is some(given) { 1 + given.size } else { 0 }

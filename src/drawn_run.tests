@@ -4,6 +4,7 @@ import random
 import ./model { Model, Scarce }
 import ./report
 import ./statement { Statement }
+import ./cell
 
 // The model of a store, with what a kill would leave of it besides the committed rows.
 pub data Store { model: Model, saved_page_count: Int = 0, saved_holders: List<Text> = [] }
@@ -24,7 +25,7 @@ pub fn Store.new(page_size: Int) -> Store { Store { model: Model { page_size } }
 // What `rows` prints.
 pub fn Store.rows(self) -> Text {
   lines = @model.all_addresses().filter_map(at => {
-    @model.read("", at).map(text => "{at} {json.encode(text)}\n")
+    @model.read("", at).map(text => "{at} {keyed(@model.key("", at), text)}\n")
   })
 
   lines.join("")
@@ -125,11 +126,15 @@ fn Run.add(edit self, line: Str, printed: Str) {
   @stdout.add(printed)
 }
 
+fn keyed(key: cell.RowKey?, text: Text) -> Text {
+  if key is some(given) { "@{given} {json.encode(text)}" } else { json.encode(text) }
+}
+
 fn spelled(statement: Statement) -> Text {
   match statement {
     :begin => "begin"
-    :insert(text, none) => "insert {json.encode(text)}"
-    :insert(text, some(page)) => "insert on {page} {json.encode(text)}"
+    :insert(text, none, key) => "insert {keyed(key, text)}"
+    :insert(text, some(page), key) => "insert on {page} {keyed(key, text)}"
     :read(row) => "read {row}"
     :update(row, text) => "update {row} {json.encode(text)}"
     :delete(row) => "delete {row}"

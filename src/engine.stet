@@ -2,8 +2,12 @@
 part engine_rules, engine_lemmas
 
 import sorted
-import ./cell { Address, Cell, PageNumber, max_row_bytes, slot_bytes }
+import ./cell {
+  Address, Cell, PageNumber, RowKey, key_bytes, key_of, max_row_bytes, new_forward, new_row,
+  slot_bytes, target_of,
+}
 import ./history { Mark }
+import ./keys { Keys }
 import ./page { NoRoom }
 import ./pages { Pages }
 import ./rows {
@@ -11,11 +15,15 @@ import ./rows {
 }
 import ./slot { Slot }
 import ./statement {
-  Answer, PageAccount, PageRefusal, Placement, Refusal, Reserve, Shortage, Statement,
+  Answer, PageAccount, PageRefusal, Placement, Refusal, Reserve, Row, Shortage, Statement,
 }
 import ./transaction { Transaction }
 
-pub type Engine { pub readonly pages: Pages, open: Map<Text, Transaction> = Map() }
+pub type Engine {
+  pub readonly pages: Pages,
+  pub readonly keys: Keys,
+  open: Map<Text, Transaction> = Map(),
+}
   // Each transaction's notes lead to every page that its commit or any of its rollbacks must reach.
   claim has_every_account(@pages, @open)
   claim every _, transaction in @open {
@@ -26,11 +34,11 @@ pub type Engine { pub readonly pages: Pages, open: Map<Text, Transaction> = Map(
   // The next save will have every page that has changed.
   claim every method except [take_changed_pages] { @pages.has_noted_changes_since(old @pages) }
 
-pub fn Engine.new(take pages: Pages) -> Engine {
+pub fn Engine.new(take pages: Pages, take keys: Keys = Keys.new()) -> Engine {
   proved require pages.is_settled()
-  claim identical(result.pages, old pages)
+  claim identical(result.pages, old pages) and identical(result.keys, old keys)
 
-  Engine { pages }
+  Engine { pages, keys }
 }
 
 pub fn Engine.run(edit self, name: Text, statement: Statement) -> Answer {
@@ -72,7 +80,7 @@ pub fn Engine.run(edit self, name: Text, statement: Statement) -> Answer {
   }
 
   // A statement sets the row that it's about, and no other. A new row's number wasn't in use.
-  claim if statement is :insert(text, _) and succeeds {
+  claim if statement is :insert(text, _, _) and succeeds {
     result is :placed(placement)
       and row_text(old @pages, name, placement.row) is none
       and has_set_only(old @pages, @pages, name, placement.row, text)
@@ -87,7 +95,7 @@ pub fn Engine.run(edit self, name: Text, statement: Statement) -> Answer {
   }
 
   claim if statement is :read(row) and succeeds {
-    result is :row(text) and row_text(@pages, name, row) == text
+    result is :row(found) and row_text(@pages, name, row) == found.text
   }
 
   // A read is remembered unless it's of the reader's own change, and until its transaction ends.
@@ -128,15 +136,16 @@ pub fn Engine.run(edit self, name: Text, statement: Statement) -> Answer {
 
   match statement {
     :begin => @begin(name)
-    :insert(text, first_choice) => {
-      placement = @insert(name, text, first_choice)
+    :insert(text, first_choice, key) => {
+      placement = @insert(name, text, first_choice, key)
       proof row_was_set(old self, self, name, placement.row, text)
+      @give_key(name, key, placement.row)
       return :placed(placement)
     }
     :read(row) => {
       text = @read(name, row) else fail Refusal.no_row(row)
       if @pages.slot(row)?.holder != name { @open[name].note_read(row, text) }
-      return :row(text)
+      return :row(Row { number: row, key: @key_at(name, row), text })
     }
     :update(row, text) => {
       placement = @update(name, row, text)
@@ -144,8 +153,11 @@ pub fn Engine.run(edit self, name: Text, statement: Statement) -> Answer {
       return :placed(placement)
     }
     :delete(row) => {
+      key = @key_at(name, row)
       @delete(name, row)
       proof row_was_set(old self, self, name, row, none)
+      @give_key(name, key, none)
+      return :deleted(row, key)
     }
     :savepoint(savepoint) => @add_savepoint(name, savepoint)
     :roll_back_to(savepoint) => @roll_back_to(name, @mark_of(name, savepoint))
@@ -182,6 +194,16 @@ pub fn Engine.read_committed(self, row: Address) -> Text? {
   claim result == committed_text(@pages, row)
 
   @text_of(row, slot => slot.committed())
+}
+
+pub fn Engine.committed_row(self, number: Address) -> Row? {
+  text = try @read_committed(number)
+  Row { number, key: key_of((try @pages.slot(number)).committed()), text }
+}
+
+// The key of the row that the transaction sees under this number, if it has one.
+fn Engine.key_at(self, name: Text, row: Address) -> RowKey? {
+  key_of((try @pages.slot(row)).seen_by(name))
 }
 
 fn Engine.text_of(self, row: Address, contents: fn(Slot<Cell>) -> Cell?) -> Text? {
@@ -223,33 +245,37 @@ fn Engine.begin(edit self, name: Text) {
 }
 
 // With no first choice, it reuses room that the transaction has freed, or else asks the last page.
-fn Engine.insert(edit self, name: Text, text: Text, first_choice: PageNumber?) -> Placement {
-  claim succeeds
-    == (text.size <= @pages.page_size - 16
-      and (first_choice is none or (first_choice else 0) < old @pages.all.size))
+fn Engine.insert(
+  edit self,
+  name: Text,
+  text: Text,
+  first_choice: PageNumber?,
+  key: RowKey? = none,
+) -> Placement {
+  spec bytes = slot_bytes + key_bytes(key) + text.size
+  claim succeeds == (old self).may_insert(name, text, first_choice, key)
 
   // A page is only passed over, or added, for want of bytes or a slot that `name` may use.
   claim if succeeds
       and first_choice is some(page)
-      and (old @pages).all[page].offers(name, slot_bytes + text.size) is some(slot) {
+      and (old @pages).all[page].offers(name, bytes) is some(slot) {
     result.row == Address { page, slot }
   }
 
   claim if succeeds {
     every refusal in result.passed_over {
-      (old @pages).all.get(refusal.account.page) is some(page)
-        and page.offers(name, slot_bytes + text.size) is none
+      (old @pages).all.get(refusal.account.page) is some(page) and page.offers(name, bytes) is none
     }
   }
 
   claim if @pages.all.size > old @pages.all.size {
-    every page in old @pages.all { page.offers(name, slot_bytes + text.size) is none }
+    every page in old @pages.all { page.offers(name, bytes) is none }
   }
 
   // Whichever page takes the row, it gets the lowest slot there that's open to it.
   claim if succeeds {
     if (old @pages).all.get(result.row.page) is some(page) {
-      page.offers(name, slot_bytes + text.size) == result.row.slot
+      page.offers(name, bytes) == result.row.slot
     } else {
       result.row.slot == 0
     }
@@ -264,44 +290,47 @@ fn Engine.insert(edit self, name: Text, text: Text, first_choice: PageNumber?) -
   claim @has_only_written(old self, name)
 
   if first_choice is some(page) and page >= @pages.all.size { fail Refusal.no_page(page) }
-  @check_size(text)
+  if key is some(wanted) { @check_key(name, wanted) }
+  @check_size(key, text)
 
   var passed_over = List<PageRefusal>()
-  own_page = @pages.find_own_room(name, slot_bytes + text.size)?.page
+  needed = slot_bytes + key_bytes(key) + text.size
+  own_page = @pages.find_own_room(name, needed)?.page
   if (first_choice else own_page else PageNumber.of(@pages.all.size - 1)) is some(page) {
     if @pages.all[page].vacant_slot(name) is some(slot) {
       row = Address { page, slot }
-      passed_over.push(@offer(name, row, :row(text))
-        else return Placement { row, page, passed_over })
+      passed_over.push(@offer(name, row, new_row(key, text))
+        else return Placement { row, key, page, passed_over })
     } else {
       passed_over.push(PageRefusal {
-        shortage: @slot_shortage(name, page, text),
+        shortage: @slot_shortage(name, page, needed),
         account: @account(page),
       })
     }
   }
 
-  row = @pages.find_room(name, slot_bytes + text.size)
-  @put(name, row, :row(text))
-  Placement { row, page: row.page, passed_over }
+  row = @pages.find_room(name, needed)
+  @put(name, row, new_row(key, text))
+  Placement { row, key, page: row.page, passed_over }
 }
 
 // The row's own page is asked first, and then the page where it's a guest, if it is one.
 fn Engine.update(edit self, name: Text, row: Address, text: Text) -> Placement {
   proved require are_whole(@pages)
-  claim succeeds == ((old self).may_change(name, row) and text.size <= @pages.page_size - 16)
+  spec key_before = key_of((old @pages).seen(name, row))
+  claim succeeds == ((old self).may_change(name, row) and @is_small_enough(key_before, text))
 
   // The row stays on its own page just when it fits. A page is added only if none has room.
   claim if succeeds {
-    (@pages.seen(name, row) is some(:row(_)))
-      == (old @pages).has_room_for(name, row, slot_bytes + text.size)
+    (@pages.seen(name, row) is some(:row(_) | :keyed_row(_)))
+      == (old @pages).has_room_for(name, row, slot_bytes + key_bytes(key_before) + text.size)
   }
 
   // A row that can't come home isn't moved again while it fits where it's a guest.
   claim if succeeds
-      and (old @pages).seen(name, row) is some(:forward(stay))
+      and target_of((old @pages).seen(name, row)) is some(stay)
       and (old @pages).has_room_for(name, stay, slot_bytes + text.size) {
-    @pages.seen(name, row) is some(:row(_))
+    @pages.seen(name, row) is some(:row(_) | :keyed_row(_))
       or @pages.seen(name, row) == (old @pages).seen(name, row)
   }
 
@@ -315,26 +344,27 @@ fn Engine.update(edit self, name: Text, row: Address, text: Text) -> Placement {
 
   proof rows.forward_has_guest(@pages, name, row)
   guest = @guest_of_writable_row(name, row)
-  @check_size(text)
+  key = @key_at(name, row)
+  @check_size(key, text)
 
-  refusal = @offer(name, row, :row(text)) else {
+  refusal = @offer(name, row, new_row(key, text)) else {
     if guest is some(left) { @put(name, left, none) }
-    return Placement { row, page: row.page, passed_over: [] }
+    return Placement { row, key, page: row.page, passed_over: [] }
   }
 
   var passed_over: List<PageRefusal> = [refusal]
   if guest is some(stay) {
     passed_over.push(@offer(name, stay, :guest(text)) else {
-      @put(name, row, :forward(stay))  // It's unchanged, but writing it holds the row.
-      return Placement { row, page: stay.page, passed_over }
+      @put(name, row, new_forward(key, stay))  // It's unchanged, but writing it holds the row.
+      return Placement { row, key, page: stay.page, passed_over }
     })
   }
 
   target = @pages.find_room(name, slot_bytes + text.size)
   @put(name, target, :guest(text))
-  @put(name, row, :forward(target))
+  @put(name, row, new_forward(key, target))
   if guest is some(left) { @put(name, left, none) }
-  Placement { row, page: target.page, passed_over }
+  Placement { row, key, page: target.page, passed_over }
 }
 
 fn Engine.delete(edit self, name: Text, row: Address) {
@@ -347,6 +377,11 @@ fn Engine.delete(edit self, name: Text, row: Address) {
   proof rows.forward_has_guest(@pages, name, row)
   if @guest_of_writable_row(name, row) is some(guest) { @put(name, guest, none) }
   @put(name, row, none)
+}
+
+// Follows the insert or the delete of a row, which may have a key.
+fn Engine.give_key(edit self, name: Text, key: RowKey?, row: Address?) {
+  if key is some(given) { @keys.write(name, @open[name].latest_mark(), given, row) }
 }
 
 fn Engine.add_savepoint(edit self, name: Text, savepoint: Text) {
@@ -375,6 +410,7 @@ fn Engine.roll_back_to(edit self, name: Text, target: Mark) {
 
   changed = @open[name].roll_back(target)
   @pages.roll_back(name, changed, target)
+  @keys.roll_back(name, target)
   prove every at: Address { is_rolled_back(old @pages, @pages, name, target, at) } by {
     untouched_since(old @pages, old @open, name, changed, target, at)
   }
@@ -393,6 +429,7 @@ fn Engine.release(edit self, name: Text, first: Mark) {
 
   changed = @open[name].release(first)
   @pages.release(name, changed, first)
+  @keys.release(name, first)
   prove every at: Address { is_released(old @pages, @pages, name, first, at) } by {
     untouched_since(old @pages, old @open, name, changed, first, at)
   }
@@ -423,11 +460,18 @@ fn Engine.finish(edit self, name: Text) {
   proof { @pages.holders_have_accounts() }
   transaction = @open.swap_remove(name) else panic("the transaction is open")
   @pages.release(name, transaction.all_pages, 0)
+  @keys.release(name, 0)
 }
 
-fn Engine.check_size(self, text: Text) {
+fn Engine.check_key(self, name: Text, key: RowKey) {
+  if @keys.find(name, key) is not none { fail Refusal.key_exists(key) }
+  if @keys.holder(key) is some(holder) and holder != name { fail Refusal.key_held(key, holder) }
+}
+
+fn Engine.check_size(self, key: RowKey?, text: Text) {
+  bytes = key_bytes(key) + text.size
   limit = max_row_bytes(@pages.page_size)
-  if text.size > limit { fail Refusal.too_large(text.size, limit) }
+  if bytes > limit { fail Refusal.too_large(bytes, limit) }
 }
 
 // Fails unless the transaction may change the row. Returns where it's a guest, if it is one.
@@ -435,7 +479,7 @@ fn Engine.guest_of_writable_row(self, name: Text, row: Address) -> Address? {
   slot = @pages.slot(row) else fail Refusal.no_row(row)
   guest = match slot.seen_by(name) {
     none | some(:guest(_)) => fail Refusal.no_row(row)
-    some(kept) => cell.target_of(kept)
+    some(kept) => target_of(kept)
   }
 
   if slot.holder is some(holder) and holder != name { fail Refusal.held(row, holder) }
@@ -499,9 +543,8 @@ fn Engine.put(edit self, name: Text, address: Address, take contents: Cell?) {
 
 // Why a page that has no vacant slot can't take a row. If it lacks the bytes too, that's the
 // reason.
-fn Engine.slot_shortage(self, name: Text, number: PageNumber, text: Text) -> Shortage {
+fn Engine.slot_shortage(self, name: Text, number: PageNumber, needed: Int) -> Shortage {
   page = @pages.all[number]
-  needed = slot_bytes + text.size
   if needed > page.room_for(name) { return :bytes(needed, page.room_for(name)) }
 
   holders =

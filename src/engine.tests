@@ -51,20 +51,20 @@ test "a row that outgrows its page keeps its number, and comes home when it fits
 test "a changed row is held until its transaction ends" {
   var engine = with_rows([10])
   engine.delete("ann", at(0, 0))
-  expect engine.run("bob", :read(at(0, 0))) == :row(text(10))
+  expect engine.run("bob", :read(at(0, 0))) == :row(Row { number: at(0, 0), text: text(10) })
   expect engine.run("bob", :update(at(0, 0), "")) fails Refusal.held(_, "ann")
   expect engine.run("ann", :delete(at(0, 0))) fails Refusal.no_row(_)
 
   engine.roll_back("ann")
-  expect engine.run("bob", :delete(at(0, 0))) == :done
+  expect engine.run("bob", :delete(at(0, 0))) == :deleted(at(0, 0), none)
 }
 
 test "statements that make no sense are refused" {
   var engine = with_rows([10])
   expect engine.run("ann", :begin) fails Refusal.already_open
   expect engine.run("cat", :commit) fails Refusal.not_open
-  expect engine.run("ann", :insert("", 1)) fails Refusal.no_page(1)
-  expect engine.run("ann", :insert(text(49), none)) fails Refusal.too_large(49, 48)
+  expect engine.run("ann", :insert("", 1, none)) fails Refusal.no_page(1)
+  expect engine.run("ann", :insert(text(49), none, none)) fails Refusal.too_large(49, 48)
   expect engine.run("ann", :update(at(0, 0), text(49))) fails Refusal.too_large(49, 48)
   expect engine.run("ann", :read(at(9, 0))) fails Refusal.no_row(_)
 }
@@ -98,13 +98,13 @@ test "a rollback keeps its savepoint, and drops the later ones" {
   engine.ann(:release("a"))
   engine.ann(:roll_back_to("a"))
   expect engine.read("ann", at(0, 0)) == text(1)
-  expect engine.run("bob", :delete(at(0, 0))) == :done
+  expect engine.run("bob", :delete(at(0, 0))) == :deleted(at(0, 0), none)
 }
 
 test "a page whose slots are all held says who holds them" {
   var engine = with_rows([])
   for slot in 0..7 {
-    for _ in 0..=slot { engine.ann(:insert("", none)) }
+    for _ in 0..=slot { engine.ann(:insert("", none, none)) }
     for lower in 0..slot { engine.ann(:delete(at(0, lower))) }
     engine.ann(:savepoint("s"))
     engine.ann(:delete(at(0, slot)))
@@ -162,6 +162,10 @@ test "transactions that compete for rows agree with the model" (seed: Int, extra
   _ = compare_with_model(seed, 64 + Int(extra_bytes) % 16, :rows)
 }
 
+test "transactions that compete for keys agree with the model" (seed: Int, extra_bytes: u8) {
+  _ = compare_with_model(seed, 64 + Int(extra_bytes) % 16, :keys)
+}
+
 test "the scripts that compete for slots do run out of them" {
   refusals = List.filled_by(20, seed => compare_with_model(seed, 64, :slots))
   expect refusals.count(count => count > 0) >= 10 and refusals.sum() >= 60
@@ -192,7 +196,7 @@ test "a row that has moved since it was read is accepted if its text is the same
   _ = engine.run("bob", :delete(at(0, 1)))
   engine.bob_commits(text(30))
   expect engine.pages.slot(at(0, 0))?.committed() is some(:row(_))
-  expect engine.run("ann", :delete(at(0, 0))) == :done
+  expect engine.run("ann", :delete(at(0, 0))) == :deleted(at(0, 0), none)
 }
 
 test "a read of one's own change doesn't count, even if it has the committed text" {
@@ -202,7 +206,7 @@ test "a read of one's own change doesn't count, even if it has the committed tex
   engine.ann(:read(at(0, 0)))
   engine.ann(:roll_back_to("s"))
   engine.bob_commits("jam")
-  expect engine.run("ann", :delete(at(0, 0))) == :done
+  expect engine.run("ann", :delete(at(0, 0))) == :deleted(at(0, 0), none)
 }
 
 test "a row that's only read can change before the commit, unless it's written back" {
@@ -230,7 +234,7 @@ test "a commit replaces no text but the one that its transaction last read" (see
 
     match (statement, answer) {
       (:begin, _) => last_read[name] = Map()
-      (:read(row), :row(text)) if engine.pages.slot(row)?.holder != name => {
+      (:read(row), :row(Row { text, .. })) if engine.pages.slot(row)?.holder != name => {
         last_read[name][row] = text
       }
       (:commit, _) => for row, text in last_read[name] {
@@ -255,9 +259,9 @@ test "fifty checkouts at once each add an item to a cart, and none is lost" (see
     // One that's refused reads its cart again.
     answer = engine.run(name, next) catch _ { :done }
     checkouts[index].next = match answer {
-      :done => :read(cart)
-      :row(items) => :update(cart, "{items}x")
+      :row(found) => :update(cart, "{found.text}x")
       :placed(_) => :commit
+      else => :read(cart)
     }
 
     if next is :commit { _ = checkouts.swap_remove(index) }

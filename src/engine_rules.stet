@@ -18,14 +18,39 @@ pub spec fn Engine.accepts(self, name: Text, statement: Statement) -> Bool {
   if not @is_open(name) { return statement is :begin }
   match statement {
     :begin => false
-    :insert(text, page) =>
-      text.size <= @pages.page_size - 16 and (page is none or (page else 0) < @pages.all.size)
+    :insert(text, page, key) => @may_insert(name, text, page, key)
     :read(row) => row_text(@pages, name, row) is not none
-    :update(row, text) => @may_change(name, row) and text.size <= @pages.page_size - 16
+    :update(row, text) =>
+      @may_change(name, row) and @is_small_enough(key_of(@pages.seen(name, row)), text)
     :delete(row) => @may_change(name, row)
     :roll_back_to(savepoint) | :release(savepoint) => @savepoints(name).has(savepoint)
     :savepoint(_) | :commit | :roll_back => true
   }
+}
+
+pub spec fn Engine.may_insert(
+  self,
+  name: Text,
+  text: Text,
+  page: PageNumber?,
+  key: RowKey?,
+) -> Bool {
+  (page is none or (page else 0) < @pages.all.size)
+    and not (key is some(wanted) and @is_key_denied(name, wanted))
+    and @is_small_enough(key, text)
+}
+
+// The transaction sees a row with this key, or another has one, or would after a rollback.
+pub spec fn Engine.is_key_denied(self, name: Text, key: Text) -> Bool {
+  any view: View, at: Address {
+    (view.transaction != name or view.mark is none)
+      and (view.transaction == name or @pages.holder(at) == view.transaction)
+      and key_of(cell_in(@pages, view, at)) == key
+  }
+}
+
+pub spec fn Engine.is_small_enough(self, key: RowKey?, text: Text) -> Bool {
+  (if key is some(given) { 1 + given.size } else { 0 }) + text.size <= @pages.page_size - 16
 }
 
 pub spec fn Engine.may_change(self, name: Text, row: Address) -> Bool {
@@ -44,7 +69,7 @@ pub spec fn Engine.has_changed_since_read(self, name: Text, row: Address) -> Boo
 pub spec fn savepoints_after(before: [Text?], statement: Statement) -> [Text?] {
   match statement {
     :begin => [none]
-    :insert(_, _) | :read(_) | :update(_, _) | :delete(_) => before
+    :insert(_, _, _) | :read(_) | :update(_, _) | :delete(_) => before
     :savepoint(savepoint) => before + [some(savepoint)]
     :roll_back_to(savepoint) =>
       before[..(before.find_last_where(each => each == savepoint) else -1) + 1]

@@ -12,7 +12,7 @@ import ./storage { Recovery }
 //
 // A line of a script is `rows`, `pages`, `checkpoint`, `kill` or `NAME: STATEMENT`:
 //   begin, commit, rollback
-//   insert "TEXT", insert on PAGE "TEXT"
+//   insert [on PAGE] [@KEY] "TEXT"
 //   read ROW, update ROW "TEXT", delete ROW
 //   savepoint NAME, rollback to NAME, release NAME
 data Options { command: Command }
@@ -71,10 +71,10 @@ fn run(command: Command) -> Exit {
 
 fn run_script(folder: Path, script: Path?) -> Exit {
   input = io.reader_or_stdin(script) catch e { fail session.Failure.unreadable_script(e) }
-  (store, pages, recovery) = storage.open(folder)
+  (store, pages, keys, recovery) = storage.open(folder)
   report_recovery(recovery)
 
-  match Session.new(store, pages).run(input) {
+  match Session.new(store, pages, keys).run(input) {
     :finished => :done
     :finished_with_refusals => :refused
     :killed => :killed
@@ -82,9 +82,9 @@ fn run_script(folder: Path, script: Path?) -> Exit {
 }
 
 fn read_store(folder: Path) -> Engine {
-  (pages, recovery) = storage.read(folder)
+  (pages, keys, recovery) = storage.read(folder)
   report_recovery(recovery)
-  Engine.new(pages)
+  Engine.new(pages, keys)
 }
 
 fn report_recovery(recovery: Recovery) {

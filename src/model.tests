@@ -1,8 +1,8 @@
 // A slow, plain version of the engine. It keeps no accounts: a savepoint is a whole copy of the
 // transaction's changes, and a change fits if every combination of rollbacks would.
 import random
-import ./cell { Address, Cell }
-import ./statement { Answer, PageAccount, PageRefusal, Placement, Refusal, Reserve, Statement }
+import ./cell { Address, Cell, RowKey }
+import ./statement { Answer, PageAccount, PageRefusal, Placement, Refusal, Reserve, Row, Statement }
 
 type Changes = Map<Address, Cell?>
 
@@ -44,6 +44,28 @@ pub fn Model.read(self, name: Text, row: Address) -> Text? {
     }
     :guest(_) => none
   }
+}
+
+fn key_in(contents: Cell?) -> RowKey? {
+  if contents is some(:keyed_row((key, _)) | :keyed_forward((key, _))) { key } else { none }
+}
+
+fn home_cell(key: RowKey?, text: Text) -> Cell {
+  :keyed_row(Box.of((key else return :row(text), text)))
+}
+
+fn forward_cell(key: RowKey?, target: Address) -> Cell {
+  :keyed_forward(Box.of((key else return :forward(target), target)))
+}
+
+pub fn Model.key(self, name: Text, row: Address) -> RowKey? { key_in(@seen(name, row)) }
+
+fn Model.guest(self, name: Text, row: Address) -> Address? {
+  if @seen(name, row) is some(:forward(at) | :keyed_forward((_, at))) { at } else { none }
+}
+
+fn Model.find(self, changes: Changes, key: RowKey) -> Address? {
+  @all_addresses().filter(at => key_in(@under(changes, at)) == key).first()
 }
 
 pub fn Model.addresses(self, page: Int) -> List<Address> {
@@ -138,9 +160,16 @@ fn Model.elsewhere(edit self, name: Text, contents: Cell) -> Address {
   address
 }
 
-fn Model.insert(edit self, name: Text, text: Text, first_choice: cell.PageNumber?) -> Placement {
+fn Model.insert(
+  edit self,
+  name: Text,
+  text: Text,
+  first_choice: cell.PageNumber?,
+  key: RowKey?,
+) -> Placement {
+  contents = home_cell(key, text)
   var page = @page_count - 1
-  if @best_place(name, :row(text)) is some(best) and @own_reserve(name, best.page) > 0 {
+  if @best_place(name, contents) is some(best) and @own_reserve(name, best.page) > 0 {
     page = best.page
   }
 
@@ -148,13 +177,13 @@ fn Model.insert(edit self, name: Text, text: Text, first_choice: cell.PageNumber
 
   var passed_over = List<PageRefusal>()
   if page >= 0 {
-    if @vacancy(name, page) is some(row) and @fits(name, row, :row(text)) {
-      @put(name, row, :row(text))
-      return Placement { row, page, passed_over }
+    if @vacancy(name, page) is some(row) and @fits(name, row, contents) {
+      @put(name, row, contents)
+      return Placement { row, key, page, passed_over }
     }
 
-    var refusal = @too_full(name, page, 8 + text.size)
-    if @vacancy(name, page) is none and 8 + text.size <= @room(name, page) {
+    var refusal = @too_full(name, page, bytes_of(contents))
+    if @vacancy(name, page) is none and bytes_of(contents) <= @room(name, page) {
       others = @open.keys().sorted()
       refusal.shortage = :slots(others.filter(other => {
         @addresses(page).any(at => @holder(at) == other and @seen(other, at) is none)
@@ -164,20 +193,22 @@ fn Model.insert(edit self, name: Text, text: Text, first_choice: cell.PageNumber
     passed_over.push(refusal)
   }
 
-  row = @elsewhere(name, :row(text))
-  Placement { row, page: row.page, passed_over }
+  row = @elsewhere(name, contents)
+  Placement { row, key, page: row.page, passed_over }
 }
 
 fn Model.update(edit self, name: Text, row: Address, text: Text) -> Placement {
   var places: List<Address> = [row], passed_over = List<PageRefusal>(), chosen: Address? = none
-  if @seen(name, row) is some(:forward(guest)) { places.push(guest) }
+  key = @key(name, row)
+  if @guest(name, row) is some(guest) { places.push(guest) }
   for place in places {
-    if @fits(name, place, :row(text)) {
+    contents = if place == row { home_cell(key, text) } else { :guest(text) }
+    if @fits(name, place, contents) {
       chosen = place
       break
     }
 
-    passed_over.push(@too_full(name, place.page, 8 + text.size - bytes_of(@seen(name, place))))
+    passed_over.push(@too_full(name, place.page, bytes_of(contents) - bytes_of(@seen(name, place))))
   }
 
   target = chosen else @elsewhere(name, :guest(text))
@@ -186,8 +217,8 @@ fn Model.update(edit self, name: Text, row: Address, text: Text) -> Placement {
   }
 
   @put(name, target, :guest(text))
-  @put(name, row, if target == row { :row(text) } else { :forward(target) })
-  Placement { row, page: target.page, passed_over }
+  @put(name, row, if target == row { home_cell(key, text) } else { forward_cell(key, target) })
+  Placement { row, key, page: target.page, passed_over }
 }
 
 fn Model.check(self, name: Text, statement: Statement) {
@@ -214,10 +245,13 @@ fn Model.check(self, name: Text, statement: Statement) {
     fail Refusal.changed_since_read(row)
   }
 
-  if statement is :insert(_, some(page)) and page >= @page_count { fail Refusal.no_page(page) }
-  if statement is :insert(text, _) | :update(_, text) and text.size > @page_size - 16 {
-    fail Refusal.too_large(text.size, @page_size - 16)
+  if statement is :insert(text, page, key) {
+    if page is some(asked) and asked >= @page_count { fail Refusal.no_page(asked) }
+    if key is some(wanted) { @check_key(name, wanted) }
+    @check_size(key, text)
   }
+
+  if statement is :update(row, text) { @check_size(@key(name, row), text) }
 
   if statement is :roll_back_to(savepoint) | :release(savepoint) {
     if not open.points.any(point => point.savepoint == savepoint) {
@@ -226,20 +260,38 @@ fn Model.check(self, name: Text, statement: Statement) {
   }
 }
 
+fn Model.check_key(self, name: Text, key: RowKey) {
+  if @find(@open[name].changes, key) is not none { fail Refusal.key_exists(key) }
+  for other, open in @open {
+    for changes in open.points.map(point => point.changes) + [open.changes] {
+      if other != name and changes.any((_, contents) => key_in(contents) == key) {
+        fail Refusal.key_held(key, other)
+      }
+    }
+  }
+}
+
+fn Model.check_size(self, key: RowKey?, text: Text) {
+  bytes = bytes_of(home_cell(key, text)) - 8
+  if bytes > @page_size - 16 { fail Refusal.too_large(bytes, @page_size - 16) }
+}
+
 pub fn Model.run(edit self, name: Text, statement: Statement) -> Answer {
   @check(name, statement)
   match statement {
     :begin => @open[name] = Open { points: [Point { savepoint: none, changes: Map() }] }
-    :insert(text, page) => return :placed(@insert(name, text, page))
+    :insert(text, page, key) => return :placed(@insert(name, text, page, key))
     :read(row) => {
       text = @read(name, row) else panic("checked")
       if not @open[name].changes.has(row) { @open[name].last_read[row] = text }
-      return :row(text)
+      return :row(Row { number: row, key: @key(name, row), text })
     }
     :update(row, text) => return :placed(@update(name, row, text))
     :delete(row) => {
-      if @seen(name, row) is some(:forward(guest)) { @put(name, guest, none) }
+      key = @key(name, row)
+      if @guest(name, row) is some(guest) { @put(name, guest, none) }
       @put(name, row, none)
+      return :deleted(row, key)
     }
     :savepoint(savepoint) => {
       point = Point { savepoint, changes: @open[name].changes }
@@ -277,13 +329,14 @@ pub fn Model.holders(self) -> List<Text> {
 pub const names: List<Text> = ["ann", "bob", "cat"]
 
 // What a drawn script makes its transactions compete for.
-pub type Scarce = bytes | slots | rows
+pub type Scarce = bytes | slots | rows | keys
 
 // Picks a transaction's next statement. Most are ones that it can run, and a few are mistakes.
 pub fn Model.pick(self, name: Text, scarce: Scarce, edit rng: random.Rng) -> Statement {
   if not @open.has(name) and rng.below(10) > 0 { return :begin }
   if scarce is :slots and rng.below(5) > 0 { return @pick_to_hold_slots(name, edit rng) }
   if scarce is :rows and rng.below(10) > 0 { return pick_to_share_rows(edit rng) }
+  if scarce is :keys and rng.below(10) > 0 { return pick_to_share_keys(edit rng) }
   rows = @all_addresses().filter(at => @read(name, at) is not none)
   stray = Address { page: rng.below(@page_count + 1), slot: rng.below(4) }
   row = if rows.is_empty() or rng.below(12) == 0 { stray } else { rows[rng.below(rows.size)] }
@@ -291,7 +344,8 @@ pub fn Model.pick(self, name: Text, scarce: Scarce, edit rng: random.Rng) -> Sta
   savepoint = "s{rng.below(3)}"
 
   match rng.below(40) {
-    0..=8 if rows.size < 10 => :insert(text, if rng.below(2) == 0 { stray.page } else { none })
+    0..=8 if rows.size < 10 =>
+      :insert(text, if rng.below(2) == 0 { stray.page } else { none }, none)
     0..=17 => :update(row, text)
     18..=23 => :delete(row)
     24 => :read(row)
@@ -308,11 +362,11 @@ pub fn Model.pick(self, name: Text, scarce: Scarce, edit rng: random.Rng) -> Sta
 // slots. So ann fills page 0 with empty rows, and deletes some before each savepoint. The others
 // ask that page for a slot, and give back what they get.
 fn Model.pick_to_hold_slots(self, name: Text, edit rng: random.Rng) -> Statement {
-  if @page_count == 0 { return :insert("", none) }
+  if @page_count == 0 { return :insert("", none, none) }
   own = @addresses(0).filter(at => @read(name, at) is not none and (@holder(at) else name) == name)
   is_hoarder = name == "ann" or rng.below(4) == 0
   if own.is_empty() or (@vacancy(name, 0) is none) != is_hoarder and rng.below(3) > 0 {
-    return :insert("", 0)
+    return :insert("", 0, none)
   }
 
   has_changed = @open.get(name) is some(open) and open.points.last()?.changes != open.changes
@@ -333,9 +387,30 @@ fn pick_to_share_rows(edit rng: random.Rng) -> Statement {
     0..=4 => :read(row)
     5..=9 => :update(row, text)
     10 => :delete(row)
-    11..=12 => :insert(text.first_bytes(3), none)
+    11..=12 => :insert(text.first_bytes(3), none, none)
     13 => :savepoint("s0")
     14..=15 => :roll_back_to("s0")
+    else => :commit
+  }
+}
+
+// Everyone adds, deletes and changes rows that have the same few keys, so a key often passes from
+// one number to another, and a number from one key to another. The long texts have to move, or are
+// too large beside the longest key.
+fn pick_to_share_keys(edit rng: random.Rng) -> Statement {
+  key: RowKey = ["a", "a-longer", "B"][rng.below(3)]
+  row = Address { page: rng.below(3) / 2, slot: rng.below(2) }
+  text = ["a", "b"][rng.below(2)].repeat([3, 3, 3, 39, 44][rng.below(5)])
+  savepoint = "s{rng.below(2)}"
+
+  match rng.below(30) {
+    0..=6 => :insert(text, if rng.below(2) == 0 { row.page } else { none }, key)
+    7..=11 => :read(row)
+    12..=15 => :update(row, text)
+    16..=19 => :delete(row)
+    20..=22 => :savepoint(savepoint)
+    23..=24 => :roll_back_to(savepoint)
+    25 => :release(savepoint)
     else => :commit
   }
 }

@@ -1,16 +1,17 @@
 // Puts the engine's answers, refusals and accounts into words.
 import json
-import ./cell { Address, Cell }
+import ./cell { Address, Cell, RowKey }
 import ./engine { Engine }
-import ./statement { Answer, PageAccount, PageRefusal, Refusal, Statement }
+import ./statement { Answer, PageAccount, PageRefusal, Refusal, Row, Statement }
 
 // The first line says what happened, and any others why a page was passed over.
 pub fn answer(name: Str, statement: Statement, outcome: Answer) -> Text {
   match outcome {
     :done => "{name}: {past_tense(statement)}"
-    :row(text) => "{name}: {past_tense(statement)} {json.encode(text)}"
+    :row(row) => "{name}: {past_tense(statement)} {whole_row(row)}"
+    :deleted(row, key) => "{name}: {past_tense(statement)} {label(row, key)}"
     :placed(placement) => {
-      var report = "{name}: {past_tense(statement)} {placement.row}"
+      var report = "{name}: {past_tense(statement)} {label(placement.row, placement.key)}"
       if placement.page != placement.row.page { report.add(", kept on page {placement.page}") }
       for passed in placement.passed_over { report.add(page_refusal(passed)) }
       report
@@ -27,6 +28,8 @@ pub fn refusal(name: Str, reason: Refusal) -> Text {
     :no_row(row) => "there is no row {row}"
     :held(row, holder) => "row {row} is held by {holder}, who has changed it"
     :changed_since_read(row) => "row {row} has changed since {name} read it"
+    :key_exists(key) => "row @{key} already exists"
+    :key_held(key, holder) => "key @{key} is held by {holder}"
     :too_large(bytes, limit) => "the row has {bytes} bytes, and a page can hold at most {limit}"
   }
 
@@ -37,8 +40,7 @@ pub fn refusal(name: Str, reason: Refusal) -> Text {
 pub fn rows(state: Engine, print: fn(Str)) {
   for number, page in state.pages.all {
     for slot in 0..page.slots.size {
-      row = Address { page: number, slot }
-      if state.read_committed(row) is some(text) { print("{row} {json.encode(text)}") }
+      if state.committed_row(Address { page: number, slot }) is some(row) { print(whole_row(row)) }
     }
   }
 }
@@ -55,13 +57,19 @@ pub fn pages(state: Engine, print: fn(Str)) {
   }
 }
 
+fn label(number: Address, key: RowKey?) -> Text {
+  if key is some(given) { "{number} @{given}" } else { "{number}" }
+}
+
+fn whole_row(row: Row) -> Text { "{label(row.number, row.key)} {json.encode(row.text)}" }
+
 fn past_tense(statement: Statement) -> Text {
   match statement {
     :begin => "began"
-    :insert(_, _) => "inserted"
-    :read(row) => "read {row}"
+    :insert(_, _, _) => "inserted"
+    :read(_) => "read"
     :update(_, _) => "updated"
-    :delete(row) => "deleted {row}"
+    :delete(_) => "deleted"
     :savepoint(savepoint) => "set savepoint {savepoint}"
     :roll_back_to(savepoint) => "rolled back to {savepoint}"
     :release(savepoint) => "released {savepoint}"

@@ -3,7 +3,7 @@ import ./statement { Placement, Reserve }
 const row = Address { page: 0, slot: 1 }
 
 expect answer("ann", :roll_back_to("a"), :done) == "ann: rolled back to a"
-expect answer("ann", :read(row), :row("a\nb")) == `ann: read 0:1 "a\nb"`
+expect answer("ann", :read(row), :row(Row { number: row, text: "a\nb" })) == `ann: read 0:1 "a\nb"`
 
 expect refusal("bob", :held(row, "ann"))
   == "bob: refused: row 0:1 is held by ann, who has changed it"

@@ -1,6 +1,6 @@
 // Reads one line of a script.
 import json
-import ./cell { Address, PageNumber, SlotNumber }
+import ./cell { Address, PageNumber, RowKey, SlotNumber }
 import ./statement { Statement }
 
 pub type Line = blank | statement(transaction: Text, Statement) | rows | pages | checkpoint | kill
@@ -11,6 +11,7 @@ pub table Mistake   | message: Str {
   unknown_statement | "unknown statement, or the wrong words after it (--help lists them)"
   bad_name          | "a name has only ASCII letters, digits, - and _"
   bad_row           | "expected a row number, such as 0:3"
+  bad_key           | "a key is @ and then 1 to 40 ASCII letters, digits, - or _"
   bad_page          | "expected a page number"
   bad_text          | "expected the line to end with one text in quotes, written as in JSON"
 }
@@ -41,11 +42,11 @@ fn parse_statement(source: Str) -> Statement {
 
   match words {
     ["begin"] => :begin
-    ["insert", "on", ..] => {
-      [_, _, page] = words else fail Mistake.bad_page
-      :insert(parse_text(quoted), parse_page(page) else fail Mistake.bad_page)
-    }
-    ["insert"] => :insert(parse_text(quoted), none)
+    ["insert", "on", page, key] if is_key(key) => parse_insert(quoted, page, key)
+    ["insert", "on", page] => parse_insert(quoted, page, none)
+    ["insert", "on", ..] => fail Mistake.bad_page
+    ["insert", key] if is_key(key) => parse_insert(quoted, none, key)
+    ["insert"] => parse_insert(quoted, none, none)
     ["update", row] => :update(parse_row(row), parse_text(quoted))
     ["insert", ..] | ["update", _, ..] => fail Mistake.bad_text
     ["read", row] => :read(parse_row(row))
@@ -59,10 +60,31 @@ fn parse_statement(source: Str) -> Statement {
   }
 }
 
+fn parse_insert(quoted: Str, page: Str?, key: Str?) -> Statement {
+  :insert(
+    parse_text(quoted),
+    page.map(word => parse_page(word) else fail Mistake.bad_page),
+    key.map(word => parse_key(word)),
+  )
+}
+
+fn is_name(word: Str) -> Bool {
+  not word.is_empty()
+    and word.bytes.all(byte => byte.is_letter() or byte.is_digit() or byte is '-' | '_')
+}
+
 fn parse_name(word: Str) -> Text {
-  is_valid = word.bytes.all(byte => byte.is_letter() or byte.is_digit() or byte is '-' | '_')
-  if word.is_empty() or not is_valid { fail Mistake.bad_name }
+  if not is_name(word) { fail Mistake.bad_name }
   word
+}
+
+// The word is meant as a key, though it may be malformed.
+fn is_key(word: Str) -> Bool { word.starts_with("@") }
+
+fn parse_key(word: Str) -> RowKey {
+  name = word.strip_prefix("@") else fail Mistake.bad_key
+  if not is_name(name) { fail Mistake.bad_key }
+  RowKey.of(name) else fail Mistake.bad_key
 }
 
 fn parse_text(quoted: Str) -> Text {

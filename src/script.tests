@@ -7,8 +7,8 @@ expect parse("rows") == :rows and parse("pages") == :pages
 expect parse("checkpoint") == :checkpoint and parse(" kill ") == :kill
 
 expect parse("ann: begin") == by_ann(:begin)
-expect parse(`ann: insert "a: \"b\"\n"`) == by_ann(:insert("a: \"b\"\n", none))
-expect parse(`ann:insert  on 4 ""`) == by_ann(:insert("", 4))
+expect parse(`ann: insert "a: \"b\"\n"`) == by_ann(:insert("a: \"b\"\n", none, none))
+expect parse(`ann:insert  on 4 ""`) == by_ann(:insert("", 4, none))
 expect parse(`ann: update 12:3 "thé # 2"`) == by_ann(:update(row, "thé # 2"))
 expect parse("ann: read 12:3") == by_ann(:read(row))
 expect parse("ann: delete 12:3") == by_ann(:delete(row))
@@ -32,16 +32,30 @@ expect parse("ann: read 7") fails Mistake.bad_row
 expect parse("ann: read 0:65536") fails Mistake.bad_row
 expect parse("ann: read 99999999999999999999:0") fails Mistake.bad_row
 
+const longest_key = "k".repeat(40)
+
+expect parse(`ann: insert @Cart_9-x "a"`) == by_ann(:insert("a", none, "Cart_9-x"))
+expect parse("ann: insert on 4 @{longest_key} \"\"") == by_ann(:insert("", 4, longest_key))
+expect parse("ann: insert @cart") fails Mistake.bad_text
+expect parse(`ann: insert on @cart "a"`) fails Mistake.bad_page
+
+test "a malformed key is a mistake" {
+  key = each("@", "@@a", "@a.b", "@a:b", "@é", "@{longest_key}k")
+  statement = each(`insert KEY "a"`, `insert on 0 KEY "a"`)
+  expect parse("ann: {statement.replace("KEY", key)}") fails Mistake.bad_key
+}
+
 test "half of a surrogate pair is refused, and isn't stored as another character" {
   half = each(`\ud83d`, `\ude00`, `\ude00\ud83d`)
   expect parse("ann: insert \"tea {half}\"") fails Mistake.bad_text
   expect parse("ann: update 12:3 \"{half} jam\"") fails Mistake.bad_text
 }
 
-expect parse(`ann: insert "\ud83d\ude00 \ufffd \\ud83d"`) == by_ann(:insert(`😀 � \ud83d`, none))
+expect parse(`ann: insert "\ud83d\ude00 \ufffd \\ud83d"`)
+  == by_ann(:insert(`😀 � \ud83d`, none, none))
 
 test "any text can be written in a script" (text: Text) {
-  expect parse("ann: insert {json.encode(text)}") == by_ann(:insert(text, none))
+  expect parse("ann: insert {json.encode(text)}") == by_ann(:insert(text, none, none))
 }
 
 test "a damaged line is read or refused" (position: u8, byte: u8) {

@@ -1,6 +1,7 @@
 // Runs a script against a store, a line at a time, and prints what each line did.
 import io
 import ./engine { Engine }
+import ./keys { Keys }
 import ./pages { Pages }
 import ./report
 import ./rows
@@ -19,11 +20,11 @@ pub program_only type Session { storage: Storage, engine: Engine }
   claim rows.are_whole(@engine.pages)
   claim @engine.pages.has_noted_changes_from(@storage.last_saved)
 
-pub fn Session.new(take storage: Storage, take pages: Pages) -> Session {
+pub fn Session.new(take storage: Storage, take pages: Pages, take keys: Keys) -> Session {
   proved require pages.is_settled() and rows.are_whole(pages)
   proved require identical(storage.last_saved, pages.all)
 
-  Session { storage, engine: Engine.new(pages) }
+  Session { storage, engine: Engine.new(pages, keys) }
 }
 
 // A script that stops at a mistake keeps what it has committed, as one that's killed does.

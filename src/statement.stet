@@ -1,9 +1,9 @@
 // What a transaction can ask of the engine, and the answers that it can get.
-import ./cell { Address, PageNumber }
+import ./cell { Address, PageNumber, RowKey }
 
 pub type Statement =
   | begin
-  | insert(text: Text, first_choice: PageNumber?)
+  | insert(text: Text, first_choice: PageNumber?, key: RowKey?)
   | read(Address)
   | update(Address, text: Text)
   | delete(Address)
@@ -13,11 +13,18 @@ pub type Statement =
   | commit
   | roll_back
 
-pub type Answer = done | row(Text) | placed(Placement)
+pub type Answer = done | row(Row) | placed(Placement) | deleted(Address, RowKey?)
+
+pub data Row { number: Address, key: RowKey? = none, text: Text }
 
 // `page` holds the row's bytes, and differs from the page in `row` if the row has outgrown that.
 // `passed_over` has the pages that were asked first.
-pub data Placement { row: Address, page: PageNumber, passed_over: List<PageRefusal> }
+pub data Placement {
+  row: Address,
+  key: RowKey? = none,
+  page: PageNumber,
+  passed_over: List<PageRefusal>,
+}
 
 pub data PageRefusal { shortage: Shortage, account: PageAccount }
 
@@ -45,4 +52,6 @@ pub type Refusal =
   | no_row(Address)
   | held(Address, holder: Text)
   | changed_since_read(Address)
+  | key_exists(RowKey)
+  | key_held(RowKey, holder: Text)
   | too_large(bytes: Int, limit: Int)

@@ -8,6 +8,7 @@
 import bytes { Bytes }
 import io
 import ./cell { PageNumber, PageSize }
+import ./keys { Keys, SharedKey }
 import ./log
 import ./page { Page }
 import ./page_image
@@ -35,6 +36,7 @@ pub data Recovery { rolled_back: List<Text> = [], torn_bytes: Size = 0 }
 // The committed state. `logged` has the pages that `pages` can't be trusted for.
 data Loaded {
   pages: Pages,
+  keys: Keys,
   recovery: Recovery,
   extent: Extent,
   logged: List<PageNumber>,
@@ -63,7 +65,7 @@ pub fn create(folder: Path, page_size: PageSize) {
 }
 
 // Reads what's committed, and leaves the files as they are.
-pub fn read(folder: Path) -> (Pages, Recovery) {
+pub fn read(folder: Path) -> (Pages, Keys, Recovery) {
   claim if succeeds { result.0.is_settled() and rows.are_whole(result.0) }
 
   _lock = lock_store(folder, shared: true)
@@ -71,16 +73,16 @@ pub fn read(folder: Path) -> (Pages, Recovery) {
   // A run that was killed may have left a commit that's only in the system's cache.
   io.sync_all(["{folder}/log", folder]) catch io.Error { reason: :read_only | :unsupported, .. } {}
   loaded = load(folder)
-  (take loaded.pages, take loaded.recovery)
+  (take loaded.pages, take loaded.keys, take loaded.recovery)
 }
 
 // Opens a store for this run alone, and rolls back whatever an earlier run left open.
-pub fn open(folder: Path) -> (Storage, Pages, Recovery) {
+pub fn open(folder: Path) -> (Storage, Pages, Keys, Recovery) {
   claim if succeeds { result.1.is_settled() and rows.are_whole(result.1) }
   claim if succeeds { identical(result.0.last_saved, result.1.all) }
 
   lock = lock_store(folder, shared: false)
-  Loaded { pages, recovery, extent, logged, checksums } = take load(folder)
+  Loaded { pages, keys, recovery, extent, logged, checksums } = take load(folder)
   batch = Batch { ..batch_of(extent, pages, logged), checksums }
 
   // The log is always written afresh. If an earlier run's sync failed, then what was just read may
@@ -96,7 +98,7 @@ pub fn open(folder: Path) -> (Storage, Pages, Recovery) {
   }
 
   storage.checkpoint()
-  (storage, pages, recovery)
+  (storage, pages, keys, recovery)
 }
 
 // Makes these pages durable, all or none. After a failure, the run has to end.
@@ -239,10 +241,11 @@ fn load(folder: Path) -> Loaded {
   }
 
   if rows.find_unpaired(pages) is some(at) { fail Problem.damaged_page(at.page) }
+  keys = Keys.of(pages) catch SharedKey { second } { fail Problem.damaged_page(second.page) }
   var rolled_back = Set<Text>()
   for _, saved in logged { rolled_back.extend(saved.undo.map(undo => undo.transaction)) }
   recovery = Recovery { rolled_back: rolled_back.keys().sorted(), torn_bytes: contents.torn_bytes }
-  Loaded { pages, recovery, extent, logged: logged.keys(), checksums }
+  Loaded { pages, keys, recovery, extent, logged: logged.keys(), checksums }
 }
 
 fn read_page(file: io.File, number: PageNumber, page_size: PageSize) -> SavedPage {

@@ -11,8 +11,8 @@ const first_row = Address { page: 0, slot: 0 }
 
 // Runs the statements on the store, saves every page, and stops as a kill would.
 fn run_and_stop(statements: [(Text, Statement)], checkpoint: Bool = false) {
-  var (storage, pages, _) = open("db")
-  var running = Engine.new(pages)
+  var (storage, pages, keys, _) = open("db")
+  var running = Engine.new(pages, keys)
   for (name, statement) in statements { _ = running.run(name, statement) }
   changed = running.take_changed_pages()
   storage.save(running.pages, changed)
@@ -21,10 +21,16 @@ fn run_and_stop(statements: [(Text, Statement)], checkpoint: Bool = false) {
 
 fn create_with_row(text: Text) {
   create("db", 64)
-  run_and_stop([("ann", :begin), ("ann", :insert(text, none)), ("ann", :commit)], checkpoint: true)
+  run_and_stop(
+    [("ann", :begin), ("ann", :insert(text, none, none)), ("ann", :commit)],
+    checkpoint: true,
+  )
 }
 
-fn first_row_text() -> Text? { Engine.new(read("db").0).read_committed(first_row) }
+fn first_row_text() -> Text? {
+  (pages, keys, _) = read("db")
+  Engine.new(pages, keys).read_committed(first_row)
+}
 
 test "a store is created once, and has to exist to be opened" {
   expect read("db") fails Problem.missing
@@ -42,10 +48,10 @@ test "an open transaction's change is undone, from the log or from the page file
   run_and_stop([("bob", :begin), ("bob", :update(first_row, "figs"))], checkpoint)
   expect io.read("db/pages").contains("figs") == checkpoint
 
-  expect read("db").1 == Recovery { rolled_back: ["bob"] }
+  expect read("db").2 == Recovery { rolled_back: ["bob"] }
   expect first_row_text() == "forty green apples"
   run_and_stop([])
-  expect read("db").1 == Recovery {} and io.read("db/pages").contains("forty green apples")
+  expect read("db").2 == Recovery {} and io.read("db/pages").contains("forty green apples")
 }
 
 test "a page that's damaged or missing is reported" {
@@ -74,11 +80,23 @@ test "a forward whose guest is gone or shared, and a guest with no forward, are 
   expect read("db") fails Problem.damaged_page(0)
 }
 
+test "two committed rows that share a key are reported" {
+  create("db", 64)
+  var pages = Pages.new(64)
+  for text in ["tea", "jam"] {
+    pages.push(page.Page.of(64, [cell.new_row("cart", text)]) else panic("it fits"))
+  }
+
+  _ = replace_log("db", batch_of(Extent { page_size: 64 }, pages, [0, 1]))
+  expect read("db") fails Problem.damaged_page(1)
+  expect open("db") fails Problem.damaged_page(1)
+}
+
 test "a commit whose sync failed isn't read now and gone later" {
   create_with_row("tea")
   {
-    var (storage, pages, _) = open("db")
-    var running = Engine.new(pages)
+    var (storage, pages, keys, _) = open("db")
+    var running = Engine.new(pages, keys)
     for statement in [Statement.begin, :update(first_row, "jam"), :commit] {
       _ = running.run("ann", statement)
     }
