@@ -15,7 +15,7 @@ import ./rows {
 }
 import ./slot { Slot }
 import ./statement {
-  Answer, PageAccount, PageRefusal, Placement, Refusal, Reserve, Row, Shortage, Statement,
+  Answer, PageAccount, PageRefusal, Placement, Refusal, Reserve, Row, RowName, Shortage, Statement,
 }
 import ./transaction { Transaction }
 
@@ -86,41 +86,46 @@ pub fn Engine.run(edit self, name: Text, statement: Statement) -> Answer {
       and has_set_only(old @pages, @pages, name, placement.row, text)
   }
 
-  claim if statement is :update(row, text) and succeeds {
-    has_set_only(old @pages, @pages, name, row, text)
+  claim if statement is :update(named, text) and succeeds {
+    result is :placed(placement)
+      and (old self).number_of(name, named) == placement.row
+      and has_set_only(old @pages, @pages, name, placement.row, text)
   }
 
-  claim if statement is :delete(row) and succeeds {
-    has_set_only(old @pages, @pages, name, row, none)
+  claim if statement is :delete(named) and succeeds {
+    result is :deleted(row, _)
+      and (old self).number_of(name, named) == row
+      and has_set_only(old @pages, @pages, name, row, none)
   }
 
-  claim if statement is :read(row) and succeeds {
-    result is :row(found) and row_text(@pages, name, row) == found.text
+  claim if statement is :read(named) and succeeds {
+    result is :row(row) and @number_of(name, named) == row.number and @sees(name, row)
   }
 
   // A read is remembered unless it's of the reader's own change, and until its transaction ends.
-  claim every at: Address {
-    @last_read(name, at)
+  // It counts under the row's number and under its key, whichever was given.
+  claim every named: RowName {
+    @last_read(name, named)
       == if succeeds and statement is :begin | :commit | :roll_back {
         none
-      } else if succeeds and statement == :read(at) and (old @pages).holder(at) != name {
-        row_text(old @pages, name, at)
+      } else if succeeds and @counted_text(name, result, named) is some(text) {
+        text
       } else {
-        (old self).last_read(name, at)
+        (old self).last_read(name, named)
       }
   }
 
   // Nobody who has read a row overwrites a committed text other than the one that they last read.
+  // What they overwrite in a row that they already hold is their own change.
   claim if succeeds
-      and statement is :update(row, _) | :delete(row)
-      and (old self).last_read(name, row) is some(known) {
-    committed_text(old @pages, row) is none or committed_text(old @pages, row) == known
+      and statement is :update(named, _) | :delete(named)
+      and (old self).last_read(name, named) is some(known) {
+    (old self).number_of(name, named) is some(row)
+      and ((old @pages).holder(row) == name or committed_text(old @pages, row) == known)
   }
 
-  // Nobody is told that a row has changed unless they read it, and it has.
-  claim if fails Refusal.changed_since_read(row) {
-    @last_read(name, row) is some(known) and committed_text(@pages, row) != known
-  }
+  // Nobody is told that a row has changed unless they read it, it has, and they don't hold it.
+  claim if fails Refusal.changed_since_read(named) { @has_changed_since_read(name, named) }
 
   // A read holds nothing, and changes nothing about what anyone else may do.
   claim if statement is :read(_) {
@@ -142,18 +147,19 @@ pub fn Engine.run(edit self, name: Text, statement: Statement) -> Answer {
       @give_key(name, key, placement.row)
       return :placed(placement)
     }
-    :read(row) => {
-      text = @read(name, row) else fail Refusal.no_row(row)
-      if @pages.slot(row)?.holder != name { @open[name].note_read(row, text) }
-      return :row(Row { number: row, key: @key_at(name, row), text })
+    :read(named) => {
+      row = @find(name, named)
+      @note_read(name, row)
+      return :row(row)
     }
-    :update(row, text) => {
+    :update(named, text) => {
+      row = @find_writable(name, named).number
       placement = @update(name, row, text)
       proof row_was_set(old self, self, name, row, text)
       return :placed(placement)
     }
-    :delete(row) => {
-      key = @key_at(name, row)
+    :delete(named) => {
+      Row { number: row, key, .. } = @find_writable(name, named)
       @delete(name, row)
       proof row_was_set(old self, self, name, row, none)
       @give_key(name, key, none)
@@ -184,38 +190,49 @@ pub fn Engine.take_changed_pages(edit self) -> List<PageNumber> {
 }
 
 // The row as the transaction `name` sees it.
-pub fn Engine.read(self, name: Text, row: Address) -> Text? {
-  claim result == row_text(@pages, name, row)
+pub fn Engine.seen_row(self, name: Text, number: Address) -> Row? {
+  claim result?.text == row_text(@pages, name, number)
+  claim if result is some(row) { row.number == number and @sees(name, row) }
 
-  @text_of(row, slot => slot.seen_by(name))
-}
-
-pub fn Engine.read_committed(self, row: Address) -> Text? {
-  claim result == committed_text(@pages, row)
-
-  @text_of(row, slot => slot.committed())
+  @row_at(number, slot => slot.seen_by(name))
 }
 
 pub fn Engine.committed_row(self, number: Address) -> Row? {
-  text = try @read_committed(number)
-  Row { number, key: key_of((try @pages.slot(number)).committed()), text }
-}
-
-// The key of the row that the transaction sees under this number, if it has one.
-fn Engine.key_at(self, name: Text, row: Address) -> RowKey? {
-  key_of((try @pages.slot(row)).seen_by(name))
-}
-
-fn Engine.text_of(self, row: Address, contents: fn(Slot<Cell>) -> Cell?) -> Text? {
-  match try contents(try @pages.slot(row)) {
-    :row(text) | :keyed_row((_, text)) => text
-    :guest(_) => none
-    :forward(target) | :keyed_forward((_, target)) => {
-      guest = @pages.slot(target) else panic("a forward leads to a slot")
-      some(:guest(text)) = contents(guest) else panic("a forward has a guest")
-      text
-    }
+  claim result?.text == committed_text(@pages, number)
+  claim if result is some(row) {
+    row.number == number and row.key == key_of(@pages.committed(number))
   }
+
+  @row_at(number, slot => slot.committed())
+}
+
+fn Engine.row_at(self, number: Address, contents: fn(Slot<Cell>) -> Cell?) -> Row? {
+  (key, target): (RowKey?, Address) = match try contents(try @pages.slot(number)) {
+    :row(text) => return Row { number, text }
+    :keyed_row((key, text)) => return Row { number, key, text }
+    :guest(_) => return none
+    :forward(target) => (none, target)
+    :keyed_forward((key, target)) => (key, target)
+  }
+
+  guest = @pages.slot(target) else panic("a forward leads to a slot")
+  some(:guest(text)) = contents(guest) else panic("a forward has a guest")
+  Row { number, key, text }
+}
+
+// The row that the transaction sees under this name.
+fn Engine.find(self, name: Text, named: RowName) -> Row {
+  number = match named {
+    :number(given) => given
+    :key(key) => @keys.find(name, key) else fail Refusal.no_row(named)
+  }
+
+  @seen_row(name, number) else fail Refusal.no_row(named)
+}
+
+// A read of the transaction's own change doesn't count.
+fn Engine.note_read(edit self, name: Text, row: Row) {
+  if @pages.slot(row.number)?.holder != name { @open[name].note_read(row) }
 }
 
 pub fn Engine.account(self, number: PageNumber) -> PageAccount {
@@ -317,8 +334,9 @@ fn Engine.insert(
 // The row's own page is asked first, and then the page where it's a guest, if it is one.
 fn Engine.update(edit self, name: Text, row: Address, text: Text) -> Placement {
   proved require are_whole(@pages)
+  proved require row_text(@pages, name, row) is not none
   spec key_before = key_of((old @pages).seen(name, row))
-  claim succeeds == ((old self).may_change(name, row) and @is_small_enough(key_before, text))
+  claim succeeds == @is_small_enough(key_before, text)
 
   // The row stays on its own page just when it fits. A page is added only if none has room.
   claim if succeeds {
@@ -343,8 +361,9 @@ fn Engine.update(edit self, name: Text, row: Address, text: Text) -> Placement {
   claim @has_only_written(old self, name)
 
   proof rows.forward_has_guest(@pages, name, row)
-  guest = @guest_of_writable_row(name, row)
-  key = @key_at(name, row)
+  home = @seen_cell(name, row)
+  guest = target_of(home)
+  key = key_of(home)
   @check_size(key, text)
 
   refusal = @offer(name, row, new_row(key, text)) else {
@@ -369,13 +388,12 @@ fn Engine.update(edit self, name: Text, row: Address, text: Text) -> Placement {
 
 fn Engine.delete(edit self, name: Text, row: Address) {
   proved require are_whole(@pages)
-  claim succeeds == (old self).may_change(name, row)
-  claim if succeeds { has_set_row(old @pages, @pages, name, row, none) }
-  claim if fails { identical(self, old self) }
+  proved require row_text(@pages, name, row) is not none
+  claim has_set_row(old @pages, @pages, name, row, none)
   claim @has_only_written(old self, name)
 
   proof rows.forward_has_guest(@pages, name, row)
-  if @guest_of_writable_row(name, row) is some(guest) { @put(name, guest, none) }
+  if target_of(@seen_cell(name, row)) is some(guest) { @put(name, guest, none) }
   @put(name, row, none)
 }
 
@@ -474,26 +492,24 @@ fn Engine.check_size(self, key: RowKey?, text: Text) {
   if bytes > limit { fail Refusal.too_large(bytes, limit) }
 }
 
-// Fails unless the transaction may change the row. Returns where it's a guest, if it is one.
-fn Engine.guest_of_writable_row(self, name: Text, row: Address) -> Address? {
-  slot = @pages.slot(row) else fail Refusal.no_row(row)
-  guest = match slot.seen_by(name) {
-    none | some(:guest(_)) => fail Refusal.no_row(row)
-    some(kept) => target_of(kept)
+// Like `find`, but fails unless the transaction may change the row.
+fn Engine.find_writable(self, name: Text, named: RowName) -> Row {
+  row = @find(name, named)
+  if @pages.slot(row.number)?.holder is some(holder) {
+    if holder != name { fail Refusal.held(named, holder) }
+
+    // It passed at its first change, perhaps under its other name, or else it's new.
+    return row
   }
 
-  if slot.holder is some(holder) and holder != name { fail Refusal.held(row, holder) }
-
-  // A row that the transaction holds always passes. If it's new, nothing is committed there, and
-  // otherwise it passed at its first change, and nobody else could change it since.
-  if @open[name].last_read.get(row) is some(known)
-      and @read_committed(row) is some(committed)
-      and committed != known {
-    fail Refusal.changed_since_read(row)
+  if @open[name].last_read.get(named) is some(known) and row.text != known {
+    fail Refusal.changed_since_read(named)
   }
 
-  guest
+  row
 }
+
+fn Engine.seen_cell(self, name: Text, at: Address) -> Cell? { (try @pages.slot(at)).seen_by(name) }
 
 // Writes to a slot if its page has room, and otherwise returns the page's reason.
 fn Engine.offer(edit self, name: Text, address: Address, take contents: Cell?) -> PageRefusal? {

@@ -3,7 +3,13 @@ import ./model { Model, Scarce }
 
 fn at(page: PageNumber, slot: cell.SlotNumber) -> Address { Address { page, slot } }
 
+fn numbered(page: PageNumber, slot: cell.SlotNumber) -> RowName { :number(at(page, slot)) }
+
 fn text(bytes: Int) -> Text { "x".repeat(bytes) }
+
+fn Engine.read(self, name: Text, row: Address) -> Text? { @seen_row(name, row)?.text }
+
+fn Engine.read_committed(self, row: Address) -> Text? { @committed_row(row)?.text }
 
 // An engine with pages of 64 bytes and committed rows of these sizes, where ann and bob have begun.
 fn with_rows(sizes: [Int]) -> Engine {
@@ -51,12 +57,12 @@ test "a row that outgrows its page keeps its number, and comes home when it fits
 test "a changed row is held until its transaction ends" {
   var engine = with_rows([10])
   engine.delete("ann", at(0, 0))
-  expect engine.run("bob", :read(at(0, 0))) == :row(Row { number: at(0, 0), text: text(10) })
-  expect engine.run("bob", :update(at(0, 0), "")) fails Refusal.held(_, "ann")
-  expect engine.run("ann", :delete(at(0, 0))) fails Refusal.no_row(_)
+  expect engine.run("bob", :read(numbered(0, 0))) == :row(Row { number: at(0, 0), text: text(10) })
+  expect engine.run("bob", :update(numbered(0, 0), "")) fails Refusal.held(_, "ann")
+  expect engine.run("ann", :delete(numbered(0, 0))) fails Refusal.no_row(_)
 
   engine.roll_back("ann")
-  expect engine.run("bob", :delete(at(0, 0))) == :deleted(at(0, 0), none)
+  expect engine.run("bob", :delete(numbered(0, 0))) == :deleted(at(0, 0), none)
 }
 
 test "statements that make no sense are refused" {
@@ -65,17 +71,17 @@ test "statements that make no sense are refused" {
   expect engine.run("cat", :commit) fails Refusal.not_open
   expect engine.run("ann", :insert("", 1, none)) fails Refusal.no_page(1)
   expect engine.run("ann", :insert(text(49), none, none)) fails Refusal.too_large(49, 48)
-  expect engine.run("ann", :update(at(0, 0), text(49))) fails Refusal.too_large(49, 48)
-  expect engine.run("ann", :read(at(9, 0))) fails Refusal.no_row(_)
+  expect engine.run("ann", :update(numbered(0, 0), text(49))) fails Refusal.too_large(49, 48)
+  expect engine.run("ann", :read(numbered(9, 0))) fails Refusal.no_row(_)
 }
 
 fn Engine.ann(edit self, statement: Statement) { _ = @run("ann", statement) }
 
 test "room is held for a savepoint until it's released" {
   var engine = with_rows([10])
-  engine.ann(:update(at(0, 0), text(40)))
+  engine.ann(:update(numbered(0, 0), text(40)))
   engine.ann(:savepoint("big"))
-  engine.ann(:update(at(0, 0), text(4)))
+  engine.ann(:update(numbered(0, 0), text(4)))
   expect engine.account(0).reserves == [Reserve { transaction: "ann", bytes: 36, savepoint: "big" }]
 
   engine.ann(:release("big"))
@@ -89,7 +95,7 @@ test "a rollback keeps its savepoint, and drops the later ones" {
   var engine = with_rows([1])
   for savepoint in ["a", "b", "a", "c"] {
     engine.ann(:savepoint(savepoint))
-    engine.ann(:update(at(0, 0), "after {savepoint}"))
+    engine.ann(:update(numbered(0, 0), "after {savepoint}"))
   }
 
   engine.ann(:roll_back_to("a"))
@@ -98,16 +104,16 @@ test "a rollback keeps its savepoint, and drops the later ones" {
   engine.ann(:release("a"))
   engine.ann(:roll_back_to("a"))
   expect engine.read("ann", at(0, 0)) == text(1)
-  expect engine.run("bob", :delete(at(0, 0))) == :deleted(at(0, 0), none)
+  expect engine.run("bob", :delete(numbered(0, 0))) == :deleted(at(0, 0), none)
 }
 
 test "a page whose slots are all held says who holds them" {
   var engine = with_rows([])
   for slot in 0..7 {
     for _ in 0..=slot { engine.ann(:insert("", none, none)) }
-    for lower in 0..slot { engine.ann(:delete(at(0, lower))) }
+    for lower in 0..slot { engine.ann(:delete(numbered(0, lower))) }
     engine.ann(:savepoint("s"))
-    engine.ann(:delete(at(0, slot)))
+    engine.ann(:delete(numbered(0, slot)))
   }
 
   placement = engine.insert("bob", "", 0)
@@ -173,16 +179,16 @@ test "the scripts that compete for slots do run out of them" {
 
 test "a row is held even if only its guest has changed" {
   var engine = with_rows([20, 20])
-  engine.ann(:update(at(0, 0), text(30)))
+  engine.ann(:update(numbered(0, 0), text(30)))
   engine.ann(:commit)
   _ = engine.update("bob", at(0, 0), text(31))
   engine.ann(:begin)
-  expect engine.run("ann", :delete(at(0, 0))) fails Refusal.held(_, "bob")
+  expect engine.run("ann", :delete(numbered(0, 0))) fails Refusal.held(_, "bob")
 }
 
 // Bob commits a new text for row 0:0, and begins again.
 fn Engine.bob_commits(edit self, text: Text) {
-  for statement in [Statement.update(at(0, 0), text), :commit, :begin] {
+  for statement in [Statement.update(numbered(0, 0), text), :commit, :begin] {
     _ = @run("bob", statement)
   }
 }
@@ -190,34 +196,34 @@ fn Engine.bob_commits(edit self, text: Text) {
 test "a row that has moved since it was read is accepted if its text is the same" {
   var engine = with_rows([20, 20])
   engine.bob_commits(text(30))
-  engine.ann(:read(at(0, 0)))
+  engine.ann(:read(numbered(0, 0)))
   expect engine.pages.slot(at(0, 0))?.committed() is some(:forward(_))
 
-  _ = engine.run("bob", :delete(at(0, 1)))
+  _ = engine.run("bob", :delete(numbered(0, 1)))
   engine.bob_commits(text(30))
   expect engine.pages.slot(at(0, 0))?.committed() is some(:row(_))
-  expect engine.run("ann", :delete(at(0, 0))) == :deleted(at(0, 0), none)
+  expect engine.run("ann", :delete(numbered(0, 0))) == :deleted(at(0, 0), none)
 }
 
 test "a read of one's own change doesn't count, even if it has the committed text" {
   var engine = with_rows([10])
   engine.ann(:savepoint("s"))
-  engine.ann(:update(at(0, 0), text(10)))
-  engine.ann(:read(at(0, 0)))
+  engine.ann(:update(numbered(0, 0), text(10)))
+  engine.ann(:read(numbered(0, 0)))
   engine.ann(:roll_back_to("s"))
   engine.bob_commits("jam")
-  expect engine.run("ann", :delete(at(0, 0))) == :deleted(at(0, 0), none)
+  expect engine.run("ann", :delete(numbered(0, 0))) == :deleted(at(0, 0), none)
 }
 
 test "a row that's only read can change before the commit, unless it's written back" {
   var engine = with_rows([10])
-  engine.ann(:read(at(0, 0)))
+  engine.ann(:read(numbered(0, 0)))
   engine.bob_commits("jam")
   expect engine.run("ann", :commit) == :done
 
   engine.ann(:begin)
-  engine.ann(:read(at(0, 0)))
-  engine.ann(:update(at(0, 0), "jam"))
+  engine.ann(:read(numbered(0, 0)))
+  engine.ann(:update(numbered(0, 0), "jam"))
   expect engine.bob_commits("figs") fails Refusal.held(_, "ann")
 }
 
@@ -234,8 +240,8 @@ test "a commit replaces no text but the one that its transaction last read" (see
 
     match (statement, answer) {
       (:begin, _) => last_read[name] = Map()
-      (:read(row), :row(Row { text, .. })) if engine.pages.slot(row)?.holder != name => {
-        last_read[name][row] = text
+      (_, :row(row)) if engine.pages.slot(row.number)?.holder != name => {
+        last_read[name][row.number] = row.text
       }
       (:commit, _) => for row, text in last_read[name] {
         replaced = before.read_committed(row) else continue
@@ -246,12 +252,12 @@ test "a commit replaces no text but the one that its transaction last read" (see
   }
 }
 
-data Checkout { name: Text, cart: Address, next: Statement = :begin }
+data Checkout { name: Text, cart: RowName, next: Statement = :begin }
 
 test "fifty checkouts at once each add an item to a cart, and none is lost" (seed: Int) {
   var engine = with_rows([0, 0]), rng = random.new(seed)
   var checkouts =
-    List.filled_by(50, number => Checkout { name: "{number}", cart: at(0, number % 2) })
+    List.filled_by(50, number => Checkout { name: "{number}", cart: numbered(0, number % 2) })
   while not checkouts.is_empty() {
     index = rng.below(checkouts.size)
     Checkout { name, cart, next } = copy checkouts[index]

@@ -8,9 +8,29 @@ pub spec fn Engine.savepoints(self, name: Text) -> [Text?] {
   if @open.get(name) is some(transaction) { transaction.savepoints() } else { [] }
 }
 
-// The committed text that the transaction last read under this row number.
-pub spec fn Engine.last_read(self, name: Text, row: Address) -> Text? {
-  (try @open.get(name)).last_read.get(row)
+// The committed text that the transaction last read under this number or key.
+pub spec fn Engine.last_read(self, name: Text, named: RowName) -> Text? {
+  (try @open.get(name)).last_read.get(named)
+}
+
+// The number of the row that the transaction sees under this name.
+pub spec fn Engine.number_of(self, name: Text, named: RowName) -> Address? {
+  match named {
+    :number(row) => if row_text(@pages, name, row) is none { none } else { row }
+    :key(key) => @keys.find(name, key)
+  }
+}
+
+// The transaction sees this key and this text under this number.
+pub spec fn Engine.sees(self, name: Text, row: Row) -> Bool {
+  row_text(@pages, name, row.number) == row.text
+    and key_of(@pages.seen(name, row.number)) == row.key
+}
+
+// The text that an answer gives under this name, unless that's the transaction's own change.
+pub spec fn Engine.counted_text(self, name: Text, answer: Answer, named: RowName) -> Text? {
+  :row(row) = answer else return none
+  if row.has_name(named) and @pages.holder(row.number) != name { row.text } else { none }
 }
 
 // These are all the reasons to refuse a statement. Lack of room isn't one of them.
@@ -19,10 +39,11 @@ pub spec fn Engine.accepts(self, name: Text, statement: Statement) -> Bool {
   match statement {
     :begin => false
     :insert(text, page, key) => @may_insert(name, text, page, key)
-    :read(row) => row_text(@pages, name, row) is not none
-    :update(row, text) =>
-      @may_change(name, row) and @is_small_enough(key_of(@pages.seen(name, row)), text)
-    :delete(row) => @may_change(name, row)
+    :read(named) => @number_of(name, named) is not none
+    :update(named, text) => @may_change(name, named)
+      and @number_of(name, named) is some(row)
+      and @is_small_enough(key_of(@pages.seen(name, row)), text)
+    :delete(named) => @may_change(name, named)
     :roll_back_to(savepoint) | :release(savepoint) => @savepoints(name).has(savepoint)
     :savepoint(_) | :commit | :roll_back => true
   }
@@ -53,14 +74,16 @@ pub spec fn Engine.is_small_enough(self, key: RowKey?, text: Text) -> Bool {
   (if key is some(given) { 1 + given.size } else { 0 }) + text.size <= @pages.page_size - 16
 }
 
-pub spec fn Engine.may_change(self, name: Text, row: Address) -> Bool {
-  row_text(@pages, name, row) is not none
+pub spec fn Engine.may_change(self, name: Text, named: RowName) -> Bool {
+  @number_of(name, named) is some(row)
     and (@pages.holder(row) is none or @pages.holder(row) == name)
-    and not @has_changed_since_read(name, row)
+    and not @has_changed_since_read(name, named)
 }
 
-pub spec fn Engine.has_changed_since_read(self, name: Text, row: Address) -> Bool {
-  @last_read(name, row) is some(known)
+pub spec fn Engine.has_changed_since_read(self, name: Text, named: RowName) -> Bool {
+  @last_read(name, named) is some(known)
+    and @number_of(name, named) is some(row)
+    and @pages.holder(row) != name
     and committed_text(@pages, row) is some(committed)
     and committed != known
 }

@@ -13,7 +13,7 @@ import ./storage { Recovery }
 // A line of a script is `rows`, `pages`, `checkpoint`, `kill` or `NAME: STATEMENT`:
 //   begin, commit, rollback
 //   insert [on PAGE] [@KEY] "TEXT"
-//   read ROW, update ROW "TEXT", delete ROW
+//   read ROW, update ROW "TEXT", delete ROW, where ROW is PAGE:SLOT or @KEY
 //   savepoint NAME, rollback to NAME, release NAME
 data Options { command: Command }
 

@@ -634,3 +634,38 @@ test "a checkout can't overwrite a commit that it never saw" with scenarios {
       """)
   })
 }
+
+test "a change is checked against what was read under the name that it gives" with scenarios {
+  with_store(64, () => {
+    // Bob reads by number, and then the two keys trade numbers.
+    expect_dialog(1, """
+      ann: begin                       | ann: began
+      ann: insert @a "tea"             | ann: inserted 0:0 @a
+      ann: insert @b "jam"             | ann: inserted 0:1 @b
+      ann: commit                      | ann: committed
+      bob: begin                       | bob: began
+      bob: read 0:0                    | bob: read 0:0 @a "tea"
+      bob: read 0:1                    | bob: read 0:1 @b "jam"
+      ann: begin                       | ann: began
+      ann: delete @a                   | ann: deleted 0:0 @a
+      ann: delete 0:1                  | ann: deleted 0:1 @b
+      ann: insert @b "tea"             | ann: inserted 0:0 @b
+      ann: insert @a "tea"             | ann: inserted 0:1 @a
+      ann: commit                      | ann: committed
+      bob: delete @b                   | bob: refused: row @b has changed since bob read it
+      bob: delete 0:1                  | bob: refused: row 0:1 has changed since bob read it
+      bob: savepoint s                 | bob: set savepoint s
+      bob: update 0:0 "figs"           | bob: updated 0:0 @b
+      bob: update @a "oats"            | bob: updated 0:1 @a
+      # Now he holds both rows, so neither name is refused.
+      bob: update @b "rye"             | bob: updated 0:0 @b
+      bob: delete 0:1                  | bob: deleted 0:1 @a
+      bob: rollback to s               | bob: rolled back to s
+      bob: delete @b                   | bob: refused: row @b has changed since bob read it
+      bob: read @a                     | bob: read 0:1 @a "tea"
+      bob: delete 0:1                  | bob: deleted 0:1 @a
+      bob: commit                      | bob: committed
+      rows                             | 0:0 @b "tea"
+      """)
+  })
+}

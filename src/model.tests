@@ -2,12 +2,14 @@
 // transaction's changes, and a change fits if every combination of rollbacks would.
 import random
 import ./cell { Address, Cell, RowKey }
-import ./statement { Answer, PageAccount, PageRefusal, Placement, Refusal, Reserve, Row, Statement }
+import ./statement {
+  Answer, PageAccount, PageRefusal, Placement, Refusal, Reserve, Row, RowName, Statement,
+}
 
 type Changes = Map<Address, Cell?>
 
 data Point { savepoint: Text?, changes: Changes }
-data Open { points: List<Point>, changes: Changes = Map(), last_read: Map<Address, Text> = Map() }
+data Open { points: List<Point>, changes: Changes = Map(), last_read: Map<RowName, Text> = Map() }
 
 pub data Model {
   page_size: Int,
@@ -66,6 +68,26 @@ fn Model.guest(self, name: Text, row: Address) -> Address? {
 
 fn Model.find(self, changes: Changes, key: RowKey) -> Address? {
   @all_addresses().filter(at => key_in(@under(changes, at)) == key).first()
+}
+
+fn Model.number(self, name: Text, named: RowName) -> Address {
+  found = match named {
+    :number(row) => if @read(name, row) is none { none } else { some(row) }
+    :key(key) => @find(@open[name].changes, key)
+  }
+
+  found else fail Refusal.no_row(named)
+}
+
+// Reads a row, and remembers it under both of its names unless it's the reader's own change.
+fn Model.fetch(edit self, name: Text, number: Address) -> Row {
+  row = Row { number, key: @key(name, number), text: @read(name, number) else panic("checked") }
+  if not @open[name].changes.has(number) {
+    @open[name].last_read[:number(number)] = row.text
+    if row.key is some(key) { @open[name].last_read[:key(key)] = row.text }
+  }
+
+  row
 }
 
 pub fn Model.addresses(self, page: Int) -> List<Address> {
@@ -228,21 +250,14 @@ fn Model.check(self, name: Text, statement: Statement) {
   }
 
   open = @open.get(name) else fail Refusal.not_open
-  if statement is :read(row) | :update(row, _) | :delete(row) and @read(name, row) is none {
-    fail Refusal.no_row(row)
-  }
-
-  if statement is :update(row, _) | :delete(row)
-      and @holder(row) is some(holder)
-      and holder != name {
-    fail Refusal.held(row, holder)
-  }
-
-  if statement is :update(row, _) | :delete(row)
-      and @holder(row) != name
-      and open.last_read.has(row)
-      and open.last_read.get(row) != @read("", row) {
-    fail Refusal.changed_since_read(row)
+  if statement is :update(named, _) | :delete(named) {
+    row = @number(name, named)
+    if @holder(row) is some(holder) and holder != name { fail Refusal.held(named, holder) }
+    if @holder(row) != name
+        and open.last_read.has(named)
+        and open.last_read.get(named) != @read("", row) {
+      fail Refusal.changed_since_read(named)
+    }
   }
 
   if statement is :insert(text, page, key) {
@@ -251,7 +266,7 @@ fn Model.check(self, name: Text, statement: Statement) {
     @check_size(key, text)
   }
 
-  if statement is :update(row, text) { @check_size(@key(name, row), text) }
+  if statement is :update(named, text) { @check_size(@key(name, @number(name, named)), text) }
 
   if statement is :roll_back_to(savepoint) | :release(savepoint) {
     if not open.points.any(point => point.savepoint == savepoint) {
@@ -281,13 +296,10 @@ pub fn Model.run(edit self, name: Text, statement: Statement) -> Answer {
   match statement {
     :begin => @open[name] = Open { points: [Point { savepoint: none, changes: Map() }] }
     :insert(text, page, key) => return :placed(@insert(name, text, page, key))
-    :read(row) => {
-      text = @read(name, row) else panic("checked")
-      if not @open[name].changes.has(row) { @open[name].last_read[row] = text }
-      return :row(Row { number: row, key: @key(name, row), text })
-    }
-    :update(row, text) => return :placed(@update(name, row, text))
-    :delete(row) => {
+    :read(named) => return :row(@fetch(name, @number(name, named)))
+    :update(named, text) => return :placed(@update(name, @number(name, named), text))
+    :delete(named) => {
+      row = @number(name, named)
       key = @key(name, row)
       if @guest(name, row) is some(guest) { @put(name, guest, none) }
       @put(name, row, none)
@@ -339,7 +351,8 @@ pub fn Model.pick(self, name: Text, scarce: Scarce, edit rng: random.Rng) -> Sta
   if scarce is :keys and rng.below(10) > 0 { return pick_to_share_keys(edit rng) }
   rows = @all_addresses().filter(at => @read(name, at) is not none)
   stray = Address { page: rng.below(@page_count + 1), slot: rng.below(4) }
-  row = if rows.is_empty() or rng.below(12) == 0 { stray } else { rows[rng.below(rows.size)] }
+  number = if rows.is_empty() or rng.below(12) == 0 { stray } else { rows[rng.below(rows.size)] }
+  row = RowName.number(number)
   text = "{rng.below(10)}".repeat(rng.below([3, 20, @page_size - 14][rng.below(3)]))
   savepoint = "s{rng.below(3)}"
 
@@ -374,13 +387,13 @@ fn Model.pick_to_hold_slots(self, name: Text, edit rng: random.Rng) -> Statement
     return :savepoint("s{rng.below(3)}")
   }
 
-  :delete(own[rng.below(own.size)])
+  :delete(:number(own[rng.below(own.size)]))
 }
 
 // Everyone reads and changes the same two row numbers. There are few texts, so a row often gets an
 // earlier one back. The long ones have to move, or are too large.
 fn pick_to_share_rows(edit rng: random.Rng) -> Statement {
-  row = Address { page: 0, slot: rng.below(2) }
+  row = RowName.number(Address { page: 0, slot: rng.below(2) })
   text = ["a", "b"][rng.below(2)].repeat([3, 3, 44, 44, 99][rng.below(5)])
 
   match rng.below(20) {
@@ -399,12 +412,13 @@ fn pick_to_share_rows(edit rng: random.Rng) -> Statement {
 // too large beside the longest key.
 fn pick_to_share_keys(edit rng: random.Rng) -> Statement {
   key: RowKey = ["a", "a-longer", "B"][rng.below(3)]
-  row = Address { page: rng.below(3) / 2, slot: rng.below(2) }
+  number = Address { page: rng.below(3) / 2, slot: rng.below(2) }
+  row: RowName = if rng.below(2) == 0 { :number(number) } else { :key(key) }
   text = ["a", "b"][rng.below(2)].repeat([3, 3, 3, 39, 44][rng.below(5)])
   savepoint = "s{rng.below(2)}"
 
   match rng.below(30) {
-    0..=6 => :insert(text, if rng.below(2) == 0 { row.page } else { none }, key)
+    0..=6 => :insert(text, if rng.below(2) == 0 { number.page } else { none }, key)
     7..=11 => :read(row)
     12..=15 => :update(row, text)
     16..=19 => :delete(row)

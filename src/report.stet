@@ -61,7 +61,11 @@ fn label(number: Address, key: RowKey?) -> Text {
   if key is some(given) { "{number} @{given}" } else { "{number}" }
 }
 
-fn whole_row(row: Row) -> Text { "{label(row.number, row.key)} {json.encode(row.text)}" }
+fn whole_row(row: Row) -> Text {
+  var line = "{label(row.number, row.key)} "
+  json.encode_to(row.text, edit line)
+  line
+}
 
 fn past_tense(statement: Statement) -> Text {
   match statement {

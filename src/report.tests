@@ -3,9 +3,11 @@ import ./statement { Placement, Reserve }
 const row = Address { page: 0, slot: 1 }
 
 expect answer("ann", :roll_back_to("a"), :done) == "ann: rolled back to a"
-expect answer("ann", :read(row), :row(Row { number: row, text: "a\nb" })) == `ann: read 0:1 "a\nb"`
 
-expect refusal("bob", :held(row, "ann"))
+expect answer("ann", :read(:number(row)), :row(Row { number: row, text: "a\nb" }))
+  == `ann: read 0:1 "a\nb"`
+
+expect refusal("bob", :held(:number(row), "ann"))
   == "bob: refused: row 0:1 is held by ann, who has changed it"
 
 test "each page that was passed over gives its reason and its account" {
@@ -20,13 +22,14 @@ test "each page that was passed over gives its reason and its account" {
     PageRefusal { shortage: :slots(["ann", "cat"]), account: held },
   ]
 
-  expect answer("bob", :update(row, ""), :placed(Placement { row, page: 2, passed_over })) == """
-    bob: updated 0:1, kept on page 2
-      page 0 refused: 1 byte needed, 0 available
-        36 used + 28 reserved + 0 free = 64
-        20 reserved for ann's rollback
-        8 reserved for cat's rollback to coupon
-      page 1 refused: every empty slot is held for the undo of ann, cat
-        8 used + 0 reserved + 56 free = 64
-    """
+  expect answer("bob", :update(:number(row), ""), :placed(Placement { row, page: 2, passed_over }))
+    == """
+      bob: updated 0:1, kept on page 2
+        page 0 refused: 1 byte needed, 0 available
+          36 used + 28 reserved + 0 free = 64
+          20 reserved for ann's rollback
+          8 reserved for cat's rollback to coupon
+        page 1 refused: every empty slot is held for the undo of ann, cat
+          8 used + 0 reserved + 56 free = 64
+      """
 }

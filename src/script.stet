@@ -1,7 +1,7 @@
 // Reads one line of a script.
 import json
 import ./cell { Address, PageNumber, RowKey, SlotNumber }
-import ./statement { Statement }
+import ./statement { RowName, Statement }
 
 pub type Line = blank | statement(transaction: Text, Statement) | rows | pages | checkpoint | kill
 
@@ -96,7 +96,11 @@ fn parse_page(word: Str) -> PageNumber? { PageNumber.of(try word.parse_digits(10
 
 fn parse_slot(word: Str) -> SlotNumber? { SlotNumber.of(try word.parse_digits(10)) }
 
-fn parse_row(word: Str) -> Address {
+fn parse_row(word: Str) -> RowName {
+  if is_key(word) { :key(parse_key(word)) } else { :number(parse_number(word)) }
+}
+
+fn parse_number(word: Str) -> Address {
   (page, some(slot)) = word.cut(':') else fail Mistake.bad_row
   Address {
     page: parse_page(page) else fail Mistake.bad_row,

@@ -1,4 +1,4 @@
-const row = Address { page: 12, slot: 3 }
+const row: RowName = :number(Address { page: 12, slot: 3 })
 
 fn by_ann(statement: Statement) -> Line { :statement("ann", statement) }
 
@@ -36,12 +36,16 @@ const longest_key = "k".repeat(40)
 
 expect parse(`ann: insert @Cart_9-x "a"`) == by_ann(:insert("a", none, "Cart_9-x"))
 expect parse("ann: insert on 4 @{longest_key} \"\"") == by_ann(:insert("", 4, longest_key))
+expect parse("ann: read @cart") == by_ann(:read(:key("cart")))
+expect parse(`ann: update @cart "a"`) == by_ann(:update(:key("cart"), "a"))
+expect parse("ann: delete @0") == by_ann(:delete(:key("0")))
 expect parse("ann: insert @cart") fails Mistake.bad_text
 expect parse(`ann: insert on @cart "a"`) fails Mistake.bad_page
 
 test "a malformed key is a mistake" {
   key = each("@", "@@a", "@a.b", "@a:b", "@é", "@{longest_key}k")
-  statement = each(`insert KEY "a"`, `insert on 0 KEY "a"`)
+  statement =
+    each(`insert KEY "a"`, `insert on 0 KEY "a"`, "read KEY", `update KEY "a"`, "delete KEY")
   expect parse("ann: {statement.replace("KEY", key)}") fails Mistake.bad_key
 }
 

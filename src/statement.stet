@@ -1,12 +1,24 @@
 // What a transaction can ask of the engine, and the answers that it can get.
 import ./cell { Address, PageNumber, RowKey }
 
+// How a statement names a row. A key means the row with that key that the transaction sees.
+pub type RowName = number(Address) | key(RowKey)
+
+RowName is Shown {
+  fn text(self) -> Text {
+    match self {
+      :number(row) => "{row}"
+      :key(key) => "@{key}"
+    }
+  }
+}
+
 pub type Statement =
   | begin
   | insert(text: Text, first_choice: PageNumber?, key: RowKey?)
-  | read(Address)
-  | update(Address, text: Text)
-  | delete(Address)
+  | read(RowName)
+  | update(RowName, text: Text)
+  | delete(RowName)
   | savepoint(Text)
   | roll_back_to(Text)
   | release(Text)
@@ -16,6 +28,13 @@ pub type Statement =
 pub type Answer = done | row(Row) | placed(Placement) | deleted(Address, RowKey?)
 
 pub data Row { number: Address, key: RowKey? = none, text: Text }
+
+pub spec fn Row.has_name(self, named: RowName) -> Bool {
+  match named {
+    :number(number) => number == @number
+    :key(key) => key == @key
+  }
+}
 
 // `page` holds the row's bytes, and differs from the page in `row` if the row has outgrown that.
 // `passed_over` has the pages that were asked first.
@@ -49,9 +68,9 @@ pub type Refusal =
   | already_open
   | no_savepoint(Text)
   | no_page(PageNumber)
-  | no_row(Address)
-  | held(Address, holder: Text)
-  | changed_since_read(Address)
+  | no_row(RowName)
+  | held(RowName, holder: Text)
+  | changed_since_read(RowName)
   | key_exists(RowKey)
   | key_held(RowKey, holder: Text)
   | too_large(bytes: Int, limit: Int)

@@ -29,7 +29,7 @@ fn create_with_row(text: Text) {
 
 fn first_row_text() -> Text? {
   (pages, keys, _) = read("db")
-  Engine.new(pages, keys).read_committed(first_row)
+  Engine.new(pages, keys).committed_row(first_row)?.text
 }
 
 test "a store is created once, and has to exist to be opened" {
@@ -45,7 +45,7 @@ test "a store is created once, and has to exist to be opened" {
 test "an open transaction's change is undone, from the log or from the page file" {
   create_with_row("forty green apples")
   checkpoint = each(false, true)
-  run_and_stop([("bob", :begin), ("bob", :update(first_row, "figs"))], checkpoint)
+  run_and_stop([("bob", :begin), ("bob", :update(:number(first_row), "figs"))], checkpoint)
   expect io.read("db/pages").contains("figs") == checkpoint
 
   expect read("db").2 == Recovery { rolled_back: ["bob"] }
@@ -64,7 +64,7 @@ test "a page that's damaged or missing is reported" {
 
 test "a torn page is mended from the log" {
   create_with_row("tea")
-  run_and_stop([("ann", :begin), ("ann", :update(first_row, "jam")), ("ann", :commit)])
+  run_and_stop([("ann", :begin), ("ann", :update(:number(first_row), "jam")), ("ann", :commit)])
   Fs.files["db/pages"].truncate(10)
   run_and_stop([])
   expect first_row_text() == "jam"
@@ -97,7 +97,7 @@ test "a commit whose sync failed isn't read now and gone later" {
   {
     var (storage, pages, keys, _) = open("db")
     var running = Engine.new(pages, keys)
-    for statement in [Statement.begin, :update(first_row, "jam"), :commit] {
+    for statement in [Statement.begin, :update(:number(first_row), "jam"), :commit] {
       _ = running.run("ann", statement)
     }
 

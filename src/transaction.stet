@@ -1,7 +1,8 @@
 // An open transaction's savepoints, the pages that it has changed since each one, and what it has
 // read.
-import ./cell { Address, PageNumber }
+import ./cell { PageNumber }
 import ./history { Mark }
+import ./statement { Row, RowName }
 
 // The time from one mark to the next. The first span follows the start, and so has no savepoint.
 data Span { savepoint: Text? = none, pages: Set<PageNumber> = Set() }
@@ -9,7 +10,7 @@ data Span { savepoint: Text? = none, pages: Set<PageNumber> = Set() }
 pub type Transaction {
   spans: List<Span>,                                   // A mark is an index into this.
   pub readonly all_pages: Set<PageNumber> = Set(),     // Even those whose changes have been undone.
-  pub readonly last_read: Map<Address, Text> = Map(),  // Committed texts. No savepoint affects it.
+  pub readonly last_read: Map<RowName, Text> = Map(),  // Committed texts. No savepoint affects it.
 }
   claim @spans.size > 0
   claim every span in @spans {
@@ -72,7 +73,10 @@ pub fn Transaction.note_change(edit self, page: PageNumber) {
   _ = @all_pages.add(page)
 }
 
-pub fn Transaction.note_read(edit self, row: Address, text: Text) { @last_read[row] = text }
+pub fn Transaction.note_read(edit self, row: Row) {
+  @last_read[:number(row.number)] = row.text
+  if row.key is some(key) { @last_read[:key(key)] = row.text }
+}
 
 // Drops the marks after `target`, and returns the pages that have changed since it.
 pub fn Transaction.roll_back(edit self, target: Mark) -> Set<PageNumber> {
