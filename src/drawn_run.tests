@@ -136,6 +136,7 @@ fn spelled(statement: Statement) -> Text {
     :insert(text, none, key) => "insert {keyed(key, text)}"
     :insert(text, some(page), key) => "insert on {page} {keyed(key, text)}"
     :read(row) => "read {row}"
+    :list(prefix) => "list @{prefix}"
     :update(row, text) => "update {row} {json.encode(text)}"
     :delete(row) => "delete {row}"
     :savepoint(savepoint) => "savepoint {savepoint}"

@@ -75,7 +75,7 @@ pub fn Engine.run(edit self, name: Text, statement: Statement) -> Answer {
   }
 
   // These statements change nothing that their transaction sees.
-  claim if statement is :begin | :read(_) | :savepoint(_) | :release(_) {
+  claim if statement is :begin | :read(_) | :list(_) | :savepoint(_) | :release(_) {
     every at: Address { @pages.seen(name, at) == (old @pages).seen(name, at) }
   }
 
@@ -128,7 +128,7 @@ pub fn Engine.run(edit self, name: Text, statement: Statement) -> Answer {
   claim if fails Refusal.changed_since_read(named) { @has_changed_since_read(name, named) }
 
   // A read holds nothing, and changes nothing about what anyone else may do.
-  claim if statement is :read(_) {
+  claim if statement is :read(_) | :list(_) {
     identical(@pages, old @pages) and every other: Text, next: Statement {
       other == name or @accepts(other, next) == (old self).accepts(other, next)
     }
@@ -151,6 +151,11 @@ pub fn Engine.run(edit self, name: Text, statement: Statement) -> Answer {
       row = @find(name, named)
       @note_read(name, row)
       return :row(row)
+    }
+    :list(prefix) => {
+      listed = @list(name, prefix)
+      for row in listed { @note_read(name, row) }
+      return :listed(listed)
     }
     :update(named, text) => {
       row = @find_writable(name, named).number
@@ -228,6 +233,10 @@ fn Engine.find(self, name: Text, named: RowName) -> Row {
   }
 
   @seen_row(name, number) else fail Refusal.no_row(named)
+}
+
+fn Engine.list(self, name: Text, prefix: Text) -> List<Row> {
+  @keys.list(name, prefix).map(number => @seen_row(name, number) else panic("a key has a row"))
 }
 
 // A read of the transaction's own change doesn't count.

@@ -29,8 +29,13 @@ pub spec fn Engine.sees(self, name: Text, row: Row) -> Bool {
 
 // The text that an answer gives under this name, unless that's the transaction's own change.
 pub spec fn Engine.counted_text(self, name: Text, answer: Answer, named: RowName) -> Text? {
-  :row(row) = answer else return none
-  if row.has_name(named) and @pages.holder(row.number) != name { row.text } else { none }
+  given: [Row] = match answer {
+    :row(row) => [row]
+    :listed(listed) => listed
+    else => []
+  }
+
+  given.last_where(row => row.has_name(named) and @pages.holder(row.number) != name)?.text
 }
 
 // These are all the reasons to refuse a statement. Lack of room isn't one of them.
@@ -45,7 +50,7 @@ pub spec fn Engine.accepts(self, name: Text, statement: Statement) -> Bool {
       and @is_small_enough(key_of(@pages.seen(name, row)), text)
     :delete(named) => @may_change(name, named)
     :roll_back_to(savepoint) | :release(savepoint) => @savepoints(name).has(savepoint)
-    :savepoint(_) | :commit | :roll_back => true
+    :list(_) | :savepoint(_) | :commit | :roll_back => true
   }
 }
 
@@ -92,7 +97,7 @@ pub spec fn Engine.has_changed_since_read(self, name: Text, named: RowName) -> B
 pub spec fn savepoints_after(before: [Text?], statement: Statement) -> [Text?] {
   match statement {
     :begin => [none]
-    :insert(_, _, _) | :read(_) | :update(_, _) | :delete(_) => before
+    :insert(_, _, _) | :read(_) | :list(_) | :update(_, _) | :delete(_) => before
     :savepoint(savepoint) => before + [some(savepoint)]
     :roll_back_to(savepoint) =>
       before[..(before.find_last_where(each => each == savepoint) else -1) + 1]

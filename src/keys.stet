@@ -38,6 +38,11 @@ pub fn Keys.find(self, transaction: Text, key: Text) -> Address? {
   (try @slots.get(key)).seen_by(transaction)
 }
 
+// The rows that the transaction sees whose keys begin with `prefix`, in byte order of their keys.
+pub fn Keys.list(self, transaction: Text, prefix: Text) -> List<Address> {
+  sorted.with_prefix(@slots.iter(), prefix).filter_map((_, slot) => slot.seen_by(transaction))
+}
+
 // The transaction that has added or deleted a row with this key, and could still undo that.
 pub fn Keys.holder(self, key: Text) -> Text? { (try @slots.get(key)).holder }
 

@@ -482,7 +482,7 @@ test "whatever fails in a drawn run, what `rows` then shows outlasts a power cut
 }
 
 // Runs the script that's left of the bars, which has to print what's right of them.
-fn expect_dialog(exit_code: Int, dialog: Str) {
+fn expect_dialog(exit_code: Int, dialog: Str, stderr: Text = "") {
   var script = "", stdout = ""
   for line in dialog.lines() {
     (typed, printed) = line.cut_text("| ")
@@ -490,7 +490,7 @@ fn expect_dialog(exit_code: Int, dialog: Str) {
     if printed is some(text) { stdout.add("{text}\n") }
   }
 
-  expect run_command("run db", input: script) == CommandResult { exit_code, stdout }
+  expect run_command("run db", input: script) == CommandResult { exit_code, stdout, stderr }
 }
 
 test "a checkout can't overwrite a commit that it never saw" with scenarios {
@@ -667,5 +667,161 @@ test "a change is checked against what was read under the name that it gives" wi
       bob: commit                      | bob: committed
       rows                             | 0:0 @b "tea"
       """)
+  })
+}
+
+test "a cart is found by its key" with scenarios {
+  with_store(64, () => {
+    // Rows are found and listed by their keys.
+    expect_dialog(1, """
+      ann: begin                       | ann: began
+      ann: insert @cart-9 "tea"        | ann: inserted 0:0 @cart-9
+      ann: insert "note"               | ann: inserted 0:1
+      ann: insert on 0 @cart-10 "jam"  | ann: inserted 0:2 @cart-10
+      ann: insert @Gift "card"         | ann: inserted 1:0 @Gift
+                                       |   page 0 refused: 17 bytes needed, 7 available
+                                       |     57 used + 0 reserved + 7 free = 64
+      ann: insert @cart-9 "figs"       | ann: refused: row @cart-9 already exists
+      ann: read @cart-9                | ann: read 0:0 @cart-9 "tea"
+      ann: read 0:2                    | ann: read 0:2 @cart-10 "jam"
+      ann: read @gift                  | ann: refused: there is no row @gift
+      ann: list @cart-                 | ann: listed 2 rows
+                                       |   0:2 @cart-10 "jam"
+                                       |   0:0 @cart-9 "tea"
+      ann: list @                      | ann: listed 3 rows
+                                       |   1:0 @Gift "card"
+                                       |   0:2 @cart-10 "jam"
+                                       |   0:0 @cart-9 "tea"
+      ann: list @x                     | ann: listed 0 rows
+      ann: commit                      | ann: committed
+      rows                             | 0:0 @cart-9 "tea"
+                                       | 0:1 "note"
+                                       | 0:2 @cart-10 "jam"
+                                       | 1:0 @Gift "card"
+      pages                            | page 0: 57 used + 0 reserved + 7 free = 64
+                                       |   0:0 @cart-9 "tea"
+                                       |   0:1 "note"
+                                       |   0:2 @cart-10 "jam"
+                                       | page 1: 25 used + 0 reserved + 39 free = 64
+                                       |   1:0 @Gift "card"
+      """)
+
+    // A key is refused to others for as long as a rollback could bring it back.
+    expect_dialog(1, """
+      ann: begin                       | ann: began
+      bob: begin                       | bob: began
+      ann: delete @Gift                | ann: deleted 1:0 @Gift
+      bob: read @Gift                  | bob: read 1:0 @Gift "card"
+      bob: update @Gift "bow"          | bob: refused: row @Gift is held by ann, who has changed it
+      bob: insert @Gift "bow"          | bob: refused: row @Gift already exists
+      ann: insert @new "a"             | ann: inserted 1:0 @new
+      bob: read @new                   | bob: refused: there is no row @new
+      bob: insert on 9 @new "b"        | bob: refused: there is no page 9
+      bob: insert @new "b"             | bob: refused: key @new is held by ann
+      ann: savepoint s                 | ann: set savepoint s
+      ann: delete @new                 | ann: deleted 1:0 @new
+      bob: insert @new "b"             | bob: refused: key @new is held by ann
+      ann: rollback to s               | ann: rolled back to s
+      ann: list @                      | ann: listed 3 rows
+                                       |   0:2 @cart-10 "jam"
+                                       |   0:0 @cart-9 "tea"
+                                       |   1:0 @new "a"
+      ann: delete @new                 | ann: deleted 1:0 @new
+      ann: release s                   | ann: released s
+      bob: insert @new "b"             | bob: inserted 1:1 @new
+      ann: insert @Gift "box"          | ann: inserted 1:0 @Gift
+      ann: rollback                    | ann: rolled back
+      bob: list @G                     | bob: listed 1 row
+                                       |   1:0 @Gift "card"
+      bob: rollback                    | bob: rolled back
+      """)
+
+    // A key stays on its row's own page when the text moves.
+    expect_dialog(1, """
+      ann: begin                       | ann: began
+      ann: update @cart-9 "tea, jam, figs, oats, rice, salt, 12 eggs!"
+                                       | ann: refused: the row has 49 bytes, and a page can hold at most 48
+      ann: update @cart-9 "tea, jam, figs, oats, rice, salt, 12 eggs"
+                                       | ann: updated 0:0 @cart-9, kept on page 2
+                                       |   page 0 refused: 38 bytes needed, 7 available
+                                       |     57 used + 0 reserved + 7 free = 64
+      pages                            | page 0: 54 used + 3 reserved + 7 free = 64
+                                       |   3 reserved for ann's rollback
+                                       |   0:0 @cart-9 forward to 2:0, held by ann
+                                       |   0:1 "note"
+                                       |   0:2 @cart-10 "jam"
+                                       | page 1: 25 used + 0 reserved + 39 free = 64
+                                       |   1:0 @Gift "card"
+                                       | page 2: 57 used + 0 reserved + 7 free = 64
+                                       |   2:0 guest "tea, jam, figs, oats, rice, salt, 12 eggs", held by ann
+      ann: commit                      | ann: committed
+      ann: begin                       | ann: began
+      ann: read @cart-9                | ann: read 0:0 @cart-9 "tea, jam, figs, oats, rice, salt, 12 eggs"
+      ann: update 0:0 "tea"            | ann: updated 0:0 @cart-9
+      ann: commit                      | ann: committed
+      pages                            | page 0: 57 used + 0 reserved + 7 free = 64
+                                       |   0:0 @cart-9 "tea"
+                                       |   0:1 "note"
+                                       |   0:2 @cart-10 "jam"
+                                       | page 1: 25 used + 0 reserved + 39 free = 64
+                                       |   1:0 @Gift "card"
+                                       | page 2: 8 used + 0 reserved + 56 free = 64
+      """)
+
+    // A listing counts as a read, even of a key that then moves to another number.
+    expect_dialog(1, """
+      ann: begin                       | ann: began
+      bob: begin                       | bob: began
+      bob: list @cart-                 | bob: listed 2 rows
+                                       |   0:2 @cart-10 "jam"
+                                       |   0:0 @cart-9 "tea"
+      ann: delete @cart-9              | ann: deleted 0:0 @cart-9
+      ann: insert on 1 @cart-9 "milk"  | ann: inserted 1:1 @cart-9
+      ann: update @cart-10 "ham"       | ann: updated 0:2 @cart-10
+      ann: commit                      | ann: committed
+      bob: update @cart-9 "tea, figs"  | bob: refused: row @cart-9 has changed since bob read it
+      bob: delete 0:2                  | bob: refused: row 0:2 has changed since bob read it
+      bob: read 1:1                    | bob: read 1:1 @cart-9 "milk"
+      bob: update @cart-9 "milk, figs" | bob: updated 1:1 @cart-9
+      bob: commit                      | bob: committed
+      rows                             | 0:1 "note"
+                                       | 0:2 @cart-10 "ham"
+                                       | 1:0 @Gift "card"
+                                       | 1:1 @cart-9 "milk, figs"
+      """)
+
+    // A kill takes away the keys that weren't committed, and brings back a deleted one.
+    expect_dialog(137, """
+      ann: begin                       | ann: began
+      ann: delete @Gift                | ann: deleted 1:0 @Gift
+      ann: insert @lost "x"            | ann: inserted 1:0 @lost
+      bob: begin                       | bob: began
+      bob: insert @kept "y"            | bob: inserted 2:0 @kept
+      bob: commit                      | bob: committed
+      checkpoint                       | checkpointed
+      kill
+      """)
+
+    expect_dialog(
+      1,
+      """
+        cat: begin                       | cat: began
+        cat: list @                      | cat: listed 4 rows
+                                         |   1:0 @Gift "card"
+                                         |   0:2 @cart-10 "ham"
+                                         |   1:1 @cart-9 "milk, figs"
+                                         |   2:0 @kept "y"
+        cat: insert @Gift "bow"          | cat: refused: row @Gift already exists
+        cat: insert @lost "z"            | cat: inserted 2:1 @lost
+        cat: commit                      | cat: committed
+        """,
+      stderr: "pagestore: recovery rolled back ann\n",
+    )
+
+    expect run_lines("ann: begin; ann: insert @{"k".repeat(41)} \"\"; ann: commit")
+      == CommandResult {
+        ..failure(2, "line 2: a key is @ and then 1 to 40 ASCII letters, digits, - or _"),
+        stdout: "ann: began\n",
+      }
   })
 }

@@ -297,6 +297,11 @@ pub fn Model.run(edit self, name: Text, statement: Statement) -> Answer {
     :begin => @open[name] = Open { points: [Point { savepoint: none, changes: Map() }] }
     :insert(text, page, key) => return :placed(@insert(name, text, page, key))
     :read(named) => return :row(@fetch(name, @number(name, named)))
+    :list(prefix) => {
+      found = @all_addresses().filter(at => @key(name, at) is some(key) and key.starts_with(prefix))
+      in_order = found.sorted_by(at => @key(name, at) else panic("it has one"))
+      return :listed(in_order.map(at => @fetch(name, at)))
+    }
     :update(named, text) => return :placed(@update(name, @number(name, named), text))
     :delete(named) => {
       row = @number(name, named)
@@ -419,7 +424,8 @@ fn pick_to_share_keys(edit rng: random.Rng) -> Statement {
 
   match rng.below(30) {
     0..=6 => :insert(text, if rng.below(2) == 0 { number.page } else { none }, key)
-    7..=11 => :read(row)
+    7..=9 => :read(row)
+    10..=11 => :list(key.first_bytes(rng.below(3)))
     12..=15 => :update(row, text)
     16..=19 => :delete(row)
     20..=22 => :savepoint(savepoint)

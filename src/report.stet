@@ -9,6 +9,12 @@ pub fn answer(name: Str, statement: Statement, outcome: Answer) -> Text {
   match outcome {
     :done => "{name}: {past_tense(statement)}"
     :row(row) => "{name}: {past_tense(statement)} {whole_row(row)}"
+    :listed(listed) => {
+      var report = "{name}: {past_tense(statement)} {listed.size} row"
+      if listed.size != 1 { report.add("s") }
+      for row in listed { report.add("\n  {whole_row(row)}") }
+      report
+    }
     :deleted(row, key) => "{name}: {past_tense(statement)} {label(row, key)}"
     :placed(placement) => {
       var report = "{name}: {past_tense(statement)} {label(placement.row, placement.key)}"
@@ -72,6 +78,7 @@ fn past_tense(statement: Statement) -> Text {
     :begin => "began"
     :insert(_, _, _) => "inserted"
     :read(_) => "read"
+    :list(_) => "listed"
     :update(_, _) => "updated"
     :delete(_) => "deleted"
     :savepoint(savepoint) => "set savepoint {savepoint}"

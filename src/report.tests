@@ -7,6 +7,11 @@ expect answer("ann", :roll_back_to("a"), :done) == "ann: rolled back to a"
 expect answer("ann", :read(:number(row)), :row(Row { number: row, text: "a\nb" }))
   == `ann: read 0:1 "a\nb"`
 
+test "a listing's count has no commas" {
+  listed = List.filled(1000, Row { number: row, key: "k", text: "" })
+  expect answer("ann", :list(""), :listed(listed)).starts_with("ann: listed 1000 rows\n  0:1 @k")
+}
+
 expect refusal("bob", :held(:number(row), "ann"))
   == "bob: refused: row 0:1 is held by ann, who has changed it"
 

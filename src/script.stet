@@ -50,6 +50,8 @@ fn parse_statement(source: Str) -> Statement {
     ["update", row] => :update(parse_row(row), parse_text(quoted))
     ["insert", ..] | ["update", _, ..] => fail Mistake.bad_text
     ["read", row] => :read(parse_row(row))
+    ["list", "@"] => :list("")
+    ["list", prefix] => :list(parse_key(prefix))
     ["delete", row] => :delete(parse_row(row))
     ["savepoint", name] => :savepoint(parse_name(name))
     ["rollback", "to", name] => :roll_back_to(parse_name(name))

@@ -39,6 +39,11 @@ expect parse("ann: insert on 4 @{longest_key} \"\"") == by_ann(:insert("", 4, lo
 expect parse("ann: read @cart") == by_ann(:read(:key("cart")))
 expect parse(`ann: update @cart "a"`) == by_ann(:update(:key("cart"), "a"))
 expect parse("ann: delete @0") == by_ann(:delete(:key("0")))
+expect parse("ann: list @cart-") == by_ann(:list("cart-"))
+expect parse("ann: list @") == by_ann(:list(""))
+expect parse("ann: list") fails Mistake.unknown_statement
+expect parse("ann: list cart") fails Mistake.bad_key
+expect parse("ann: list @{longest_key}k") fails Mistake.bad_key
 expect parse("ann: insert @cart") fails Mistake.bad_text
 expect parse(`ann: insert on @cart "a"`) fails Mistake.bad_page
 

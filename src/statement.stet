@@ -17,6 +17,7 @@ pub type Statement =
   | begin
   | insert(text: Text, first_choice: PageNumber?, key: RowKey?)
   | read(RowName)
+  | list(prefix: Text)  // Like a key, the prefix is without its @.
   | update(RowName, text: Text)
   | delete(RowName)
   | savepoint(Text)
@@ -25,7 +26,12 @@ pub type Statement =
   | commit
   | roll_back
 
-pub type Answer = done | row(Row) | placed(Placement) | deleted(Address, RowKey?)
+pub type Answer =
+  | done
+  | row(Row)
+  | listed(List<Row>)
+  | placed(Placement)
+  | deleted(Address, RowKey?)
 
 pub data Row { number: Address, key: RowKey? = none, text: Text }
 
