@@ -275,3 +275,81 @@ test "fifty checkouts at once each add an item to a cart, and none is lost" (see
 
   expect engine.read_committed(at(0, 0)) == text(25) and engine.read_committed(at(0, 1)) == text(25)
 }
+
+// The keyed rows that a transaction sees, from a search of every page that doesn't use the index.
+fn Engine.search(self, name: Text) -> List<Row> {
+  var found = List<Row>()
+  for number, page in @pages.all {
+    for slot in 0..page.slots.size {
+      if @seen_row(name, at(number, slot)) is some(row) and row.key is not none { found.push(row) }
+    }
+  }
+
+  found.sorted_by(row => row.key else panic("it has one"))
+}
+
+// The keyed rows that the transaction has changed, now or at one of its savepoints.
+fn Engine.could_need(self, name: Text) -> List<Row> {
+  var trial = copy self, needed = @search(name)
+  for mark in reverse 0..=@open[name].latest_mark() {
+    trial.roll_back_to(name, mark)
+    needed.append(trial.search(name))
+  }
+
+  needed.filter(row => @pages.slot(row.number)?.holder == name)
+}
+
+// The model only picks the statements here. Returns how often a key was refused as held.
+fn check_keys(seed: Int) -> Int {
+  var engine = Engine.new(Pages.new(64)), plain = Model { page_size: 64 }, rng = random.new(seed)
+  var held_count = 0
+  for _ in 0..200 {
+    name = model.names[rng.below(3)]
+    statement = plain.pick(name, :keys, edit rng)
+    _ = plain.run(name, statement) catch _ {}
+    _ = engine.run(name, statement) catch refusal {
+      if refusal is :key_exists(key) { expect engine.search(name).any(row => row.key == key) }
+      if refusal is :key_held(key, holder) {
+        expect holder != name and engine.could_need(holder).any(row => row.key == key)
+        held_count += 1
+      }
+    }
+
+    // A transaction that isn't open sees the committed rows.
+    for reader in model.names + ["nobody"] {
+      seen = engine.search(reader)
+      expect Set.of(seen.filter_map(row => row.key)).size == seen.size
+      expect engine.list(reader, "") == seen
+    }
+  }
+
+  held_count
+}
+
+test "no key is shared, lost or refused without cause" (seed: Int) { _ = check_keys(seed) }
+
+test "the scripts that compete for keys are refused some as held" {
+  expect List.filled_by(20, seed => check_keys(seed)).count(count => count > 0) >= 15
+}
+
+test "fifty checkouts at once each create a cart or add to it, and none is lost" (seed: Int) {
+  var engine = with_rows([]), rng = random.new(seed)
+  var checkouts =
+    List.filled_by(50, number => Checkout { name: "{number}", cart: :key("cart-{number % 2}") })
+  while not checkouts.is_empty() {
+    index = rng.below(checkouts.size)
+    Checkout { name, cart, next } = copy checkouts[index]
+    :key(key) = cart else panic("these carts have keys")
+    outcome = Outcome.answered(engine.run(name, next)) catch refusal { :refused(refusal) }
+    checkouts[index].next = match outcome {
+      :refused(:no_row(_)) => :insert("x", none, key)
+      :answered(:row(found)) => :update(cart, "{found.text}x")
+      :answered(:placed(_)) => :commit
+      else => :read(cart)
+    }
+
+    if next is :commit { _ = checkouts.swap_remove(index) }
+  }
+
+  expect engine.search("ann").map(row => row.text) == [text(25), text(25)]
+}

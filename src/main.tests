@@ -220,12 +220,11 @@ test "drawn runs, each on what the last one left, agree with the model" (seed: I
   })
 }
 
-test "whatever fails in a drawn run or in its recovery, each reported commit is kept" (seed: Int)
-    with scenarios {
+fn expect_reported_commits_kept(seed: Int, scarce: Scarce) {
   with_store(64, () => {
     var store = Store.new(64), rng = random.new(seed)
-    run_drawn(edit store, :bytes, :is_killed, edit rng)
-    run = store.draw(60, :bytes, Ending.all[rng.below(3)], edit rng)
+    run_drawn(edit store, scarce, :is_killed, edit rng)
+    run = store.draw(60, scarce, Ending.all[rng.below(3)], edit rng)
     stdout = simulate(() => {
       printed = run_command("run db", input: run.script).stdout
       _ = run_lines("")
@@ -240,6 +239,16 @@ test "whatever fails in a drawn run or in its recovery, each reported commit is 
     power_loss()
     expect run_command("rows db") == CommandResult { stdout: recovered.stdout }
   })
+}
+
+test "whatever fails in a drawn run or in its recovery, each reported commit is kept" (seed: Int)
+    with scenarios {
+  expect_reported_commits_kept(seed, :bytes)
+}
+
+test "whatever fails in a drawn run with keys, each committed row keeps its key" (seed: Int)
+    with scenarios {
+  expect_reported_commits_kept(seed, :keys)
 }
 
 test "a damaged bit in a drawn store is reported, or does no harm" (seed: Int) with scenarios {
@@ -427,12 +436,24 @@ const earlier_pages = """
   00000000000000000062726561642c2062757474657220616e6420686f6e6579
   """
 
+fn write_earlier_store() {
+  for (name, hex) in [("log", earlier_log), ("pages", earlier_pages)] {
+    write_file("db/{name}", codec.from_hex(hex.replace("\n", "")) else panic("it's hex"))
+  }
+}
+
+test "a store from an earlier version takes keyed rows" with scenarios {
+  with_store(64, () => {
+    write_earlier_store()
+    expect run_lines(`a: begin; a: insert @cart "tea"; a: commit`).exit_code == 0
+    expect run_command("rows db").stdout
+      == "0:0 \"apples, pears, plums and figs\"\n1:0 \"jam\"\n1:1 @cart \"tea\"\n"
+  })
+}
+
 test "a store from an earlier version is read, and is checked after its next run" with scenarios {
   with_store(64, () => {
-    for (name, hex) in [("log", earlier_log), ("pages", earlier_pages)] {
-      write_file("db/{name}", codec.from_hex(hex.replace("\n", "")) else panic("it's hex"))
-    }
-
+    write_earlier_store()
     older = store_file("pages")
     stdout = "0:0 \"apples, pears, plums and figs\"\n1:0 \"jam\"\n"
     expect run_lines("rows")

@@ -1,0 +1,45 @@
+#!/bin/sh
+# Runs large scripts with keys through the built program. Each takes a few seconds at most, and
+# would take many minutes if a key were found by a search.
+set -eu
+
+# Runs the script that an awk program prints, and checks the exit code and the time.
+run() {
+  code=0
+  started=$(date +%s)
+  awk "BEGIN { $3 }" | "$PROGRAM" run "$1" > out || code=$?
+  [ "$code" = "$2" ] || { echo "$1: expected exit code $2, but got $code"; exit 1; }
+  [ $(($(date +%s) - started)) -lt 40 ] || { echo "$1: too slow"; exit 1; }
+}
+
+# A million keyed rows are loaded out of order. A later run reads each, and lists them ten at a time.
+"$PROGRAM" create carts
+run carts 0 'print "a: begin"
+  for (i = 0; i < 1000000; i++) printf "a: insert @cart-%06d \"%d\"\n", i * 7919 % 1000000, i * 7919 % 1000000
+  print "a: commit"'
+run carts 0 'print "a: begin"
+  for (i = 0; i < 1000000; i++) printf "a: read @cart-%06d\n", i
+  for (i = 0; i < 100000; i++) printf "a: list @cart-%05d\n", i'
+[ "$(grep -c '^a: listed 10 rows$' out)" -eq 100000 ]
+awk '/@/ { i = n++ % 1000000; if ($(NF - 1) != sprintf("@cart-%06d", i) || $NF != "\"" i "\"") exit 1 }
+  END { exit n != 2000000 }' out
+
+# One key passes through 100,000 numbers, each under a savepoint, and another is refused it.
+"$PROGRAM" create moves
+run moves 1 'print "a: begin\nb: begin"
+  for (i = 0; i < 100000; i++) {
+    printf "a: insert @cart \"%d\"\na: savepoint s%d\n", i, i
+    print "a: delete @cart\na: insert \"filler\"\nb: insert @cart \"\""
+  }
+  print "a: rollback to s7\na: commit"'
+[ "$(grep -c '^b: refused: key @cart is held by a$' out)" -eq 100000 ]
+[ "$("$PROGRAM" rows moves | grep @)" = '0:7 @cart "7"' ]
+
+# The largest page takes the longest key with the largest text, and no more.
+"$PROGRAM" create wide --page-size 32768
+run wide 1 'text = "x"; while (length(text) < 32752) text = text text
+  key = "@" substr(text, 1, 40)
+  print "a: begin\na: insert " key " \"" substr(text, 1, 32711) "\""
+  print "a: update " key " \"" substr(text, 1, 32712) "\"\na: commit"'
+grep -qx 'a: refused: the row has 32753 bytes, and a page can hold at most 32752' out
+"$PROGRAM" pages wide | grep -q '^page 0: 32768 used + 0 reserved + 0 free'
