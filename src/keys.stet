@@ -6,13 +6,18 @@ import ./history { Mark }
 import ./pages { Pages }
 import ./slot { Slot }
 
-type Slots = SortedMap<Text, Slot<Address>>
+// A Map finds a key several times as fast as a SortedMap, so `in_order` is only used for listing.
+type Slots {
+  by_key: Map<Text, Slot<Address>> = Map(),
+  in_order: SortedMap<Text, ()> = SortedMap.new(),
+}
+  claim @in_order.is_valid()
+  claim every key: Text { @in_order.has(key) == @by_key.has(key) }
 
 // The keys that a transaction has changed between each of its marks and the next.
 type Spans = List<Set<Text>>
 
-pub type Keys { slots: Slots = SortedMap.new(), changed: Map<Text, Spans> = Map() }
-  claim @slots.is_valid()
+pub type Keys { slots: Slots = Slots {}, changed: Map<Text, Spans> = Map() }
 
 // The row at `second` has the key of an earlier one.
 pub data SharedKey { second: Address }
@@ -21,37 +26,38 @@ pub fn Keys.new() -> Keys { Keys {} }
 
 // Indexes pages that were just read.
 pub fn Keys.of(pages: Pages) -> Keys {
-  var slots: Slots = SortedMap.new()
+  var by_key = Map<Text, Slot<Address>>()
   for number, page in pages.all {
     for index, slot in page.slots {
       key = key_of(slot.contents.now) else continue
       row = Address { page: number, slot: index }
-      if slots.put(key, Slot<Address>.new(row)) is not none { fail SharedKey { second: row } }
+      if by_key.has(key) { fail SharedKey { second: row } }
+      by_key[key] = Slot<Address>.new(row)
     }
   }
 
-  Keys { slots }
+  // Adding them in order is much faster.
+  var in_order: SortedMap<Text, ()> = SortedMap.new()
+  for key in take by_key.keys().sorted() { _ = in_order.put(key, ()) }
+  Keys { slots: Slots { by_key, in_order } }
 }
 
 // The row with this key that the transaction sees.
 pub fn Keys.find(self, transaction: Text, key: Text) -> Address? {
-  (try @slots.get(key)).seen_by(transaction)
+  (try @slots.by_key.get(key)).seen_by(transaction)
 }
 
 // The rows that the transaction sees whose keys begin with `prefix`, in byte order of their keys.
 pub fn Keys.list(self, transaction: Text, prefix: Text) -> List<Address> {
-  sorted.with_prefix(@slots.iter(), prefix).filter_map((_, slot) => slot.seen_by(transaction))
+  sorted.with_prefix(@slots.in_order.iter(), prefix).filter_map((key, _) => @find(transaction, key))
 }
 
 // The transaction that has added or deleted a row with this key, and could still undo that.
-pub fn Keys.holder(self, key: Text) -> Text? { (try @slots.get(key)).holder }
+pub fn Keys.holder(self, key: Text) -> Text? { (try @slots.by_key.get(key)).holder }
 
 // Gives the key to a row, or with none, takes it away. `latest` is the transaction's latest mark.
 pub fn Keys.write(edit self, transaction: Text, latest: Mark, key: RowKey, row: Address?) {
-  edit slot = @slots.get_or_insert(key, Slot<Address>.new(none))
-  slot.write(transaction, latest, row)
-  if is_unused(slot) { _ = @slots.remove(key) }
-
+  @slots.change(key, (edit slot) => slot.write(transaction, latest, row))
   edit spans = @changed.get_or_insert(transaction, [])
   spans.grow_to(latest + 1, Set())
   _ = spans[latest].add(key)
@@ -60,9 +66,7 @@ pub fn Keys.write(edit self, transaction: Text, latest: Mark, key: RowKey, row: 
 pub fn Keys.roll_back(edit self, transaction: Text, target: Mark) {
   edit spans = @changed.get(transaction) else return
   for key in take_keys(edit spans, target) {
-    edit slot = @slots.get(key) else continue
-    slot.roll_back(transaction, target)
-    if is_unused(slot) { _ = @slots.remove(key) }
+    @slots.change(key, (edit slot) => slot.roll_back(transaction, target))
   }
 }
 
@@ -74,13 +78,20 @@ pub fn Keys.release(edit self, transaction: Text, first: Mark) {
   if first > 0 { spans[first - 1].add_all(released) } else { _ = @changed.swap_remove(transaction) }
 
   for key in released {
-    edit slot = @slots.get(key) else continue
-    slot.release(transaction, first)
-    if is_unused(slot) { _ = @slots.remove(key) }
+    @slots.change(key, (edit slot) => slot.release(transaction, first))
   }
 }
 
-fn is_unused(slot: Slot<Address>) -> Bool { slot.holder is none and slot.contents.now is none }
+// A key is kept only while a row has it, or a transaction holds it.
+fn Slots.change(edit self, key: Text, change: fn(edit Slot<Address>)) {
+  if not @by_key.has(key) { _ = @in_order.put(key, ()) }
+  edit slot = @by_key.get_or_insert(key, Slot<Address>.new(none))
+  change(edit slot)
+  if slot.holder is none and slot.contents.now is none {
+    _ = @by_key.swap_remove(key)
+    _ = @in_order.remove(key)
+  }
+}
 
 // Drops the spans from the mark `from` on, and returns their keys.
 fn take_keys(edit spans: Spans, from: Mark) -> Set<Text> {

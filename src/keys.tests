@@ -53,5 +53,5 @@ test "nothing is kept of a key that has gone, or of a transaction that has ended
   keys.write("ann", 1, "undone", at(0, 0))
   keys.roll_back("ann", 1)
   keys.release("ann", 0)
-  expect keys.slots.is_empty() and keys.changed.is_empty()
+  expect keys.slots.by_key.is_empty() and keys.slots.in_order.is_empty() and keys.changed.is_empty()
 }
