@@ -46,6 +46,10 @@ pub fn Engine.run(edit self, name: Text, statement: Statement) -> Answer {
   proved require are_whole(@pages)
   claim are_whole(@pages)
 
+  // The index stays true, and so no two rows share a key (`Keys.are_unique`).
+  proved require @keys.describes(@pages)
+  claim @keys.describes(@pages)
+
   // A statement is refused only for a reason in `accepts`, and then it changes nothing.
   claim succeeds == (old self).accepts(name, statement)
   claim if fails { identical(self, old self) }
@@ -80,26 +84,34 @@ pub fn Engine.run(edit self, name: Text, statement: Statement) -> Answer {
   }
 
   // A statement sets the row that it's about, and no other. A new row's number wasn't in use.
-  claim if statement is :insert(text, _, _) and succeeds {
+  // A row keeps the key that it was inserted with until it's deleted.
+  claim if statement is :insert(text, _, key) and succeeds {
     result is :placed(placement)
+      and placement.key == key
       and row_text(old @pages, name, placement.row) is none
-      and has_set_only(old @pages, @pages, name, placement.row, text)
+      and has_set_only(old @pages, @pages, name, placement.row, key, text)
   }
 
   claim if statement is :update(named, text) and succeeds {
     result is :placed(placement)
       and (old self).number_of(name, named) == placement.row
-      and has_set_only(old @pages, @pages, name, placement.row, text)
+      and placement.key == key_of((old @pages).seen(name, placement.row))
+      and has_set_only(old @pages, @pages, name, placement.row, placement.key, text)
   }
 
   claim if statement is :delete(named) and succeeds {
-    result is :deleted(row, _)
+    result is :deleted(row, key)
       and (old self).number_of(name, named) == row
-      and has_set_only(old @pages, @pages, name, row, none)
+      and key == key_of((old @pages).seen(name, row))
+      and has_set_only(old @pages, @pages, name, row, none, none)
   }
 
   claim if statement is :read(named) and succeeds {
     result is :row(row) and @number_of(name, named) == row.number and @sees(name, row)
+  }
+
+  claim if statement is :list(prefix) and succeeds {
+    result is :listed(listed) and is_listing(@pages, name, prefix, listed)
   }
 
   // A read is remembered unless it's of the reader's own change, and until its transaction ends.
@@ -108,7 +120,7 @@ pub fn Engine.run(edit self, name: Text, statement: Statement) -> Answer {
     @last_read(name, named)
       == if succeeds and statement is :begin | :commit | :roll_back {
         none
-      } else if succeeds and @counted_text(name, result, named) is some(text) {
+      } else if succeeds and counted_text(@pages, name, rows_in(result), named) is some(text) {
         text
       } else {
         (old self).last_read(name, named)
@@ -145,22 +157,24 @@ pub fn Engine.run(edit self, name: Text, statement: Statement) -> Answer {
       placement = @insert(name, text, first_choice, key)
       proof row_was_set(old self, self, name, placement.row, text)
       @give_key(name, key, placement.row)
+      proof key_was_set(old self, self, name, placement.row, key)
       return :placed(placement)
     }
     :read(named) => {
       row = @find(name, named)
-      @note_read(name, row)
+      @note_reads(name, [row])
       return :row(row)
     }
     :list(prefix) => {
       listed = @list(name, prefix)
-      for row in listed { @note_read(name, row) }
+      @note_reads(name, listed)
       return :listed(listed)
     }
     :update(named, text) => {
       row = @find_writable(name, named).number
       placement = @update(name, row, text)
       proof row_was_set(old self, self, name, row, text)
+      proof key_was_set(old self, self, name, row, placement.key)
       return :placed(placement)
     }
     :delete(named) => {
@@ -168,6 +182,7 @@ pub fn Engine.run(edit self, name: Text, statement: Statement) -> Answer {
       @delete(name, row)
       proof row_was_set(old self, self, name, row, none)
       @give_key(name, key, none)
+      proof key_was_set(old self, self, name, row, none)
       return :deleted(row, key)
     }
     :savepoint(savepoint) => @add_savepoint(name, savepoint)
@@ -188,6 +203,12 @@ pub fn Engine.take_changed_pages(edit self) -> List<PageNumber> {
   claim if are_whole(old @pages) { are_whole(@pages) } by {
     prove every view: View { is_paired(@pages, view) } by {
       rows.same_cells_are_paired(old @pages, view, @pages, view)
+    }
+  }
+
+  claim if (old @keys).describes(old @pages) { @keys.describes(@pages) } by {
+    prove every view: View { @keys.agrees_with(@pages, view) } by {
+      keys.same_views_agree(old @keys, old @pages, view, @keys, @pages, view)
     }
   }
 
@@ -227,6 +248,13 @@ fn Engine.row_at(self, number: Address, contents: fn(Slot<Cell>) -> Cell?) -> Ro
 
 // The row that the transaction sees under this name.
 fn Engine.find(self, name: Text, named: RowName) -> Row {
+  proved require are_whole(@pages) and @keys.describes(@pages)
+  claim succeeds == (@number_of(name, named) is not none)
+  claim if succeeds {
+    @number_of(name, named) == result.number and @sees(name, result)
+  }
+
+  proof if named is :key(key) { @key_names_its_row(name, key) }
   number = match named {
     :number(given) => given
     :key(key) => @keys.find(name, key) else fail Refusal.no_row(named)
@@ -236,15 +264,68 @@ fn Engine.find(self, name: Text, named: RowName) -> Row {
 }
 
 fn Engine.list(self, name: Text, prefix: Text) -> List<Row> {
-  @keys.list(name, prefix).map(number => @seen_row(name, number) else panic("a key has a row"))
+  proved require @keys.describes(@pages)
+  claim is_listing(@pages, name, prefix, result)
+
+  prove every key: Text, at: Address {
+    (@keys.find(name, key) == at) == (key_of(@pages.seen(name, at)) == key)
+  } by {
+    prove @keys.agrees_with(@pages, View { transaction: name, mark: none })
+    keys.agrees_at(@keys, @pages, View { transaction: name, mark: none }, key, at)
+  }
+
+  found = @keys.list(name, prefix)
+  listed = found.map(each => @seen_row(name, each.row) else panic("a key has a row"))
+  prove every index, each in found {
+    listed[index].number == each.row and listed[index].key == each.key
+  }
+
+  prove every at: Address, key: Text {
+    if key_of(@pages.seen(name, at)) == key and key.starts_with(prefix) {
+      any row in listed { row.number == at }
+    }
+  } by {
+    prove @keys.find(name, key) == at
+    prove any each in found { each.key == key }
+    if found.find_where(each => each.key == key) is some(index) { prove listed[index].number == at }
+  }
+
+  listed
 }
 
 // A read of the transaction's own change doesn't count.
-fn Engine.note_read(edit self, name: Text, row: Row) {
-  if @pages.slot(row.number)?.holder != name { @open[name].note_read(row) }
+fn Engine.note_reads(edit self, name: Text, given: [Row]) {
+  proved require @is_open(name)
+  claim @has_left_others_alone(old self, name) and @savepoints(name) == (old self).savepoints(name)
+  claim every named: RowName {
+    @last_read(name, named)
+      == (counted_text(@pages, name, given, named) else (old self).last_read(name, named))
+  }
+
+  note_each(edit @open[name], @pages, name, given)
+}
+
+fn note_each(edit reader: Transaction, pages: Pages, name: Text, given: [Row]) {
+  claim reader.has_only_read(old reader)
+  claim every named: RowName {
+    reader.last_read.get(named)
+      == (counted_text(pages, name, given, named) else (old reader).last_read.get(named))
+  }
+
+  for done, row in given {
+    invariant reader.has_only_read(old reader)
+    invariant every named: RowName {
+      reader.last_read.get(named)
+        == (counted_text(pages, name, given[..done], named) else (old reader).last_read.get(named))
+    }
+
+    if pages.slot(row.number)?.holder != name { reader.note_read(row) }
+  }
 }
 
 pub fn Engine.account(self, number: PageNumber) -> PageAccount {
+  claim result.page == number
+
   page = @pages.all[number]
   var reserves = List<Reserve>()
   for name, account in page.accounts {
@@ -279,6 +360,7 @@ fn Engine.insert(
   key: RowKey? = none,
 ) -> Placement {
   spec bytes = slot_bytes + key_bytes(key) + text.size
+  proved require @keys.describes(@pages)
   claim succeeds == (old self).may_insert(name, text, first_choice, key)
 
   // A page is only passed over, or added, for want of bytes or a slot that `name` may use.
@@ -312,6 +394,12 @@ fn Engine.insert(
       and has_set_row(old @pages, @pages, name, result.row, text)
   }
 
+  claim if succeeds {
+    result.key == key and key_of(@pages.seen(name, result.row)) == key
+  }
+
+  claim if succeeds and key is some(given) { @keys.find(name, given) is none }
+
   claim if fails { identical(self, old self) }
   claim @has_only_written(old self, name)
 
@@ -333,6 +421,10 @@ fn Engine.insert(
         account: @account(page),
       })
     }
+  }
+
+  prove every refusal in passed_over {
+    (old @pages).all.get(refusal.account.page) is some(page) and page.offers(name, needed) is none
   }
 
   row = @pages.find_room(name, needed)
@@ -365,7 +457,14 @@ fn Engine.update(edit self, name: Text, row: Address, text: Text) -> Placement {
     every page in old @pages.all { page.offers(name, slot_bytes + text.size) is none }
   }
 
-  claim if succeeds { has_set_row(old @pages, @pages, name, row, text) }
+  claim if succeeds {
+    has_set_row(old @pages, @pages, name, row, text) and result.row == row
+  }
+
+  claim if succeeds {
+    result.key == key_before and key_of(@pages.seen(name, row)) == key_before
+  }
+
   claim if fails { identical(self, old self) }
   claim @has_only_written(old self, name)
 
@@ -430,6 +529,10 @@ fn Engine.roll_back_to(edit self, name: Text, target: Mark) {
     rollback_keeps_rows_whole(old @pages, @pages, name, target)
   }
 
+  claim if (old @keys).describes(old @pages) { @keys.describes(@pages) } by {
+    rollback_keeps_keys(old @keys, old @pages, @keys, @pages, name, target)
+  }
+
   claim @savepoints(name) == (old self).savepoints(name)[..target + 1]
   claim @has_kept_marks(old self, name) and @has_left_others_alone(old self, name)
   claim every at: Address { @pages.seen(name, at) == (old @pages).view(name, target, at) }
@@ -446,6 +549,10 @@ fn Engine.roll_back_to(edit self, name: Text, target: Mark) {
 fn Engine.release(edit self, name: Text, first: Mark) {
   claim if are_whole(old @pages) { are_whole(@pages) } by {
     release_keeps_rows_whole(old @pages, @pages, name, first)
+  }
+
+  claim if (old @keys).describes(old @pages) { @keys.describes(@pages) } by {
+    release_keeps_keys(old @keys, old @pages, @keys, @pages, name, first)
   }
 
   claim 0 < first < (old self).savepoints(name).size
@@ -466,6 +573,7 @@ fn Engine.roll_back(edit self, name: Text) {
   proved require @is_open(name)
   claim never panics except [sorted.SortedMap.count_one_more]
   claim if are_whole(old @pages) { are_whole(@pages) }
+  claim if (old @keys).describes(old @pages) { @keys.describes(@pages) }
   claim not @is_open(name) and @has_left_others_alone(old self, name)
   claim every at: Address { @pages.committed(at) == (old @pages).committed(at) }
 
@@ -481,6 +589,10 @@ fn Engine.finish(edit self, name: Text) {
     commit_keeps_rows_whole(old @pages, @pages, name)
   }
 
+  claim if (old @keys).describes(old @pages) { @keys.describes(@pages) } by {
+    release_keeps_keys(old @keys, old @pages, @keys, @pages, name, 0)
+  }
+
   claim not @is_open(name) and @has_left_others_alone(old self, name)
   claim every at: Address { @pages.committed(at) == (old @pages).seen(name, at) }
 
@@ -491,6 +603,10 @@ fn Engine.finish(edit self, name: Text) {
 }
 
 fn Engine.check_key(self, name: Text, key: RowKey) {
+  proved require @keys.describes(@pages)
+  claim fails == keys.is_denied(@pages, name, key)
+
+  proof keys.holder_could_need(@keys, @pages, name, key)
   if @keys.find(name, key) is not none { fail Refusal.key_exists(key) }
   if @keys.holder(key) is some(holder) and holder != name { fail Refusal.key_held(key, holder) }
 }
@@ -503,6 +619,18 @@ fn Engine.check_size(self, key: RowKey?, text: Text) {
 
 // Like `find`, but fails unless the transaction may change the row.
 fn Engine.find_writable(self, name: Text, named: RowName) -> Row {
+  proved require are_whole(@pages) and @keys.describes(@pages)
+  claim succeeds == @may_change(name, named)
+  claim if succeeds {
+    @number_of(name, named) == result.number and @sees(name, result)
+  }
+
+  claim if succeeds and @last_read(name, named) is some(known) {
+    @pages.holder(result.number) == name or committed_text(@pages, result.number) == known
+  }
+
+  claim if fails Refusal.changed_since_read(reported) { @has_changed_since_read(name, reported) }
+
   row = @find(name, named)
   if @pages.slot(row.number)?.holder is some(holder) {
     if holder != name { fail Refusal.held(named, holder) }
@@ -511,7 +639,7 @@ fn Engine.find_writable(self, name: Text, named: RowName) -> Row {
     return row
   }
 
-  if @open[name].last_read.get(named) is some(known) and row.text != known {
+  if @open[name].last_read.get(named) is some(known) and @committed_row(row.number)?.text != known {
     fail Refusal.changed_since_read(named)
   }
 

@@ -78,7 +78,15 @@ proof fn row_was_set(before: Engine, after: Engine, name: Text, row: Address, te
   require are_whole(before.pages) and after.has_only_written(before, name)
   require has_set_row(before.pages, after.pages, name, row, text)
   claim after.has_kept_marks(before, name)
-  claim are_whole(after.pages) and has_set_only(before.pages, after.pages, name, row, text)
+  claim are_whole(after.pages)
+  claim has_set_only(
+    before.pages,
+    after.pages,
+    name,
+    row,
+    key_of(after.pages.seen(name, row)),
+    text,
+  )
 
   rows.setting_a_row_keeps_pairs(before.pages, after.pages, name, row, text)
   prove every view: View { is_paired(after.pages, view) } by {
@@ -135,5 +143,116 @@ proof fn commit_keeps_rows_whole(before: Pages, after: Pages, name: Text) {
 
   prove every view: View { is_paired(after, view) } by {
     rows.committing_keeps_pairs(before, after, name, view)
+  }
+}
+
+// A row has been inserted with `key`, or has kept it, or has been deleted, and the index has
+// followed.
+proof fn key_was_set(before: Engine, after: Engine, name: Text, row: Address, key: RowKey?) {
+  spec was = key_of(before.pages.seen(name, row))
+
+  require before.keys.describes(before.pages)
+    and before.is_open(name)
+    and after.has_only_written(before, name)
+  require every at: Address {
+    key_of(after.pages.seen(name, at))
+      == if at == row { key } else { key_of(before.pages.seen(name, at)) }
+  }
+
+  require if key is some(given) and key != was {
+    was is none and before.keys.find(name, given) is none
+  }
+
+  require every view: View, each: Text {
+    after.keys.row_in(view, each)
+      == if key != was
+          and each == (key else was)
+          and view.is_after(name, before.open[name].latest_mark()) {
+            if key is none { none } else { some(row) }
+          } else {
+            before.keys.row_in(view, each)
+          }
+  }
+
+  claim after.keys.describes(after.pages)
+
+  spec own = View { transaction: name, mark: none }
+  prove every view: View { after.keys.agrees_with(after.pages, view) } by {
+    prove before.keys.agrees_with(before.pages, view) and before.keys.agrees_with(before.pages, own)
+    if view.is_after(name, before.open[name].latest_mark()) {
+      prove every at: Address {
+        cell_in(before.pages, view, at) == before.pages.seen(name, at)
+      }
+
+      prove every at: Address { cell_in(after.pages, view, at) == after.pages.seen(name, at) }
+      prove every each: Text, at: Address {
+        (after.keys.row_in(view, each) == at) == (key_of(cell_in(after.pages, view, at)) == each)
+      } by {
+        keys.agrees_at(before.keys, before.pages, view, each, at)
+        keys.agrees_at(before.keys, before.pages, view, each, row)
+        keys.agrees_at(before.keys, before.pages, own, each, at)
+      }
+    } else {
+      prove every at: Address {
+        cell_in(after.pages, view, at) == cell_in(before.pages, view, at)
+      }
+
+      keys.same_views_agree(before.keys, before.pages, view, after.keys, after.pages, view)
+    }
+  }
+}
+
+proof fn rollback_keeps_keys(
+  index: Keys,
+  before: Pages,
+  new_index: Keys,
+  after: Pages,
+  name: Text,
+  target: Mark,
+) {
+  require index.describes(before)
+    and every at: Address { is_rolled_back(before, after, name, target, at) }
+  require every view: View, key: Text {
+    new_index.row_in(view, key) == index.row_in(view.before_rollback(name, target), key)
+  }
+
+  claim new_index.describes(after)
+
+  prove every view: View { new_index.agrees_with(after, view) } by {
+    spec was = view.before_rollback(name, target)
+    prove every at: Address { cell_in(after, view, at) == cell_in(before, was, at) }
+    keys.same_views_agree(index, before, was, new_index, after, view)
+  }
+}
+
+proof fn release_keeps_keys(
+  index: Keys,
+  before: Pages,
+  new_index: Keys,
+  after: Pages,
+  name: Text,
+  first: Mark,
+) {
+  require index.describes(before)
+    and every at: Address { is_released(before, after, name, first, at) }
+  require every view: View, key: Text {
+    new_index.row_in(view, key)
+      == if first == 0 and index.holder(key) == name {
+        index.find(name, key)
+      } else {
+        index.row_in(view.before_release(name, first), key)
+      }
+  }
+
+  claim new_index.describes(after)
+
+  prove every view: View { new_index.agrees_with(after, view) } by {
+    if first == 0 and view.transaction != name {
+      keys.committing_keeps_agreement(index, before, new_index, after, name, view)
+    } else {
+      spec was = view.before_release(name, first)
+      prove every at: Address { cell_in(after, view, at) == cell_in(before, was, at) }
+      keys.same_views_agree(index, before, was, new_index, after, view)
+    }
   }
 }

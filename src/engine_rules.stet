@@ -27,15 +27,38 @@ pub spec fn Engine.sees(self, name: Text, row: Row) -> Bool {
     and key_of(@pages.seen(name, row.number)) == row.key
 }
 
-// The text that an answer gives under this name, unless that's the transaction's own change.
-pub spec fn Engine.counted_text(self, name: Text, answer: Answer, named: RowName) -> Text? {
-  given: [Row] = match answer {
+// These are just the rows that the transaction sees whose keys begin with `prefix`, in byte order.
+pub spec fn is_listing(pages: Pages, name: Text, prefix: Text, listed: [Row]) -> Bool {
+  opaque
+  (every row in listed {
+    row_text(pages, name, row.number) == row.text
+      and key_of(pages.seen(name, row.number)) == row.key
+      and row.key is some(key)
+      and key.starts_with(prefix)
+  })
+    and (every at: Address, key: Text {
+      if key_of(pages.seen(name, at)) == key and key.starts_with(prefix) {
+        any row in listed { row.number == at }
+      }
+    })
+    and every late in 0..listed.size, early in 0..late {
+      listed[early].key is some(first) and listed[late].key is some(second) and first < second
+    }
+}
+
+pub spec fn rows_in(answer: Answer) -> [Row] {
+  match answer {
     :row(row) => [row]
     :listed(listed) => listed
     else => []
   }
+}
 
-  given.last_where(row => row.has_name(named) and @pages.holder(row.number) != name)?.text
+// The text that's given under this name, unless that's the transaction's own change.
+pub spec fn counted_text(pages: Pages, name: Text, given: [Row], named: RowName) -> Text? {
+  row = try given.last()
+  if row.has_name(named) and pages.holder(row.number) != name { return row.text }
+  counted_text(pages, name, given[..given.size - 1], named)
 }
 
 // These are all the reasons to refuse a statement. Lack of room isn't one of them.
@@ -62,17 +85,8 @@ pub spec fn Engine.may_insert(
   key: RowKey?,
 ) -> Bool {
   (page is none or (page else 0) < @pages.all.size)
-    and not (key is some(wanted) and @is_key_denied(name, wanted))
+    and not (key is some(wanted) and keys.is_denied(@pages, name, wanted))
     and @is_small_enough(key, text)
-}
-
-// The transaction sees a row with this key, or another has one, or would after a rollback.
-pub spec fn Engine.is_key_denied(self, name: Text, key: Text) -> Bool {
-  any view: View, at: Address {
-    (view.transaction != name or view.mark is none)
-      and (view.transaction == name or @pages.holder(at) == view.transaction)
-      and key_of(cell_in(@pages, view, at)) == key
-  }
 }
 
 pub spec fn Engine.is_small_enough(self, key: RowKey?, text: Text) -> Bool {
@@ -141,5 +155,24 @@ pub proof fn Engine.only_the_open_hold_room(self, name: Text) {
   claim every at: Address { @pages.holder(at) != name }
   claim every number: PageNumber {
     if @pages.all.get(number) is some(page) { page.reserved_for(name) == 0 }
+  }
+}
+
+// A key means the row with that key that the transaction sees, wherever its text is.
+pub proof fn Engine.key_names_its_row(self, name: Text, key: RowKey) {
+  require are_whole(@pages) and @keys.describes(@pages)
+  claim every at: Address {
+    (@number_of(name, :key(key)) == at) == (key_of(@pages.seen(name, at)) == key)
+  } by {
+    prove @keys.agrees_with(@pages, View { transaction: name, mark: none })
+    keys.agrees_at(@keys, @pages, View { transaction: name, mark: none }, key, at)
+  }
+
+  claim every at: Address {
+    if @number_of(name, :key(key)) == at { row_text(@pages, name, at) is not none }
+  } by {
+    prove @keys.agrees_with(@pages, View { transaction: name, mark: none })
+    keys.agrees_at(@keys, @pages, View { transaction: name, mark: none }, key, at)
+    rows.forward_has_guest(@pages, name, at)
   }
 }

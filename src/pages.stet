@@ -131,6 +131,7 @@ pub fn Pages.find_room(edit self, transaction: Text, bytes: Int) -> Address {
     @has_account(other, number) == (old self).has_account(other, number)
   }
 
+  claim result.page < old @all.size or result.slot == 0
   claim result.page < @all.size and @seen(transaction, result) is none
   claim if bytes <= @page_size - cell.header_bytes {
     @all[result.page].offers(transaction, bytes) == result.slot

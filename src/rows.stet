@@ -1,12 +1,30 @@
 // The rows that the slots amount to, and the rule that a moved row and its forward stay together.
 part rows_lemmas
 
-import ./cell { Address, Cell, target_of }
+import ./cell { Address, Cell, RowKey, key_of, target_of }
 import ./history { Mark }
 import ./pages { Pages }
 
 // What a transaction would see after a rollback to `mark`, or with no mark, what it sees now.
 pub spec data View { transaction: Text, mark: Mark? }
+
+// The view has the changes that `transaction` makes after the mark `latest`.
+pub spec fn View.is_after(self, transaction: Text, latest: Mark) -> Bool {
+  @transaction == transaction and (@mark else latest + 1) > latest
+}
+
+// The view that showed the same as this one does after the rollback, or after the release.
+pub spec fn View.before_rollback(self, transaction: Text, target: Mark) -> View {
+  if @is_after(transaction, target) { View { transaction, mark: target } } else { self }
+}
+
+pub spec fn View.before_release(self, transaction: Text, first: Mark) -> View {
+  if @transaction == transaction and (@mark else first) >= first {
+    View { transaction, mark: none }
+  } else {
+    self
+  }
+}
 
 pub spec fn cell_in(pages: Pages, view: View, at: Address) -> Cell? {
   if view.mark is some(mark) {
@@ -44,18 +62,23 @@ pub spec fn committed_text(pages: Pages, row: Address) -> Text? {
   }
 }
 
-// The transaction now sees `text` in this row, and sees every other row as it did before.
+// The transaction now sees `key` and `text` in this row, and sees every other row as it did before.
 pub spec fn has_set_only(
   before: Pages,
   after: Pages,
   transaction: Text,
   row: Address,
+  key: RowKey?,
   text: Text?,
 ) -> Bool {
-  every each: Address {
+  (every each: Address {
     row_text(after, transaction, each)
       == if each == row { text } else { row_text(before, transaction, each) }
-  }
+  })
+    and every each: Address {
+      key_of(after.seen(transaction, each))
+        == if each == row { key } else { key_of(before.seen(transaction, each)) }
+    }
 }
 
 // Forwards and guests are paired for every transaction, now and after any rollback.

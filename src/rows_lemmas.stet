@@ -30,6 +30,11 @@ pub proof fn setting_a_row_keeps_pairs(
     other == row or row_text(after, transaction, other) == row_text(before, transaction, other)
   }
 
+  claim every other: Address {
+    other == row
+      or key_of(after.seen(transaction, other)) == key_of(before.seen(transaction, other))
+  }
+
   spec view = View { transaction, mark: none }
   prove is_paired(before, view)
   prove every at: Address { cell_in(before, view, at) == before.seen(transaction, at) }
@@ -93,7 +98,7 @@ proof fn merged_cells_are_paired(
   }
 }
 
-spec fn is_before(at: Address, page: Int, slot: Int) -> Bool {
+pub spec fn is_before(at: Address, page: Int, slot: Int) -> Bool {
   at.page < page or (at.page == page and at.slot < slot)
 }
 

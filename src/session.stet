@@ -18,10 +18,11 @@ pub type Failure =
 
 pub program_only type Session { storage: Storage, engine: Engine }
   claim rows.are_whole(@engine.pages)
+  claim @engine.keys.describes(@engine.pages)
   claim @engine.pages.has_noted_changes_from(@storage.last_saved)
 
 pub fn Session.new(take storage: Storage, take pages: Pages, take keys: Keys) -> Session {
-  proved require pages.is_settled() and rows.are_whole(pages)
+  proved require pages.is_settled() and rows.are_whole(pages) and keys.describes(pages)
   proved require identical(storage.last_saved, pages.all)
 
   Session { storage, engine: Engine.new(pages, keys) }

@@ -66,7 +66,9 @@ pub fn create(folder: Path, page_size: PageSize) {
 
 // Reads what's committed, and leaves the files as they are.
 pub fn read(folder: Path) -> (Pages, Keys, Recovery) {
-  claim if succeeds { result.0.is_settled() and rows.are_whole(result.0) }
+  claim if succeeds {
+    result.0.is_settled() and rows.are_whole(result.0) and result.1.describes(result.0)
+  }
 
   _lock = lock_store(folder, shared: true)
 
@@ -78,7 +80,10 @@ pub fn read(folder: Path) -> (Pages, Keys, Recovery) {
 
 // Opens a store for this run alone, and rolls back whatever an earlier run left open.
 pub fn open(folder: Path) -> (Storage, Pages, Keys, Recovery) {
-  claim if succeeds { result.1.is_settled() and rows.are_whole(result.1) }
+  claim if succeeds {
+    result.1.is_settled() and rows.are_whole(result.1) and result.2.describes(result.1)
+  }
+
   claim if succeeds { identical(result.0.last_saved, result.1.all) }
 
   lock = lock_store(folder, shared: false)
@@ -211,6 +216,7 @@ fn replace_log(folder: Path, first: Batch) -> LogFile {
 
 fn load(folder: Path) -> Loaded {
   claim if succeeds { result.pages.is_settled() and rows.are_whole(result.pages) }
+  claim if succeeds { result.keys.describes(result.pages) }
 
   log_bytes = io.read("{folder}/log")
   contents = log.parse(log_bytes) else fail Problem.damaged_log

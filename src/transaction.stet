@@ -29,6 +29,10 @@ pub spec fn Transaction.has_left_alone(self, page: PageNumber, early: Int, late:
   every mark in early..late { not @has_changed(page, mark) }
 }
 
+pub spec fn Transaction.has_only_read(self, before: Transaction) -> Bool {
+  identical(@spans, before.spans) and identical(@all_pages, before.all_pages)
+}
+
 pub fn Transaction.new() -> Transaction {
   claim result.savepoints() == [none]
 
