@@ -206,11 +206,7 @@ pub fn Engine.take_changed_pages(edit self) -> List<PageNumber> {
     }
   }
 
-  claim if (old @keys).describes(old @pages) { @keys.describes(@pages) } by {
-    prove every view: View { @keys.agrees_with(@pages, view) } by {
-      keys.same_views_agree(old @keys, old @pages, view, @keys, @pages, view)
-    }
-  }
+  claim if (old @keys).describes(old @pages) { @keys.describes(@pages) }
 
   @pages.take_changed()
 }
@@ -271,7 +267,6 @@ fn Engine.list(self, name: Text, prefix: Text) -> List<Row> {
     (@keys.find(name, key) == at) == (key_of(@pages.seen(name, at)) == key)
   } by {
     prove @keys.agrees_with(@pages, View { transaction: name, mark: none })
-    keys.agrees_at(@keys, @pages, View { transaction: name, mark: none }, key, at)
   }
 
   found = @keys.list(name, prefix)
@@ -284,10 +279,6 @@ fn Engine.list(self, name: Text, prefix: Text) -> List<Row> {
     if key_of(@pages.seen(name, at)) == key and key.starts_with(prefix) {
       any row in listed { row.number == at }
     }
-  } by {
-    prove @keys.find(name, key) == at
-    prove any each in found { each.key == key }
-    if found.find_where(each => each.key == key) is some(index) { prove listed[index].number == at }
   }
 
   listed
@@ -313,7 +304,6 @@ fn note_each(edit reader: Transaction, pages: Pages, name: Text, given: [Row]) {
   }
 
   for done, row in given {
-    invariant reader.has_only_read(old reader)
     invariant every named: RowName {
       reader.last_read.get(named)
         == (counted_text(pages, name, given[..done], named) else (old reader).last_read.get(named))

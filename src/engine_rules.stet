@@ -163,16 +163,11 @@ pub proof fn Engine.key_names_its_row(self, name: Text, key: RowKey) {
   require are_whole(@pages) and @keys.describes(@pages)
   claim every at: Address {
     (@number_of(name, :key(key)) == at) == (key_of(@pages.seen(name, at)) == key)
-  } by {
-    prove @keys.agrees_with(@pages, View { transaction: name, mark: none })
-    keys.agrees_at(@keys, @pages, View { transaction: name, mark: none }, key, at)
   }
 
   claim every at: Address {
     if @number_of(name, :key(key)) == at { row_text(@pages, name, at) is not none }
   } by {
-    prove @keys.agrees_with(@pages, View { transaction: name, mark: none })
-    keys.agrees_at(@keys, @pages, View { transaction: name, mark: none }, key, at)
     rows.forward_has_guest(@pages, name, at)
   }
 }

@@ -74,12 +74,8 @@ pub proof fn Keys.are_unique(self, pages: Pages, view: View, one: Address, other
   claim not share_a_key(pages.committed(one), pages.committed(other))
 
   spec start = View { ..view, mark: 0 }
-  leads_to_row(self, pages, view, one)
-  leads_to_row(self, pages, view, other)
   leads_to_row(self, pages, start, one)
   leads_to_row(self, pages, start, other)
-  prove cell_in(pages, start, one) == pages.committed(one)
-  prove cell_in(pages, start, other) == pages.committed(other)
 }
 
 pub fn Keys.new() -> Keys { Keys {} }
@@ -139,7 +135,6 @@ pub fn Keys.list(self, transaction: Text, prefix: Text) -> List<Listed> {
   spec entries = matching.entries()
   proof { matching.is_ascending_when_valid() }
   proof has_just_the_prefix(@slots.in_order.entries(), prefix)
-  prove every entry in entries { entry.key.starts_with(prefix) }
   prove every key: Text {
     if key.starts_with(prefix) and @slots.in_order.has(key) {
       any entry in entries { entry.key == key }
@@ -152,9 +147,6 @@ pub fn Keys.list(self, transaction: Text, prefix: Text) -> List<Listed> {
   spec var done = 0
   for entry in matching {
     invariant 0 <= done <= entries.size and _rest.entries() == entries[done..]
-    invariant every listed in found {
-      listed.key.starts_with(prefix) and @find(transaction, listed.key) == listed.row
-    }
 
     invariant every index in 0..done {
       if @find(transaction, entries[index].key) is not none {
@@ -163,7 +155,6 @@ pub fn Keys.list(self, transaction: Text, prefix: Text) -> List<Listed> {
     }
 
     invariant every listed in found, index in done..entries.size { listed.key < entries[index].key }
-    invariant every late in 0..found.size, early in 0..late { found[early].key < found[late].key }
 
     spec done += 1
     if @find(transaction, entry.key) is some(row) { found.push(Listed { key: entry.key, row }) }
@@ -304,14 +295,7 @@ fn take_keys(edit spans: Spans, from: Mark) -> Set<Text> {
   }
 
   var keys = Set<Text>()
-  for mark in from..spans.size {
-    invariant every done in from..mark, key: Text {
-      if spans[done].has(key) { keys.has(key) }
-    }
-
-    keys.add_all(spans[mark])
-  }
-
+  for mark in from..spans.size { keys.add_all(spans[mark]) }
   spans.truncate(from)
   keys
 }

@@ -87,7 +87,6 @@ proof fn untouched_since(
     }
   } by {
     spec end = max(mark, changed.get(name)?.size else 0)
-    prove is_noted(slots, changed, key)
     prove slots.version(key, mark) == slots.version(key, end)
   }
 }
@@ -95,10 +94,6 @@ proof fn untouched_since(
 pub proof fn leads_to_row(keys: Keys, pages: Pages, view: View, at: Address) {
   require keys.describes(pages)
   claim if key_of(cell_in(pages, view, at)) is some(key) { keys.row_in(view, key) == at }
-
-  prove keys.agrees_with(pages, view)
-
-  if key_of(cell_in(pages, view, at)) is some(key) { agrees_at(keys, pages, view, key, at) }
 }
 
 pub proof fn agrees_at(keys: Keys, pages: Pages, view: View, key: Text, at: Address) {
@@ -167,31 +162,24 @@ pub proof fn holder_could_need(keys: Keys, pages: Pages, transaction: Text, key:
       or (keys.holder(key) else transaction) != transaction)
     == is_denied(pages, transaction, key)
 
-  spec own = View { transaction, mark: none }
   prove every view: View, at: Address {
     (keys.row_in(view, key) == at) == (key_of(cell_in(pages, view, at)) == key)
-  } by {
-    agrees_at(keys, pages, view, key, at)
   }
 
-  if keys.find(transaction, key) is some(at) {
-    prove key_of(cell_in(pages, own, at)) == key
-    prove is_denied(pages, transaction, key)
-  } else if keys.slots.by_key.get(key) is some(slot)
+  if keys.find(transaction, key) is not none { return }
+
+  // The holder's own slot has the key at some mark, since no committed row does.
+  if keys.slots.by_key.get(key) is some(slot)
       and slot.holder is some(holder)
       and holder != transaction {
-    prove not slot.is_vacant_for(transaction)
     spec mark = slot.contents.past.first_where(version => version.value is not none)?.mark
     if slot.contents.past.find_where(version => version.value is not none) is some(index) {
       history.version_is_reached(slot.contents.past, slot.contents.now, index)
     }
 
     spec view = View { transaction: holder, mark }
-    prove keys.row_in(view, key) is not none
     if keys.row_in(view, key) is some(at) {
-      prove key_of(cell_in(pages, view, at)) == key
       prove key_of(cell_in(pages, View { transaction: holder, mark: 0 }, at)) != key
-      prove is_denied(pages, transaction, key)
     }
   } else {
     prove every view: View, at: Address {
@@ -199,11 +187,8 @@ pub proof fn holder_could_need(keys: Keys, pages: Pages, transaction: Text, key:
         key_of(cell_in(pages, view, at)) != key
       }
     } by {
-      prove key_of(cell_in(pages, own, at)) != key
       prove key_of(cell_in(pages, View { transaction, mark: 0 }, at)) != key
     }
-
-    prove every at: Address { key_of(cell_in(pages, own, at)) != key }
   }
 }
 
