@@ -38,17 +38,19 @@ output's reader has gone.
 
 ## Scripts
 Each statement begins with its transaction's name, so the order of the lines is the interleaving.
-A row is a text, written as in JSON, and its number is `PAGE:SLOT`. A line that starts with `#` is a
-comment.
+A row is a text, written as in JSON, and its number is `PAGE:SLOT`. It may also have a key, such as
+`@cart-9`. A line that starts with `#` is a comment.
 
 | Line | What it does |
 |-|-|
 | `ann: begin`, `ann: commit`, `ann: rollback` | Starts or ends a transaction |
 | `ann: insert "tea"` | Adds a row, and prints its number |
 | `ann: insert on 0 "tea"` | The same, but asks page 0 first |
+| `ann: insert @cart-9 "tea"`, `ann: insert on 0 @cart-9 "tea"` | Adds a row with a key |
 | `ann: read 0:1` | Prints a row as Ann has changed it, or else as it's committed |
 | `ann: update 0:1 "jam"` | Changes a row. If it no longer fits, it's kept on another page under the same number |
 | `ann: delete 0:1` | Deletes a row |
+| `ann: list @cart-` | Prints the rows that Ann sees whose keys begin with that, in byte order of their keys. `list @` gives every keyed row |
 | `ann: savepoint s` | Sets a savepoint |
 | `ann: rollback to s` | Undoes what followed it, and keeps the savepoint |
 | `ann: release s` | Gives up that savepoint and the later ones, and the room that only they needed |
@@ -56,6 +58,24 @@ comment.
 | `pages` | Prints each page's account and slots, with the open transactions' changes |
 | `checkpoint` | Writes every changed page to the page file, committed or not |
 | `kill` | Stops at once, with no rollback and no more writes |
+
+### Keys
+A key is `@` and then 1 to 40 ASCII letters, digits, `-` or `_`, and case matters. A row keeps its
+key until it's deleted. `read`, `update` and `delete` take a key in place of a number, and it means
+the row with that key that the transaction sees.
+
+    ann: insert @cart-9 "tea"           ann: inserted 0:0 @cart-9
+    bob: insert @cart-9 "jam"           bob: refused: key @cart-9 is held by ann
+    ann: commit                         ann: committed
+    bob: insert @cart-9 "jam"           bob: refused: row @cart-9 already exists
+    bob: read @cart-9                   bob: read 0:0 @cart-9 "tea"
+
+A transaction can at once reuse a key that it has deleted. Others can as soon as no rollback could
+bring it back. A listing counts as a read of each row in it, and holds nothing, so others can still
+add a row that it would have had.
+
+Stores from before keys open as they are. Once a store has had a keyed row, an earlier build may
+report it as damaged.
 
 ### When a row has changed since you read it
 An update or a delete is refused if its transaction has read that row number, and the text that's
@@ -76,9 +96,15 @@ A read holds nothing, and a commit is never refused over one. So **a row that yo
 still change before you commit.** If you depend on it, update it to the text that you read, which
 holds it. A row that you change without reading it isn't checked at all.
 
+A read of a keyed row counts under both its number and its key. A change is checked under the one
+that it gives, and a change by key is checked even if the key is now on another number. So **change
+a cart by its key:** if it was deleted and inserted again, you may have read nothing under its new
+number.
+
 ## How it works
-A page's header takes 8 bytes, and each row takes 8 more than its text. A transaction's reserve on
-a page is the most that it had there at its start or at a savepoint, less what it has there now.
+A page's header takes 8 bytes, and each row takes 8 more than its key and its text. The key, with
+its `@`, stays on the row's own page when the text moves. A transaction's reserve on a page is the
+most that it had there at its start or at a savepoint, less what it has there now.
 
 A store is two files. `pages` has the pages, and `log` has those that changed since the last
 checkpoint, with the undo for their uncommitted changes. A commit adds one record to the log and
@@ -86,14 +112,19 @@ syncs it. The log also has each page's checksum, so copy or restore the two file
 
 A command holds the whole store in memory. Loading a million rows of 100 bytes in one transaction
 took about a second and 640 MB. A transaction keeps a copy of each row that it has read, which took
-160 MB for all of those. A write takes a step for each open transaction that has written to its
+200 MB for all of those. A write takes a step for each open transaction that has written to its
 page, and a search for room takes one for each page whose empty slots are all held. A release visits
 every page that has changed since its savepoint. So thousands of any of those take seconds.
 
+The index of keys is built from the pages when a store is loaded. With keys in no order, loading
+those million rows took 5 seconds and 950 MB, and reading each by key in a later run took 3. A
+release also visits every key that was added or deleted since its savepoint, and a listing passes
+over those with its prefix that it has deleted, or that others have added and not committed.
+
 In src/, start with page.stet, which keeps the accounts. engine.stet runs transactions on the pages,
-storage.stet keeps the files, and session.stet joins the two. The claims on `Engine.run` say what
-each statement does, in the terms of engine_rules.stet and rows.stet. The files that end in _lemmas
-have only proofs.
+keys.stet indexes their keys, storage.stet keeps the files, and session.stet joins the engine to the
+files. The claims on `Engine.run` say what each statement does, in the terms of engine_rules.stet,
+rows.stet and keys.stet. The files that end in _lemmas have only proofs.
 
 ## What's proved, and what's tested
 The proofs hold for any number of pages, transactions and savepoints.
@@ -111,47 +142,59 @@ The proofs hold for any number of pages, transactions and savepoints.
 
 **Statements, on the pages in memory**
 - A rollback, to the start or to a savepoint, fits and can't crash. It reaches every page, and gives
-  each slot what the transaction saw there at that point, apart from what others have committed
-  since. The one panic that the proof leaves out is that of an index with 2^48 entries.
+  each slot what the transaction saw there at that point, key included, apart from what others have
+  committed since. The one panic that the proof leaves out is that of an index with 2^48 entries.
 - A commit commits everything that its transaction saw, on every page, and no other statement
   changes what's committed. A transaction that has ended holds no bytes or slots.
 - No statement touches another transaction's changes, savepoints or reads, and a read gives the
   reader's own change or else the committed row.
-- A transaction remembers the text that it last read in each row, leaving out reads of rows that it
-  held. It starts with nothing read, and forgets nothing until it ends.
-- An update or a delete of a row that was read is accepted only if that text is still the committed
-  one, or no row is committed there. It's refused as changed only if the committed text differs.
-- A read changes no page, and makes no difference to which statements the others may run.
+- A transaction remembers the text that it last read or listed under each number and each key,
+  leaving out rows that it held. It starts with nothing read, and forgets nothing until it ends.
+- An update or a delete under a number or a key that was read is accepted only if that text is still
+  the row's committed one, or the transaction already holds the row. It's refused as changed only if
+  the committed text differs, and never if the transaction holds the row.
+- A read or a listing changes no page, and makes no difference to which statements the others may
+  run.
 - An insert, an update or a delete sets its own row and no other.
 - Every forward leads to a guest, and every guest has exactly one forward. That's so in what each
   transaction sees, and would be after any of its rollbacks. It's checked when a store is loaded.
 - A statement is refused exactly when its transaction, savepoint, page or row isn't there, it begins
-  a transaction that's open, its row is held by another or has changed since it was read, or its
-  text is too large for a page. It has then changed nothing.
+  a transaction that's open, its row is held by another or has changed since it was read, its key
+  is taken, or its key and text are too large for a page. It has then changed nothing.
+
+**Keys, on the pages in memory**
+- No two committed rows share a key, and nor do two that a transaction sees, or would see after any
+  of its rollbacks. It's checked when a store is loaded.
+- A row has the key that it was inserted with until it's deleted, wherever its text moves. A key
+  finds the row with that key that the transaction sees.
+- A key is taken exactly when the transaction sees a row with it, or another transaction has such a
+  row, or would after one of its rollbacks.
+- A listing has just the rows that the transaction sees whose keys have the prefix, each once, in
+  byte order of their keys.
 
 **Saving and recovery**
 - Before a commit is reported, every page that has changed since the last save is put in one log
   record, with its undo, and that's written and then synced.
 - Recovering a page that was saved like that always fits, and gives every slot just what was
-  committed there. This covers the page's bytes as well as its undo.
+  committed there, key included. This covers the page's bytes as well as its undo.
 
 **Where the proofs stop.** They're about calls that return, except where they say "can't crash". So
-an insert, an update or a delete isn't proved not to crash. Each write checks as it runs that no
-other transaction holds the slot.
+an insert, an update, a delete or a listing isn't proved not to crash. Each write checks as it runs
+that no other transaction holds the slot or the key.
 
 The rest is only tested:
 - Which page is chosen when several have room, that a row is held when only its guest has changed,
   and the reasons, names and numbers in an answer. Drawn interleavings are compared with a plain
-  model that tries every combination of rollbacks. Some run short of bytes, some of slots, and some
-  share two rows.
-- That a changed row's committed text stays the same while it's held. So it's only tested that a
-  holder is never refused as changed, and that the text which a commit replaces is still the one
-  that was last read.
+  model that tries every combination of rollbacks. Some run short of bytes, some of slots, some
+  share two rows, and some share three keys.
+- That a changed row's committed text stays the same while it's held. So it's only tested that the
+  text which a commit replaces is still the one that was last read.
+- That keys are found and listed without a search, by timing a million of them.
 - The way from a saved record to the next run: the log's framing, checkpoints, and finding each
   page's latest copy. Drawn scripts with savepoints and checkpoints run one after another on the
   same files, ending in kills, mistakes and power cuts, and all that they print is compared with the
   model. Drawn and fixed scripts also run under simulated disk faults, and a fixed one under real
-  SIGKILLs.
+  SIGKILLs. Some of the drawn ones have keys, which tests that a kill never loses or doubles one.
 - That what `rows` shows after a failed run is committed, and outlasts a power cut.
 - That damage is reported, by flipping bits in the files of drawn stores, spoiling stretches of
   drawn logs, and mixing files from different times.
