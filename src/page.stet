@@ -118,6 +118,11 @@ pub fn Page.room_for(self, transaction: Text) -> Int { @free() + @reserved_for(t
 pub proof fn Page.has_room_to_roll_back(self, transaction: Text, mark: Mark) {
   claim header_bytes + bytes_at(@slots, transaction, mark) <= @size
   claim bytes_at(@slots, transaction, mark) <= bytes_now(@slots) + @reserved_for(transaction)
+
+  // These steps only make the proof quicker and steadier.
+  prove need(@accounts, transaction, mark) <= @reserved_for(transaction)
+  prove every account in @accounts.values() { account.reserved() >= 0 }
+  prove @reserved_for(transaction) <= @reserved
 }
 
 // The page has room for all of its open transactions to be undone at once, as they are after a
