@@ -1,7 +1,12 @@
 # Notes
 
 ## Open questions
-None.
+- What should a rename do if the row's own page lacks room for the new key, even with the text moved
+  away? The ticket doesn't say. The key has to be on that page, and rules 1, 4 and 15 leave no way
+  to make room, so it's refused, with the page's account.
+- Should a rename be refused if its row has changed since it was read? The ticket doesn't list that
+  refusal and no text is lost, so it's accepted. Rule 9 is kept by refusing the update or the delete
+  that follows, even under the new key.
 
 ## Rules that must always hold
 1. I can always roll back, to my start or to any savepoint, and every row returns to its original
@@ -25,6 +30,8 @@ None.
 13. My rollbacks always bring every row back with its key.
 14. I'm refused a key only when I see a row with it, or another open transaction has it or could
     need it back.
+15. A rename never changes a row's number or its text, or any other row.
+16. Once my rename is committed, the row has just its new key, in this run and in later ones.
 
 ## Other rules
 - Interleaved scripts are one script whose lines name their transactions, so the author chooses the
@@ -37,18 +44,28 @@ None.
 - Only a `read` or a `list` that gives the committed row counts as reading it, even while another
   transaction holds that row. A read of the transaction's own change, a refused read, `rows` and
   `pages` neither count nor cancel an earlier read.
+- A row that a transaction has renamed, and hasn't inserted or updated, still has its committed
+  text. Reading it counts as reading the committed row. An update or a delete by its new key is
+  checked under the name that the first of those renames gave. A rename doesn't count as a read.
 - A read of a keyed row counts under both its number and its key. An update or a delete is checked
   only under the one that it gives, even if the key is now on another number.
+- When a rename is committed, what another transaction last read of that row counts under the new
+  key too, unless it last read that key on another number. The row is known by its number and its
+  former key. A row that the renamer deleted and one that it inserted there are taken for the same
+  row, if it has renamed either.
 - What a transaction has read lasts until it ends, whatever savepoints it rolls back to or releases.
   A later transaction of the same name starts with nothing read.
-- A row that the transaction hasn't read, or that it holds because it has inserted or changed it, is
+- A row that the transaction hasn't read, or that it holds because it has inserted or updated it, is
   never refused as changed. That's so whether it was changed by its number or by its key.
 - An update or a delete gets the first of these refusals that applies: there is no row, it's held,
   it has changed since it was read, the text is too large.
 - An insert gets the first of these: there is no such page, its transaction sees a row with that
   key, another open transaction has that key or would after a rollback, the row is too large.
-- A deleted row's key can be used again: at once by the transaction that deleted it, and by others
-  once no rollback could bring it back.
+- A rename gets the first of these: there is no row, it's held, its transaction sees a row with the
+  new key, another has that key or would after a rollback, the row is too large, its own page lacks
+  room for the key.
+- A deleted row's key, or a renamed row's old one, can be used again: at once by the transaction
+  that gave it up, and by others once no rollback could bring it back.
 - A word is taken for a key if it starts with `@`. A listing's prefix is `@` alone or a whole key,
   and anything else there is a mistake in the script.
 - A refused statement leaves its transaction open, and the script goes on. A line that can't be read
@@ -58,7 +75,8 @@ None.
   and otherwise asks the last page. If the page that's asked refuses, the row goes to the page with
   the least room that will take it, starting with those where the transaction has a reserve. A page
   is added only if none will, and pages are never removed. Only the page that was asked explains.
-- An update asks the row's own page first, and then the page that it's kept on, if that's another.
+- An update or a rename asks the row's own page first, and then the page that it's kept on, if
+  that's another. A text is never kept as a guest on its row's own page.
 - A text that has half of a surrogate pair, such as `"\ud83d"`, is a mistake in the script.
 - A row has to fit on one page, so its key and its text together are at most 16 bytes less than the
   page size. A key takes its bytes, `@` included, on the row's own page, even when the text moves.
