@@ -22,7 +22,7 @@ Address is Shown {
 pub type RowKey = Text where 1 <= it.size <= 40
 
 // A row that outgrows its page becomes a `guest` of another, and leaves a `forward` in its slot.
-// A forward takes only the slot and the key, so there is always room for one.
+// A forward takes only the slot and the key, so there is room for one unless the key grows.
 //
 // The keyed cases are separate, and boxed, so that a row without a key pays nothing for them in
 // memory or in the log. Use the functions below to treat both kinds alike.

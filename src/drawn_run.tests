@@ -138,6 +138,7 @@ fn spelled(statement: Statement) -> Text {
     :read(row) => "read {row}"
     :list(prefix) => "list @{prefix}"
     :update(row, text) => "update {row} {json.encode(text)}"
+    :rename(row, key) => "rename {row} @{key}"
     :delete(row) => "delete {row}"
     :savepoint(savepoint) => "savepoint {savepoint}"
     :roll_back_to(savepoint) => "rollback to {savepoint}"

@@ -84,7 +84,7 @@ pub fn Engine.run(edit self, name: Text, statement: Statement) -> Answer {
   }
 
   // A statement sets the row that it's about, and no other. A new row's number wasn't in use.
-  // A row keeps the key that it was inserted with until it's deleted.
+  // A row keeps its key until it's renamed or deleted.
   claim if statement is :insert(text, _, key) and succeeds {
     result is :placed(placement)
       and placement.key == key
@@ -97,6 +97,14 @@ pub fn Engine.run(edit self, name: Text, statement: Statement) -> Answer {
       and (old self).number_of(name, named) == placement.row
       and placement.key == key_of((old @pages).seen(name, placement.row))
       and has_set_only(old @pages, @pages, name, placement.row, placement.key, text)
+  }
+
+  claim if statement is :rename(named, key) and succeeds {
+    result is :placed(placement)
+      and (old self).number_of(name, named) == placement.row
+      and placement.key == key
+      and row_text(old @pages, name, placement.row) is some(text)
+      and has_set_only(old @pages, @pages, name, placement.row, key, text)
   }
 
   claim if statement is :delete(named) and succeeds {
@@ -177,6 +185,7 @@ pub fn Engine.run(edit self, name: Text, statement: Statement) -> Answer {
       proof key_was_set(old self, self, name, row, placement.key)
       return :placed(placement)
     }
+    :rename(named, key) => return :placed(@rename(name, named, key))
     :delete(named) => {
       Row { number: row, key, .. } = @find_writable(name, named)
       @delete(name, row)
@@ -423,7 +432,13 @@ fn Engine.insert(
 }
 
 // The row's own page is asked first, and then the page where it's a guest, if it is one.
-fn Engine.update(edit self, name: Text, row: Address, text: Text) -> Placement {
+fn Engine.update(
+  edit self,
+  name: Text,
+  row: Address,
+  text: Text,
+  new_key: RowKey? = none,
+) -> Placement {
   proved require are_whole(@pages)
   proved require row_text(@pages, name, row) is not none
   spec key_before = key_of((old @pages).seen(name, row))
@@ -461,18 +476,24 @@ fn Engine.update(edit self, name: Text, row: Address, text: Text) -> Placement {
   proof rows.forward_has_guest(@pages, name, row)
   home = @seen_cell(name, row)
   guest = target_of(home)
-  key = key_of(home)
+  key = new_key else key_of(home)
   @check_size(key, text)
+  if new_key is some(given) { @check_room_for_key(name, row, given) }
 
   refusal = @offer(name, row, new_row(key, text)) else {
     if guest is some(left) { @put(name, left, none) }
     return Placement { row, key, page: row.page, passed_over: [] }
   }
 
+  // A forward that outgrows the slot takes its room first, or else the text could be given that.
+  if slot_bytes + key_bytes(key) > cell.cost(home) {
+    @put(name, row, new_forward(key, guest else row))
+  }
+
   var passed_over: List<PageRefusal> = [refusal]
   if guest is some(stay) {
     passed_over.push(@offer(name, stay, :guest(text)) else {
-      @put(name, row, new_forward(key, stay))  // It's unchanged, but writing it holds the row.
+      @put(name, row, new_forward(key, stay))  // Even if it's unchanged, this holds the row.
       return Placement { row, key, page: stay.page, passed_over }
     })
   }
@@ -482,6 +503,15 @@ fn Engine.update(edit self, name: Text, row: Address, text: Text) -> Placement {
   @put(name, row, new_forward(key, target))
   if guest is some(left) { @put(name, left, none) }
   Placement { row, key, page: target.page, passed_over }
+}
+
+fn Engine.rename(edit self, name: Text, named: RowName, key: RowKey) -> Placement {
+  row = @find_unheld(name, named)
+  @check_key(name, key)
+  placement = @update(name, row.number, row.text, key)
+  @give_key(name, row.key, none)
+  @give_key(name, key, row.number)
+  placement
 }
 
 fn Engine.delete(edit self, name: Text, row: Address) {
@@ -495,7 +525,7 @@ fn Engine.delete(edit self, name: Text, row: Address) {
   @put(name, row, none)
 }
 
-// Follows the insert or the delete of a row, which may have a key.
+// Follows the insert, the rename or the delete of a row, which may have a key.
 fn Engine.give_key(edit self, name: Text, key: RowKey?, row: Address?) {
   if key is some(given) { @keys.write(name, @open[name].latest_mark(), given, row) }
 }
@@ -607,7 +637,34 @@ fn Engine.check_size(self, key: RowKey?, text: Text) {
   if bytes > limit { fail Refusal.too_large(bytes, limit) }
 }
 
-// Like `find`, but fails unless the transaction may change the row.
+// A key stays on its row's own page, so that needs room for a forward with it at the least.
+fn Engine.check_room_for_key(self, name: Text, row: Address, key: RowKey) {
+  claim succeeds == @pages.has_room_for(name, row, slot_bytes + key_bytes(key))
+
+  page = @pages.all[row.page]
+  needed = slot_bytes + key_bytes(key) - cell.cost(page.contents(row.slot))
+  if needed <= page.room_for(name) { return }
+  shortage: Shortage = :bytes(needed, page.room_for(name))
+  fail Refusal.no_room_for_key(key, PageRefusal { shortage, account: @account(row.page) })
+}
+
+// Like `find`, but fails if another transaction holds the row.
+fn Engine.find_unheld(self, name: Text, named: RowName) -> Row {
+  proved require are_whole(@pages) and @keys.describes(@pages)
+  claim succeeds == @may_hold(name, named)
+  claim if succeeds {
+    @number_of(name, named) == result.number and @sees(name, result)
+  }
+
+  row = @find(name, named)
+  if @pages.slot(row.number)?.holder is some(holder) and holder != name {
+    fail Refusal.held(named, holder)
+  }
+
+  row
+}
+
+// Like `find`, but fails unless the transaction may overwrite the row's text.
 fn Engine.find_writable(self, name: Text, named: RowName) -> Row {
   proved require are_whole(@pages) and @keys.describes(@pages)
   claim succeeds == @may_change(name, named)
@@ -621,13 +678,10 @@ fn Engine.find_writable(self, name: Text, named: RowName) -> Row {
 
   claim if fails Refusal.changed_since_read(reported) { @has_changed_since_read(name, reported) }
 
-  row = @find(name, named)
-  if @pages.slot(row.number)?.holder is some(holder) {
-    if holder != name { fail Refusal.held(named, holder) }
+  row = @find_unheld(name, named)
 
-    // It passed at its first change, perhaps under its other name, or else it's new.
-    return row
-  }
+  // It passed at its first change, perhaps under its other name, or else it's new.
+  if @pages.slot(row.number)?.holder == name { return row }
 
   if @open[name].last_read.get(named) is some(known) and @committed_row(row.number)?.text != known {
     fail Refusal.changed_since_read(named)

@@ -172,6 +172,10 @@ test "transactions that compete for keys agree with the model" (seed: Int, extra
   _ = compare_with_model(seed, 64 + Int(extra_bytes) % 16, :keys)
 }
 
+test "transactions that rename rows agree with the model" (seed: Int, extra_bytes: u8) {
+  _ = compare_with_model(seed, 64 + Int(extra_bytes) % 16, :new_keys)
+}
+
 test "the scripts that compete for slots do run out of them" {
   refusals = List.filled_by(20, seed => compare_with_model(seed, 64, :slots))
   expect refusals.count(count => count > 0) >= 10 and refusals.sum() >= 60

@@ -61,7 +61,7 @@ pub spec fn counted_text(pages: Pages, name: Text, given: [Row], named: RowName)
   counted_text(pages, name, given[..given.size - 1], named)
 }
 
-// These are all the reasons to refuse a statement. Lack of room isn't one of them.
+// These are all the reasons to refuse a statement. Lack of room for a text isn't one of them.
 pub spec fn Engine.accepts(self, name: Text, statement: Statement) -> Bool {
   if not @is_open(name) { return statement is :begin }
   match statement {
@@ -71,6 +71,7 @@ pub spec fn Engine.accepts(self, name: Text, statement: Statement) -> Bool {
     :update(named, text) => @may_change(name, named)
       and @number_of(name, named) is some(row)
       and @is_small_enough(key_of(@pages.seen(name, row)), text)
+    :rename(named, key) => @may_rename(name, named, key)
     :delete(named) => @may_change(name, named)
     :roll_back_to(savepoint) | :release(savepoint) => @savepoints(name).has(savepoint)
     :list(_) | :savepoint(_) | :commit | :roll_back => true
@@ -93,10 +94,22 @@ pub spec fn Engine.is_small_enough(self, key: RowKey?, text: Text) -> Bool {
   (if key is some(given) { 1 + given.size } else { 0 }) + text.size <= @pages.page_size - 16
 }
 
-pub spec fn Engine.may_change(self, name: Text, named: RowName) -> Bool {
+pub spec fn Engine.may_rename(self, name: Text, named: RowName, key: RowKey) -> Bool {
+  @may_hold(name, named)
+    and not keys.is_denied(@pages, name, key)
+    and @number_of(name, named) is some(row)
+    and row_text(@pages, name, row) is some(text)
+    and @is_small_enough(key, text)
+    and @pages.has_room_for(name, row, 8 + 1 + key.size)
+}
+
+pub spec fn Engine.may_hold(self, name: Text, named: RowName) -> Bool {
   @number_of(name, named) is some(row)
     and (@pages.holder(row) is none or @pages.holder(row) == name)
-    and not @has_changed_since_read(name, named)
+}
+
+pub spec fn Engine.may_change(self, name: Text, named: RowName) -> Bool {
+  @may_hold(name, named) and not @has_changed_since_read(name, named)
 }
 
 pub spec fn Engine.has_changed_since_read(self, name: Text, named: RowName) -> Bool {
@@ -111,7 +124,7 @@ pub spec fn Engine.has_changed_since_read(self, name: Text, named: RowName) -> B
 pub spec fn savepoints_after(before: [Text?], statement: Statement) -> [Text?] {
   match statement {
     :begin => [none]
-    :insert(_, _, _) | :read(_) | :list(_) | :update(_, _) | :delete(_) => before
+    :insert(_, _, _) | :read(_) | :list(_) | :update(_, _) | :rename(_, _) | :delete(_) => before
     :savepoint(savepoint) => before + [some(savepoint)]
     :roll_back_to(savepoint) =>
       before[..(before.find_last_where(each => each == savepoint) else -1) + 1]

@@ -14,6 +14,7 @@ import ./storage { Recovery }
 //   begin, commit, rollback
 //   insert [on PAGE] [@KEY] "TEXT"
 //   read ROW, update ROW "TEXT", delete ROW, where ROW is PAGE:SLOT or @KEY
+//   rename ROW @KEY
 //   list @PREFIX
 //   savepoint NAME, rollback to NAME, release NAME
 data Options { command: Command }

@@ -169,14 +169,15 @@ fn Model.too_full(self, name: Text, page: Int, needed: Int) -> PageRefusal {
   PageRefusal { shortage: :bytes(needed, @room(name, page)), account: @account(page) }
 }
 
-fn Model.best_place(self, name: Text, contents: Cell) -> Address? {
+// A guest is never put on its `home` page.
+fn Model.best_place(self, name: Text, contents: Cell, home: Int? = none) -> Address? {
   vacancies = List.filled_by(@page_count, page => page).filter_map(page => @vacancy(name, page))
-  fitting = vacancies.filter(at => @fits(name, at, contents))
+  fitting = vacancies.filter(at => at.page != home and @fits(name, at, contents))
   fitting.min_by(at => (@own_reserve(name, at.page) == 0, @room(name, at.page)))
 }
 
-fn Model.elsewhere(edit self, name: Text, contents: Cell) -> Address {
-  address = @best_place(name, contents) else Address { page: @page_count, slot: 0 }
+fn Model.elsewhere(edit self, name: Text, contents: Cell, home: Int? = none) -> Address {
+  address = @best_place(name, contents, home) else Address { page: @page_count, slot: 0 }
   @page_count = max(@page_count, address.page + 1)
   @put(name, address, contents)
   address
@@ -219,9 +220,8 @@ fn Model.insert(
   Placement { row, key, page: row.page, passed_over }
 }
 
-fn Model.update(edit self, name: Text, row: Address, text: Text) -> Placement {
+fn Model.update(edit self, name: Text, row: Address, key: RowKey?, text: Text) -> Placement {
   var places: List<Address> = [row], passed_over = List<PageRefusal>(), chosen: Address? = none
-  key = @key(name, row)
   if @guest(name, row) is some(guest) { places.push(guest) }
   for place in places {
     contents = if place == row { home_cell(key, text) } else { :guest(text) }
@@ -233,7 +233,7 @@ fn Model.update(edit self, name: Text, row: Address, text: Text) -> Placement {
     passed_over.push(@too_full(name, place.page, bytes_of(contents) - bytes_of(@seen(name, place))))
   }
 
-  target = chosen else @elsewhere(name, :guest(text))
+  target = chosen else @elsewhere(name, :guest(text), row.page)
   for place in places {
     if place != target and place != row { @put(name, place, none) }
   }
@@ -250,9 +250,24 @@ fn Model.check(self, name: Text, statement: Statement) {
   }
 
   open = @open.get(name) else fail Refusal.not_open
-  if statement is :update(named, _) | :delete(named) {
+  if statement is :update(named, _) | :rename(named, _) | :delete(named) {
     row = @number(name, named)
     if @holder(row) is some(holder) and holder != name { fail Refusal.held(named, holder) }
+  }
+
+  if statement is :rename(named, key) {
+    row = @number(name, named)
+    @check_key(name, key)
+    @check_size(key, @read(name, row) else panic("checked"))
+    least = forward_cell(key, row)
+    if not @fits(name, row, least) {
+      needed = bytes_of(least) - bytes_of(@seen(name, row))
+      fail Refusal.no_room_for_key(key, @too_full(name, row.page, needed))
+    }
+  }
+
+  if statement is :update(named, _) | :delete(named) {
+    row = @number(name, named)
     if @holder(row) != name
         and open.last_read.has(named)
         and open.last_read.get(named) != @read("", row) {
@@ -302,7 +317,14 @@ pub fn Model.run(edit self, name: Text, statement: Statement) -> Answer {
       in_order = found.sorted_by(at => @key(name, at) else panic("it has one"))
       return :listed(in_order.map(at => @fetch(name, at)))
     }
-    :update(named, text) => return :placed(@update(name, @number(name, named), text))
+    :update(named, text) => {
+      row = @number(name, named)
+      return :placed(@update(name, row, @key(name, row), text))
+    }
+    :rename(named, key) => {
+      row = @number(name, named)
+      return :placed(@update(name, row, key, @read(name, row) else panic("checked")))
+    }
     :delete(named) => {
       row = @number(name, named)
       key = @key(name, row)
@@ -346,7 +368,7 @@ pub fn Model.holders(self) -> List<Text> {
 pub const names: List<Text> = ["ann", "bob", "cat"]
 
 // What a drawn script makes its transactions compete for.
-pub type Scarce = bytes | slots | rows | keys
+pub type Scarce = bytes | slots | rows | keys | new_keys
 
 // Picks a transaction's next statement. Most are ones that it can run, and a few are mistakes.
 pub fn Model.pick(self, name: Text, scarce: Scarce, edit rng: random.Rng) -> Statement {
@@ -354,6 +376,7 @@ pub fn Model.pick(self, name: Text, scarce: Scarce, edit rng: random.Rng) -> Sta
   if scarce is :slots and rng.below(5) > 0 { return @pick_to_hold_slots(name, edit rng) }
   if scarce is :rows and rng.below(10) > 0 { return pick_to_share_rows(edit rng) }
   if scarce is :keys and rng.below(10) > 0 { return pick_to_share_keys(edit rng) }
+  if scarce is :new_keys and rng.below(20) > 0 { return @pick_to_rename(name, edit rng) }
   rows = @all_addresses().filter(at => @read(name, at) is not none)
   stray = Address { page: rng.below(@page_count + 1), slot: rng.below(4) }
   number = if rows.is_empty() or rng.below(12) == 0 { stray } else { rows[rng.below(rows.size)] }
@@ -431,6 +454,34 @@ fn pick_to_share_keys(edit rng: random.Rng) -> Statement {
     20..=22 => :savepoint(savepoint)
     23..=24 => :roll_back_to(savepoint)
     25 => :release(savepoint)
+    else => :commit
+  }
+}
+
+// Everyone reads, renames and changes the same few rows. The keys differ in length, so a rename
+// often moves a text, or finds no room.
+fn Model.pick_to_rename(self, name: Text, edit rng: random.Rng) -> Statement {
+  key: RowKey = ["a", "B", "a-longer", "c", "a-much-longer-key-than-that"][rng.below(5)]
+  rows = @all_addresses().filter(at => @read(name, at) is not none)
+  text = ["a", "b"][rng.below(2)].repeat([1, 5, 5, 12, 30][rng.below(5)])
+  if rows.size <= rng.below(3) { return :insert(text, none, [none, some(key)][rng.below(2)]) }
+  number = rows[rng.below(rows.size)]
+  var row = RowName.number(number)
+  if @key(name, number) is some(own) and rng.below(3) > 0 { row = :key(own) }
+  savepoint = "s{rng.below(2)}"
+
+  // Ann's transactions are long, so the others' commits overtake her reads.
+  match rng.below(if name == "ann" { 25 } else { 34 }) {
+    0..=6 => :rename(row, key)
+    7..=11 => :update(row, text)
+    12..=14 => :read(row)
+    15 => :list("")
+    16 => :delete(row)
+    17 => :insert(text, none, key)
+    18..=19 => :savepoint(savepoint)
+    20..=21 => :roll_back_to(savepoint)
+    22 => :release(savepoint)
+    23 => :roll_back
     else => :commit
   }
 }

@@ -37,6 +37,7 @@ pub fn refusal(name: Str, reason: Refusal) -> Text {
     :key_exists(key) => "row @{key} already exists"
     :key_held(key, holder) => "key @{key} is held by {holder}"
     :too_large(bytes, limit) => "the row has {bytes} bytes, and a page can hold at most {limit}"
+    :no_room_for_key(key, home) => "the row's own page has no room for @{key}{page_refusal(home)}"
   }
 
   "{name}: refused: {explanation}"
@@ -80,6 +81,7 @@ fn past_tense(statement: Statement) -> Text {
     :read(_) => "read"
     :list(_) => "listed"
     :update(_, _) => "updated"
+    :rename(_, _) => "renamed"
     :delete(_) => "deleted"
     :savepoint(savepoint) => "set savepoint {savepoint}"
     :roll_back_to(savepoint) => "rolled back to {savepoint}"

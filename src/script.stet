@@ -49,6 +49,7 @@ fn parse_statement(source: Str) -> Statement {
     ["insert"] => parse_insert(quoted, none, none)
     ["update", row] => :update(parse_row(row), parse_text(quoted))
     ["insert", ..] | ["update", _, ..] => fail Mistake.bad_text
+    ["rename", row, key] => :rename(parse_row(row), parse_key(key))
     ["read", row] => :read(parse_row(row))
     ["list", "@"] => :list("")
     ["list", prefix] => :list(parse_key(prefix))

@@ -39,6 +39,13 @@ expect parse("ann: insert on 4 @{longest_key} \"\"") == by_ann(:insert("", 4, lo
 expect parse("ann: read @cart") == by_ann(:read(:key("cart")))
 expect parse(`ann: update @cart "a"`) == by_ann(:update(:key("cart"), "a"))
 expect parse("ann: delete @0") == by_ann(:delete(:key("0")))
+expect parse("ann: rename @cart @Cart") == by_ann(:rename(:key("cart"), "Cart"))
+expect parse("ann: rename 12:3 @{longest_key}") == by_ann(:rename(row, longest_key))
+expect parse("ann: rename @cart") fails Mistake.unknown_statement
+expect parse("ann: rename @cart @a @b") fails Mistake.unknown_statement
+expect parse(`ann: rename @cart @a "tea"`) fails Mistake.unknown_statement
+expect parse("ann: rename @cart 12:3") fails Mistake.bad_key
+expect parse("ann: rename cart @a") fails Mistake.bad_row
 expect parse("ann: list @cart-") == by_ann(:list("cart-"))
 expect parse("ann: list @") == by_ann(:list(""))
 expect parse("ann: list") fails Mistake.unknown_statement
@@ -49,8 +56,15 @@ expect parse(`ann: insert on @cart "a"`) fails Mistake.bad_page
 
 test "a malformed key is a mistake" {
   key = each("@", "@@a", "@a.b", "@a:b", "@é", "@{longest_key}k")
-  statement =
-    each(`insert KEY "a"`, `insert on 0 KEY "a"`, "read KEY", `update KEY "a"`, "delete KEY")
+  statement = each(
+    `insert KEY "a"`,
+    `insert on 0 KEY "a"`,
+    "read KEY",
+    `update KEY "a"`,
+    "delete KEY",
+    "rename KEY @a",
+    "rename @a KEY",
+  )
   expect parse("ann: {statement.replace("KEY", key)}") fails Mistake.bad_key
 }
 

@@ -19,6 +19,7 @@ pub type Statement =
   | read(RowName)
   | list(prefix: Text)  // Like a key, the prefix is without its @.
   | update(RowName, text: Text)
+  | rename(RowName, key: RowKey)
   | delete(RowName)
   | savepoint(Text)
   | roll_back_to(Text)
@@ -80,3 +81,4 @@ pub type Refusal =
   | key_exists(RowKey)
   | key_held(RowKey, holder: Text)
   | too_large(bytes: Int, limit: Int)
+  | no_room_for_key(RowKey, PageRefusal)  // The row's own page refuses even a forward with the key.

@@ -3,6 +3,7 @@
 set -eu
 
 "$PROGRAM" --help | grep -q 'rollback to NAME'
+"$PROGRAM" --help | grep -q 'rename ROW @KEY'
 "$PROGRAM" create db --page-size 64
 
 code=0
