@@ -122,13 +122,13 @@ pub fn Engine.run(edit self, name: Text, statement: Statement) -> Answer {
     result is :listed(listed) and is_listing(@pages, name, prefix, listed)
   }
 
-  // A read is remembered unless it's of the reader's own change, and until its transaction ends.
+  // A read is remembered unless it's of the reader's own text, and until its transaction ends.
   // It counts under the row's number and under its key, whichever was given.
   claim every named: RowName {
     @last_read(name, named)
       == if succeeds and statement is :begin | :commit | :roll_back {
         none
-      } else if succeeds and counted_text(@pages, name, rows_in(result), named) is some(text) {
+      } else if succeeds and @counted_text(name, rows_in(result), named) is some(text) {
         text
       } else {
         (old self).last_read(name, named)
@@ -136,15 +136,28 @@ pub fn Engine.run(edit self, name: Text, statement: Statement) -> Answer {
   }
 
   // Nobody who has read a row overwrites a committed text other than the one that they last read.
-  // What they overwrite in a row that they already hold is their own change.
+  // Renaming it first makes no difference. Only a text that they have set themselves is exempt.
   claim if succeeds
       and statement is :update(named, _) | :delete(named)
-      and (old self).last_read(name, named) is some(known) {
-    (old self).number_of(name, named) is some(row)
-      and ((old @pages).holder(row) == name or committed_text(old @pages, row) == known)
+      and (old self).known_text(name, named) is some(known) {
+    (old self).number_of(name, named) is some(row) and committed_text(old @pages, row) == known
   }
 
-  // Nobody is told that a row has changed unless they read it, it has, and they don't hold it.
+  // A row counts as only renamed from the rename that takes hold of it until its text is set.
+  claim every at: Address {
+    @renamed_from(name, at)
+      == if succeeds and statement is :begin | :commit | :roll_back {
+        none
+      } else if not (succeeds and result is :placed(placement) and placement.row == at) {
+        (old self).renamed_from(name, at)
+      } else if statement is :rename(named, _) {
+        if (old @pages).holder(at) == name { (old self).renamed_from(name, at) } else { named }
+      } else {
+        none
+      }
+  }
+
+  // Nobody is told that a row has changed unless they read it, it has, and they haven't set it.
   claim if fails Refusal.changed_since_read(named) { @has_changed_since_read(name, named) }
 
   // A read holds nothing, and changes nothing about what anyone else may do.
@@ -166,6 +179,7 @@ pub fn Engine.run(edit self, name: Text, statement: Statement) -> Answer {
       proof row_was_set(old self, self, name, placement.row, text)
       @give_key(name, key, placement.row)
       proof key_was_set(old self, self, name, placement.row, key)
+      @open[name].note_own_text(placement.row)
       return :placed(placement)
     }
     :read(named) => {
@@ -183,6 +197,7 @@ pub fn Engine.run(edit self, name: Text, statement: Statement) -> Answer {
       placement = @update(name, row, text)
       proof row_was_set(old self, self, name, row, text)
       proof key_was_set(old self, self, name, row, placement.key)
+      @open[name].note_own_text(row)
       return :placed(placement)
     }
     :rename(named, key) => return :placed(@rename(name, named, key))
@@ -293,13 +308,13 @@ fn Engine.list(self, name: Text, prefix: Text) -> List<Row> {
   listed
 }
 
-// A read of the transaction's own change doesn't count.
+// A read of a text that the transaction has set doesn't count.
 fn Engine.note_reads(edit self, name: Text, given: [Row]) {
   proved require @is_open(name)
   claim @has_left_others_alone(old self, name) and @savepoints(name) == (old self).savepoints(name)
   claim every named: RowName {
     @last_read(name, named)
-      == (counted_text(@pages, name, given, named) else (old self).last_read(name, named))
+      == (@counted_text(name, given, named) else (old self).last_read(name, named))
   }
 
   note_each(edit @open[name], @pages, name, given)
@@ -309,16 +324,22 @@ fn note_each(edit reader: Transaction, pages: Pages, name: Text, given: [Row]) {
   claim reader.has_only_read(old reader)
   claim every named: RowName {
     reader.last_read.get(named)
-      == (counted_text(pages, name, given, named) else (old reader).last_read.get(named))
+      == (counted_text(pages, name, reader.only_renamed, given, named)
+        else (old reader).last_read.get(named))
   }
 
   for done, row in given {
     invariant every named: RowName {
       reader.last_read.get(named)
-        == (counted_text(pages, name, given[..done], named) else (old reader).last_read.get(named))
+        == (counted_text(pages, name, reader.only_renamed, given[..done], named)
+          else (old reader).last_read.get(named))
     }
 
-    if pages.slot(row.number)?.holder != name { reader.note_read(row) }
+    if pages.slot(row.number)?.holder != name {
+      reader.note_read(row)
+    } else if reader.only_renamed.has(row.number) {
+      reader.note_read(Row { ..row, key: key_of(pages.slot(row.number)?.committed()) })
+    }
   }
 }
 
@@ -508,9 +529,11 @@ fn Engine.update(
 fn Engine.rename(edit self, name: Text, named: RowName, key: RowKey) -> Placement {
   row = @find_unheld(name, named)
   @check_key(name, key)
+  was_held = @pages.slot(row.number)?.holder == name
   placement = @update(name, row.number, row.text, key)
   @give_key(name, row.key, none)
   @give_key(name, key, row.number)
+  if not was_held { @open[name].note_only_renamed(row.number, named) }
   placement
 }
 
@@ -672,18 +695,23 @@ fn Engine.find_writable(self, name: Text, named: RowName) -> Row {
     @number_of(name, named) == result.number and @sees(name, result)
   }
 
-  claim if succeeds and @last_read(name, named) is some(known) {
-    @pages.holder(result.number) == name or committed_text(@pages, result.number) == known
+  claim if succeeds and @known_text(name, named) is some(known) {
+    committed_text(@pages, result.number) == known
   }
 
   claim if fails Refusal.changed_since_read(reported) { @has_changed_since_read(name, reported) }
 
   row = @find_unheld(name, named)
+  writer = @open[name]
+  read_as = if @pages.slot(row.number)?.holder != name {
+    named
+  } else {
+    // Unless it has only been renamed, it passed at its first update, or else it's new.
+    former = writer.only_renamed.get(row.number) else return row
+    if named is :key(_) { former } else { named }
+  }
 
-  // It passed at its first change, perhaps under its other name, or else it's new.
-  if @pages.slot(row.number)?.holder == name { return row }
-
-  if @open[name].last_read.get(named) is some(known) and @committed_row(row.number)?.text != known {
+  if writer.last_read.get(read_as) is some(known) and @committed_row(row.number)?.text != known {
     fail Refusal.changed_since_read(named)
   }
 

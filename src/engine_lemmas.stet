@@ -67,6 +67,7 @@ spec fn Engine.has_only_written(self, before: Engine, name: Text) -> Bool {
   @has_left_others_alone(before, name)
     and @savepoints(name) == before.savepoints(name)
     and identical(@open.get(name)?.last_read, before.open.get(name)?.last_read)
+    and identical(@open.get(name)?.only_renamed, before.open.get(name)?.only_renamed)
     and every at: Address, mark: Mark {
       if mark == 0 or mark < @savepoints(name).size {
         @pages.version(at, mark) == before.pages.version(at, mark)

@@ -13,6 +13,20 @@ pub spec fn Engine.last_read(self, name: Text, named: RowName) -> Text? {
   (try @open.get(name)).last_read.get(named)
 }
 
+// The name that the transaction's first rename of this row gave, if it has done nothing else to it.
+pub spec fn Engine.renamed_from(self, name: Text, row: Address) -> RowName? {
+  (try @open.get(name)).only_renamed.get(row)
+}
+
+// What the transaction last read of the row that it gives this name, unless it has set its text.
+// A key that it has given the row itself stands for the name that it renamed.
+pub spec fn Engine.known_text(self, name: Text, named: RowName) -> Text? {
+  row = try @number_of(name, named)
+  if @pages.holder(row) != name { return @last_read(name, named) }
+  former = try @renamed_from(name, row)
+  @last_read(name, if named is :key(_) { former } else { named })
+}
+
 // The number of the row that the transaction sees under this name.
 pub spec fn Engine.number_of(self, name: Text, named: RowName) -> Address? {
   match named {
@@ -54,11 +68,29 @@ pub spec fn rows_in(answer: Answer) -> [Row] {
   }
 }
 
-// The text that's given under this name, unless that's the transaction's own change.
-pub spec fn counted_text(pages: Pages, name: Text, given: [Row], named: RowName) -> Text? {
+// The text that's given under this name, unless the transaction has set it. A row that it has only
+// renamed counts under its committed key.
+pub spec fn counted_text(
+  pages: Pages,
+  name: Text,
+  only_renamed: Map<Address, RowName>,
+  given: [Row],
+  named: RowName,
+) -> Text? {
   row = try given.last()
-  if row.has_name(named) and pages.holder(row.number) != name { return row.text }
-  counted_text(pages, name, given[..given.size - 1], named)
+  counts = if pages.holder(row.number) != name {
+    row.has_name(named)
+  } else {
+    only_renamed.has(row.number)
+      and Row { ..row, key: key_of(pages.committed(row.number)) }.has_name(named)
+  }
+
+  if counts { return row.text }
+  counted_text(pages, name, only_renamed, given[..given.size - 1], named)
+}
+
+pub spec fn Engine.counted_text(self, name: Text, given: [Row], named: RowName) -> Text? {
+  counted_text(@pages, name, (try @open.get(name)).only_renamed, given, named)
 }
 
 // These are all the reasons to refuse a statement. Lack of room for a text isn't one of them.
@@ -113,9 +145,8 @@ pub spec fn Engine.may_change(self, name: Text, named: RowName) -> Bool {
 }
 
 pub spec fn Engine.has_changed_since_read(self, name: Text, named: RowName) -> Bool {
-  @last_read(name, named) is some(known)
+  @known_text(name, named) is some(known)
     and @number_of(name, named) is some(row)
-    and @pages.holder(row) != name
     and committed_text(@pages, row) is some(committed)
     and committed != known
 }

@@ -1027,3 +1027,53 @@ test "a renamed row's text isn't given the room that its key needs" with scenari
       """)
   })
 }
+
+test "renaming a cart doesn't let a checkout overwrite a commit that it never saw" with scenarios {
+  with_store(96, () => {
+    // The rename keeps Bob's text, and Ann can't change that until she has read it.
+    expect_dialog(1, """
+      ann: begin                       | ann: began
+      ann: insert @guest "tea"         | ann: inserted 0:0 @guest
+      ann: commit                      | ann: committed
+      ann: begin                       | ann: began
+      ann: read @guest                 | ann: read 0:0 @guest "tea"
+      bob: begin                       | bob: began
+      bob: update @guest "tea, jam"    | bob: updated 0:0 @guest
+      bob: commit                      | bob: committed
+      ann: rename @guest @new          | ann: renamed 0:0 @new
+      ann: update @new "tea, figs"     | ann: refused: row @new has changed since ann read it
+      ann: rename @new @cart           | ann: renamed 0:0 @cart
+      ann: delete @cart                | ann: refused: row @cart has changed since ann read it
+      ann: update 0:0 "tea, figs"      | ann: refused: row 0:0 has changed since ann read it
+      ann: read @cart                  | ann: read 0:0 @cart "tea, jam"
+      ann: update @cart "jam, figs"    | ann: updated 0:0 @cart
+      ann: commit                      | ann: committed
+      """)
+
+    // A read after a rename still counts when the rename has been undone.
+    expect_dialog(1, """
+      ann: begin                       | ann: began
+      ann: savepoint s                 | ann: set savepoint s
+      ann: rename 0:0 @new             | ann: renamed 0:0 @new
+      ann: read @new                   | ann: read 0:0 @new "jam, figs"
+      ann: rollback to s               | ann: rolled back to s
+      bob: begin                       | bob: began
+      bob: update @cart "rye"          | bob: updated 0:0 @cart
+      bob: insert @old "oats"          | bob: inserted 0:1 @old
+      bob: commit                      | bob: committed
+      ann: delete @cart                | ann: refused: row @cart has changed since ann read it
+      ann: commit                      | ann: committed
+      """)
+
+    // A row that takes over a key isn't checked against the row that had it.
+    expect_dialog(0, """
+      ann: begin                       | ann: began
+      ann: read @old                   | ann: read 0:1 @old "oats"
+      ann: delete @old                 | ann: deleted 0:1 @old
+      ann: rename @cart @old           | ann: renamed 0:0 @old
+      ann: update @old "rye, oats"     | ann: updated 0:0 @old
+      ann: commit                      | ann: committed
+      rows                             | 0:0 @old "rye, oats"
+      """)
+  })
+}

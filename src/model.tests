@@ -9,7 +9,15 @@ import ./statement {
 type Changes = Map<Address, Cell?>
 
 data Point { savepoint: Text?, changes: Changes }
-data Open { points: List<Point>, changes: Changes = Map(), last_read: Map<RowName, Text> = Map() }
+
+// `took_hold` has the statement with which it last took hold of each row, or a later one that has
+// set the text.
+data Open {
+  points: List<Point>,
+  changes: Changes = Map(),
+  last_read: Map<RowName, Text> = Map(),
+  took_hold: Map<Address, Statement> = Map(),
+}
 
 pub data Model {
   page_size: Int,
@@ -79,12 +87,18 @@ fn Model.number(self, name: Text, named: RowName) -> Address {
   found else fail Refusal.no_row(named)
 }
 
-// Reads a row, and remembers it under both of its names unless it's the reader's own change.
+// The name that the first rename gave, if the transaction holds the row by renames alone.
+fn Model.renamed_from(self, name: Text, row: Address) -> RowName? {
+  if @holder(row) != name { return none }
+  if @open[name].took_hold.get(row) is some(:rename(named, _)) { named } else { none }
+}
+
+// Reads a row, and remembers it under both of its committed names unless the reader set its text.
 fn Model.fetch(edit self, name: Text, number: Address) -> Row {
   row = Row { number, key: @key(name, number), text: @read(name, number) else panic("checked") }
-  if not @open[name].changes.has(number) {
+  if not @open[name].changes.has(number) or @renamed_from(name, number) is not none {
     @open[name].last_read[:number(number)] = row.text
-    if row.key is some(key) { @open[name].last_read[:key(key)] = row.text }
+    if @key("", number) is some(key) { @open[name].last_read[:key(key)] = row.text }
   }
 
   row
@@ -268,9 +282,11 @@ fn Model.check(self, name: Text, statement: Statement) {
 
   if statement is :update(named, _) | :delete(named) {
     row = @number(name, named)
-    if @holder(row) != name
-        and open.last_read.has(named)
-        and open.last_read.get(named) != @read("", row) {
+    former = @renamed_from(name, row)
+    read_as = if named is :key(_) { former else named } else { named }
+    if (@holder(row) != name or former is not none)
+        and open.last_read.has(read_as)
+        and open.last_read.get(read_as) != @read("", row) {
       fail Refusal.changed_since_read(named)
     }
   }
@@ -310,7 +326,11 @@ pub fn Model.run(edit self, name: Text, statement: Statement) -> Answer {
   @check(name, statement)
   match statement {
     :begin => @open[name] = Open { points: [Point { savepoint: none, changes: Map() }] }
-    :insert(text, page, key) => return :placed(@insert(name, text, page, key))
+    :insert(text, page, key) => {
+      placement = @insert(name, text, page, key)
+      @open[name].took_hold[placement.row] = statement
+      return :placed(placement)
+    }
     :read(named) => return :row(@fetch(name, @number(name, named)))
     :list(prefix) => {
       found = @all_addresses().filter(at => @key(name, at) is some(key) and key.starts_with(prefix))
@@ -319,10 +339,12 @@ pub fn Model.run(edit self, name: Text, statement: Statement) -> Answer {
     }
     :update(named, text) => {
       row = @number(name, named)
+      @open[name].took_hold[row] = statement
       return :placed(@update(name, row, @key(name, row), text))
     }
     :rename(named, key) => {
       row = @number(name, named)
+      if @holder(row) != name { @open[name].took_hold[row] = statement }
       return :placed(@update(name, row, key, @read(name, row) else panic("checked")))
     }
     :delete(named) => {

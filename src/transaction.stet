@@ -1,6 +1,6 @@
 // An open transaction's savepoints, the pages that it has changed since each one, and what it has
 // read.
-import ./cell { PageNumber }
+import ./cell { Address, PageNumber }
 import ./history { Mark }
 import ./statement { Row, RowName }
 
@@ -11,6 +11,9 @@ pub type Transaction {
   spans: List<Span>,                                   // A mark is an index into this.
   pub readonly all_pages: Set<PageNumber> = Set(),     // Even those whose changes have been undone.
   pub readonly last_read: Map<RowName, Text> = Map(),  // Committed texts. No savepoint affects it.
+  // The name that a rename gave for a row that wasn't yet held. An insert or an update removes the
+  // entry, and one that's left by a rollback means nothing, since its row is no longer held.
+  pub readonly only_renamed: Map<Address, RowName> = Map(),
 }
   claim @spans.size > 0
   claim every span in @spans {
@@ -30,7 +33,7 @@ pub spec fn Transaction.has_left_alone(self, page: PageNumber, early: Int, late:
 }
 
 pub spec fn Transaction.has_only_read(self, before: Transaction) -> Bool {
-  identical(@spans, before.spans) and identical(@all_pages, before.all_pages)
+  identical(self, Transaction { ..before, last_read: @last_read })
 }
 
 pub fn Transaction.new() -> Transaction {
@@ -81,6 +84,12 @@ pub fn Transaction.note_read(edit self, row: Row) {
   @last_read[:number(row.number)] = row.text
   if row.key is some(key) { @last_read[:key(key)] = row.text }
 }
+
+pub fn Transaction.note_only_renamed(edit self, row: Address, named: RowName) {
+  @only_renamed[row] = named
+}
+
+pub fn Transaction.note_own_text(edit self, row: Address) { _ = @only_renamed.swap_remove(row) }
 
 // Drops the marks after `target`, and returns the pages that have changed since it.
 pub fn Transaction.roll_back(edit self, target: Mark) -> Set<PageNumber> {
