@@ -17,7 +17,7 @@ import ./slot { Slot }
 import ./statement {
   Answer, PageAccount, PageRefusal, Placement, Refusal, Reserve, Row, RowName, Shortage, Statement,
 }
-import ./transaction { Transaction }
+import ./transaction { Rename, Transaction }
 
 pub type Engine {
   pub readonly pages: Pages,
@@ -212,7 +212,10 @@ pub fn Engine.run(edit self, name: Text, statement: Statement) -> Answer {
     :savepoint(savepoint) => @add_savepoint(name, savepoint)
     :roll_back_to(savepoint) => @roll_back_to(name, @mark_of(name, savepoint))
     :release(savepoint) => @release(name, @mark_of(name, savepoint))
-    :commit => @finish(name)
+    :commit => {
+      @pass_on_renames(name)
+      @finish(name)
+    }
     :roll_back => @roll_back(name)
   }
 
@@ -323,16 +326,16 @@ fn Engine.note_reads(edit self, name: Text, given: [Row]) {
 fn note_each(edit reader: Transaction, pages: Pages, name: Text, given: [Row]) {
   claim reader.has_only_read(old reader)
   claim every named: RowName {
-    reader.last_read.get(named)
+    reader.last_read.get(named)?.text
       == (counted_text(pages, name, reader.only_renamed, given, named)
-        else (old reader).last_read.get(named))
+        else (old reader).last_read.get(named)?.text)
   }
 
   for done, row in given {
     invariant every named: RowName {
-      reader.last_read.get(named)
+      reader.last_read.get(named)?.text
         == (counted_text(pages, name, reader.only_renamed, given[..done], named)
-          else (old reader).last_read.get(named))
+          else (old reader).last_read.get(named)?.text)
     }
 
     if pages.slot(row.number)?.holder != name {
@@ -533,6 +536,7 @@ fn Engine.rename(edit self, name: Text, named: RowName, key: RowKey) -> Placemen
   placement = @update(name, row.number, row.text, key)
   @give_key(name, row.key, none)
   @give_key(name, key, row.number)
+  @open[name].note_new_key(key)
   if not was_held { @open[name].note_only_renamed(row.number, named) }
   placement
 }
@@ -624,6 +628,26 @@ fn Engine.roll_back(edit self, name: Text) {
   @finish(name)
 }
 
+// Before a commit, makes what the others have read of the renamed rows count under the new keys.
+fn Engine.pass_on_renames(edit self, name: Text) {
+  if @open.size == 1 or @open[name].new_keys.is_empty() { return }
+  var renames = Map<RowKey, Rename>()
+  for key in @open[name].new_keys {
+    if @rename_to(name, key) is some(rename) { renames[key] = rename }
+  }
+
+  for other, edit reader in @open {
+    if other != name { reader.follow(renames) }
+  }
+}
+
+// The committed row that the transaction sees with this key.
+fn Engine.rename_to(self, name: Text, key: RowKey) -> Rename? {
+  row = try @keys.find(name, key)
+  committed = try @committed_row(row)
+  Rename { row, former: if committed.key is some(had) { :key(had) } else { :number(row) } }
+}
+
 // Ends the transaction, and keeps what it has left on the pages.
 fn Engine.finish(edit self, name: Text) {
   proved require @is_open(name)
@@ -711,7 +735,8 @@ fn Engine.find_writable(self, name: Text, named: RowName) -> Row {
     if named is :key(_) { former } else { named }
   }
 
-  if writer.last_read.get(read_as) is some(known) and @committed_row(row.number)?.text != known {
+  if writer.last_read.get(read_as) is some(known)
+      and @committed_row(row.number)?.text != known.text {
     fail Refusal.changed_since_read(named)
   }
 

@@ -357,3 +357,57 @@ test "fifty checkouts at once each create a cart or add to it, and none is lost"
 
   expect engine.search("ann").map(row => row.text) == [text(25), text(25)]
 }
+
+// Rows are never deleted here, and no key passes from one to another, so a number says which row
+// was read. Each text is new, so it says who wrote it. This doesn't depend on the model. Returns
+// how often a change by key was refused as changed.
+fn check_reads_through_renames(seed: Int) -> Int {
+  var engine = with_rows([1, 2]), rng = random.new(seed), changed_count = 0
+  var last_read = Map<Text, Map<Address, Text>>()
+  for step in 0..400 {
+    name = model.names[rng.below(3)]
+    if not engine.open.has(name) {
+      engine.begin(name)
+      last_read[name] = Map()
+    }
+
+    edit known = last_read.get_or_insert(name, Map())
+    row = engine.seen_row(name, at(0, rng.below(2))) else panic("no row is deleted")
+    named: RowName = if row.key is some(key) and rng.below(4) > 0 {
+      :key(key)
+    } else {
+      :number(row.number)
+    }
+
+    is_committed = engine.read_committed(row.number) == row.text
+    statement: Statement = match rng.below(14) {
+      0..=3 => :rename(named, "{row.number.slot}-{rng.below(3)}")
+      4..=6 => :update(named, "{step}!")
+      7..=8 => :read(named)
+      9 => :savepoint("s")
+      10 => :roll_back_to("s")
+      else => :commit
+    }
+
+    is_stale = is_committed and (known.get(row.number) else row.text) != row.text
+    _ = engine.run(name, statement) catch refusal {
+      if refusal is :changed_since_read(_) { expect is_stale }
+      if refusal is :changed_since_read(:key(_)) { changed_count += 1 }
+      continue
+    }
+
+    if statement is :update(_, _) { expect not is_stale }
+    if statement is :read(_) and is_committed { known[row.number] = row.text }
+  }
+
+  changed_count
+}
+
+test "however a row is renamed, it's refused as changed just when it has" (seed: Int) {
+  _ = check_reads_through_renames(seed)
+}
+
+test "the scripts that rename rows are refused some as changed" {
+  expect List.filled_by(20, seed => check_reads_through_renames(seed)).count(count => count > 0)
+    >= 15
+}

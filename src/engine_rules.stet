@@ -10,7 +10,7 @@ pub spec fn Engine.savepoints(self, name: Text) -> [Text?] {
 
 // The committed text that the transaction last read under this number or key.
 pub spec fn Engine.last_read(self, name: Text, named: RowName) -> Text? {
-  (try @open.get(name)).last_read.get(named)
+  (try @open.get(name)).last_read.get(named)?.text
 }
 
 // The name that the transaction's first rename of this row gave, if it has done nothing else to it.

@@ -1077,3 +1077,65 @@ test "renaming a cart doesn't let a checkout overwrite a commit that it never sa
       """)
   })
 }
+
+test "what was read of a cart follows it through another checkout's renames" with scenarios {
+  with_store(96, () => {
+    // Ann has read neither new key, but she has read both rows.
+    expect_dialog(1, """
+      ann: begin                       | ann: began
+      ann: insert @guest "tea"         | ann: inserted 0:0 @guest
+      ann: insert "rye"                | ann: inserted 0:1
+      ann: commit                      | ann: committed
+      ann: begin                       | ann: began
+      ann: read @guest                 | ann: read 0:0 @guest "tea"
+      ann: read 0:1                    | ann: read 0:1 "rye"
+      bob: begin                       | bob: began
+      bob: update @guest "tea, jam"    | bob: updated 0:0 @guest
+      bob: rename @guest @cart         | bob: renamed 0:0 @cart
+      bob: rename 0:1 @a               | bob: renamed 0:1 @a
+      bob: commit                      | bob: committed
+      ann: update @cart "tea, figs"    | ann: refused: row @cart has changed since ann read it
+      bob: begin                       | bob: began
+      bob: rename @a @b                | bob: renamed 0:1 @b
+      bob: update @b "oats"            | bob: updated 0:1 @b
+      bob: commit                      | bob: committed
+      ann: delete @b                   | ann: refused: row @b has changed since ann read it
+      # Her latest read counts, even if the row gets back a key that she read earlier.
+      ann: read @cart                  | ann: read 0:0 @cart "tea, jam"
+      bob: begin                       | bob: began
+      bob: rename @cart @guest         | bob: renamed 0:0 @guest
+      bob: commit                      | bob: committed
+      ann: update @guest "figs"        | ann: updated 0:0 @guest
+      ann: commit                      | ann: committed
+      """)
+
+    // A key that was read on one row is still checked when it passes to another.
+    expect_dialog(1, """
+      ann: begin                       | ann: began
+      ann: read @guest                 | ann: read 0:0 @guest "figs"
+      ann: read @b                     | ann: read 0:1 @b "oats"
+      bob: begin                       | bob: began
+      bob: rename @b @c                | bob: renamed 0:1 @c
+      bob: rename @guest @b            | bob: renamed 0:0 @b
+      bob: commit                      | bob: committed
+      ann: update @b "oats, salt"      | ann: refused: row @b has changed since ann read it
+      ann: update @c "oats, salt"      | ann: updated 0:1 @c
+      ann: commit                      | ann: committed
+      """)
+
+    // A new row that has the number of one that was read is still unread when it's renamed.
+    expect_dialog(0, """
+      ann: begin                       | ann: began
+      ann: read @b                     | ann: read 0:0 @b "figs"
+      bob: begin                       | bob: began
+      bob: delete @b                   | bob: deleted 0:0 @b
+      bob: insert @d "ham"             | bob: inserted 0:0 @d
+      bob: commit                      | bob: committed
+      bob: begin                       | bob: began
+      bob: rename @d @e                | bob: renamed 0:0 @e
+      bob: commit                      | bob: committed
+      ann: delete @e                   | ann: deleted 0:0 @e
+      ann: commit                      | ann: committed
+      """)
+  })
+}

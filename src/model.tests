@@ -15,7 +15,8 @@ data Point { savepoint: Text?, changes: Changes }
 data Open {
   points: List<Point>,
   changes: Changes = Map(),
-  last_read: Map<RowName, Text> = Map(),
+  last_read: Map<RowName, Row> = Map(),
+  new_keys: List<RowKey> = [],
   took_hold: Map<Address, Statement> = Map(),
 }
 
@@ -97,8 +98,8 @@ fn Model.renamed_from(self, name: Text, row: Address) -> RowName? {
 fn Model.fetch(edit self, name: Text, number: Address) -> Row {
   row = Row { number, key: @key(name, number), text: @read(name, number) else panic("checked") }
   if not @open[name].changes.has(number) or @renamed_from(name, number) is not none {
-    @open[name].last_read[:number(number)] = row.text
-    if @key("", number) is some(key) { @open[name].last_read[:key(key)] = row.text }
+    @open[name].last_read[:number(number)] = row
+    if @key("", number) is some(key) { @open[name].last_read[:key(key)] = row }
   }
 
   row
@@ -286,7 +287,7 @@ fn Model.check(self, name: Text, statement: Statement) {
     read_as = if named is :key(_) { former else named } else { named }
     if (@holder(row) != name or former is not none)
         and open.last_read.has(read_as)
-        and open.last_read.get(read_as) != @read("", row) {
+        and open.last_read.get(read_as)?.text != @read("", row) {
       fail Refusal.changed_since_read(named)
     }
   }
@@ -322,6 +323,22 @@ fn Model.check_size(self, key: RowKey?, text: Text) {
   if bytes > @page_size - 16 { fail Refusal.too_large(bytes, @page_size - 16) }
 }
 
+// What was read of a committed row counts under the key that `name` has renamed it to, unless that
+// key was read on another row.
+fn Model.pass_on_reads(edit self, name: Text) {
+  for reader, open in copy @open {
+    for named, row in open.last_read {
+      if named is :key(_) or @read("", row.number) is none { continue }
+      key = @key(name, row.number) else continue
+      if not @open[name].new_keys.has(key) { continue }
+      if @key("", row.number) is some(former) and not open.last_read.has(:key(former)) { continue }
+      if (open.last_read.get(:key(key)) else row).number == row.number {
+        @open[reader].last_read[:key(key)] = row
+      }
+    }
+  }
+}
+
 pub fn Model.run(edit self, name: Text, statement: Statement) -> Answer {
   @check(name, statement)
   match statement {
@@ -344,6 +361,7 @@ pub fn Model.run(edit self, name: Text, statement: Statement) -> Answer {
     }
     :rename(named, key) => {
       row = @number(name, named)
+      @open[name].new_keys.push(key)
       if @holder(row) != name { @open[name].took_hold[row] = statement }
       return :placed(@update(name, row, key, @read(name, row) else panic("checked")))
     }
@@ -368,6 +386,7 @@ pub fn Model.run(edit self, name: Text, statement: Statement) -> Answer {
       for address, contents in copy @open[name].changes { @put(name, address, contents) }
     }
     :commit => {
+      @pass_on_reads(name)
       for address, contents in @open.swap_remove(name)?.changes else Map() {
         if contents is some(kept) {
           @committed[address] = kept

@@ -1,19 +1,27 @@
 // An open transaction's savepoints, the pages that it has changed since each one, and what it has
 // read.
-import ./cell { Address, PageNumber }
+import ./cell { Address, PageNumber, RowKey }
 import ./history { Mark }
 import ./statement { Row, RowName }
 
 // The time from one mark to the next. The first span follows the start, and so has no savepoint.
 data Span { savepoint: Text? = none, pages: Set<PageNumber> = Set() }
 
+// A committed text, and the row that it was read from.
+pub data Read { number: Address, text: Text }
+
+// A committed row that's getting a new key. `former` is its key until now, or else its number.
+pub data Rename { row: Address, former: RowName }
+
 pub type Transaction {
-  spans: List<Span>,                                   // A mark is an index into this.
-  pub readonly all_pages: Set<PageNumber> = Set(),     // Even those whose changes have been undone.
-  pub readonly last_read: Map<RowName, Text> = Map(),  // Committed texts. No savepoint affects it.
+  spans: List<Span>,                                // A mark is an index into this.
+  pub readonly all_pages: Set<PageNumber> = Set(),  // Even those whose changes have been undone.
+  // No savepoint affects this, or what follows.
+  pub readonly last_read: Map<RowName, Read> = Map(),
   // The name that a rename gave for a row that wasn't yet held. An insert or an update removes the
   // entry, and one that's left by a rollback means nothing, since its row is no longer held.
   pub readonly only_renamed: Map<Address, RowName> = Map(),
+  pub readonly new_keys: Set<RowKey> = Set(),  // Every key that a rename has given.
 }
   claim @spans.size > 0
   claim every span in @spans {
@@ -81,9 +89,42 @@ pub fn Transaction.note_change(edit self, page: PageNumber) {
 }
 
 pub fn Transaction.note_read(edit self, row: Row) {
-  @last_read[:number(row.number)] = row.text
-  if row.key is some(key) { @last_read[:key(key)] = row.text }
+  @last_read[:number(row.number)] = Read { number: row.number, text: row.text }
+  if row.key is some(key) {
+    @last_read[:key(key)] = Read { number: row.number, text: row.text }
+  }
 }
+
+// What was read of the row that's getting `key`, unless another row was read under that key.
+pub fn Transaction.read_to_follow(self, key: RowKey, rename: Rename) -> Read? {
+  if not @last_read.has(rename.former) { return none }
+  if @last_read.get(:key(key)) is some(earlier) and earlier.number != rename.row { return none }
+  @last_read.get(:number(rename.row))
+}
+
+// Another transaction is committing these renames. They take effect together, as keys may be
+// traded.
+pub fn Transaction.follow(edit self, renames: Map<RowKey, Rename>) {
+  claim @has_only_read(old self)
+  claim every named: RowName {
+    @last_read.get(named)
+      == if named is :key(key) and renames.get(key) is some(rename) {
+        (old self).read_to_follow(key, rename) else (old @last_read).get(named)
+      } else {
+        (old @last_read).get(named)
+      }
+  }
+
+  if @last_read.is_empty() { return }
+  var due = Map<RowKey, Read>()
+  for key, rename in renames {
+    if @read_to_follow(key, rename) is some(followed) { due[key] = followed }
+  }
+
+  for key, followed in due { @last_read[:key(key)] = followed }
+}
+
+pub fn Transaction.note_new_key(edit self, key: RowKey) { _ = @new_keys.add(key) }
 
 pub fn Transaction.note_only_renamed(edit self, row: Address, named: RowName) {
   @only_renamed[row] = named
