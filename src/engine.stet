@@ -143,18 +143,20 @@ pub fn Engine.run(edit self, name: Text, statement: Statement) -> Answer {
     (old self).number_of(name, named) is some(row) and committed_text(old @pages, row) == known
   }
 
-  // A row counts as only renamed from the rename that takes hold of it until its text is set.
+  // A row counts as only renamed from the rename that takes hold of it until its text is set. A
+  // rollback to a savepoint may make it count again.
   claim every at: Address {
-    @renamed_from(name, at)
-      == if succeeds and statement is :begin | :commit | :roll_back {
-        none
-      } else if not (succeeds and result is :placed(placement) and placement.row == at) {
-        (old self).renamed_from(name, at)
-      } else if statement is :rename(named, _) {
-        if (old @pages).holder(at) == name { (old self).renamed_from(name, at) } else { named }
-      } else {
-        none
-      }
+    (statement is :roll_back_to(_) and (old self).renamed_from(name, at) is none)
+      or @renamed_from(name, at)
+        == if succeeds and statement is :begin | :commit | :roll_back {
+          none
+        } else if not (succeeds and result is :placed(placement) and placement.row == at) {
+          (old self).renamed_from(name, at)
+        } else if statement is :rename(named, _) {
+          if (old @pages).holder(at) == name { (old self).renamed_from(name, at) } else { named }
+        } else {
+          none
+        }
   }
 
   // Nobody is told that a row has changed unless they read it, it has, and they haven't set it.

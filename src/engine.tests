@@ -304,12 +304,12 @@ fn Engine.could_need(self, name: Text) -> List<Row> {
 }
 
 // The model only picks the statements here. Returns how often a key was refused as held.
-fn check_keys(seed: Int) -> Int {
+fn check_keys(seed: Int, scarce: Scarce = :keys) -> Int {
   var engine = Engine.new(Pages.new(64)), plain = Model { page_size: 64 }, rng = random.new(seed)
   var held_count = 0
   for _ in 0..200 {
     name = model.names[rng.below(3)]
-    statement = plain.pick(name, :keys, edit rng)
+    statement = plain.pick(name, scarce, edit rng)
     _ = plain.run(name, statement) catch _ {}
     _ = engine.run(name, statement) catch refusal {
       if refusal is :key_exists(key) { expect engine.search(name).any(row => row.key == key) }
@@ -331,6 +331,10 @@ fn check_keys(seed: Int) -> Int {
 }
 
 test "no key is shared, lost or refused without cause" (seed: Int) { _ = check_keys(seed) }
+
+test "no key is shared, lost or refused without cause by renames" (seed: Int) {
+  _ = check_keys(seed, :new_keys)
+}
 
 test "the scripts that compete for keys are refused some as held" {
   expect List.filled_by(20, seed => check_keys(seed)).count(count => count > 0) >= 15
@@ -363,15 +367,17 @@ test "fifty checkouts at once each create a cart or add to it, and none is lost"
 // how often a change by key was refused as changed.
 fn check_reads_through_renames(seed: Int) -> Int {
   var engine = with_rows([1, 2]), rng = random.new(seed), changed_count = 0
+  for name in engine.open_transactions() { engine.roll_back(name) }
   var last_read = Map<Text, Map<Address, Text>>()
-  for step in 0..400 {
+  for step in 0..2000 {
     name = model.names[rng.below(3)]
     if not engine.open.has(name) {
       engine.begin(name)
+      engine.add_savepoint(name, "start")
       last_read[name] = Map()
     }
 
-    edit known = last_read.get_or_insert(name, Map())
+    edit known = last_read[name]
     row = engine.seen_row(name, at(0, rng.below(2))) else panic("no row is deleted")
     named: RowName = if row.key is some(key) and rng.below(4) > 0 {
       :key(key)
@@ -380,12 +386,17 @@ fn check_reads_through_renames(seed: Int) -> Int {
     }
 
     is_committed = engine.read_committed(row.number) == row.text
-    statement: Statement = match rng.below(14) {
+    savepoint = "s{rng.below(2)}"
+
+    // Ann's transactions are long, and she often lets go of her rows, so the others overtake her.
+    statement: Statement = match rng.below(19) {
       0..=3 => :rename(named, "{row.number.slot}-{rng.below(3)}")
       4..=6 => :update(named, "{step}!")
       7..=8 => :read(named)
-      9 => :savepoint("s")
-      10 => :roll_back_to("s")
+      9..=10 => :savepoint(savepoint)
+      11..=12 => :roll_back_to(savepoint)
+      13 => :release(savepoint)
+      14..=17 if name == "ann" => :roll_back_to("start")
       else => :commit
     }
 
@@ -410,4 +421,37 @@ test "however a row is renamed, it's refused as changed just when it has" (seed:
 test "the scripts that rename rows are refused some as changed" {
   expect List.filled_by(20, seed => check_reads_through_renames(seed)).count(count => count > 0)
     >= 15
+}
+
+test "a read of a renamed row counts again once its update has been rolled back" {
+  var engine = with_rows([10])
+  engine.ann(:savepoint("unnamed"))
+  engine.ann(:rename(numbered(0, 0), "cart"))
+  engine.ann(:savepoint("renamed"))
+  engine.ann(:savepoint("brief"))
+  engine.ann(:update(:key("cart"), "mine"))
+  if each(false, true) { engine.ann(:release("brief")) }
+  engine.ann(:roll_back_to("renamed"))
+  engine.ann(:read(:key("cart")))
+  engine.ann(:roll_back_to("unnamed"))
+  engine.bob_commits("jam")
+  expect engine.run("ann", :delete(numbered(0, 0))) fails Refusal.changed_since_read(_)
+}
+
+test "the scripts that rename rows do move texts, and run out of room for keys" {
+  var moved_count = 0, no_room_count = 0
+  for seed in 0..20 {
+    var plain = Model { page_size: 64 }, rng = random.new(seed)
+    for _ in 0..150 {
+      name = model.names[rng.below(3)]
+      statement = plain.pick(name, :new_keys, edit rng)
+      outcome = Outcome.answered(plain.run(name, statement)) catch refusal { :refused(refusal) }
+      if outcome is :refused(:no_room_for_key(_, _)) { no_room_count += 1 }
+      if statement is :rename(_, _) and outcome is :answered(:placed(placement)) {
+        if placement.page != placement.row.page { moved_count += 1 }
+      }
+    }
+  }
+
+  expect moved_count >= 10 and no_room_count >= 10
 }

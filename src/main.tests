@@ -251,6 +251,11 @@ test "whatever fails in a drawn run with keys, each committed row keeps its key"
   expect_reported_commits_kept(seed, :keys)
 }
 
+test "whatever fails in a drawn run with renames, each committed row has its last key" (seed: Int)
+    with scenarios {
+  expect_reported_commits_kept(seed, :new_keys)
+}
+
 test "a damaged bit in a drawn store is reported, or does no harm" (seed: Int) with scenarios {
   with_store(64, () => {
     var store = Store.new(64), rng = random.new(seed)

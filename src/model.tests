@@ -8,7 +8,7 @@ import ./statement {
 
 type Changes = Map<Address, Cell?>
 
-data Point { savepoint: Text?, changes: Changes }
+data Point { savepoint: Text?, changes: Changes, took_hold: Map<Address, Statement> = Map() }
 
 // `took_hold` has the statement with which it last took hold of each row, or a later one that has
 // set the text.
@@ -373,13 +373,14 @@ pub fn Model.run(edit self, name: Text, statement: Statement) -> Answer {
       return :deleted(row, key)
     }
     :savepoint(savepoint) => {
-      point = Point { savepoint, changes: @open[name].changes }
+      point = Point { savepoint, changes: @open[name].changes, took_hold: @open[name].took_hold }
       @open[name].points.push(point)
     }
     :roll_back_to(savepoint) => {
       edit open = @open[name]
       while open.points.last()?.savepoint != savepoint { _ = open.points.pop() }
       open.changes = open.points[open.points.size - 1].changes
+      open.took_hold = open.points[open.points.size - 1].took_hold
     }
     :release(savepoint) => {
       while @open[name].points.pop()?.savepoint != savepoint {}

@@ -5,7 +5,12 @@ import ./history { Mark }
 import ./statement { Row, RowName }
 
 // The time from one mark to the next. The first span follows the start, and so has no savepoint.
-data Span { savepoint: Text? = none, pages: Set<PageNumber> = Set() }
+// `overwritten` has the entries that it removed from `only_renamed`, for a rollback to put back.
+data Span {
+  savepoint: Text? = none,
+  pages: Set<PageNumber> = Set(),
+  overwritten: Map<Address, RowName> = Map(),
+}
 
 // A committed text, and the row that it was read from.
 pub data Read { number: Address, text: Text }
@@ -16,12 +21,12 @@ pub data Rename { row: Address, former: RowName }
 pub type Transaction {
   spans: List<Span>,                                // A mark is an index into this.
   pub readonly all_pages: Set<PageNumber> = Set(),  // Even those whose changes have been undone.
-  // No savepoint affects this, or what follows.
+  // No savepoint affects it.
   pub readonly last_read: Map<RowName, Read> = Map(),
   // The name that a rename gave for a row that wasn't yet held. An insert or an update removes the
   // entry, and one that's left by a rollback means nothing, since its row is no longer held.
   pub readonly only_renamed: Map<Address, RowName> = Map(),
-  pub readonly new_keys: Set<RowKey> = Set(),  // Every key that a rename has given.
+  pub readonly new_keys: Set<RowKey> = Set(),  // Every key that a rename has given, even if undone.
 }
   claim @spans.size > 0
   claim every span in @spans {
@@ -130,7 +135,10 @@ pub fn Transaction.note_only_renamed(edit self, row: Address, named: RowName) {
   @only_renamed[row] = named
 }
 
-pub fn Transaction.note_own_text(edit self, row: Address) { _ = @only_renamed.swap_remove(row) }
+pub fn Transaction.note_own_text(edit self, row: Address) {
+  former = @only_renamed.swap_remove(row) else return
+  @spans[@spans.size - 1].overwritten[row] = former
+}
 
 // Drops the marks after `target`, and returns the pages that have changed since it.
 pub fn Transaction.roll_back(edit self, target: Mark) -> Set<PageNumber> {
@@ -144,8 +152,10 @@ pub fn Transaction.roll_back(edit self, target: Mark) -> Set<PageNumber> {
   }
 
   changed = pages_of(@spans[target..])
+  add_missing(edit @only_renamed, overwritten_in(@spans[target..]))
   @spans.truncate(target + 1)
   @spans[target].pages = Set()
+  @spans[target].overwritten = Map()
   changed
 }
 
@@ -161,7 +171,9 @@ pub fn Transaction.release(edit self, first: Mark) -> Set<PageNumber> {
   }
 
   changed = pages_of(@spans[first..])
+  overwritten = overwritten_in(@spans[first..])
   @spans.truncate(first)
+  add_missing(edit @spans[first - 1].overwritten, overwritten)
   @spans[first - 1].pages.add_all(changed)
   changed
 }
@@ -178,4 +190,16 @@ fn pages_of(spans: [Span]) -> Set<PageNumber> {
   var pages = Set<PageNumber>()
   for span in spans { pages.add_all(span.pages) }
   pages
+}
+
+fn overwritten_in(spans: [Span]) -> Map<Address, RowName> {
+  var overwritten = Map<Address, RowName>()
+  for span in spans { add_missing(edit overwritten, span.overwritten) }
+  overwritten
+}
+
+fn add_missing(edit names: Map<Address, RowName>, more: Map<Address, RowName>) {
+  claim every row, named in old names { names.get(row) == named }
+
+  for row, named in more { _ = names.get_or_insert(row, named) }
 }

@@ -24,6 +24,29 @@ run carts 0 'print "a: begin"
 awk '/@/ { i = n++ % 1000000; if ($(NF - 1) != sprintf("@cart-%06d", i) || $NF != "\"" i "\"") exit 1 }
   END { exit n != 2000000 }' out
 
+# Each of them gets a longer key, so that some texts move, while another transaction is open. The
+# pages have no room for the rest. No number or text changes.
+"$PROGRAM" rows carts > before
+run carts 1 'print "a: begin\nb: begin\nb: read @cart-000000"
+  for (i = 0; i < 1000000; i++) printf "a: rename @cart-%06d @basket-%06d\n", i, i
+  print "a: commit"'
+renamed=$(grep -c '^a: renamed' out)
+grep -q 'kept on page' out
+[ $((renamed + $(grep -c "^a: refused: the row's own page has no room" out))) -eq 1000000 ]
+"$PROGRAM" rows carts > after
+[ "$(grep -c @basket- after)" -eq "$renamed" ]
+sed s/@basket-/@cart-/ after | cmp - before
+
+# One row passes through 100,000 keys, each under a savepoint, and another is refused the old ones.
+"$PROGRAM" create names
+run names 1 'print "a: begin\nb: begin\na: insert @k0 \"tea\""
+  for (i = 0; i < 100000; i++) {
+    printf "a: savepoint s%d\na: rename @k%d @k%d\nb: insert @k%d \"\"\n", i, i, i + 1, i
+  }
+  print "a: rollback to s7\na: commit"'
+[ "$(grep -c '^b: refused: key @k[0-9]* is held by a$' out)" -eq 100000 ]
+[ "$("$PROGRAM" rows names)" = '0:0 @k7 "tea"' ]
+
 # One key passes through 100,000 numbers, each under a savepoint, and another is refused it.
 "$PROGRAM" create moves
 run moves 1 'print "a: begin\nb: begin"
