@@ -17,7 +17,7 @@ import ./slot { Slot }
 import ./statement {
   Answer, PageAccount, PageRefusal, Placement, Refusal, Reserve, Row, RowName, Shortage, Statement,
 }
-import ./transaction { Rename, Transaction }
+import ./transaction { Read, Rename, Transaction }
 
 pub type Engine {
   pub readonly pages: Pages,
@@ -169,8 +169,23 @@ pub fn Engine.run(edit self, name: Text, statement: Statement) -> Answer {
     }
   }
 
-  // The other transactions' changes, savepoints and reads are left alone.
-  claim @has_left_others_alone(old self, name)
+  // The other transactions' changes, savepoints and reads are left alone, except that a commit
+  // makes what they read of a renamed row count under its new key too.
+  claim if succeeds and statement is :commit {
+    @has_left_their_slots_alone(old self, name) and @has_passed_on_renames(old self, name)
+  } else {
+    @has_left_others_alone(old self, name)
+  }
+
+  claim every key: RowKey {
+    @has_renamed_to(name, key)
+      == if succeeds and statement is :begin | :commit | :roll_back {
+        false
+      } else {
+        (old self).has_renamed_to(name, key)
+          or (succeeds and statement is :rename(_, given) and given == key)
+      }
+  }
 
   if statement is not :begin and not @open.has(name) { fail Refusal.not_open }
 
@@ -181,7 +196,7 @@ pub fn Engine.run(edit self, name: Text, statement: Statement) -> Answer {
       proof row_was_set(old self, self, name, placement.row, text)
       @give_key(name, key, placement.row)
       proof key_was_set(old self, self, name, placement.row, key)
-      @open[name].note_own_text(placement.row)
+      @note_own_text(name, placement.row)
       return :placed(placement)
     }
     :read(named) => {
@@ -199,7 +214,7 @@ pub fn Engine.run(edit self, name: Text, statement: Statement) -> Answer {
       placement = @update(name, row, text)
       proof row_was_set(old self, self, name, row, text)
       proof key_was_set(old self, self, name, row, placement.key)
-      @open[name].note_own_text(row)
+      @note_own_text(name, row)
       return :placed(placement)
     }
     :rename(named, key) => return :placed(@rename(name, named, key))
@@ -467,13 +482,19 @@ fn Engine.update(
 ) -> Placement {
   proved require are_whole(@pages)
   proved require row_text(@pages, name, row) is not none
-  spec key_before = key_of((old @pages).seen(name, row))
-  claim succeeds == @is_small_enough(key_before, text)
+  proved require if new_key is not none { row_text(@pages, name, row) == text }
+  spec key_after = new_key else key_of((old @pages).seen(name, row))
+  claim succeeds
+    == (@is_small_enough(key_after, text)
+      and (new_key is none
+        or (old @pages).has_room_for(name, row, slot_bytes + key_bytes(new_key))))
+
+  claim never fails Refusal.changed_since_read(_)
 
   // The row stays on its own page just when it fits. A page is added only if none has room.
   claim if succeeds {
     (@pages.seen(name, row) is some(:row(_) | :keyed_row(_)))
-      == (old @pages).has_room_for(name, row, slot_bytes + key_bytes(key_before) + text.size)
+      == (old @pages).has_room_for(name, row, slot_bytes + key_bytes(key_after) + text.size)
   }
 
   // A row that can't come home isn't moved again while it fits where it's a guest.
@@ -481,11 +502,15 @@ fn Engine.update(
       and target_of((old @pages).seen(name, row)) is some(stay)
       and (old @pages).has_room_for(name, stay, slot_bytes + text.size) {
     @pages.seen(name, row) is some(:row(_) | :keyed_row(_))
-      or @pages.seen(name, row) == (old @pages).seen(name, row)
+      or @pages.seen(name, row) == new_forward(key_after, stay)
   }
 
+  // The row's own page may have room for the text alone, when that's needed for a new key.
   claim if @pages.all.size > old @pages.all.size {
-    every page in old @pages.all { page.offers(name, slot_bytes + text.size) is none }
+    every number, page in old @pages.all {
+      page.offers(name, slot_bytes + text.size) is none
+        or (new_key is not none and number == row.page)
+    }
   }
 
   claim if succeeds {
@@ -493,7 +518,7 @@ fn Engine.update(
   }
 
   claim if succeeds {
-    result.key == key_before and key_of(@pages.seen(name, row)) == key_before
+    result.key == key_after and key_of(@pages.seen(name, row)) == key_after
   }
 
   claim if fails { identical(self, old self) }
@@ -516,6 +541,13 @@ fn Engine.update(
     @put(name, row, new_forward(key, guest else row))
   }
 
+  prove @has_only_written(old self, name) and @pages.has_noted_changes_since(old @pages)
+  prove @pages.has_kept_other_pages(old @pages, row.page)
+  prove cell.cost(@pages.seen(name, row)) >= slot_bytes + key_bytes(key)
+  prove every at: Address {
+    at == row or @pages.seen(name, at) == (old @pages).seen(name, at)
+  }
+
   var passed_over: List<PageRefusal> = [refusal]
   if guest is some(stay) {
     passed_over.push(@offer(name, stay, :guest(text)) else {
@@ -525,22 +557,73 @@ fn Engine.update(
   }
 
   target = @pages.find_room(name, slot_bytes + text.size)
+  prove @has_only_written(old self, name) and @pages.has_noted_changes_since(old @pages)
+  prove target != row and (old @pages).seen(name, target) is none
   @put(name, target, :guest(text))
   @put(name, row, new_forward(key, target))
+  prove @has_only_written(old self, name) and @pages.has_noted_changes_since(old @pages)
   if guest is some(left) { @put(name, left, none) }
   Placement { row, key, page: target.page, passed_over }
 }
 
 fn Engine.rename(edit self, name: Text, named: RowName, key: RowKey) -> Placement {
+  proved require are_whole(@pages) and @keys.describes(@pages) and @is_open(name)
+  claim are_whole(@pages) and @keys.describes(@pages)
+  claim succeeds == (old self).may_rename(name, named, key)
+  claim if fails { identical(self, old self) }
+  claim never fails Refusal.changed_since_read(_)
+  claim if succeeds {
+    (old self).number_of(name, named) == result.row
+      and result.key == key
+      and row_text(old @pages, name, result.row) is some(text)
+      and has_set_only(old @pages, @pages, name, result.row, key, text)
+  }
+
+  claim @has_kept_marks(old self, name) and @has_left_others_alone(old self, name)
+  claim @savepoints(name) == (old self).savepoints(name)
+  claim every at: Address { @pages.committed(at) == (old @pages).committed(at) }
+  claim identical(@open.get(name)?.last_read, old @open.get(name)?.last_read)
+  claim every at: Address {
+    @renamed_from(name, at)
+      == if succeeds and result.row == at and (old @pages).holder(at) != name {
+        named
+      } else {
+        (old self).renamed_from(name, at)
+      }
+  }
+
+  claim every each: RowKey {
+    @has_renamed_to(name, each)
+      == ((old self).has_renamed_to(name, each) or (succeeds and each == key))
+  }
+
   row = @find_unheld(name, named)
   @check_key(name, key)
   was_held = @pages.slot(row.number)?.holder == name
   placement = @update(name, row.number, row.text, key)
+  proof row_was_set(old self, self, name, row.number, row.text)
   @give_key(name, row.key, none)
   @give_key(name, key, row.number)
-  @open[name].note_new_key(key)
-  if not was_held { @open[name].note_only_renamed(row.number, named) }
+  prove row.key != key
+  prove @open[name].latest_mark() == (old @open)[name].latest_mark()
+  proof key_was_set(old self, self, name, row.number, key)
+  @note_rename(name, row.number, if was_held { none } else { named }, key)
   placement
+}
+
+// `former` is the name that the rename gave, if it took hold of the row.
+fn Engine.note_rename(edit self, name: Text, row: Address, former: RowName?, key: RowKey) {
+  claim @has_only_noted(old self, name)
+  claim every at: Address {
+    @renamed_from(name, at)
+      == if at == row and former is not none { former } else { (old self).renamed_from(name, at) }
+  }
+
+  claim every each: RowKey {
+    @has_renamed_to(name, each) == ((old self).has_renamed_to(name, each) or each == key)
+  }
+
+  @open[name].note_rename(row, former, key)
 }
 
 fn Engine.delete(edit self, name: Text, row: Address) {
@@ -557,6 +640,16 @@ fn Engine.delete(edit self, name: Text, row: Address) {
 // Follows the insert, the rename or the delete of a row, which may have a key.
 fn Engine.give_key(edit self, name: Text, key: RowKey?, row: Address?) {
   if key is some(given) { @keys.write(name, @open[name].latest_mark(), given, row) }
+}
+
+fn Engine.note_own_text(edit self, name: Text, row: Address) {
+  claim @has_only_noted(old self, name)
+  claim identical(@open.get(name)?.new_keys, old @open.get(name)?.new_keys)
+  claim every at: Address {
+    @renamed_from(name, at) == if at == row { none } else { (old self).renamed_from(name, at) }
+  }
+
+  @open[name].note_own_text(row)
 }
 
 fn Engine.add_savepoint(edit self, name: Text, savepoint: Text) {
@@ -632,22 +725,57 @@ fn Engine.roll_back(edit self, name: Text) {
 
 // Before a commit, makes what the others have read of the renamed rows count under the new keys.
 fn Engine.pass_on_renames(edit self, name: Text) {
-  if @open.size == 1 or @open[name].new_keys.is_empty() { return }
-  var renames = Map<RowKey, Rename>()
-  for key in @open[name].new_keys {
-    if @rename_to(name, key) is some(rename) { renames[key] = rename }
-  }
+  proved require @is_open(name)
+  claim identical(@open.get(name), old @open.get(name)) and @has_passed_on_renames(old self, name)
 
-  for other, edit reader in @open {
-    if other != name { reader.follow(renames) }
+  if @open.size == 1 or @open[name].new_keys.is_empty() { return }
+  renames = @renames_of(name)
+  follow_each(edit @open, name, renames)
+  prove every reader: Transaction, named: RowName {
+    (old self).followed_read(name, reader, named) == reader.followed(renames, named)
   }
 }
 
-// The committed row that the transaction sees with this key.
-fn Engine.rename_to(self, name: Text, key: RowKey) -> Rename? {
-  row = try @keys.find(name, key)
-  committed = try @committed_row(row)
-  Rename { row, former: if committed.key is some(had) { :key(had) } else { :number(row) } }
+fn follow_each(edit open: Map<Text, Transaction>, name: Text, renames: Map<RowKey, Rename>) {
+  claim identical(open.get(name), (old open).get(name))
+  claim every other: Text { open.has(other) == (old open).has(other) }
+  claim every other, reader in open {
+    other == name or reader.has_followed((old open)[other], renames)
+  }
+
+  others = open.keys()
+  for done, other in others {
+    invariant every each: Text { open.has(each) == (old open).has(each) }
+    invariant every each, reader in open {
+      if each != name and others[..done].has(each) {
+        reader.has_followed((old open)[each], renames)
+      } else {
+        identical(reader, (old open)[each])
+      }
+    }
+
+    if other != name { open[other].follow(renames) }
+  }
+}
+
+// The committed rows that the transaction has renamed, by their new keys.
+fn Engine.renames_of(self, name: Text) -> Map<RowKey, Rename> {
+  claim every key: RowKey { result.get(key) == @rename_to(name, key) }
+
+  new_keys = @open[name].new_keys
+  var renames = Map<RowKey, Rename>()
+  for key in new_keys {
+    invariant every each: RowKey {
+      renames.get(each) == if _rest.has(each) { none } else { @rename_to(name, each) }
+    }
+
+    row = @keys.find(name, key) else continue
+    committed = @committed_row(row) else continue
+    former: RowName = if committed.key is some(had) { :key(had) } else { :number(row) }
+    renames[key] = Rename { row, former }
+  }
+
+  renames
 }
 
 // Ends the transaction, and keeps what it has left on the pages.
@@ -674,6 +802,7 @@ fn Engine.finish(edit self, name: Text) {
 fn Engine.check_key(self, name: Text, key: RowKey) {
   proved require @keys.describes(@pages)
   claim fails == keys.is_denied(@pages, name, key)
+  claim if succeeds { @keys.find(name, key) is none }
 
   proof keys.holder_could_need(@keys, @pages, name, key)
   if @keys.find(name, key) is not none { fail Refusal.key_exists(key) }
@@ -737,11 +866,9 @@ fn Engine.find_writable(self, name: Text, named: RowName) -> Row {
     if named is :key(_) { former } else { named }
   }
 
-  if writer.last_read.get(read_as) is some(known)
-      and @committed_row(row.number)?.text != known.text {
-    fail Refusal.changed_since_read(named)
-  }
-
+  known = writer.last_read.get(read_as) else return row
+  committed = @committed_row(row.number) else panic("a row that isn't new is committed")
+  if committed.text != known.text { fail Refusal.changed_since_read(named) }
   row
 }
 
@@ -755,7 +882,7 @@ fn Engine.offer(edit self, name: Text, address: Address, take contents: Cell?) -
     refusal.account.page == address.page and identical(@pages.all, old @pages.all)
   }
 
-  claim @pages.all.size == old @pages.all.size
+  claim @pages.has_kept_other_pages(old @pages, address.page)
   claim @has_only_written(old self, name)
   claim every at: Address {
     @pages.seen(name, at)
@@ -782,7 +909,7 @@ fn Engine.offer(edit self, name: Text, address: Address, take contents: Cell?) -
 fn Engine.put(edit self, name: Text, address: Address, take contents: Cell?) {
   proved require cell.cost(contents) <= cell.cost(@pages.seen(name, address))
     or @pages.has_room_for(name, address, cell.cost(contents))
-  claim @pages.all.size == old @pages.all.size
+  claim @pages.has_kept_other_pages(old @pages, address.page)
   claim @has_only_written(old self, name)
   claim every at: Address {
     @pages.seen(name, at) == if at == address { old contents } else { (old @pages).seen(name, at) }

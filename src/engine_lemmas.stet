@@ -62,12 +62,17 @@ proof fn untouched_since(
   }
 }
 
-// All that has changed is what `name` sees now. Every mark would bring back what it did before.
-spec fn Engine.has_only_written(self, before: Engine, name: Text) -> Bool {
+spec fn Engine.has_only_noted(self, before: Engine, name: Text) -> Bool {
   @has_left_others_alone(before, name)
     and @savepoints(name) == before.savepoints(name)
     and identical(@open.get(name)?.last_read, before.open.get(name)?.last_read)
+}
+
+// All that has changed is what `name` sees now. Every mark would bring back what it did before.
+spec fn Engine.has_only_written(self, before: Engine, name: Text) -> Bool {
+  @has_only_noted(before, name)
     and identical(@open.get(name)?.only_renamed, before.open.get(name)?.only_renamed)
+    and identical(@open.get(name)?.new_keys, before.open.get(name)?.new_keys)
     and every at: Address, mark: Mark {
       if mark == 0 or mark < @savepoints(name).size {
         @pages.version(at, mark) == before.pages.version(at, mark)
@@ -147,8 +152,7 @@ proof fn commit_keeps_rows_whole(before: Pages, after: Pages, name: Text) {
   }
 }
 
-// A row has been inserted with `key`, or has kept it, or has been deleted, and the index has
-// followed.
+// A row has been given `key`, or has kept it, or has been deleted, and the index has followed.
 proof fn key_was_set(before: Engine, after: Engine, name: Text, row: Address, key: RowKey?) {
   spec was = key_of(before.pages.seen(name, row))
 
@@ -160,16 +164,14 @@ proof fn key_was_set(before: Engine, after: Engine, name: Text, row: Address, ke
       == if at == row { key } else { key_of(before.pages.seen(name, at)) }
   }
 
-  require if key is some(given) and key != was {
-    was is none and before.keys.find(name, given) is none
-  }
+  require if key is some(given) and key != was { before.keys.find(name, given) is none }
 
   require every view: View, each: Text {
     after.keys.row_in(view, each)
       == if key != was
-          and each == (key else was)
+          and (each == key or each == was)
           and view.is_after(name, before.open[name].latest_mark()) {
-            if key is none { none } else { some(row) }
+            if each == key { some(row) } else { none }
           } else {
             before.keys.row_in(view, each)
           }

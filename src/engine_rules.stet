@@ -27,6 +27,11 @@ pub spec fn Engine.known_text(self, name: Text, named: RowName) -> Text? {
   @last_read(name, if named is :key(_) { former } else { named })
 }
 
+// A rename has given a row this key, though that may have been undone.
+pub spec fn Engine.has_renamed_to(self, name: Text, key: RowKey) -> Bool {
+  @open.get(name) is some(transaction) and transaction.new_keys.has(key)
+}
+
 // The number of the row that the transaction sees under this name.
 pub spec fn Engine.number_of(self, name: Text, named: RowName) -> Address? {
   match named {
@@ -181,16 +186,57 @@ pub spec fn Engine.has_kept_marks(self, before: Engine, name: Text) -> Bool {
 // The others have the same savepoints and reads, and hold the same slots with the same past and
 // contents.
 pub spec fn Engine.has_left_others_alone(self, before: Engine, name: Text) -> Bool {
-  (every other: Text {
+  @has_left_their_slots_alone(before, name) and every other: Text {
     other == name or identical(@open.get(other), before.open.get(other))
-  })
-    and every at: Address {
-      if before.pages.holder(at) is none or before.pages.holder(at) == name {
-        @pages.holder(at) is none or @pages.holder(at) == name
-      } else {
-        @pages.has_kept(before.pages, at)
-      }
+  }
+}
+
+pub spec fn Engine.has_left_their_slots_alone(self, before: Engine, name: Text) -> Bool {
+  every at: Address {
+    if before.pages.holder(at) is none or before.pages.holder(at) == name {
+      @pages.holder(at) is none or @pages.holder(at) == name
+    } else {
+      @pages.has_kept(before.pages, at)
     }
+  }
+}
+
+// All that differs for the others is that their reads have followed the renames of `name`.
+pub spec fn Engine.has_passed_on_renames(self, before: Engine, name: Text) -> Bool {
+  every other: Text {
+    other == name
+      or if before.open.get(other) is some(was) {
+        @open.get(other) is some(reader) and reader.has_only_read(was) and every named: RowName {
+          reader.last_read.get(named)
+            == (before.followed_read(name, was, named) else was.last_read.get(named))
+        }
+      } else {
+        not @is_open(other)
+      }
+  }
+}
+
+// The committed row that the transaction has renamed to this key.
+pub spec fn Engine.rename_to(self, name: Text, key: RowKey) -> Rename? {
+  row = try @keys.find(name, key)
+  if not @has_renamed_to(name, key) or committed_text(@pages, row) is none { return none }
+  former: RowName = if key_of(@pages.committed(row)) is some(had) {
+    :key(had)
+  } else {
+    :number(row)
+  }
+
+  Rename { row, former }
+}
+
+// What `reader` last read of the row that `name` has renamed to this key. It has to have read the
+// row's former name, and not have last read the new key on another row.
+pub spec fn Engine.followed_read(self, name: Text, reader: Transaction, named: RowName) -> Read? {
+  :key(key) = named else return none
+  rename = try @rename_to(name, key)
+  is_followed = reader.last_read.has(rename.former)
+    and if reader.last_read.get(named) is some(earlier) { earlier.number == rename.row }
+  if is_followed { reader.last_read.get(:number(rename.row)) } else { none }
 }
 
 // A transaction that has ended holds no slot and no bytes, on any page.

@@ -71,6 +71,11 @@ pub spec fn Pages.is_settled(self) -> Bool {
   every page in @all { page.is_settled() }
 }
 
+pub spec fn Pages.has_kept_other_pages(self, before: Pages, written: PageNumber) -> Bool {
+  @all.size == before.all.size
+    and every number, page in before.all { number == written or identical(@all[number], page) }
+}
+
 // The slot is as it was in `before`. The next two say that it has been rolled back, or released.
 pub spec fn Pages.has_kept(self, before: Pages, at: Address) -> Bool {
   @holder(at) == before.holder(at)
@@ -163,6 +168,7 @@ pub fn Pages.write(
 ) {
   claim succeeds == (old self).has_room_for(transaction, address, cell.cost(old contents))
   claim if fails { identical(@all, old @all) }
+  claim @has_kept_other_pages(old self, address.page)
   claim every at: Address { (succeeds and at == address) or @has_kept(old self, at) }
   claim (old self).holder(address) is none or (old self).holder(address) == transaction
   claim @holder(address) is none or @holder(address) == transaction

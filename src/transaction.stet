@@ -49,6 +49,21 @@ pub spec fn Transaction.has_only_read(self, before: Transaction) -> Bool {
   identical(self, Transaction { ..before, last_read: @last_read })
 }
 
+pub spec fn Transaction.followed(self, renames: Map<RowKey, Rename>, named: RowName) -> Read? {
+  :key(key) = named else return none
+  @read_to_follow(key, try renames.get(key))
+}
+
+pub spec fn Transaction.has_followed(
+  self,
+  before: Transaction,
+  renames: Map<RowKey, Rename>,
+) -> Bool {
+  @has_only_read(before) and every named: RowName {
+    @last_read.get(named) == (before.followed(renames, named) else before.last_read.get(named))
+  }
+}
+
 pub fn Transaction.new() -> Transaction {
   claim result.savepoints() == [none]
 
@@ -110,32 +125,52 @@ pub fn Transaction.read_to_follow(self, key: RowKey, rename: Rename) -> Read? {
 // Another transaction is committing these renames. They take effect together, as keys may be
 // traded.
 pub fn Transaction.follow(edit self, renames: Map<RowKey, Rename>) {
-  claim @has_only_read(old self)
-  claim every named: RowName {
-    @last_read.get(named)
-      == if named is :key(key) and renames.get(key) is some(rename) {
-        (old self).read_to_follow(key, rename) else (old @last_read).get(named)
-      } else {
-        (old @last_read).get(named)
-      }
-  }
+  claim @has_followed(old self, renames)
 
   if @last_read.is_empty() { return }
   var due = Map<RowKey, Read>()
   for key, rename in renames {
+    invariant every each: RowKey {
+      due.get(each)
+        == if renames.get(each) is some(done) and not _rest.has(each) {
+          @read_to_follow(each, done)
+        } else {
+          none
+        }
+    }
+
     if @read_to_follow(key, rename) is some(followed) { due[key] = followed }
   }
 
-  for key, followed in due { @last_read[:key(key)] = followed }
+  for key, followed in due {
+    invariant every named: RowName {
+      @last_read.get(named)
+        == if named is :key(each) and due.has(each) and not _rest.has(each) {
+          due.get(each)
+        } else {
+          (old @last_read).get(named)
+        }
+    }
+
+    @last_read[:key(key)] = followed
+  }
 }
 
-pub fn Transaction.note_new_key(edit self, key: RowKey) { _ = @new_keys.add(key) }
-
-pub fn Transaction.note_only_renamed(edit self, row: Address, named: RowName) {
-  @only_renamed[row] = named
+pub fn Transaction.note_rename(edit self, row: Address, former: RowName?, key: RowKey) {
+  if former is some(named) { @only_renamed[row] = named }
+  _ = @new_keys.add(key)
 }
 
 pub fn Transaction.note_own_text(edit self, row: Address) {
+  claim @savepoints() == (old self).savepoints()
+  claim every page: PageNumber, mark: Mark {
+    @has_changed(page, mark) == (old self).has_changed(page, mark)
+  }
+
+  claim every each: Address {
+    @only_renamed.get(each) == if each == row { none } else { (old @only_renamed).get(each) }
+  }
+
   former = @only_renamed.swap_remove(row) else return
   @spans[@spans.size - 1].overwritten[row] = former
 }
@@ -150,6 +185,8 @@ pub fn Transaction.roll_back(edit self, target: Mark) -> Set<PageNumber> {
       if mark < target { @has_changed(page, mark) } else { result.has(page) }
     }
   }
+
+  claim every row, named in old @only_renamed { @only_renamed.get(row) == named }
 
   changed = pages_of(@spans[target..])
   add_missing(edit @only_renamed, overwritten_in(@spans[target..]))
