@@ -245,9 +245,7 @@ pub fn Engine.take_changed_pages(edit self) -> List<PageNumber> {
   claim every number: PageNumber { result.has(number) == (old @pages).is_changed(number) }
   claim identical(@pages.all, old @pages.all)
   claim if are_whole(old @pages) { are_whole(@pages) } by {
-    prove every view: View { is_paired(@pages, view) } by {
-      rows.same_cells_are_paired(old @pages, view, @pages, view)
-    }
+    prove every view: View { is_paired(@pages, view) }
   }
 
   claim if (old @keys).describes(old @pages) { @keys.describes(@pages) }
@@ -542,7 +540,6 @@ fn Engine.update(
   }
 
   prove @has_only_written(old self, name) and @pages.has_noted_changes_since(old @pages)
-  prove @pages.has_kept_other_pages(old @pages, row.page)
   prove cell.cost(@pages.seen(name, row)) >= slot_bytes + key_bytes(key)
   prove every at: Address {
     at == row or @pages.seen(name, at) == (old @pages).seen(name, at)
@@ -605,7 +602,6 @@ fn Engine.rename(edit self, name: Text, named: RowName, key: RowKey) -> Placemen
   @give_key(name, row.key, none)
   @give_key(name, key, row.number)
   prove row.key != key
-  prove @open[name].latest_mark() == (old @open)[name].latest_mark()
   proof key_was_set(old self, self, name, row.number, key)
   @note_rename(name, row.number, if was_held { none } else { named }, key)
   placement

@@ -80,7 +80,6 @@ pub fn Page.of(size: PageSize, cells: [Cell?]) -> Page? {
   used = header_bytes + cells.sum(contents => cost(contents))
   if used > size { return none }
   slots = cells.map(contents => Slot.new(contents))
-  proof unheld_sums(slots, cells)
   Page { size, slots, used }
 }
 

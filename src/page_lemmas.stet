@@ -77,17 +77,3 @@ proof fn released_sums(before: [Slot<Cell>], after: [Slot<Cell>], transaction: T
     released_sums(before[..last], after[..last], transaction, first)
   }
 }
-
-proof fn unheld_sums(slots: [Slot<Cell>], cells: [Cell?]) {
-  require slots.size == cells.size
-  require every number, slot in slots { slot.holder is none and slot.contents.now == cells[number] }
-  claim bytes_now(slots) == cells.sum(contents => cost(contents))
-  claim bytes_committed(slots) == bytes_now(slots)
-  claim every transaction: Text, mark: Mark {
-    bytes_at(slots, transaction, mark) == bytes_now(slots)
-  }
-
-  if slots.size > 0 {
-    unheld_sums(slots[..slots.size - 1], cells[..cells.size - 1])
-  }
-}
