@@ -47,12 +47,13 @@
 - A row that a transaction has renamed, and hasn't inserted or updated, still has its committed
   text. Reading it counts as reading the committed row. An update or a delete by its new key is
   checked under the name that the first of those renames gave. A rename doesn't count as a read.
+  An update that has been rolled back is left out of this.
 - A read of a keyed row counts under both its number and its key. An update or a delete is checked
   only under the one that it gives, even if the key is now on another number.
 - When a rename is committed, what another transaction last read of that row counts under the new
-  key too, unless it last read that key on another number. The row is known by its number and its
-  former key. A row that the renamer deleted and one that it inserted there are taken for the same
-  row, if it has renamed either.
+  key too, unless it last read that key on another number. The row is known by its number and any
+  former key, so one that replaced it under both is taken for it. So is one that the renamer itself
+  inserted at that number.
 - What a transaction has read lasts until it ends, whatever savepoints it rolls back to or releases.
   A later transaction of the same name starts with nothing read.
 - A row that the transaction hasn't read, or that it holds because it has inserted or updated it, is

@@ -49,6 +49,7 @@ A row is a text, written as in JSON, and its number is `PAGE:SLOT`. It may also 
 | `ann: insert @cart-9 "tea"`, `ann: insert on 0 @cart-9 "tea"` | Adds a row with a key |
 | `ann: read 0:1` | Prints a row as Ann has changed it, or else as it's committed |
 | `ann: update 0:1 "jam"` | Changes a row. If it no longer fits, it's kept on another page under the same number |
+| `ann: rename 0:1 @cart-9` | Gives a row a new key, or its first. It keeps its number and its text |
 | `ann: delete 0:1` | Deletes a row |
 | `ann: list @cart-` | Prints the rows that Ann sees whose keys begin with that, in byte order of their keys. `list @` gives every keyed row |
 | `ann: savepoint s` | Sets a savepoint |
@@ -61,8 +62,8 @@ A row is a text, written as in JSON, and its number is `PAGE:SLOT`. It may also 
 
 ### Keys
 A key is `@` and then 1 to 40 ASCII letters, digits, `-` or `_`, and case matters. A row keeps its
-key until it's deleted. `read`, `update` and `delete` take a key in place of a number, and it means
-the row with that key that the transaction sees.
+key until it's renamed or deleted. `read`, `update`, `rename` and `delete` take a key in place of a
+number, and it means the row with that key that the transaction sees.
 
     ann: insert @cart-9 "tea"           ann: inserted 0:0 @cart-9
     bob: insert @cart-9 "jam"           bob: refused: key @cart-9 is held by ann
@@ -70,9 +71,18 @@ the row with that key that the transaction sees.
     bob: insert @cart-9 "jam"           bob: refused: row @cart-9 already exists
     bob: read @cart-9                   bob: read 0:0 @cart-9 "tea"
 
-A transaction can at once reuse a key that it has deleted. Others can as soon as no rollback could
-bring it back. A listing counts as a read of each row in it, and holds nothing, so others can still
-add a row that it would have had.
+A transaction can at once reuse a key that it has deleted or renamed away. Others can as soon as no
+rollback could bring it back. A listing counts as a read of each row in it, and holds nothing, so
+others can still add a row that it would have had.
+
+A rename holds its row and places its text as an update does, so a longer key may send the text to
+another page. The new key is refused as an insert's is. The key itself can't leave the row's own
+page, so **a rename to a longer key is refused if that page is too full.** You can then use a
+shorter key, or delete the row and insert it again, which may change its number.
+
+    ann: rename 0:0 @customer-9         ann: refused: the row's own page has no room for @customer-9
+                                          page 0 refused: 1 byte needed, 0 available
+                                            64 used + 0 reserved + 0 free = 64
 
 Stores from before keys open as they are. Once a store has had a keyed row, an earlier build may
 report it as damaged.
@@ -81,7 +91,7 @@ report it as damaged.
 An update or a delete is refused if its transaction has read that row number, and the text that's
 now committed there isn't the committed text that it last read. Only the text counts, so a row that
 has moved, or was changed and changed back, is accepted. So is one that the transaction has itself
-inserted or changed. Say that Bob read "tea", and Ann then committed "tea, jam":
+inserted or updated. Say that Bob read "tea", and Ann then committed "tea, jam":
 
     bob: update 0:0 "tea, figs"         bob: refused: row 0:0 has changed since bob read it
     bob: read 0:0                       bob: read 0:0 "tea, jam"
@@ -101,6 +111,10 @@ that it gives, and a change by key is checked even if the key is now on another 
 a cart by its key:** if it was deleted and inserted again, you may have read nothing under its new
 number.
 
+What you've read of a row follows it through a rename, whether that's yours or another's. A rename
+is never refused as changed, since it keeps the committed text, but an update or a delete under the
+new key is. Retry in the same way.
+
 ## How it works
 A page's header takes 8 bytes, and each row takes 8 more than its key and its text. The key, with
 its `@`, stays on the row's own page when the text moves. A transaction's reserve on a page is the
@@ -119,7 +133,10 @@ every page that has changed since its savepoint. So thousands of any of those ta
 The index of keys is built from the pages when a store is loaded. With keys in no order, loading
 those million rows took 5 seconds and 950 MB, and reading each by key in a later run took 3. A
 release also visits every key that was added or deleted since its savepoint, and a listing passes
-over those with its prefix that it has deleted, or that others have added and not committed.
+over those with its prefix that it has deleted, or that others have added and not committed. A
+rename counts as both. Renaming all of those rows in one transaction took 8 seconds and 1.3 GB. A
+commit takes a step for each of its renames and each other open transaction that has read anything,
+so with a thousand of those it took 15.
 
 In src/, start with page.stet, which keeps the accounts. engine.stet runs transactions on the pages,
 keys.stet indexes their keys, storage.stet keeps the files, and session.stet joins the engine to the
@@ -136,9 +153,10 @@ The proofs hold for any number of pages, transactions and savepoints.
   transactions' reserves.
 - A slot is refused exactly when it's occupied, or another transaction's rollback would fill it. A
   new row gets the lowest slot of its page that isn't. A page has as many slots as rows could fit.
-- A page refuses an insert only if it lacks the bytes or a slot, and an update keeps its row at home
-  whenever it fits there, or else where it's a guest. A page is added only if no other has both the
-  bytes and a slot. A change that frees bytes, or for which room was just found, always fits.
+- A page refuses an insert only if it lacks the bytes or a slot, and an update or a rename keeps
+  its row at home whenever it fits there, or else where it's a guest. A page is added only if no
+  other has both the bytes and a slot, leaving out a renamed row's own. A change that frees bytes,
+  or for which room was just found, always fits.
 
 **Statements, on the pages in memory**
 - A rollback, to the start or to a savepoint, fits and can't crash. It reaches every page, and gives
@@ -146,27 +164,34 @@ The proofs hold for any number of pages, transactions and savepoints.
   committed since. The one panic that the proof leaves out is that of an index with 2^48 entries.
 - A commit commits everything that its transaction saw, on every page, and no other statement
   changes what's committed. A transaction that has ended holds no bytes or slots.
-- No statement touches another transaction's changes, savepoints or reads, and a read gives the
-  reader's own change or else the committed row.
+- No statement touches another transaction's changes or savepoints, and a read gives the reader's
+  own change or else the committed row.
+- Nor does one touch another's reads, except that a commit makes what they last read of a row that
+  it has renamed count under the new key. That's if they have read its former key or, if it had
+  none, its number, and didn't last read the new key on another row.
 - A transaction remembers the text that it last read or listed under each number and each key,
-  leaving out rows that it held. It starts with nothing read, and forgets nothing until it ends.
+  leaving out rows that it held other than by renames alone. It starts with nothing read, and
+  forgets nothing until it ends.
 - An update or a delete under a number or a key that was read is accepted only if that text is still
-  the row's committed one, or the transaction already holds the row. It's refused as changed only if
-  the committed text differs, and never if the transaction holds the row.
+  the row's committed one, or the transaction holds the row other than by renames alone. It's
+  refused as changed only if the committed text differs, and never if the row is held in that way.
+  A key that the transaction gave by those renames is checked under the name that it renamed.
 - A read or a listing changes no page, and makes no difference to which statements the others may
   run.
-- An insert, an update or a delete sets its own row and no other.
+- An insert, an update or a delete sets its own row and no other. A rename sets its row's key, and
+  changes no number, no text and no other row's key.
 - Every forward leads to a guest, and every guest has exactly one forward. That's so in what each
   transaction sees, and would be after any of its rollbacks. It's checked when a store is loaded.
 - A statement is refused exactly when its transaction, savepoint, page or row isn't there, it begins
-  a transaction that's open, its row is held by another or has changed since it was read, its key
-  is taken, or its key and text are too large for a page. It has then changed nothing.
+  a transaction that's open, its row is held by another, it would overwrite a row that has changed
+  since it was read, its key is taken, its key and text are too large for a page, or a new key
+  doesn't fit on its row's own page. It has then changed nothing.
 
 **Keys, on the pages in memory**
 - No two committed rows share a key, and nor do two that a transaction sees, or would see after any
   of its rollbacks. It's checked when a store is loaded.
-- A row has the key that it was inserted with until it's deleted, wherever its text moves. A key
-  finds the row with that key that the transaction sees.
+- A row has just the key that its insert or its latest rename gave it, wherever its text moves. A
+  key finds the row with that key that the transaction sees.
 - A key is taken exactly when the transaction sees a row with it, or another transaction has such a
   row, or would after one of its rollbacks.
 - A listing has just the rows that the transaction sees whose keys have the prefix, each once, in
@@ -179,22 +204,26 @@ The proofs hold for any number of pages, transactions and savepoints.
   committed there, key included. This covers the page's bytes as well as its undo.
 
 **Where the proofs stop.** They're about calls that return, except where they say "can't crash". So
-an insert, an update, a delete or a listing isn't proved not to crash. Each write checks as it runs
-that no other transaction holds the slot or the key.
+an insert, an update, a rename, a delete or a listing isn't proved not to crash, and nor is the step
+before a commit that passes on its renames. Each write checks as it runs that no other transaction
+holds the slot or the key.
 
 The rest is only tested:
 - Which page is chosen when several have room, that a row is held when only its guest has changed,
   and the reasons, names and numbers in an answer. Drawn interleavings are compared with a plain
   model that tries every combination of rollbacks. Some run short of bytes, some of slots, some
-  share two rows, and some share three keys.
+  share two rows, some share three keys, and some rename rows.
 - That a changed row's committed text stays the same while it's held. So it's only tested that the
   text which a commit replaces is still the one that was last read.
+- That the rules on reads add up to no lost update through any series of renames, and which rows a
+  rollback to a savepoint leaves held by renames alone.
 - That keys are found and listed without a search, by timing a million of them.
 - The way from a saved record to the next run: the log's framing, checkpoints, and finding each
   page's latest copy. Drawn scripts with savepoints and checkpoints run one after another on the
   same files, ending in kills, mistakes and power cuts, and all that they print is compared with the
   model. Drawn and fixed scripts also run under simulated disk faults, and a fixed one under real
-  SIGKILLs. Some of the drawn ones have keys, which tests that a kill never loses or doubles one.
+  SIGKILLs. Some of the drawn ones have keys and renames, which tests that a kill never loses or
+  doubles a key, and that a later run finds a row under just its new one.
 - That what `rows` shows after a failed run is committed, and outlasts a power cut.
 - That damage is reported, by flipping bits in the files of drawn stores, spoiling stretches of
   drawn logs, and mixing files from different times.

@@ -163,7 +163,7 @@ pub fn Keys.list(self, transaction: Text, prefix: Text) -> List<Listed> {
   found
 }
 
-// The transaction that has added or deleted a row with this key, and could still undo that.
+// The transaction that has given this key to a row or taken it away, and could still undo that.
 pub fn Keys.holder(self, key: Text) -> Text? { (try @slots.by_key.get(key)).holder }
 
 // Gives the key to a row, or with none, takes it away. `latest` is the transaction's latest mark.
