@@ -113,7 +113,8 @@ number.
 
 What you've read of a row follows it through a rename, whether that's yours or another's. A rename
 is never refused as changed, since it keeps the committed text, but an update or a delete under the
-new key is. Retry in the same way.
+new key is. Retry in the same way. But if the cart was deleted and inserted again under another
+number, and someone else then renames it, your change isn't checked against what you read.
 
 ## How it works
 A page's header takes 8 bytes, and each row takes 8 more than its key and its text. The key, with
@@ -164,20 +165,9 @@ The proofs hold for any number of pages, transactions and savepoints.
   committed since. The one panic that the proof leaves out is that of an index with 2^48 entries.
 - A commit commits everything that its transaction saw, on every page, and no other statement
   changes what's committed. A transaction that has ended holds no bytes or slots.
-- No statement touches another transaction's changes or savepoints, and a read gives the reader's
-  own change or else the committed row.
-- Nor does one touch another's reads, except that a commit makes what they last read of a row that
-  it has renamed count under the new key. That's if they have read its former key or, if it had
-  none, its number, and didn't last read the new key on another row.
-- A transaction remembers the text that it last read or listed under each number and each key,
-  leaving out rows that it held other than by renames alone. It starts with nothing read, and
-  forgets nothing until it ends.
-- An update or a delete under a number or a key that was read is accepted only if that text is still
-  the row's committed one, or the transaction holds the row other than by renames alone. It's
-  refused as changed only if the committed text differs, and never if the row is held in that way.
-  A key that the transaction gave by those renames is checked under the name that it renamed.
-- A read or a listing changes no page, and makes no difference to which statements the others may
-  run.
+- No statement touches another transaction's changes or savepoints. This rests on a check that every
+  write makes as it runs, that nobody else holds the slot or the key.
+- A read gives the reader's own change, or else the committed row.
 - An insert, an update or a delete sets its own row and no other. A rename sets its row's key, and
   changes no number, no text and no other row's key.
 - Every forward leads to a guest, and every guest has exactly one forward. That's so in what each
@@ -186,6 +176,22 @@ The proofs hold for any number of pages, transactions and savepoints.
   a transaction that's open, its row is held by another, it would overwrite a row that has changed
   since it was read, its key is taken, its key and text are too large for a page, or a new key
   doesn't fit on its row's own page. It has then changed nothing.
+
+**Changing a row that you've read**
+
+These rules leave out a row that you've inserted or updated yourself, which is never refused as
+changed. They do cover one that you've only renamed.
+- Your transaction starts with nothing read. Until it ends, it remembers the text that you last read
+  or listed under each number and each key.
+- If you update or delete a row under a number or a key that you've read, that's accepted only if
+  the text you remember is still the committed one. It's refused as changed only if it isn't.
+- If you've renamed the row and give its new key, it's checked under the number or key that your
+  first rename gave.
+- When someone else commits a rename, what you last read under the row's number counts under its new
+  key too. That needs you to have read both its number and its former key, if it had one, and not to
+  have last read the new key on another row. Nothing else that others do affects what you've read.
+- A read or a listing changes no page, and makes no difference to which statements the others may
+  run.
 
 **Keys, on the pages in memory**
 - No two committed rows share a key, and nor do two that a transaction sees, or would see after any
@@ -203,10 +209,8 @@ The proofs hold for any number of pages, transactions and savepoints.
 - Recovering a page that was saved like that always fits, and gives every slot just what was
   committed there, key included. This covers the page's bytes as well as its undo.
 
-**Where the proofs stop.** They're about calls that return, except where they say "can't crash". So
-an insert, an update, a rename, a delete or a listing isn't proved not to crash, and nor is the step
-before a commit that passes on its renames. Each write checks as it runs that no other transaction
-holds the slot or the key.
+**Where the proofs stop.** A rollback is the only statement that's proved not to crash. For the
+others, and for saving and recovery, the proofs say what's true if they finish.
 
 The rest is only tested:
 - Which page is chosen when several have room, that a row is held when only its guest has changed,
@@ -215,15 +219,17 @@ The rest is only tested:
   share two rows, some share three keys, and some rename rows.
 - That a changed row's committed text stays the same while it's held. So it's only tested that the
   text which a commit replaces is still the one that was last read.
-- That the rules on reads add up to no lost update through any series of renames, and which rows a
-  rollback to a savepoint leaves held by renames alone.
+- That the rules on reads add up to no lost update through a series of renames. That includes
+  remembering which row a key was last read on, and which rows count as only renamed after a
+  rollback to a savepoint.
 - That keys are found and listed without a search, by timing a million of them.
-- The way from a saved record to the next run: the log's framing, checkpoints, and finding each
-  page's latest copy. Drawn scripts with savepoints and checkpoints run one after another on the
-  same files, ending in kills, mistakes and power cuts, and all that they print is compared with the
-  model. Drawn and fixed scripts also run under simulated disk faults, and a fixed one under real
-  SIGKILLs. Some of the drawn ones have keys and renames, which tests that a kill never loses or
-  doubles a key, and that a later run finds a row under just its new one.
+- The way from a saved record to the next run: which file it goes to and where, the log's framing,
+  checkpoints, and finding each page's latest copy. Drawn scripts with savepoints and checkpoints
+  run one after another on the same files, ending in kills, mistakes and power cuts, and all that
+  they print is compared with the model. Drawn and fixed scripts also run under simulated disk
+  faults, and a fixed one under real SIGKILLs. Some of the drawn ones have keys and renames, which
+  tests that a kill never loses or doubles a key, and that a later run finds a row under just its
+  new one.
 - That what `rows` shows after a failed run is committed, and outlasts a power cut.
 - That damage is reported, by flipping bits in the files of drawn stores, spoiling stretches of
   drawn logs, and mixing files from different times.
