@@ -70,3 +70,58 @@ README.md is corrected in the next commit.
   scratch copy that remembered every key as read on 0:0, all 432 claims were still proved.
 - No claim says which file a record is written to, or where in it.
 - Its list of what isn't proved not to crash left out reads, savepoints, releases and saving.
+
+## 2027-01-09, at a939cab (a second look, where the first didn't)
+The code is the same, and the bug above still happens. No new way to lose data or get a wrong answer
+turned up, beyond what README.md and NOTES.md allow.
+
+### Bug: checkpoints during a large transaction take minutes
+This is README.md's load of a million rows, with a `checkpoint` after every thousand:
+
+    pagestore create db
+    awk 'BEGIN { print "a: begin"
+      for (i = 1; i <= 1000000; i++) {
+        printf "a: insert \"%0100d\"\n", i
+        if (i % 1000 == 0) print "checkpoint"
+      }
+      print "a: commit" }' | pagestore run db > /dev/null
+
+- **Right answer:** a few seconds. README.md says that a checkpoint writes the changed pages, and
+  about 28 change between these. Its list of what's slow has nothing on checkpoints. The load takes
+  1.1 seconds without them, and 1.5 if another transaction's commit saves those pages instead.
+- **What it did:** it took 160 seconds, and wrote over 100 GB for a store of 111 MB. The rows were
+  right. Half as many rows took 34 seconds, and a quarter took 8.5. With the million rows
+  uncommitted, even a checkpoint straight after another took a quarter of a second.
+
+### For the owner to decide
+Each is allowed by README.md or NOTES.md, and each was seen.
+1. **A rename by number can take another customer's cart** (the second open question in NOTES.md).
+   Bob reads `0:0 @guest-41 "tea"`. Ann deletes it, inserts `@cart-7 "caviar"`, which gets 0:0, and
+   commits. Bob's `update 0:0` is refused as changed, but his `rename 0:0 @cart-9` is accepted. Once
+   he commits, `@cart-9` has the caviar and there is no `@cart-7`.
+2. **README.md's way round a refused rename can lose the cart.** It says to delete the row and
+   insert it again. Say that Bob has inserted `@customer-9` and is still open. Ann's `delete @g` is
+   accepted, her `insert @customer-9 "tea"` is refused as held, and her `commit` keeps the delete.
+   The exit code is 1, but a script in a file has no way to stop at the refusal.
+3. **Copying a store while it's in use can give a backup that won't open.** README.md only says to
+   copy the two files together. With a million rows and a run making small commits, 6 of 40 copies
+   by `cp -r` gave `the store's pages don't match its log`. That shows only when the copy is opened.
+4. **Releasing nested savepoints is slower than "thousands take seconds" suggests.** Set a savepoint
+   before each insert of a keyed row of 100 bytes, and release them from the last to the first.
+   10,000 took 6.5 seconds, and 20,000 took 49. Releasing each after its insert, 100,000 took 0.2.
+
+### Tried, with nothing wrong
+- 1,998 runs of the built program, each with one system call killed or failed by strace (EIO, ENOSPC
+  or EINTR), in recovery, commits, checkpoints and output. Each store then opened, with whole
+  commits only, and with every one that was reported.
+- 900 drawn stores written by three earlier builds (the first, and those before keys and before
+  renames), many left by a `kill`. This build gave the same answers to further drawn scripts.
+- 3,148 drawn scripts, on pages of 64 to 255 bytes, odd sizes too. Each of 6,405 printed reserves,
+  and the savepoint that it named, was checked by making the rollbacks. The sums in 93,298 page
+  refusals were right. If a savepoint is hidden by a later one, its reserve still gives that name.
+- 6,000 drawn texts with escapes, surrogates and control characters, against Python's JSON reader.
+- A single commit of 2.2 GB, a store of 4.4 GB, 50,000 open transactions, and a million empty rows.
+- A line at a time through a pipe, a FIFO and /dev/stdin, with SIGINT, SIGTERM and SIGHUP.
+- Scripts reached through links, kept in the store, or given their own output. Folders that have
+  other files named `log` or `pages`, private file modes, and a run among six readers.
+- A flipped bit in the log's last record drops that commit with a message, as the owner has settled.
