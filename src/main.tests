@@ -4,6 +4,7 @@ import server/scenarios {
   start_command, write_file,
 }
 import codec
+import io
 import random
 import ./drawn_run { Ending, Store }
 import ./model { Scarce }
@@ -321,6 +322,24 @@ test "a run answers each line as it comes, and keeps others out until it's kille
     process.signal(:kill)
     expect run_command("rows db")
       == CommandResult { stdout: states[2], stderr: "pagestore: recovery rolled back a\n" }
+  })
+}
+
+fn commit_of(row: Str) -> Text { "a: begin\na: insert {row}\na: commit\n" }
+
+test "a run leaves alone a new store that has taken its path" with scenarios {
+  with_store(64, () => {
+    process = start_command("run db")
+    process.type_text(commit_of(`@a "tea"`))
+    expect scenarios.becomes_true(1s, () => process.stdout().ends_with("a: committed\n"))
+    io.rename("db", "db.old")
+    expect run_command("create db") == CommandResult {}
+    expect run_command("run db", input: commit_of(`@new "figs"`)).exit_code == 0
+
+    process.close_input()
+    expect process.wait_for_exit(1s) == 0
+    expect run_command("rows db") == CommandResult { stdout: "0:0 @new \"figs\"\n" }
+    expect run_command("rows db.old") == CommandResult { stdout: "0:0 @a \"tea\"\n" }
   })
 }
 
