@@ -4,8 +4,10 @@ import server/scenarios {
   start_command, write_file,
 }
 import codec
+import file_details
 import io
 import random
+import sim
 import ./drawn_run { Ending, Store }
 import ./model { Scarce }
 
@@ -340,6 +342,111 @@ test "a run leaves alone a new store that has taken its path" with scenarios {
     expect process.wait_for_exit(1s) == 0
     expect run_command("rows db") == CommandResult { stdout: "0:0 @new \"figs\"\n" }
     expect run_command("rows db.old") == CommandResult { stdout: "0:0 @a \"tea\"\n" }
+  })
+}
+
+// Ways for the store in `theirs` to take the place of the one in `mine`, which db is a link to.
+table Takeover   | keeps_folder: Bool {
+  switches_link  | false
+  moves_folder   | false
+  removes_folder | false
+  moves_files    | true
+  copies_files   | true
+}
+
+fn with_two_stores(scene: fn()) {
+  scenarios.run(main, autostart: false, () => {
+    for name in ["mine", "theirs"] {
+      expect run_command("create {name} --page-size 64") == CommandResult {}
+      expect run_command("run {name}", input: commit_of("\"{name}\"")).exit_code == 0
+    }
+
+    file_details.make_symlink("mine", "db")
+    scene()
+  })
+}
+
+fn take_over(takeover: Takeover) {
+  match takeover {
+    :switches_link => {
+      file_details.make_symlink("theirs", "link")
+      io.rename("link", "db")
+    }
+    :moves_folder => {
+      io.rename("mine", "old")
+      io.rename("theirs", "mine")
+    }
+    :removes_folder => {
+      io.remove_tree("mine")
+      io.rename("theirs", "mine")
+    }
+    :moves_files => for name in ["log", "pages"] { io.rename("theirs/{name}", "mine/{name}") }
+    :copies_files => for name in ["log", "pages"] {
+      file = io.open_to_write("mine/{name}")
+      file.resize(0)
+      file.add(io.read("theirs/{name}"))
+    }
+  }
+}
+
+fn files_in(folder: Path) -> List<(Text, List<u8>)> {
+  io.list_names(folder).map(name => (name, io.read("{folder}/{name}")))
+}
+
+test "whatever a run does after another store takes its place, that one is left alone" (
+  seed: Int,
+  takeover: Takeover,
+) with scenarios {
+  with_two_stores(() => {
+    var rng = random.new(seed)
+    steps = [`a: begin; a: update 0:0 "tea"`, `a: insert "jam"`, "a: commit", "checkpoint"]
+    lines = List.filled_by(8, _ => "{steps[rng.below(steps.size)].replace("; ", "\n")}\n")
+    cut = rng.below(lines.size + 1)
+    theirs = files_in("theirs")
+
+    process = start_command("run db")
+    process.type_text("{lines[..cut].join("")}z: begin\n")
+    expect scenarios.becomes_true(1s, () => process.stdout().ends_with("z: began\n"))
+    take_over(takeover)
+    process.type_text(lines[cut..].join(""))
+    process.close_input()
+
+    expect process.wait_for_exit(1s) is some(code) and code is 0 | 1 | 3
+    expect (process.exit_code() == 3) == (process.stderr() != "")
+    expect files_in("db") == theirs
+  })
+}
+
+test "at whatever point a run's path changes, it keeps to one store" with scenarios {
+  set_time_limit(120s)
+  with_two_stores(() => {
+    takeover = each(Takeover.all.filter(way => not way.keeps_folder))
+    operation = each(1..=150)
+    (mine, theirs) = (files_in("mine"), files_in("theirs"))
+    (run, taken) = sim.pause_at_file_operation(
+      operation,
+      1m,
+      () => run_command("run db", input: commit_of(`"tea"`)),
+      _ => take_over(takeover),
+    )
+
+    if operation == 150 { expect taken is none }  // So no operation was left out.
+    if taken is none { return }
+
+    // If the path changed first, then theirs is the store that the run opened.
+    is_theirs = files_in("db") != theirs
+    if is_theirs {
+      expect run_command("rows db").stdout == "0:0 \"theirs\"\n0:1 \"tea\"\n"
+    }
+
+    if takeover is :removes_folder { return }
+    moved: Path = if takeover is :moves_folder { "old" } else { "mine" }
+    expect run.exit_code == 0
+    if is_theirs {
+      expect files_in(moved) == mine
+    } else {
+      expect run_command("rows {moved}").stdout == "0:0 \"mine\"\n0:1 \"tea\"\n"
+    }
   })
 }
 

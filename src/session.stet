@@ -30,6 +30,12 @@ pub fn Session.new(take storage: Storage, take pages: Pages, take keys: Keys) ->
 
 // A script that stops at a mistake keeps what it has committed, as one that's killed does.
 pub fn Session.run(take self, take input: io.Reader) -> Ending {
+  // The store is reached only through what's already open, since a path may come to mean another.
+  claim never uses files except [
+    io.Reader.read_line, io.Folder.open_to_write, io.Folder.save, io.Folder.stat, io.File.read_exact,
+    io.File.resize, io.File.size, io.File.stat, io.File.sync, io.File.write_at,
+  ]
+
   var ending = Ending.finished, line_number = 0
   loop {
     text = (input.read_line() catch e { fail Failure.unreadable_script(e) }) else break
