@@ -32,6 +32,7 @@
     need it back.
 15. A rename never changes a row's number or its text, or any other row.
 16. Once my rename is committed, the row has just its new key, in this run and in later ones.
+17. A run never changes any store but the one that it opened.
 
 ## Other rules
 - Interleaved scripts are one script whose lines name their transactions, so the author chooses the
@@ -87,6 +88,9 @@
 - Names of transactions and savepoints have ASCII letters, digits, `-` and `_`. A savepoint hides an
   earlier one of the same name until it's released or rolled back past.
 - `run` has the store to itself. Another command waits up to 10 seconds for it, and then gives up.
+- If a store's folder is moved during a run, or a link to it is switched, the run finishes on that
+  store. If its files are removed, replaced or copied over, the run stops before its next write,
+  with exit code 3.
 - `rows` and `pages` recover in memory, and change no file. The next `run` saves the recovery.
 - Recovery names only the transactions whose uncommitted changes had reached the files.
 - If a write fails, the run ends. A commit that was being saved may or may not be kept, and the

@@ -7,7 +7,7 @@
 // row can pass for a record.
 import crc
 
-const salt_bytes = 4
+pub const salt_bytes = 4
 const frame_bytes = 16
 
 // `torn_bytes` is the size of the unfinished record at the end, if there is one.

@@ -112,6 +112,7 @@ fn describe(problem: storage.Problem) -> Text {
     :exists => "that folder already has a store"
     :missing => "there is no store in that folder"
     :in_use => "another command is using the store"
+    :replaced => "the store's files were removed or replaced during the run"
     :damaged_log => "the store's log is damaged"
     :damaged_page(number) => "page {number} of the store is damaged"
     :mismatch => "the store's pages don't match its log"

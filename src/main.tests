@@ -450,6 +450,34 @@ test "at whatever point a run's path changes, it keeps to one store" with scenar
   })
 }
 
+test "a run stops once its store is gone, and doesn't report a commit" with scenarios {
+  with_two_stores(() => {
+    process = start_command("run db")
+    process.type_text("a: begin\n")
+    expect scenarios.becomes_true(1s, () => process.stdout() == "a: began\n")
+    take_over(each(Takeover.removes_folder, :moves_files, :copies_files))
+    process.type_text("a: delete 0:0\na: commit\n")
+    expect process.wait_for_exit(1s) == 3 and not process.stdout().contains("committed")
+    expect process.stderr()
+      == "pagestore: the store's files were removed or replaced during the run\n"
+  })
+}
+
+test "a store's files can be links to elsewhere in its folder" with scenarios {
+  with_store(64, () => {
+    io.make_folders("db/real")
+    for name in ["log", "pages"] {
+      io.rename("db/{name}", "db/real/{name}")
+      file_details.make_symlink_below(io.Folder.open_to_edit("db"), name, "real/{name}")
+    }
+
+    expect run_command("run db", input: commit_of(`"tea"`)).exit_code == 0
+    for store in ["db", "db/real"] {
+      expect run_command("rows {store}") == CommandResult { stdout: "0:0 \"tea\"\n" }
+    }
+  })
+}
+
 test "damage that reaches back past the log's last record is reported" with scenarios {
   with_full_page(() => {
     updates = List.filled_by(20, count => "a: begin; a: update 0:0 \"{count}\"; a: commit")

@@ -32,8 +32,16 @@ pub fn Session.new(take storage: Storage, take pages: Pages, take keys: Keys) ->
 pub fn Session.run(take self, take input: io.Reader) -> Ending {
   // The store is reached only through what's already open, since a path may come to mean another.
   claim never uses files except [
-    io.Reader.read_line, io.Folder.open_to_write, io.Folder.save, io.Folder.stat, io.File.read_exact,
-    io.File.resize, io.File.size, io.File.stat, io.File.sync, io.File.write_at,
+    io.Reader.read_line,
+    io.Folder.open_to_write,
+    io.Folder.save,
+    io.Folder.stat,
+    io.File.read_exact,
+    io.File.resize,
+    io.File.size,
+    io.File.stat,
+    io.File.sync,
+    io.File.write_at,
   ]
 
   var ending = Ending.finished, line_number = 0
@@ -81,7 +89,7 @@ fn Session.run_statement(edit self, name: Text, statement: Statement) -> Bool {
   }
 
   if statement is :commit {
-    @save() catch e { fail Failure.unsure_commit(name, e) }
+    @save() catch io.Error(e) { fail Failure.unsure_commit(name, e) }
   }
 
   Console.print(report.answer(name, statement, answer))

@@ -6,7 +6,9 @@
 // checksum of each page that it leaves to `pages`, so a copy from another time is never read
 // either.
 import bytes { Bytes }
+import file_details
 import io
+import system
 import ./cell { PageNumber, PageSize }
 import ./keys { Keys, SharedKey }
 import ./log
@@ -28,7 +30,14 @@ data Batch { extent: Extent, pages: List<SavedPage> = [], checksums: List<u32>? 
 
 Batch is Bytes { is_saved = true }
 
-pub type Problem = exists | missing | in_use | damaged_log | damaged_page(PageNumber) | mismatch
+pub type Problem =
+  | exists
+  | missing
+  | in_use
+  | replaced
+  | damaged_log
+  | damaged_page(PageNumber)
+  | mismatch
 
 // What had to be put right when the store was opened.
 pub data Recovery { rolled_back: List<Text> = [], torn_bytes: Size = 0 }
@@ -41,14 +50,20 @@ data Loaded {
   extent: Extent,
   logged: List<PageNumber>,
   checksums: List<u32>,
+  log_file: LogFile,
+  page_file: io.File,
 }
+
+// A store's folder, which is opened once and locked, and so stays the same whatever becomes of its
+// path. `log` and `pages` say where its files are in it.
+program_only type Home { folder: io.Folder, _lock: io.Lock, log: Text, pages: Text }
 
 type LogFile { file: io.File, salt: u32, size: Int, first_size: Int }
 
 pub program_only type Storage {
-  folder: Path,
-  _lock: io.Lock,
+  home: Home,
   log_file: LogFile,
+  page_file: io.File,  // It's open only to read.
   extent: Extent,
   logged: Map<PageNumber, SavedPage>,
   checksums: List<u32>,  // By page number. Those of the logged pages may be out of date.
@@ -56,52 +71,52 @@ pub program_only type Storage {
   pub readonly last_saved: ProofOnly<List<Page>>,
 }
 
-pub fn create(folder: Path, page_size: PageSize) {
-  io.make_folders(folder)
-  _lock = lock_folder(folder, shared: false)
-  if io.exists("{folder}/log") { fail Problem.exists }
-  if io.open_to_write("{folder}/pages").size() > 0 { fail Problem.exists }
-  _ = replace_log(folder, Batch { extent: Extent { page_size } })
+pub fn create(path: Path, page_size: PageSize) {
+  io.make_folders(path)
+  home = lock_folder(path, shared: false)
+  if home.folder.exists("log") { fail Problem.exists }
+  if home.folder.open_to_write(home.pages).size() > 0 { fail Problem.exists }
+  _ = start_log(home, Batch { extent: Extent { page_size } })
 }
 
 // Reads what's committed, and leaves the files as they are.
-pub fn read(folder: Path) -> (Pages, Keys, Recovery) {
+pub fn read(path: Path) -> (Pages, Keys, Recovery) {
   claim if succeeds {
     result.0.is_settled() and rows.are_whole(result.0) and result.1.describes(result.0)
   }
 
-  _lock = lock_store(folder, shared: true)
+  home = lock_store(path, shared: true)
 
   // A run that was killed may have left a commit that's only in the system's cache.
-  io.sync_all(["{folder}/log", folder]) catch io.Error { reason: :read_only | :unsupported, .. } {}
-  loaded = load(folder)
+  home.folder.sync_all([home.log, ""]) catch io.Error { reason: :read_only | :unsupported, .. } {}
+  loaded = load(home)
   (take loaded.pages, take loaded.keys, take loaded.recovery)
 }
 
 // Opens a store for this run alone, and rolls back whatever an earlier run left open.
-pub fn open(folder: Path) -> (Storage, Pages, Keys, Recovery) {
+pub fn open(path: Path) -> (Storage, Pages, Keys, Recovery) {
   claim if succeeds {
     result.1.is_settled() and rows.are_whole(result.1) and result.2.describes(result.1)
   }
 
   claim if succeeds { identical(result.0.last_saved, result.1.all) }
 
-  lock = lock_store(folder, shared: false)
-  Loaded { pages, keys, recovery, extent, logged, checksums } = take load(folder)
+  home = lock_store(path, shared: false)
+  Loaded { pages, keys, recovery, extent, logged, checksums, log_file, page_file } = take load(home)
   batch = Batch { ..batch_of(extent, pages, logged), checksums }
-
-  // The log is always written afresh. If an earlier run's sync failed, then what was just read may
-  // be in the system's cache and not on the disk, and nothing may be built on that.
   var storage = Storage {
-    folder,
-    _lock: lock,
-    log_file: replace_log(folder, batch),
+    home,
+    log_file,
+    page_file,
     extent,
     logged: Map.of(batch.pages, saved => (saved.number, saved)),
     checksums,
     last_saved: proof_only(pages.all),
   }
 
+  // The log is always written afresh. If an earlier run's sync failed, then what was just read may
+  // be in the system's cache and not on the disk, and nothing may be built on that.
+  storage.replace_log(batch)
   storage.checkpoint()
   (storage, pages, keys, recovery)
 }
@@ -139,11 +154,12 @@ pub fn Storage.save(edit self, pages: Pages, changed: [PageNumber]) {
   if changed.is_empty() { return }
   batch = batch_of(@extent, pages, changed)
   record = log.frame(@log_file.salt, bytes.encode(batch))
+  @check_files()
   @log_file.file.write_at(@log_file.size, record)
   @log_file.file.sync() catch e {
     // No later sync would save this record, so cut it off before anyone reads it from the cache.
     // That takes a new handle, and if it fails too, the first failure is the one to report.
-    io.open_to_write("{@folder}/log", create: false).resize(@log_file.size) catch _ {}
+    @reopen(@home.log, @log_file.file).resize(@log_file.size) catch _ {}
     fail e
   }
 
@@ -161,7 +177,8 @@ pub fn Storage.is_checkpoint_due(self) -> Bool {
 // Writes the saved pages in place, and cuts the log down to those that have changes to undo.
 pub fn Storage.checkpoint(edit self) {
   if @logged.is_empty() { return }
-  file = io.open_to_write("{@folder}/pages", create: false)
+  @check_files()
+  file = @reopen(@home.pages, @page_file)
 
   // If an earlier checkpoint's sync failed, the space that it added may stay lost even when it's
   // written again, until it has been cut off.
@@ -174,19 +191,55 @@ pub fn Storage.checkpoint(edit self) {
   @checksums.grow_to(@extent.page_count, 0)
   for number, saved in @logged { @checksums[number] = page_image.checksum_in(saved.image) }
   @logged.retain((_, saved) => not saved.undo.is_empty())
-  batch = Batch { extent: @extent, pages: @logged.values(), checksums: @checksums }
-  @log_file = replace_log(@folder, batch)
+  @replace_log(Batch { extent: @extent, pages: @logged.values(), checksums: @checksums })
 }
 
-fn lock_store(folder: Path, shared: Bool) -> io.Lock {
-  if not io.exists("{folder}/log") { fail Problem.missing }
-  lock_folder(folder, shared)
+fn Storage.replace_log(edit self, first: Batch) {
+  @check_files()
+  @log_file = start_log(@home, first)
 }
 
-fn lock_folder(folder: Path, shared: Bool) -> io.Lock {
-  io.lock("{folder}/", lock_wait, shared) catch io.Error { reason: :busy, .. } {
-    fail Problem.in_use
+// The lock doesn't stop anyone from moving another store's files into the folder, or from copying
+// them over these, so this comes before writing to either.
+fn Storage.check_files(self) {
+  check_same(@home.folder.stat(@home.log), @log_file.file)
+  check_same(@home.folder.stat(@home.pages), @page_file)
+  if @log_file.file.size() != @log_file.size
+      or @log_file.file.read_exact(0, log.salt_bytes)?.le32(0) != @log_file.salt {
+    fail Problem.replaced
   }
+}
+
+fn Storage.reopen(self, name: Str, opened: io.File) -> io.File {
+  file = @home.folder.open_to_write(name, create: false)
+  check_same(file.stat(), opened)
+  file
+}
+
+fn check_same(found: system.Stat?, opened: io.File) {
+  if not (found is some(stat) and stat.is_same_file(opened.stat())) { fail Problem.replaced }
+}
+
+fn lock_store(path: Path, shared: Bool) -> Home {
+  if not io.exists("{path}/log") { fail Problem.missing }
+  lock_folder(path, shared)
+}
+
+fn lock_folder(path: Path, shared: Bool) -> Home {
+  folder = io.Folder.open_to_edit(path)
+  lock = folder.lock(lock_wait, shared) catch io.Error { reason: :busy, .. } { fail Problem.in_use }
+  Home {
+    log: locate(folder, path, "log"),
+    pages: locate(folder, path, "pages"),
+    folder,
+    _lock: lock,
+  }
+}
+
+// A store's file may be a link to elsewhere in its folder, which an open folder wouldn't follow.
+fn locate(folder: io.Folder, path: Path, name: Str) -> Text {
+  if folder.stat(name)?.kind is not some(:link) { return name }
+  file_details.resolve_inside_text(path, name, :follow)
 }
 
 spec fn Batch.has_saved(self, pages: Pages, numbers: [PageNumber]) -> Bool {
@@ -206,19 +259,19 @@ fn batch_of(extent: Extent, pages: Pages, numbers: [PageNumber]) -> Batch {
   Batch { extent: Extent { ..extent, page_count: pages.all.size }, pages: saved }
 }
 
-fn replace_log(folder: Path, first: Batch) -> LogFile {
+fn start_log(home: Home, first: Batch) -> LogFile {
   salt = u32(Random.below(1 << 32))
   contents = log.start(salt, bytes.encode(first))
-  io.save("{folder}/log", contents)
-  file = io.open_to_write("{folder}/log", create: false)
+  home.folder.save(home.log, contents)
+  file = home.folder.open_to_write(home.log, create: false)
   LogFile { file, salt, size: contents.size, first_size: contents.size }
 }
 
-fn load(folder: Path) -> Loaded {
+fn load(home: Home) -> Loaded {
   claim if succeeds { result.pages.is_settled() and rows.are_whole(result.pages) }
   claim if succeeds { result.keys.describes(result.pages) }
 
-  log_bytes = io.read("{folder}/log")
+  (log_file, log_bytes) = read_log(home)
   contents = log.parse(log_bytes) else fail Problem.damaged_log
   var logged = Map<PageNumber, SavedPage>(), latest: Extent? = none
   var expected: List<u32>? = none
@@ -232,11 +285,11 @@ fn load(folder: Path) -> Loaded {
   extent = latest else panic("a log has a first record")
   Extent { page_size, page_count, .. } = extent
   if logged.any((number, _) => number >= page_count) { fail Problem.damaged_log }
-  file = io.open("{folder}/pages")
-  if file.size() > page_count * page_size { fail Problem.mismatch }
+  page_file = home.folder.open(home.pages)
+  if page_file.size() > page_count * page_size { fail Problem.mismatch }
   var pages = Pages.new(page_size), checksums = List<u32>()
   for number in 0..page_count {
-    saved = logged.get(number) else read_page(file, number, page_size)
+    saved = logged.get(number) else read_page(page_file, number, page_size)
     pages.push(saved.recover(page_size) else fail Problem.damaged_page(number))
     checksum = page_image.checksum_in(saved.image)
     if not logged.has(number) and expected is some(listed) and listed.get(number) != checksum {
@@ -251,7 +304,14 @@ fn load(folder: Path) -> Loaded {
   var rolled_back = Set<Text>()
   for _, saved in logged { rolled_back.extend(saved.undo.map(undo => undo.transaction)) }
   recovery = Recovery { rolled_back: rolled_back.keys().sorted(), torn_bytes: contents.torn_bytes }
-  Loaded { pages, keys, recovery, extent, logged: logged.keys(), checksums }
+  Loaded { pages, keys, recovery, extent, logged: logged.keys(), checksums, log_file, page_file }
+}
+
+fn read_log(home: Home) -> (LogFile, List<u8>) {
+  file = home.folder.open(home.log)
+  contents = file.read_all()
+  salt = contents.le32(0) else fail Problem.damaged_log
+  (LogFile { file, salt, size: contents.size, first_size: contents.size }, contents)
 }
 
 fn read_page(file: io.File, number: PageNumber, page_size: PageSize) -> SavedPage {

@@ -76,7 +76,7 @@ test "a forward whose guest is gone or shared, and a guest with no forward, are 
   create("db", 64)
   var pages = Pages.new(64)
   pages.push(page.Page.of(64, broken[each(0..3)]) else panic("it fits"))
-  _ = replace_log("db", batch_of(Extent { page_size: 64 }, pages, [0]))
+  _ = start_log(lock_store("db", shared: false), batch_of(Extent { page_size: 64 }, pages, [0]))
   expect read("db") fails Problem.damaged_page(0)
 }
 
@@ -87,7 +87,7 @@ test "two committed rows that share a key are reported" {
     pages.push(page.Page.of(64, [cell.new_row("cart", text)]) else panic("it fits"))
   }
 
-  _ = replace_log("db", batch_of(Extent { page_size: 64 }, pages, [0, 1]))
+  _ = start_log(lock_store("db", shared: false), batch_of(Extent { page_size: 64 }, pages, [0, 1]))
   expect read("db") fails Problem.damaged_page(1)
   expect open("db") fails Problem.damaged_page(1)
 }

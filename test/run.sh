@@ -23,6 +23,21 @@ grep -q figs db/pages
 [ "$(echo rows | "$PROGRAM" run db)" = '0:0 "forty green apples"' ]
 grep -q 'forty green apples' db/pages
 
+# A run that waits for input while its store is moved away finishes there, and leaves the new one.
+"$PROGRAM" create first
+mkfifo input
+"$PROGRAM" run first < input > out &
+exec 3> input
+printf 'a: begin\na: insert @a "tea"\na: commit\n' >&3
+for _ in $(seq 100); do grep -q committed out && break; sleep 0.1; done
+mv first moved
+"$PROGRAM" create first
+printf 'a: begin\na: insert @new "figs"\na: commit\n' | "$PROGRAM" run first > /dev/null
+exec 3>&-
+wait $!
+[ "$("$PROGRAM" rows first)" = '0:0 @new "figs"' ]
+[ "$("$PROGRAM" rows moved)" = '0:0 @a "tea"' ]
+
 # However a command ends, it says so if its output was lost. Only a failure's exit code comes first.
 loses_output() {
   code=0
