@@ -1298,3 +1298,95 @@ test "what was read of a cart follows it through another checkout's renames" wit
       """)
   })
 }
+
+test "another's rename doesn't let a stale update through" with scenarios {
+  with_store(128, () => {
+    // The cart has another number by the time that it's renamed.
+    expect_dialog(1, """
+      ann: begin                           | ann: began
+      ann: insert "x"                      | ann: inserted 0:0
+      ann: insert @guest-41 "tea"          | ann: inserted 0:1 @guest-41
+      ann: delete 0:0                      | ann: deleted 0:0
+      ann: commit                          | ann: committed
+      bob: begin                           | bob: began
+      bob: read @guest-41                  | bob: read 0:1 @guest-41 "tea"
+      ann: begin                           | ann: began
+      ann: delete @guest-41                | ann: deleted 0:1 @guest-41
+      ann: insert @guest-41 "tea, jam"     | ann: inserted 0:0 @guest-41
+      ann: commit                          | ann: committed
+      bob: update @guest-41 "tea, figs"    | bob: refused: row @guest-41 has changed since bob read it
+      ann: begin                           | ann: began
+      ann: rename @guest-41 @cart-9        | ann: renamed 0:0 @cart-9
+      ann: commit                          | ann: committed
+      bob: update @cart-9 "tea, figs"      | bob: refused: row @cart-9 has changed since bob read it
+      bob: delete @cart-9                  | bob: refused: row @cart-9 has changed since bob read it
+      bob: read @cart-9                    | bob: read 0:0 @cart-9 "tea, jam"
+      bob: update @cart-9 "tea, jam, figs" | bob: updated 0:0 @cart-9
+      bob: commit                          | bob: committed
+      rows                                 | 0:0 @cart-9 "tea, jam, figs"
+      """)
+
+    // Its new key was read on another row, which had the text that it has now.
+    expect_dialog(1, """
+      ann: begin                           | ann: began
+      ann: update @cart-9 ""               | ann: updated 0:0 @cart-9
+      ann: insert @guest-41 "tea"          | ann: inserted 0:1 @guest-41
+      ann: commit                          | ann: committed
+      bob: begin                           | bob: began
+      bob: list @                          | bob: listed 2 rows
+                                           |   0:0 @cart-9 ""
+                                           |   0:1 @guest-41 "tea"
+      ann: begin                           | ann: began
+      ann: delete @cart-9                  | ann: deleted 0:0 @cart-9
+      ann: update @guest-41 ""             | ann: updated 0:1 @guest-41
+      ann: rename @guest-41 @cart-9        | ann: renamed 0:1 @cart-9
+      ann: commit                          | ann: committed
+      bob: update 0:1 "tea, figs"          | bob: refused: row 0:1 has changed since bob read it
+      bob: update @cart-9 "tea, figs"      | bob: refused: row @cart-9 has changed since bob read it
+      bob: list @cart-                     | bob: listed 1 row
+                                           |   0:1 @cart-9 ""
+      bob: update @cart-9 "figs"           | bob: updated 0:1 @cart-9
+      bob: commit                          | bob: committed
+      rows                                 | 0:1 @cart-9 "figs"
+      """)
+  })
+}
+
+test "a read that follows a rename replaces only those made on the row's number" with scenarios {
+  with_store(128, () => {
+    rows = `a: insert @cart-7 "caviar, toast"; a: insert @cart-10 "figs, tea"`
+    expect run_lines("a: begin; {rows}; a: commit").exit_code == 0
+    expect_dialog(1, """
+      bob: begin                           | bob: began
+      bob: list @                          | bob: listed 2 rows
+                                           |   0:1 @cart-10 "figs, tea"
+                                           |   0:0 @cart-7 "caviar, toast"
+      ann: begin                           | ann: began
+      ann: update @cart-10 "figs"          | ann: updated 0:1 @cart-10
+      ann: rename @cart-10 @cart-9         | ann: renamed 0:1 @cart-9
+      ann: commit                          | ann: committed
+      bob: read @cart-9                    | bob: read 0:1 @cart-9 "figs"
+      ann: begin                           | ann: began
+      ann: rename @cart-9 @cart-10         | ann: renamed 0:1 @cart-10
+      ann: delete @cart-7                  | ann: deleted 0:0 @cart-7
+      ann: insert @cart-7 "jam"            | ann: inserted 0:0 @cart-7
+      ann: commit                          | ann: committed
+      bob: update @cart-10 "figs, nuts"    | bob: updated 0:1 @cart-10
+      bob: commit                          | bob: committed
+      bob: begin                           | bob: began
+      bob: list @                          | bob: listed 2 rows
+                                           |   0:1 @cart-10 "figs, nuts"
+                                           |   0:0 @cart-7 "jam"
+      ann: begin                           | ann: began
+      ann: delete @cart-7                  | ann: deleted 0:0 @cart-7
+      ann: rename @cart-10 @cart-7         | ann: renamed 0:1 @cart-7
+      ann: commit                          | ann: committed
+      bob: update @cart-7 "jam, tea"       | bob: refused: row @cart-7 has changed since bob read it
+      bob: read @cart-7                    | bob: read 0:1 @cart-7 "figs, nuts"
+      bob: delete @cart-7                  | bob: deleted 0:1 @cart-7
+      bob: insert @cart-9 "tea, jam"       | bob: inserted 0:0 @cart-9
+      bob: commit                          | bob: committed
+      rows                                 | 0:0 @cart-9 "tea, jam"
+      """)
+  })
+}
