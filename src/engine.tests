@@ -176,6 +176,10 @@ test "transactions that rename rows agree with the model" (seed: Int, extra_byte
   _ = compare_with_model(seed, 64 + Int(extra_bytes) % 16, :new_keys)
 }
 
+test "transactions that pass keys between rows agree with the model" (seed: Int) {
+  _ = compare_with_model(seed, 64, :passed_keys)
+}
+
 test "the scripts that compete for slots do run out of them" {
   refusals = List.filled_by(20, seed => compare_with_model(seed, 64, :slots))
   expect refusals.count(count => count > 0) >= 10 and refusals.sum() >= 60
@@ -420,6 +424,55 @@ test "however a row is renamed, it's refused as changed just when it has" (seed:
 
 test "the scripts that rename rows are refused some as changed" {
   expect List.filled_by(20, seed => check_reads_through_renames(seed)).count(count => count > 0)
+    >= 15
+}
+
+// Whether `reader` would be refused this row as changed, if `writer` committed now.
+fn Engine.is_stale_after(self, writer: Text, reader: Text, named: RowName) -> Bool {
+  var trial = copy self
+  _ = trial.run(writer, :commit)
+  _ = trial.run(reader, :delete(named)) catch refusal { return refusal is :changed_since_read(_) }
+  false
+}
+
+// Tries each rename's commit with and without it. The model only picks the statements here. Returns
+// how often a reader would have been refused under the former name.
+fn check_renames_hide_no_change(seed: Int) -> Int {
+  var engine = Engine.new(Pages.new(64)), plain = Model { page_size: 64 }, rng = random.new(seed)
+  var given = Set<(Text, RowKey)>(), stale_count = 0
+  for _ in 0..600 {
+    name = model.names[rng.below(3)]
+    statement = plain.pick(name, :passed_keys, edit rng)
+    _ = plain.run(name, statement) catch _ {}
+    before = copy engine
+    answer = engine.run(name, statement) catch _ { continue }
+    if statement is :begin { given.retain(((giver, _)) => giver != name) }
+    (:rename(_, key), :placed(placement)) = (statement, answer) else continue
+    had = before.seen_row(name, placement.row)?.key
+    former: RowName = if had is some(old_key) { :key(old_key) } else { :number(placement.row) }
+
+    // Nobody else ever sees a key that a row has only between two renames.
+    is_first = not (had is some(old_key) and given.has((name, old_key)))
+    _ = given.add((name, key))
+    for reader in model.names {
+      if is_first and reader != name and before.is_stale_after(name, reader, former) {
+        expect engine.is_stale_after(name, reader, :key(key))
+        stale_count += 1
+      }
+    }
+  }
+
+  stale_count
+}
+
+test "a change that would be refused under a row's former key is refused under its new one" (
+  seed: Int,
+) {
+  _ = check_renames_hide_no_change(seed)
+}
+
+test "the scripts that pass keys between rows rename some that have changed" {
+  expect List.filled_by(20, seed => check_renames_hide_no_change(seed)).count(count => count > 0)
     >= 15
 }
 

@@ -410,7 +410,7 @@ pub fn Model.holders(self) -> List<Text> {
 pub const names: List<Text> = ["ann", "bob", "cat"]
 
 // What a drawn script makes its transactions compete for.
-pub type Scarce = bytes | slots | rows | keys | new_keys
+pub type Scarce = bytes | slots | rows | keys | new_keys | passed_keys
 
 // Picks a transaction's next statement. Most are ones that it can run, and a few are mistakes.
 pub fn Model.pick(self, name: Text, scarce: Scarce, edit rng: random.Rng) -> Statement {
@@ -419,6 +419,7 @@ pub fn Model.pick(self, name: Text, scarce: Scarce, edit rng: random.Rng) -> Sta
   if scarce is :rows and rng.below(10) > 0 { return pick_to_share_rows(edit rng) }
   if scarce is :keys and rng.below(10) > 0 { return pick_to_share_keys(edit rng) }
   if scarce is :new_keys and rng.below(20) > 0 { return @pick_to_rename(name, edit rng) }
+  if scarce is :passed_keys and rng.below(20) > 0 { return @pick_to_pass_keys(name, edit rng) }
   rows = @all_addresses().filter(at => @read(name, at) is not none)
   stray = Address { page: rng.below(@page_count + 1), slot: rng.below(4) }
   number = if rows.is_empty() or rng.below(12) == 0 { stray } else { rows[rng.below(rows.size)] }
@@ -525,5 +526,42 @@ fn Model.pick_to_rename(self, name: Text, edit rng: random.Rng) -> Statement {
     22 => :release(savepoint)
     23 => :roll_back
     else => :commit
+  }
+}
+
+// Bob deletes, inserts and renames rows that have the same few keys and texts, so a key passes from
+// row to row. The others read the rows, and mostly undo their changes and stay open.
+fn Model.pick_to_pass_keys(self, name: Text, edit rng: random.Rng) -> Statement {
+  key: RowKey = ["a", "b", "c", "d"][rng.below(4)]
+  rows = @all_addresses().filter(at => @read(name, at) is not none)
+  text = ["x", "y"][rng.below(2)]
+  if name == "bob" and rows.size <= rng.below(4) {
+    return :insert(text, none, if rng.below(6) == 0 { none } else { key })
+  }
+
+  if rows.is_empty() { return :list("") }
+  number = rows[rng.below(rows.size)]
+  var row = RowName.number(number)
+  if @key(name, number) is some(own) and rng.below(4) > 0 { row = :key(own) }
+  if name == "bob" {
+    return match rng.below(16) {
+      0..=5 => :rename(row, key)
+      6..=7 => :delete(row)
+      8..=9 => :update(row, text)
+      10 => :savepoint("s{rng.below(2)}")
+      11 => [Statement.roll_back_to("s0"), :release("s1")][rng.below(2)]
+      else => :commit
+    }
+  }
+
+  open = @open.get(name) else return :begin
+  if open.points.size == 1 { return :savepoint("start") }
+  if not open.changes.is_empty() and rng.below(4) > 0 { return :roll_back_to("start") }
+  match rng.below(30) {
+    0..=1 => :list("")
+    2..=4 => :read(row)
+    5..=7 => :rename(row, key)
+    8 => :commit
+    else => :update(row, text)
   }
 }
