@@ -7,6 +7,8 @@
 - Should a rename be refused if its row has changed since it was read? The ticket doesn't list that
   refusal and no text is lost, so it's accepted. Rule 9 is kept by refusing the update or the delete
   that follows, even under the new key.
+- If one transaction renames a row from `@a` to `@b` and then to `@c`, is `@b` a former key too? The
+  ticket doesn't say. Nobody else ever saw it on that row, so only what was read under `@a` follows.
 
 ## Rules that must always hold
 1. I can always roll back, to my start or to any savepoint, and every row returns to its original
@@ -23,7 +25,8 @@
 8. A row that has moved is found by its own number, and its text is never left behind without it.
 9. If I read a row and then update or delete it, I never overwrite a committed text other than the
    one that I last read.
-10. I'm refused for a changed row only when its committed text really differs from what I last read.
+10. I'm refused for a changed row only when its committed text really differs from a read of mine
+    that counts for it. Reading the row again replaces them all.
 11. My reading a row never stops anyone else from changing it, committing or rolling back.
 12. No two rows that I see, and no two committed rows, ever share a key, whatever commits, rolls
     back or is killed.
@@ -33,6 +36,8 @@
 15. A rename never changes a row's number or its text, or any other row.
 16. Once my rename is committed, the row has just its new key, in this run and in later ones.
 17. A run never changes any store but the one that it opened.
+18. Another's rename never lets through an update or a delete that would have been refused as
+    changed under the row's former key.
 
 ## Other rules
 - Interleaved scripts are one script whose lines name their transactions, so the author chooses the
@@ -51,10 +56,10 @@
   An update that has been rolled back is left out of this.
 - A read of a keyed row counts under both its number and its key. An update or a delete is checked
   only under the one that it gives, even if the key is now on another number.
-- When a rename is committed, what another transaction last read of that row counts under the new
-  key too, unless it last read that key on another number. The row is known by its number and any
-  former key, so one that replaced it under both is taken for it. So is one that the renamer itself
-  inserted at that number.
+- A row's former key is the one that it had before the first of a transaction's renames that stand
+  at its commit. That may be the key that the same transaction inserted it with. If the renamer
+  deletes the row and inserts another under the new key, that one is taken for it.
+- A rename replaces no read under its new key if nothing counted as read under the former one.
 - What a transaction has read lasts until it ends, whatever savepoints it rolls back to or releases.
   A later transaction of the same name starts with nothing read.
 - A row that the transaction hasn't read, or that it holds because it has inserted or updated it, is

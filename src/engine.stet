@@ -10,6 +10,7 @@ import ./history { Mark }
 import ./keys { Keys }
 import ./page { NoRoom }
 import ./pages { Pages }
+import ./renames { Step, first_name }
 import ./rows {
   View, are_whole, cell_in, committed_text, has_set_only, has_set_row, is_paired, row_text,
 }
@@ -123,24 +124,24 @@ pub fn Engine.run(edit self, name: Text, statement: Statement) -> Answer {
   }
 
   // A read is remembered unless it's of the reader's own text, and until its transaction ends.
-  // It counts under the row's number and under its key, whichever was given.
-  claim every named: RowName {
-    @last_read(name, named)
+  // It replaces all that counted under the row's number and under its key, whichever was given.
+  claim every named: RowName, read: Read {
+    @has_read(name, named, read)
       == if succeeds and statement is :begin | :commit | :roll_back {
-        none
-      } else if succeeds and @counted_text(name, rows_in(result), named) is some(text) {
-        text
+        false
+      } else if succeeds and @counted_read(name, rows_in(result), named) is some(latest) {
+        read == latest
       } else {
-        (old self).last_read(name, named)
+        (old self).has_read(name, named, read)
       }
   }
 
-  // Nobody who has read a row overwrites a committed text other than the one that they last read.
+  // Nobody overwrites a committed text that differs from any of their reads that count.
   // Renaming it first makes no difference. Only a text that they have set themselves is exempt.
-  claim if succeeds
-      and statement is :update(named, _) | :delete(named)
-      and (old self).known_text(name, named) is some(known) {
-    (old self).number_of(name, named) is some(row) and committed_text(old @pages, row) == known
+  claim if succeeds and statement is :update(named, _) | :delete(named) {
+    (old self).number_of(name, named) is some(row) and every read: Read {
+      if (old self).relies_on(name, named, read) { committed_text(old @pages, row) == read.text }
+    }
   }
 
   // A row counts as only renamed from the rename that takes hold of it until its text is set. A
@@ -177,14 +178,20 @@ pub fn Engine.run(edit self, name: Text, statement: Statement) -> Answer {
     @has_left_others_alone(old self, name)
   }
 
-  claim every key: RowKey {
-    @has_renamed_to(name, key)
-      == if succeeds and statement is :begin | :commit | :roll_back {
-        false
-      } else {
-        (old self).has_renamed_to(name, key)
-          or (succeeds and statement is :rename(_, given) and given == key)
-      }
+  // Each rename is remembered, with the name that it took away, until a rollback undoes it.
+  claim @renames(name)
+    == if succeeds and statement is :begin | :commit | :roll_back {
+      []
+    } else if succeeds and statement is :rename(_, key) and result is :placed(placement) {
+      (old self).renames(name) + [Step { former: (old self).name_of(name, placement.row), key }]
+    } else if succeeds and statement is :roll_back_to(_) {
+      (old self).renames(name)[..(old self).rename_counts(name)[@savepoints(name).size - 1]]
+    } else {
+      (old self).renames(name)
+    }
+
+  claim every mark, count in @rename_counts(name) {
+    count == ((old self).rename_counts(name).get(mark) else @renames(name).size)
   }
 
   if statement is not :begin and not @open.has(name) { fail Refusal.not_open }
@@ -330,9 +337,13 @@ fn Engine.list(self, name: Text, prefix: Text) -> List<Row> {
 fn Engine.note_reads(edit self, name: Text, given: [Row]) {
   proved require @is_open(name)
   claim @has_left_others_alone(old self, name) and @savepoints(name) == (old self).savepoints(name)
-  claim every named: RowName {
-    @last_read(name, named)
-      == (@counted_text(name, given, named) else (old self).last_read(name, named))
+  claim every named: RowName, read: Read {
+    @has_read(name, named, read)
+      == if @counted_read(name, given, named) is some(latest) {
+        read == latest
+      } else {
+        (old self).has_read(name, named, read)
+      }
   }
 
   note_each(edit @open[name], @pages, name, given)
@@ -341,16 +352,20 @@ fn Engine.note_reads(edit self, name: Text, given: [Row]) {
 fn note_each(edit reader: Transaction, pages: Pages, name: Text, given: [Row]) {
   claim reader.has_only_read(old reader)
   claim every named: RowName {
-    reader.last_read.get(named)?.text
-      == (counted_text(pages, name, reader.only_renamed, given, named)
-        else (old reader).last_read.get(named)?.text)
+    if counted_read(pages, name, reader.only_renamed, given, named) is some(latest) {
+      reader.reads.get(named) is some([only]) and only.value == latest
+    } else {
+      identical(reader.reads.get(named), (old reader).reads.get(named))
+    }
   }
 
   for done, row in given {
     invariant every named: RowName {
-      reader.last_read.get(named)?.text
-        == (counted_text(pages, name, reader.only_renamed, given[..done], named)
-          else (old reader).last_read.get(named)?.text)
+      if counted_read(pages, name, reader.only_renamed, given[..done], named) is some(latest) {
+        reader.reads.get(named) is some([only]) and only.value == latest
+      } else {
+        identical(reader.reads.get(named), (old reader).reads.get(named))
+      }
     }
 
     if pages.slot(row.number)?.holder != name {
@@ -579,7 +594,7 @@ fn Engine.rename(edit self, name: Text, named: RowName, key: RowKey) -> Placemen
   claim @has_kept_marks(old self, name) and @has_left_others_alone(old self, name)
   claim @savepoints(name) == (old self).savepoints(name)
   claim every at: Address { @pages.committed(at) == (old @pages).committed(at) }
-  claim identical(@open.get(name)?.last_read, old @open.get(name)?.last_read)
+  claim identical(@open.get(name)?.reads, old @open.get(name)?.reads)
   claim every at: Address {
     @renamed_from(name, at)
       == if succeeds and result.row == at and (old @pages).holder(at) != name {
@@ -589,9 +604,10 @@ fn Engine.rename(edit self, name: Text, named: RowName, key: RowKey) -> Placemen
       }
   }
 
-  claim every each: RowKey {
-    @has_renamed_to(name, each)
-      == ((old self).has_renamed_to(name, each) or (succeeds and each == key))
+  claim @rename_counts(name) == (old self).rename_counts(name)
+  claim if succeeds {
+    @renames(name)
+      == (old self).renames(name) + [Step { former: (old self).name_of(name, result.row), key }]
   }
 
   row = @find_unheld(name, named)
@@ -603,23 +619,23 @@ fn Engine.rename(edit self, name: Text, named: RowName, key: RowKey) -> Placemen
   @give_key(name, key, row.number)
   prove row.key != key
   proof key_was_set(old self, self, name, row.number, key)
-  @note_rename(name, row.number, if was_held { none } else { named }, key)
+  former: RowName = if row.key is some(had) { :key(had) } else { :number(row.number) }
+  @note_rename(name, row.number, if was_held { none } else { named }, Step { former, key })
   placement
 }
 
-// `former` is the name that the rename gave, if it took hold of the row.
-fn Engine.note_rename(edit self, name: Text, row: Address, former: RowName?, key: RowKey) {
+// `given` is the name that the rename gave, if it took hold of the row.
+fn Engine.note_rename(edit self, name: Text, row: Address, given: RowName?, step: Step) {
   claim @has_only_noted(old self, name)
   claim every at: Address {
     @renamed_from(name, at)
-      == if at == row and former is not none { former } else { (old self).renamed_from(name, at) }
+      == if at == row and given is not none { given } else { (old self).renamed_from(name, at) }
   }
 
-  claim every each: RowKey {
-    @has_renamed_to(name, each) == ((old self).has_renamed_to(name, each) or each == key)
-  }
+  claim @renames(name) == (old self).renames(name) + [step]
+  claim @rename_counts(name) == (old self).rename_counts(name)
 
-  @open[name].note_rename(row, former, key)
+  @open[name].note_rename(row, given, step)
 }
 
 fn Engine.delete(edit self, name: Text, row: Address) {
@@ -640,7 +656,7 @@ fn Engine.give_key(edit self, name: Text, key: RowKey?, row: Address?) {
 
 fn Engine.note_own_text(edit self, name: Text, row: Address) {
   claim @has_only_noted(old self, name)
-  claim identical(@open.get(name)?.new_keys, old @open.get(name)?.new_keys)
+  claim identical(@open.get(name)?.renames, old @open.get(name)?.renames)
   claim every at: Address {
     @renamed_from(name, at) == if at == row { none } else { (old self).renamed_from(name, at) }
   }
@@ -724,12 +740,9 @@ fn Engine.pass_on_renames(edit self, name: Text) {
   proved require @is_open(name)
   claim identical(@open.get(name), old @open.get(name)) and @has_passed_on_renames(old self, name)
 
-  if @open.size == 1 or @open[name].new_keys.is_empty() { return }
-  renames = @renames_of(name)
-  follow_each(edit @open, name, renames)
-  prove every reader: Transaction, named: RowName {
-    (old self).followed_read(name, reader, named) == reader.followed(renames, named)
-  }
+  if @open.size == 1 or @open[name].renames.steps.is_empty() { return }
+  made = @renames_of(name)
+  follow_each(edit @open, name, made)
 }
 
 fn follow_each(edit open: Map<Text, Transaction>, name: Text, renames: Map<RowKey, Rename>) {
@@ -754,24 +767,21 @@ fn follow_each(edit open: Map<Text, Transaction>, name: Text, renames: Map<RowKe
   }
 }
 
-// The committed rows that the transaction has renamed, by their new keys.
+// The rows that the transaction has renamed, by their new keys.
 fn Engine.renames_of(self, name: Text) -> Map<RowKey, Rename> {
-  claim every key: RowKey { result.get(key) == @rename_to(name, key) }
+  claim every key: RowKey { result.get(key) == @rename_to(name, :key(key)) }
 
-  new_keys = @open[name].new_keys
-  var renames = Map<RowKey, Rename>()
-  for key in new_keys {
+  first_names = @open[name].renames.first_names()
+  var made = Map<RowKey, Rename>()
+  for key, former in first_names {
     invariant every each: RowKey {
-      renames.get(each) == if _rest.has(each) { none } else { @rename_to(name, each) }
+      made.get(each) == if _rest.has(each) { none } else { @rename_to(name, :key(each)) }
     }
 
-    row = @keys.find(name, key) else continue
-    committed = @committed_row(row) else continue
-    former: RowName = if committed.key is some(had) { :key(had) } else { :number(row) }
-    renames[key] = Rename { row, former }
+    if @keys.find(name, key) is some(row) { made[key] = Rename { row, former } }
   }
 
-  renames
+  made
 }
 
 // Ends the transaction, and keeps what it has left on the pages.
@@ -846,8 +856,10 @@ fn Engine.find_writable(self, name: Text, named: RowName) -> Row {
     @number_of(name, named) == result.number and @sees(name, result)
   }
 
-  claim if succeeds and @known_text(name, named) is some(known) {
-    committed_text(@pages, result.number) == known
+  claim if succeeds {
+    every read: Read {
+      if @relies_on(name, named, read) { committed_text(@pages, result.number) == read.text }
+    }
   }
 
   claim if fails Refusal.changed_since_read(reported) { @has_changed_since_read(name, reported) }
@@ -862,9 +874,9 @@ fn Engine.find_writable(self, name: Text, named: RowName) -> Row {
     if named is :key(_) { former } else { named }
   }
 
-  known = writer.last_read.get(read_as) else return row
+  reads = writer.reads.get(read_as) else return row
   committed = @committed_row(row.number) else panic("a row that isn't new is committed")
-  if committed.text != known.text { fail Refusal.changed_since_read(named) }
+  if reads.any(read => read.text != committed.text) { fail Refusal.changed_since_read(named) }
   row
 }
 

@@ -476,6 +476,61 @@ test "the scripts that pass keys between rows rename some that have changed" {
     >= 15
 }
 
+// Ann reads @a at 0:0 and @b at 0:1, and Bob then commits these statements.
+fn after_bob_commits(statements: [Statement]) -> Engine {
+  var engine = with_rows([])
+  for statement in [
+    Statement.insert("tea", none, "a"),
+    :insert("rye", none, "b"),
+    :commit,
+    :begin,
+  ] {
+    _ = engine.run("bob", statement)
+  }
+
+  engine.ann(:list(""))
+  for statement in statements + [:commit] { _ = engine.run("bob", statement) }
+  engine
+}
+
+test "a read follows a cart that's deleted, inserted and renamed in one transaction" {
+  var statements: List<Statement> = [:delete(:key("a"))]
+  if each(false, true) { statements.push(:insert("takes the number", none, none)) }
+  statements.append([:insert("jam", none, "a"), :rename(:key("a"), "t"), :rename(:key("t"), "c")])
+  var engine = after_bob_commits(statements)
+  expect engine.run("ann", :delete(:key("c"))) fails Refusal.changed_since_read(_)
+}
+
+test "a cart that's deleted and inserted under a new key is a new row" {
+  var engine = after_bob_commits([
+    :savepoint("s"),
+    :rename(:key("a"), "c"),
+    :roll_back_to("s"),
+    :delete(:key("a")),
+    :insert("jam", none, "c"),
+  ])
+  expect engine.run("ann", :delete(:key("c"))) == :deleted(at(0, 0), "c")
+}
+
+test "a key that a row has only between two renames brings no read with it" {
+  var engine =
+    after_bob_commits([:delete(:key("b")), :rename(:key("a"), "b"), :rename(:key("b"), "c")])
+  expect engine.run("ann", :delete(:key("c"))) == :deleted(at(0, 0), "c")
+}
+
+test "reads don't multiply as two rows trade keys again and again" {
+  var engine = after_bob_commits([])
+  for _ in 0..20 {
+    engine.begin("bob")
+    for (from, to) in [("a", "t"), ("b", "a"), ("t", "b")] {
+      _ = engine.run("bob", :rename(:key(from), to))
+    }
+
+    _ = engine.run("bob", :commit)
+    expect engine.open["ann"].reads.all((_, reads) => reads.size <= 2)
+  }
+}
+
 test "a read of a renamed row counts again once its update has been rolled back" {
   var engine = with_rows([10])
   engine.ann(:savepoint("unnamed"))

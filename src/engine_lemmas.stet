@@ -65,14 +65,14 @@ proof fn untouched_since(
 spec fn Engine.has_only_noted(self, before: Engine, name: Text) -> Bool {
   @has_left_others_alone(before, name)
     and @savepoints(name) == before.savepoints(name)
-    and identical(@open.get(name)?.last_read, before.open.get(name)?.last_read)
+    and identical(@open.get(name)?.reads, before.open.get(name)?.reads)
 }
 
 // All that has changed is what `name` sees now. Every mark would bring back what it did before.
 spec fn Engine.has_only_written(self, before: Engine, name: Text) -> Bool {
   @has_only_noted(before, name)
     and identical(@open.get(name)?.only_renamed, before.open.get(name)?.only_renamed)
-    and identical(@open.get(name)?.new_keys, before.open.get(name)?.new_keys)
+    and identical(@open.get(name)?.renames, before.open.get(name)?.renames)
     and every at: Address, mark: Mark {
       if mark == 0 or mark < @savepoints(name).size {
         @pages.version(at, mark) == before.pages.version(at, mark)

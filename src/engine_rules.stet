@@ -8,9 +8,9 @@ pub spec fn Engine.savepoints(self, name: Text) -> [Text?] {
   if @open.get(name) is some(transaction) { transaction.savepoints() } else { [] }
 }
 
-// The committed text that the transaction last read under this number or key.
-pub spec fn Engine.last_read(self, name: Text, named: RowName) -> Text? {
-  (try @open.get(name)).last_read.get(named)?.text
+// This read counts for the transaction under this number or key.
+pub spec fn Engine.has_read(self, name: Text, named: RowName, read: Read) -> Bool {
+  @open.get(name) is some(transaction) and transaction.has_read(named, read)
 }
 
 // The name that the transaction's first rename of this row gave, if it has done nothing else to it.
@@ -18,18 +18,28 @@ pub spec fn Engine.renamed_from(self, name: Text, row: Address) -> RowName? {
   (try @open.get(name)).only_renamed.get(row)
 }
 
-// What the transaction last read of the row that it gives this name, unless it has set its text.
+// A read that counts for the row that the transaction gives this name, unless it has set its text.
 // A key that it has given the row itself stands for the name that it renamed.
-pub spec fn Engine.known_text(self, name: Text, named: RowName) -> Text? {
-  row = try @number_of(name, named)
-  if @pages.holder(row) != name { return @last_read(name, named) }
-  former = try @renamed_from(name, row)
-  @last_read(name, if named is :key(_) { former } else { named })
+pub spec fn Engine.relies_on(self, name: Text, named: RowName, read: Read) -> Bool {
+  row = @number_of(name, named) else return false
+  if @pages.holder(row) != name { return @has_read(name, named, read) }
+  former = @renamed_from(name, row) else return false
+  @has_read(name, if named is :key(_) { former } else { named }, read)
 }
 
-// A rename has given a row this key, though that may have been undone.
-pub spec fn Engine.has_renamed_to(self, name: Text, key: RowKey) -> Bool {
-  @open.get(name) is some(transaction) and transaction.new_keys.has(key)
+// The transaction's renames, in order, without those that have been undone.
+pub spec fn Engine.renames(self, name: Text) -> [Step] {
+  if @open.get(name) is some(transaction) { transaction.renames.steps } else { [] }
+}
+
+// How many of them it had made at each of its marks.
+pub spec fn Engine.rename_counts(self, name: Text) -> [Size] {
+  if @open.get(name) is some(transaction) { transaction.renames.counts } else { [] }
+}
+
+// The key that the transaction sees on this row, or else its number.
+pub spec fn Engine.name_of(self, name: Text, row: Address) -> RowName {
+  if key_of(@pages.seen(name, row)) is some(key) { :key(key) } else { :number(row) }
 }
 
 // The number of the row that the transaction sees under this name.
@@ -73,15 +83,15 @@ pub spec fn rows_in(answer: Answer) -> [Row] {
   }
 }
 
-// The text that's given under this name, unless the transaction has set it. A row that it has only
-// renamed counts under its committed key.
-pub spec fn counted_text(
+// The row that's given under this name, unless the transaction has set its text. A row that it has
+// only renamed counts under its committed key.
+pub spec fn counted_read(
   pages: Pages,
   name: Text,
   only_renamed: Map<Address, RowName>,
   given: [Row],
   named: RowName,
-) -> Text? {
+) -> Read? {
   row = try given.last()
   counts = if pages.holder(row.number) != name {
     row.has_name(named)
@@ -90,12 +100,12 @@ pub spec fn counted_text(
       and Row { ..row, key: key_of(pages.committed(row.number)) }.has_name(named)
   }
 
-  if counts { return row.text }
-  counted_text(pages, name, only_renamed, given[..given.size - 1], named)
+  if counts { return Read { number: row.number, text: row.text } }
+  counted_read(pages, name, only_renamed, given[..given.size - 1], named)
 }
 
-pub spec fn Engine.counted_text(self, name: Text, given: [Row], named: RowName) -> Text? {
-  counted_text(@pages, name, (try @open.get(name)).only_renamed, given, named)
+pub spec fn Engine.counted_read(self, name: Text, given: [Row], named: RowName) -> Read? {
+  counted_read(@pages, name, (try @open.get(name)).only_renamed, given, named)
 }
 
 // These are all the reasons to refuse a statement. Lack of room for a text isn't one of them.
@@ -150,10 +160,9 @@ pub spec fn Engine.may_change(self, name: Text, named: RowName) -> Bool {
 }
 
 pub spec fn Engine.has_changed_since_read(self, name: Text, named: RowName) -> Bool {
-  @known_text(name, named) is some(known)
-    and @number_of(name, named) is some(row)
+  @number_of(name, named) is some(row)
     and committed_text(@pages, row) is some(committed)
-    and committed != known
+    and any read: Read { @relies_on(name, named, read) and read.text != committed }
 }
 
 // A rollback keeps its savepoint, and a release doesn't. Both mean the latest of that name.
@@ -206,37 +215,22 @@ pub spec fn Engine.has_passed_on_renames(self, before: Engine, name: Text) -> Bo
   every other: Text {
     other == name
       or if before.open.get(other) is some(was) {
-        @open.get(other) is some(reader) and reader.has_only_read(was) and every named: RowName {
-          reader.last_read.get(named)
-            == (before.followed_read(name, was, named) else was.last_read.get(named))
-        }
+        @open.get(other) is some(reader)
+          and reader.has_only_read(was)
+          and every named: RowName, read: Read {
+            reader.has_read(named, read)
+              == was.counts_after(before.rename_to(name, named), named, read)
+          }
       } else {
         not @is_open(other)
       }
   }
 }
 
-// The committed row that the transaction has renamed to this key.
-pub spec fn Engine.rename_to(self, name: Text, key: RowKey) -> Rename? {
-  row = try @keys.find(name, key)
-  if not @has_renamed_to(name, key) or committed_text(@pages, row) is none { return none }
-  former: RowName = if key_of(@pages.committed(row)) is some(had) {
-    :key(had)
-  } else {
-    :number(row)
-  }
-
-  Rename { row, former }
-}
-
-// What `reader` last read of the row that `name` has renamed to this key. It has to have read the
-// row's former name, and not have last read the new key on another row.
-pub spec fn Engine.followed_read(self, name: Text, reader: Transaction, named: RowName) -> Read? {
+// The row that the transaction has renamed to this key.
+pub spec fn Engine.rename_to(self, name: Text, named: RowName) -> Rename? {
   :key(key) = named else return none
-  rename = try @rename_to(name, key)
-  is_followed = reader.last_read.has(rename.former)
-    and if reader.last_read.get(named) is some(earlier) { earlier.number == rename.row }
-  if is_followed { reader.last_read.get(:number(rename.row)) } else { none }
+  Rename { row: try @keys.find(name, key), former: try first_name(@renames(name), key) }
 }
 
 // A transaction that has ended holds no slot and no bytes, on any page.

@@ -8,15 +8,20 @@ import ./statement {
 
 type Changes = Map<Address, Cell?>
 
-data Point { savepoint: Text?, changes: Changes, took_hold: Map<Address, Statement> = Map() }
+data Point {
+  savepoint: Text?,
+  changes: Changes,
+  took_hold: Map<Address, Statement> = Map(),
+  former: Map<RowKey, RowName> = Map(),
+}
 
 // `took_hold` has the statement with which it last took hold of each row, or a later one that has
-// set the text.
+// set the text. `former` has, for each key that it has given by renames, the name before them.
 data Open {
   points: List<Point>,
   changes: Changes = Map(),
-  last_read: Map<RowName, Row> = Map(),
-  new_keys: List<RowKey> = [],
+  reads: Set<(RowName, Address, Text)> = Set(),
+  former: Map<RowKey, RowName> = Map(),
   took_hold: Map<Address, Statement> = Map(),
 }
 
@@ -71,6 +76,10 @@ fn forward_cell(key: RowKey?, target: Address) -> Cell {
 
 pub fn Model.key(self, name: Text, row: Address) -> RowKey? { key_in(@seen(name, row)) }
 
+fn Model.name_of(self, name: Text, row: Address) -> RowName {
+  :key(@key(name, row) else return :number(row))
+}
+
 fn Model.guest(self, name: Text, row: Address) -> Address? {
   if @seen(name, row) is some(:forward(at) | :keyed_forward((_, at))) { at } else { none }
 }
@@ -98,8 +107,10 @@ fn Model.renamed_from(self, name: Text, row: Address) -> RowName? {
 fn Model.fetch(edit self, name: Text, number: Address) -> Row {
   row = Row { number, key: @key(name, number), text: @read(name, number) else panic("checked") }
   if not @open[name].changes.has(number) or @renamed_from(name, number) is not none {
-    @open[name].last_read[:number(number)] = row
-    if @key("", number) is some(key) { @open[name].last_read[:key(key)] = row }
+    for named in [RowName.number(number), @name_of("", number)] {
+      @open[name].reads.retain(read => read.0 != named)
+      _ = @open[name].reads.add((named, number, row.text))
+    }
   }
 
   row
@@ -286,8 +297,7 @@ fn Model.check(self, name: Text, statement: Statement) {
     former = @renamed_from(name, row)
     read_as = if named is :key(_) { former else named } else { named }
     if (@holder(row) != name or former is not none)
-        and open.last_read.has(read_as)
-        and open.last_read.get(read_as)?.text != @read("", row) {
+        and open.reads.any(((under, _, text)) => under == read_as and text != @read("", row)) {
       fail Refusal.changed_since_read(named)
     }
   }
@@ -323,18 +333,17 @@ fn Model.check_size(self, key: RowKey?, text: Text) {
   if bytes > @page_size - 16 { fail Refusal.too_large(bytes, @page_size - 16) }
 }
 
-// What was read of a committed row counts under the key that `name` has renamed it to, unless that
-// key was read on another row.
+// Whatever counted under a renamed row's former name counts under its new key too, in place of what
+// was read under that key on the row's number.
 fn Model.pass_on_reads(edit self, name: Text) {
-  for reader, open in copy @open {
-    for named, row in open.last_read {
-      if named is :key(_) or @read("", row.number) is none { continue }
-      key = @key(name, row.number) else continue
-      if not @open[name].new_keys.has(key) { continue }
-      if @key("", row.number) is some(former) and not open.last_read.has(:key(former)) { continue }
-      if (open.last_read.get(:key(key)) else row).number == row.number {
-        @open[reader].last_read[:key(key)] = row
-      }
+  before = copy self
+  for key, former in before.open[name].former {
+    row = before.find(before.open[name].changes, key) else continue
+    for reader, open in before.open {
+      followed = open.reads.filter(read => read.0 == former)
+      if followed.is_empty() { continue }
+      @open[reader].reads.retain(((under, number, _)) => under != :key(key) or number != row)
+      for (_, number, text) in followed { _ = @open[reader].reads.add((:key(key), number, text)) }
     }
   }
 }
@@ -361,7 +370,12 @@ pub fn Model.run(edit self, name: Text, statement: Statement) -> Answer {
     }
     :rename(named, key) => {
       row = @number(name, named)
-      @open[name].new_keys.push(key)
+      var former = @name_of(name, row)
+      if former is :key(had) and @open[name].former.swap_remove(had) is some(first) {
+        former = first
+      }
+
+      @open[name].former[key] = former
       if @holder(row) != name { @open[name].took_hold[row] = statement }
       return :placed(@update(name, row, key, @read(name, row) else panic("checked")))
     }
@@ -373,14 +387,15 @@ pub fn Model.run(edit self, name: Text, statement: Statement) -> Answer {
       return :deleted(row, key)
     }
     :savepoint(savepoint) => {
-      point = Point { savepoint, changes: @open[name].changes, took_hold: @open[name].took_hold }
-      @open[name].points.push(point)
+      Open { changes, took_hold, former, .. } = copy @open[name]
+      @open[name].points.push(Point { savepoint, changes, took_hold, former })
     }
     :roll_back_to(savepoint) => {
       edit open = @open[name]
       while open.points.last()?.savepoint != savepoint { _ = open.points.pop() }
       open.changes = open.points[open.points.size - 1].changes
       open.took_hold = open.points[open.points.size - 1].took_hold
+      open.former = open.points[open.points.size - 1].former
     }
     :release(savepoint) => {
       while @open[name].points.pop()?.savepoint != savepoint {}

@@ -2,6 +2,7 @@
 // read.
 import ./cell { Address, PageNumber, RowKey }
 import ./history { Mark }
+import ./renames { Renames, Step }
 import ./statement { Row, RowName }
 
 // The time from one mark to the next. The first span follows the start, and so has no savepoint.
@@ -15,20 +16,23 @@ data Span {
 // A committed text, and the row that it was read from.
 pub data Read { number: Address, text: Text }
 
-// A committed row that's getting a new key. `former` is its key until now, or else its number.
+// A read is shared, as renames can make it count under many keys.
+pub type Reads = List<Frozen<Read>>
+
+// A row that's getting a new key. `former` is its key until now, or else its number.
 pub data Rename { row: Address, former: RowName }
 
 pub type Transaction {
   spans: List<Span>,                                // A mark is an index into this.
   pub readonly all_pages: Set<PageNumber> = Set(),  // Even those whose changes have been undone.
-  // No savepoint affects it.
-  pub readonly last_read: Map<RowName, Read> = Map(),
+  // What counts as read under each name. No savepoint affects it.
+  pub readonly reads: Map<RowName, Reads> = Map(),
   // The name that a rename gave for a row that wasn't yet held. An insert or an update removes the
   // entry, and one that's left by a rollback means nothing, since its row is no longer held.
   pub readonly only_renamed: Map<Address, RowName> = Map(),
-  pub readonly new_keys: Set<RowKey> = Set(),  // Every key that a rename has given, even if undone.
+  pub readonly renames: Renames = Renames.new(),
 }
-  claim @spans.size > 0
+  claim @spans.size > 0 and @renames.counts.size == @spans.size
   claim every span in @spans {
     every page in span.pages { @all_pages.has(page) }
   }
@@ -46,12 +50,21 @@ pub spec fn Transaction.has_left_alone(self, page: PageNumber, early: Int, late:
 }
 
 pub spec fn Transaction.has_only_read(self, before: Transaction) -> Bool {
-  identical(self, Transaction { ..before, last_read: @last_read })
+  identical(self, Transaction { ..before, reads: @reads })
 }
 
-pub spec fn Transaction.followed(self, renames: Map<RowKey, Rename>, named: RowName) -> Read? {
-  :key(key) = named else return none
-  @read_to_follow(key, try renames.get(key))
+pub spec fn Transaction.has_read(self, named: RowName, read: Read) -> Bool {
+  @reads.get(named) is some(reads) and any each in reads { each.value == read }
+}
+
+// What counted under a row's former name counts under its new key too. If there is any, it replaces
+// what was read under that key on the row's own number.
+pub spec fn Transaction.counts_after(self, rename: Rename?, named: RowName, read: Read) -> Bool {
+  if rename is some(made) and @reads.has(made.former) {
+    @has_read(made.former, read) or (@has_read(named, read) and read.number != made.row)
+  } else {
+    @has_read(named, read)
+  }
 }
 
 pub spec fn Transaction.has_followed(
@@ -59,8 +72,9 @@ pub spec fn Transaction.has_followed(
   before: Transaction,
   renames: Map<RowKey, Rename>,
 ) -> Bool {
-  @has_only_read(before) and every named: RowName {
-    @last_read.get(named) == (before.followed(renames, named) else before.last_read.get(named))
+  @has_only_read(before) and every named: RowName, read: Read {
+    @has_read(named, read)
+      == before.counts_after(if named is :key(key) { renames.get(key) } else { none }, named, read)
   }
 }
 
@@ -91,6 +105,7 @@ pub fn Transaction.add_savepoint(edit self, savepoint: Text) {
   }
 
   @spans.push(Span { savepoint })
+  @renames.add_savepoint()
 }
 
 pub fn Transaction.note_change(edit self, page: PageNumber) {
@@ -109,17 +124,16 @@ pub fn Transaction.note_change(edit self, page: PageNumber) {
 }
 
 pub fn Transaction.note_read(edit self, row: Row) {
-  @last_read[:number(row.number)] = Read { number: row.number, text: row.text }
-  if row.key is some(key) {
-    @last_read[:key(key)] = Read { number: row.number, text: row.text }
-  }
+  read = Frozen.of(Read { number: row.number, text: row.text })
+  if row.key is some(key) { @reads[:key(key)] = [read] }
+  @reads[:number(row.number)] = [read]
 }
 
-// What was read of the row that's getting `key`, unless another row was read under that key.
-pub fn Transaction.read_to_follow(self, key: RowKey, rename: Rename) -> Read? {
-  if not @last_read.has(rename.former) { return none }
-  if @last_read.get(:key(key)) is some(earlier) and earlier.number != rename.row { return none }
-  @last_read.get(:number(rename.row))
+// What will count under `key` once it's that row's, or none if nothing changes.
+fn Transaction.reads_after(self, key: RowKey, rename: Rename) -> Reads? {
+  followed = try @reads.get(rename.former)
+  earlier = @reads.get(:key(key)) else return followed
+  followed + earlier.filter(read => read.number != rename.row and not followed.has(read))
 }
 
 // Another transaction is committing these renames. They take effect together, as keys may be
@@ -127,38 +141,38 @@ pub fn Transaction.read_to_follow(self, key: RowKey, rename: Rename) -> Read? {
 pub fn Transaction.follow(edit self, renames: Map<RowKey, Rename>) {
   claim @has_followed(old self, renames)
 
-  if @last_read.is_empty() { return }
-  var due = Map<RowKey, Read>()
+  if @reads.is_empty() { return }
+  var due = Map<RowKey, Reads>()
   for key, rename in renames {
     invariant every each: RowKey {
       due.get(each)
         == if renames.get(each) is some(done) and not _rest.has(each) {
-          @read_to_follow(each, done)
+          @reads_after(each, done)
         } else {
           none
         }
     }
 
-    if @read_to_follow(key, rename) is some(followed) { due[key] = followed }
+    if @reads_after(key, rename) is some(followed) { due[key] = followed }
   }
 
   for key, followed in due {
     invariant every named: RowName {
-      @last_read.get(named)
+      @reads.get(named)
         == if named is :key(each) and due.has(each) and not _rest.has(each) {
           due.get(each)
         } else {
-          (old @last_read).get(named)
+          (old @reads).get(named)
         }
     }
 
-    @last_read[:key(key)] = followed
+    @reads[:key(key)] = followed
   }
 }
 
-pub fn Transaction.note_rename(edit self, row: Address, former: RowName?, key: RowKey) {
-  if former is some(named) { @only_renamed[row] = named }
-  _ = @new_keys.add(key)
+pub fn Transaction.note_rename(edit self, row: Address, given: RowName?, take step: Step) {
+  if given is some(named) { @only_renamed[row] = named }
+  @renames.add(step)
 }
 
 pub fn Transaction.note_own_text(edit self, row: Address) {
@@ -191,6 +205,7 @@ pub fn Transaction.roll_back(edit self, target: Mark) -> Set<PageNumber> {
   changed = pages_of(@spans[target..])
   add_missing(edit @only_renamed, overwritten_in(@spans[target..]))
   @spans.truncate(target + 1)
+  @renames.roll_back(target)
   @spans[target].pages = Set()
   @spans[target].overwritten = Map()
   changed
@@ -210,6 +225,7 @@ pub fn Transaction.release(edit self, first: Mark) -> Set<PageNumber> {
   changed = pages_of(@spans[first..])
   overwritten = overwritten_in(@spans[first..])
   @spans.truncate(first)
+  @renames.release(first)
   add_missing(edit @spans[first - 1].overwritten, overwritten)
   @spans[first - 1].pages.add_all(changed)
   changed
