@@ -1390,3 +1390,50 @@ test "a read that follows a rename replaces only those made on the row's number"
       """)
   })
 }
+
+test "a rename by number doesn't take another customer's cart" with scenarios {
+  with_store(128, () => {
+    rows = `a: insert ""; a: insert @cart-9 "figs"; a: delete 0:0`
+    expect run_lines("a: begin; {rows}; a: commit").exit_code == 0
+
+    // It's refused as changed after it's refused as held, and before its key is looked at.
+    expect_dialog(1, """
+      ann: begin                           | ann: began
+      ann: insert @guest-41 "tea"          | ann: inserted 0:0 @guest-41
+      ann: commit                          | ann: committed
+      bob: begin                           | bob: began
+      bob: read 0:0                        | bob: read 0:0 @guest-41 "tea"
+      ann: begin                           | ann: began
+      ann: delete @guest-41                | ann: deleted 0:0 @guest-41
+      ann: insert @cart-7 "caviar"         | ann: inserted 0:0 @cart-7
+      ann: commit                          | ann: committed
+      bob: rename 0:0 @cart-8              | bob: refused: row 0:0 has changed since bob read it
+      bob: rename 0:0 @cart-9              | bob: refused: row 0:0 has changed since bob read it
+      ann: begin                           | ann: began
+      ann: update @cart-7 "caviar, toast"  | ann: updated 0:0 @cart-7
+      bob: rename 0:0 @cart-8              | bob: refused: row 0:0 is held by ann, who has changed it
+      ann: commit                          | ann: committed
+      bob: read 0:0                        | bob: read 0:0 @cart-7 "caviar, toast"
+      bob: rename 0:0 @cart-70             | bob: renamed 0:0 @cart-70
+      bob: commit                          | bob: committed
+      rows                                 | 0:0 @cart-70 "caviar, toast"
+                                           | 0:1 @cart-9 "figs"
+      """)
+
+    // A rename by key is never refused as changed.
+    expect_dialog(1, """
+      bob: begin                           | bob: began
+      bob: read @cart-9                    | bob: read 0:1 @cart-9 "figs"
+      ann: begin                           | ann: began
+      ann: update @cart-9 "figs, tea"      | ann: updated 0:1 @cart-9
+      ann: commit                          | ann: committed
+      bob: rename @cart-9 @cart-10         | bob: renamed 0:1 @cart-10
+      bob: update @cart-10 "figs, jam"     | bob: refused: row @cart-10 has changed since bob read it
+      bob: rename 0:1 @cart-11             | bob: refused: row 0:1 has changed since bob read it
+      bob: rename 0:0 @cart-7              | bob: renamed 0:0 @cart-7
+      bob: commit                          | bob: committed
+      rows                                 | 0:0 @cart-7 "caviar, toast"
+                                           | 0:1 @cart-10 "figs, tea"
+      """)
+  })
+}
