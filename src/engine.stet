@@ -144,6 +144,17 @@ pub fn Engine.run(edit self, name: Text, statement: Statement) -> Answer {
     }
   }
 
+  // Nor does anyone change a row by its number, in any way, unless it has the text that they last
+  // read there, or one that they have set.
+  claim if succeeds
+      and statement is :update(named, _) | :rename(named, _) | :delete(named)
+      and named is :number(row)
+      and ((old @pages).holder(row) != name or (old self).renamed_from(name, row) is not none) {
+    every read: Read {
+      if (old self).has_read(name, named, read) { committed_text(old @pages, row) == read.text }
+    }
+  }
+
   // A row counts as only renamed from the rename that takes hold of it until its text is set. A
   // rollback to a savepoint may make it count again.
   claim every at: Address {
