@@ -1,12 +1,6 @@
 # Notes
 
 ## Open questions
-- What should a rename do if the row's own page lacks room for the new key, even with the text moved
-  away? The ticket doesn't say. The key has to be on that page, and rules 1, 4 and 15 leave no way
-  to make room, so it's refused, with the page's account.
-- Should a rename be refused if its row has changed since it was read? The ticket doesn't list that
-  refusal and no text is lost, so it's accepted. Rule 9 is kept by refusing the update or the delete
-  that follows, even under the new key.
 - If one transaction renames a row from `@a` to `@b` and then to `@c`, is `@b` a former key too? The
   ticket doesn't say. Nobody else ever saw it on that row, so only what was read under `@a` follows.
 
@@ -38,6 +32,7 @@
 17. A run never changes any store but the one that it opened.
 18. Another's rename never lets through an update or a delete that would have been refused as
     changed under the row's former key.
+19. My rename by number never takes a committed text other than the one that I last read there.
 
 ## Other rules
 - Interleaved scripts are one script whose lines name their transactions, so the author chooses the
@@ -68,9 +63,9 @@
   it has changed since it was read, the text is too large.
 - An insert gets the first of these: there is no such page, its transaction sees a row with that
   key, another open transaction has that key or would after a rollback, the row is too large.
-- A rename gets the first of these: there is no row, it's held, its transaction sees a row with the
-  new key, another has that key or would after a rollback, the row is too large, its own page lacks
-  room for the key.
+- A rename gets the first of these: there is no row, it's held, it's named by number and has changed
+  since it was read, its transaction sees a row with the new key, another has that key or would
+  after a rollback, the row is too large, its own page lacks room for the key.
 - A deleted row's key, or a renamed row's old one, can be used again: at once by the transaction
   that gave it up, and by others once no rollback could bring it back.
 - A word is taken for a key if it starts with `@`. A listing's prefix is `@` alone or a whole key,

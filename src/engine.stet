@@ -594,7 +594,10 @@ fn Engine.rename(edit self, name: Text, named: RowName, key: RowKey) -> Placemen
   claim are_whole(@pages) and @keys.describes(@pages)
   claim succeeds == (old self).may_rename(name, named, key)
   claim if fails { identical(self, old self) }
-  claim never fails Refusal.changed_since_read(_)
+  claim if fails Refusal.changed_since_read(reported) {
+    reported is :number(_) and @has_changed_since_read(name, reported)
+  }
+
   claim if succeeds {
     (old self).number_of(name, named) == result.row
       and result.key == key
@@ -621,7 +624,8 @@ fn Engine.rename(edit self, name: Text, named: RowName, key: RowKey) -> Placemen
       == (old self).renames(name) + [Step { former: (old self).name_of(name, result.row), key }]
   }
 
-  row = @find_unheld(name, named)
+  // A number may have passed to another cart since it was read, while a key says which is meant.
+  row = if named is :number(_) { @find_writable(name, named) } else { @find_unheld(name, named) }
   @check_key(name, key)
   was_held = @pages.slot(row.number)?.holder == name
   placement = @update(name, row.number, row.text, key)

@@ -411,7 +411,7 @@ fn check_reads_through_renames(seed: Int) -> Int {
       continue
     }
 
-    if statement is :update(_, _) { expect not is_stale }
+    if statement is :update(_, _) | :rename(:number(_), _) { expect not is_stale }
     if statement is :read(_) and is_committed { known[row.number] = row.text }
   }
 

@@ -142,7 +142,7 @@ pub spec fn Engine.is_small_enough(self, key: RowKey?, text: Text) -> Bool {
 }
 
 pub spec fn Engine.may_rename(self, name: Text, named: RowName, key: RowKey) -> Bool {
-  @may_hold(name, named)
+  (if named is :number(_) { @may_change(name, named) } else { @may_hold(name, named) })
     and not keys.is_denied(@pages, name, key)
     and @number_of(name, named) is some(row)
     and row_text(@pages, name, row) is some(text)

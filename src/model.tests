@@ -281,6 +281,17 @@ fn Model.check(self, name: Text, statement: Statement) {
     if @holder(row) is some(holder) and holder != name { fail Refusal.held(named, holder) }
   }
 
+  if statement is :update(named, _) | :rename(named, _) | :delete(named)
+      and statement is not :rename(:key(_), _) {
+    row = @number(name, named)
+    former = @renamed_from(name, row)
+    read_as = if named is :key(_) { former else named } else { named }
+    if (@holder(row) != name or former is not none)
+        and open.reads.any(((under, _, text)) => under == read_as and text != @read("", row)) {
+      fail Refusal.changed_since_read(named)
+    }
+  }
+
   if statement is :rename(named, key) {
     row = @number(name, named)
     @check_key(name, key)
@@ -289,16 +300,6 @@ fn Model.check(self, name: Text, statement: Statement) {
     if not @fits(name, row, least) {
       needed = bytes_of(least) - bytes_of(@seen(name, row))
       fail Refusal.no_room_for_key(key, @too_full(name, row.page, needed))
-    }
-  }
-
-  if statement is :update(named, _) | :delete(named) {
-    row = @number(name, named)
-    former = @renamed_from(name, row)
-    read_as = if named is :key(_) { former else named } else { named }
-    if (@holder(row) != name or former is not none)
-        and open.reads.any(((under, _, text)) => under == read_as and text != @read("", row)) {
-      fail Refusal.changed_since_read(named)
     }
   }
 
