@@ -1,9 +1,10 @@
 import file_details
+import random
 import system { FakeDisk }
 import ./cell { Address, Cell }
 import ./page
 import ./engine { Engine }
-import ./statement { Statement }
+import ./statement { RowName, Statement }
 
 with Fs, Disk, FileInfo, FileControl = FakeDisk.new()
 
@@ -117,4 +118,40 @@ test "a store that can't be written is still read" {
   file_details.chmod("db", 0o555)
   Fs.free_bytes = 0
   expect first_row_text() == "tea"
+}
+
+// Ann's transaction grows throughout, and Bob's short ones come and go beside it.
+test "checkpoints write every changed page, and little else" (seed: Int) {
+  page_size = 256
+  create("db", page_size)
+  var (storage, pages, keys, _) = open("db")
+  var running = Engine.new(pages, keys), rng = random.new(seed), changed_count = 0
+  _ = running.run("ann", :begin)
+  for _ in 0..120 {
+    text = "x".repeat(rng.below(200))
+    row = RowName.number(Address { page: rng.below(running.pages.all.size + 1), slot: 0 })
+    (name, statement): (Text, Statement) = match rng.below(10) {
+      0..=3 => ("ann", :insert(text, none, none))
+      4 => ("ann", [Statement.update(row, text), :delete(row)][rng.below(2)])
+      5..=6 => ("bob", [Statement.insert(text, none, none), :update(row, text)][rng.below(2)])
+      else => ("bob", [Statement.begin, :begin, :commit, :roll_back][rng.below(4)])
+    }
+
+    _ = running.run(name, statement) catch _ {}
+    if rng.below(4) == 0 { continue }
+    changed = running.take_changed_pages()
+    changed_count += changed.size
+    storage.save(running.pages, changed)
+    if rng.below(4) == 0 { continue }
+    storage.checkpoint()
+    images = List.filled_by(running.pages.all.size, number => {
+      SavedPage.of(number, running.pages.all[number]).image
+    })
+
+    expect io.read("db/pages") == images.flat_map(image => copy image)
+  }
+
+  // A change goes to the page file once, and to the log with its undo, which may then be copied.
+  written = Disk.write_at.calls.sum(call => call.args.data.size)
+  expect changed_count * page_size <= written <= 6 * changed_count * page_size
 }
