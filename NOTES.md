@@ -92,6 +92,8 @@
   store. If its files are removed, replaced or copied over, the run stops before its next write,
   with exit code 3.
 - `rows` and `pages` recover in memory, and change no file. The next `run` saves the recovery.
+- A `checkpoint` cuts the log down only if that has doubled since it was last cut. The start and the
+  normal end of a run always do.
 - Recovery names only the transactions whose uncommitted changes had reached the files.
 - If a write fails, the run ends. A commit that was being saved may or may not be kept, and the
   message says so. What `rows` shows afterward will last, unless the disk both failed a sync and

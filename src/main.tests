@@ -1437,3 +1437,64 @@ test "a rename by number doesn't take another customer's cart" with scenarios {
       """)
   })
 }
+
+test "a kill after several checkpoints undoes what they wrote of an open transaction"
+    with scenarios {
+  with_store(128, () => {
+    expect run_command("run db", input: commit_of(`@cart-9 "tea, jam"`)).exit_code == 0
+    expect_dialog(137, """
+      ann: begin                           | ann: began
+      ann: update @cart-9 ""               | ann: updated 0:0 @cart-9
+      checkpoint                           | checkpointed
+      ann: insert @big "{"x".repeat(100)}"
+                                           | ann: inserted 1:0 @big
+                                           |   page 0 refused: 112 bytes needed, 105 available
+                                           |     23 used + 8 reserved + 97 free = 128
+                                           |     8 reserved for ann's rollback
+      checkpoint                           | checkpointed
+      bob: begin                           | bob: began
+      bob: insert on 0 @cart-3 "rice"      | bob: inserted 0:1 @cart-3
+      bob: commit                          | bob: committed
+      checkpoint                           | checkpointed
+      checkpoint                           | checkpointed
+      kill
+      """)
+
+    expect_dialog(
+      0,
+      """
+        rows                                 | 0:0 @cart-9 "tea, jam"
+                                             | 0:1 @cart-3 "rice"
+        pages                                | page 0: 50 used + 0 reserved + 78 free = 128
+                                             |   0:0 @cart-9 "tea, jam"
+                                             |   0:1 @cart-3 "rice"
+                                             | page 1: 8 used + 0 reserved + 120 free = 128
+        """,
+      stderr: "pagestore: recovery rolled back ann\n",
+    )
+  })
+}
+
+test "damage to a commit that a checkpoint has followed isn't taken for a crash" with scenarios {
+  with_store(64, () => {
+    // Ann's transaction is so large that the last checkpoint leaves the log uncut.
+    inserts = List.filled(10, "ann: insert \"{"x".repeat(48)}\"").join("; ")
+    commit = `bob: begin; bob: insert "figs"; bob: commit`
+    _ = run_lines("ann: begin; {inserts}; checkpoint; {commit}; checkpoint; kill")
+    var log = store_file("log")
+    log[log.find_bytes("figs") else panic("the log has the commit")] ^= 1
+    write_file("db/log", log)
+    expect run_command("rows db") == failure(3, "the store's log is damaged")
+  })
+}
+
+test "whatever fails in checkpoints that leave the log uncut, a commit is kept whole or not at all"
+    with scenarios {
+  with_full_page(() => {
+    insert = "cat: insert \"{"x".repeat(48)}\"\n"
+    large = "cat: begin\n{insert.repeat(16)}checkpoint\n{insert}checkpoint"
+    check_all_or_nothing("run db", input: "{large}\n{shared_commit}\ncheckpoint", reads: [
+      "rows db",
+    ])
+  })
+}

@@ -57,7 +57,8 @@ pub fn Session.run(take self, take input: io.Reader) -> Ending {
       :rows => report.rows(@engine, row => Console.print(row))
       :pages => report.pages(@engine, page => Console.print(page))
       :checkpoint => {
-        @checkpoint()
+        @save()
+        @storage.checkpoint()
         Console.print("checkpointed")
       }
       :kill => return :killed
@@ -69,7 +70,8 @@ pub fn Session.run(take self, take input: io.Reader) -> Ending {
     Console.print("{name}: rolled back, since the script has ended")
   }
 
-  @checkpoint()
+  @save()
+  @storage.checkpoint_and_cut()
   ending
 }
 
@@ -95,7 +97,7 @@ fn Session.run_statement(edit self, name: Text, statement: Statement) -> Bool {
   Console.print(report.answer(name, statement, answer))
   if statement is :commit {
     _ = Stdout.flush()  // If output is lost, main says so at the end.
-    if @storage.is_checkpoint_due() { @storage.checkpoint() }
+    if @storage.is_cut_due() { @storage.checkpoint_and_cut() }
   }
 
   true
@@ -108,9 +110,4 @@ fn Session.save(edit self) {
 
   changed = @engine.take_changed_pages()
   @storage.save(@engine.pages, changed)
-}
-
-fn Session.checkpoint(edit self) {
-  @save()
-  @storage.checkpoint()
 }

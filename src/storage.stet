@@ -1,10 +1,10 @@
 // A store's two files, in a folder of their own.
 //
-// `pages` holds each page's image, in order. `log` holds the pages that have been saved since the
-// last checkpoint, with their undo, and those take the place of what's in `pages`. An image is only
-// written to `pages` once the log has it, so a torn write there is never read. The log also has the
-// checksum of each page that it leaves to `pages`, so a copy from another time is never read
-// either.
+// `pages` holds each page's image, in order. `log` holds the pages that have been saved since it
+// was last cut down, and all that have changes to undo, and those take the place of what's in
+// `pages`. An image is only written to `pages` once the log has it, so a torn write there is never
+// read. The log also has the checksum of each page that it leaves to `pages`, so a copy from
+// another time is never read either.
 import bytes { Bytes }
 import file_details
 import io
@@ -19,7 +19,7 @@ import ./rows
 import ./saved_page { SavedPage }
 
 const lock_wait = 10s
-const pages_between_checkpoints = 1000
+const pages_between_cuts = 1000
 
 // `synced_count` is the number of pages at the last checkpoint. Every later page is in the log.
 data Extent { page_size: PageSize, page_count: Size = 0, synced_count: Size = 0 }
@@ -65,8 +65,11 @@ pub program_only type Storage {
   log_file: LogFile,
   page_file: io.File,  // It's open only to read.
   extent: Extent,
-  logged: Map<PageNumber, SavedPage>,
-  checksums: List<u32>,  // By page number. Those of the logged pages may be out of date.
+  // The pages that have been saved since the last checkpoint.
+  unwritten: Map<PageNumber, SavedPage>,
+  // As of that checkpoint: the pages that had changes to undo, and each page's checksum.
+  uncommitted: Map<PageNumber, SavedPage> = Map(),
+  checksums: List<u32>,
   // The pages at the last save, or as they were loaded.
   pub readonly last_saved: ProofOnly<List<Page>>,
 }
@@ -109,7 +112,7 @@ pub fn open(path: Path) -> (Storage, Pages, Keys, Recovery) {
     log_file,
     page_file,
     extent,
-    logged: Map.of(batch.pages, saved => (saved.number, saved)),
+    unwritten: Map.of(batch.pages, saved => (saved.number, saved)),
     checksums,
     last_saved: proof_only(pages.all),
   }
@@ -117,7 +120,7 @@ pub fn open(path: Path) -> (Storage, Pages, Keys, Recovery) {
   // The log is always written afresh. If an earlier run's sync failed, then what was just read may
   // be in the system's cache and not on the disk, and nothing may be built on that.
   storage.replace_log(batch)
-  storage.checkpoint()
+  storage.checkpoint_and_cut()
   (storage, pages, keys, recovery)
 }
 
@@ -153,6 +156,60 @@ pub fn Storage.save(edit self, pages: Pages, changed: [PageNumber]) {
   @last_saved = proof_only(pages.all)
   if changed.is_empty() { return }
   batch = batch_of(@extent, pages, changed)
+  @append(batch)
+  @extent = batch.extent
+  for saved in take batch.pages { @unwritten[saved.number] = saved }
+}
+
+// Writes the saved pages in place. The log is cut down too, if that's worth its cost.
+pub fn Storage.checkpoint(edit self) {
+  if @unwritten.is_empty() { return }
+  if @has_log_doubled() { return @checkpoint_and_cut() }
+  @write_pages()
+
+  // The page file now depends on the last record, so damage to that mustn't pass for a torn write.
+  @append(Batch { extent: @extent })
+}
+
+// Writes the saved pages in place, and cuts the log down to those that have changes to undo.
+pub fn Storage.checkpoint_and_cut(edit self) {
+  if @unwritten.is_empty() and @log_file.size == @log_file.first_size { return }
+  @write_pages()
+  @replace_log(Batch { extent: @extent, pages: @uncommitted.values(), checksums: @checksums })
+}
+
+pub fn Storage.is_cut_due(self) -> Bool {
+  @has_log_doubled()
+    and @log_file.size - @log_file.first_size >= pages_between_cuts * @extent.page_size
+}
+
+// Waiting for this keeps a large open transaction from being copied again and again.
+fn Storage.has_log_doubled(self) -> Bool { @log_file.size >= 2 * @log_file.first_size }
+
+fn Storage.write_pages(edit self) {
+  @check_files()
+  file = @reopen(@home.pages, @page_file)
+
+  // If an earlier checkpoint's sync failed, the space that it added may stay lost even when it's
+  // written again, until it has been cut off.
+  synced_bytes = @extent.synced_count * @extent.page_size
+  if file.size() > synced_bytes { file.resize(synced_bytes) }
+  for number, saved in @unwritten { file.write_at(number * @extent.page_size, saved.image) }
+  file.sync()
+
+  @extent.synced_count = @extent.page_count
+  @checksums.grow_to(@extent.page_count, 0)
+  for number, saved in replace(edit @unwritten, Map()) {
+    @checksums[number] = page_image.checksum_in(saved.image)
+    if saved.undo.is_empty() {
+      _ = @uncommitted.swap_remove(number)
+    } else {
+      @uncommitted[number] = saved
+    }
+  }
+}
+
+fn Storage.append(edit self, batch: Batch) {
   record = log.frame(@log_file.salt, bytes.encode(batch))
   @check_files()
   @log_file.file.write_at(@log_file.size, record)
@@ -164,34 +221,6 @@ pub fn Storage.save(edit self, pages: Pages, changed: [PageNumber]) {
   }
 
   @log_file.size += record.size
-  @extent = batch.extent
-  for saved in take batch.pages { @logged[saved.number] = saved }
-}
-
-// Waiting for the log to double keeps a large open transaction from being copied again and again.
-pub fn Storage.is_checkpoint_due(self) -> Bool {
-  @log_file.size - @log_file.first_size
-    >= max(@log_file.first_size, pages_between_checkpoints * @extent.page_size)
-}
-
-// Writes the saved pages in place, and cuts the log down to those that have changes to undo.
-pub fn Storage.checkpoint(edit self) {
-  if @logged.is_empty() { return }
-  @check_files()
-  file = @reopen(@home.pages, @page_file)
-
-  // If an earlier checkpoint's sync failed, the space that it added may stay lost even when it's
-  // written again, until it has been cut off.
-  synced_bytes = @extent.synced_count * @extent.page_size
-  if file.size() > synced_bytes { file.resize(synced_bytes) }
-  for number, saved in @logged { file.write_at(number * @extent.page_size, saved.image) }
-  file.sync()
-
-  @extent.synced_count = @extent.page_count
-  @checksums.grow_to(@extent.page_count, 0)
-  for number, saved in @logged { @checksums[number] = page_image.checksum_in(saved.image) }
-  @logged.retain((_, saved) => not saved.undo.is_empty())
-  @replace_log(Batch { extent: @extent, pages: @logged.values(), checksums: @checksums })
 }
 
 fn Storage.replace_log(edit self, first: Batch) {
