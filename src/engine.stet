@@ -627,12 +627,13 @@ fn Engine.rename(edit self, name: Text, named: RowName, key: RowKey) -> Placemen
   // A number may have passed to another cart since it was read, while a key says which is meant.
   row = if named is :number(_) { @find_writable(name, named) } else { @find_unheld(name, named) }
   @check_key(name, key)
+  proof @key_names_its_row(name, key)
+  prove row.key != key
   was_held = @pages.slot(row.number)?.holder == name
   placement = @update(name, row.number, row.text, key)
   proof row_was_set(old self, self, name, row.number, row.text)
   @give_key(name, row.key, none)
   @give_key(name, key, row.number)
-  prove row.key != key
   proof key_was_set(old self, self, name, row.number, key)
   former: RowName = if row.key is some(had) { :key(had) } else { :number(row.number) }
   @note_rename(name, row.number, if was_held { none } else { named }, Step { former, key })

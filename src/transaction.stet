@@ -17,7 +17,7 @@ data Span {
 pub data Read { number: Address, text: Text }
 
 // A read is shared, as renames can make it count under many keys.
-pub type Reads = List<Frozen<Read>>
+pub type Reads = List<Frozen<Read>> where it.size > 0
 
 // A row that's getting a new key. `former` is its key until now, or else its number.
 pub data Rename { row: Address, former: RowName }
@@ -54,7 +54,11 @@ pub spec fn Transaction.has_only_read(self, before: Transaction) -> Bool {
 }
 
 pub spec fn Transaction.has_read(self, named: RowName, read: Read) -> Bool {
-  @reads.get(named) is some(reads) and any each in reads { each.value == read }
+  @reads.get(named) is some(reads) and is_among(read, reads)
+}
+
+spec fn is_among(read: Read, reads: [Frozen<Read>]) -> Bool {
+  any each in reads { each.value == read }
 }
 
 // What counted under a row's former name counts under its new key too. If there is any, it replaces
@@ -131,6 +135,13 @@ pub fn Transaction.note_read(edit self, row: Row) {
 
 // What will count under `key` once it's that row's, or none if nothing changes.
 fn Transaction.reads_after(self, key: RowKey, rename: Rename) -> Reads? {
+  claim (result is none) == not @reads.has(rename.former)
+  claim if result is some(reads) {
+    every read: Read {
+      is_among(read, reads) == @counts_after(rename, :key(key), read)
+    }
+  }
+
   followed = try @reads.get(rename.former)
   earlier = @reads.get(:key(key)) else return followed
   followed + earlier.filter(read => read.number != rename.row and not followed.has(read))
@@ -145,12 +156,14 @@ pub fn Transaction.follow(edit self, renames: Map<RowKey, Rename>) {
   var due = Map<RowKey, Reads>()
   for key, rename in renames {
     invariant every each: RowKey {
-      due.get(each)
-        == if renames.get(each) is some(done) and not _rest.has(each) {
-          @reads_after(each, done)
-        } else {
-          none
-        }
+      due.has(each)
+        == (renames.get(each) is some(done) and not _rest.has(each) and @reads.has(done.former))
+    }
+
+    invariant every each: RowKey, read: Read {
+      if due.get(each) is some(reads) {
+        is_among(read, reads) == @counts_after(renames.get(each), :key(each), read)
+      }
     }
 
     if @reads_after(key, rename) is some(followed) { due[key] = followed }
