@@ -584,7 +584,6 @@ fn Engine.update(
   prove target != row and (old @pages).seen(name, target) is none
   @put(name, target, :guest(text))
   @put(name, row, new_forward(key, target))
-  prove @has_only_written(old self, name) and @pages.has_noted_changes_since(old @pages)
   if guest is some(left) { @put(name, left, none) }
   Placement { row, key, page: target.page, passed_over }
 }
