@@ -1,6 +1,9 @@
 # Notes
 
 ## Open questions
+- Does rule 17 cover files that are moved or copied into a run's own folder at the very moment that
+  it writes, or a copy of its store that's made of hard links? Neither heeds the lock. A run checks
+  its files before it writes, which leaves that moment open, and it treats hard links as one store.
 - If one transaction renames a row from `@a` to `@b` and then to `@c`, is `@b` a former key too? The
   ticket doesn't say. Nobody else ever saw it on that row, so only what was read under `@a` follows.
 

@@ -77,8 +77,10 @@ others can still add a row that it would have had.
 
 A rename holds its row and places its text as an update does, so a longer key may send the text to
 another page. The new key is refused as an insert's is. The key itself can't leave the row's own
-page, so **a rename to a longer key is refused if that page is too full.** You can then use a
-shorter key, or delete the row and insert it again, which may change its number.
+page, so **a rename to a longer key is refused if that page is too full.** That's common with tiny
+carts, whose texts free little by moving, and keys of equal length avoid it. You can delete the row
+and insert it again instead, which may change its number. **If that insert is refused, roll back,**
+or a commit will keep the delete and lose the cart.
 
     ann: rename 0:0 @customer-9         ann: refused: the row's own page has no room for @customer-9
                                           page 0 refused: 1 byte needed, 0 available
@@ -88,10 +90,11 @@ Stores from before keys open as they are. Once a store has had a keyed row, an e
 report it as damaged.
 
 ### When a row has changed since you read it
-An update or a delete is refused if its transaction has read that row number, and the text that's
-now committed there isn't the committed text that it last read. Only the text counts, so a row that
-has moved, or was changed and changed back, is accepted. So is one that the transaction has itself
-inserted or updated. Say that Bob read "tea", and Ann then committed "tea, jam":
+An update, a delete or a rename by number is refused if its transaction has read that row number,
+and the text that's now committed there isn't the committed text that it last read. Only the text
+counts, so a row that has moved, or was changed and changed back, is accepted. So is one that the
+transaction has itself inserted or updated. Say that Bob read "tea", and Ann then committed
+"tea, jam":
 
     bob: update 0:0 "tea, figs"         bob: refused: row 0:0 has changed since bob read it
     bob: read 0:0                       bob: read 0:0 "tea, jam"
@@ -111,38 +114,60 @@ that it gives, and a change by key is checked even if the key is now on another 
 a cart by its key:** if it was deleted and inserted again, you may have read nothing under its new
 number.
 
-What you've read of a row follows it through a rename, whether that's yours or another's. A rename
-is never refused as changed, since it keeps the committed text, but an update or a delete under the
-new key is. Retry in the same way. But if the cart was deleted and inserted again under another
-number, and someone else then renames it, your change isn't checked against what you read.
+**Rename a cart by its key** too. Since only the text counts, a rename by number can take another
+customer's cart that now has that number and the same text. A rename by key is never refused as
+changed, since it keeps the committed text, but an update or a delete under the new key is.
+
+What you've read of a row follows it through a rename, whether that's yours or another's. When
+another's is committed, whatever counted as read under the row's former key, or its number if it had
+none, counts under the new key too. That replaces what you read under the new key on this row's
+number, but what you read under it on another number still counts. An update or a delete is refused
+unless the committed text matches every read that counts, and reading the row again replaces them
+all. This has two limits:
+- A key that has passed between rows can cost you a refusal and a second read, even if the row that
+  has it now hasn't changed.
+- A cart that's deleted and inserted under a new key is a new row, so a change under that key isn't
+  checked against what you read under the old one.
 
 ## How it works
 A page's header takes 8 bytes, and each row takes 8 more than its key and its text. The key, with
 its `@`, stays on the row's own page when the text moves. A transaction's reserve on a page is the
 most that it had there at its start or at a savepoint, less what it has there now.
 
-A store is two files. `pages` has the pages, and `log` has those that changed since the last
-checkpoint, with the undo for their uncommitted changes. A commit adds one record to the log and
-syncs it. The log also has each page's checksum, so copy or restore the two files together.
+A store is two files. `pages` has the pages, and `log` has those that changed since it was last
+cut down, with the undo for their uncommitted changes. A commit adds one record to the log and
+syncs it. The log also has each page's checksum, so copy or restore the two files together. A
+checkpoint writes just the pages that have changed since the one before, and cuts the log down only
+if that has doubled.
+
+A run keeps to the store that it opened, even if that's moved or a link to it is switched. If the
+store's files are removed or replaced, it stops with exit code 3. It looks for that before it
+writes, so it can miss files that are put in its folder during a write: don't restore into a folder
+that's in use. A copy that's made of hard links shares its files, and so isn't a separate store.
 
 A command holds the whole store in memory. Loading a million rows of 100 bytes in one transaction
-took about a second and 640 MB. A transaction keeps a copy of each row that it has read, which took
-200 MB for all of those. A write takes a step for each open transaction that has written to its
-page, and a search for room takes one for each page whose empty slots are all held. A release visits
-every page that has changed since its savepoint. So thousands of any of those take seconds.
+took under 2 seconds and 640 MB, or 5 seconds and 850 MB with a checkpoint after every thousand. A
+transaction keeps a copy of each row that it has read, which took 270 MB for all of those. A write
+takes a step for each open transaction that has written to its page, and a search for room takes one
+for each page whose empty slots are all held. A release visits every page that has changed since its
+savepoint. So thousands of any of those take seconds.
 
 The index of keys is built from the pages when a store is loaded. With keys in no order, loading
 those million rows took 5 seconds and 950 MB, and reading each by key in a later run took 3. A
 release also visits every key that was added or deleted since its savepoint, and a listing passes
 over those with its prefix that it has deleted, or that others have added and not committed. A
-rename counts as both. Renaming all of those rows in one transaction took 8 seconds and 1.3 GB. A
+rename counts as both. Renaming all of those rows in one transaction took 11 seconds and 1.3 GB. A
 commit takes a step for each of its renames and each other open transaction that has read anything,
-so with a thousand of those it took 15.
+so with a thousand of those it took 30.
+
+Reads pile up under a key that's renamed from row to row in separate commits, and each later rename
+from it copies them. With one transaction open that had listed 10,000 rows, passing one key through
+them all took 450 MB, and twice the rows would take four times that. Ending the reader frees it.
 
 In src/, start with page.stet, which keeps the accounts. engine.stet runs transactions on the pages,
 keys.stet indexes their keys, storage.stet keeps the files, and session.stet joins the engine to the
 files. The claims on `Engine.run` say what each statement does, in the terms of engine_rules.stet,
-rows.stet and keys.stet. The files that end in _lemmas have only proofs.
+rows.stet, keys.stet and renames.stet. The files that end in _lemmas have only proofs.
 
 ## What's proved, and what's tested
 The proofs hold for any number of pages, transactions and savepoints.
@@ -173,23 +198,25 @@ The proofs hold for any number of pages, transactions and savepoints.
 - Every forward leads to a guest, and every guest has exactly one forward. That's so in what each
   transaction sees, and would be after any of its rollbacks. It's checked when a store is loaded.
 - A statement is refused exactly when its transaction, savepoint, page or row isn't there, it begins
-  a transaction that's open, its row is held by another, it would overwrite a row that has changed
-  since it was read, its key is taken, its key and text are too large for a page, or a new key
-  doesn't fit on its row's own page. It has then changed nothing.
+  a transaction that's open, its row is held by another, it would overwrite, or rename by number,
+  a row that has changed since it was read, its key is taken, its key and text are too large for a
+  page, or a new key doesn't fit on its row's own page. It has then changed nothing.
 
 **Changing a row that you've read**
 
 These rules leave out a row that you've inserted or updated yourself, which is never refused as
 changed. They do cover one that you've only renamed.
-- Your transaction starts with nothing read. Until it ends, it remembers the text that you last read
-  or listed under each number and each key.
-- If you update or delete a row under a number or a key that you've read, that's accepted only if
-  the text you remember is still the committed one. It's refused as changed only if it isn't.
+- Your transaction starts with nothing read. Until it ends, a read or a listing of a row replaces
+  all that counted under the row's number and its key, with that text and number.
+- An update, a delete or a rename by number is accepted only if the committed text matches every
+  read that counts under the number or key that you give. It's refused as changed only if one
+  differs. Under a number, that's just your last read there.
 - If you've renamed the row and give its new key, it's checked under the number or key that your
   first rename gave.
-- When someone else commits a rename, what you last read under the row's number counts under its new
-  key too. That needs you to have read both its number and its former key, if it had one, and not to
-  have last read the new key on another row. Nothing else that others do affects what you've read.
+- When someone else commits a rename, all that counted under the row's former key, or its number if
+  it had none, counts under its new key too. That replaces only what you read under the new key on
+  the row's own number. The former key is the one before the first of that transaction's renames of
+  the row, leaving out those that it rolled back. Nothing else that others do affects your reads.
 - A read or a listing changes no page, and makes no difference to which statements the others may
   run.
 
@@ -208,6 +235,8 @@ changed. They do cover one that you've only renamed.
   record, with its undo, and that's written and then synced.
 - Recovering a page that was saved like that always fits, and gives every slot just what was
   committed there, key included. This covers the page's bytes as well as its undo.
+- Once a script has begun, files are reached only through a folder or a file that's already open,
+  and never by the store's path.
 
 **Where the proofs stop.** A rollback is the only statement that's proved not to crash. For the
 others, and for saving and recovery, the proofs say what's true if they finish.
@@ -219,9 +248,9 @@ The rest is only tested:
   share two rows, some share three keys, and some rename rows.
 - That a changed row's committed text stays the same while it's held. So it's only tested that the
   text which a commit replaces is still the one that was last read.
-- That the rules on reads add up to no lost update through a series of renames. That includes
-  remembering which row a key was last read on, and which rows count as only renamed after a
-  rollback to a savepoint.
+- That the rules on reads add up to no lost update through a series of renames. That includes which
+  rows count as only renamed after a rollback to a savepoint. Drawn renames are committed with and
+  without the rename, and whoever is refused without it has to be refused with it.
 - That keys are found and listed without a search, by timing a million of them.
 - The way from a saved record to the next run: which file it goes to and where, the log's framing,
   checkpoints, and finding each page's latest copy. Drawn scripts with savepoints and checkpoints
@@ -234,4 +263,8 @@ The rest is only tested:
 - That damage is reported, by flipping bits in the files of drawn stores, spoiling stretches of
   drawn logs, and mixing files from different times.
 - That commands take turns with a store.
+- That a run leaves alone another store that takes its path, before any of its file operations, or
+  that takes its files' place between two lines of its script.
+- That a checkpoint writes every changed page and little else, by counting the bytes in drawn runs
+  and by timing a million rows.
 - Reading scripts, the wording of the answers, and the exit codes.
