@@ -1,7 +1,7 @@
 // These tests run the real main on a simulated machine.
 import server/scenarios {
-  CommandResult, check_all_or_nothing, check_concurrent, power_loss, read_file_bytes, run_command,
-  start_command, write_file,
+  CommandResult, HostProcess, check_all_or_nothing, check_concurrent, power_loss, read_file_bytes,
+  run_command, start_command, write_file,
 }
 import codec
 import file_details
@@ -13,21 +13,68 @@ import ./model { Scarce }
 
 const carts: [u8] = embed "../examples/carts.txt"
 
-// Runs a test's commands on a machine that has an empty store, db.
+// Runs a test's commands on a machine that has the program, and no store.
+fn with_machine(scene: fn()) { scenarios.run(main, autostart: false, scene) }
+
+// The same, with an empty store in the folder db.
 fn with_store(page_size: Int, scene: fn()) {
-  scenarios.run(main, autostart: false, () => {
+  with_machine(() => {
     expect run_command("create db --page-size {page_size}") == CommandResult {}
     scene()
   })
 }
 
-// Runs a script that has "; " between its lines.
-fn run_lines(lines: Str) -> CommandResult {
-  run_command("run db", input: lines.replace("; ", "\n"))
+// The same, with two committed rows that fill page 0, which has 64 bytes.
+fn with_full_page(scene: fn()) {
+  with_store(64, () => {
+    commit_rows([`"apples, pears, plums"`, `"bread, butter, honey"`])
+    scene()
+  })
+}
+
+// So that a short script fits on one line of a test, "; " can stand for a line break.
+fn with_line_breaks(script: Str) -> Text { script.replace("; ", "\n") }
+
+fn run_lines(script: Str, store: Str = "db") -> CommandResult {
+  run_command("run {store}", input: with_line_breaks(script))
+}
+
+// Commits these rows, in a run of their own. Each is written as it would be after `insert`.
+fn commit_rows(rows: [Str], store: Str = "db") {
+  inserts = rows.map(row => "a: insert {row}").join("; ")
+  expect run_lines("a: begin; {inserts}; a: commit", store).exit_code == 0
+}
+
+// Runs the script that's left of the bars, which has to print what's right of them.
+fn expect_dialog(exit_code: Int, dialog: Str, stderr: Text = "") {
+  var script = "", stdout = ""
+  for line in dialog.lines() {
+    (typed, printed) = line.cut_text("| ")
+    script.add("{typed.trim()}\n")
+    if printed is some(text) { stdout.add("{text}\n") }
+  }
+
+  expect run_lines(script) == CommandResult { exit_code, stdout, stderr }
+}
+
+// Starts a run, and returns once it has printed `last_answer` and is waiting for more lines.
+fn start_run(script: Str, last_answer: Str) -> HostProcess {
+  process = start_command("run db")
+  type_lines(process, script)
+  expect scenarios.becomes_true(1s, () => process.stdout().ends_with("{last_answer}\n"))
+  process
+}
+
+fn type_lines(process: HostProcess, script: Str) {
+  process.type_text("{with_line_breaks(script)}\n")
 }
 
 fn failure(exit_code: Int, message: Str) -> CommandResult {
   CommandResult { exit_code, stderr: "pagestore: {message}\n" }
+}
+
+fn store_file(name: Str) -> List<u8> {
+  read_file_bytes("db/{name}") else panic("a store has both files")
 }
 
 test "the README's example" with scenarios {
@@ -125,18 +172,8 @@ test "each kind of failure has its exit code" with scenarios {
   })
 }
 
-// Two committed rows that fill page 0 of a store with pages of 64 bytes.
-fn with_full_page(scene: fn()) {
-  with_store(64, () => {
-    expect run_lines(
-      `a: begin; a: insert "apples, pears, plums"; a: insert "bread, butter, honey"; a: commit`
-    ).exit_code == 0
-    scene()
-  })
-}
-
 test "whatever fails, a store is created whole or not at all" with scenarios {
-  scenarios.run(main, autostart: false, () => check_all_or_nothing("create db", reads: ["rows db"]))
+  with_machine(() => check_all_or_nothing("create db", reads: ["rows db"]))
 }
 
 // Bob's commit changes two pages, and the first of them also has Ann's open change.
@@ -181,7 +218,7 @@ const three_commits = """
 test "whatever fails in a run or in its recovery, each reported commit is kept" with scenarios {
   with_full_page(() => {
     reported = simulate(() => {
-      stdout = run_command("run db", input: three_commits).stdout
+      stdout = run_lines(three_commits).stdout
       _ = run_lines("")
       stdout.count("committed")
     })
@@ -206,7 +243,7 @@ fn expect_files_hold(store: Store) {
 // Runs a drawn script, which has to print just what the model says.
 fn run_drawn(edit store: Store, scarce: Scarce, ending: Ending, edit rng: random.Rng) {
   run = store.draw(rng.below(80), scarce, ending, edit rng)
-  expect run_command("run db", input: run.script)
+  expect run_lines(run.script)
     == CommandResult { exit_code: run.exit_code, stdout: run.stdout, stderr: run.stderr }
 }
 
@@ -229,7 +266,7 @@ fn expect_reported_commits_kept(seed: Int, scarce: Scarce) {
     run_drawn(edit store, scarce, :is_killed, edit rng)
     run = store.draw(60, scarce, Ending.all[rng.below(3)], edit rng)
     stdout = simulate(() => {
-      printed = run_command("run db", input: run.script).stdout
+      printed = run_lines(run.script).stdout
       _ = run_lines("")
       printed
     })
@@ -263,7 +300,7 @@ test "a damaged bit in a drawn store is reported, or does no harm" (seed: Int) w
   with_store(64, () => {
     var store = Store.new(64), rng = random.new(seed)
     run = store.draw(60, :bytes, :is_killed, edit rng)
-    _ = run_command("run db", input: run.script)
+    _ = run_lines(run.script)
     var states_seen = run.commits
     states_seen.dedup()
 
@@ -316,9 +353,8 @@ test "two commands at once act as if one ran after the other" (
 
 test "a run answers each line as it comes, and keeps others out until it's killed" with scenarios {
   with_full_page(() => {
-    process = start_command("run db")
-    process.type_text("a: begin\na: delete 0:0\nb: begin\nb: delete 0:1\nb: commit\n")
-    expect scenarios.becomes_true(1s, () => process.stdout().ends_with("b: committed\n"))
+    process =
+      start_run("a: begin; a: delete 0:0; b: begin; b: delete 0:1; b: commit", "b: committed")
     expect run_command("rows db") == failure(3, "another command is using the store")
 
     process.signal(:kill)
@@ -327,16 +363,12 @@ test "a run answers each line as it comes, and keeps others out until it's kille
   })
 }
 
-fn commit_of(row: Str) -> Text { "a: begin\na: insert {row}\na: commit\n" }
-
 test "a run leaves alone a new store that has taken its path" with scenarios {
   with_store(64, () => {
-    process = start_command("run db")
-    process.type_text(commit_of(`@a "tea"`))
-    expect scenarios.becomes_true(1s, () => process.stdout().ends_with("a: committed\n"))
+    process = start_run(`a: begin; a: insert @a "tea"; a: commit`, "a: committed")
     io.rename("db", "db.old")
     expect run_command("create db") == CommandResult {}
-    expect run_command("run db", input: commit_of(`@new "figs"`)).exit_code == 0
+    commit_rows([`@new "figs"`])
 
     process.close_input()
     expect process.wait_for_exit(1s) == 0
@@ -355,10 +387,10 @@ table Takeover   | keeps_folder: Bool {
 }
 
 fn with_two_stores(scene: fn()) {
-  scenarios.run(main, autostart: false, () => {
+  with_machine(() => {
     for name in ["mine", "theirs"] {
       expect run_command("create {name} --page-size 64") == CommandResult {}
-      expect run_command("run {name}", input: commit_of("\"{name}\"")).exit_code == 0
+      commit_rows(["\"{name}\""], store: name)
     }
 
     file_details.make_symlink("mine", "db")
@@ -400,15 +432,13 @@ test "whatever a run does after another store takes its place, that one is left 
   with_two_stores(() => {
     var rng = random.new(seed)
     steps = [`a: begin; a: update 0:0 "tea"`, `a: insert "jam"`, "a: commit", "checkpoint"]
-    lines = List.filled_by(8, _ => "{steps[rng.below(steps.size)].replace("; ", "\n")}\n")
+    lines = List.filled_by(8, _ => "{steps[rng.below(steps.size)]}; ")
     cut = rng.below(lines.size + 1)
     theirs = files_in("theirs")
 
-    process = start_command("run db")
-    process.type_text("{lines[..cut].join("")}z: begin\n")
-    expect scenarios.becomes_true(1s, () => process.stdout().ends_with("z: began\n"))
+    process = start_run("{lines[..cut].join("")}z: begin", "z: began")
     take_over(takeover)
-    process.type_text(lines[cut..].join(""))
+    type_lines(process, lines[cut..].join(""))
     process.close_input()
 
     expect process.wait_for_exit(1s) is some(code) and code is 0 | 1 | 3
@@ -426,7 +456,7 @@ test "at whatever point a run's path changes, it keeps to one store" with scenar
     (run, taken) = sim.pause_at_file_operation(
       operation,
       1m,
-      () => run_command("run db", input: commit_of(`"tea"`)),
+      () => run_lines(`a: begin; a: insert "tea"; a: commit`),
       _ => take_over(takeover),
     )
 
@@ -452,11 +482,10 @@ test "at whatever point a run's path changes, it keeps to one store" with scenar
 
 test "a run stops once its store is gone, and doesn't report a commit" with scenarios {
   with_two_stores(() => {
-    process = start_command("run db")
-    process.type_text("a: begin\n")
-    expect scenarios.becomes_true(1s, () => process.stdout() == "a: began\n")
+    process = start_run("a: begin", "a: began")
+    expect process.stdout() == "a: began\n"
     take_over(each(Takeover.removes_folder, :moves_files, :copies_files))
-    process.type_text("a: delete 0:0\na: commit\n")
+    type_lines(process, "a: delete 0:0; a: commit")
     expect process.wait_for_exit(1s) == 3 and not process.stdout().contains("committed")
     expect process.stderr()
       == "pagestore: the store's files were removed or replaced during the run\n"
@@ -471,7 +500,7 @@ test "a store's files can be links to elsewhere in its folder" with scenarios {
       file_details.make_symlink_below(io.Folder.open_to_edit("db"), name, "real/{name}")
     }
 
-    expect run_command("run db", input: commit_of(`"tea"`)).exit_code == 0
+    commit_rows([`"tea"`])
     for store in ["db", "db/real"] {
       expect run_command("rows {store}") == CommandResult { stdout: "0:0 \"tea\"\n" }
     }
@@ -494,10 +523,6 @@ test "damage that reaches back past the log's last record is reported" with scen
   })
 }
 
-fn store_file(name: Str) -> List<u8> {
-  read_file_bytes("db/{name}") else panic("a store has both files")
-}
-
 // Every command has to refuse the store, and leave its files as they are.
 fn expect_mismatch() {
   files = (store_file("log"), store_file("pages"))
@@ -510,11 +535,10 @@ fn expect_mismatch() {
 
 test "a kill in a checkpoint and one bad bit don't commit an open change" with scenarios {
   with_full_page(() => {
-    process = start_command("run db")
-    process.type_text("a: begin\na: update 0:0 \"never committed\"\nb: begin\nb: commit\n")
-    expect scenarios.becomes_true(1s, () => process.stdout().ends_with("b: committed\n"))
+    script = `a: begin; a: update 0:0 "never committed"; b: begin; b: commit`
+    process = start_run(script, "b: committed")
     var log = store_file("log")
-    process.type_text("checkpoint\nkill\n")
+    type_lines(process, "checkpoint; kill")
     expect process.wait_for_exit(1s) == 137
 
     // The checkpoint has written the page and not yet replaced the log, whose last record has the
@@ -604,7 +628,7 @@ fn write_earlier_store() {
 test "a store from an earlier version takes keyed rows" with scenarios {
   with_store(64, () => {
     write_earlier_store()
-    expect run_lines(`a: begin; a: insert @cart "tea"; a: commit`).exit_code == 0
+    commit_rows([`@cart "tea"`])
     expect run_command("rows db").stdout
       == "0:0 \"apples, pears, plums and figs\"\n1:0 \"jam\"\n1:1 @cart \"tea\"\n"
   })
@@ -659,18 +683,6 @@ test "whatever fails in a drawn run, what `rows` then shows outlasts a power cut
     if scenarios.main_host().edit_disk(disk => disk.has_lost_writes()) { _ = run_lines("") }
     expect_shown_rows_to_last()
   })
-}
-
-// Runs the script that's left of the bars, which has to print what's right of them.
-fn expect_dialog(exit_code: Int, dialog: Str, stderr: Text = "") {
-  var script = "", stdout = ""
-  for line in dialog.lines() {
-    (typed, printed) = line.cut_text("| ")
-    script.add("{typed.trim()}\n")
-    if printed is some(text) { stdout.add("{text}\n") }
-  }
-
-  expect run_command("run db", input: script) == CommandResult { exit_code, stdout, stderr }
 }
 
 test "a checkout can't overwrite a commit that it never saw" with scenarios {
@@ -1354,8 +1366,7 @@ test "another's rename doesn't let a stale update through" with scenarios {
 
 test "a read that follows a rename replaces only those made on the row's number" with scenarios {
   with_store(128, () => {
-    rows = `a: insert @cart-7 "caviar, toast"; a: insert @cart-10 "figs, tea"`
-    expect run_lines("a: begin; {rows}; a: commit").exit_code == 0
+    commit_rows([`@cart-7 "caviar, toast"`, `@cart-10 "figs, tea"`])
     expect_dialog(1, """
       bob: begin                           | bob: began
       bob: list @                          | bob: listed 2 rows
@@ -1441,7 +1452,7 @@ test "a rename by number doesn't take another customer's cart" with scenarios {
 test "a kill after several checkpoints undoes what they wrote of an open transaction"
     with scenarios {
   with_store(128, () => {
-    expect run_command("run db", input: commit_of(`@cart-9 "tea, jam"`)).exit_code == 0
+    commit_rows([`@cart-9 "tea, jam"`])
     expect_dialog(137, """
       ann: begin                           | ann: began
       ann: update @cart-9 ""               | ann: updated 0:0 @cart-9
