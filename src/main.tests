@@ -17,7 +17,7 @@ const carts: [u8] = embed "../examples/carts.txt"
 fn with_machine(scene: fn()) { scenarios.run(main, autostart: false, scene) }
 
 // The same, with an empty store in the folder db.
-fn with_store(page_size: Int, scene: fn()) {
+pub fn with_store(page_size: Int, scene: fn()) {
   with_machine(() => {
     expect run_command("create db --page-size {page_size}") == CommandResult {}
     scene()
@@ -25,7 +25,7 @@ fn with_store(page_size: Int, scene: fn()) {
 }
 
 // The same, with two committed rows that fill page 0, which has 64 bytes.
-fn with_full_page(scene: fn()) {
+pub fn with_full_page(scene: fn()) {
   with_store(64, () => {
     commit_rows([`"apples, pears, plums"`, `"bread, butter, honey"`])
     scene()
@@ -35,18 +35,18 @@ fn with_full_page(scene: fn()) {
 // So that a short script fits on one line of a test, "; " can stand for a line break.
 fn with_line_breaks(script: Str) -> Text { script.replace("; ", "\n") }
 
-fn run_lines(script: Str, store: Str = "db") -> CommandResult {
+pub fn run_lines(script: Str, store: Str = "db") -> CommandResult {
   run_command("run {store}", input: with_line_breaks(script))
 }
 
 // Commits these rows, in a run of their own. Each is written as it would be after `insert`.
-fn commit_rows(rows: [Str], store: Str = "db") {
+pub fn commit_rows(rows: [Str], store: Str = "db") {
   inserts = rows.map(row => "a: insert {row}").join("; ")
   expect run_lines("a: begin; {inserts}; a: commit", store).exit_code == 0
 }
 
 // Runs the script that's left of the bars, which has to print what's right of them.
-fn expect_dialog(exit_code: Int, dialog: Str, stderr: Text = "") {
+pub fn expect_dialog(exit_code: Int, dialog: Str, stderr: Text = "") {
   var script = "", stdout = ""
   for line in dialog.lines() {
     (typed, printed) = line.cut_text("| ")
@@ -69,7 +69,7 @@ fn type_lines(process: HostProcess, script: Str) {
   process.type_text("{with_line_breaks(script)}\n")
 }
 
-fn failure(exit_code: Int, message: Str) -> CommandResult {
+pub fn failure(exit_code: Int, message: Str) -> CommandResult {
   CommandResult { exit_code, stderr: "pagestore: {message}\n" }
 }
 
@@ -682,770 +682,6 @@ test "whatever fails in a drawn run, what `rows` then shows outlasts a power cut
     // which writes the log afresh, can settle that.
     if scenarios.main_host().edit_disk(disk => disk.has_lost_writes()) { _ = run_lines("") }
     expect_shown_rows_to_last()
-  })
-}
-
-test "a checkout can't overwrite a commit that it never saw" with scenarios {
-  with_store(64, () => {
-    // Bob can't overwrite the jam until he has read it.
-    expect_dialog(1, """
-      ann: begin                       | ann: began
-      ann: insert "tea"                | ann: inserted 0:0
-      ann: commit                      | ann: committed
-      ann: begin                       | ann: began
-      bob: begin                       | bob: began
-      ann: read 0:0                    | ann: read 0:0 "tea"
-      bob: read 0:0                    | bob: read 0:0 "tea"
-      ann: update 0:0 "tea, jam"       | ann: updated 0:0
-      ann: commit                      | ann: committed
-      bob: update 0:0 "tea, figs"      | bob: refused: row 0:0 has changed since bob read it
-      bob: read 0:0                    | bob: read 0:0 "tea, jam"
-      bob: update 0:0 "tea, jam, figs" | bob: updated 0:0
-      bob: commit                      | bob: committed
-      rows                             | 0:0 "tea, jam, figs"
-      """)
-
-    // Nor can he delete a new cart that has the number of the one that he read.
-    expect_dialog(1, """
-      ann: begin                       | ann: began
-      ann: insert "ann's cart"         | ann: inserted 0:1
-      ann: commit                      | ann: committed
-      bob: begin                       | bob: began
-      bob: read 0:1                    | bob: read 0:1 "ann's cart"
-      ann: begin                       | ann: began
-      ann: delete 0:1                  | ann: deleted 0:1
-      ann: commit                      | ann: committed
-      bob: delete 0:1                  | bob: refused: there is no row 0:1
-      bob: read 0:1                    | bob: refused: there is no row 0:1
-      cat: begin                       | cat: began
-      cat: insert "cat's cart"         | cat: inserted 0:1
-      cat: commit                      | cat: committed
-      bob: delete 0:1                  | bob: refused: row 0:1 has changed since bob read it
-      bob: commit                      | bob: committed
-      rows                             | 0:0 "tea, jam, figs"
-                                       | 0:1 "cat's cart"
-      """)
-
-    // What was read outlasts savepoints and reads of one's own changes, but not the transaction.
-    expect_dialog(1, """
-      ann: begin                       | ann: began
-      ann: read 0:1                    | ann: read 0:1 "cat's cart"
-      ann: savepoint s                 | ann: set savepoint s
-      ann: update 0:1 "mine"           | ann: updated 0:1
-      ann: read 0:1                    | ann: read 0:1 "mine"
-      ann: rollback to s               | ann: rolled back to s
-      ann: update 0:1 "mine again"     | ann: updated 0:1
-      ann: rollback to s               | ann: rolled back to s
-      ann: read 0:0                    | ann: read 0:0 "tea, jam, figs"
-      ann: rollback to s               | ann: rolled back to s
-      bob: begin                       | bob: began
-      bob: update 0:0 "rye"            | bob: updated 0:0
-      bob: update 0:1 "oats"           | bob: updated 0:1
-      bob: commit                      | bob: committed
-      ann: release s                   | ann: released s
-      ann: update 0:0 "late"           | ann: refused: row 0:0 has changed since ann read it
-      ann: update 0:1 "late"           | ann: refused: row 0:1 has changed since ann read it
-      ann: rollback                    | ann: rolled back
-      ann: begin                       | ann: began
-      ann: update 0:1 "barley"         | ann: updated 0:1
-      ann: commit                      | ann: committed
-      rows                             | 0:0 "rye"
-                                       | 0:1 "barley"
-      """)
-
-    // Only the committed text counts, even if it was changed and changed back.
-    expect_dialog(0, """
-      ann: begin                       | ann: began
-      bob: begin                       | bob: began
-      bob: update 0:0 "spelt"          | bob: updated 0:0
-      ann: read 0:0                    | ann: read 0:0 "rye"
-      bob: rollback                    | bob: rolled back
-      ann: read 0:1                    | ann: read 0:1 "barley"
-      bob: begin                       | bob: began
-      bob: update 0:1 "rice"           | bob: updated 0:1
-      bob: commit                      | bob: committed
-      bob: begin                       | bob: began
-      bob: update 0:1 "barley"         | bob: updated 0:1
-      bob: commit                      | bob: committed
-      ann: update 0:0 "rye, salt"      | ann: updated 0:0
-      ann: update 0:1 "barley, malt"   | ann: updated 0:1
-      ann: commit                      | ann: committed
-      rows                             | 0:0 "rye, salt"
-                                       | 0:1 "barley, malt"
-      """)
-
-    // A held row is refused as held, and a changed one as changed, whatever the new text's size.
-    expect_dialog(1, """
-      ann: begin                       | ann: began
-      ann: update 0:0 "12 eggs, 2 loaves, 1 kg of coffee"
-                                       | ann: updated 0:0, kept on page 1
-                                       |   page 0 refused: 24 bytes needed, 19 available
-                                       |     45 used + 0 reserved + 19 free = 64
-      ann: commit                      | ann: committed
-      bob: begin                       | bob: began
-      bob: read 0:0                    | bob: read 0:0 "12 eggs, 2 loaves, 1 kg of coffee"
-      ann: begin                       | ann: began
-      ann: update 0:0 "24 eggs, 2 loaves, 1 kg of coffee"
-                                       | ann: updated 0:0, kept on page 1
-                                       |   page 0 refused: 33 bytes needed, 28 available
-                                       |     36 used + 0 reserved + 28 free = 64
-      ann: commit                      | ann: committed
-      cat: begin                       | cat: began
-      cat: update 0:0 "no eggs"        | cat: updated 0:0
-      bob: update 0:0 "6 eggs"         | bob: refused: row 0:0 is held by cat, who has changed it
-      cat: rollback                    | cat: rolled back
-      bob: update 0:0 "this text has more bytes than any page here can hold"
-                                       | bob: refused: row 0:0 has changed since bob read it
-      bob: delete 0:0                  | bob: refused: row 0:0 has changed since bob read it
-      pages                            | page 0: 36 used + 0 reserved + 28 free = 64
-                                       |   0:0 forward to 1:0
-                                       |   0:1 "barley, malt"
-                                       | page 1: 49 used + 0 reserved + 15 free = 64
-                                       |   1:0 guest "24 eggs, 2 loaves, 1 kg of coffee"
-      bob: commit                      | bob: committed
-      """)
-
-    // A transaction may change the row that it inserted, whatever it once read at that number.
-    expect_dialog(1, """
-      ann: begin                       | ann: began
-      ann: read 0:1                    | ann: read 0:1 "barley, malt"
-      bob: begin                       | bob: began
-      bob: delete 0:1                  | bob: deleted 0:1
-      bob: commit                      | bob: committed
-      ann: savepoint s                 | ann: set savepoint s
-      ann: insert on 0 "new"           | ann: inserted 0:1
-      ann: update 0:1 "newer"          | ann: updated 0:1
-      ann: rollback to s               | ann: rolled back to s
-      bob: begin                       | bob: began
-      bob: insert on 0 "bob's"         | bob: inserted 0:1
-      bob: commit                      | bob: committed
-      ann: update 0:1 "newest"         | ann: refused: row 0:1 has changed since ann read it
-      ann: commit                      | ann: committed
-      rows                             | 0:0 "24 eggs, 2 loaves, 1 kg of coffee"
-                                       | 0:1 "bob's"
-      """)
-  })
-}
-
-test "a change is checked against what was read under the name that it gives" with scenarios {
-  with_store(64, () => {
-    // Bob reads by number, and then the two keys trade numbers.
-    expect_dialog(1, """
-      ann: begin                       | ann: began
-      ann: insert @a "tea"             | ann: inserted 0:0 @a
-      ann: insert @b "jam"             | ann: inserted 0:1 @b
-      ann: commit                      | ann: committed
-      bob: begin                       | bob: began
-      bob: read 0:0                    | bob: read 0:0 @a "tea"
-      bob: read 0:1                    | bob: read 0:1 @b "jam"
-      ann: begin                       | ann: began
-      ann: delete @a                   | ann: deleted 0:0 @a
-      ann: delete 0:1                  | ann: deleted 0:1 @b
-      ann: insert @b "tea"             | ann: inserted 0:0 @b
-      ann: insert @a "tea"             | ann: inserted 0:1 @a
-      ann: commit                      | ann: committed
-      bob: delete @b                   | bob: refused: row @b has changed since bob read it
-      bob: delete 0:1                  | bob: refused: row 0:1 has changed since bob read it
-      bob: savepoint s                 | bob: set savepoint s
-      bob: update 0:0 "figs"           | bob: updated 0:0 @b
-      bob: update @a "oats"            | bob: updated 0:1 @a
-      # Now he holds both rows, so neither name is refused.
-      bob: update @b "rye"             | bob: updated 0:0 @b
-      bob: delete 0:1                  | bob: deleted 0:1 @a
-      bob: rollback to s               | bob: rolled back to s
-      bob: delete @b                   | bob: refused: row @b has changed since bob read it
-      bob: read @a                     | bob: read 0:1 @a "tea"
-      bob: delete 0:1                  | bob: deleted 0:1 @a
-      bob: commit                      | bob: committed
-      rows                             | 0:0 @b "tea"
-      """)
-  })
-}
-
-test "a cart is found by its key" with scenarios {
-  with_store(64, () => {
-    // Rows are found and listed by their keys.
-    expect_dialog(1, """
-      ann: begin                       | ann: began
-      ann: insert @cart-9 "tea"        | ann: inserted 0:0 @cart-9
-      ann: insert "note"               | ann: inserted 0:1
-      ann: insert on 0 @cart-10 "jam"  | ann: inserted 0:2 @cart-10
-      ann: insert @Gift "card"         | ann: inserted 1:0 @Gift
-                                       |   page 0 refused: 17 bytes needed, 7 available
-                                       |     57 used + 0 reserved + 7 free = 64
-      ann: insert @cart-9 "figs"       | ann: refused: row @cart-9 already exists
-      ann: read @cart-9                | ann: read 0:0 @cart-9 "tea"
-      ann: read 0:2                    | ann: read 0:2 @cart-10 "jam"
-      ann: read @gift                  | ann: refused: there is no row @gift
-      ann: list @cart-                 | ann: listed 2 rows
-                                       |   0:2 @cart-10 "jam"
-                                       |   0:0 @cart-9 "tea"
-      ann: list @                      | ann: listed 3 rows
-                                       |   1:0 @Gift "card"
-                                       |   0:2 @cart-10 "jam"
-                                       |   0:0 @cart-9 "tea"
-      ann: list @x                     | ann: listed 0 rows
-      ann: commit                      | ann: committed
-      rows                             | 0:0 @cart-9 "tea"
-                                       | 0:1 "note"
-                                       | 0:2 @cart-10 "jam"
-                                       | 1:0 @Gift "card"
-      pages                            | page 0: 57 used + 0 reserved + 7 free = 64
-                                       |   0:0 @cart-9 "tea"
-                                       |   0:1 "note"
-                                       |   0:2 @cart-10 "jam"
-                                       | page 1: 25 used + 0 reserved + 39 free = 64
-                                       |   1:0 @Gift "card"
-      """)
-
-    // A key is refused to others for as long as a rollback could bring it back.
-    expect_dialog(1, """
-      ann: begin                       | ann: began
-      bob: begin                       | bob: began
-      ann: delete @Gift                | ann: deleted 1:0 @Gift
-      bob: read @Gift                  | bob: read 1:0 @Gift "card"
-      bob: update @Gift "bow"          | bob: refused: row @Gift is held by ann, who has changed it
-      bob: insert @Gift "bow"          | bob: refused: row @Gift already exists
-      ann: insert @new "a"             | ann: inserted 1:0 @new
-      bob: read @new                   | bob: refused: there is no row @new
-      bob: insert on 9 @new "b"        | bob: refused: there is no page 9
-      bob: insert @new "b"             | bob: refused: key @new is held by ann
-      ann: savepoint s                 | ann: set savepoint s
-      ann: delete @new                 | ann: deleted 1:0 @new
-      bob: insert @new "b"             | bob: refused: key @new is held by ann
-      ann: rollback to s               | ann: rolled back to s
-      ann: list @                      | ann: listed 3 rows
-                                       |   0:2 @cart-10 "jam"
-                                       |   0:0 @cart-9 "tea"
-                                       |   1:0 @new "a"
-      ann: delete @new                 | ann: deleted 1:0 @new
-      ann: release s                   | ann: released s
-      bob: insert @new "b"             | bob: inserted 1:1 @new
-      ann: insert @Gift "box"          | ann: inserted 1:0 @Gift
-      ann: rollback                    | ann: rolled back
-      bob: list @G                     | bob: listed 1 row
-                                       |   1:0 @Gift "card"
-      bob: rollback                    | bob: rolled back
-      """)
-
-    // A key stays on its row's own page when the text moves.
-    expect_dialog(1, """
-      ann: begin                       | ann: began
-      ann: update @cart-9 "tea, jam, figs, oats, rice, salt, 12 eggs!"
-                                       | ann: refused: the row has 49 bytes, and a page can hold at most 48
-      ann: update @cart-9 "tea, jam, figs, oats, rice, salt, 12 eggs"
-                                       | ann: updated 0:0 @cart-9, kept on page 2
-                                       |   page 0 refused: 38 bytes needed, 7 available
-                                       |     57 used + 0 reserved + 7 free = 64
-      pages                            | page 0: 54 used + 3 reserved + 7 free = 64
-                                       |   3 reserved for ann's rollback
-                                       |   0:0 @cart-9 forward to 2:0, held by ann
-                                       |   0:1 "note"
-                                       |   0:2 @cart-10 "jam"
-                                       | page 1: 25 used + 0 reserved + 39 free = 64
-                                       |   1:0 @Gift "card"
-                                       | page 2: 57 used + 0 reserved + 7 free = 64
-                                       |   2:0 guest "tea, jam, figs, oats, rice, salt, 12 eggs", held by ann
-      ann: commit                      | ann: committed
-      ann: begin                       | ann: began
-      ann: read @cart-9                | ann: read 0:0 @cart-9 "tea, jam, figs, oats, rice, salt, 12 eggs"
-      ann: update 0:0 "tea"            | ann: updated 0:0 @cart-9
-      ann: commit                      | ann: committed
-      pages                            | page 0: 57 used + 0 reserved + 7 free = 64
-                                       |   0:0 @cart-9 "tea"
-                                       |   0:1 "note"
-                                       |   0:2 @cart-10 "jam"
-                                       | page 1: 25 used + 0 reserved + 39 free = 64
-                                       |   1:0 @Gift "card"
-                                       | page 2: 8 used + 0 reserved + 56 free = 64
-      """)
-
-    // A listing counts as a read, even of a key that then moves to another number.
-    expect_dialog(1, """
-      ann: begin                       | ann: began
-      bob: begin                       | bob: began
-      bob: list @cart-                 | bob: listed 2 rows
-                                       |   0:2 @cart-10 "jam"
-                                       |   0:0 @cart-9 "tea"
-      ann: delete @cart-9              | ann: deleted 0:0 @cart-9
-      ann: insert on 1 @cart-9 "milk"  | ann: inserted 1:1 @cart-9
-      ann: update @cart-10 "ham"       | ann: updated 0:2 @cart-10
-      ann: commit                      | ann: committed
-      bob: update @cart-9 "tea, figs"  | bob: refused: row @cart-9 has changed since bob read it
-      bob: delete 0:2                  | bob: refused: row 0:2 has changed since bob read it
-      bob: read 1:1                    | bob: read 1:1 @cart-9 "milk"
-      bob: update @cart-9 "milk, figs" | bob: updated 1:1 @cart-9
-      bob: commit                      | bob: committed
-      rows                             | 0:1 "note"
-                                       | 0:2 @cart-10 "ham"
-                                       | 1:0 @Gift "card"
-                                       | 1:1 @cart-9 "milk, figs"
-      """)
-
-    // A kill takes away the keys that weren't committed, and brings back a deleted one.
-    expect_dialog(137, """
-      ann: begin                       | ann: began
-      ann: delete @Gift                | ann: deleted 1:0 @Gift
-      ann: insert @lost "x"            | ann: inserted 1:0 @lost
-      bob: begin                       | bob: began
-      bob: insert @kept "y"            | bob: inserted 2:0 @kept
-      bob: commit                      | bob: committed
-      checkpoint                       | checkpointed
-      kill
-      """)
-
-    expect_dialog(
-      1,
-      """
-        cat: begin                       | cat: began
-        cat: list @                      | cat: listed 4 rows
-                                         |   1:0 @Gift "card"
-                                         |   0:2 @cart-10 "ham"
-                                         |   1:1 @cart-9 "milk, figs"
-                                         |   2:0 @kept "y"
-        cat: insert @Gift "bow"          | cat: refused: row @Gift already exists
-        cat: insert @lost "z"            | cat: inserted 2:1 @lost
-        cat: commit                      | cat: committed
-        """,
-      stderr: "pagestore: recovery rolled back ann\n",
-    )
-
-    expect run_lines("ann: begin; ann: insert @{"k".repeat(41)} \"\"; ann: commit")
-      == CommandResult {
-        ..failure(2, "line 2: a key is @ and then 1 to 40 ASCII letters, digits, - or _"),
-        stdout: "ann: began\n",
-      }
-  })
-}
-
-test "a cart changes its key" with scenarios {
-  with_store(96, () => {
-    // Others see the new key once it's committed.
-    expect_dialog(1, """
-      ann: begin                          | ann: began
-      ann: insert @guest-41 "tea"         | ann: inserted 0:0 @guest-41
-      ann: insert "jam"                   | ann: inserted 0:1
-      ann: commit                         | ann: committed
-      ann: begin                          | ann: began
-      bob: begin                          | bob: began
-      ann: rename @guest-41 @customer-9   | ann: renamed 0:0 @customer-9
-      ann: read @customer-9               | ann: read 0:0 @customer-9 "tea"
-      ann: read @guest-41                 | ann: refused: there is no row @guest-41
-      bob: read @guest-41                 | bob: read 0:0 @guest-41 "tea"
-      bob: read @customer-9               | bob: refused: there is no row @customer-9
-      ann: commit                         | ann: committed
-      bob: read @customer-9               | bob: read 0:0 @customer-9 "tea"
-      bob: read @guest-41                 | bob: refused: there is no row @guest-41
-      bob: commit                         | bob: committed
-      pages                               | page 0: 41 used + 0 reserved + 55 free = 96
-                                          |   0:0 @customer-9 "tea"
-                                          |   0:1 "jam"
-      """)
-
-    // A row needn't have had a key, and an old key can be used again.
-    expect_dialog(0, """
-      ann: begin                          | ann: began
-      ann: rename 0:1 @b                  | ann: renamed 0:1 @b
-      ann: rename 0:0 @c                  | ann: renamed 0:0 @c
-      ann: rename @b @d                   | ann: renamed 0:1 @d
-      ann: list @                         | ann: listed 2 rows
-                                          |   0:0 @c "tea"
-                                          |   0:1 @d "jam"
-      ann: commit                         | ann: committed
-      bob: begin                          | bob: began
-      bob: insert @guest-41 "figs"        | bob: inserted 0:2 @guest-41
-      bob: commit                         | bob: committed
-      rows                                | 0:0 @c "tea"
-                                          | 0:1 @d "jam"
-                                          | 0:2 @guest-41 "figs"
-      pages                               | page 0: 55 used + 0 reserved + 41 free = 96
-                                          |   0:0 @c "tea"
-                                          |   0:1 @d "jam"
-                                          |   0:2 @guest-41 "figs"
-      """)
-
-    // The row is refused as an update's is, and then the key as an insert's is.
-    expect_dialog(1, """
-      ann: begin                          | ann: began
-      bob: begin                          | bob: began
-      ann: rename @nobody @c              | ann: refused: there is no row @nobody
-      ann: rename 0:7 @e                  | ann: refused: there is no row 0:7
-      bob: update @d "ham"                | bob: updated 0:1 @d
-      ann: rename @d @c                   | ann: refused: row @d is held by bob, who has changed it
-      ann: rename 0:1 @e                  | ann: refused: row 0:1 is held by bob, who has changed it
-      ann: rename @c @guest-41            | ann: refused: row @guest-41 already exists
-      ann: rename @c @c                   | ann: refused: row @c already exists
-      bob: insert @e ""                   | bob: inserted 0:3 @e
-      ann: rename @c @e                   | ann: refused: key @e is held by bob
-      bob: delete @e                      | bob: deleted 0:3 @e
-      bob: commit                         | bob: committed
-      ann: rename @c @e                   | ann: renamed 0:0 @e
-      ann: commit                         | ann: committed
-      rows                                | 0:0 @e "tea"
-                                          | 0:1 @d "ham"
-                                          | 0:2 @guest-41 "figs"
-      """)
-
-    // A longer key can send the text to another page.
-    expect_dialog(1, """
-      ann: begin                          | ann: began
-      ann: update @e "12 eggs, 2 loaves, 1 kg coffee, 6 lemons"
-                                          | ann: updated 0:0 @e
-      ann: commit                         | ann: committed
-      ann: begin                          | ann: began
-      ann: rename @e @ThisKeyHasFortyLettersAfterItsFirstSign1
-                                          | ann: refused: the row has 81 bytes, and a page can hold at most 80
-      ann: rename @e @customer-10         | ann: renamed 0:0 @customer-10, kept on page 1
-                                          |   page 0 refused: 10 bytes needed, 4 available
-                                          |     92 used + 0 reserved + 4 free = 96
-      ann: read 0:0                       | ann: read 0:0 @customer-10 "12 eggs, 2 loaves, 1 kg coffee, 6 lemons"
-      ann: commit                         | ann: committed
-      pages                               | page 0: 62 used + 0 reserved + 34 free = 96
-                                          |   0:0 @customer-10 forward to 1:0
-                                          |   0:1 @d "ham"
-                                          |   0:2 @guest-41 "figs"
-                                          | page 1: 56 used + 0 reserved + 40 free = 96
-                                          |   1:0 guest "12 eggs, 2 loaves, 1 kg coffee, 6 lemons"
-      """)
-
-    // A shorter one can bring it home.
-    expect_dialog(137, """
-      bob: begin                          | bob: began
-      bob: rename @customer-10 @customer-11
-                                          | bob: renamed 0:0 @customer-11, kept on page 1
-                                          |   page 0 refused: 40 bytes needed, 34 available
-                                          |     62 used + 0 reserved + 34 free = 96
-      bob: commit                         | bob: committed
-      bob: begin                          | bob: began
-      bob: rename @customer-11 @f         | bob: renamed 0:0 @f
-      bob: commit                         | bob: committed
-      pages                               | page 0: 92 used + 0 reserved + 4 free = 96
-                                          |   0:0 @f "12 eggs, 2 loaves, 1 kg coffee, 6 lemons"
-                                          |   0:1 @d "ham"
-                                          |   0:2 @guest-41 "figs"
-                                          | page 1: 8 used + 0 reserved + 88 free = 96
-      kill
-      """)
-
-    // The new key outlasts the kill, and one that's malformed is a mistake.
-    stdout = """
-      ann: began
-      ann: listed 3 rows
-        0:1 @d "ham"
-        0:0 @f "12 eggs, 2 loaves, 1 kg coffee, 6 lemons"
-        0:2 @guest-41 "figs"
-
-      """
-    expect run_lines("ann: begin; ann: list @; ann: rename @f cart-9; ann: commit")
-      == CommandResult {
-        ..failure(2, "line 3: a key is @ and then 1 to 40 ASCII letters, digits, - or _"),
-        stdout,
-      }
-  })
-}
-
-test "a new key needs room on its row's own page" with scenarios {
-  with_store(64, () => {
-    // Bob's rollback needs the room, so the rename is refused, and holds neither row nor key.
-    expect_dialog(1, """
-      ann: begin                          | ann: began
-      ann: insert @a "tea"                | ann: inserted 0:0 @a
-      ann: insert "12 eggs, 2 loaves, 1 kg of jam"
-                                          | ann: inserted 0:1
-      ann: commit                         | ann: committed
-      ann: begin                          | ann: began
-      bob: begin                          | bob: began
-      bob: update 0:1 "12 eggs, 2 loaves" | bob: updated 0:1
-      ann: rename @a @customer-9          | ann: refused: the row's own page has no room for @customer-9
-                                          |   page 0 refused: 6 bytes needed, 5 available
-                                          |     46 used + 13 reserved + 5 free = 64
-                                          |     13 reserved for bob's rollback
-      bob: rename @a @customer-9          | bob: renamed 0:0 @customer-9
-      bob: rollback                       | bob: rolled back
-      pages                               | page 0: 59 used + 0 reserved + 5 free = 64
-                                          |   0:0 @a "tea"
-                                          |   0:1 "12 eggs, 2 loaves, 1 kg of jam"
-      # A key that's one byte shorter fills the page, once the text has left it.
-      ann: rename @a @customer9           | ann: renamed 0:0 @customer9, kept on page 1
-                                          |   page 0 refused: 8 bytes needed, 5 available
-                                          |     59 used + 0 reserved + 5 free = 64
-      ann: rename 0:0 @customer-9         | ann: refused: the row's own page has no room for @customer-9
-                                          |   page 0 refused: 1 byte needed, 0 available
-                                          |     64 used + 0 reserved + 0 free = 64
-      ann: commit                         | ann: committed
-      rows                                | 0:0 @customer9 "tea"
-                                          | 0:1 "12 eggs, 2 loaves, 1 kg of jam"
-      """)
-  })
-}
-
-test "a renamed row's text isn't given the room that its key needs" with scenarios {
-  with_store(64, () => {
-    expect_dialog(0, """
-      ann: begin                          | ann: began
-      ann: insert "tea"                   | ann: inserted 0:0
-      ann: insert "12 eggs, 2 loaves"     | ann: inserted 0:1
-      ann: rename 0:0 @customer-1234567890123
-                                          | ann: renamed 0:0 @customer-1234567890123, kept on page 1
-                                          |   page 0 refused: 23 bytes needed, 20 available
-                                          |     44 used + 0 reserved + 20 free = 64
-      ann: commit                         | ann: committed
-      pages                               | page 0: 64 used + 0 reserved + 0 free = 64
-                                          |   0:0 @customer-1234567890123 forward to 1:0
-                                          |   0:1 "12 eggs, 2 loaves"
-                                          | page 1: 19 used + 0 reserved + 45 free = 64
-                                          |   1:0 guest "tea"
-      """)
-  })
-}
-
-test "renaming a cart doesn't let a checkout overwrite a commit that it never saw" with scenarios {
-  with_store(96, () => {
-    // The rename keeps Bob's text, and Ann can't change that until she has read it.
-    expect_dialog(1, """
-      ann: begin                       | ann: began
-      ann: insert @guest "tea"         | ann: inserted 0:0 @guest
-      ann: commit                      | ann: committed
-      ann: begin                       | ann: began
-      ann: read @guest                 | ann: read 0:0 @guest "tea"
-      bob: begin                       | bob: began
-      bob: update @guest "tea, jam"    | bob: updated 0:0 @guest
-      bob: commit                      | bob: committed
-      ann: rename @guest @new          | ann: renamed 0:0 @new
-      ann: update @new "tea, figs"     | ann: refused: row @new has changed since ann read it
-      ann: rename @new @cart           | ann: renamed 0:0 @cart
-      ann: delete @cart                | ann: refused: row @cart has changed since ann read it
-      ann: update 0:0 "tea, figs"      | ann: refused: row 0:0 has changed since ann read it
-      ann: read @cart                  | ann: read 0:0 @cart "tea, jam"
-      ann: update @cart "jam, figs"    | ann: updated 0:0 @cart
-      ann: commit                      | ann: committed
-      """)
-
-    // A read after a rename still counts when the rename has been undone.
-    expect_dialog(1, """
-      ann: begin                       | ann: began
-      ann: savepoint s                 | ann: set savepoint s
-      ann: rename 0:0 @new             | ann: renamed 0:0 @new
-      ann: read @new                   | ann: read 0:0 @new "jam, figs"
-      ann: rollback to s               | ann: rolled back to s
-      bob: begin                       | bob: began
-      bob: update @cart "rye"          | bob: updated 0:0 @cart
-      bob: insert @old "oats"          | bob: inserted 0:1 @old
-      bob: commit                      | bob: committed
-      ann: delete @cart                | ann: refused: row @cart has changed since ann read it
-      ann: commit                      | ann: committed
-      """)
-
-    // A row that takes over a key isn't checked against the row that had it.
-    expect_dialog(0, """
-      ann: begin                       | ann: began
-      ann: read @old                   | ann: read 0:1 @old "oats"
-      ann: delete @old                 | ann: deleted 0:1 @old
-      ann: rename @cart @old           | ann: renamed 0:0 @old
-      ann: update @old "rye, oats"     | ann: updated 0:0 @old
-      ann: commit                      | ann: committed
-      rows                             | 0:0 @old "rye, oats"
-      """)
-  })
-}
-
-test "what was read of a cart follows it through another checkout's renames" with scenarios {
-  with_store(96, () => {
-    // Ann has read neither new key, but she has read both rows.
-    expect_dialog(1, """
-      ann: begin                       | ann: began
-      ann: insert @guest "tea"         | ann: inserted 0:0 @guest
-      ann: insert "rye"                | ann: inserted 0:1
-      ann: commit                      | ann: committed
-      ann: begin                       | ann: began
-      ann: read @guest                 | ann: read 0:0 @guest "tea"
-      ann: read 0:1                    | ann: read 0:1 "rye"
-      bob: begin                       | bob: began
-      bob: update @guest "tea, jam"    | bob: updated 0:0 @guest
-      bob: rename @guest @cart         | bob: renamed 0:0 @cart
-      bob: rename 0:1 @a               | bob: renamed 0:1 @a
-      bob: commit                      | bob: committed
-      ann: update @cart "tea, figs"    | ann: refused: row @cart has changed since ann read it
-      bob: begin                       | bob: began
-      bob: rename @a @b                | bob: renamed 0:1 @b
-      bob: update @b "oats"            | bob: updated 0:1 @b
-      bob: commit                      | bob: committed
-      ann: delete @b                   | ann: refused: row @b has changed since ann read it
-      # Her latest read counts, even if the row gets back a key that she read earlier.
-      ann: read @cart                  | ann: read 0:0 @cart "tea, jam"
-      bob: begin                       | bob: began
-      bob: rename @cart @guest         | bob: renamed 0:0 @guest
-      bob: commit                      | bob: committed
-      ann: update @guest "figs"        | ann: updated 0:0 @guest
-      ann: commit                      | ann: committed
-      """)
-
-    // A key that was read on one row is still checked when it passes to another.
-    expect_dialog(1, """
-      ann: begin                       | ann: began
-      ann: read @guest                 | ann: read 0:0 @guest "figs"
-      ann: read @b                     | ann: read 0:1 @b "oats"
-      bob: begin                       | bob: began
-      bob: rename @b @c                | bob: renamed 0:1 @c
-      bob: rename @guest @b            | bob: renamed 0:0 @b
-      bob: commit                      | bob: committed
-      ann: update @b "oats, salt"      | ann: refused: row @b has changed since ann read it
-      ann: update @c "oats, salt"      | ann: updated 0:1 @c
-      ann: commit                      | ann: committed
-      """)
-
-    // A new row that has the number of one that was read is still unread when it's renamed.
-    expect_dialog(0, """
-      ann: begin                       | ann: began
-      ann: read @b                     | ann: read 0:0 @b "figs"
-      bob: begin                       | bob: began
-      bob: delete @b                   | bob: deleted 0:0 @b
-      bob: insert @d "ham"             | bob: inserted 0:0 @d
-      bob: commit                      | bob: committed
-      bob: begin                       | bob: began
-      bob: rename @d @e                | bob: renamed 0:0 @e
-      bob: commit                      | bob: committed
-      ann: delete @e                   | ann: deleted 0:0 @e
-      ann: commit                      | ann: committed
-      """)
-  })
-}
-
-test "another's rename doesn't let a stale update through" with scenarios {
-  with_store(128, () => {
-    // The cart has another number by the time that it's renamed.
-    expect_dialog(1, """
-      ann: begin                           | ann: began
-      ann: insert "x"                      | ann: inserted 0:0
-      ann: insert @guest-41 "tea"          | ann: inserted 0:1 @guest-41
-      ann: delete 0:0                      | ann: deleted 0:0
-      ann: commit                          | ann: committed
-      bob: begin                           | bob: began
-      bob: read @guest-41                  | bob: read 0:1 @guest-41 "tea"
-      ann: begin                           | ann: began
-      ann: delete @guest-41                | ann: deleted 0:1 @guest-41
-      ann: insert @guest-41 "tea, jam"     | ann: inserted 0:0 @guest-41
-      ann: commit                          | ann: committed
-      bob: update @guest-41 "tea, figs"    | bob: refused: row @guest-41 has changed since bob read it
-      ann: begin                           | ann: began
-      ann: rename @guest-41 @cart-9        | ann: renamed 0:0 @cart-9
-      ann: commit                          | ann: committed
-      bob: update @cart-9 "tea, figs"      | bob: refused: row @cart-9 has changed since bob read it
-      bob: delete @cart-9                  | bob: refused: row @cart-9 has changed since bob read it
-      bob: read @cart-9                    | bob: read 0:0 @cart-9 "tea, jam"
-      bob: update @cart-9 "tea, jam, figs" | bob: updated 0:0 @cart-9
-      bob: commit                          | bob: committed
-      rows                                 | 0:0 @cart-9 "tea, jam, figs"
-      """)
-
-    // Its new key was read on another row, which had the text that it has now.
-    expect_dialog(1, """
-      ann: begin                           | ann: began
-      ann: update @cart-9 ""               | ann: updated 0:0 @cart-9
-      ann: insert @guest-41 "tea"          | ann: inserted 0:1 @guest-41
-      ann: commit                          | ann: committed
-      bob: begin                           | bob: began
-      bob: list @                          | bob: listed 2 rows
-                                           |   0:0 @cart-9 ""
-                                           |   0:1 @guest-41 "tea"
-      ann: begin                           | ann: began
-      ann: delete @cart-9                  | ann: deleted 0:0 @cart-9
-      ann: update @guest-41 ""             | ann: updated 0:1 @guest-41
-      ann: rename @guest-41 @cart-9        | ann: renamed 0:1 @cart-9
-      ann: commit                          | ann: committed
-      bob: update 0:1 "tea, figs"          | bob: refused: row 0:1 has changed since bob read it
-      bob: update @cart-9 "tea, figs"      | bob: refused: row @cart-9 has changed since bob read it
-      bob: list @cart-                     | bob: listed 1 row
-                                           |   0:1 @cart-9 ""
-      bob: update @cart-9 "figs"           | bob: updated 0:1 @cart-9
-      bob: commit                          | bob: committed
-      rows                                 | 0:1 @cart-9 "figs"
-      """)
-  })
-}
-
-test "a read that follows a rename replaces only those made on the row's number" with scenarios {
-  with_store(128, () => {
-    commit_rows([`@cart-7 "caviar, toast"`, `@cart-10 "figs, tea"`])
-    expect_dialog(1, """
-      bob: begin                           | bob: began
-      bob: list @                          | bob: listed 2 rows
-                                           |   0:1 @cart-10 "figs, tea"
-                                           |   0:0 @cart-7 "caviar, toast"
-      ann: begin                           | ann: began
-      ann: update @cart-10 "figs"          | ann: updated 0:1 @cart-10
-      ann: rename @cart-10 @cart-9         | ann: renamed 0:1 @cart-9
-      ann: commit                          | ann: committed
-      bob: read @cart-9                    | bob: read 0:1 @cart-9 "figs"
-      ann: begin                           | ann: began
-      ann: rename @cart-9 @cart-10         | ann: renamed 0:1 @cart-10
-      ann: delete @cart-7                  | ann: deleted 0:0 @cart-7
-      ann: insert @cart-7 "jam"            | ann: inserted 0:0 @cart-7
-      ann: commit                          | ann: committed
-      bob: update @cart-10 "figs, nuts"    | bob: updated 0:1 @cart-10
-      bob: commit                          | bob: committed
-      bob: begin                           | bob: began
-      bob: list @                          | bob: listed 2 rows
-                                           |   0:1 @cart-10 "figs, nuts"
-                                           |   0:0 @cart-7 "jam"
-      ann: begin                           | ann: began
-      ann: delete @cart-7                  | ann: deleted 0:0 @cart-7
-      ann: rename @cart-10 @cart-7         | ann: renamed 0:1 @cart-7
-      ann: commit                          | ann: committed
-      bob: update @cart-7 "jam, tea"       | bob: refused: row @cart-7 has changed since bob read it
-      bob: read @cart-7                    | bob: read 0:1 @cart-7 "figs, nuts"
-      bob: delete @cart-7                  | bob: deleted 0:1 @cart-7
-      bob: insert @cart-9 "tea, jam"       | bob: inserted 0:0 @cart-9
-      bob: commit                          | bob: committed
-      rows                                 | 0:0 @cart-9 "tea, jam"
-      """)
-  })
-}
-
-test "a rename by number doesn't take another customer's cart" with scenarios {
-  with_store(128, () => {
-    rows = `a: insert ""; a: insert @cart-9 "figs"; a: delete 0:0`
-    expect run_lines("a: begin; {rows}; a: commit").exit_code == 0
-
-    // It's refused as changed after it's refused as held, and before its key is looked at.
-    expect_dialog(1, """
-      ann: begin                           | ann: began
-      ann: insert @guest-41 "tea"          | ann: inserted 0:0 @guest-41
-      ann: commit                          | ann: committed
-      bob: begin                           | bob: began
-      bob: read 0:0                        | bob: read 0:0 @guest-41 "tea"
-      ann: begin                           | ann: began
-      ann: delete @guest-41                | ann: deleted 0:0 @guest-41
-      ann: insert @cart-7 "caviar"         | ann: inserted 0:0 @cart-7
-      ann: commit                          | ann: committed
-      bob: rename 0:0 @cart-8              | bob: refused: row 0:0 has changed since bob read it
-      bob: rename 0:0 @cart-9              | bob: refused: row 0:0 has changed since bob read it
-      ann: begin                           | ann: began
-      ann: update @cart-7 "caviar, toast"  | ann: updated 0:0 @cart-7
-      bob: rename 0:0 @cart-8              | bob: refused: row 0:0 is held by ann, who has changed it
-      ann: commit                          | ann: committed
-      bob: read 0:0                        | bob: read 0:0 @cart-7 "caviar, toast"
-      bob: rename 0:0 @cart-70             | bob: renamed 0:0 @cart-70
-      bob: commit                          | bob: committed
-      rows                                 | 0:0 @cart-70 "caviar, toast"
-                                           | 0:1 @cart-9 "figs"
-      """)
-
-    // A rename by key is never refused as changed.
-    expect_dialog(1, """
-      bob: begin                           | bob: began
-      bob: read @cart-9                    | bob: read 0:1 @cart-9 "figs"
-      ann: begin                           | ann: began
-      ann: update @cart-9 "figs, tea"      | ann: updated 0:1 @cart-9
-      ann: commit                          | ann: committed
-      bob: rename @cart-9 @cart-10         | bob: renamed 0:1 @cart-10
-      bob: update @cart-10 "figs, jam"     | bob: refused: row @cart-10 has changed since bob read it
-      bob: rename 0:1 @cart-11             | bob: refused: row 0:1 has changed since bob read it
-      bob: rename 0:0 @cart-7              | bob: renamed 0:0 @cart-7
-      bob: commit                          | bob: committed
-      rows                                 | 0:0 @cart-7 "caviar, toast"
-                                           | 0:1 @cart-10 "figs, tea"
-      """)
   })
 }
 
