@@ -1,10 +1,12 @@
 // Draws whole scripts for the command, and works out from the model what each should print.
 import json
 import random
+import server/scenarios { CommandResult }
+import ./cell
+import ./main { run_lines }
 import ./model { Model, Scarce }
 import ./report
 import ./statement { Statement }
-import ./cell
 
 // The model of a store, with what a kill would leave of it besides the committed rows.
 pub data Store { model: Model, saved_page_count: Int = 0, saved_holders: List<Text> = [] }
@@ -42,6 +44,13 @@ pub fn Store.accounts(self) -> List<Text> {
 // What the next command says of its recovery.
 pub fn Store.recovery(self) -> Text {
   @saved_holders.map(name => "pagestore: recovery rolled back {name}\n").join("")
+}
+
+// Runs a drawn script, which has to print just what the model says.
+pub fn run_drawn(edit store: Store, scarce: Scarce, ending: Ending, edit rng: random.Rng) {
+  run = store.draw(rng.below(80), scarce, ending, edit rng)
+  expect run_lines(run.script)
+    == CommandResult { exit_code: run.exit_code, stdout: run.stdout, stderr: run.stderr }
 }
 
 // Draws a script, and leaves the store as that script would.
