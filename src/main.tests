@@ -1,12 +1,8 @@
-// These tests run the real main on a simulated machine.
+// These tests run the real main on a simulated machine. This file has the helpers for that, and the
+// command's basic cases. Each of the main_*.tests files has one further subject.
 import server/scenarios {
-  CommandResult, HostProcess, check_all_or_nothing, check_concurrent, power_loss, read_file_bytes,
-  run_command, start_command, write_file,
+  CommandResult, HostProcess, read_file_bytes, run_command, start_command, write_file,
 }
-import codec
-import random
-import sim
-import ./drawn_run { Ending, Store, run_drawn }
 
 const carts: [u8] = embed "../examples/carts.txt"
 
@@ -166,192 +162,5 @@ test "each kind of failure has its exit code" with scenarios {
     expect run_command("rows other") == failure(3, "there is no store in that folder")
     write_file("db/log", "something else")
     expect run_lines("rows") == failure(3, "the store's log is damaged")
-  })
-}
-
-test "a damaged bit in a drawn store is reported, or does no harm" (seed: Int) with scenarios {
-  with_store(64, () => {
-    var store = Store.new(64), rng = random.new(seed)
-    run = store.draw(60, :bytes, :is_killed, edit rng)
-    _ = run_lines(run.script)
-    var states_seen = run.commits
-    states_seen.dedup()
-
-    for name in ["log", "pages"] {
-      whole = store_file(name)
-      for _ in 0..min(whole.size, 8) {
-        var damaged = copy whole
-        damaged[rng.below(whole.size)] ^= u8(1 << rng.below(8))
-        write_file("db/{name}", damaged)
-        result = run_command("rows db")
-        if result.exit_code != 0 {
-          expect result.exit_code == 3
-            and result.stdout == ""
-            and result.stderr.ends_with(" is damaged\n")
-        } else if name == "log" {
-          // Only the last record may be dropped, as a torn write would be.
-          expect result.stderr.contains("ignored an unfinished write")
-          expect states_seen.last_items(2).has(result.stdout)
-        } else {
-          // The log has a later copy of that page.
-          expect result == CommandResult { stdout: store.rows(), stderr: store.recovery() }
-        }
-      }
-
-      write_file("db/{name}", whole)
-    }
-  })
-}
-
-test "damage that reaches back past the log's last record is reported" with scenarios {
-  with_full_page(() => {
-    updates = List.filled_by(20, count => "a: begin; a: update 0:0 \"{count}\"; a: commit")
-    expect run_lines("{updates.join("; ")}; kill").stdout.count("committed") == 20
-
-    // One lost sector has five of these records in it.
-    var log = store_file("log")
-    for edit byte in log[log.size - 512..] { byte = 0 }
-    write_file("db/log", log)
-
-    expect run_command("rows db") == failure(3, "the store's log is damaged")
-    expect run_lines("") == failure(3, "the store's log is damaged")
-    expect store_file("log") == log
-  })
-}
-
-// Every command has to refuse the store, and leave its files as they are.
-fn expect_mismatch() {
-  files = (store_file("log"), store_file("pages"))
-  for command in ["rows db", "pages db", "run db"] {
-    expect run_command(command) == failure(3, "the store's pages don't match its log")
-  }
-
-  expect (store_file("log"), store_file("pages")) == files
-}
-
-test "a kill in a checkpoint and one bad bit don't commit an open change" with scenarios {
-  with_full_page(() => {
-    script = `a: begin; a: update 0:0 "never committed"; b: begin; b: commit`
-    process = start_run(script, "b: committed")
-    var log = store_file("log")
-    type_lines(process, "checkpoint; kill")
-    expect process.wait_for_exit(1s) == 137
-
-    // The checkpoint has written the page and not yet replaced the log, whose last record has the
-    // undo.
-    log[log.size - 1] ^= 1
-    write_file("db/log", log)
-    expect_mismatch()
-  })
-}
-
-test "an older page file is reported" with scenarios {
-  with_full_page(() => {
-    _ = run_lines(`a: begin; a: update 0:0 "never committed"; checkpoint; kill`)
-    older = store_file("pages")
-    expect run_lines(`a: begin; a: update 0:0 "jam"; a: commit`).exit_code == 0
-    write_file("db/pages", older)
-    expect_mismatch()
-  })
-}
-
-test "an older log is reported, and the pages that it doesn't know of are kept" with scenarios {
-  with_full_page(() => {
-    older = store_file("log")
-    expect run_lines(`a: begin; a: insert "jam"; a: commit`).stdout.contains("inserted 1:0")
-    write_file("db/log", older)
-    expect_mismatch()
-  })
-}
-
-data Snapshot { log: List<u8>, pages: List<u8>, rows: Text }
-
-test "a log gives its own rows or none, whatever times the pages are from" (seed: Int)
-    with scenarios {
-  with_store(64, () => {
-    var store = Store.new(64), rng = random.new(seed), snapshots = List<Snapshot>()
-    for _ in 0..4 {
-      run_drawn(edit store, :bytes, Ending.all[rng.below(3)], edit rng)
-      snapshots.push(Snapshot {
-        log: store_file("log"),
-        pages: store_file("pages"),
-        rows: store.rows(),
-      })
-    }
-
-    for snapshot in snapshots {
-      // The page file is from any of these times, and has one page from any other.
-      var pages = copy snapshots[rng.below(4)].pages
-      other = snapshots[rng.below(4)].pages
-      at = 64 * rng.below(pages.size / 64 + 1)
-      for index in at..min(at + 64, min(pages.size, other.size)) { pages[index] = other[index] }
-      write_file("db/log", snapshot.log)
-      write_file("db/pages", pages)
-
-      result = run_lines("rows")
-      if result.exit_code == 0 {
-        expect result.stdout == snapshot.rows and store_file("pages").size >= pages.size
-      } else {
-        expect result.exit_code == 3 and result.stdout == "" and pages != snapshot.pages
-        expect store_file("log") == snapshot.log and store_file("pages") == pages
-      }
-    }
-  })
-}
-
-// A store that was killed with b's delete open, from before a log had its pages' checksums.
-const earlier_log = """
-  9b385f8c110000000000000028b180e45be6ffc4822f3e64fa60835e9965e9fbf6021840025c000000000000008a819a
-  d4df649759822f3e64faa1037f0f766bab8660015840c3d92cfa0100000000403d000000030000000000000000000000
-  00000000000000000000000000000000000000000000000000000000000000000000006a616d835e9965e9fbf6021840
-  026d000000000000008090d01410cea91e822f3e64faa1037f0f766bab86a1032a22e437b66d416200c17559436a616d
-  0158406504c6770000000000000000000000000000000000000000000000000000000000000000000000000000000000
-  00000000000000000000000000000000000000835e9965e9fbf602184002
-  """
-
-const earlier_pages = """
-  72042adc010000000040230000001d00000000000000000000000000000000000000006170706c65732c207065617273
-  2c20706c756d7320616e642066696773dc36c9a001000000004029000000170000000000000000000000000000000000
-  00000000000000000062726561642c2062757474657220616e6420686f6e6579
-  """
-
-fn write_earlier_store() {
-  for (name, hex) in [("log", earlier_log), ("pages", earlier_pages)] {
-    write_file("db/{name}", codec.from_hex(hex.replace("\n", "")) else panic("it's hex"))
-  }
-}
-
-test "a store from an earlier version takes keyed rows" with scenarios {
-  with_store(64, () => {
-    write_earlier_store()
-    commit_rows([`@cart "tea"`])
-    expect run_command("rows db").stdout
-      == "0:0 \"apples, pears, plums and figs\"\n1:0 \"jam\"\n1:1 @cart \"tea\"\n"
-  })
-}
-
-test "a store from an earlier version is read, and is checked after its next run" with scenarios {
-  with_store(64, () => {
-    write_earlier_store()
-    older = store_file("pages")
-    stdout = "0:0 \"apples, pears, plums and figs\"\n1:0 \"jam\"\n"
-    expect run_lines("rows")
-      == CommandResult { stdout, stderr: "pagestore: recovery rolled back b\n" }
-    expect run_command("rows db") == CommandResult { stdout }
-    write_file("db/pages", older)
-    expect_mismatch()
-  })
-}
-
-test "damage to a commit that a checkpoint has followed isn't taken for a crash" with scenarios {
-  with_store(64, () => {
-    // Ann's transaction is so large that the last checkpoint leaves the log uncut.
-    inserts = List.filled(10, "ann: insert \"{"x".repeat(48)}\"").join("; ")
-    commit = `bob: begin; bob: insert "figs"; bob: commit`
-    _ = run_lines("ann: begin; {inserts}; checkpoint; {commit}; checkpoint; kill")
-    var log = store_file("log")
-    log[log.find_bytes("figs") else panic("the log has the commit")] ^= 1
-    write_file("db/log", log)
-    expect run_command("rows db") == failure(3, "the store's log is damaged")
   })
 }
