@@ -32,22 +32,35 @@ pub fn run_lines(script: Str, store: Str = "db") -> CommandResult {
   run_command("run {store}", input: with_line_breaks(script))
 }
 
-// Commits these rows, in a run of their own. Each is written as it would be after `insert`.
-pub fn commit_rows(rows: [Str], store: Str = "db") {
-  inserts = rows.map(row => "a: insert {row}").join("; ")
-  expect run_lines("a: begin; {inserts}; a: commit", store).exit_code == 0
+// Commits these statements, as one transaction in a run of its own.
+pub fn commit_statements(statements: [Text], store: Str = "db") {
+  lines = statements.map(statement => "a: {statement}").join("; ")
+  expect run_lines("a: begin; {lines}; a: commit", store).exit_code == 0
 }
 
-// Runs the script that's left of the bars, which has to print what's right of them.
+// Each row is written as it would be after `insert`.
+pub fn commit_rows(rows: [Str], store: Str = "db") {
+  commit_statements(rows.map(row => "insert {row}"), store)
+}
+
+// Runs the script that's left of the bars, which has to print what's right of them. If it ends with
+// `rows`, then a later command has to find those same rows in the files.
 pub fn expect_dialog(exit_code: Int, dialog: Str, stderr: Text = "") {
-  var script = "", stdout = ""
+  var script = "", stdout = "", last_answer_at = 0
   for line in dialog.lines() {
     (typed, printed) = line.cut_text("| ")
-    script.add("{typed.trim()}\n")
+    if not typed.is_blank() {
+      script.add("{typed.trim()}\n")
+      last_answer_at = stdout.size
+    }
+
     if printed is some(text) { stdout.add("{text}\n") }
   }
 
   expect run_lines(script) == CommandResult { exit_code, stdout, stderr }
+  if script.lines().last() == "rows" {
+    expect run_command("rows db") == CommandResult { stdout: stdout[last_answer_at..] }
+  }
 }
 
 // Starts a run, and returns once it has printed `last_answer` and is waiting for more lines.

@@ -1,10 +1,9 @@
 // What the command says when a row has changed since a transaction read it.
 import server/scenarios
-import ./main { commit_rows, expect_dialog, run_lines, with_store }
+import ./main { commit_rows, commit_statements, expect_dialog, with_store }
 
 test "a checkout can't overwrite a commit that it never saw" with scenarios {
   with_store(64, () => {
-    // Bob can't overwrite the jam until he has read it.
     expect_dialog(1, """
       ann: begin                       | ann: began
       ann: insert "tea"                | ann: inserted 0:0
@@ -21,8 +20,13 @@ test "a checkout can't overwrite a commit that it never saw" with scenarios {
       bob: commit                      | bob: committed
       rows                             | 0:0 "tea, jam, figs"
       """)
+  })
+}
 
-    // Nor can he delete a new cart that has the number of the one that he read.
+test "a checkout can't delete a new cart that has the number of the one that it read"
+    with scenarios {
+  with_store(64, () => {
+    commit_rows([`"tea, jam, figs"`])
     expect_dialog(1, """
       ann: begin                       | ann: began
       ann: insert "ann's cart"         | ann: inserted 0:1
@@ -42,8 +46,13 @@ test "a checkout can't overwrite a commit that it never saw" with scenarios {
       rows                             | 0:0 "tea, jam, figs"
                                        | 0:1 "cat's cart"
       """)
+  })
+}
 
-    // What was read outlasts savepoints and reads of one's own changes, but not the transaction.
+test "a read outlasts savepoints and reads of one's own changes, but not its transaction"
+    with scenarios {
+  with_store(64, () => {
+    commit_rows([`"tea, jam, figs"`, `"cat's cart"`])
     expect_dialog(1, """
       ann: begin                       | ann: began
       ann: read 0:1                    | ann: read 0:1 "cat's cart"
@@ -69,8 +78,12 @@ test "a checkout can't overwrite a commit that it never saw" with scenarios {
       rows                             | 0:0 "rye"
                                        | 0:1 "barley"
       """)
+  })
+}
 
-    // Only the committed text counts, even if it was changed and changed back.
+test "only the committed text counts, even if it was changed and changed back" with scenarios {
+  with_store(64, () => {
+    commit_rows([`"rye"`, `"barley"`])
     expect_dialog(0, """
       ann: begin                       | ann: began
       bob: begin                       | bob: began
@@ -90,8 +103,12 @@ test "a checkout can't overwrite a commit that it never saw" with scenarios {
       rows                             | 0:0 "rye, salt"
                                        | 0:1 "barley, malt"
       """)
+  })
+}
 
-    // A held row is refused as held, and a changed one as changed, whatever the new text's size.
+test "a row is refused as held, then as changed, whatever the new text's size" with scenarios {
+  with_store(64, () => {
+    commit_rows([`"rye, salt"`, `"barley, malt"`])
     expect_dialog(1, """
       ann: begin                       | ann: began
       ann: update 0:0 "12 eggs, 2 loaves, 1 kg of coffee"
@@ -121,8 +138,14 @@ test "a checkout can't overwrite a commit that it never saw" with scenarios {
                                        |   1:0 guest "24 eggs, 2 loaves, 1 kg of coffee"
       bob: commit                      | bob: committed
       """)
+  })
+}
 
-    // A transaction may change the row that it inserted, whatever it once read at that number.
+test "a transaction may change a row that it inserted, whatever it once read at that number"
+    with scenarios {
+  with_store(64, () => {
+    commit_rows([`""`, `"barley, malt"`])
+    commit_statements([`update 0:0 "24 eggs, 2 loaves, 1 kg of coffee"`])
     expect_dialog(1, """
       ann: begin                       | ann: began
       ann: read 0:1                    | ann: read 0:1 "barley, malt"
@@ -181,7 +204,6 @@ test "a change is checked against what was read under the name that it gives" wi
 
 test "renaming a cart doesn't let a checkout overwrite a commit that it never saw" with scenarios {
   with_store(96, () => {
-    // The rename keeps Bob's text, and Ann can't change that until she has read it.
     expect_dialog(1, """
       ann: begin                       | ann: began
       ann: insert @guest "tea"         | ann: inserted 0:0 @guest
@@ -199,9 +221,14 @@ test "renaming a cart doesn't let a checkout overwrite a commit that it never sa
       ann: read @cart                  | ann: read 0:0 @cart "tea, jam"
       ann: update @cart "jam, figs"    | ann: updated 0:0 @cart
       ann: commit                      | ann: committed
+      rows                             | 0:0 @cart "jam, figs"
       """)
+  })
+}
 
-    // A read after a rename still counts when the rename has been undone.
+test "a read after a rename still counts when the rename has been undone" with scenarios {
+  with_store(96, () => {
+    commit_rows([`@cart "jam, figs"`])
     expect_dialog(1, """
       ann: begin                       | ann: began
       ann: savepoint s                 | ann: set savepoint s
@@ -214,9 +241,15 @@ test "renaming a cart doesn't let a checkout overwrite a commit that it never sa
       bob: commit                      | bob: committed
       ann: delete @cart                | ann: refused: row @cart has changed since ann read it
       ann: commit                      | ann: committed
+      rows                             | 0:0 @cart "rye"
+                                       | 0:1 @old "oats"
       """)
+  })
+}
 
-    // A row that takes over a key isn't checked against the row that had it.
+test "a row that takes over a key isn't checked against the row that had it" with scenarios {
+  with_store(96, () => {
+    commit_rows([`@cart "rye"`, `@old "oats"`])
     expect_dialog(0, """
       ann: begin                       | ann: began
       ann: read @old                   | ann: read 0:1 @old "oats"
@@ -258,9 +291,16 @@ test "what was read of a cart follows it through another checkout's renames" wit
       bob: commit                      | bob: committed
       ann: update @guest "figs"        | ann: updated 0:0 @guest
       ann: commit                      | ann: committed
+      rows                             | 0:0 @guest "figs"
+                                       | 0:1 @b "oats"
       """)
+  })
+}
 
-    // A key that was read on one row is still checked when it passes to another.
+test "a key that was read on one row is still checked when another checkout passes it on"
+    with scenarios {
+  with_store(96, () => {
+    commit_rows([`@guest "figs"`, `@b "oats"`])
     expect_dialog(1, """
       ann: begin                       | ann: began
       ann: read @guest                 | ann: read 0:0 @guest "figs"
@@ -272,9 +312,16 @@ test "what was read of a cart follows it through another checkout's renames" wit
       ann: update @b "oats, salt"      | ann: refused: row @b has changed since ann read it
       ann: update @c "oats, salt"      | ann: updated 0:1 @c
       ann: commit                      | ann: committed
+      rows                             | 0:0 @b "figs"
+                                       | 0:1 @c "oats, salt"
       """)
+  })
+}
 
-    // A new row that has the number of one that was read is still unread when it's renamed.
+test "a new row that has the number of one that was read is still unread when it's renamed"
+    with scenarios {
+  with_store(96, () => {
+    commit_rows([`@b "figs"`, `@c "oats, salt"`])
     expect_dialog(0, """
       ann: begin                       | ann: began
       ann: read @b                     | ann: read 0:0 @b "figs"
@@ -291,9 +338,9 @@ test "what was read of a cart follows it through another checkout's renames" wit
   })
 }
 
-test "another's rename doesn't let a stale update through" with scenarios {
+test "another's rename doesn't let a stale update through, though the cart has a new number"
+    with scenarios {
   with_store(128, () => {
-    // The cart has another number by the time that it's renamed.
     expect_dialog(1, """
       ann: begin                           | ann: began
       ann: insert "x"                      | ann: inserted 0:0
@@ -317,8 +364,15 @@ test "another's rename doesn't let a stale update through" with scenarios {
       bob: commit                          | bob: committed
       rows                                 | 0:0 @cart-9 "tea, jam, figs"
       """)
+  })
+}
 
-    // Its new key was read on another row, which had the text that it has now.
+test "another's rename doesn't let a stale update through, though its new key was read too"
+    with scenarios {
+  with_store(128, () => {
+    commit_rows([`@cart-9 "tea, jam, figs"`])
+
+    // Bob reads the new key on another row, with the very text that the renamed one then gets.
     expect_dialog(1, """
       ann: begin                           | ann: began
       ann: update @cart-9 ""               | ann: updated 0:0 @cart-9
@@ -384,8 +438,7 @@ test "a read that follows a rename replaces only those made on the row's number"
 
 test "a rename by number doesn't take another customer's cart" with scenarios {
   with_store(128, () => {
-    rows = `a: insert ""; a: insert @cart-9 "figs"; a: delete 0:0`
-    expect run_lines("a: begin; {rows}; a: commit").exit_code == 0
+    commit_statements([`insert ""`, `insert @cart-9 "figs"`, "delete 0:0"])
 
     // It's refused as changed after it's refused as held, and before its key is looked at.
     expect_dialog(1, """
@@ -410,8 +463,12 @@ test "a rename by number doesn't take another customer's cart" with scenarios {
       rows                                 | 0:0 @cart-70 "caviar, toast"
                                            | 0:1 @cart-9 "figs"
       """)
+  })
+}
 
-    // A rename by key is never refused as changed.
+test "a rename by key is never refused as changed" with scenarios {
+  with_store(128, () => {
+    commit_rows([`@cart-70 "caviar, toast"`, `@cart-9 "figs"`])
     expect_dialog(1, """
       bob: begin                           | bob: began
       bob: read @cart-9                    | bob: read 0:1 @cart-9 "figs"
