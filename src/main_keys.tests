@@ -1,10 +1,17 @@
 // Finding, listing and renaming rows by their keys, through the command.
 import server/scenarios { CommandResult }
-import ./main { expect_dialog, failure, run_lines, with_store }
+import ./main { commit_rows, commit_statements, expect_dialog, failure, run_lines, with_store }
 
-test "a cart is found by its key" with scenarios {
+// The first three rows leave 7 bytes free on page 0, so @Gift is at 1:0.
+fn with_carts(scene: fn()) {
   with_store(64, () => {
-    // Rows are found and listed by their keys.
+    commit_rows([`@cart-9 "tea"`, `"note"`, `@cart-10 "jam"`, `@Gift "card"`])
+    scene()
+  })
+}
+
+test "rows are found and listed by their keys" with scenarios {
+  with_store(64, () => {
     expect_dialog(1, """
       ann: begin                       | ann: began
       ann: insert @cart-9 "tea"        | ann: inserted 0:0 @cart-9
@@ -37,8 +44,11 @@ test "a cart is found by its key" with scenarios {
                                        | page 1: 25 used + 0 reserved + 39 free = 64
                                        |   1:0 @Gift "card"
       """)
+  })
+}
 
-    // A key is refused to others for as long as a rollback could bring it back.
+test "a key is refused to others for as long as a rollback could bring it back" with scenarios {
+  with_carts(() => {
     expect_dialog(1, """
       ann: begin                       | ann: began
       bob: begin                       | bob: began
@@ -66,9 +76,16 @@ test "a cart is found by its key" with scenarios {
       bob: list @G                     | bob: listed 1 row
                                        |   1:0 @Gift "card"
       bob: rollback                    | bob: rolled back
+      rows                             | 0:0 @cart-9 "tea"
+                                       | 0:1 "note"
+                                       | 0:2 @cart-10 "jam"
+                                       | 1:0 @Gift "card"
       """)
+  })
+}
 
-    // A key stays on its row's own page when the text moves.
+test "a key stays on its row's own page when the text moves" with scenarios {
+  with_carts(() => {
     expect_dialog(1, """
       ann: begin                       | ann: began
       ann: update @cart-9 "tea, jam, figs, oats, rice, salt, 12 eggs!"
@@ -98,9 +115,16 @@ test "a cart is found by its key" with scenarios {
                                        | page 1: 25 used + 0 reserved + 39 free = 64
                                        |   1:0 @Gift "card"
                                        | page 2: 8 used + 0 reserved + 56 free = 64
+      rows                             | 0:0 @cart-9 "tea"
+                                       | 0:1 "note"
+                                       | 0:2 @cart-10 "jam"
+                                       | 1:0 @Gift "card"
       """)
+  })
+}
 
-    // A listing counts as a read, even of a key that then moves to another number.
+test "a listing counts as a read, even of a key that then moves to another number" with scenarios {
+  with_carts(() => {
     expect_dialog(1, """
       ann: begin                       | ann: began
       bob: begin                       | bob: began
@@ -121,8 +145,20 @@ test "a cart is found by its key" with scenarios {
                                        | 1:0 @Gift "card"
                                        | 1:1 @cart-9 "milk, figs"
       """)
+  })
+}
 
-    // A kill takes away the keys that weren't committed, and brings back a deleted one.
+test "a kill takes away the keys that weren't committed, and brings back a deleted one"
+    with scenarios {
+  with_carts(() => {
+    // The first of these adds page 2, which is then left empty.
+    commit_statements([
+      `update @cart-9 "tea, jam, figs, oats, rice, salt, 12 eggs"`,
+      "delete @cart-9",
+      `insert on 1 @cart-9 "milk, figs"`,
+      `update @cart-10 "ham"`,
+    ])
+
     expect_dialog(137, """
       ann: begin                       | ann: began
       ann: delete @Gift                | ann: deleted 1:0 @Gift
@@ -149,7 +185,11 @@ test "a cart is found by its key" with scenarios {
         """,
       stderr: "pagestore: recovery rolled back ann\n",
     )
+  })
+}
 
+test "a key that's too long is a mistake in the script" with scenarios {
+  with_store(64, () => {
     expect run_lines("ann: begin; ann: insert @{"k".repeat(41)} \"\"; ann: commit")
       == CommandResult {
         ..failure(2, "line 2: a key is @ and then 1 to 40 ASCII letters, digits, - or _"),
@@ -158,9 +198,8 @@ test "a cart is found by its key" with scenarios {
   })
 }
 
-test "a cart changes its key" with scenarios {
+test "others see a row's new key once it's committed" with scenarios {
   with_store(96, () => {
-    // Others see the new key once it's committed.
     expect_dialog(1, """
       ann: begin                          | ann: began
       ann: insert @guest-41 "tea"         | ann: inserted 0:0 @guest-41
@@ -180,9 +219,16 @@ test "a cart changes its key" with scenarios {
       pages                               | page 0: 41 used + 0 reserved + 55 free = 96
                                           |   0:0 @customer-9 "tea"
                                           |   0:1 "jam"
+      rows                                | 0:0 @customer-9 "tea"
+                                          | 0:1 "jam"
       """)
+  })
+}
 
-    // A row needn't have had a key, and an old key can be used again.
+test "a renamed row needn't have had a key, and an old key can be used again" with scenarios {
+  with_store(96, () => {
+    commit_rows([`@guest-41 "tea"`, `"jam"`])
+    commit_statements(["rename @guest-41 @customer-9"])
     expect_dialog(0, """
       ann: begin                          | ann: began
       ann: rename 0:1 @b                  | ann: renamed 0:1 @b
@@ -202,9 +248,17 @@ test "a cart changes its key" with scenarios {
                                           |   0:0 @c "tea"
                                           |   0:1 @d "jam"
                                           |   0:2 @guest-41 "figs"
+      rows                                | 0:0 @c "tea"
+                                          | 0:1 @d "jam"
+                                          | 0:2 @guest-41 "figs"
       """)
+  })
+}
 
-    // The row is refused as an update's is, and then the key as an insert's is.
+test "a rename's row is refused as an update's is, and then its key as an insert's is"
+    with scenarios {
+  with_store(96, () => {
+    commit_rows([`@c "tea"`, `@d "jam"`, `@guest-41 "figs"`])
     expect_dialog(1, """
       ann: begin                          | ann: began
       bob: begin                          | bob: began
@@ -225,8 +279,12 @@ test "a cart changes its key" with scenarios {
                                           | 0:1 @d "ham"
                                           | 0:2 @guest-41 "figs"
       """)
+  })
+}
 
-    // A longer key can send the text to another page.
+test "a longer key can send the text to another page" with scenarios {
+  with_store(96, () => {
+    commit_rows([`@e "tea"`, `@d "ham"`, `@guest-41 "figs"`])
     expect_dialog(1, """
       ann: begin                          | ann: began
       ann: update @e "12 eggs, 2 loaves, 1 kg coffee, 6 lemons"
@@ -246,9 +304,17 @@ test "a cart changes its key" with scenarios {
                                           |   0:2 @guest-41 "figs"
                                           | page 1: 56 used + 0 reserved + 40 free = 96
                                           |   1:0 guest "12 eggs, 2 loaves, 1 kg coffee, 6 lemons"
+      rows                                | 0:0 @customer-10 "12 eggs, 2 loaves, 1 kg coffee, 6 lemons"
+                                          | 0:1 @d "ham"
+                                          | 0:2 @guest-41 "figs"
       """)
+  })
+}
 
-    // A shorter one can bring it home.
+test "a shorter key can bring the text home, and outlasts a kill" with scenarios {
+  with_store(96, () => {
+    commit_rows([`@e "12 eggs, 2 loaves, 1 kg coffee, 6 lemons"`, `@d "ham"`, `@guest-41 "figs"`])
+    commit_statements(["rename @e @customer-10"])
     expect_dialog(137, """
       bob: begin                          | bob: began
       bob: rename @customer-10 @customer-11
@@ -267,19 +333,24 @@ test "a cart changes its key" with scenarios {
       kill
       """)
 
-    // The new key outlasts the kill, and one that's malformed is a mistake.
-    stdout = """
-      ann: began
-      ann: listed 3 rows
-        0:1 @d "ham"
-        0:0 @f "12 eggs, 2 loaves, 1 kg coffee, 6 lemons"
-        0:2 @guest-41 "figs"
+    expect_dialog(0, """
+      ann: begin                          | ann: began
+      ann: list @                         | ann: listed 3 rows
+                                          |   0:1 @d "ham"
+                                          |   0:0 @f "12 eggs, 2 loaves, 1 kg coffee, 6 lemons"
+                                          |   0:2 @guest-41 "figs"
+      ann: commit                         | ann: committed
+      """)
+  })
+}
 
-      """
+test "a new key without its @ is a mistake in the script" with scenarios {
+  with_store(64, () => {
+    commit_rows([`@f "tea"`])
     expect run_lines("ann: begin; ann: list @; ann: rename @f cart-9; ann: commit")
       == CommandResult {
         ..failure(2, "line 3: a key is @ and then 1 to 40 ASCII letters, digits, - or _"),
-        stdout,
+        stdout: "ann: began\nann: listed 1 row\n  0:0 @f \"tea\"\n",
       }
   })
 }
