@@ -25,6 +25,15 @@ pub fn with_full_page(scene: fn()) {
   })
 }
 
+// The same, with too little room on page 0 for any more rows, and nothing on page 1.
+pub fn with_empty_second_page(scene: fn()) {
+  with_store(64, () => {
+    commit_rows([`@a "tea"`, `"12 eggs, 2 loaves, 1 kg of jam"`, `"adds page 1"`])
+    commit_statements(["delete 1:0"])
+    scene()
+  })
+}
+
 // So that a short script fits on one line of a test, "; " can stand for a line break.
 fn with_line_breaks(script: Str) -> Text { script.replace("; ", "\n") }
 
@@ -123,6 +132,97 @@ test "the README's example" with scenarios {
     expect run_command("rows db") == recovered
     expect run_lines("rows") == recovered
     expect run_command("rows db") == CommandResult { stdout: rows }
+  })
+}
+
+test "a script in a file can have comments and blank lines, and goes on after refusals"
+    with scenarios {
+  with_store(64, () => {
+    script = """
+      # A script can be kept in a file, with comments and blank lines.
+
+      ann: begin
+      ann: begin
+      bob: commit
+      ann: insert @a "tea"
+      ann: insert "12 eggs, 2 loaves, 1 kg of jam"
+      ann: commit
+      ann: begin
+      ann: update @a "tea, jam"
+      ann: savepoint full
+      ann: update 0:1 "12 eggs"
+      ann: release other
+      bob: begin
+      bob: insert on 0 "figs"
+      bob: rename @a @b
+      ann: rollback to full
+      ann: rename @a @customer-9
+      pages
+
+      """
+    write_file("carts.txt", script)
+
+    stdout = """
+      ann: began
+      ann: refused: ann already has an open transaction
+      bob: refused: bob has no open transaction
+      ann: inserted 0:0 @a
+      ann: inserted 0:1
+      ann: committed
+      ann: began
+      ann: updated 0:0 @a
+      ann: set savepoint full
+      ann: updated 0:1
+      ann: refused: ann has no savepoint other
+      bob: began
+      bob: inserted 1:0
+        page 0 refused: 12 bytes needed, 0 available
+          41 used + 23 reserved + 0 free = 64
+          23 reserved for ann's rollback to full
+      bob: refused: row @a is held by ann, who has changed it
+      ann: rolled back to full
+      ann: refused: the row's own page has no room for @customer-9
+        page 0 refused: 1 byte needed, 0 available
+          64 used + 0 reserved + 0 free = 64
+      page 0: 64 used + 0 reserved + 0 free = 64
+        0:0 @a "tea, jam", held by ann
+        0:1 "12 eggs, 2 loaves, 1 kg of jam"
+      page 1: 20 used + 0 reserved + 44 free = 64
+        1:0 "figs", held by bob
+      ann: rolled back, since the script has ended
+      bob: rolled back, since the script has ended
+
+      """
+    expect run_command("run db carts.txt") == CommandResult { exit_code: 1, stdout }
+  })
+}
+
+test "a page that has the bytes refuses a row if its empty slots are all held, and says so"
+    with scenarios {
+  with_empty_second_page(() => {
+    // Each of Ann's seven savepoints has one row on page 1, in a different slot.
+    var dialog = "ann: begin | ann: began\n"
+    for last in 0..7 {
+      for slot in 0..=last {
+        dialog.add("ann: insert on 1 \"\" | ann: inserted 1:{slot}\n")
+      }
+
+      for slot in 0..last { dialog.add("ann: delete 1:{slot} | ann: deleted 1:{slot}\n") }
+      dialog.add("ann: savepoint s | ann: set savepoint s\n")
+      dialog.add("ann: delete 1:{last} | ann: deleted 1:{last}\n")
+    }
+
+    dialog.add("""
+      bob: begin          | bob: began
+      bob: insert on 1 "" | bob: inserted 2:0
+                          |   page 1 refused: every empty slot is held for the undo of ann
+                          |     8 used + 8 reserved + 48 free = 64
+                          |     8 reserved for ann's rollback to s
+      ann: rollback       | ann: rolled back
+      bob: insert on 1 "" | bob: inserted 1:0
+      bob: rollback       | bob: rolled back
+      """)
+    expect_dialog(0, dialog)
   })
 }
 

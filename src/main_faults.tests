@@ -2,7 +2,10 @@
 import random
 import server/scenarios { CommandResult, check_all_or_nothing, power_loss, run_command }
 import ./drawn_run { Ending, Store, run_drawn }
-import ./main { commit_rows, expect_dialog, run_lines, with_full_page, with_machine, with_store }
+import ./main {
+  commit_rows, commit_statements, expect_dialog, failure, run_lines, with_empty_second_page,
+  with_full_page, with_machine, with_store,
+}
 import ./model { Scarce }
 
 // Bob's commit changes two pages, and the first of them also has Ann's open change.
@@ -145,6 +148,49 @@ test "a kill after several checkpoints undoes what they wrote of an open transac
         """,
       stderr: "pagestore: recovery rolled back ann\n",
     )
+  })
+}
+
+test "a kill puts a moved row's text back on the page where it was a guest" with scenarios {
+  with_empty_second_page(() => {
+    commit_statements(["delete @a", `insert on 1 @d "oats, jam, figs"`])
+    expect_dialog(137, """
+      ann: begin              | ann: began
+      ann: insert on 1 "note" | ann: inserted 1:1
+      ann: update @d "oats, jam, figs, rice, salt, 12 eggs, 6 lemons"
+                              | ann: updated 1:0 @d, kept on page 2
+                              |   page 1 refused: 31 bytes needed, 19 available
+                              |     45 used + 0 reserved + 19 free = 64
+      ann: commit             | ann: committed
+      ann: begin              | ann: began
+      ann: update @d ""       | ann: updated 1:0 @d
+      bob: begin              | bob: began
+      bob: delete 0:1         | bob: deleted 0:1
+      checkpoint              | checkpointed
+      kill
+      """)
+
+    stderr = "pagestore: recovery rolled back ann\npagestore: recovery rolled back bob\n"
+    rows = """
+      0:1 "12 eggs, 2 loaves, 1 kg of jam"
+      1:0 @d "oats, jam, figs, rice, salt, 12 eggs, 6 lemons"
+      1:1 "note"
+
+      """
+    expect run_command("rows db") == CommandResult { stdout: rows, stderr }
+    expect run_command("create db") == failure(3, "that folder already has a store")
+
+    pages = """
+      page 0: 46 used + 0 reserved + 18 free = 64
+        0:1 "12 eggs, 2 loaves, 1 kg of jam"
+      page 1: 30 used + 0 reserved + 34 free = 64
+        1:0 @d forward to 2:0
+        1:1 "note"
+      page 2: 62 used + 0 reserved + 2 free = 64
+        2:0 guest "oats, jam, figs, rice, salt, 12 eggs, 6 lemons"
+
+      """
+    expect run_command("pages db") == CommandResult { stdout: pages, stderr }
   })
 }
 

@@ -1,6 +1,6 @@
 // What the command says when a row has changed since a transaction read it.
 import server/scenarios
-import ./main { commit_rows, commit_statements, expect_dialog, with_store }
+import ./main { commit_rows, commit_statements, expect_dialog, with_empty_second_page, with_store }
 
 test "a checkout can't overwrite a commit that it never saw" with scenarios {
   with_store(64, () => {
@@ -432,6 +432,41 @@ test "a read that follows a rename replaces only those made on the row's number"
       bob: insert @cart-9 "tea, jam"       | bob: inserted 0:0 @cart-9
       bob: commit                          | bob: committed
       rows                                 | 0:0 @cart-9 "tea, jam"
+      """)
+  })
+}
+
+test "a row's former key is the one before the first of a transaction's renames" with scenarios {
+  with_empty_second_page(() => {
+    // Bob's read of @b doesn't follow the row that has that key only between two renames. His read
+    // of @c does follow the row that's inserted with it.
+    expect_dialog(1, """
+      ann: begin                         | ann: began
+      ann: insert on 1 @b "rye"          | ann: inserted 1:0 @b
+      ann: commit                        | ann: committed
+      bob: begin                         | bob: began
+      bob: read @b                       | bob: read 1:0 @b "rye"
+      ann: begin                         | ann: began
+      ann: delete @b                     | ann: deleted 1:0 @b
+      ann: rename @a @b                  | ann: renamed 0:0 @b
+      ann: rename @b @c                  | ann: renamed 0:0 @c
+      ann: commit                        | ann: committed
+      bob: update @c "oats"              | bob: updated 0:0 @c
+      bob: commit                        | bob: committed
+      bob: begin                         | bob: began
+      bob: read @c                       | bob: read 0:0 @c "oats"
+      ann: begin                         | ann: began
+      ann: delete @c                     | ann: deleted 0:0 @c
+      ann: insert on 1 @c "oats, jam"    | ann: inserted 1:0 @c
+      ann: rename @c @t                  | ann: renamed 1:0 @t
+      ann: rename @t @d                  | ann: renamed 1:0 @d
+      ann: commit                        | ann: committed
+      bob: update @d "oats, figs"        | bob: refused: row @d has changed since bob read it
+      bob: read @d                       | bob: read 1:0 @d "oats, jam"
+      bob: update @d "oats, jam, figs"   | bob: updated 1:0 @d
+      bob: commit                        | bob: committed
+      rows                               | 0:1 "12 eggs, 2 loaves, 1 kg of jam"
+                                         | 1:0 @d "oats, jam, figs"
       """)
   })
 }
