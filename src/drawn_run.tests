@@ -4,7 +4,8 @@ import random
 import server/scenarios { CommandResult }
 import ./cell
 import ./main { run_lines }
-import ./model { Model, Scarce }
+import ./model { Model }
+import ./workload { Workload, names, pick }
 import ./report
 import ./statement { Statement }
 
@@ -47,8 +48,8 @@ pub fn Store.recovery(self) -> Text {
 }
 
 // Runs a drawn script, which has to print just what the model says.
-pub fn run_drawn(edit store: Store, scarce: Scarce, ending: Ending, edit rng: random.Rng) {
-  run = store.draw(rng.below(80), scarce, ending, edit rng)
+pub fn run_drawn(edit store: Store, workload: Workload, ending: Ending, edit rng: random.Rng) {
+  run = store.draw(rng.below(80), workload, ending, edit rng)
   expect run_lines(run.script)
     == CommandResult { exit_code: run.exit_code, stdout: run.stdout, stderr: run.stderr }
 }
@@ -57,7 +58,7 @@ pub fn run_drawn(edit store: Store, scarce: Scarce, ending: Ending, edit rng: ra
 pub fn Store.draw(
   edit self,
   line_count: Int,
-  scarce: Scarce,
+  workload: Workload,
   ending: Ending,
   edit rng: random.Rng,
 ) -> Run {
@@ -68,8 +69,8 @@ pub fn Store.draw(
       0 => run.add("rows", @rows())
       1 | 2 => @checkpoint(edit run)
       else => {
-        name = model.names[rng.below(3)]
-        @run(name, @model.pick(name, scarce, edit rng), edit run)
+        name = names[rng.below(3)]
+        @run(name, pick(@model, name, workload, edit rng), edit run)
       }
     }
   }

@@ -1,5 +1,6 @@
 import random
-import ./model { Model, Scarce }
+import ./model { Model }
+import ./workload { Workload, names, pick }
 
 fn at(page: PageNumber, slot: cell.SlotNumber) -> Address { Address { page, slot } }
 
@@ -123,12 +124,12 @@ test "a page whose slots are all held says who holds them" {
 type Outcome = answered(Answer) | refused(Refusal)
 
 // Runs a drawn script on the engine and on the model. Returns how often a page had no slot to give.
-fn compare_with_model(seed: Int, page_size: cell.PageSize, scarce: Scarce) -> Int {
+fn compare_with_model(seed: Int, page_size: cell.PageSize, workload: Workload) -> Int {
   var engine = Engine.new(Pages.new(page_size)), plain = Model { page_size }, rng = random.new(seed)
   var slot_refusals = 0
   for _ in 0..150 {
-    name = model.names[rng.below(3)]
-    statement = plain.pick(name, scarce, edit rng)
+    name = names[rng.below(3)]
+    statement = pick(plain, name, workload, edit rng)
     expected = Outcome.answered(plain.run(name, statement)) catch refusal { :refused(refusal) }
     actual = Outcome.answered(engine.run(name, statement)) catch refusal { :refused(refusal) }
     expect actual == expected
@@ -138,7 +139,7 @@ fn compare_with_model(seed: Int, page_size: cell.PageSize, scarce: Scarce) -> In
 
     expect engine.pages.all.size == plain.page_count
     for page in 0..plain.page_count { expect engine.account(page) == plain.account(page) }
-    reader = model.names[rng.below(3)]
+    reader = names[rng.below(3)]
     for row in plain.all_addresses() {
       expect engine.read(reader, row) == plain.read(reader, row)
       expect engine.pages.slot(row)?.holder == plain.holder(row)
@@ -157,31 +158,31 @@ fn compare_with_model(seed: Int, page_size: cell.PageSize, scarce: Scarce) -> In
 }
 
 test "interleaved transactions agree with the model" (seed: Int, extra_bytes: u8) {
-  _ = compare_with_model(seed, 64 + Int(extra_bytes) % 40, :bytes)
+  _ = compare_with_model(seed, 64 + Int(extra_bytes) % 40, :scarce_bytes)
 }
 
 test "transactions that compete for slots agree with the model" (seed: Int, extra_bytes: u8) {
-  _ = compare_with_model(seed, 64 + Int(extra_bytes) % 16, :slots)
+  _ = compare_with_model(seed, 64 + Int(extra_bytes) % 16, :scarce_slots)
 }
 
 test "transactions that compete for rows agree with the model" (seed: Int, extra_bytes: u8) {
-  _ = compare_with_model(seed, 64 + Int(extra_bytes) % 16, :rows)
+  _ = compare_with_model(seed, 64 + Int(extra_bytes) % 16, :shared_rows)
 }
 
 test "transactions that compete for keys agree with the model" (seed: Int, extra_bytes: u8) {
-  _ = compare_with_model(seed, 64 + Int(extra_bytes) % 16, :keys)
+  _ = compare_with_model(seed, 64 + Int(extra_bytes) % 16, :shared_keys)
 }
 
 test "transactions that rename rows agree with the model" (seed: Int, extra_bytes: u8) {
-  _ = compare_with_model(seed, 64 + Int(extra_bytes) % 16, :new_keys)
+  _ = compare_with_model(seed, 64 + Int(extra_bytes) % 16, :renames_that_resize_keys)
 }
 
 test "transactions that pass keys between rows agree with the model" (seed: Int) {
-  _ = compare_with_model(seed, 64, :passed_keys)
+  _ = compare_with_model(seed, 64, :renames_that_reuse_keys)
 }
 
 test "the scripts that compete for slots do run out of them" {
-  refusals = List.filled_by(20, seed => compare_with_model(seed, 64, :slots))
+  refusals = List.filled_by(20, seed => compare_with_model(seed, 64, :scarce_slots))
   expect refusals.count(count => count > 0) >= 10 and refusals.sum() >= 60
 }
 
@@ -240,8 +241,8 @@ test "a commit replaces no text but the one that its transaction last read" (see
   var engine = Engine.new(Pages.new(64)), plain = Model { page_size: 64 }, rng = random.new(seed)
   var last_read = Map<Text, Map<Address, Text>>()
   for _ in 0..300 {
-    name = model.names[rng.below(3)]
-    statement = plain.pick(name, :rows, edit rng)
+    name = names[rng.below(3)]
+    statement = pick(plain, name, :shared_rows, edit rng)
     _ = plain.run(name, statement) catch _ {}
     before = copy engine
     answer = engine.run(name, statement) catch _ { continue }
@@ -308,12 +309,12 @@ fn Engine.could_need(self, name: Text) -> List<Row> {
 }
 
 // The model only picks the statements here. Returns how often a key was refused as held.
-fn check_keys(seed: Int, scarce: Scarce = :keys) -> Int {
+fn check_keys(seed: Int, workload: Workload = :shared_keys) -> Int {
   var engine = Engine.new(Pages.new(64)), plain = Model { page_size: 64 }, rng = random.new(seed)
   var held_count = 0
   for _ in 0..200 {
-    name = model.names[rng.below(3)]
-    statement = plain.pick(name, scarce, edit rng)
+    name = names[rng.below(3)]
+    statement = pick(plain, name, workload, edit rng)
     _ = plain.run(name, statement) catch _ {}
     _ = engine.run(name, statement) catch refusal {
       if refusal is :key_exists(key) { expect engine.search(name).any(row => row.key == key) }
@@ -324,7 +325,7 @@ fn check_keys(seed: Int, scarce: Scarce = :keys) -> Int {
     }
 
     // A transaction that isn't open sees the committed rows.
-    for reader in model.names + ["nobody"] {
+    for reader in names + ["nobody"] {
       seen = engine.search(reader)
       expect Set.of(seen.filter_map(row => row.key)).size == seen.size
       expect engine.list(reader, "") == seen
@@ -337,7 +338,7 @@ fn check_keys(seed: Int, scarce: Scarce = :keys) -> Int {
 test "no key is shared, lost or refused without cause" (seed: Int) { _ = check_keys(seed) }
 
 test "no key is shared, lost or refused without cause by renames" (seed: Int) {
-  _ = check_keys(seed, :new_keys)
+  _ = check_keys(seed, :renames_that_resize_keys)
 }
 
 test "the scripts that compete for keys are refused some as held" {
@@ -374,7 +375,7 @@ fn check_reads_through_renames(seed: Int) -> Int {
   for name in engine.open_transactions() { engine.roll_back(name) }
   var last_read = Map<Text, Map<Address, Text>>()
   for step in 0..2000 {
-    name = model.names[rng.below(3)]
+    name = names[rng.below(3)]
     if not engine.open.has(name) {
       engine.begin(name)
       engine.add_savepoint(name, "start")
@@ -441,8 +442,8 @@ fn check_renames_hide_no_change(seed: Int) -> Int {
   var engine = Engine.new(Pages.new(64)), plain = Model { page_size: 64 }, rng = random.new(seed)
   var given = Set<(Text, RowKey)>(), stale_count = 0
   for _ in 0..600 {
-    name = model.names[rng.below(3)]
-    statement = plain.pick(name, :passed_keys, edit rng)
+    name = names[rng.below(3)]
+    statement = pick(plain, name, :renames_that_reuse_keys, edit rng)
     _ = plain.run(name, statement) catch _ {}
     before = copy engine
     answer = engine.run(name, statement) catch _ { continue }
@@ -454,7 +455,7 @@ fn check_renames_hide_no_change(seed: Int) -> Int {
     // Nobody else ever sees a key that a row has only between two renames.
     is_first = not (had is some(old_key) and given.has((name, old_key)))
     _ = given.add((name, key))
-    for reader in model.names {
+    for reader in names {
       if is_first and reader != name and before.is_stale_after(name, reader, former) {
         expect engine.is_stale_after(name, reader, :key(key))
         stale_count += 1
@@ -551,8 +552,8 @@ test "the scripts that rename rows do move texts, and run out of room for keys" 
   for seed in 0..20 {
     var plain = Model { page_size: 64 }, rng = random.new(seed)
     for _ in 0..150 {
-      name = model.names[rng.below(3)]
-      statement = plain.pick(name, :new_keys, edit rng)
+      name = names[rng.below(3)]
+      statement = pick(plain, name, :renames_that_resize_keys, edit rng)
       outcome = Outcome.answered(plain.run(name, statement)) catch refusal { :refused(refusal) }
       if outcome is :refused(:no_room_for_key(_, _)) { no_room_count += 1 }
       if statement is :rename(_, _) and outcome is :answered(:placed(placement)) {

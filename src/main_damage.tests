@@ -20,7 +20,7 @@ pub fn expect_mismatch() {
 test "a damaged bit in a drawn store is reported, or does no harm" (seed: Int) with scenarios {
   with_store(64, () => {
     var store = Store.new(64), rng = random.new(seed)
-    run = store.draw(60, :bytes, :is_killed, edit rng)
+    run = store.draw(60, :scarce_bytes, :is_killed, edit rng)
     _ = run_lines(run.script)
     var states_seen = run.commits
     states_seen.dedup()
@@ -120,7 +120,7 @@ test "a log gives its own rows or none, whatever times the pages are from" (seed
   with_store(64, () => {
     var store = Store.new(64), rng = random.new(seed), snapshots = List<Snapshot>()
     for _ in 0..4 {
-      run_drawn(edit store, :bytes, Ending.all[rng.below(3)], edit rng)
+      run_drawn(edit store, :scarce_bytes, Ending.all[rng.below(3)], edit rng)
       snapshots.push(Snapshot {
         log: store_file("log"),
         pages: store_file("pages"),

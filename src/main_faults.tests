@@ -6,7 +6,7 @@ import ./main {
   commit_rows, commit_statements, expect_dialog, failure, run_lines, with_empty_second_page,
   with_full_page, with_machine, with_store,
 }
-import ./model { Scarce }
+import ./workload { Workload }
 
 // Bob's commit changes two pages, and the first of them also has Ann's open change.
 const shared_commit = """
@@ -52,11 +52,11 @@ fn expect_files_hold(store: Store) {
   expect not pages.contains("held by")
 }
 
-fn expect_reported_commits_kept(seed: Int, scarce: Scarce) {
+fn expect_reported_commits_kept(seed: Int, workload: Workload) {
   with_store(64, () => {
     var store = Store.new(64), rng = random.new(seed)
-    run_drawn(edit store, scarce, :is_killed, edit rng)
-    run = store.draw(60, scarce, Ending.all[rng.below(3)], edit rng)
+    run_drawn(edit store, workload, :is_killed, edit rng)
+    run = store.draw(60, workload, Ending.all[rng.below(3)], edit rng)
     stdout = simulate(() => {
       printed = run_lines(run.script).stdout
       _ = run_lines("")
@@ -194,13 +194,15 @@ test "a kill puts a moved row's text back on the page where it was a guest" with
   })
 }
 
-test "drawn runs, each on what the last one left, agree with the model" (seed: Int, scarce: Scarce)
-    with scenarios {
+test "drawn runs, each on what the last one left, agree with the model" (
+  seed: Int,
+  workload: Workload,
+) with scenarios {
   page_size = 64 + seed.floor_mod(24)
   with_store(page_size, () => {
     var store = Store.new(page_size), rng = random.new(seed)
     for _ in 0..5 {
-      run_drawn(edit store, scarce, Ending.all[rng.below(3)], edit rng)
+      run_drawn(edit store, workload, Ending.all[rng.below(3)], edit rng)
       if rng.below(2) == 0 { power_loss() }
       expect_files_hold(store)
     }
@@ -209,17 +211,17 @@ test "drawn runs, each on what the last one left, agree with the model" (seed: I
 
 test "whatever fails in a drawn run or in its recovery, each reported commit is kept" (seed: Int)
     with scenarios {
-  expect_reported_commits_kept(seed, :bytes)
+  expect_reported_commits_kept(seed, :scarce_bytes)
 }
 
 test "whatever fails in a drawn run with keys, each committed row keeps its key" (seed: Int)
     with scenarios {
-  expect_reported_commits_kept(seed, :keys)
+  expect_reported_commits_kept(seed, :shared_keys)
 }
 
 test "whatever fails in a drawn run with renames, each committed row has its last key" (seed: Int)
     with scenarios {
-  expect_reported_commits_kept(seed, :new_keys)
+  expect_reported_commits_kept(seed, :renames_that_resize_keys)
 }
 
 test "`rows` doesn't show a commit that a power cut can still take away" with scenarios {

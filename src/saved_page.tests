@@ -1,6 +1,7 @@
 import random
 import ./engine { Engine }
-import ./model { Model, Scarce }
+import ./model { Model }
+import ./workload { Workload, names, pick }
 import ./pages { Pages }
 
 test "recovery puts a deleted row back in its slot, and takes out an uncommitted one" {
@@ -28,11 +29,14 @@ test "undo that doesn't fit is damage" {
   }
 }
 
-test "a page saved at any moment recovers to just what's committed" (seed: Int, scarce: Scarce) {
+test "a page saved at any moment recovers to just what's committed" (
+  seed: Int,
+  workload: Workload,
+) {
   var running = Engine.new(Pages.new(80)), plain = Model { page_size: 80 }, rng = random.new(seed)
   for _ in 0..100 {
-    name = model.names[rng.below(3)]
-    statement = plain.pick(name, scarce, edit rng)
+    name = names[rng.below(3)]
+    statement = pick(plain, name, workload, edit rng)
     _ = plain.run(name, statement) catch _ { continue }
     _ = running.run(name, statement)
 
