@@ -1,6 +1,6 @@
 import random
-import ./model { Model }
-import ./workload { Workload, names, pick }
+import ./lockstep { Lockstep, Outcome, Turn }
+import ./workload { Workload, names }
 
 fn at(page: PageNumber, slot: cell.SlotNumber) -> Address { Address { page, slot } }
 
@@ -121,25 +121,20 @@ test "a page whose slots are all held says who holds them" {
   expect placement.row == at(1, 0) and placement.passed_over[0].shortage == :slots(["ann"])
 }
 
-type Outcome = answered(Answer) | refused(Refusal)
-
 // Runs a drawn script on the engine and on the model. Returns how often a page had no slot to give.
 fn compare_with_model(seed: Int, page_size: cell.PageSize, workload: Workload) -> Int {
-  var engine = Engine.new(Pages.new(page_size)), plain = Model { page_size }, rng = random.new(seed)
-  var slot_refusals = 0
+  var both = Lockstep.new(seed, page_size, workload), slot_refusals = 0
   for _ in 0..150 {
-    name = names[rng.below(3)]
-    statement = pick(plain, name, workload, edit rng)
-    expected = Outcome.answered(plain.run(name, statement)) catch refusal { :refused(refusal) }
-    actual = Outcome.answered(engine.run(name, statement)) catch refusal { :refused(refusal) }
-    expect actual == expected
-    if actual is :answered(:placed(placement)) {
+    turn = both.take_turn()
+    expect turn.actual == turn.expected
+    if turn.actual is :answered(:placed(placement)) {
       slot_refusals += placement.passed_over.count(refusal => refusal.shortage is :slots(_))
     }
 
+    reader = names[both.rng.below(3)]
+    Lockstep { engine, plain, .. } = both
     expect engine.pages.all.size == plain.page_count
     for page in 0..plain.page_count { expect engine.account(page) == plain.account(page) }
-    reader = names[rng.below(3)]
     for row in plain.all_addresses() {
       expect engine.read(reader, row) == plain.read(reader, row)
       expect engine.pages.slot(row)?.holder == plain.holder(row)
@@ -147,7 +142,8 @@ fn compare_with_model(seed: Int, page_size: cell.PageSize, workload: Workload) -
   }
 
   // With nobody left, no byte and no slot is held back.
-  for name in engine.open_transactions() { engine.roll_back(name) }
+  for name in both.engine.open_transactions() { both.engine.roll_back(name) }
+  Lockstep { engine, plain, .. } = both
   for row in plain.all_addresses() { expect engine.read_committed(row) == plain.read("", row) }
   for page in engine.pages.all {
     expect page.reserved == 0 and page.accounts.is_empty()
@@ -238,23 +234,19 @@ test "a row that's only read can change before the commit, unless it's written b
 
 // The model only picks the statements here, so this doesn't depend on its rules.
 test "a commit replaces no text but the one that its transaction last read" (seed: Int) {
-  var engine = Engine.new(Pages.new(64)), plain = Model { page_size: 64 }, rng = random.new(seed)
-  var last_read = Map<Text, Map<Address, Text>>()
+  var both = Lockstep.new(seed, 64, :shared_rows), last_read = Map<Text, Map<Address, Text>>()
   for _ in 0..300 {
-    name = names[rng.below(3)]
-    statement = pick(plain, name, :shared_rows, edit rng)
-    _ = plain.run(name, statement) catch _ {}
-    before = copy engine
-    answer = engine.run(name, statement) catch _ { continue }
+    before = copy both.engine
+    Turn { name, statement, actual: :answered(answer), .. } = both.take_turn() else continue
 
     match (statement, answer) {
       (:begin, _) => last_read[name] = Map()
-      (_, :row(row)) if engine.pages.slot(row.number)?.holder != name => {
+      (_, :row(row)) if both.engine.pages.slot(row.number)?.holder != name => {
         last_read[name][row.number] = row.text
       }
       (:commit, _) => for row, text in last_read[name] {
         replaced = before.read_committed(row) else continue
-        if engine.read_committed(row) != replaced { expect replaced == text }
+        if both.engine.read_committed(row) != replaced { expect replaced == text }
       }
       else => {}
     }
@@ -310,18 +302,17 @@ fn Engine.could_need(self, name: Text) -> List<Row> {
 
 // The model only picks the statements here. Returns how often a key was refused as held.
 fn check_keys(seed: Int, workload: Workload = :shared_keys) -> Int {
-  var engine = Engine.new(Pages.new(64)), plain = Model { page_size: 64 }, rng = random.new(seed)
-  var held_count = 0
+  var both = Lockstep.new(seed, 64, workload), held_count = 0
   for _ in 0..200 {
-    name = names[rng.below(3)]
-    statement = pick(plain, name, workload, edit rng)
-    _ = plain.run(name, statement) catch _ {}
-    _ = engine.run(name, statement) catch refusal {
-      if refusal is :key_exists(key) { expect engine.search(name).any(row => row.key == key) }
-      if refusal is :key_held(key, holder) {
-        expect holder != name and engine.could_need(holder).any(row => row.key == key)
-        held_count += 1
-      }
+    Turn { name, actual, .. } = both.take_turn()
+    engine = both.engine
+    if actual is :refused(:key_exists(key)) {
+      expect engine.search(name).any(row => row.key == key)
+    }
+
+    if actual is :refused(:key_held(key, holder)) {
+      expect holder != name and engine.could_need(holder).any(row => row.key == key)
+      held_count += 1
     }
 
     // A transaction that isn't open sees the committed rows.
@@ -439,14 +430,11 @@ fn Engine.is_stale_after(self, writer: Text, reader: Text, named: RowName) -> Bo
 // Tries each rename's commit with and without it. The model only picks the statements here. Returns
 // how often a reader would have been refused under the former name.
 fn check_renames_hide_no_change(seed: Int) -> Int {
-  var engine = Engine.new(Pages.new(64)), plain = Model { page_size: 64 }, rng = random.new(seed)
+  var both = Lockstep.new(seed, 64, :renames_that_reuse_keys)
   var given = Set<(Text, RowKey)>(), stale_count = 0
   for _ in 0..600 {
-    name = names[rng.below(3)]
-    statement = pick(plain, name, :renames_that_reuse_keys, edit rng)
-    _ = plain.run(name, statement) catch _ {}
-    before = copy engine
-    answer = engine.run(name, statement) catch _ { continue }
+    before = copy both.engine
+    Turn { name, statement, actual: :answered(answer), .. } = both.take_turn() else continue
     if statement is :begin { given.retain(((giver, _)) => giver != name) }
     (:rename(_, key), :placed(placement)) = (statement, answer) else continue
     had = before.seen_row(name, placement.row)?.key
@@ -457,7 +445,7 @@ fn check_renames_hide_no_change(seed: Int) -> Int {
     _ = given.add((name, key))
     for reader in names {
       if is_first and reader != name and before.is_stale_after(name, reader, former) {
-        expect engine.is_stale_after(name, reader, :key(key))
+        expect both.engine.is_stale_after(name, reader, :key(key))
         stale_count += 1
       }
     }
@@ -550,13 +538,11 @@ test "a read of a renamed row counts again once its update has been rolled back"
 test "the scripts that rename rows do move texts, and run out of room for keys" {
   var moved_count = 0, no_room_count = 0
   for seed in 0..20 {
-    var plain = Model { page_size: 64 }, rng = random.new(seed)
+    var both = Lockstep.new(seed, 64, :renames_that_resize_keys)
     for _ in 0..150 {
-      name = names[rng.below(3)]
-      statement = pick(plain, name, :renames_that_resize_keys, edit rng)
-      outcome = Outcome.answered(plain.run(name, statement)) catch refusal { :refused(refusal) }
-      if outcome is :refused(:no_room_for_key(_, _)) { no_room_count += 1 }
-      if statement is :rename(_, _) and outcome is :answered(:placed(placement)) {
+      Turn { statement, expected, .. } = both.take_turn()
+      if expected is :refused(:no_room_for_key(_, _)) { no_room_count += 1 }
+      if statement is :rename(_, _) and expected is :answered(:placed(placement)) {
         if placement.page != placement.row.page { moved_count += 1 }
       }
     }

@@ -1,8 +1,5 @@
-import random
-import ./engine { Engine }
-import ./model { Model }
-import ./workload { Workload, names, pick }
-import ./pages { Pages }
+import ./lockstep { Lockstep }
+import ./workload { Workload }
 
 test "recovery puts a deleted row back in its slot, and takes out an uncommitted one" {
   var page = Page.of(64, [none, :row("apples and pears")]) else panic("it fits")
@@ -33,17 +30,16 @@ test "a page saved at any moment recovers to just what's committed" (
   seed: Int,
   workload: Workload,
 ) {
-  var running = Engine.new(Pages.new(80)), plain = Model { page_size: 80 }, rng = random.new(seed)
+  var both = Lockstep.new(seed, 80, workload)
   for _ in 0..100 {
-    name = names[rng.below(3)]
-    statement = pick(plain, name, workload, edit rng)
-    _ = plain.run(name, statement) catch _ { continue }
-    _ = running.run(name, statement)
+    turn = both.take_turn()
+    if turn.expected is :refused(_) { continue }
+    expect turn.actual is :answered(_)
 
-    for number, page in running.pages.all {
+    for number, page in both.engine.pages.all {
       recovered = SavedPage.of(number, page).recover(80) else panic("recovery always fits")
-      for at in plain.addresses(number) {
-        expect recovered.contents(at.slot) == plain.committed.get(at)
+      for at in both.plain.addresses(number) {
+        expect recovered.contents(at.slot) == both.plain.committed.get(at)
       }
     }
   }
