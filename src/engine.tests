@@ -253,30 +253,6 @@ test "a commit replaces no text but the one that its transaction last read" (see
   }
 }
 
-data Checkout { name: Text, cart: RowName, next: Statement = :begin }
-
-test "fifty checkouts at once each add an item to a cart, and none is lost" (seed: Int) {
-  var engine = with_rows([0, 0]), rng = random.new(seed)
-  var checkouts =
-    List.filled_by(50, number => Checkout { name: "{number}", cart: numbered(0, number % 2) })
-  while not checkouts.is_empty() {
-    index = rng.below(checkouts.size)
-    Checkout { name, cart, next } = copy checkouts[index]
-
-    // One that's refused reads its cart again.
-    answer = engine.run(name, next) catch _ { :done }
-    checkouts[index].next = match answer {
-      :row(found) => :update(cart, "{found.text}x")
-      :placed(_) => :commit
-      else => :read(cart)
-    }
-
-    if next is :commit { _ = checkouts.swap_remove(index) }
-  }
-
-  expect engine.read_committed(at(0, 0)) == text(25) and engine.read_committed(at(0, 1)) == text(25)
-}
-
 // The keyed rows that a transaction sees, from a search of every page that doesn't use the index.
 fn Engine.search(self, name: Text) -> List<Row> {
   var found = List<Row>()
@@ -336,17 +312,20 @@ test "the scripts that compete for keys are refused some as held" {
   expect List.filled_by(20, seed => check_keys(seed)).count(count => count > 0) >= 15
 }
 
-test "fifty checkouts at once each create a cart or add to it, and none is lost" (seed: Int) {
-  var engine = with_rows([]), rng = random.new(seed)
+data Checkout { name: Text, cart: RowName, next: Statement = :begin }
+
+// Fifty checkouts take turns at random, and each adds an "x" to one of the carts. If that has a key
+// and isn't there yet, the checkout creates it. One that's refused reads its cart again.
+fn Engine.run_fifty_checkouts(edit self, carts: [RowName], seed: Int) {
+  var rng = random.new(seed)
   var checkouts =
-    List.filled_by(50, number => Checkout { name: "{number}", cart: :key("cart-{number % 2}") })
+    List.filled_by(50, number => Checkout { name: "{number}", cart: carts[number % carts.size] })
   while not checkouts.is_empty() {
     index = rng.below(checkouts.size)
     Checkout { name, cart, next } = copy checkouts[index]
-    :key(key) = cart else panic("these carts have keys")
-    outcome = Outcome.answered(engine.run(name, next)) catch refusal { :refused(refusal) }
+    outcome = Outcome.answered(@run(name, next)) catch refusal { :refused(refusal) }
     checkouts[index].next = match outcome {
-      :refused(:no_row(_)) => :insert("x", none, key)
+      :refused(:no_row(:key(key))) => :insert("x", none, key)
       :answered(:row(found)) => :update(cart, "{found.text}x")
       :answered(:placed(_)) => :commit
       else => :read(cart)
@@ -354,7 +333,17 @@ test "fifty checkouts at once each create a cart or add to it, and none is lost"
 
     if next is :commit { _ = checkouts.swap_remove(index) }
   }
+}
 
+test "fifty checkouts at once each add an item to a cart, and none is lost" (seed: Int) {
+  var engine = with_rows([0, 0])
+  engine.run_fifty_checkouts([numbered(0, 0), numbered(0, 1)], seed)
+  expect engine.read_committed(at(0, 0)) == text(25) and engine.read_committed(at(0, 1)) == text(25)
+}
+
+test "fifty checkouts at once each create a cart or add to it, and none is lost" (seed: Int) {
+  var engine = with_rows([])
+  engine.run_fifty_checkouts([:key("cart-0"), :key("cart-1")], seed)
   expect engine.search("ann").map(row => row.text) == [text(25), text(25)]
 }
 
