@@ -2,15 +2,8 @@
 # Runs large scripts with keys through the built program. Each takes a few seconds at most, and
 # would take many minutes if a key were found by a search.
 set -eu
-
-# Runs the script that an awk program prints, and checks the exit code and the time.
-run() {
-  code=0
-  started=$(date +%s)
-  awk "BEGIN { $3 }" | "$PROGRAM" run "$1" > out || code=$?
-  [ "$code" = "$2" ] || { echo "$1: expected exit code $2, but got $code"; exit 1; }
-  [ $(($(date +%s) - started)) -lt 40 ] || { echo "$1: too slow"; exit 1; }
-}
+. "$(dirname "$0")/helpers.sh"
+time_limit=40
 
 # A million keyed rows are loaded out of order. A later run reads each, and lists them ten at a time.
 "$PROGRAM" create carts

@@ -1,13 +1,7 @@
 #!/bin/sh
 # Runs large scripts through the built program.
 set -eu
-
-# Runs the script that an awk program prints, and checks the exit code.
-run() {
-  code=0
-  awk "BEGIN { $3 }" | "$PROGRAM" run "$1" > out || code=$?
-  [ "$code" = "$2" ] || { echo "$1: expected exit code $2, but got $code"; exit 1; }
-}
+. "$(dirname "$0")/helpers.sh"
 
 # One transaction deletes 111,000 rows, 37 to a page, and another can use none of their room.
 "$PROGRAM" create carts
@@ -45,11 +39,11 @@ run savepoints 0 'print "a: begin\na: insert \"first\""
 
 # Reading a row takes no longer for the savepoints that its holder has. This takes under a second.
 "$PROGRAM" create readers
-started=$(date +%s)
+time_limit=20
 run readers 0 'print "a: begin\na: insert \"first\"\na: commit\na: begin\nb: begin"
   for (i = 0; i < 400000; i++) print "a: savepoint s\na: update 0:0 \"later\"\nb: read 0:0"'
 [ "$(grep -c '^b: read 0:0 "first"$' out)" -eq 400000 ]
-[ $(($(date +%s) - started)) -lt 20 ] || { echo "reading under savepoints is slow"; exit 1; }
+time_limit=0
 
 # The largest page takes the largest row, or a row in every slot.
 "$PROGRAM" create wide --page-size 32768
