@@ -117,13 +117,7 @@ proof fn rollback_keeps_rows_whole(before: Pages, after: Pages, name: Text, targ
   claim are_whole(after)
 
   prove every view: View { is_paired(after, view) } by {
-    spec was = if view.transaction == name {
-      View { transaction: name, mark: min(view.mark else target, target) }
-    } else {
-      view
-    }
-
-    rows.same_cells_are_paired(before, was, after, view)
+    rows.same_cells_are_paired(before, view.before_rollback(name, target), after, view)
   }
 }
 
@@ -133,13 +127,7 @@ proof fn release_keeps_rows_whole(before: Pages, after: Pages, name: Text, first
   claim are_whole(after)
 
   prove every view: View { is_paired(after, view) } by {
-    spec was = if view.transaction == name and (view.mark else first) >= first {
-      View { transaction: name, mark: none }
-    } else {
-      view
-    }
-
-    rows.same_cells_are_paired(before, was, after, view)
+    rows.same_cells_are_paired(before, view.before_release(name, first), after, view)
   }
 }
 
