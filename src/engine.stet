@@ -10,7 +10,7 @@ import ./history { Mark }
 import ./keys { Keys }
 import ./page { NoRoom }
 import ./pages { Pages }
-import ./renames { Step, first_name }
+import ./renames { Rename, former_name }
 import ./rows {
   View, are_whole, cell_in, committed_text, has_set_only, has_set_row, is_paired, row_text,
 }
@@ -18,7 +18,7 @@ import ./slot { Slot }
 import ./statement {
   Answer, PageAccount, PageRefusal, Placement, Refusal, Reserve, Row, RowName, Shortage, Statement,
 }
-import ./transaction { Read, Rename, Transaction }
+import ./transaction { Origin, Read, Transaction }
 
 pub type Engine {
   pub readonly pages: Pages,
@@ -149,7 +149,7 @@ pub fn Engine.run(edit self, name: Text, statement: Statement) -> Answer {
   claim if succeeds
       and statement is :update(named, _) | :rename(named, _) | :delete(named)
       and named is :number(row)
-      and ((old @pages).holder(row) != name or (old self).renamed_from(name, row) is not none) {
+      and ((old @pages).holder(row) != name or (old self).given_name(name, row) is not none) {
     every read: Read {
       if (old self).has_read(name, named, read) { committed_text(old @pages, row) == read.text }
     }
@@ -158,14 +158,14 @@ pub fn Engine.run(edit self, name: Text, statement: Statement) -> Answer {
   // A row counts as only renamed from the rename that takes hold of it until its text is set. A
   // rollback to a savepoint may make it count again.
   claim every at: Address {
-    (statement is :roll_back_to(_) and (old self).renamed_from(name, at) is none)
-      or @renamed_from(name, at)
+    (statement is :roll_back_to(_) and (old self).given_name(name, at) is none)
+      or @given_name(name, at)
         == if succeeds and statement is :begin | :commit | :roll_back {
           none
         } else if not (succeeds and result is :placed(placement) and placement.row == at) {
-          (old self).renamed_from(name, at)
+          (old self).given_name(name, at)
         } else if statement is :rename(named, _) {
-          if (old @pages).holder(at) == name { (old self).renamed_from(name, at) } else { named }
+          if (old @pages).holder(at) == name { (old self).given_name(name, at) } else { named }
         } else {
           none
         }
@@ -194,7 +194,8 @@ pub fn Engine.run(edit self, name: Text, statement: Statement) -> Answer {
     == if succeeds and statement is :begin | :commit | :roll_back {
       []
     } else if succeeds and statement is :rename(_, key) and result is :placed(placement) {
-      (old self).renames(name) + [Step { former: (old self).name_of(name, placement.row), key }]
+      (old self).renames(name)
+        + [Rename { old_name: (old self).name_of(name, placement.row), new_key: key }]
     } else if succeeds and statement is :roll_back_to(_) {
       (old self).renames(name)[..(old self).rename_counts(name)[@savepoints(name).size - 1]]
     } else {
@@ -609,18 +610,19 @@ fn Engine.rename(edit self, name: Text, named: RowName, key: RowKey) -> Placemen
   claim every at: Address { @pages.committed(at) == (old @pages).committed(at) }
   claim identical(@open.get(name)?.reads, old @open.get(name)?.reads)
   claim every at: Address {
-    @renamed_from(name, at)
+    @given_name(name, at)
       == if succeeds and result.row == at and (old @pages).holder(at) != name {
         named
       } else {
-        (old self).renamed_from(name, at)
+        (old self).given_name(name, at)
       }
   }
 
   claim @rename_counts(name) == (old self).rename_counts(name)
   claim if succeeds {
     @renames(name)
-      == (old self).renames(name) + [Step { former: (old self).name_of(name, result.row), key }]
+      == (old self).renames(name)
+        + [Rename { old_name: (old self).name_of(name, result.row), new_key: key }]
   }
 
   // A number may have passed to another cart since it was read, while a key says which is meant.
@@ -634,23 +636,27 @@ fn Engine.rename(edit self, name: Text, named: RowName, key: RowKey) -> Placemen
   @give_key(name, row.key, none)
   @give_key(name, key, row.number)
   proof key_was_set(old self, self, name, row.number, key)
-  former: RowName = if row.key is some(had) { :key(had) } else { :number(row.number) }
-  @note_rename(name, row.number, if was_held { none } else { named }, Step { former, key })
+  old_name: RowName = if row.key is some(had) { :key(had) } else { :number(row.number) }
+  @note_rename(name, row.number, if was_held { none } else { named }, Rename {
+    old_name,
+    new_key: key,
+  })
+
   placement
 }
 
 // `given` is the name that the rename gave, if it took hold of the row.
-fn Engine.note_rename(edit self, name: Text, row: Address, given: RowName?, step: Step) {
+fn Engine.note_rename(edit self, name: Text, row: Address, given: RowName?, rename: Rename) {
   claim @has_only_noted(old self, name)
   claim every at: Address {
-    @renamed_from(name, at)
-      == if at == row and given is not none { given } else { (old self).renamed_from(name, at) }
+    @given_name(name, at)
+      == if at == row and given is not none { given } else { (old self).given_name(name, at) }
   }
 
-  claim @renames(name) == (old self).renames(name) + [step]
+  claim @renames(name) == (old self).renames(name) + [rename]
   claim @rename_counts(name) == (old self).rename_counts(name)
 
-  @open[name].note_rename(row, given, step)
+  @open[name].note_rename(row, given, rename)
 }
 
 fn Engine.delete(edit self, name: Text, row: Address) {
@@ -673,7 +679,7 @@ fn Engine.note_own_text(edit self, name: Text, row: Address) {
   claim @has_only_noted(old self, name)
   claim identical(@open.get(name)?.renames, old @open.get(name)?.renames)
   claim every at: Address {
-    @renamed_from(name, at) == if at == row { none } else { (old self).renamed_from(name, at) }
+    @given_name(name, at) == if at == row { none } else { (old self).given_name(name, at) }
   }
 
   @open[name].note_own_text(row)
@@ -756,15 +762,15 @@ fn Engine.pass_on_renames(edit self, name: Text) {
   claim identical(@open.get(name), old @open.get(name)) and @has_passed_on_renames(old self, name)
 
   if @open.size == 1 or @open[name].renames.steps.is_empty() { return }
-  made = @renames_of(name)
-  follow_each(edit @open, name, made)
+  origins = @origins(name)
+  follow_each(edit @open, name, origins)
 }
 
-fn follow_each(edit open: Map<Text, Transaction>, name: Text, renames: Map<RowKey, Rename>) {
+fn follow_each(edit open: Map<Text, Transaction>, name: Text, origins: Map<RowKey, Origin>) {
   claim identical(open.get(name), (old open).get(name))
   claim every other: Text { open.has(other) == (old open).has(other) }
   claim every other, reader in open {
-    other == name or reader.has_followed((old open)[other], renames)
+    other == name or reader.has_followed((old open)[other], origins)
   }
 
   others = open.keys()
@@ -772,31 +778,31 @@ fn follow_each(edit open: Map<Text, Transaction>, name: Text, renames: Map<RowKe
     invariant every each: Text { open.has(each) == (old open).has(each) }
     invariant every each, reader in open {
       if each != name and others[..done].has(each) {
-        reader.has_followed((old open)[each], renames)
+        reader.has_followed((old open)[each], origins)
       } else {
         identical(reader, (old open)[each])
       }
     }
 
-    if other != name { open[other].follow(renames) }
+    if other != name { open[other].follow(origins) }
   }
 }
 
 // The rows that the transaction has renamed, by their new keys.
-fn Engine.renames_of(self, name: Text) -> Map<RowKey, Rename> {
-  claim every key: RowKey { result.get(key) == @rename_to(name, :key(key)) }
+fn Engine.origins(self, name: Text) -> Map<RowKey, Origin> {
+  claim every key: RowKey { result.get(key) == @origin_of(name, :key(key)) }
 
-  first_names = @open[name].renames.first_names()
-  var made = Map<RowKey, Rename>()
-  for key, former in first_names {
+  former_names = @open[name].renames.former_names()
+  var origins = Map<RowKey, Origin>()
+  for key, former in former_names {
     invariant every each: RowKey {
-      made.get(each) == if _rest.has(each) { none } else { @rename_to(name, :key(each)) }
+      origins.get(each) == if _rest.has(each) { none } else { @origin_of(name, :key(each)) }
     }
 
-    if @keys.find(name, key) is some(row) { made[key] = Rename { row, former } }
+    if @keys.find(name, key) is some(row) { origins[key] = Origin { row, former_name: former } }
   }
 
-  made
+  origins
 }
 
 // Ends the transaction, and keeps what it has left on the pages.
@@ -885,8 +891,8 @@ fn Engine.find_writable(self, name: Text, named: RowName) -> Row {
     named
   } else {
     // Unless it has only been renamed, it passed at its first update, or else it's new.
-    former = writer.only_renamed.get(row.number) else return row
-    if named is :key(_) { former } else { named }
+    given = writer.only_renamed.get(row.number) else return row
+    if named is :key(_) { given } else { named }
   }
 
   reads = writer.reads.get(read_as) else return row

@@ -14,7 +14,7 @@ pub spec fn Engine.has_read(self, name: Text, named: RowName, read: Read) -> Boo
 }
 
 // The name that the transaction's first rename of this row gave, if it has done nothing else to it.
-pub spec fn Engine.renamed_from(self, name: Text, row: Address) -> RowName? {
+pub spec fn Engine.given_name(self, name: Text, row: Address) -> RowName? {
   (try @open.get(name)).only_renamed.get(row)
 }
 
@@ -23,12 +23,12 @@ pub spec fn Engine.renamed_from(self, name: Text, row: Address) -> RowName? {
 pub spec fn Engine.relies_on(self, name: Text, named: RowName, read: Read) -> Bool {
   row = @number_of(name, named) else return false
   if @pages.holder(row) != name { return @has_read(name, named, read) }
-  former = @renamed_from(name, row) else return false
-  @has_read(name, if named is :key(_) { former } else { named }, read)
+  given = @given_name(name, row) else return false
+  @has_read(name, if named is :key(_) { given } else { named }, read)
 }
 
 // The transaction's renames, in order, without those that have been undone.
-pub spec fn Engine.renames(self, name: Text) -> [Step] {
+pub spec fn Engine.renames(self, name: Text) -> [Rename] {
   if @open.get(name) is some(transaction) { transaction.renames.steps } else { [] }
 }
 
@@ -219,7 +219,7 @@ pub spec fn Engine.has_passed_on_renames(self, before: Engine, name: Text) -> Bo
           and reader.has_only_read(was)
           and every named: RowName, read: Read {
             reader.has_read(named, read)
-              == was.counts_after(before.rename_to(name, named), named, read)
+              == was.counts_after(before.origin_of(name, named), named, read)
           }
       } else {
         not @is_open(other)
@@ -227,10 +227,10 @@ pub spec fn Engine.has_passed_on_renames(self, before: Engine, name: Text) -> Bo
   }
 }
 
-// The row that the transaction has renamed to this key.
-pub spec fn Engine.rename_to(self, name: Text, named: RowName) -> Rename? {
+// The row that the transaction has renamed to this key, and the name that it had at first.
+pub spec fn Engine.origin_of(self, name: Text, named: RowName) -> Origin? {
   :key(key) = named else return none
-  Rename { row: try @keys.find(name, key), former: try first_name(@renames(name), key) }
+  Origin { row: try @keys.find(name, key), former_name: try former_name(@renames(name), key) }
 }
 
 // A transaction that has ended holds no slot and no bytes, on any page.

@@ -97,7 +97,7 @@ fn Model.number(self, name: Text, named: RowName) -> Address {
 }
 
 // The name that the first rename gave, if the transaction holds the row by renames alone.
-fn Model.renamed_from(self, name: Text, row: Address) -> RowName? {
+fn Model.given_name(self, name: Text, row: Address) -> RowName? {
   if @holder(row) != name { return none }
   if @open[name].took_hold.get(row) is some(:rename(named, _)) { named } else { none }
 }
@@ -105,7 +105,7 @@ fn Model.renamed_from(self, name: Text, row: Address) -> RowName? {
 // Reads a row, and remembers it under both of its committed names unless the reader set its text.
 fn Model.fetch(edit self, name: Text, number: Address) -> Row {
   row = Row { number, key: @key(name, number), text: @read(name, number) else panic("checked") }
-  if not @open[name].changes.has(number) or @renamed_from(name, number) is not none {
+  if not @open[name].changes.has(number) or @given_name(name, number) is not none {
     for named in [RowName.number(number), @name_of("", number)] {
       @open[name].reads.retain(read => read.0 != named)
       _ = @open[name].reads.add((named, number, row.text))
@@ -285,9 +285,9 @@ fn Model.check(self, name: Text, statement: Statement) {
   if statement is :update(named, _) | :rename(named, _) | :delete(named)
       and statement is not :rename(:key(_), _) {
     row = @number(name, named)
-    former = @renamed_from(name, row)
-    read_as = if named is :key(_) { former else named } else { named }
-    if (@holder(row) != name or former is not none)
+    given = @given_name(name, row)
+    read_as = if named is :key(_) { given else named } else { named }
+    if (@holder(row) != name or given is not none)
         and open.reads.any(((under, _, text)) => under == read_as and text != @read("", row)) {
       fail Refusal.changed_since_read(named)
     }

@@ -2,7 +2,7 @@
 // read.
 import ./cell { Address, PageNumber, RowKey }
 import ./history { Mark }
-import ./renames { Renames, Step }
+import ./renames { Renames, Rename }
 import ./statement { Row, RowName }
 
 // The time from one mark to the next. The first span follows the start, and so has no savepoint.
@@ -19,8 +19,9 @@ pub data Read { number: Address, text: Text }
 // A read is shared, as renames can make it count under many keys.
 pub type Reads = List<Frozen<Read>> where it.size > 0
 
-// A row that's getting a new key. `former` is its key until now, or else its number.
-pub data Rename { row: Address, former: RowName }
+// Where a committed rename's new key has come from: the row that has it, and that row's name before
+// the first of the transaction's renames.
+pub data Origin { row: Address, former_name: RowName }
 
 pub type Transaction {
   spans: List<Span>,                                // A mark is an index into this.
@@ -63,9 +64,9 @@ spec fn is_among(read: Read, reads: [Frozen<Read>]) -> Bool {
 
 // What counted under a row's former name counts under its new key too. If there is any, it replaces
 // what was read under that key on the row's own number.
-pub spec fn Transaction.counts_after(self, rename: Rename?, named: RowName, read: Read) -> Bool {
-  if rename is some(made) and @reads.has(made.former) {
-    @has_read(made.former, read) or (@has_read(named, read) and read.number != made.row)
+pub spec fn Transaction.counts_after(self, origin: Origin?, named: RowName, read: Read) -> Bool {
+  if origin is some(from) and @reads.has(from.former_name) {
+    @has_read(from.former_name, read) or (@has_read(named, read) and read.number != from.row)
   } else {
     @has_read(named, read)
   }
@@ -74,11 +75,11 @@ pub spec fn Transaction.counts_after(self, rename: Rename?, named: RowName, read
 pub spec fn Transaction.has_followed(
   self,
   before: Transaction,
-  renames: Map<RowKey, Rename>,
+  origins: Map<RowKey, Origin>,
 ) -> Bool {
   @has_only_read(before) and every named: RowName, read: Read {
     @has_read(named, read)
-      == before.counts_after(if named is :key(key) { renames.get(key) } else { none }, named, read)
+      == before.counts_after(if named is :key(key) { origins.get(key) } else { none }, named, read)
   }
 }
 
@@ -134,39 +135,41 @@ pub fn Transaction.note_read(edit self, row: Row) {
 }
 
 // What will count under `key` once it's that row's, or none if nothing changes.
-fn Transaction.reads_after(self, key: RowKey, rename: Rename) -> Reads? {
-  claim (result is none) == not @reads.has(rename.former)
+fn Transaction.reads_after(self, key: RowKey, origin: Origin) -> Reads? {
+  claim (result is none) == not @reads.has(origin.former_name)
   claim if result is some(reads) {
     every read: Read {
-      is_among(read, reads) == @counts_after(rename, :key(key), read)
+      is_among(read, reads) == @counts_after(origin, :key(key), read)
     }
   }
 
-  followed = try @reads.get(rename.former)
+  followed = try @reads.get(origin.former_name)
   earlier = @reads.get(:key(key)) else return followed
-  followed + earlier.filter(read => read.number != rename.row and not followed.has(read))
+  followed + earlier.filter(read => read.number != origin.row and not followed.has(read))
 }
 
 // Another transaction is committing these renames. They take effect together, as keys may be
 // traded.
-pub fn Transaction.follow(edit self, renames: Map<RowKey, Rename>) {
-  claim @has_followed(old self, renames)
+pub fn Transaction.follow(edit self, origins: Map<RowKey, Origin>) {
+  claim @has_followed(old self, origins)
 
   if @reads.is_empty() { return }
   var due = Map<RowKey, Reads>()
-  for key, rename in renames {
+  for key, origin in origins {
     invariant every each: RowKey {
       due.has(each)
-        == (renames.get(each) is some(done) and not _rest.has(each) and @reads.has(done.former))
+        == (origins.get(each) is some(done)
+          and not _rest.has(each)
+          and @reads.has(done.former_name))
     }
 
     invariant every each: RowKey, read: Read {
       if due.get(each) is some(reads) {
-        is_among(read, reads) == @counts_after(renames.get(each), :key(each), read)
+        is_among(read, reads) == @counts_after(origins.get(each), :key(each), read)
       }
     }
 
-    if @reads_after(key, rename) is some(followed) { due[key] = followed }
+    if @reads_after(key, origin) is some(followed) { due[key] = followed }
   }
 
   for key, followed in due {
@@ -183,9 +186,9 @@ pub fn Transaction.follow(edit self, renames: Map<RowKey, Rename>) {
   }
 }
 
-pub fn Transaction.note_rename(edit self, row: Address, given: RowName?, take step: Step) {
+pub fn Transaction.note_rename(edit self, row: Address, given: RowName?, take rename: Rename) {
   if given is some(named) { @only_renamed[row] = named }
-  @renames.add(step)
+  @renames.add(rename)
 }
 
 pub fn Transaction.note_own_text(edit self, row: Address) {
@@ -198,8 +201,8 @@ pub fn Transaction.note_own_text(edit self, row: Address) {
     @only_renamed.get(each) == if each == row { none } else { (old @only_renamed).get(each) }
   }
 
-  former = @only_renamed.swap_remove(row) else return
-  @spans[@spans.size - 1].overwritten[row] = former
+  given = @only_renamed.swap_remove(row) else return
+  @spans[@spans.size - 1].overwritten[row] = given
 }
 
 // Drops the marks after `target`, and returns the pages that have changed since it.
