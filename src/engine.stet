@@ -10,7 +10,7 @@ import ./history { Mark }
 import ./keys { Keys }
 import ./page { NoRoom }
 import ./pages { Pages }
-import ./renames { Rename, former_name }
+import ./renames { Origin, Rename, former_name }
 import ./rows {
   View, are_whole, cell_in, committed_text, has_set_only, has_set_row, is_paired, row_text,
 }
@@ -18,7 +18,7 @@ import ./slot { Slot }
 import ./statement {
   Answer, PageAccount, PageRefusal, Placement, Refusal, Reserve, Row, RowName, Shortage, Statement,
 }
-import ./transaction { Origin, Read, Transaction }
+import ./transaction { Read, Transaction }
 
 pub type Engine {
   pub readonly pages: Pages,
@@ -678,6 +678,7 @@ fn Engine.give_key(edit self, name: Text, key: RowKey?, row: Address?) {
 fn Engine.note_own_text(edit self, name: Text, row: Address) {
   claim @has_only_noted(old self, name)
   claim identical(@open.get(name)?.renames, old @open.get(name)?.renames)
+  claim @rename_counts(name) == (old self).rename_counts(name)
   claim every at: Address {
     @given_name(name, at) == if at == row { none } else { (old self).given_name(name, at) }
   }
@@ -761,7 +762,7 @@ fn Engine.pass_on_renames(edit self, name: Text) {
   proved require @is_open(name)
   claim identical(@open.get(name), old @open.get(name)) and @has_passed_on_renames(old self, name)
 
-  if @open.size == 1 or @open[name].renames.steps.is_empty() { return }
+  if @open.size == 1 or @open[name].renames.is_empty() { return }
   origins = @origins(name)
   follow_each(edit @open, name, origins)
 }
@@ -792,7 +793,7 @@ fn follow_each(edit open: Map<Text, Transaction>, name: Text, origins: Map<RowKe
 fn Engine.origins(self, name: Text) -> Map<RowKey, Origin> {
   claim every key: RowKey { result.get(key) == @origin_of(name, :key(key)) }
 
-  former_names = @open[name].renames.former_names()
+  former_names = renames.former_names(@open[name].renames)
   var origins = Map<RowKey, Origin>()
   for key, former in former_names {
     invariant every each: RowKey {

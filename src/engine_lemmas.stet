@@ -73,6 +73,7 @@ spec fn Engine.has_only_written(self, before: Engine, name: Text) -> Bool {
   @has_only_noted(before, name)
     and identical(@open.get(name)?.only_renamed, before.open.get(name)?.only_renamed)
     and identical(@open.get(name)?.renames, before.open.get(name)?.renames)
+    and @rename_counts(name) == before.rename_counts(name)
     and every at: Address, mark: Mark {
       if mark == 0 or mark < @savepoints(name).size {
         @pages.version(at, mark) == before.pages.version(at, mark)

@@ -29,12 +29,12 @@ pub spec fn Engine.relies_on(self, name: Text, named: RowName, read: Read) -> Bo
 
 // The transaction's renames, in order, without those that have been undone.
 pub spec fn Engine.renames(self, name: Text) -> [Rename] {
-  if @open.get(name) is some(transaction) { transaction.renames.steps } else { [] }
+  if @open.get(name) is some(transaction) { transaction.renames } else { [] }
 }
 
 // How many of them it had made at each of its marks.
 pub spec fn Engine.rename_counts(self, name: Text) -> [Size] {
-  if @open.get(name) is some(transaction) { transaction.renames.counts } else { [] }
+  if @open.get(name) is some(transaction) { transaction.rename_counts() } else { [] }
 }
 
 // The key that the transaction sees on this row, or else its number.

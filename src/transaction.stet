@@ -2,15 +2,16 @@
 // read.
 import ./cell { Address, PageNumber, RowKey }
 import ./history { Mark }
-import ./renames { Renames, Rename }
+import ./renames { Origin, Rename }
 import ./statement { Row, RowName }
 
-// The time from one mark to the next. The first span follows the start, and so has no savepoint.
-// `overwritten` has the entries that it removed from `only_renamed`, for a rollback to put back.
+// The time from one mark to the next, with all that a rollback to its mark has to undo. The first
+// span follows the start, and so has no savepoint.
 data Span {
   savepoint: Text? = none,
+  rename_count: Size = 0,  // How many renames came before it.
   pages: Set<PageNumber> = Set(),
-  overwritten: Map<Address, RowName> = Map(),
+  overwritten: Map<Address, RowName> = Map(),  // The entries that it removed from `only_renamed`.
 }
 
 // A committed text, and the row that it was read from.
@@ -19,27 +20,35 @@ pub data Read { number: Address, text: Text }
 // A read is shared, as renames can make it count under many keys.
 pub type Reads = List<Frozen<Read>> where it.size > 0
 
-// Where a committed rename's new key has come from: the row that has it, and that row's name before
-// the first of the transaction's renames.
-pub data Origin { row: Address, former_name: RowName }
-
+// Renames are noted in two ways, and neither can be worked out from the other. `renames` is for the
+// others' reads. It goes by key, and a rename stays in it even if the row is then updated, or
+// deleted and inserted again. `only_renamed` is for the transaction's own reads. It goes by row,
+// and a row leaves it once the transaction has set its text, since no read matters after that.
 pub type Transaction {
   spans: List<Span>,                                // A mark is an index into this.
   pub readonly all_pages: Set<PageNumber> = Set(),  // Even those whose changes have been undone.
   // What counts as read under each name. No savepoint affects it.
   pub readonly reads: Map<RowName, Reads> = Map(),
-  // The name that a rename gave for a row that wasn't yet held. An insert or an update removes the
-  // entry, and one that's left by a rollback means nothing, since its row is no longer held.
+  // In order, without those that have been undone.
+  pub readonly renames: List<Rename> = [],
+  // The given name of each row that it holds by renames alone. An entry that's left by a rollback
+  // means nothing, since its row is no longer held.
   pub readonly only_renamed: Map<Address, RowName> = Map(),
-  pub readonly renames: Renames = Renames.new(),
 }
-  claim @spans.size > 0 and @renames.counts.size == @spans.size
+  claim @spans.size > 0
   claim every span in @spans {
     every page in span.pages { @all_pages.has(page) }
+  }
+  claim every span in @spans { span.rename_count <= @renames.size }
+  claim every late in 0..@spans.size, early in 0..late {
+    @spans[early].rename_count <= @spans[late].rename_count
   }
 
 // The name at each mark.
 pub spec fn Transaction.savepoints(self) -> [Text?] { @spans.map(span => span.savepoint) }
+
+// How many renames it had made at each mark.
+pub spec fn Transaction.rename_counts(self) -> [Size] { @spans.map(span => span.rename_count) }
 
 // The page was changed between `mark` and the next one.
 pub spec fn Transaction.has_changed(self, page: PageNumber, mark: Int) -> Bool {
@@ -84,7 +93,7 @@ pub spec fn Transaction.has_followed(
 }
 
 pub fn Transaction.new() -> Transaction {
-  claim result.savepoints() == [none]
+  claim result.savepoints() == [none] and result.rename_counts() == [0]
 
   Transaction { spans: [Span {}] }
 }
@@ -105,16 +114,16 @@ pub fn Transaction.savepoint_at(self, mark: Mark) -> Text? { @spans[mark].savepo
 
 pub fn Transaction.add_savepoint(edit self, savepoint: Text) {
   claim @savepoints() == (old self).savepoints() + [some(savepoint)]
+  claim @rename_counts() == (old self).rename_counts() + [@renames.size]
   claim every page: PageNumber, mark: Mark {
     @has_changed(page, mark) == (old self).has_changed(page, mark)
   }
 
-  @spans.push(Span { savepoint })
-  @renames.add_savepoint()
+  @spans.push(Span { savepoint, rename_count: @renames.size })
 }
 
 pub fn Transaction.note_change(edit self, page: PageNumber) {
-  claim @savepoints() == (old self).savepoints()
+  claim @savepoints() == (old self).savepoints() and @rename_counts() == (old self).rename_counts()
   claim every each: PageNumber {
     @all_pages.has(each) == ((old @all_pages).has(each) or each == page)
   }
@@ -186,13 +195,15 @@ pub fn Transaction.follow(edit self, origins: Map<RowKey, Origin>) {
   }
 }
 
+// `given` is the row's given name, if this is the rename that took hold of it.
 pub fn Transaction.note_rename(edit self, row: Address, given: RowName?, take rename: Rename) {
   if given is some(named) { @only_renamed[row] = named }
-  @renames.add(rename)
+  @renames.push(rename)
 }
 
+// Follows an insert or an update.
 pub fn Transaction.note_own_text(edit self, row: Address) {
-  claim @savepoints() == (old self).savepoints()
+  claim @savepoints() == (old self).savepoints() and @rename_counts() == (old self).rename_counts()
   claim every page: PageNumber, mark: Mark {
     @has_changed(page, mark) == (old self).has_changed(page, mark)
   }
@@ -210,6 +221,8 @@ pub fn Transaction.roll_back(edit self, target: Mark) -> Set<PageNumber> {
   require target <= @latest_mark()
   claim every page in result { @all_pages.has(page) }
   claim @savepoints() == (old self).savepoints()[..target + 1]
+  claim @rename_counts() == (old self).rename_counts()[..target + 1]
+  claim @renames == (old @renames)[..(old self).rename_counts()[target]]
   claim every page: PageNumber, mark: Mark {
     if (old self).has_changed(page, mark) {
       if mark < target { @has_changed(page, mark) } else { result.has(page) }
@@ -221,7 +234,7 @@ pub fn Transaction.roll_back(edit self, target: Mark) -> Set<PageNumber> {
   changed = pages_of(@spans[target..])
   add_missing(edit @only_renamed, overwritten_in(@spans[target..]))
   @spans.truncate(target + 1)
-  @renames.roll_back(target)
+  @renames.truncate(@spans[target].rename_count)
   @spans[target].pages = Set()
   @spans[target].overwritten = Map()
   changed
@@ -232,6 +245,7 @@ pub fn Transaction.release(edit self, first: Mark) -> Set<PageNumber> {
   require 0 < first <= @latest_mark()
   claim every page in result { @all_pages.has(page) }
   claim @savepoints() == (old self).savepoints()[..first]
+  claim @rename_counts() == (old self).rename_counts()[..first]
   claim every page: PageNumber, mark: Mark {
     if (old self).has_changed(page, mark) {
       @has_changed(page, min(mark, first - 1)) and (mark < first or result.has(page))
@@ -241,7 +255,6 @@ pub fn Transaction.release(edit self, first: Mark) -> Set<PageNumber> {
   changed = pages_of(@spans[first..])
   overwritten = overwritten_in(@spans[first..])
   @spans.truncate(first)
-  @renames.release(first)
   add_missing(edit @spans[first - 1].overwritten, overwritten)
   @spans[first - 1].pages.add_all(changed)
   changed
