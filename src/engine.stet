@@ -10,6 +10,7 @@ import ./history { Mark }
 import ./keys { Keys }
 import ./page { NoRoom }
 import ./pages { Pages }
+import ./reads { Read }
 import ./renames { Origin, Rename, former_name }
 import ./rows {
   View, are_whole, cell_in, committed_text, has_set_only, has_set_row, is_paired, row_text,
@@ -18,7 +19,7 @@ import ./slot { Slot }
 import ./statement {
   Answer, PageAccount, PageRefusal, Placement, Refusal, Reserve, Row, RowName, Shortage, Statement,
 }
-import ./transaction { Read, Transaction }
+import ./transaction { Transaction }
 
 pub type Engine {
   pub readonly pages: Pages,
@@ -365,18 +366,18 @@ fn note_each(edit reader: Transaction, pages: Pages, name: Text, given: [Row]) {
   claim reader.has_only_read(old reader)
   claim every named: RowName {
     if counted_read(pages, name, reader.only_renamed, given, named) is some(latest) {
-      reader.reads.get(named) is some([only]) and only.value == latest
+      reader.reads.by_name.get(named) is some([only]) and only.value == latest
     } else {
-      identical(reader.reads.get(named), (old reader).reads.get(named))
+      identical(reader.reads.by_name.get(named), (old reader).reads.by_name.get(named))
     }
   }
 
   for done, row in given {
     invariant every named: RowName {
       if counted_read(pages, name, reader.only_renamed, given[..done], named) is some(latest) {
-        reader.reads.get(named) is some([only]) and only.value == latest
+        reader.reads.by_name.get(named) is some([only]) and only.value == latest
       } else {
-        identical(reader.reads.get(named), (old reader).reads.get(named))
+        identical(reader.reads.by_name.get(named), (old reader).reads.by_name.get(named))
       }
     }
 
@@ -896,9 +897,9 @@ fn Engine.find_writable(self, name: Text, named: RowName) -> Row {
     if named is :key(_) { given } else { named }
   }
 
-  reads = writer.reads.get(read_as) else return row
+  counted = writer.reads.by_name.get(read_as) else return row
   committed = @committed_row(row.number) else panic("a row that isn't new is committed")
-  if reads.any(read => read.text != committed.text) { fail Refusal.changed_since_read(named) }
+  if counted.any(read => read.text != committed.text) { fail Refusal.changed_since_read(named) }
   row
 }
 

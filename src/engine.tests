@@ -505,7 +505,7 @@ test "reads don't multiply as two rows trade keys again and again" {
     }
 
     _ = engine.run("bob", :commit)
-    expect engine.open["ann"].reads.all((_, reads) => reads.size <= 2)
+    expect engine.open["ann"].reads.by_name.all((_, reads) => reads.size <= 2)
   }
 }
 

@@ -10,7 +10,7 @@ pub spec fn Engine.savepoints(self, name: Text) -> [Text?] {
 
 // This read counts for the transaction under this number or key.
 pub spec fn Engine.has_read(self, name: Text, named: RowName, read: Read) -> Bool {
-  @open.get(name) is some(transaction) and transaction.has_read(named, read)
+  @open.get(name) is some(transaction) and transaction.reads.has(named, read)
 }
 
 // The name that the transaction's first rename of this row gave, if it has done nothing else to it.
@@ -218,8 +218,8 @@ pub spec fn Engine.has_passed_on_renames(self, before: Engine, name: Text) -> Bo
         @open.get(other) is some(reader)
           and reader.has_only_read(was)
           and every named: RowName, read: Read {
-            reader.has_read(named, read)
-              == was.counts_after(before.origin_of(name, named), named, read)
+            reader.reads.has(named, read)
+              == was.reads.counts_after(before.origin_of(name, named), named, read)
           }
       } else {
         not @is_open(other)

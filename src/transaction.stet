@@ -2,6 +2,7 @@
 // read.
 import ./cell { Address, PageNumber, RowKey }
 import ./history { Mark }
+import ./reads { Reads }
 import ./renames { Origin, Rename }
 import ./statement { Row, RowName }
 
@@ -14,12 +15,6 @@ data Span {
   overwritten: Map<Address, RowName> = Map(),  // The entries that it removed from `only_renamed`.
 }
 
-// A committed text, and the row that it was read from.
-pub data Read { number: Address, text: Text }
-
-// A read is shared, as renames can make it count under many keys.
-pub type Reads = List<Frozen<Read>> where it.size > 0
-
 // Renames are noted in two ways, and neither can be worked out from the other. `renames` is for the
 // others' reads. It goes by key, and a rename stays in it even if the row is then updated, or
 // deleted and inserted again. `only_renamed` is for the transaction's own reads. It goes by row,
@@ -27,8 +22,7 @@ pub type Reads = List<Frozen<Read>> where it.size > 0
 pub type Transaction {
   spans: List<Span>,                                // A mark is an index into this.
   pub readonly all_pages: Set<PageNumber> = Set(),  // Even those whose changes have been undone.
-  // What counts as read under each name. No savepoint affects it.
-  pub readonly reads: Map<RowName, Reads> = Map(),
+  pub readonly reads: Reads = Reads.new(),          // No savepoint affects these.
   // In order, without those that have been undone.
   pub readonly renames: List<Rename> = [],
   // The given name of each row that it holds by renames alone. An entry that's left by a rollback
@@ -63,33 +57,12 @@ pub spec fn Transaction.has_only_read(self, before: Transaction) -> Bool {
   identical(self, Transaction { ..before, reads: @reads })
 }
 
-pub spec fn Transaction.has_read(self, named: RowName, read: Read) -> Bool {
-  @reads.get(named) is some(reads) and is_among(read, reads)
-}
-
-spec fn is_among(read: Read, reads: [Frozen<Read>]) -> Bool {
-  any each in reads { each.value == read }
-}
-
-// What counted under a row's former name counts under its new key too. If there is any, it replaces
-// what was read under that key on the row's own number.
-pub spec fn Transaction.counts_after(self, origin: Origin?, named: RowName, read: Read) -> Bool {
-  if origin is some(from) and @reads.has(from.former_name) {
-    @has_read(from.former_name, read) or (@has_read(named, read) and read.number != from.row)
-  } else {
-    @has_read(named, read)
-  }
-}
-
 pub spec fn Transaction.has_followed(
   self,
   before: Transaction,
   origins: Map<RowKey, Origin>,
 ) -> Bool {
-  @has_only_read(before) and every named: RowName, read: Read {
-    @has_read(named, read)
-      == before.counts_after(if named is :key(key) { origins.get(key) } else { none }, named, read)
-  }
+  @has_only_read(before) and @reads.have_followed(before.reads, origins)
 }
 
 pub fn Transaction.new() -> Transaction {
@@ -137,62 +110,12 @@ pub fn Transaction.note_change(edit self, page: PageNumber) {
   _ = @all_pages.add(page)
 }
 
-pub fn Transaction.note_read(edit self, row: Row) {
-  read = Frozen.of(Read { number: row.number, text: row.text })
-  if row.key is some(key) { @reads[:key(key)] = [read] }
-  @reads[:number(row.number)] = [read]
-}
+pub fn Transaction.note_read(edit self, row: Row) { @reads.note(row) }
 
-// What will count under `key` once it's that row's, or none if nothing changes.
-fn Transaction.reads_after(self, key: RowKey, origin: Origin) -> Reads? {
-  claim (result is none) == not @reads.has(origin.former_name)
-  claim if result is some(reads) {
-    every read: Read {
-      is_among(read, reads) == @counts_after(origin, :key(key), read)
-    }
-  }
-
-  followed = try @reads.get(origin.former_name)
-  earlier = @reads.get(:key(key)) else return followed
-  followed + earlier.filter(read => read.number != origin.row and not followed.has(read))
-}
-
-// Another transaction is committing these renames. They take effect together, as keys may be
-// traded.
 pub fn Transaction.follow(edit self, origins: Map<RowKey, Origin>) {
   claim @has_followed(old self, origins)
 
-  if @reads.is_empty() { return }
-  var due = Map<RowKey, Reads>()
-  for key, origin in origins {
-    invariant every each: RowKey {
-      due.has(each)
-        == (origins.get(each) is some(done)
-          and not _rest.has(each)
-          and @reads.has(done.former_name))
-    }
-
-    invariant every each: RowKey, read: Read {
-      if due.get(each) is some(reads) {
-        is_among(read, reads) == @counts_after(origins.get(each), :key(each), read)
-      }
-    }
-
-    if @reads_after(key, origin) is some(followed) { due[key] = followed }
-  }
-
-  for key, followed in due {
-    invariant every named: RowName {
-      @reads.get(named)
-        == if named is :key(each) and due.has(each) and not _rest.has(each) {
-          due.get(each)
-        } else {
-          (old @reads).get(named)
-        }
-    }
-
-    @reads[:key(key)] = followed
-  }
+  @reads.follow(origins)
 }
 
 // `given` is the row's given name, if this is the rename that took hold of it.
