@@ -213,14 +213,7 @@ pub fn Engine.run(edit self, name: Text, statement: Statement) -> Answer {
 
   match statement {
     :begin => @begin(name)
-    :insert(text, first_choice, key) => {
-      placement = @insert(name, text, first_choice, key)
-      proof row_was_set(old self, self, name, placement.row, text)
-      @give_key(name, key, placement.row)
-      proof key_was_set(old self, self, name, placement.row, key)
-      @note_own_text(name, placement.row)
-      return :placed(placement)
-    }
+    :insert(text, first_choice, key) => return :placed(@insert(name, text, first_choice, key))
     :read(named) => {
       row = @find(name, named)
       @note_reads(name, [row])
@@ -231,22 +224,11 @@ pub fn Engine.run(edit self, name: Text, statement: Statement) -> Answer {
       @note_reads(name, listed)
       return :listed(listed)
     }
-    :update(named, text) => {
-      row = @find_writable(name, named).number
-      placement = @update(name, row, text)
-      proof row_was_set(old self, self, name, row, text)
-      proof key_was_set(old self, self, name, row, placement.key)
-      @note_own_text(name, row)
-      return :placed(placement)
-    }
+    :update(named, text) => return :placed(@update(name, named, text))
     :rename(named, key) => return :placed(@rename(name, named, key))
     :delete(named) => {
-      Row { number: row, key, .. } = @find_writable(name, named)
-      @delete(name, row)
-      proof row_was_set(old self, self, name, row, none)
-      @give_key(name, key, none)
-      proof key_was_set(old self, self, name, row, none)
-      return :deleted(row, key)
+      Row { number, key, .. } = take @delete(name, named)
+      return :deleted(number, key)
     }
     :savepoint(savepoint) => @add_savepoint(name, savepoint)
     :roll_back_to(savepoint) => @roll_back_to(name, @mark_of(name, savepoint))

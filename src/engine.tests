@@ -25,7 +25,7 @@ fn with_rows(sizes: [Int]) -> Engine {
 
 test "another transaction is sent past the bytes that a shrunk row could need, and told why" {
   var engine = with_rows([40])
-  _ = engine.update("ann", at(0, 0), text(10))
+  _ = engine.update("ann", numbered(0, 0), text(10))
 
   reserves: List<Reserve> = [Reserve { transaction: "ann", bytes: 30 }]
   account = PageAccount { page: 0, used: 26, reserved: 30, free: 8, reserves }
@@ -43,13 +43,13 @@ test "another transaction is sent past the bytes that a shrunk row could need, a
 
 test "a row that outgrows its page keeps its number, and comes home when it fits" {
   var engine = with_rows([20, 20])
-  expect engine.update("ann", at(0, 0), text(30)).page == 1
+  expect engine.update("ann", numbered(0, 0), text(30)).page == 1
   expect engine.read("ann", at(0, 0)) == text(30) and engine.read("bob", at(0, 0)) == text(20)
   expect engine.read("ann", at(1, 0)) is none
-  expect engine.update("ann", at(0, 0), text(48)).page == 1
+  expect engine.update("ann", numbered(0, 0), text(48)).page == 1
   engine.finish("ann")
 
-  expect engine.update("bob", at(0, 0), text(5)).page == 0
+  expect engine.update("bob", numbered(0, 0), text(5)).page == 0
   expect engine.account(1).reserved == 56
   engine.roll_back("bob")
   expect engine.read("bob", at(0, 0)) == text(48)
@@ -57,7 +57,7 @@ test "a row that outgrows its page keeps its number, and comes home when it fits
 
 test "a changed row is held until its transaction ends" {
   var engine = with_rows([10])
-  engine.delete("ann", at(0, 0))
+  _ = engine.delete("ann", numbered(0, 0))
   expect engine.run("bob", :read(numbered(0, 0))) == :row(Row { number: at(0, 0), text: text(10) })
   expect engine.run("bob", :update(numbered(0, 0), "")) fails Refusal.held(_, "ann")
   expect engine.run("ann", :delete(numbered(0, 0))) fails Refusal.no_row(_)
@@ -186,7 +186,7 @@ test "a row is held even if only its guest has changed" {
   var engine = with_rows([20, 20])
   engine.ann(:update(numbered(0, 0), text(30)))
   engine.ann(:commit)
-  _ = engine.update("bob", at(0, 0), text(31))
+  _ = engine.update("bob", numbered(0, 0), text(31))
   engine.ann(:begin)
   expect engine.run("ann", :delete(numbered(0, 0))) fails Refusal.held(_, "bob")
 }

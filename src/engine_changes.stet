@@ -1,9 +1,60 @@
-// The statements that change a row.
+// The statements that change a row. Each makes its checks, has the row's cells placed, brings the
+// index of keys up to date, and notes what it means for reads.
 part of engine
 
+fn Engine.insert(
+  edit self,
+  name: Text,
+  text: Text,
+  first_choice: PageNumber?,
+  key: RowKey? = none,
+) -> Placement {
+  proved require @is_ready_for(name)
+  claim succeeds == (old self).may_insert(name, text, first_choice, key)
+  claim if fails { identical(self, old self) }
+  claim if succeeds {
+    result.key == key
+      and row_text(old @pages, name, result.row) is none
+      and @has_changed_row(old self, name, result.row, key, text)
+      and @has_noted_own_text(old self, name, result.row)
+  }
+
+  if first_choice is some(page) and page >= @pages.all.size { fail Refusal.no_page(page) }
+  if key is some(wanted) { @check_key(name, wanted) }
+  @check_size(key, text)
+
+  placement = @place_new_row(name, key, text, first_choice)
+  proof row_was_set(old self, self, name, placement.row, text)
+  @reindex(name, placement.row, old_key: none, new_key: key)
+  proof key_was_set(old self, self, name, placement.row, key)
+  @note_own_text(name, placement.row)
+  placement
+}
+
+fn Engine.update(edit self, name: Text, named: RowName, text: Text) -> Placement {
+  proved require @is_ready_for(name)
+  claim succeeds == (old self).may_update(name, named, text)
+  claim if fails { identical(self, old self) }
+  claim if fails Refusal.changed_since_read(reported) { @has_changed_since_read(name, reported) }
+  claim if succeeds {
+    (old self).number_of(name, named) == result.row
+      and result.key == key_of((old @pages).seen(name, result.row))
+      and @has_changed_row(old self, name, result.row, result.key, text)
+      and @has_noted_own_text(old self, name, result.row)
+  }
+
+  row = @find_writable(name, named)
+  @check_size(row.key, text)
+
+  placement = @place_row(name, row.number, row.key, text)
+  proof row_was_set(old self, self, name, row.number, text)
+  proof key_was_set(old self, self, name, row.number, row.key)
+  @note_own_text(name, row.number)
+  placement
+}
+
 fn Engine.rename(edit self, name: Text, named: RowName, key: RowKey) -> Placement {
-  proved require are_whole(@pages) and @keys.describes(@pages) and @is_open(name)
-  claim are_whole(@pages) and @keys.describes(@pages)
+  proved require @is_ready_for(name)
   claim succeeds == (old self).may_rename(name, named, key)
   claim if fails { identical(self, old self) }
   claim if fails Refusal.changed_since_read(reported) {
@@ -14,13 +65,9 @@ fn Engine.rename(edit self, name: Text, named: RowName, key: RowKey) -> Placemen
     (old self).number_of(name, named) == result.row
       and result.key == key
       and row_text(old @pages, name, result.row) is some(text)
-      and has_set_only(old @pages, @pages, name, result.row, key, text)
+      and @has_changed_row(old self, name, result.row, key, text)
   }
 
-  claim @has_kept_marks(old self, name) and @has_left_others_alone(old self, name)
-  claim @savepoints(name) == (old self).savepoints(name)
-  claim every at: Address { @pages.committed(at) == (old @pages).committed(at) }
-  claim identical(@open.get(name)?.reads, old @open.get(name)?.reads)
   claim every at: Address {
     @given_name(name, at)
       == if succeeds and result.row == at and (old @pages).holder(at) != name {
@@ -30,7 +77,6 @@ fn Engine.rename(edit self, name: Text, named: RowName, key: RowKey) -> Placemen
       }
   }
 
-  claim @rename_counts(name) == (old self).rename_counts(name)
   claim if succeeds {
     @renames(name)
       == (old self).renames(name)
@@ -40,26 +86,45 @@ fn Engine.rename(edit self, name: Text, named: RowName, key: RowKey) -> Placemen
   // A number may have passed to another cart since it was read, while a key says which is meant.
   row = if named is :number(_) { @find_writable(name, named) } else { @find_unheld(name, named) }
   @check_key(name, key)
+  @check_size(key, row.text)
+  @check_room_for_key(name, row.number, key)
   proof @key_names_its_row(name, key)
   prove row.key != key
-  was_held = @pages.slot(row.number)?.holder == name
-  placement = @update(name, row.number, row.text, key)
-  proof row_was_set(old self, self, name, row.number, row.text)
-  @give_key(name, row.key, none)
-  @give_key(name, key, row.number)
-  proof key_was_set(old self, self, name, row.number, key)
-  old_name: RowName = if row.key is some(had) { :key(had) } else { :number(row.number) }
-  @note_rename(name, row.number, if was_held { none } else { named }, Rename {
-    old_name,
-    new_key: key,
-  })
 
+  given = if @pages.slot(row.number)?.holder == name { none } else { some(named) }
+  placement = @place_row(name, row.number, key, row.text)
+  proof row_was_set(old self, self, name, row.number, row.text)
+  @reindex(name, row.number, old_key: row.key, new_key: key)
+  proof key_was_set(old self, self, name, row.number, key)
+  @note_rename(name, row.number, given, Rename { old_name: row.name(), new_key: key })
   placement
 }
 
-// Follows the insert, the rename or the delete of a row, which may have a key.
-fn Engine.give_key(edit self, name: Text, key: RowKey?, row: Address?) {
-  if key is some(given) { @keys.write(name, @open[name].latest_mark(), given, row) }
+// Returns the row as it was.
+fn Engine.delete(edit self, name: Text, named: RowName) -> Row {
+  proved require @is_ready_for(name)
+  claim succeeds == (old self).may_change(name, named)
+  claim if fails { identical(self, old self) }
+  claim if fails Refusal.changed_since_read(reported) { @has_changed_since_read(name, reported) }
+  claim if succeeds {
+    (old self).number_of(name, named) == result.number
+      and (old self).sees(name, result)
+      and @has_changed_row(old self, name, result.number, none, none)
+      and @has_only_written(old self, name)
+  }
+
+  row = @find_writable(name, named)
+  @remove_row(name, row.number)
+  proof row_was_set(old self, self, name, row.number, none)
+  @reindex(name, row.number, old_key: row.key, new_key: none)
+  proof key_was_set(old self, self, name, row.number, none)
+  row
+}
+
+// Tells the index that a row has lost one key and gained another.
+fn Engine.reindex(edit self, name: Text, row: Address, old_key: RowKey?, new_key: RowKey?) {
+  if old_key is some(key) { @keys.write(name, @open[name].latest_mark(), key, none) }
+  if new_key is some(key) { @keys.write(name, @open[name].latest_mark(), key, row) }
 }
 
 fn Engine.check_key(self, name: Text, key: RowKey) {

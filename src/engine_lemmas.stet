@@ -62,9 +62,11 @@ proof fn untouched_since(
   }
 }
 
+// The transaction has the same marks and reads, and the others are as they were.
 spec fn Engine.has_only_noted(self, before: Engine, name: Text) -> Bool {
   @has_left_others_alone(before, name)
     and @savepoints(name) == before.savepoints(name)
+    and @rename_counts(name) == before.rename_counts(name)
     and identical(@open.get(name)?.reads, before.open.get(name)?.reads)
 }
 
@@ -73,12 +75,40 @@ spec fn Engine.has_only_written(self, before: Engine, name: Text) -> Bool {
   @has_only_noted(before, name)
     and identical(@open.get(name)?.only_renamed, before.open.get(name)?.only_renamed)
     and identical(@open.get(name)?.renames, before.open.get(name)?.renames)
-    and @rename_counts(name) == before.rename_counts(name)
     and every at: Address, mark: Mark {
       if mark == 0 or mark < @savepoints(name).size {
         @pages.version(at, mark) == before.pages.version(at, mark)
       }
     }
+}
+
+// What each statement that changes a row starts from, and leaves.
+spec fn Engine.is_ready_for(self, name: Text) -> Bool {
+  @is_open(name) and are_whole(@pages) and @keys.describes(@pages)
+}
+
+// The transaction sees this key and this text in the row. No other row has changed for it, and nor
+// has what's committed, or what any of its marks would bring back.
+spec fn Engine.has_changed_row(
+  self,
+  before: Engine,
+  name: Text,
+  row: Address,
+  key: RowKey?,
+  text: Text?,
+) -> Bool {
+  @is_ready_for(name)
+    and has_set_only(before.pages, @pages, name, row, key, text)
+    and @has_only_noted(before, name)
+    and @has_kept_marks(before, name)
+    and every at: Address { @pages.committed(at) == before.pages.committed(at) }
+}
+
+// The row no longer counts as only renamed, and nothing else about renames has changed.
+spec fn Engine.has_noted_own_text(self, before: Engine, name: Text, row: Address) -> Bool {
+  @renames(name) == before.renames(name) and every at: Address {
+    @given_name(name, at) == if at == row { none } else { before.given_name(name, at) }
+  }
 }
 
 proof fn row_was_set(before: Engine, after: Engine, name: Text, row: Address, text: Text?) {

@@ -35,6 +35,10 @@ fn Engine.roll_back_to(edit self, name: Text, target: Mark) {
   claim @has_kept_marks(old self, name) and @has_left_others_alone(old self, name)
   claim every at: Address { @pages.seen(name, at) == (old @pages).view(name, target, at) }
   claim every at: Address { @pages.committed(at) == (old @pages).committed(at) }
+  claim every at: Address {
+    (old self).given_name(name, at) is none
+      or @given_name(name, at) == (old self).given_name(name, at)
+  }
 
   changed = @open[name].roll_back(target)
   @pages.roll_back(name, changed, target)

@@ -2,28 +2,23 @@
 part of engine
 
 // With no first choice, it reuses room that the transaction has freed, or else asks the last page.
-fn Engine.insert(
+fn Engine.place_new_row(
   edit self,
   name: Text,
+  key: RowKey?,
   text: Text,
   first_choice: PageNumber?,
-  key: RowKey? = none,
 ) -> Placement {
   spec bytes = slot_bytes + key_bytes(key) + text.size
-  proved require @keys.describes(@pages)
-  claim succeeds == (old self).may_insert(name, text, first_choice, key)
+  proved require @is_small_enough(key, text)
 
   // A page is only passed over, or added, for want of bytes or a slot that `name` may use.
-  claim if succeeds
-      and first_choice is some(page)
-      and (old @pages).all[page].offers(name, bytes) is some(slot) {
+  claim if first_choice is some(page) and (old @pages).all[page].offers(name, bytes) is some(slot) {
     result.row == Address { page, slot }
   }
 
-  claim if succeeds {
-    every refusal in result.passed_over {
-      (old @pages).all.get(refusal.account.page) is some(page) and page.offers(name, bytes) is none
-    }
+  claim every refusal in result.passed_over {
+    (old @pages).all.get(refusal.account.page) is some(page) and page.offers(name, bytes) is none
   }
 
   claim if @pages.all.size > old @pages.all.size {
@@ -31,31 +26,16 @@ fn Engine.insert(
   }
 
   // Whichever page takes the row, it gets the lowest slot there that's open to it.
-  claim if succeeds {
-    if (old @pages).all.get(result.row.page) is some(page) {
-      page.offers(name, bytes) == result.row.slot
-    } else {
-      result.row.slot == 0
-    }
+  claim if (old @pages).all.get(result.row.page) is some(page) {
+    page.offers(name, bytes) == result.row.slot
+  } else {
+    result.row.slot == 0
   }
 
-  claim if succeeds {
-    (old @pages).seen(name, result.row) is none
-      and has_set_row(old @pages, @pages, name, result.row, text)
-  }
-
-  claim if succeeds {
-    result.key == key and key_of(@pages.seen(name, result.row)) == key
-  }
-
-  claim if succeeds and key is some(given) { @keys.find(name, given) is none }
-
-  claim if fails { identical(self, old self) }
+  claim (old @pages).seen(name, result.row) is none
+    and has_set_row(old @pages, @pages, name, result.row, text)
+  claim result.key == key and key_of(@pages.seen(name, result.row)) == key
   claim @has_only_written(old self, name)
-
-  if first_choice is some(page) and page >= @pages.all.size { fail Refusal.no_page(page) }
-  if key is some(wanted) { @check_key(name, wanted) }
-  @check_size(key, text)
 
   var passed_over = List<PageRefusal>()
   needed = slot_bytes + key_bytes(key) + text.size
@@ -82,71 +62,50 @@ fn Engine.insert(
   Placement { row, key, page: row.page, passed_over }
 }
 
-// The row's own page is asked first, and then the page where it's a guest, if it is one.
-fn Engine.update(
-  edit self,
-  name: Text,
-  row: Address,
-  text: Text,
-  new_key: RowKey? = none,
-) -> Placement {
-  proved require are_whole(@pages)
-  proved require row_text(@pages, name, row) is not none
-  proved require if new_key is not none { row_text(@pages, name, row) == text }
-  spec key_after = new_key else key_of((old @pages).seen(name, row))
-  claim succeeds
-    == (@is_small_enough(key_after, text)
-      and (new_key is none
-        or (old @pages).has_room_for(name, row, slot_bytes + key_bytes(new_key))))
-
-  claim never fails Refusal.changed_since_read(_)
-
-  // The row stays on its own page just when it fits. A page is added only if none has room.
-  claim if succeeds {
-    (@pages.seen(name, row) is some(:row(_) | :keyed_row(_)))
-      == (old @pages).has_room_for(name, row, slot_bytes + key_bytes(key_after) + text.size)
+// Places a row again, under the same number, once it has a new key or a new text. Its own page is
+// asked first, and then the page where it's a guest, if it is one.
+fn Engine.place_row(edit self, name: Text, row: Address, key: RowKey?, text: Text) -> Placement {
+  spec has_new_key = key != key_of((old @pages).seen(name, row))
+  proved require are_whole(@pages) and row_text(@pages, name, row) is not none
+  proved require @is_small_enough(key, text)
+  proved require if has_new_key {
+    row_text(@pages, name, row) == text
+      and @pages.has_room_for(name, row, slot_bytes + key_bytes(key))
   }
 
+  // The row stays on its own page just when it fits. A page is added only if none has room.
+  claim (@pages.seen(name, row) is some(:row(_) | :keyed_row(_)))
+    == (old @pages).has_room_for(name, row, slot_bytes + key_bytes(key) + text.size)
+
   // A row that can't come home isn't moved again while it fits where it's a guest.
-  claim if succeeds
-      and target_of((old @pages).seen(name, row)) is some(stay)
+  claim if target_of((old @pages).seen(name, row)) is some(stay)
       and (old @pages).has_room_for(name, stay, slot_bytes + text.size) {
     @pages.seen(name, row) is some(:row(_) | :keyed_row(_))
-      or @pages.seen(name, row) == new_forward(key_after, stay)
+      or @pages.seen(name, row) == new_forward(key, stay)
   }
 
   // The row's own page may have room for the text alone, when that's needed for a new key.
   claim if @pages.all.size > old @pages.all.size {
     every number, page in old @pages.all {
-      page.offers(name, slot_bytes + text.size) is none
-        or (new_key is not none and number == row.page)
+      page.offers(name, slot_bytes + text.size) is none or (has_new_key and number == row.page)
     }
   }
 
-  claim if succeeds {
-    has_set_row(old @pages, @pages, name, row, text) and result.row == row
-  }
-
-  claim if succeeds {
-    result.key == key_after and key_of(@pages.seen(name, row)) == key_after
-  }
-
-  claim if fails { identical(self, old self) }
+  claim has_set_row(old @pages, @pages, name, row, text) and result.row == row
+  claim result.key == key and key_of(@pages.seen(name, row)) == key
   claim @has_only_written(old self, name)
 
   proof rows.forward_has_guest(@pages, name, row)
   home = @seen_cell(name, row)
   guest = target_of(home)
-  key = new_key else key_of(home)
-  @check_size(key, text)
-  if new_key is some(given) { @check_room_for_key(name, row, given) }
-
   refusal = @offer(name, row, new_row(key, text)) else {
     if guest is some(left) { @put(name, left, none) }
     return Placement { row, key, page: row.page, passed_over: [] }
   }
 
-  // A forward that outgrows the slot takes its room first, or else the text could be given that.
+  // If the key has grown, its forward takes its room now, or else the search below could give that
+  // room to the text. With no guest to lead to yet, the forward leads to its own row. It gets its
+  // real target before this returns, so nobody sees that.
   if slot_bytes + key_bytes(key) > cell.cost(home) {
     @put(name, row, new_forward(key, guest else row))
   }
@@ -174,7 +133,8 @@ fn Engine.update(
   Placement { row, key, page: target.page, passed_over }
 }
 
-fn Engine.delete(edit self, name: Text, row: Address) {
+// Empties the row's slot, and its guest's if it has one.
+fn Engine.remove_row(edit self, name: Text, row: Address) {
   proved require are_whole(@pages)
   proved require row_text(@pages, name, row) is not none
   claim has_set_row(old @pages, @pages, name, row, none)

@@ -87,18 +87,13 @@ fn Engine.note_rename(edit self, name: Text, row: Address, given: RowName?, rena
   }
 
   claim @renames(name) == (old self).renames(name) + [rename]
-  claim @rename_counts(name) == (old self).rename_counts(name)
 
   @open[name].note_rename(row, given, rename)
 }
 
+// Follows an insert or an update, after which no read matters for the row.
 fn Engine.note_own_text(edit self, name: Text, row: Address) {
-  claim @has_only_noted(old self, name)
-  claim identical(@open.get(name)?.renames, old @open.get(name)?.renames)
-  claim @rename_counts(name) == (old self).rename_counts(name)
-  claim every at: Address {
-    @given_name(name, at) == if at == row { none } else { (old self).given_name(name, at) }
-  }
+  claim @has_only_noted(old self, name) and @has_noted_own_text(old self, name, row)
 
   @open[name].note_own_text(row)
 }

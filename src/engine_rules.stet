@@ -115,9 +115,7 @@ pub spec fn Engine.accepts(self, name: Text, statement: Statement) -> Bool {
     :begin => false
     :insert(text, page, key) => @may_insert(name, text, page, key)
     :read(named) => @number_of(name, named) is not none
-    :update(named, text) => @may_change(name, named)
-      and @number_of(name, named) is some(row)
-      and @is_small_enough(key_of(@pages.seen(name, row)), text)
+    :update(named, text) => @may_update(name, named, text)
     :rename(named, key) => @may_rename(name, named, key)
     :delete(named) => @may_change(name, named)
     :roll_back_to(savepoint) | :release(savepoint) => @savepoints(name).has(savepoint)
@@ -135,6 +133,12 @@ pub spec fn Engine.may_insert(
   (page is none or (page else 0) < @pages.all.size)
     and not (key is some(wanted) and keys.is_denied(@pages, name, wanted))
     and @is_small_enough(key, text)
+}
+
+pub spec fn Engine.may_update(self, name: Text, named: RowName, text: Text) -> Bool {
+  @may_change(name, named)
+    and @number_of(name, named) is some(row)
+    and @is_small_enough(key_of(@pages.seen(name, row)), text)
 }
 
 pub spec fn Engine.is_small_enough(self, key: RowKey?, text: Text) -> Bool {

@@ -36,6 +36,11 @@ pub type Answer =
 
 pub data Row { number: Address, key: RowKey? = none, text: Text }
 
+// Its key, or else its number.
+pub fn Row.name(self) -> RowName {
+  if @key is some(key) { :key(key) } else { :number(@number) }
+}
+
 pub spec fn Row.has_name(self, named: RowName) -> Bool {
   match named {
     :number(number) => number == @number
