@@ -7,6 +7,7 @@ import ./engine { Engine }
 import ./report
 import ./session { Session }
 import ./storage { Recovery }
+import ./store_problem { Problem }
 
 // A slotted page store that holds back the room that each transaction needs to roll back.
 //
@@ -46,7 +47,7 @@ fn main() -> u8 {
   exit = run(options.command) catch e {
     match e {
       session.Failure(failure) => report_session_failure(failure)
-      storage.Problem(problem) => complain(:store_failed, describe(problem))
+      Problem(problem) => complain(:store_failed, describe(problem))
       io.Error(error) => complain(:store_failed, "{error}")
     }
   }
@@ -107,7 +108,7 @@ fn report_session_failure(failure: session.Failure) -> Exit {
   }
 }
 
-fn describe(problem: storage.Problem) -> Text {
+fn describe(problem: Problem) -> Text {
   match problem {
     :exists => "that folder already has a store"
     :missing => "there is no store in that folder"

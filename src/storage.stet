@@ -17,8 +17,9 @@ import ./page_image
 import ./pages { Pages }
 import ./rows
 import ./saved_page { SavedPage }
+import ./store_folder { StoreFolder, lock_folder, lock_store }
+import ./store_problem { Problem }
 
-const lock_wait = 10s
 const pages_between_cuts = 1000
 
 // `synced_count` is the number of pages at the last checkpoint. Every later page is in the log.
@@ -29,15 +30,6 @@ data Extent { page_size: PageSize, page_count: Size = 0, synced_count: Size = 0 
 data Batch { extent: Extent, pages: List<SavedPage> = [], checksums: List<u32>? = none }
 
 Batch is Bytes { is_saved = true }
-
-pub type Problem =
-  | exists
-  | missing
-  | in_use
-  | replaced
-  | damaged_log
-  | damaged_page(PageNumber)
-  | mismatch
 
 // What had to be put right when the store was opened.
 pub data Recovery { rolled_back: List<Text> = [], torn_bytes: Size = 0 }
@@ -54,14 +46,10 @@ data Loaded {
   page_file: io.File,
 }
 
-// A store's folder, which is opened once and locked, and so stays the same whatever becomes of its
-// path. `log` and `pages` say where its files are in it.
-program_only type Home { folder: io.Folder, _lock: io.Lock, log: Text, pages: Text }
-
 type LogFile { file: io.File, salt: u32, size: Int, first_size: Int }
 
 pub program_only type Storage {
-  home: Home,
+  home: StoreFolder,
   log_file: LogFile,
   page_file: io.File,  // It's open only to read.
   extent: Extent,
@@ -188,7 +176,7 @@ fn Storage.has_log_doubled(self) -> Bool { @log_file.size >= 2 * @log_file.first
 
 fn Storage.write_pages(edit self) {
   @check_files()
-  file = @reopen(@home.pages, @page_file)
+  file = @home.reopen(@home.pages, @page_file)
 
   // If an earlier checkpoint's sync failed, the space that it added may stay lost even when it's
   // written again, until it has been cut off.
@@ -216,7 +204,7 @@ fn Storage.append(edit self, batch: Batch) {
   @log_file.file.sync() catch e {
     // No later sync would save this record, so cut it off before anyone reads it from the cache.
     // That takes a new handle, and if it fails too, the first failure is the one to report.
-    @reopen(@home.log, @log_file.file).resize(@log_file.size) catch _ {}
+    @home.reopen(@home.log, @log_file.file).resize(@log_file.size) catch _ {}
     fail e
   }
 
@@ -231,44 +219,12 @@ fn Storage.replace_log(edit self, first: Batch) {
 // The lock doesn't stop anyone from moving another store's files into the folder, or from copying
 // them over these, so this comes before writing to either.
 fn Storage.check_files(self) {
-  check_same(@home.folder.stat(@home.log), @log_file.file)
-  check_same(@home.folder.stat(@home.pages), @page_file)
+  @home.check_still_has(@home.log, @log_file.file)
+  @home.check_still_has(@home.pages, @page_file)
   if @log_file.file.size() != @log_file.size
       or @log_file.file.read_exact(0, log.salt_bytes)?.le32(0) != @log_file.salt {
     fail Problem.replaced
   }
-}
-
-fn Storage.reopen(self, name: Str, opened: io.File) -> io.File {
-  file = @home.folder.open_to_write(name, create: false)
-  check_same(file.stat(), opened)
-  file
-}
-
-fn check_same(found: system.Stat?, opened: io.File) {
-  if not (found is some(stat) and stat.is_same_file(opened.stat())) { fail Problem.replaced }
-}
-
-fn lock_store(path: Path, shared: Bool) -> Home {
-  if not io.exists("{path}/log") { fail Problem.missing }
-  lock_folder(path, shared)
-}
-
-fn lock_folder(path: Path, shared: Bool) -> Home {
-  folder = io.Folder.open_to_edit(path)
-  lock = folder.lock(lock_wait, shared) catch io.Error { reason: :busy, .. } { fail Problem.in_use }
-  Home {
-    log: locate(folder, path, "log"),
-    pages: locate(folder, path, "pages"),
-    folder,
-    _lock: lock,
-  }
-}
-
-// A store's file may be a link to elsewhere in its folder, which an open folder wouldn't follow.
-fn locate(folder: io.Folder, path: Path, name: Str) -> Text {
-  if folder.stat(name)?.kind is not some(:link) { return name }
-  file_details.resolve_inside_text(path, name, :follow)
 }
 
 spec fn Batch.has_saved(self, pages: Pages, numbers: [PageNumber]) -> Bool {
@@ -288,7 +244,7 @@ fn batch_of(extent: Extent, pages: Pages, numbers: [PageNumber]) -> Batch {
   Batch { extent: Extent { ..extent, page_count: pages.all.size }, pages: saved }
 }
 
-fn start_log(home: Home, first: Batch) -> LogFile {
+fn start_log(home: StoreFolder, first: Batch) -> LogFile {
   salt = u32(Random.below(1 << 32))
   contents = log.start(salt, bytes.encode(first))
   home.folder.save(home.log, contents)
@@ -296,7 +252,7 @@ fn start_log(home: Home, first: Batch) -> LogFile {
   LogFile { file, salt, size: contents.size, first_size: contents.size }
 }
 
-fn load(home: Home) -> Loaded {
+fn load(home: StoreFolder) -> Loaded {
   claim if succeeds { result.pages.is_settled() and rows.are_whole(result.pages) }
   claim if succeeds { result.keys.describes(result.pages) }
 
@@ -336,7 +292,7 @@ fn load(home: Home) -> Loaded {
   Loaded { pages, keys, recovery, extent, logged: logged.keys(), checksums, log_file, page_file }
 }
 
-fn read_log(home: Home) -> (LogFile, List<u8>) {
+fn read_log(home: StoreFolder) -> (LogFile, List<u8>) {
   file = home.folder.open(home.log)
   contents = file.read_all()
   salt = contents.le32(0) else fail Problem.damaged_log
