@@ -12,6 +12,7 @@ import system
 import ./cell { PageNumber, PageSize }
 import ./keys { Keys, SharedKey }
 import ./log
+import ./log_file { KnownLog, LogWriter }
 import ./page { Page }
 import ./page_image
 import ./pages { Pages }
@@ -42,15 +43,13 @@ data Loaded {
   extent: Extent,
   logged: List<PageNumber>,
   checksums: List<u32>,
-  log_file: LogFile,
+  known_log: KnownLog,
   page_file: io.File,
 }
 
-type LogFile { file: io.File, salt: u32, size: Int, first_size: Int }
-
 pub program_only type Storage {
   home: StoreFolder,
-  log_file: LogFile,
+  log: LogWriter,
   page_file: io.File,  // It's open only to read.
   extent: Extent,
   // The pages that have been saved since the last checkpoint.
@@ -67,7 +66,7 @@ pub fn create(path: Path, page_size: PageSize) {
   home = lock_folder(path, shared: false)
   if home.folder.exists("log") { fail Problem.exists }
   if home.folder.open_to_write(home.pages).size() > 0 { fail Problem.exists }
-  _ = start_log(home, Batch { extent: Extent { page_size } })
+  _ = LogWriter.start(home, bytes.encode(Batch { extent: Extent { page_size } }))
 }
 
 // Reads what's committed, and leaves the files as they are.
@@ -93,11 +92,17 @@ pub fn open(path: Path) -> (Storage, Pages, Keys, Recovery) {
   claim if succeeds { identical(result.0.last_saved, result.1.all) }
 
   home = lock_store(path, shared: false)
-  Loaded { pages, keys, recovery, extent, logged, checksums, log_file, page_file } = take load(home)
+  Loaded { pages, keys, recovery, extent, logged, checksums, known_log, page_file } =
+    take load(home)
+
+  // The recovered pages go to a new log first, since a page is only written in place once the log
+  // has it. The old log won't do: if an earlier run's sync failed, then what was just read may be
+  // in the system's cache and not on the disk, and nothing may be built on that.
   batch = Batch { ..batch_of(extent, pages, logged), checksums }
+  check_files(home, known_log, page_file)
   var storage = Storage {
+    log: LogWriter.start(home, bytes.encode(batch)),
     home,
-    log_file,
     page_file,
     extent,
     unwritten: Map.of(batch.pages, saved => (saved.number, saved)),
@@ -105,9 +110,8 @@ pub fn open(path: Path) -> (Storage, Pages, Keys, Recovery) {
     last_saved: proof_only(pages.all),
   }
 
-  // The log is always written afresh. If an earlier run's sync failed, then what was just read may
-  // be in the system's cache and not on the disk, and nothing may be built on that.
-  storage.replace_log(batch)
+  // Now they can be written in place, and that takes a second new log, which leaves them out. If
+  // the old log had no pages, there's nothing more to do.
   storage.checkpoint_and_cut()
   (storage, pages, keys, recovery)
 }
@@ -152,7 +156,7 @@ pub fn Storage.save(edit self, pages: Pages, changed: [PageNumber]) {
 // Writes the saved pages in place. The log is cut down too, if that's worth its cost.
 pub fn Storage.checkpoint(edit self) {
   if @unwritten.is_empty() { return }
-  if @has_log_doubled() { return @checkpoint_and_cut() }
+  if @log.has_doubled() { return @checkpoint_and_cut() }
   @write_pages()
 
   // The page file now depends on the last record, so damage to that mustn't pass for a torn write.
@@ -161,21 +165,17 @@ pub fn Storage.checkpoint(edit self) {
 
 // Writes the saved pages in place, and cuts the log down to those that have changes to undo.
 pub fn Storage.checkpoint_and_cut(edit self) {
-  if @unwritten.is_empty() and @log_file.size == @log_file.first_size { return }
+  if @unwritten.is_empty() and @log.bytes_since_cut() == 0 { return }
   @write_pages()
   @replace_log(Batch { extent: @extent, pages: @uncommitted.values(), checksums: @checksums })
 }
 
 pub fn Storage.is_cut_due(self) -> Bool {
-  @has_log_doubled()
-    and @log_file.size - @log_file.first_size >= pages_between_cuts * @extent.page_size
+  @log.has_doubled() and @log.bytes_since_cut() >= pages_between_cuts * @extent.page_size
 }
 
-// Waiting for this keeps a large open transaction from being copied again and again.
-fn Storage.has_log_doubled(self) -> Bool { @log_file.size >= 2 * @log_file.first_size }
-
 fn Storage.write_pages(edit self) {
-  @check_files()
+  check_files(@home, @log.known, @page_file)
   file = @home.reopen(@home.pages, @page_file)
 
   // If an earlier checkpoint's sync failed, the space that it added may stay lost even when it's
@@ -198,33 +198,21 @@ fn Storage.write_pages(edit self) {
 }
 
 fn Storage.append(edit self, batch: Batch) {
-  record = log.frame(@log_file.salt, bytes.encode(batch))
-  @check_files()
-  @log_file.file.write_at(@log_file.size, record)
-  @log_file.file.sync() catch e {
-    // No later sync would save this record, so cut it off before anyone reads it from the cache.
-    // That takes a new handle, and if it fails too, the first failure is the one to report.
-    @home.reopen(@home.log, @log_file.file).resize(@log_file.size) catch _ {}
-    fail e
-  }
-
-  @log_file.size += record.size
+  framed = @log.frame(bytes.encode(batch))
+  check_files(@home, @log.known, @page_file)
+  @log.append(@home, framed)
 }
 
 fn Storage.replace_log(edit self, first: Batch) {
-  @check_files()
-  @log_file = start_log(@home, first)
+  check_files(@home, @log.known, @page_file)
+  @log = LogWriter.start(@home, bytes.encode(first))
 }
 
 // The lock doesn't stop anyone from moving another store's files into the folder, or from copying
 // them over these, so this comes before writing to either.
-fn Storage.check_files(self) {
-  @home.check_still_has(@home.log, @log_file.file)
-  @home.check_still_has(@home.pages, @page_file)
-  if @log_file.file.size() != @log_file.size
-      or @log_file.file.read_exact(0, log.salt_bytes)?.le32(0) != @log_file.salt {
-    fail Problem.replaced
-  }
+fn check_files(home: StoreFolder, known_log: KnownLog, page_file: io.File) {
+  home.check_still_has(home.pages, page_file)
+  known_log.check(home)
 }
 
 spec fn Batch.has_saved(self, pages: Pages, numbers: [PageNumber]) -> Bool {
@@ -244,19 +232,11 @@ fn batch_of(extent: Extent, pages: Pages, numbers: [PageNumber]) -> Batch {
   Batch { extent: Extent { ..extent, page_count: pages.all.size }, pages: saved }
 }
 
-fn start_log(home: StoreFolder, first: Batch) -> LogFile {
-  salt = u32(Random.below(1 << 32))
-  contents = log.start(salt, bytes.encode(first))
-  home.folder.save(home.log, contents)
-  file = home.folder.open_to_write(home.log, create: false)
-  LogFile { file, salt, size: contents.size, first_size: contents.size }
-}
-
 fn load(home: StoreFolder) -> Loaded {
   claim if succeeds { result.pages.is_settled() and rows.are_whole(result.pages) }
   claim if succeeds { result.keys.describes(result.pages) }
 
-  (log_file, log_bytes) = read_log(home)
+  (known_log, log_bytes) = log_file.read(home)
   contents = log.parse(log_bytes) else fail Problem.damaged_log
   var logged = Map<PageNumber, SavedPage>(), latest: Extent? = none
   var expected: List<u32>? = none
@@ -289,14 +269,7 @@ fn load(home: StoreFolder) -> Loaded {
   var rolled_back = Set<Text>()
   for _, saved in logged { rolled_back.extend(saved.undo.map(undo => undo.transaction)) }
   recovery = Recovery { rolled_back: rolled_back.keys().sorted(), torn_bytes: contents.torn_bytes }
-  Loaded { pages, keys, recovery, extent, logged: logged.keys(), checksums, log_file, page_file }
-}
-
-fn read_log(home: StoreFolder) -> (LogFile, List<u8>) {
-  file = home.folder.open(home.log)
-  contents = file.read_all()
-  salt = contents.le32(0) else fail Problem.damaged_log
-  (LogFile { file, salt, size: contents.size, first_size: contents.size }, contents)
+  Loaded { pages, keys, recovery, extent, logged: logged.keys(), checksums, known_log, page_file }
 }
 
 fn read_page(file: io.File, number: PageNumber, page_size: PageSize) -> SavedPage {

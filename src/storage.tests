@@ -33,6 +33,13 @@ fn first_row_text() -> Text? {
   Engine.new(pages, keys).committed_row(first_row)?.text
 }
 
+// Gives the store these pages, which needn't be ones that the engine could have made.
+fn write_log_of(pages: Pages) {
+  numbers = List.filled_by(pages.all.size, number => PageNumber(number))
+  batch = batch_of(Extent { page_size: 64 }, pages, numbers)
+  _ = LogWriter.start(lock_store("db", shared: false), bytes.encode(batch))
+}
+
 test "a store is created once, and has to exist to be opened" {
   expect read("db") fails Problem.missing
   create_with_row("tea")
@@ -77,7 +84,7 @@ test "a forward whose guest is gone or shared, and a guest with no forward, are 
   create("db", 64)
   var pages = Pages.new(64)
   pages.push(page.Page.of(64, broken[each(0..3)]) else panic("it fits"))
-  _ = start_log(lock_store("db", shared: false), batch_of(Extent { page_size: 64 }, pages, [0]))
+  write_log_of(pages)
   expect read("db") fails Problem.damaged_page(0)
 }
 
@@ -88,7 +95,7 @@ test "two committed rows that share a key are reported" {
     pages.push(page.Page.of(64, [cell.new_row("cart", text)]) else panic("it fits"))
   }
 
-  _ = start_log(lock_store("db", shared: false), batch_of(Extent { page_size: 64 }, pages, [0, 1]))
+  write_log_of(pages)
   expect read("db") fails Problem.damaged_page(1)
   expect open("db") fails Problem.damaged_page(1)
 }
