@@ -4,9 +4,10 @@ import io
 import system
 import ./cell { PageSize }
 import ./engine { Engine }
+import ./loading { Recovery }
 import ./report
 import ./session { Session }
-import ./storage { Recovery }
+import ./storage
 import ./store_problem { Problem }
 
 // A slotted page store that holds back the room that each transaction needs to roll back.

@@ -1,16 +1,16 @@
-// A store's two files, in a folder of their own.
+// Creates and opens a store, saves its commits and makes its checkpoints.
 //
-// `pages` holds each page's image, in order. `log` holds the pages that have been saved since it
-// was last cut down, and all that have changes to undo, and those take the place of what's in
-// `pages`. An image is only written to `pages` once the log has it, so a torn write there is never
-// read. The log also has the checksum of each page that it leaves to `pages`, so a copy from
-// another time is never read either.
-import bytes { Bytes }
-import file_details
+// A store is two files, in a folder of their own. `pages` holds each page's image, in order. `log`
+// holds the pages that have been saved since it was last cut down, and all that have changes to
+// undo, and those take the place of what's in `pages`. An image is only written to `pages` once the
+// log has it, so a torn write there is never read. The log also has the checksum of each page that
+// it leaves to `pages`, so a copy from another time is never read either.
+import bytes
 import io
-import system
+import ./batch { Batch, Extent, batch_of }
 import ./cell { PageNumber, PageSize }
-import ./keys { Keys, SharedKey }
+import ./keys { Keys }
+import ./loading { Loaded, Recovery, load }
 import ./log
 import ./log_file { KnownLog, LogWriter }
 import ./page { Page }
@@ -22,30 +22,6 @@ import ./store_folder { StoreFolder, lock_folder, lock_store }
 import ./store_problem { Problem }
 
 const pages_between_cuts = 1000
-
-// `synced_count` is the number of pages at the last checkpoint. Every later page is in the log.
-data Extent { page_size: PageSize, page_count: Size = 0, synced_count: Size = 0 }
-
-// One record of the log, which takes effect whole or not at all. Only a log's first record has
-// `checksums`, by page number, and not even that if an earlier version wrote it.
-data Batch { extent: Extent, pages: List<SavedPage> = [], checksums: List<u32>? = none }
-
-Batch is Bytes { is_saved = true }
-
-// What had to be put right when the store was opened.
-pub data Recovery { rolled_back: List<Text> = [], torn_bytes: Size = 0 }
-
-// The committed state. `logged` has the pages that `pages` can't be trusted for.
-data Loaded {
-  pages: Pages,
-  keys: Keys,
-  recovery: Recovery,
-  extent: Extent,
-  logged: List<PageNumber>,
-  checksums: List<u32>,
-  known_log: KnownLog,
-  page_file: io.File,
-}
 
 pub program_only type Storage {
   home: StoreFolder,
@@ -213,66 +189,4 @@ fn Storage.replace_log(edit self, first: Batch) {
 fn check_files(home: StoreFolder, known_log: KnownLog, page_file: io.File) {
   home.check_still_has(home.pages, page_file)
   known_log.check(home)
-}
-
-spec fn Batch.has_saved(self, pages: Pages, numbers: [PageNumber]) -> Bool {
-  @extent.page_count == pages.all.size
-    and @pages.size == numbers.size
-    and every index, saved in @pages {
-      saved.number == numbers[index]
-        and pages.all.get(saved.number) is some(page)
-        and saved.is_of(page)
-    }
-}
-
-fn batch_of(extent: Extent, pages: Pages, numbers: [PageNumber]) -> Batch {
-  claim result.has_saved(pages, numbers)
-
-  saved = numbers.map(number => SavedPage.of(number, pages.all[number]))
-  Batch { extent: Extent { ..extent, page_count: pages.all.size }, pages: saved }
-}
-
-fn load(home: StoreFolder) -> Loaded {
-  claim if succeeds { result.pages.is_settled() and rows.are_whole(result.pages) }
-  claim if succeeds { result.keys.describes(result.pages) }
-
-  (known_log, log_bytes) = log_file.read(home)
-  contents = log.parse(log_bytes) else fail Problem.damaged_log
-  var logged = Map<PageNumber, SavedPage>(), latest: Extent? = none
-  var expected: List<u32>? = none
-  for index, record in contents.records {
-    batch = bytes.try_decode<Batch>(record) else fail Problem.damaged_log
-    if index == 0 { expected = batch.checksums }
-    latest = batch.extent
-    for saved in take batch.pages { logged[saved.number] = saved }
-  }
-
-  extent = latest else panic("a log has a first record")
-  Extent { page_size, page_count, .. } = extent
-  if logged.any((number, _) => number >= page_count) { fail Problem.damaged_log }
-  page_file = home.folder.open(home.pages)
-  if page_file.size() > page_count * page_size { fail Problem.mismatch }
-  var pages = Pages.new(page_size), checksums = List<u32>()
-  for number in 0..page_count {
-    saved = logged.get(number) else read_page(page_file, number, page_size)
-    pages.push(saved.recover(page_size) else fail Problem.damaged_page(number))
-    checksum = page_image.checksum_in(saved.image)
-    if not logged.has(number) and expected is some(listed) and listed.get(number) != checksum {
-      fail Problem.mismatch
-    }
-
-    checksums.push(checksum)
-  }
-
-  if rows.find_unpaired(pages) is some(at) { fail Problem.damaged_page(at.page) }
-  keys = Keys.of(pages) catch SharedKey { second } { fail Problem.damaged_page(second.page) }
-  var rolled_back = Set<Text>()
-  for _, saved in logged { rolled_back.extend(saved.undo.map(undo => undo.transaction)) }
-  recovery = Recovery { rolled_back: rolled_back.keys().sorted(), torn_bytes: contents.torn_bytes }
-  Loaded { pages, keys, recovery, extent, logged: logged.keys(), checksums, known_log, page_file }
-}
-
-fn read_page(file: io.File, number: PageNumber, page_size: PageSize) -> SavedPage {
-  image = file.read_exact(number * page_size, page_size) else fail Problem.damaged_page(number)
-  SavedPage { number, image }
 }
