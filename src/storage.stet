@@ -76,6 +76,7 @@ pub fn open(path: Path) -> (Storage, Pages, Keys, Recovery) {
   // in the system's cache and not on the disk, and nothing may be built on that.
   batch = Batch { ..batch_of(extent, pages, logged), checksums }
   check_files(home, known_log, page_file)
+  _ = take known_log  // While it's open, the old log keeps its space on the disk.
   var storage = Storage {
     log: LogWriter.start(home, bytes.encode(batch)),
     home,
