@@ -4,34 +4,34 @@
 part of engine
 
 // A read of a text that the transaction has set doesn't count.
-fn Engine.note_reads(edit self, name: Text, given: [Row]) {
+fn Engine.note_reads(edit self, name: Text, shown: [Row]) {
   proved require @is_open(name)
   claim @has_left_others_alone(old self, name) and @savepoints(name) == (old self).savepoints(name)
   claim every named: RowName, read: Read {
     @has_read(name, named, read)
-      == if @counted_read(name, given, named) is some(latest) {
+      == if @counted_read(name, shown, named) is some(latest) {
         read == latest
       } else {
         (old self).has_read(name, named, read)
       }
   }
 
-  note_each(edit @open[name], @pages, name, given)
+  note_each(edit @open[name], @pages, name, shown)
 }
 
-fn note_each(edit reader: Transaction, pages: Pages, name: Text, given: [Row]) {
+fn note_each(edit reader: Transaction, pages: Pages, name: Text, shown: [Row]) {
   claim reader.has_only_read(old reader)
   claim every named: RowName {
-    if counted_read(pages, name, reader.only_renamed, given, named) is some(latest) {
+    if counted_read(pages, name, reader.only_renamed, shown, named) is some(latest) {
       reader.reads.by_name.get(named) is some([only]) and only.value == latest
     } else {
       identical(reader.reads.by_name.get(named), (old reader).reads.by_name.get(named))
     }
   }
 
-  for done, row in given {
+  for done, row in shown {
     invariant every named: RowName {
-      if counted_read(pages, name, reader.only_renamed, given[..done], named) is some(latest) {
+      if counted_read(pages, name, reader.only_renamed, shown[..done], named) is some(latest) {
         reader.reads.by_name.get(named) is some([only]) and only.value == latest
       } else {
         identical(reader.reads.by_name.get(named), (old reader).reads.by_name.get(named))

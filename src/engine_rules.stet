@@ -83,16 +83,16 @@ pub spec fn rows_in(answer: Answer) -> [Row] {
   }
 }
 
-// The row that's given under this name, unless the transaction has set its text. A row that it has
+// The row that's shown under this name, unless the transaction has set its text. A row that it has
 // only renamed counts under its committed key.
 pub spec fn counted_read(
   pages: Pages,
   name: Text,
   only_renamed: Map<Address, RowName>,
-  given: [Row],
+  shown: [Row],
   named: RowName,
 ) -> Read? {
-  row = try given.last()
+  row = try shown.last()
   counts = if pages.holder(row.number) != name {
     row.has_name(named)
   } else {
@@ -101,11 +101,11 @@ pub spec fn counted_read(
   }
 
   if counts { return Read { number: row.number, text: row.text } }
-  counted_read(pages, name, only_renamed, given[..given.size - 1], named)
+  counted_read(pages, name, only_renamed, shown[..shown.size - 1], named)
 }
 
-pub spec fn Engine.counted_read(self, name: Text, given: [Row], named: RowName) -> Read? {
-  counted_read(@pages, name, (try @open.get(name)).only_renamed, given, named)
+pub spec fn Engine.counted_read(self, name: Text, shown: [Row], named: RowName) -> Read? {
+  counted_read(@pages, name, (try @open.get(name)).only_renamed, shown, named)
 }
 
 // These are all the reasons to refuse a statement. Lack of room for a text isn't one of them.
