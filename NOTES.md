@@ -33,7 +33,8 @@ These are the ones that neither SPEC.md nor README.md gives.
 
 ### Scripts
 - Names of transactions and savepoints have ASCII letters, digits, `-` and `_`. A savepoint hides an
-  earlier one of the same name until it's released or rolled back past.
+  earlier one of the same name until it's released or rolled back past, though a page's account
+  still gives that name for the hidden one's reserve.
 - A word is taken for a key if it starts with `@`. A listing's prefix is `@` alone or a whole key,
   and anything else there is a mistake in the script.
 - A text that has half of a surrogate pair, such as `"\ud83d"`, is a mistake in the script.
@@ -62,8 +63,8 @@ These are the ones that neither SPEC.md nor README.md gives.
   neither count nor cancel an earlier read. What counts lasts until the transaction ends, whatever
   savepoints it rolls back to or releases.
 - A row's former key may be the one that the renaming transaction itself inserted it with. If the
-  renamer deletes the row and inserts another under the new key, that one is taken for it. If nothing
-  counted as read under the former key, the rename replaces no read under the new one.
+  renamer deletes the row and inserts another under the new key, that one is taken for it. If
+  nothing counted as read under the former key, the rename replaces no read under the new one.
 
 ### Where a row goes
 - An insert that names no page goes to one where its transaction has a reserve, if it fits there,

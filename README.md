@@ -1,16 +1,59 @@
 # pagestore
 
-A slotted page store whose transactions share pages. If one shrinks or deletes a row, the page holds
-back the bytes and the slot that it would need to undo that, at its start or at any savepoint. It
-can reuse that room itself. Others are sent to another page, and told why.
+pagestore is a storage engine, with a command that runs scripts against it. It keeps rows of text,
+such as shopping carts, on pages of a fixed size, and lets many transactions change one page at
+once.
+
+Sharing a page has a danger. If one transaction shrinks a row and another takes the freed bytes, the
+first can no longer roll back. So each page sets aside the room that its open transactions would
+need to undo their changes. A transaction can reuse the room that it freed, while the others are
+sent to another page and told why. A rollback always fits, even after a kill.
+
+## The words it uses
+- A page keeps each row in a numbered **slot**. A row's number is `PAGE:SLOT`, such as `0:1`.
+- A transaction **holds** a row, a slot or a key that it has changed, for as long as it could undo
+  that. Nobody else can change or take it meanwhile, though they can still read what's committed.
+- A transaction's **reserve** on a page is the bytes that it would need back there to roll back.
+  It's the most that it had there at its start or at a savepoint that it still has, less what it has
+  now.
+- When a row outgrows its page, its text moves to a slot of another page, where it's a **guest**.
+- A **forward** stays in the row's own slot and leads to the guest, so the row keeps its number.
 
 ## Try it
-Build it with `stet build`, which writes tmp/main. [examples/carts.txt](examples/carts.txt) has two
-checkouts share a page, and then dies with one of them open.
+Run `stet build`, which writes the program to tmp/main. The script
+[examples/carts.txt](examples/carts.txt) has two checkouts share a page, and then dies with one of
+them open.
+
+    $ cat examples/carts.txt
+    # Two carts share a page of 128 bytes.
+    shop: begin
+    shop: insert "ann: 12 eggs, 2 loaves, 1 kg of coffee, 6 lemons"
+    shop: insert "bob: 1 teapot, 4 cups, 4 saucers"
+    shop: commit
+
+    # Ann shrinks her row. The bytes that she frees are kept from Bob, but not from her.
+    ann: begin
+    ann: update 0:0 "ann: 12 eggs"
+    bob: begin
+    bob: insert "bob: gift wrap, 1 card"
+    ann: insert "ann: coupon SPRING"
+    bob: update 0:0 "bob was here"
+    bob: commit
+    pages
+
+    # The process dies with Ann's changes in the page file.
+    checkpoint
+    kill
+
+Create a store in the folder `data`, and run the script on it.
 
     $ tmp/main create data --page-size 128
     $ tmp/main run data examples/carts.txt
-    …
+    shop: began
+    shop: inserted 0:0
+    shop: inserted 0:1
+    shop: committed
+    ann: began
     ann: updated 0:0
     bob: began
     bob: inserted 1:0
@@ -18,13 +61,27 @@ checkouts share a page, and then dies with one of them open.
         68 used + 36 reserved + 24 free = 128
         36 reserved for ann's rollback
     ann: inserted 0:2
-    …
+    bob: refused: row 0:0 is held by ann, who has changed it
+    bob: committed
+    page 0: 94 used + 10 reserved + 24 free = 128
+      10 reserved for ann's rollback
+      0:0 "ann: 12 eggs", held by ann
+      0:1 "bob: 1 teapot, 4 cups, 4 saucers"
+      0:2 "ann: coupon SPRING", held by ann
+    page 1: 38 used + 0 reserved + 90 free = 128
+      1:0 "bob: gift wrap, 1 card"
+    checkpointed
+
+Bob's row went to page 1, since 36 bytes of page 0 were reserved for Ann. She never committed, so
+the next command rolls her back, and her cart is whole again.
+
     $ tmp/main rows data
     pagestore: recovery rolled back ann
     0:0 "ann: 12 eggs, 2 loaves, 1 kg of coffee, 6 lemons"
     0:1 "bob: 1 teapot, 4 cups, 4 saucers"
     1:0 "bob: gift wrap, 1 card"
 
+## Commands
 | Command | What it does |
 |-|-|
 | `create STORE [--page-size BYTES]` | Makes an empty store in a folder. A page has 64 to 32768 bytes, and 4096 by default |
@@ -37,9 +94,10 @@ the script, 3 if the store can't be used, 101 if output was lost, 137 after `kil
 output's reader has gone.
 
 ## Scripts
-Each statement begins with its transaction's name, so the order of the lines is the interleaving.
-A row is a text, written as in JSON, and its number is `PAGE:SLOT`. It may also have a key, such as
-`@cart-9`. A line that starts with `#` is a comment.
+Each statement begins with its transaction's name, so the order of the lines is the order in which
+the transactions take turns. A row's text is written as in JSON. A row may also have a key, such as
+`@cart-9`. A line that starts with `#` is a comment. A statement that's refused changes nothing, its
+transaction stays open, and the script goes on.
 
 | Line | What it does |
 |-|-|
@@ -63,8 +121,11 @@ A row is a text, written as in JSON, and its number is `PAGE:SLOT`. It may also 
 ### Keys
 A key is `@` and then 1 to 40 ASCII letters, digits, `-` or `_`, and case matters. A row keeps its
 key until it's renamed or deleted. `read`, `update`, `rename` and `delete` take a key in place of a
-number, and it means the row with that key that the transaction sees.
+number, and it means the row with that key that the transaction sees. Here is a script for a new
+store, with each answer to the right of its line.
 
+    ann: begin                          ann: began
+    bob: begin                          bob: began
     ann: insert @cart-9 "tea"           ann: inserted 0:0 @cart-9
     bob: insert @cart-9 "jam"           bob: refused: key @cart-9 is held by ann
     ann: commit                         ann: committed
@@ -77,33 +138,27 @@ others can still add a row that it would have had.
 
 A rename holds its row and places its text as an update does, so a longer key may send the text to
 another page. The new key is refused as an insert's is. The key itself can't leave the row's own
-page, so **a rename to a longer key is refused if that page is too full.** That's common with tiny
-carts, whose texts free little by moving, and keys of equal length avoid it. You can delete the row
-and insert it again instead, which may change its number. **If that insert is refused, roll back,**
-or a commit will keep the delete and lose the cart.
-
-    ann: rename 0:0 @customer-9         ann: refused: the row's own page has no room for @customer-9
-                                          page 0 refused: 1 byte needed, 0 available
-                                            64 used + 0 reserved + 0 free = 64
-
-Stores from before keys open as they are. Once a store has had a keyed row, an earlier build may
-report it as damaged.
+page, so **a rename to a longer key is refused if that page is too full.** Keys of equal length
+avoid that. You can also delete the row and insert it again, which may change its number. **If that
+insert is refused, roll back,** or a commit will keep the delete and lose the cart.
 
 ### When a row has changed since you read it
 An update, a delete or a rename by number is refused if its transaction has read that row number,
 and the text that's now committed there isn't the committed text that it last read. Only the text
 counts, so a row that has moved, or was changed and changed back, is accepted. So is one that the
-transaction has itself inserted or updated. Say that Bob read "tea", and Ann then committed
-"tea, jam":
+transaction has itself inserted or updated. This script carries on from the one above.
 
+    ann: begin                          ann: began
+    ann: update 0:0 "tea, jam"          ann: updated 0:0 @cart-9
+    ann: commit                         ann: committed
     bob: update 0:0 "tea, figs"         bob: refused: row 0:0 has changed since bob read it
-    bob: read 0:0                       bob: read 0:0 "tea, jam"
-    bob: update 0:0 "tea, jam, figs"    bob: updated 0:0
+    bob: read 0:0                       bob: read 0:0 @cart-9 "tea, jam"
+    bob: update 0:0 "tea, jam, figs"    bob: updated 0:0 @cart-9
+    bob: commit                         bob: committed
 
-The refusal changes nothing, and the transaction stays open. **To retry,** read the row again, work
-out your change afresh from that text, and make it. Look at the text before you retry a delete, as
-the number may now be another row's. A script goes on after a refusal, so a `commit` that follows
-keeps the transaction's other changes.
+**To retry,** read the row again, work out your change afresh from that text, and make it. Look at
+the text before you retry a delete, as the number may now be another row's. A script can't stop at a
+refusal, so a `commit` that follows keeps the transaction's other changes.
 
 A read holds nothing, and a commit is never refused over one. So **a row that you only read can
 still change before you commit.** If you depend on it, update it to the text that you read, which
@@ -123,54 +178,79 @@ another's is committed, whatever counted as read under the row's former key, or 
 none, counts under the new key too. That replaces what you read under the new key on this row's
 number, but what you read under it on another number still counts. An update or a delete is refused
 unless the committed text matches every read that counts, and reading the row again replaces them
-all. This has two limits:
+all. If one transaction renames `@a` to `@b` and then to `@c`, only `@a` is the former key.
+
+## How it works
+A page's header takes 8 bytes, and each row takes 8 more than its key and its text. The key, with
+its `@`, stays on the row's own page when the text moves. An index of the keys is built from the
+pages when a store is loaded.
+
+A store is two files. `pages` has the pages, and `log` has those that changed since it was last cut
+down, with the undo for their uncommitted changes. The log also has each page's checksum. A commit
+adds one record to the log and syncs it. A checkpoint writes just the pages that have changed since
+the one before, and cuts the log down only if that has doubled.
+
+A run keeps to the store that it opened, even if that's moved or a link to it is switched. If the
+store's files are removed, replaced or copied over, it exits with 3 before its next write.
+
+[NOTES.md](NOTES.md) has the rules that must always hold, and the finer ones that this page leaves
+out.
+
+## Limits and timings
+**Looking after a store**
+- Copy or restore a store only while no run has it, and always take its two files together. A copy
+  of a busy store may not open, and a run can miss files that are put in its folder during a write.
+- A copy that's made of hard links shares its files, and so isn't a separate store.
+- A store's files can't be links to another folder, though the folder itself can be a link.
+- If a log is cut short at the end of a record, or an older one is put in its place, the later
+  commits can be lost with no message.
+- Don't pipe `rows` into `run` on the same store. `rows` may give up after 10 seconds, and the
+  script then runs on no rows.
+- Stores from before keys open as they are. Once a store has had a keyed row, an earlier build may
+  report it as damaged.
+
+**Renaming**
+- Renames to longer keys are often refused when the carts are tiny, since their texts free little by
+  moving. Of 3,523 rows like `@guest-1 "tea"`, 3,321 were refused a key like `@customer-00001`. With
+  the text `"tea, jam"`, none was.
 - A key that has passed between rows can cost you a refusal and a second read, even if the row that
   has it now hasn't changed.
 - A cart that's deleted and inserted under a new key is a new row, so a change under that key isn't
   checked against what you read under the old one.
 
-## How it works
-A page's header takes 8 bytes, and each row takes 8 more than its key and its text. The key, with
-its `@`, stays on the row's own page when the text moves. A transaction's reserve on a page is the
-most that it had there at its start or at a savepoint, less what it has there now.
+**Time and memory**
 
-A store is two files. `pages` has the pages, and `log` has those that changed since it was last
-cut down, with the undo for their uncommitted changes. A commit adds one record to the log and
-syncs it. The log also has each page's checksum, so copy or restore the two files together. A
-checkpoint writes just the pages that have changed since the one before, and cuts the log down only
-if that has doubled.
+A command keeps the whole store in memory, and a transaction keeps a copy of each row that it has
+read. These figures are for a million rows of 100 bytes, and will vary with the machine.
 
-A run keeps to the store that it opened, even if that's moved or a link to it is switched. If the
-store's files are removed or replaced, it stops with exit code 3. It looks for that before it
-writes, so it can miss files that are put in its folder during a write: don't restore into a folder
-that's in use. A copy that's made of hard links shares its files, and so isn't a separate store.
+| In one transaction | Time | Memory |
+|-|-|-|
+| Inserting them | Under 2 seconds | 640 MB |
+| The same, with a checkpoint after every thousand | 5 seconds | 850 MB |
+| Reading each by number | Under 2 seconds | 270 MB for the copies |
+| Inserting them with keys, in no order | 5 seconds | 950 MB |
+| Reading each by key | 3 seconds | 810 MB |
+| Renaming each | 11 seconds | 1.3 GB |
 
-A command holds the whole store in memory. Loading a million rows of 100 bytes in one transaction
-took under 2 seconds and 640 MB, or 5 seconds and 850 MB with a checkpoint after every thousand. A
-transaction keeps a copy of each row that it has read, which took 270 MB for all of those. A write
-takes a step for each open transaction that has written to its page, and a search for room takes one
-for each page whose empty slots are all held. A release visits every page that has changed since its
-savepoint. So thousands of any of those take seconds.
-
-The index of keys is built from the pages when a store is loaded. With keys in no order, loading
-those million rows took 5 seconds and 950 MB, and reading each by key in a later run took 3. A
-release also visits every key that was added or deleted since its savepoint, and a listing passes
-over those with its prefix that it has deleted, or that others have added and not committed. A
-rename counts as both. Renaming all of those rows in one transaction took 11 seconds and 1.3 GB. A
-commit takes a step for each of its renames and each other open transaction that has read anything,
-so with a thousand of those it took 30.
-
-Reads pile up under a key that's renamed from row to row in separate commits, and each later rename
-from it copies them. With one transaction open that had listed 10,000 rows, passing one key through
-them all took 450 MB, and twice the rows would take four times that. Ending the reader frees it.
-
-In src/, start with page.stet, which keeps the accounts. engine.stet runs transactions on the pages,
-keys.stet indexes their keys, storage.stet keeps the files, and session.stet joins the engine to the
-files. The claims on `Engine.run` say what each statement does, in the terms of engine_rules.stet,
-rows.stet, keys.stet and renames.stet. The files that end in _lemmas have only proofs.
+Some work grows faster than the script does:
+- A write takes a step for each open transaction that has written to its page, and a search for room
+  takes one for each page whose empty slots are all held. Thousands of either take seconds.
+- A release visits every page that has changed since its savepoint, and every key that was added or
+  deleted since then. Releasing 20,000 nested savepoints from last to first, each with a keyed
+  insert, takes half a minute or more. It's quick if you release each one straight after its insert.
+- A listing passes over the keys with its prefix that its transaction has deleted, or that others
+  have added and not committed. Here and in a release, a rename counts as a delete and an add.
+- A commit takes a step for each of its renames and each other open transaction that has read
+  anything. With a thousand of those, the million renames took 30 seconds. It took 13 for 20,000
+  open transactions to rename a row each and commit, and 8 if none of them had read anything.
+- Reads pile up under a key that's renamed from row to row in separate commits, and each later
+  rename from it copies them. With one transaction open that had listed 10,000 rows, passing one key
+  through them all took 450 MB, and twice the rows would take four times that. Ending the reader
+  frees it.
 
 ## What's proved, and what's tested
-The proofs hold for any number of pages, transactions and savepoints.
+`stet prove` checks the proofs, and `stet test --scripts` runs the tests. The statements under the
+next five headings are proved, for any number of pages, transactions and savepoints.
 
 **Room on a page**
 - Used, reserved and free bytes add up to the page size, and none of them is negative.
@@ -241,30 +321,47 @@ changed. They do cover one that you've only renamed.
 **Where the proofs stop.** A rollback is the only statement that's proved not to crash. For the
 others, and for saving and recovery, the proofs say what's true if they finish.
 
-The rest is only tested:
-- Which page is chosen when several have room, that a row is held when only its guest has changed,
-  and the reasons, names and numbers in an answer. Drawn interleavings are compared with a plain
-  model that tries every combination of rollbacks. Some run short of bytes, some of slots, some
-  share two rows, some share three keys, and some rename rows.
-- That a changed row's committed text stays the same while it's held. So it's only tested that the
-  text which a commit replaces is still the one that was last read.
-- That the rules on reads add up to no lost update through a series of renames. That includes which
-  rows count as only renamed after a rollback to a savepoint. Drawn renames are committed with and
-  without the rename, and whoever is refused without it has to be refused with it.
-- That keys are found and listed without a search, by timing a million of them.
-- The way from a saved record to the next run: which file it goes to and where, the log's framing,
-  checkpoints, and finding each page's latest copy. Drawn scripts with savepoints and checkpoints
-  run one after another on the same files, ending in kills, mistakes and power cuts, and all that
-  they print is compared with the model. Drawn and fixed scripts also run under simulated disk
-  faults, and a fixed one under real SIGKILLs. Some of the drawn ones have keys and renames, which
-  tests that a kill never loses or doubles a key, and that a later run finds a row under just its
-  new one.
-- That what `rows` shows after a failed run is committed, and outlasts a power cut.
-- That damage is reported, by flipping bits in the files of drawn stores, spoiling stretches of
-  drawn logs, and mixing files from different times.
-- That commands take turns with a store.
-- That a run leaves alone another store that takes its path, before any of its file operations, or
-  that takes its files' place between two lines of its script.
-- That a checkpoint writes every changed page and little else, by counting the bytes in drawn runs
-  and by timing a million rows.
-- Reading scripts, the wording of the answers, and the exit codes.
+**The rest is only tested.** Many of the tests draw scripts at random, and compare the answers with
+those of a slow, plain model that tries every combination of rollbacks.
+- The model checks which page is chosen when several have room, that a row is held when only its
+  guest has changed, and the reasons, names and numbers in an answer. Some of its scripts run short
+  of bytes, some of slots, some share two rows, some share three keys, and some rename rows.
+- It isn't proved that a changed row's committed text stays the same while it's held. So it's only
+  tested that the text which a commit replaces is still the one that was last read.
+- It's only tested that the rules on reads add up to no lost update through a series of renames.
+  That includes which rows count as only renamed after a rollback to a savepoint. Drawn renames are
+  committed with and without the rename, and whoever is refused without it has to be refused with
+  it.
+- Timing a million keys shows that they are found and listed without a search.
+- The way from a saved record to the next run is only tested. That covers which file it goes to and
+  where, the log's framing, checkpoints, and finding each page's latest copy. Drawn scripts with
+  savepoints and checkpoints run one after another on the same files, ending in kills, mistakes and
+  power cuts, and all that they print is compared with the model. Drawn and fixed scripts also run
+  under simulated disk faults, and a fixed one under real SIGKILLs. Some of the drawn ones have keys
+  and renames, which tests that a kill never loses or doubles a key, and that a later run finds a
+  row under just its new one.
+- Simulated faults test that what `rows` shows after a failed run is committed, and outlasts a power
+  cut.
+- To see that damage is reported, tests flip bits in the files of drawn stores, spoil stretches of
+  drawn logs, and mix files from different times.
+- Two commands are run at once, to see that they take turns with a store.
+- Another store takes a run's path before each of its file operations, or takes its files' place
+  between two lines of its script, and the run has to leave that store alone.
+- Counting the bytes in drawn runs, and timing a million rows, shows that a checkpoint writes every
+  changed page and little else.
+- Fixed cases test the reading of scripts, the wording of the answers, and the exit codes.
+
+## Finding your way in the code
+The program is in src/, and is best read in this order:
+1. page.stet keeps one page's account, and pages.stet finds room among them all.
+2. engine.stet runs statements on the pages. The claims on `Engine.run` say what each one does, in
+   the terms of engine_rules.stet, and the other engine_*.stet files carry that out.
+3. transaction.stet keeps a transaction's savepoints, reads.stet what it has read, and renames.stet
+   what its renames come to. keys.stet indexes the keys.
+4. storage.stet saves commits and makes checkpoints, loading.stet recovers a store, log_file.stet
+   writes its log, and store_folder.stet locks it.
+5. session.stet joins the engine to the files, and main.stet is the command.
+
+The files that end in _lemmas have only proofs. The tests in x.tests are for x.stet, and those in
+main.tests and main_*.tests run the whole command on a simulated machine. model.tests has the slow
+model, and workload.tests draws its statements. The scripts in test/ run the built program.
