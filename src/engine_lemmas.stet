@@ -112,7 +112,7 @@ spec fn Engine.has_noted_own_text(self, before: Engine, name: Text, row: Address
 }
 
 proof fn row_was_set(before: Engine, after: Engine, name: Text, row: Address, text: Text?) {
-  require are_whole(before.pages) and after.has_only_written(before, name)
+  require are_whole(before.pages) and before.is_open(name) and after.has_only_written(before, name)
   require has_set_row(before.pages, after.pages, name, row, text)
   claim after.has_kept_marks(before, name)
   claim are_whole(after.pages)
@@ -126,17 +126,16 @@ proof fn row_was_set(before: Engine, after: Engine, name: Text, row: Address, te
   )
 
   rows.setting_a_row_keeps_pairs(before.pages, after.pages, name, row, text)
+  spec own = View { transaction: name, mark: none }
   prove every view: View { is_paired(after.pages, view) } by {
-    if view.transaction == name
-        and (view.mark is none
-          or (view.mark is some(mark) and mark >= after.savepoints(name).size)) {
-      rows.same_cells_are_paired(
-        after.pages,
-        View { transaction: name, mark: none },
-        after.pages,
-        view,
-      )
+    if view.is_after(name, after.savepoints(name).size - 1) {
+      prove every at: Address { cell_in(after.pages, view, at) == after.pages.seen(name, at) }
+      rows.same_cells_are_paired(after.pages, own, after.pages, view)
     } else {
+      prove every at: Address {
+        cell_in(after.pages, view, at) == cell_in(before.pages, view, at)
+      }
+
       rows.same_cells_are_paired(before.pages, view, after.pages, view)
     }
   }
